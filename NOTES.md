@@ -1,0 +1,42 @@
+# Notes
+
+## Open questions
+- **Is the limit for a condenser, or for a whole station?** A plug costs capacity in its own condenser, so each condenser has its own limit, minimum and shutdown date, all set by the station.
+- **How should wear be projected?** The brief doesn't say, so we chose the cautious way (see Wear). Two readings a few days apart can then give an alarming rate. We keep such a rate, and mark it as rough when it rests on under 30 days.
+- **Who says that a tube has been plugged?** We chose the station's engineer, since plugs count against the station's limit. The firm can't record one.
+
+## Rules that always hold
+1. A condenser's plugged and approved tubes together never exceed the limit that its station set.
+2. Every tube at risk is plugged, approved, offered for approval or listed as left over.
+3. A tube with one reading is never given a wear rate, and is never said to last.
+4. A station's engineers see only their own station and its condensers.
+5. Only the firm enters, corrects or removes readings.
+6. Only a station's own engineers set its terms, approve its tubes and record its plugs.
+7. Nobody approves from a list that has changed since they saw it.
+8. Every change to a condenser's readings, terms or plugs goes in its history, which nobody can rewrite.
+
+## Other rules
+### People
+- Nobody joins by themselves. The firm invites them.
+- An **engineer** belongs to one station. They see everything about its condensers, and do what rule 6 says.
+- An **inspector** works for the firm. They see every station, add stations and condensers, look after readings, and invite, move and disable engineers.
+- An **admin** is an inspector who also invites the firm's own people and gives out roles.
+
+### Readings
+- Walls are in millimeters, to three decimals. Rows and columns count from 1, up to 300.
+- A tube has at most one reading a day. The same reading sent twice is kept once, and a different one for that day is refused.
+- A reading is refused if it's outside the tube sheet, dated in the future or before 1950, or over a quarter thicker than a new tube.
+- A batch of readings is saved whole or not at all.
+
+### Wear
+- A tube's wear rate is the fastest loss from any earlier reading to its latest one. The wall of a new tube never counts as a reading.
+- Walls don't grow back. So a projection starts from the thinnest reading, on the day of the latest, and a rate is never below zero.
+- A tube is at risk if its wall is below the minimum already, or is projected to be on the day of the shutdown. Exactly the minimum is enough.
+- Tubes that are already too thin rank first, thinnest first. The rest rank by the day that they become too thin, then by their wall at the shutdown, then by row and column.
+
+### Terms and plugs
+- The terms are the shutdown date, the minimum wall and the plug limit.
+- A shutdown can be set from today to ten years ahead. Once it has passed, tubes are judged as of today, and none can be approved until there's a new date. Days change at midnight UTC.
+- The limit can't be lowered below the tubes that are plugged or approved.
+- The engineer may approve any tubes at risk that fit the limit, and not only those that are offered. An approval stands until it's withdrawn or the tube is plugged.
+- Any tube can be recorded as plugged, such as one that leaked, if it fits the limit. Such a record can be taken back.
