@@ -4,6 +4,7 @@ import server/two_worlds
 import ./account { joined, signed_in }
 import ./main { play }
 import ./people { invited }
+import ./stations
 
 // This fails if a user can see or change what's another's, or use what's only for staff. It finds
 // each export by itself, so keep it when you replace the example. If the app is meant to share
@@ -26,8 +27,8 @@ test "only staff can tell what a member's email address is" with scenarios {
     _ = worlds.secretly_either(
       owner: admin,
       outsiders: [bo, anonymous()],
-      () => admin.post_call(Server.people.invite("Ann", "ann@example.com", :engineer)),
-      () => admin.post_call(Server.people.invite("Ann", "amy@example.com", :engineer)),
+      () => admin.post_call(Server.people.invite("Ann", "ann@example.com", :engineer, none)),
+      () => admin.post_call(Server.people.invite("Ann", "amy@example.com", :engineer, none)),
     )
   })
 }
@@ -35,18 +36,20 @@ test "only staff can tell what a member's email address is" with scenarios {
 // List what a lower role may use after `except`, so that a route that's added later is refused too.
 const only_for_admins = """
   /_calls/people/* except /_calls/people/list /_calls/people/invite /_calls/people/withdraw
-  /_calls/people/set_disabled
+  /_calls/people/set_disabled /_calls/people/set_station
   """
 
 // This is called for each of two users, on one server. If the test can't make an export work, it
 // prints a line to add here, and a release waits for that.
 fn set_up_users(name: Str) -> Customer {
-  (user, signed_out, admin) = (joined(name), joined("old-{name}"), signed_in("admin"))
+  (signed_out, admin) = (joined("old-{name}"), signed_in("admin"))
+  station_id = admin.send(Server.stations.add("{name} station"))
+  (engineer, _) = invited(name, :engineer, station_id)
   expect signed_out.post("/_calls/sign_out", "").status() == 204
   ((clerk, _), (leaver, leaver_id)) =
-    (invited("clerk-{name}", :inspector), invited("left-{name}", :inspector))
+    (invited("clerk-{name}", :inspector), invited("left-{name}", :engineer, station_id))
   Customer {
-    people: [user],
+    people: [engineer],
     staff: [copy admin, copy clerk],  // They may see every user's data.
     staff_only: ["/_calls/people/*", "/_calls/stations/add"],
     refused: [(signed_out, "/_calls/account/me"), (clerk, only_for_admins)],

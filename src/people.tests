@@ -1,15 +1,17 @@
-import test_tabs { open_tab }
+import test_tabs { css, open_tab }
 import server/scenarios { TestClient, anonymous, checkpoint }
 import ./account { mailed_code, signed_in }
+import ./helpers { set_up }
 import ./main { play }
 import ./people
 import ./reset
 import ./roles { Role }
+import ./stations
 
 // Returns someone whom the admin has invited, and their account's id.
-pub fn invited(name: Str, role: Role = :engineer) -> (TestClient, Text) {
+pub fn invited(name: Str, role: Role = :engineer, station_id: Text? = none) -> (TestClient, Text) {
   (admin, since) = (signed_in("admin"), checkpoint())
-  admin.send(Server.people.invite(name, "{name}@example.com", role))
+  admin.send(Server.people.invite(name, "{name}@example.com", role, station_id))
   anonymous().send(Server.reset.set_password(mailed_code(name, since), "a-password"))
   (signed_in(name), id_of(admin, name))
 }
@@ -24,6 +26,7 @@ test "an admin invites someone as staff, demotes them, and disables them"
   play(() => {
     (office, since) = (signed_in("admin").open_tab("/account"), checkpoint())
     office.click("People")
+    office.click("Invite someone")
     office.type("Their name", "ann")
     office.type("Their email", "ann@example.com")
     office.type("Their role", "inspector")
@@ -32,9 +35,11 @@ test "an admin invites someone as staff, demotes them, and disables them"
 
     ann = signed_in("ann")
     expect ann.send(Server.people.list()).size == 2
-    office.click("Make ann@example.com engineer")
+    office.click("Change ann@example.com")
+    office.click("Make engineer")
     expect ann.send(Server.people.list()) fails e and e.kind is :forbidden
-    office.click("Disable ann@example.com")
+    office.click("Change ann@example.com")
+    office.click("Disable")
     expect ann.send(Server.people.list()) fails e and e.kind is :signed_out
   })
 }
@@ -42,7 +47,7 @@ test "an admin invites someone as staff, demotes them, and disables them"
 test "staff can't give a role, or change their equals or an admin" with scenarios {
   play(() => {
     ((ann, _), _) = (invited("ann", :inspector), invited("bo", :inspector))
-    inviting = Server.people.invite("cy", "cy@example.com", :inspector)
+    inviting = Server.people.invite("cy", "cy@example.com", :inspector, none)
     expect ann.send(inviting) fails e and e.kind is :forbidden
     for person in ann.send(Server.people.list()) {
       expect ann.send(Server.people.set_disabled(person.id, true)) fails e and e.kind is :forbidden
@@ -57,4 +62,46 @@ test "an admin can disable another, even the first, but not themselves" with sce
     expect first.send(Server.people.list()) fails e and e.kind is :signed_out
     expect ann.send(Server.people.set_disabled(ann_id, true)) fails e and e.kind is :forbidden
   })
+}
+
+test "an inspector invites an engineer to one station, and moves them to another"
+    with scenarios, test_tabs {
+  play(() => {
+    portal = set_up()
+    _ = portal.outsider()
+    (office, since) = (portal.ivy.open_tab("/people"), checkpoint())
+    office.click("Invite someone")
+    office.type("Their name", "Al")
+    office.type("Their email", "al@example.com")
+    office.type("Their station", "Southport")
+    office.click("Invite")
+    anonymous().send(Server.reset.set_password(mailed_code("al", since), "a-password"))
+    expect station_names(signed_in("al")) == ["Southport"]
+
+    office.click("Change al@example.com")
+    office.click("Choose their station")
+    office.type("Their station", "Northfleet")
+    office.click("Move")
+    expect station_names(signed_in("al")) == ["Northfleet"]
+    expect office.has_text(css("tr", showing: "al@example.com"), "Northfleet")
+  })
+}
+
+test "an engineer can't move themselves, and loses their station on joining the firm"
+    with scenarios {
+  play(() => {
+    (portal, admin) = (set_up(), signed_in("admin"))
+    ned_id = id_of(admin, "ned")
+    moving = Server.people.set_station(ned_id, portal.station_id)
+    expect portal.ned.send(moving) fails e and e.kind is :forbidden
+
+    admin.send(Server.people.set_role(ned_id, :inspector))
+    expect admin.send(moving) fails e and e.message == "Only an engineer has a station."
+    admin.send(Server.people.set_role(ned_id, :engineer))
+    expect station_names(signed_in("ned")).is_empty()
+  })
+}
+
+fn station_names(person: TestClient) -> List<Text> {
+  person.send(Server.stations.list()).map(station => station.name)
 }

@@ -15,7 +15,8 @@ pub data Station { name: Name }
 
 // A private row's owner is the id of its station, and only access.stet can look inside one.
 pub type State {
-  pub names: store.Table<Text, Name> = store.Table(),                 // by user id
+  pub names: store.Table<Text, Name> = store.Table(),  // by user id
+  pub engineers: store.Table<Text, Text> = store.Table(),  // each one's station, by user id
   pub stations: store.Table<Text, Private<Station>> = store.Table(),  // by id
 }
 
@@ -39,11 +40,15 @@ pub State is saved_state.Stored {
 
   // This runs after every change. If a rule is broken, nothing is saved.
   fn rules(before: State, after: State, edit tx: saved_state.Tx) {
-    State { names, stations } = after
+    State { names, engineers, stations } = after
     is_firm = roles.works_for_firm(tx.role)
 
     only_own_name = names.all_changes(before.names, (member_id, _, _) => member_id == tx.user_id)
     tx.guard_rule("only the firm can set someone else's name", only_own_name or is_firm)
+
+    same_engineers = engineers.all_changes(before.engineers, (_, _, _) => false)
+    kept_engineers = tx.keeps_rule("only the firm moves engineers", is_firm or same_engineers)
+    proved require kept_engineers
 
     same_stations = stations.all_changes(before.stations, (_, _, _) => false)
     kept_stations = tx.keeps_rule("only the firm changes stations", is_firm or same_stations)

@@ -31,3 +31,8 @@ test "only the firm changes stations" {
   expect is_allowed(who, db => db.stations.put("north", renamed)) == (who == "ivy")
   expect is_allowed(who, db => db.stations.remove("south")) == (who == "ivy")
 }
+
+test "only the firm moves engineers" {
+  who = each("ivy", "ned")
+  expect is_allowed(who, db => db.engineers.put("ned", "south")) == (who == "ivy")
+}
