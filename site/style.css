@@ -9,6 +9,7 @@
 .me { color: inherit; text-decoration: none; line-height: 1.2 }
 .me small { display: block; text-transform: capitalize }
 .short-form { max-width: 26rem }
+.fields { display: grid; grid-template-columns: repeat(auto-fit, minmax(7rem, 1fr)); gap: 1rem; align-items: start }
 .entrance { max-width: 28rem; padding-block-start: 10vh }
 .masthead { display: grid; justify-items: center; gap: 0.25rem; text-align: center }
 .masthead svg { width: 3rem; height: 3rem; color: var(--primary-text) }

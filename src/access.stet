@@ -1,36 +1,82 @@
 // Who may see and do what. Queries and mutations get their rows from these functions, and don't
 // test the user themselves.
 import calls
-import server/backend { User }
-import server/private_rows { Reader }
+import server/backend { Tx, User }
+import server/private_rows { Private, Reader }
+import ../share/condenser { Design }
 import ./roles
 import ./state { State, Station }
 
+// Who is asking. The fields are private, so nobody can be named but the real caller.
+pub check Caller { id: Text, rank: Int }
+
+pub fn Caller.new(user: User) -> Caller { Caller { id: user.id, rank: user.role } }
+
+// In a change, this is the caller that `State.rules` sees.
+pub fn Caller.of_change(tx: Tx) -> Caller { Caller { id: tx.user_id, rank: tx.role } }
+
 // This is the only way to look inside a station's rows, as main.stet claims.
-pub fn reader_for(db: State, user: User, station_id: Str) -> Reader? {
+pub fn reader_for(db: State, caller: Caller, station_id: Str) -> Reader? {
   // The firm may read every station's rows, and an engineer only those of their own.
-  claim (result is not none) == (user.role >= 1 or db.engineers.row(user.id) == station_id)
+  claim (result is not none) == (caller.rank >= 1 or db.engineers.row(caller.id) == station_id)
   claim if result is some(reader) { reader.owner == station_id }
 
-  may_read = roles.works_for_firm(user.role) or db.engineers.get(user.id) == station_id
+  may_read = roles.works_for_firm(caller.rank) or db.engineers.get(caller.id) == station_id
   if may_read { private_rows.read_as(station_id) } else { none }
 }
 
-// The stations that the user may see, by id.
-pub fn stations(db: State, user: User) -> Map<Text, Station> {
+// ## Stations
+
+// The stations that the caller may see, by id.
+pub fn stations(db: State, caller: Caller) -> Map<Text, Station> {
   var found = Map<Text, Station>()
   for row in db.stations.all() {
-    reader = reader_for(db, user, row.key()) else continue
-    if row.value().read(reader) is some(saved) { found[row.key()] = saved }
+    reader = reader_for(db, caller, row.key()) else continue
+    found[row.key()] = unlock(row.value(), reader)
   }
 
   found
 }
 
-pub fn station(db: State, user: User, id: Str) -> Station {
-  reader = reader_for(db, user, id) else fail no_station()
-  stored = db.stations.get(id) else fail no_station()
-  stored.read(reader) else fail no_station()
+pub fn station(db: State, caller: Caller, id: Str) -> Station {
+  missing = calls.not_found("There's no such station.")
+  reader = reader_for(db, caller, id) else fail missing
+  unlock(db.stations.get(id) else fail missing, reader)
 }
 
-fn no_station() -> calls.CallError { calls.not_found("There's no such station.") }
+fn unlock<T: Owned + Copy>(stored: Private<T>, reader: Reader) -> T {
+  stored.read(reader) else panic("a row belongs to the station that it's filed under")
+}
+
+// ## Condensers
+
+// A condenser that the caller may see, which is the way to the rest of its rows.
+pub check Condenser {
+  pub readonly id: Text,
+  pub readonly station_id: Text,
+  pub readonly design: Design,
+  reader: Reader,
+}
+
+// Another station's condenser gets the same answer as one that doesn't exist.
+pub fn to_see(db: State, caller: Caller, id: Str) -> Condenser {
+  missing = calls.not_found("There's no such condenser.")
+  stored = db.condensers.get(id) else fail missing
+  reader = reader_for(db, caller, stored.owner) else fail missing
+  Condenser { id, station_id: stored.owner, design: unlock(stored, reader).design, reader }
+}
+
+// For a change to its design or its readings.
+pub fn to_inspect(db: State, tx: Tx, id: Str) -> Condenser {
+  found = to_see(db, Caller.of_change(tx), id)
+  if not roles.works_for_firm(tx.role) {
+    fail calls.forbidden("Only the inspection firm can change a condenser or its readings.")
+  }
+
+  found
+}
+
+pub fn condensers(db: State, caller: Caller, station_id: Str) -> List<Condenser> {
+  if reader_for(db, caller, station_id) is none { return [] }
+  db.condensers.all_with_key(it => it.station, station_id).keys().map(id => to_see(db, caller, id))
+}

@@ -2,9 +2,11 @@ import server/access_test { Customer }
 import server/scenarios { anonymous }
 import server/two_worlds
 import ./account { joined, signed_in }
+import ./helpers { unit_1 }
 import ./main { play }
 import ./people { invited }
 import ./stations
+import ./condensers
 
 // This fails if a user can see or change what's another's, or use what's only for staff. It finds
 // each export by itself, so keep it when you replace the example. If the app is meant to share
@@ -33,6 +35,14 @@ test "only staff can tell what a member's email address is" with scenarios {
   })
 }
 
+const only_for_firm: List<Text> = [
+  "/_calls/people/*",
+  "/_calls/stations/add",
+  "/_calls/stations/rename",
+  "/_calls/condensers/add",
+  "/_calls/condensers/update",
+]
+
 // List what a lower role may use after `except`, so that a route that's added later is refused too.
 const only_for_admins = """
   /_calls/people/* except /_calls/people/list /_calls/people/invite /_calls/people/withdraw
@@ -44,6 +54,7 @@ const only_for_admins = """
 fn set_up_users(name: Str) -> Customer {
   (signed_out, admin) = (joined("old-{name}"), signed_in("admin"))
   station_id = admin.send(Server.stations.add("{name} station"))
+  _ = admin.send(Server.condensers.add(station_id, Design { ..unit_1, name: "{name} unit" }))
   (engineer, _) = invited(name, :engineer, station_id)
   expect signed_out.post("/_calls/sign_out", "").status() == 204
   ((clerk, _), (leaver, leaver_id)) =
@@ -51,7 +62,7 @@ fn set_up_users(name: Str) -> Customer {
   Customer {
     people: [engineer],
     staff: [copy admin, copy clerk],  // They may see every user's data.
-    staff_only: ["/_calls/people/*", "/_calls/stations/add"],
+    staff_only: only_for_firm,
     refused: [(signed_out, "/_calls/account/me"), (clerk, only_for_admins)],
     leavers: [(leaver, admin.new_call(Server.people.set_disabled(leaver_id, true)))],
   }

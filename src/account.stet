@@ -1,13 +1,14 @@
 // Joining, signing in, and a user's own account.
 import calls
 import server/backend { Password, Session, User }
+import ../share/condenser { Name }
 import ../share/joining { anyone_may_join }
 import ./account_mail
 import ./roles
 import ./roles { Role }
 import ./state { database, State }
 
-pub type UserName = state.Name
+pub type UserName = Name
 
 pub fn name_of(db: State, user_id: Str) -> Text { db.names.get(user_id) else "" }
 

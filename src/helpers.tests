@@ -1,15 +1,20 @@
 // What the scenes share.
 import server/scenarios { TestClient }
+import ../share/condenser { Design }
 import ./people { invited }
 import ./stations
+import ./condensers
 
-// Ivy is an inspector, and Ned is Northfleet's engineer.
-pub data Portal { ivy: TestClient, ned: TestClient, station_id: Text }
+pub const unit_1 = Design { name: "Unit 1", rows: 10, columns: 20, new_wall: 1.2 }
+
+// Ivy is an inspector, and Ned is Northfleet's engineer. `id` is that of its condenser, Unit 1.
+pub data Portal { ivy: TestClient, ned: TestClient, station_id: Text, id: Text }
 
 pub fn set_up() -> Portal {
   ivy = invited("ivy", :inspector).0
   station_id = ivy.send(Server.stations.add("Northfleet"))
-  Portal { ivy, ned: invited("ned", :engineer, station_id).0, station_id }
+  id = ivy.send(Server.condensers.add(station_id, unit_1))
+  Portal { ivy, ned: invited("ned", :engineer, station_id).0, station_id, id }
 }
 
 // Adds the station Southport, and returns its engineer, Sue.

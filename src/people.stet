@@ -59,7 +59,7 @@ export query list(staff: Staff) -> List<Person> {
 fn employer_of(db: State, staff: Staff, member: members.Member) -> Text {
   if roles.works_for_firm(member.role) { return "The firm" }
   station_id = db.engineers.get(member.id) else return "No station"
-  access.station(db, User.of_staff(staff), station_id).name
+  access.station(db, access.Caller(User.of_staff(staff)), station_id).name
 }
 
 // Adds a member, and mails them a link. Until they've used it, inviting them again sends a new one.

@@ -4,20 +4,26 @@ import server/members
 import server/private_rows { Private }
 import server/saved_state
 import server/store
+import ../share/condenser { Design, Name }
 import ./roles
 import ./roles { Role }
 
-// A form shows the message that follows each `where`.
-pub type Name = Text
-  where not it.is_blank() and it.char_count() <= 100, "Enter a name of up to 100 characters."
-
 pub data Station { name: Name }
+pub data Condenser { design: Design }
+
+pub data CondenserIndexes { station: store.Index<Text> }
+
+pub CondenserIndexes is store.Indexes<Text, Private<Condenser>> {
+  fn add_keys(edit self, _id: Text, stored: Private<Condenser>) { @station.add(stored.owner) }
+}
 
 // A private row's owner is the id of its station, and only access.stet can look inside one.
 pub type State {
   pub names: store.Table<Text, Name> = store.Table(),  // by user id
   pub engineers: store.Table<Text, Text> = store.Table(),  // each one's station, by user id
   pub stations: store.Table<Text, Private<Station>> = store.Table(),  // by id
+  pub condensers: store.Table<Text, Private<Condenser>, store.InMemory, CondenserIndexes> =
+    store.Table(),
 }
 
 pub State is store.Tables
@@ -40,7 +46,7 @@ pub State is saved_state.Stored {
 
   // This runs after every change. If a rule is broken, nothing is saved.
   fn rules(before: State, after: State, edit tx: saved_state.Tx) {
-    State { names, engineers, stations } = after
+    State { names, engineers, stations, condensers } = after
     is_firm = roles.works_for_firm(tx.role)
 
     only_own_name = names.all_changes(before.names, (member_id, _, _) => member_id == tx.user_id)
@@ -53,5 +59,16 @@ pub State is saved_state.Stored {
     same_stations = stations.all_changes(before.stations, (_, _, _) => false)
     kept_stations = tx.keeps_rule("only the firm changes stations", is_firm or same_stations)
     proved require kept_stations
+
+    same_condensers = condensers.all_changes(before.condensers, (_, _, _) => false)
+    kept_condensers = tx.keeps_rule("only the firm changes condensers", is_firm or same_condensers)
+    proved require kept_condensers
+
+    none_moved = condensers.all_changes(before.condensers, (_, was, now) => {
+      was is none or now is none or was?.owner == now?.owner
+    })
+
+    kept_owners = tx.keeps_rule("a condenser never moves to another station", none_moved)
+    proved require kept_owners
   }
 }

@@ -1,12 +1,15 @@
 // These tests break each rule in `State.rules` on purpose. The mutations never do, so nothing else
 // would notice if a rule were weakened or removed.
 
+const unit = Condenser { design: Design { name: "Unit", rows: 10, columns: 20, new_wall: 1.2 } }
+
 fn sample_state() -> State {
   var sample = State {}
   for id in ["north", "south"] {
     sample.stations.insert(id, Private(id, Station { name: id }))
   }
 
+  sample.condensers.insert("unit", Private("north", unit))
   sample
 }
 
@@ -35,4 +38,13 @@ test "only the firm changes stations" {
 test "only the firm moves engineers" {
   who = each("ivy", "ned")
   expect is_allowed(who, db => db.engineers.put("ned", "south")) == (who == "ivy")
+}
+
+test "only the firm changes condensers" {
+  who = each("ivy", "ned")
+  expect is_allowed(who, db => db.condensers.put("new", Private("north", unit))) == (who == "ivy")
+}
+
+test "a condenser never moves to another station" {
+  expect not is_allowed("ivy", db => db.condensers.put("unit", Private("south", unit)))
 }

@@ -1,30 +1,55 @@
 // The power stations that the firm inspects.
-import calls
+import calls { Edit }
 import unicode
 import server/backend { Staff, Tx, User }
 import server/private_rows { Private }
-import ./access
+import ../share/condenser { Design, Name }
+import ./access { Caller }
 import ./state { State }
 
-pub type StationName = state.Name
-pub data Station { key id: Text, name: StationName }
+pub data Station { key id: Text, name: Name }
 
-export query list(user: User, db: State) -> List<Station> {
-  stations = access.stations(db, user).map((id, station) => Station { id, name: station.name })
+export query list(user: User, db: State) -> List<Station> { visible_to(db, Caller(user)) }
+
+fn visible_to(db: State, caller: Caller) -> List<Station> {
+  stations = access.stations(db, caller).map((id, station) => Station { id, name: station.name })
   stations.sorted_by(station => unicode.name_key(station.name))
 }
 
-export mutation add(staff: Staff, edit db: State, edit tx: Tx, name: StationName) -> Text {
+// ## The overview
+
+pub data Summary { key id: Text, design: Design }
+pub data Site { station: Station, condensers: List<Summary> }
+
+export query overview(user: User, db: State) -> List<Site> {
+  visible_to(db, Caller(user)).map(station => {
+    condensers = access.condensers(db, Caller(user), station.id).map(summarize)
+    Site { station, condensers: condensers.sorted_by(it => unicode.name_key(it.design.name)) }
+  })
+}
+
+fn summarize(found: access.Condenser) -> Summary { Summary { id: found.id, design: found.design } }
+
+// ## Changes
+
+export mutation add(_: Staff, edit db: State, edit tx: Tx, name: Name) -> Text {
   id = tx.new_id()
-  check_name_is_free(db, User.of_staff(staff), id, name)
-  db.stations.insert(id, Private(id, state.Station { name }))
+  save(edit db, tx, id, name)
   id
 }
 
-fn check_name_is_free(db: State, user: User, id: Str, name: Str) {
-  for other_id, other in access.stations(db, user) {
+export mutation rename(_: Staff, edit db: State, edit tx: Tx, id: Text, name: Edit<Name>) -> Name {
+  new_name = name.over(access.station(db, Caller.of_change(tx), id).name)
+  save(edit db, tx, id, new_name)
+  new_name
+}
+
+fn save(edit db: State, tx: Tx, id: Str, name: Name) {
+  for other_id, other in access.stations(db, Caller.of_change(tx)) {
     if other_id != id and unicode.name_key(other.name) == unicode.name_key(name) {
       fail calls.invalid("There's already a station with that name.", field: "name")
     }
   }
+
+  db.stations.put(id, Private(id, state.Station { name }))
 }

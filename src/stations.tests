@@ -17,5 +17,10 @@ test "an inspector adds stations, which are listed by name and can't share one"
     expect tab.is_visible("There's already a station with that name.")
     tab.click("Cancel")
     expect tab.texts(css("section h2")) == ["Northfleet", "Southport"]
+
+    tab.click("Rename Southport")
+    tab.type("Name", "Eastport")
+    tab.click("Save")
+    expect tab.texts(css("section h2")) == ["Eastport", "Northfleet"]
   })
 }

@@ -1,29 +1,87 @@
-// The first screen, which lists the stations that the person may see.
+// The first screen, which has each station that the person may see, with its condensers.
 import icons { Icon }
 import ../../src/account
-import ../../src/stations
+import ../../src/stations { Site, Summary }
+import ./condenser_forms { NewCondenserDialog }
 import ./layout { Shell }
-import ./station_forms { NewStationDialog }
+import ./station_forms { NewStationDialog, RenameDialog }
 
 view Overview() at "/" in Shell {
   live me = await Server.account.me()
-  live all_stations = await Server.stations.list()
+  live sites = await Server.stations.overview()
   var is_adding = false
 
   <title>"Overview"</title>
   <header>
-    <h1>"Stations"</h1>
+    <h1>
+      if @me.works_for_firm { "Stations" } else { "Your condensers" }
+    </h1>
     if @me.works_for_firm {
       <button class="primary" on.click={@is_adding = true}>
         <Icon name={icons.plus}/>"Add a station"
       </button>
     }
   </header>
-  if @all_stations.is_empty() {
-    <p class="empty">"There are no stations yet."</p>
+  if @sites.is_empty() {
+    <p class="empty">
+      if @me.works_for_firm {
+        "There are no stations yet. Add one and its condensers, and then invite its engineer."
+      } else {
+        "You don't belong to a station yet. Ask the inspection firm to add you to yours."
+      }
+    </p>
   }
-  for station in @all_stations {
-    <section><h2>{station.name}</h2></section>
+  for site in @sites key site.station.id {
+    <SiteSection site={site} may_edit={@me.works_for_firm}/>
   }
   if @is_adding { <NewStationDialog on.close={@is_adding = false}/> }
+}
+
+view SiteSection(site: Site, may_edit: Bool) {
+  live station = site.station
+  var is_adding = false
+  var is_renaming = false
+
+  <section class="stack">
+    <header class="row">
+      <h2>{@station.name}</h2>
+      if may_edit {
+        <button
+          class="ghost small end"
+          aria-label="Rename {@station.name}"
+          on.click={@is_renaming = true}
+        >
+          "Rename"
+        </button>
+        <button
+          class="small"
+          aria-label="Add a condenser to {@station.name}"
+          on.click={@is_adding = true}
+        >
+          <Icon name={icons.plus}/>"Add a condenser"
+        </button>
+      }
+    </header>
+    if site.condensers.is_empty() {
+      <p class="empty">"The firm hasn't added a condenser here yet."</p>
+    }
+    <div class="cards">
+      for summary in site.condensers { <CondenserCard summary={summary}/> }
+    </div>
+    if @is_adding {
+      <NewCondenserDialog station={@station} on.close={@is_adding = false}/>
+    }
+    if @is_renaming {
+      <RenameDialog station={@station} on.close={@is_renaming = false}/>
+    }
+  </section>
+}
+
+view CondenserCard(summary: Summary) {
+  <article class="card stack">
+    <hgroup>
+      <h3><a href="/condensers/{summary.id}">{summary.design.name}</a></h3>
+      <p>{summary.design.tube_count().with_noun("tube", "tubes")}</p>
+    </hgroup>
+  </article>
 }

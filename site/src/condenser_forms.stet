@@ -1,0 +1,60 @@
+// The firm's forms for a condenser's design.
+import editing { Draft }
+import router
+import widgets/dialog { Dialog }
+import ../../share/condenser { Design }
+import ../../src/condensers { Heading }
+import ../../src/stations { Station }
+import ./layout { Field, FormButtons }
+
+pub view NewCondenserDialog(station: Station, on.close) {
+  var draft = Draft<Design>.blank()
+
+  <Dialog aria-label="New condenser" on.close={on.close()}>
+    <h2>"New condenser at {station.name}"</h2>
+    <form
+      edits={edit @draft}
+      key={station.id}
+      on.submit={
+        id = await Server.condensers.add(station.id, form)
+        router.push("/condensers/{id}")
+      }
+    >
+      <DesignFields design={edit @draft}/>
+      <FormButtons label="Add condenser" on.cancel={on.close()}/>
+    </form>
+  </Dialog>
+}
+
+pub view EditCondenserDialog(heading: Heading, on.close) {
+  var draft = Draft.of(heading.design)
+
+  <Dialog aria-label="The condenser's design" on.close={on.close()}>
+    <h2>"The condenser's design"</h2>
+    <form
+      edits={edit @draft}
+      key={heading.id}
+      on.submit={
+        await Server.condensers.update(heading.id, form)
+        await on.close()
+      }
+    >
+      <DesignFields design={edit @draft}/>
+      <FormButtons label="Save" on.cancel={on.close()}/>
+    </form>
+  </Dialog>
+}
+
+view DesignFields(edit design: Draft<Design>) {
+  <Field label="Name" value={edit @design.name} required autocomplete="off" autofocus/>
+  <div class="fields">
+    <Field label="Rows" value={edit @design.rows} inputmode="numeric" required/>
+    <Field label="Columns" value={edit @design.columns} inputmode="numeric" required/>
+  </div>
+  <Field
+    label="Wall of a new tube (mm)"
+    value={edit @design.new_wall}
+    inputmode="decimal"
+    required
+  />
+}

@@ -1,0 +1,7 @@
+.cards { display: grid; grid-template-columns: repeat(auto-fill, minmax(min(20rem, 100%), 1fr)); gap: 1rem }
+
+/* A card's one link covers all of it. */
+.card { position: relative }
+.card:hover { border-color: var(--primary) }
+.card a { color: inherit; text-decoration: none }
+.card a::after { content: ""; position: absolute; inset: 0 }

@@ -1,0 +1,52 @@
+// A station's condensers, which the firm describes.
+import calls { Edit }
+import unicode
+import server/backend { Staff, Tx, User }
+import server/private_rows { Private }
+import ../share/condenser { Design }
+import ./access { Caller }
+import ./roles
+import ./state { State }
+
+// What's at the top of each of a condenser's screens.
+pub data Heading { id: Text, station: Text, design: Design, may_inspect: Bool }
+
+export query heading(user: User, db: State, id: Text) -> Heading {
+  found = access.to_see(db, Caller(user), id)
+  Heading {
+    id,
+    station: access.station(db, Caller(user), found.station_id).name,
+    design: found.design,
+    may_inspect: roles.works_for_firm(user.role),
+  }
+}
+
+export mutation add(
+  _: Staff,
+  edit db: State,
+  edit tx: Tx,
+  station_id: Text,
+  design: Design,
+) -> Text {
+  _ = access.station(db, Caller.of_change(tx), station_id)
+  id = tx.new_id()
+  check_name_is_free(db, tx, station_id, id, design.name)
+  db.condensers.insert(id, Private(station_id, state.Condenser { design }))
+  id
+}
+
+export mutation update(edit db: State, edit tx: Tx, id: Text, change: Edit<Design>) -> Design {
+  found = access.to_inspect(db, tx, id)
+  design = change.over(found.design)
+  check_name_is_free(db, tx, found.station_id, id, design.name)
+  db.condensers.put(id, Private(found.station_id, state.Condenser { design }))
+  design
+}
+
+fn check_name_is_free(db: State, tx: Tx, station_id: Str, id: Str, name: Str) {
+  for other in access.condensers(db, Caller.of_change(tx), station_id) {
+    if other.id != id and unicode.name_key(other.design.name) == unicode.name_key(name) {
+      fail calls.invalid("This station already has a condenser with that name.", field: "name")
+    }
+  }
+}

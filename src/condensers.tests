@@ -1,0 +1,55 @@
+import test_tabs { css }
+import server/scenarios
+import ./helpers { set_up, unit_1 }
+import ./main { play }
+import ./stations
+
+test "an inspector adds a condenser and corrects it, and its engineer sees it"
+    with scenarios, test_tabs {
+  play(() => {
+    portal = set_up()
+    tab = portal.ivy.open_tab("/")
+    tab.click("Add a condenser to Northfleet")
+    tab.type("Name", "Unit 2")
+    tab.type("Rows", "400")
+    tab.type("Columns", "60")
+    tab.type("Wall of a new tube (mm)", "0.7")
+    tab.click("Add condenser")
+    expect tab.is_visible("Enter a number from 1 to 300.")
+    tab.type("Rows", "40")
+    tab.click("Add condenser")
+    expect tab.is_visible("Northfleet · 40 rows × 60 columns · 0.700 mm wall when new")
+
+    tab.click("Edit condenser")
+    tab.type("Columns", "50")
+    tab.click("Save")
+    theirs = portal.ned.open_tab("/")
+    expect theirs.texts(css(".card hgroup > *")) == ["Unit 1", "200 tubes", "Unit 2", "2,000 tubes"]
+    expect not theirs.is_visible("Add a station")
+    theirs.click("Unit 2")
+    expect not theirs.is_visible("Edit condenser")
+  })
+}
+
+test "a station can't add or edit a condenser, or see another station's" with scenarios {
+  play(() => {
+    portal = set_up()
+    (ned, sue) = (copy portal.ned, portal.outsider())
+    editing = Server.condensers.update(portal.id, Edit.of(unit_1, Design { ..unit_1, rows: 11 }))
+    expect ned.send(editing) fails e and e.kind is :forbidden
+    expect ned.send(Server.condensers.add(portal.station_id, unit_1)) fails e
+      and e.kind is :forbidden
+    expect sue.send(editing) fails e and e.kind is :not_found
+    expect sue.send(Server.condensers.heading(portal.id)) fails e and e.kind is :not_found
+  })
+}
+
+test "a condenser's name is only taken at its own station" with scenarios {
+  play(() => {
+    portal = set_up()
+    expect portal.ivy.send(Server.condensers.add(portal.station_id, unit_1)) fails e
+      and e.message == "This station already has a condenser with that name."
+    southport = portal.ivy.send(Server.stations.add("Southport"))
+    _ = portal.ivy.send(Server.condensers.add(southport, unit_1))
+  })
+}
