@@ -11,6 +11,7 @@ pub view InviteDialog(choices: List<Station>, is_admin: Bool, on.close) {
 
   <Dialog aria-label="Invitation" on.close={on.close()}>
     <h2>"Invitation"</h2>
+    // allow(unchecked-edit): The form starts blank, and adds someone.
     <form
       on.submit={
         await Server.people.invite(form)
@@ -42,6 +43,7 @@ pub view InviteDialog(choices: List<Station>, is_admin: Bool, on.close) {
 pub view MoveDialog(person: Person, choices: List<Station>, on.close) {
   <Dialog aria-label="Move {person.name}" on.close={on.close()}>
     <h2>"Move {person.name}"</h2>
+    // allow(unchecked-edit): The form starts blank, and doesn't show the station that it replaces.
     <form
       on.submit={
         await Server.people.set_station(person.id, form)

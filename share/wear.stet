@@ -1,0 +1,158 @@
+// What a tube's readings say about its wear. All of the sums are in whole micrometers and days, and
+// a projected wall is rounded down, so rounding never makes a tube look safe.
+import time
+import time { Date }
+import ./condenser { Millimeters, SoundWall, Wall }
+
+pub data Reading { date: Date, wall: Wall }
+
+// The wall lost `lost` in the `days` before the latest reading.
+pub data Rate { lost: Wall, days: Int } where 1 <= days <= 4_000_000
+
+pub fn Rate.per_year(self) -> Millimeters {
+  Millimeters.units((@lost.units * 365 + @days / 2) / @days)
+}
+
+// Over a few days, a probe's error can be more than the wear.
+pub fn Rate.is_rough(self) -> Bool { @days < 30 }
+
+// Walls don't grow back, so `wall` is the thinnest reading, even if the latest was thicker.
+pub data Wear { reading_count: Int, wall: Wall, latest: Reading, rate: Rate? }
+
+// The readings may be in any order.
+pub fn measure(readings: [Reading]) -> Wear? {
+  claim (result is none) == readings.is_empty()
+
+  // A tube with one reading is never given a wear rate.
+  claim if readings.size == 1 { result?.rate is none }
+  claim if result is some(wear) {
+    readings.has(wear.latest)
+      and (every it in readings { it.date.day_number() <= wear.latest.date.day_number() })
+      and (every it in readings { wear.wall <= it.wall })
+      and (any it in readings { wear.wall == it.wall })
+  }
+
+  latest = try readings.max_by(it => it.date.day_number())
+  thinnest = try readings.min_by(it => it.wall.units)
+  rate = fastest_rate(readings, latest)
+  Wear { reading_count: readings.size, wall: thinnest.wall, latest, rate }
+}
+
+// The fastest loss from any earlier reading to the latest, so that a tube whose wear has sped up
+// isn't excused by its quiet years.
+fn fastest_rate(readings: [Reading], latest: Reading) -> Rate? {
+  claim (result is none) == (every it in readings { days_from(it.date, latest.date) <= 0 })
+  claim if result is some(rate) {
+    (any it in readings { rate_between(it, latest) == rate })
+      and (every it in readings { keeps_up_with(rate, it, latest) })
+  }
+
+  var fastest: Rate? = none
+  for earlier in readings {
+    rate = rate_between(earlier, latest) else continue
+    if fastest is some(best) and rate.lost.units * best.days <= best.lost.units * rate.days {
+      continue
+    }
+
+    fastest = rate
+  }
+
+  fastest
+}
+
+// At this rate, the wall would have lost at least what it did between the two readings.
+spec fn keeps_up_with(rate: Rate, earlier: Reading, latest: Reading) -> Bool {
+  days = latest.date.day_number() - earlier.date.day_number()
+  days <= 0 or rate.lost.units * days >= (earlier.wall.units - latest.wall.units) * rate.days
+}
+
+fn rate_between(earlier: Reading, later: Reading) -> Rate? {
+  days = days_from(earlier.date, later.date)
+  if days <= 0 { return none }
+  Rate { lost: Millimeters.units(max(0, earlier.wall.units - later.wall.units)), days }
+}
+
+fn days_from(start: Date, end: Date) -> Int { Int(end.day_number()) - start.day_number() }
+
+// The wall that's projected for `day`, or none if the tube has no rate.
+pub fn Wear.wall_on(self, day: Date) -> Wall? {
+  claim (result is none) == (@rate is none)
+
+  rate = try @rate
+  days = max(0, days_from(@latest.date, day))
+  lost = (rate.lost.units * days).ceil_div(rate.days)
+  Millimeters.units(max(0, @wall.units - lost))
+}
+
+// The first day on which the wall is projected to be below `minimum`. It's none if the tube is
+// too thin already, has no rate, or won't get there within the calendar.
+pub fn Wear.too_thin_from(self, minimum: Wall) -> Date? {
+  rate = try @rate
+  if @wall < minimum or rate.lost.units == 0 { return none }
+  @latest.date.plus_days((@wall.units - minimum.units) * rate.days / rate.lost.units + 1)
+}
+
+pub table Verdict | label: Str         | is_risky: Bool {
+  too_thin        | "Too thin now"     | true
+  wears_out       | "Won't last"       | true
+  unknown         | "One reading only" | false
+  lasts           | "Can wait"         | false
+}
+
+// Whether the wall will still be at least `minimum` on `day`.
+pub fn Wear.verdict(self, minimum: SoundWall, day: Date) -> Verdict {
+  claim (result is :too_thin) == (@wall < minimum)
+  claim (result is :unknown) == (@wall >= minimum and @rate is none)
+  claim (result is :lasts)
+    == (@wall >= minimum
+      and @rate is some(rate)
+      and rate.lost.units * (day.day_number() - @latest.date.day_number())
+        <= (@wall.units - minimum.units) * rate.days)
+
+  if @wall < minimum { return :too_thin }
+  projected = @wall_on(day) else return :unknown
+  if projected < minimum { :wears_out } else { :lasts }
+}
+
+// The harm is a tube that's left to wait and then fails. So one is only said to last if it has been
+// read twice, was never found too thin, and stays thick enough on the straight line from any of
+// its readings through the latest.
+pub proof fn no_failing_tube_waits(
+  readings: [Reading],
+  minimum: SoundWall,
+  day: Date,
+  seen: Reading,
+) {
+  claim if readings.has(seen)
+      and measure(readings) is some(wear)
+      and wear.verdict(minimum, day) is :lasts {
+    span = wear.latest.date.day_number() - seen.date.day_number()
+    ahead = day.day_number() - wear.latest.date.day_number()
+    lost = seen.wall.units - wear.latest.wall.units
+    readings.size >= 2
+      and seen.wall >= minimum
+      and (span == 0
+        or ahead < 0
+        or lost * ahead <= (wear.latest.wall.units - minimum.units) * span)
+  }
+
+  if measure(readings) is some(wear) and wear.rate is some(rate) {
+    slower_wear_fits(
+      rate,
+      seen.wall.units - wear.latest.wall.units,
+      wear.latest.date.day_number() - seen.date.day_number(),
+      day.day_number() - wear.latest.date.day_number(),
+      wear.wall.units - minimum.units,
+    )
+  }
+}
+
+// If wear at `rate` stays within `margin` for the days `ahead`, so does any slower wear.
+proof fn slower_wear_fits(rate: Rate, lost: Int, span: Int, ahead: Int, margin: Int) {
+  claim if span > 0
+      and ahead >= 0
+      and lost * rate.days <= rate.lost.units * span
+      and rate.lost.units * ahead <= margin * rate.days {
+    lost * ahead <= margin * span
+  }
+}

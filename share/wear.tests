@@ -1,0 +1,61 @@
+pub fn day(text: Str) -> Date { Date.parse(text) else panic("that isn't a date") }
+
+fn wear_of(readings: [(Str, Wall)]) -> Wear {
+  measure(readings.map(((date, wall)) => Reading { date: day(date), wall }))
+    else panic("no readings")
+}
+
+test "steady wear is carried on to the shutdown" {
+  wear = wear_of([("2025-01-01", 1.1), ("2027-01-01", 0.9)])
+  expect wear.rate?.per_year() == 0.1
+  expect wear.wall_on(day("2028-01-01")) == 0.8
+  expect wear.too_thin_from(0.8) == day("2028-01-02")
+  expect wear.verdict(0.8, day("2028-01-01")) is :lasts
+  expect wear.verdict(0.8, day("2028-01-02")) is :wears_out
+}
+
+test "one reading gives no rate, though it can show that a tube is too thin" {
+  wear = wear_of([("2027-01-01", 0.7)])
+  expect wear.rate is none and wear.wall_on(day("2028-01-01")) is none
+  expect wear.verdict(0.7, day("2028-01-01")) is :unknown
+  expect wear.verdict(0.701, day("2028-01-01")) is :too_thin
+}
+
+test "the faster of recent and long-term wear is used, whatever order the readings are in" {
+  sped_up = wear_of([("2027-01-01", 0.9), ("2021-01-01", 1.15), ("2026-01-01", 1.1)])
+  expect sped_up.rate == Rate { lost: 0.2, days: 365 }
+  slowed = wear_of([("2026-01-01", 0.91), ("2027-01-01", 0.9), ("2025-01-01", 1.2)])
+  expect slowed.rate == Rate { lost: 0.3, days: 730 }
+}
+
+test "a thicker reading doesn't grow the wall back" {
+  wear = wear_of([("2025-01-01", 0.65), ("2027-01-01", 0.9)])
+  expect wear.rate?.per_year() == 0.0 and wear.wall_on(day("2030-01-01")) == 0.65
+  expect wear.verdict(0.7, day("2028-01-01")) is :too_thin
+  expect wear.too_thin_from(0.6) is none
+}
+
+test "the extremes stay in range" {
+  sudden = wear_of([("2027-01-01", 10.0), ("2027-01-02", 0.001)])
+  expect sudden.wall_on(day("9999-12-31")) == 0.0 and sudden.rate?.is_rough() == true
+  slow = wear_of([("1950-01-01", 10.0), ("2027-01-01", 9.999)])
+  expect slow.too_thin_from(0.5) is none
+}
+
+type Micrometers = Int where 1 <= it <= 1_500
+type DayCount = Int where 0 <= it <= 4_000
+
+test "a tube stops lasting on just the day that it's said to become too thin" (
+  points: List<(DayCount, Micrometers)>,
+  least: Micrometers,
+) {
+  readings = points.map(((days, wall)) => Reading {
+    date: Date.from_day_number(18_000 + days),
+    wall: Millimeters.units(wall),
+  })
+
+  (wear, minimum) = (measure(readings) else return, Millimeters.units(least))
+  first_day = wear.too_thin_from(minimum) else return
+  expect wear.verdict(minimum, first_day) is :wears_out
+  expect wear.verdict(minimum, first_day.plus_days(-1) else never) is :lasts
+}
