@@ -13,7 +13,17 @@ pub type SoundWall = Millimeters where 0 < it <= 10, "Enter a thickness above 0,
 // The number of a row or a column.
 pub type Line = Int where 1 <= it <= max_lines, "Enter a number from 1 to 300."
 
+pub data Position { row: Line, column: Line }
+
+pub Position is Ordered
+
+pub fn Position.label(self) -> Text { "R{@row} C{@column}" }
+
 // `new_wall` is the thickness of a tube that has never been used.
 pub data Design { name: Name, rows: Line, columns: Line, new_wall: SoundWall }
 
 pub fn Design.tube_count(self) -> Int { @rows * @columns }
+
+pub fn Design.has_tube_at(self, position: Position) -> Bool {
+  position.row <= @rows and position.column <= @columns
+}

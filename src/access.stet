@@ -3,7 +3,8 @@
 import calls
 import server/backend { Tx, User }
 import server/private_rows { Private, Reader }
-import ../share/condenser { Design }
+import ../share/condenser { Design, Line, Position }
+import ../share/wear { Reading }
 import ./roles
 import ./state { State, Station }
 
@@ -79,4 +80,26 @@ pub fn to_inspect(db: State, tx: Tx, id: Str) -> Condenser {
 pub fn condensers(db: State, caller: Caller, station_id: Str) -> List<Condenser> {
   if reader_for(db, caller, station_id) is none { return [] }
   db.condensers.all_with_key(it => it.station, station_id).keys().map(id => to_see(db, caller, id))
+}
+
+// ## A condenser's rows
+
+pub fn Condenser.key_of(self, position: Position) -> (Text, Line, Line) {
+  (@id, position.row, position.column)
+}
+
+// The readings of each tube that has any, by row and then column.
+pub fn Condenser.tubes(self, db: State) -> Map<Position, List<Reading>> {
+  var tubes = Map<Position, List<Reading>>()
+  for stored in db.tubes.all().under(@id) {
+    (_, row, column) = stored.key()
+    tubes[Position { row, column }] = unlock(stored.value(), @reader).readings
+  }
+
+  tubes
+}
+
+pub fn Condenser.readings(self, db: State, position: Position) -> List<Reading> {
+  stored = db.tubes.get(@key_of(position)) else return []
+  unlock(stored, @reader).readings
 }

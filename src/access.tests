@@ -2,11 +2,12 @@ import server/access_test { Customer }
 import server/scenarios { anonymous }
 import server/two_worlds
 import ./account { joined, signed_in }
-import ./helpers { unit_1 }
+import ./helpers { entry, unit_1 }
 import ./main { play }
 import ./people { invited }
 import ./stations
 import ./condensers
+import ./readings
 
 // This fails if a user can see or change what's another's, or use what's only for staff. It finds
 // each export by itself, so keep it when you replace the example. If the app is meant to share
@@ -41,6 +42,9 @@ const only_for_firm: List<Text> = [
   "/_calls/stations/rename",
   "/_calls/condensers/add",
   "/_calls/condensers/update",
+  "/_calls/readings/add",
+  "/_calls/readings/correct",
+  "/_calls/readings/remove",
 ]
 
 // List what a lower role may use after `except`, so that a route that's added later is refused too.
@@ -54,7 +58,8 @@ const only_for_admins = """
 fn set_up_users(name: Str) -> Customer {
   (signed_out, admin) = (joined("old-{name}"), signed_in("admin"))
   station_id = admin.send(Server.stations.add("{name} station"))
-  _ = admin.send(Server.condensers.add(station_id, Design { ..unit_1, name: "{name} unit" }))
+  id = admin.send(Server.condensers.add(station_id, Design { ..unit_1, name: "{name} unit" }))
+  admin.send(Server.readings.add(id, entry("2027-01-01", 1, 1, 0.5)))
   (engineer, _) = invited(name, :engineer, station_id)
   expect signed_out.post("/_calls/sign_out", "").status() == 204
   ((clerk, _), (leaver, leaver_id)) =

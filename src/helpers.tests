@@ -1,6 +1,8 @@
 // What the scenes share.
 import server/scenarios { TestClient }
-import ../share/condenser { Design }
+import ../share/condenser { Design, Line, Position, Wall }
+import ../share/wear { day }
+import ./readings { Entry }
 import ./people { invited }
 import ./stations
 import ./condensers
@@ -20,4 +22,15 @@ pub fn set_up() -> Portal {
 // Adds the station Southport, and returns its engineer, Sue.
 pub fn Portal.outsider(self) -> TestClient {
   invited("sue", :engineer, @ivy.send(Server.stations.add("Southport"))).0
+}
+
+pub fn at(row: Line, column: Line) -> Position { Position { row, column } }
+
+pub fn entry(date: Str, row: Line, column: Line, wall: Wall) -> Entry {
+  Entry { date: day(date), row, column, wall }
+}
+
+// Has Ivy enter these readings.
+pub fn Portal.read(self, entries: [Entry]) {
+  for it in entries { @ivy.send(Server.readings.add(@id, it)) }
 }

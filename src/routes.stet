@@ -6,6 +6,7 @@ import ./account_mail
 import ./stations
 import ./condensers
 import ./people
+import ./readings
 import ./reset
 import ./state { database }
 
@@ -21,6 +22,7 @@ pub fn add(edit router: backend.Router) {
   account.add_routes(edit router)
   condensers.add_routes(edit router)
   people.add_routes(edit router)
+  readings.add_routes(edit router)
   reset.add_routes(edit router)
   stations.add_routes(edit router)
   backend.add_sign_out(edit router, database)

@@ -4,12 +4,18 @@ import server/members
 import server/private_rows { Private }
 import server/saved_state
 import server/store
-import ../share/condenser { Design, Name }
+import ../share/condenser { Design, Line, Name }
+import ../share/wear { Reading }
 import ./roles
 import ./roles { Role }
 
 pub data Station { name: Name }
 pub data Condenser { design: Design }
+
+// The readings are oldest first, and there's at most one for each day.
+pub data Tube { readings: List<Reading> }
+  where not readings.is_empty()
+    and (every i in 1..readings.size { readings[i - 1].date < readings[i].date })
 
 pub data CondenserIndexes { station: store.Index<Text> }
 
@@ -24,6 +30,9 @@ pub type State {
   pub stations: store.Table<Text, Private<Station>> = store.Table(),  // by id
   pub condensers: store.Table<Text, Private<Condenser>, store.InMemory, CondenserIndexes> =
     store.Table(),
+
+  // By condenser, row and column.
+  pub tubes: store.Table<(Text, Line, Line), Private<Tube>> = store.Table(),
 }
 
 pub State is store.Tables
@@ -46,7 +55,7 @@ pub State is saved_state.Stored {
 
   // This runs after every change. If a rule is broken, nothing is saved.
   fn rules(before: State, after: State, edit tx: saved_state.Tx) {
-    State { names, engineers, stations, condensers } = after
+    State { names, engineers, stations, condensers, tubes } = after
     is_firm = roles.works_for_firm(tx.role)
 
     only_own_name = names.all_changes(before.names, (member_id, _, _) => member_id == tx.user_id)
@@ -70,5 +79,9 @@ pub State is saved_state.Stored {
 
     kept_owners = tx.keeps_rule("a condenser never moves to another station", none_moved)
     proved require kept_owners
+
+    same_tubes = tubes.all_changes(before.tubes, (_, _, _) => false)
+    kept_tubes = tx.keeps_rule("only the firm changes readings", is_firm or same_tubes)
+    proved require kept_tubes
   }
 }

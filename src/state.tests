@@ -1,7 +1,13 @@
 // These tests break each rule in `State.rules` on purpose. The mutations never do, so nothing else
 // would notice if a rule were weakened or removed.
+import ../share/condenser { Wall }
+import ../share/wear { day }
 
 const unit = Condenser { design: Design { name: "Unit", rows: 10, columns: 20, new_wall: 1.2 } }
+
+fn tube_with(wall: Wall) -> Private<Tube> {
+  Private("north", Tube { readings: [Reading { date: day("2027-01-01"), wall }] })
+}
 
 fn sample_state() -> State {
   var sample = State {}
@@ -10,6 +16,7 @@ fn sample_state() -> State {
   }
 
   sample.condensers.insert("unit", Private("north", unit))
+  sample.tubes.insert(("unit", 1, 1), tube_with(0.9))
   sample
 }
 
@@ -47,4 +54,10 @@ test "only the firm changes condensers" {
 
 test "a condenser never moves to another station" {
   expect not is_allowed("ivy", db => db.condensers.put("unit", Private("south", unit)))
+}
+
+test "only the firm changes readings" {
+  who = each("ivy", "ned")
+  expect is_allowed(who, db => db.tubes.put(("unit", 1, 1), tube_with(1.1))) == (who == "ivy")
+  expect is_allowed(who, db => db.tubes.remove(("unit", 1, 1))) == (who == "ivy")
 }

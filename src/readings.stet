@@ -1,0 +1,147 @@
+// Wall thickness readings, which only the firm may change.
+import calls { Edit, Seen }
+import fields
+import time { Date }
+import server/backend { Now, Tx, User }
+import server/private_rows { Private }
+import ../share/condenser { Design, Line, Position, Wall }
+import ../share/wear { Reading }
+import ./access { Caller, Condenser }
+import ./state { State, Tube }
+
+// A reading, and the tube that it's of.
+pub data Entry { date: Date, row: Line, column: Line, wall: Wall }
+
+pub Entry is fields.Fields
+
+fn Entry.position(self) -> Position { Position { row: @row, column: @column } }
+
+// ## Looking
+
+pub data Inspection { key date: Date, reading_count: Int }
+
+// `inspections` has each day that has readings, newest first, and `entries` has those of `shown`.
+pub data Log { inspections: List<Inspection>, shown: Date?, entries: List<Entry> }
+
+// If `date` has no readings, this shows the latest day that does.
+export query log(user: User, db: State, id: Text, date: Date?) -> Log {
+  var by_date = Map<Date, List<Entry>>()
+  for position, readings in access.to_see(db, Caller(user), id).tubes(db) {
+    for it in readings {
+      entry = Entry { date: it.date, row: position.row, column: position.column, wall: it.wall }
+      by_date.get_or_insert(it.date, []).push(entry)
+    }
+  }
+
+  dates = by_date.keys().sorted().reversed()
+  shown = (dates.first_where(it => it == date) else dates.first())
+    else return Log { inspections: [], shown: none, entries: [] }
+  inspections = dates.map(it => Inspection { date: it, reading_count: by_date[it].size })
+  Log { inspections, shown, entries: by_date[shown] }
+}
+
+// ## Changing
+
+export mutation add(edit db: State, edit tx: Tx, id: Text, entry: Entry) {
+  found = access.to_inspect(db, tx, id)
+  if problem_with(db, found, entry, tx.now) is some(problem) {
+    fail calls.invalid(problem.message, field: problem.field)
+  }
+
+  _ = save_if_new(edit db, found, entry)
+}
+
+export mutation correct(
+  edit db: State,
+  edit tx: Tx,
+  id: Text,
+  position: Position,
+  date: Date,
+  change: Edit<Wall>,
+) -> Wall {
+  found = access.to_inspect(db, tx, id)
+  saved = saved_wall(db, found, position, date) else fail already_removed()
+  wall = change.over(saved)
+  if wall == saved { return wall }
+  if wall_problem(found.design, wall) is some(message) { fail calls.invalid(message) }
+  set_wall(edit db, found, position, date, wall)
+  wall
+}
+
+export mutation remove(edit db: State, edit tx: Tx, id: Text, seen: Seen<List<Entry>>) {
+  found = access.to_inspect(db, tx, id)
+  current = seen.value.filter_map(entry => {
+    Entry { ..entry, wall: try saved_wall(db, found, entry.position(), entry.date) }
+  })
+
+  if current.is_empty() { fail already_removed() }
+  seen.check_unchanged(current)
+  for entry in current { set_wall(edit db, found, entry.position(), entry.date, none) }
+}
+
+fn already_removed() -> calls.CallError { calls.not_found("That has already been removed.") }
+
+// ## Checking an entry
+
+data Problem { field: Text, message: Text }
+
+fn problem_with(db: State, found: Condenser, entry: Entry, now: Moment) -> Problem? {
+  Design { rows, columns, .. } = found.design
+  if entry.row > rows {
+    return Problem { field: "row", message: "The last row is {rows}." }
+  }
+
+  if entry.column > columns {
+    return Problem { field: "column", message: "The last column is {columns}." }
+  }
+
+  if date_problem(entry.date, now) is some(message) { return Problem { field: "date", message } }
+  if wall_problem(found.design, entry.wall) is some(message) {
+    return Problem { field: "wall", message }
+  }
+
+  saved = try saved_wall(db, found, entry.position(), entry.date)
+  if saved == entry.wall { return none }
+  Problem {
+    field: "wall",
+    message: "{entry.position().label()} already has a reading of {saved} mm for that day.",
+  }
+}
+
+fn date_problem(date: Date, now: Moment) -> Text? {
+  // The inspector's day may be up to 14 hours ahead of UTC.
+  if date > time.date(now + 14h) { return "A reading can't be dated in the future." }
+  if date.year < 1950 { return "A reading can't be dated before 1950." }
+  none
+}
+
+// This catches a slipped decimal point, which would otherwise look like very fast wear later on.
+fn wall_problem(design: Design, wall: Wall) -> Text? {
+  if wall.units * 4 <= design.new_wall.units * 5 { return none }
+  "{wall} mm is far thicker than a new tube, which is {design.new_wall} mm."
+}
+
+// ## Rows
+
+fn saved_wall(db: State, found: Condenser, position: Position, date: Date) -> Wall? {
+  found.readings(db, position).first_where(it => it.date == date)?.wall
+}
+
+// Returns false if the tube already has a reading for that day.
+fn save_if_new(edit db: State, found: Condenser, entry: Entry) -> Bool {
+  if saved_wall(db, found, entry.position(), entry.date) is not none { return false }
+  set_wall(edit db, found, entry.position(), entry.date, entry.wall)
+  true
+}
+
+// Replaces the tube's reading for that day, or removes it if `wall` is none.
+fn set_wall(edit db: State, found: Condenser, position: Position, date: Date, wall: Wall?) {
+  var readings = found.readings(db, position).filter(it => it.date != date)
+  if wall is some(measured) { readings.push(Reading { date, wall: measured }) }
+  readings.sort_by(it => it.date)
+  if readings.is_empty() {
+    db.tubes.remove(found.key_of(position))
+  } else {
+    db.tubes.put(found.key_of(position), Private(found.station_id, Tube { readings }))
+  }
+}

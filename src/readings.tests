@@ -1,0 +1,103 @@
+import tasks
+import server/scenarios { kill, start }
+import ../share/wear { day }
+import ./helpers { Portal, at, entry, set_up, unit_1 }
+import ./main { play }
+import ./condensers
+
+fn walls_on(portal: Portal, date: Str) -> List<Wall> {
+  portal.ned.send(Server.readings.log(portal.id, day(date))).entries.map(it => it.wall)
+}
+
+test "a reading that can't be right is refused, with the reason" with scenarios {
+  play(() => {
+    portal = set_up()
+    portal.read([entry("2027-03-01", 10, 20, 1.5)])
+    for (wrong, reason) in [
+      (entry("2027-03-01", 11, 1, 1.0), "The last row is 10."),
+      (entry("2027-03-01", 1, 21, 1.0), "The last column is 20."),
+      (entry("2027-03-02", 1, 1, 1.0), "A reading can't be dated in the future."),
+      (entry("0227-03-01", 1, 1, 1.0), "A reading can't be dated before 1950."),
+      (
+        entry("2027-03-01", 1, 1, 1.501),
+        "1.501 mm is far thicker than a new tube, which is 1.200 mm.",
+      ),
+      (entry("2027-03-01", 10, 20, 1.0), "R10 C20 already has a reading of 1.500 mm for that day."),
+    ] {
+      expect portal.ivy.send(Server.readings.add(portal.id, wrong)) fails e and e.message == reason
+    }
+
+    expect walls_on(portal, "2027-03-01") == [1.5]
+  })
+}
+
+test "a reading is kept once, even if it's sent again after the server is killed" with scenarios {
+  play(() => {
+    portal = set_up()
+    portal.read([entry("2027-01-01", 1, 1, 0.9)])
+    kill()
+    start([])
+    expect walls_on(portal, "2027-01-01") == [0.9]
+    portal.read([entry("2027-01-01", 1, 1, 0.9)])
+    expect walls_on(portal, "2027-01-01") == [0.9]
+  })
+}
+
+test "of several readings of one tube that are sent at once, one is kept" with scenarios {
+  play(() => {
+    portal = set_up()
+    rivals = [entry("2027-01-01", 1, 1, 0.9), entry("2027-01-01", 1, 1, 0.8)]
+    replies =
+      tasks.map_index(2, i => portal.ivy.post_call(Server.readings.add(portal.id, rivals[i])))
+    kept = replies.find_where(reply => reply.status() < 300) else panic("both were refused")
+    expect replies[1 - kept].contains("already has a reading")
+    expect walls_on(portal, "2027-01-01") == [rivals[kept].wall]
+  })
+}
+
+test "a station can't add, correct or remove a reading" with scenarios {
+  play(() => {
+    (portal, first) = (set_up(), entry("2027-01-01", 1, 1, 0.9))
+    portal.read([first])
+    for (engineer, kind) in [
+      (copy portal.ned, calls.CallErrorKind.forbidden),
+      (portal.outsider(), calls.CallErrorKind.not_found),
+    ] {
+      adding = Server.readings.add(portal.id, entry("2027-01-01", 2, 2, 1.0))
+      correcting = Server.readings.correct(portal.id, at(1, 1), first.date, Edit.of(0.9, 1.1))
+      expect engineer.send(adding) fails e and e.kind == kind
+      expect engineer.send(correcting) fails e and e.kind == kind
+      expect engineer.send(Server.readings.remove(portal.id, Seen.of([first]))) fails e
+        and e.kind == kind
+    }
+
+    expect walls_on(portal, "2027-01-01") == [0.9]
+  })
+}
+
+test "a reading that has been corrected isn't removed or overwritten unseen" with scenarios {
+  play(() => {
+    (portal, first) = (set_up(), entry("2027-01-01", 1, 1, 0.9))
+    portal.read([first])
+    _ = portal.ivy.send(Server.readings.correct(portal.id, at(1, 1), first.date, Edit.of(0.9, 1.1)))
+    correcting = Server.readings.correct(portal.id, at(1, 1), first.date, Edit.of(0.9, 0.5))
+    expect portal.ivy.send(correcting) fails e and e.code == "changed_elsewhere"
+    expect portal.ivy.send(Server.readings.remove(portal.id, Seen.of([first]))) fails e
+      and e.code == "changed_elsewhere"
+
+    portal.ivy.send(Server.readings.remove(portal.id, Seen.of([Entry { ..first, wall: 1.1 }])))
+    expect walls_on(portal, "2027-01-01").is_empty()
+  })
+}
+
+test "a condenser can't shrink past a tube that has a reading" with scenarios {
+  play(() => {
+    portal = set_up()
+    portal.read([entry("2027-01-01", 9, 2, 0.9)])
+    too_small = Edit.of(unit_1, Design { ..unit_1, rows: 8 })
+    expect portal.ivy.send(Server.condensers.update(portal.id, too_small)) fails e
+      and e.message == "R9 C2 is on record, and would be outside the condenser."
+    just_enough = Edit.of(unit_1, Design { ..unit_1, rows: 9, columns: 2 })
+    _ = portal.ivy.send(Server.condensers.update(portal.id, just_enough))
+  })
+}
