@@ -10,6 +10,7 @@
 .me small { display: block; text-transform: capitalize }
 .short-form { max-width: 26rem }
 .fields { display: grid; grid-template-columns: repeat(auto-fit, minmax(7rem, 1fr)); gap: 1rem; align-items: start }
+.fields > button { margin-block-start: 1.6rem }
 .entrance { max-width: 28rem; padding-block-start: 10vh }
 .masthead { display: grid; justify-items: center; gap: 0.25rem; text-align: center }
 .masthead svg { width: 3rem; height: 3rem; color: var(--primary-text) }

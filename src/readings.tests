@@ -1,4 +1,5 @@
 import tasks
+import test_tabs { BrowserTab, css, role }
 import server/scenarios { kill, start }
 import ../share/wear { day }
 import ./helpers { Portal, at, entry, set_up, unit_1 }
@@ -99,5 +100,40 @@ test "a condenser can't shrink past a tube that has a reading" with scenarios {
       and e.message == "R9 C2 is on record, and would be outside the condenser."
     just_enough = Edit.of(unit_1, Design { ..unit_1, rows: 9, columns: 2 })
     _ = portal.ivy.send(Server.condensers.update(portal.id, just_enough))
+  })
+}
+
+// ## Through the page
+
+fn enter(tab: BrowserTab, row: Str, column: Str, wall: Str) {
+  tab.type(role(:field, "Row"), row)
+  tab.type(role(:field, "Column"), column)
+  tab.type(role(:field, "Wall (mm)"), wall)
+  tab.click("Save reading")
+}
+
+test "an inspector enters readings one after another, and the engineer can only look"
+    with scenarios, test_tabs {
+  play(() => {
+    portal = set_up()
+    portal.read([entry("2027-02-01", 7, 7, 1.0)])
+    tab = portal.ivy.open_tab("/condensers/{portal.id}/readings")
+    expect tab.value("Date") == "2027-03-01"
+    tab.type("Date", "2026-05-04")
+    enter(tab, "3", "12", "0.95")
+    expect tab.is_visible("Saved 0.950 mm for R3 C12.") and tab.is_focused(css("#row"))
+    enter(tab, "11", "4", "1.1")
+    expect tab.is_visible("The last row is 10.")
+    enter(tab, "2", "4", "1.1")
+    expect tab.texts(css("tbody tr")) == ["2 4 1.100", "3 12 0.950"]
+
+    theirs = portal.ned.open_tab("/condensers/{portal.id}/readings")
+    expect theirs.texts(css(".days small")) == ["1 reading", "2 readings"]
+    expect theirs.texts(css("tbody tr")) == ["7 7 1.000"]
+    expect not theirs.is_visible("Save reading") and not theirs.is_visible("Remove this day")
+
+    tab.click("Remove this day")
+    tab.click("Remove")
+    expect tab.texts(css(".days strong")) == ["Feb 1, 2027"]
   })
 }

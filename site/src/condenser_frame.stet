@@ -3,7 +3,16 @@ import icons { Icon }
 import ../../src/condensers { Heading }
 import ./condenser_forms { EditCondenserDialog }
 
-pub view CondenserFrame(heading: Heading, children: view()) {
+pub table Part | label: Str {
+  plan         | "Plan"
+  readings     | "Readings"
+}
+
+fn Part.address(self, id: Str) -> Href {
+  if self is :plan { "/condensers/{id}" } else { "/condensers/{id}/{@name}" }
+}
+
+pub view CondenserFrame(heading: Heading, current: Part, children: view()) {
   live design = heading.design
   var is_editing = false
 
@@ -22,6 +31,13 @@ pub view CondenserFrame(heading: Heading, children: view()) {
       </button>
     }
   </header>
+  <nav class="parts" aria-label="This condenser">
+    for part in Part.all key part {
+      <a href={part.address(heading.id)} aria-current={if part == current { "page" }}>
+        {part.label}
+      </a>
+    }
+  </nav>
   children()
   if @is_editing {
     <EditCondenserDialog heading={heading} on.close={@is_editing = false}/>

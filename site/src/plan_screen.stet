@@ -6,7 +6,7 @@ import ./layout { Shell }
 view PlanScreen(id: Text) at "/condensers/{id}" in Shell {
   live heading = await Server.condensers.heading(id)
 
-  <CondenserFrame heading={@heading}>
+  <CondenserFrame heading={@heading} current={:plan}>
     <p class="empty">"The firm hasn't entered any readings yet."</p>
   </CondenserFrame>
 }

@@ -1,0 +1,39 @@
+// The firm's forms for one reading.
+import locale
+import time { Date }
+import ../../share/condenser { Position }
+import ../../src/readings { Entry }
+import ./layout { Field }
+
+// An inspector enters many readings in a row, so the date stays, and the focus goes back to Row.
+pub view NewReadingForm(id: Text, on.save: Date) {
+  var date = locale.local_date(Clock.now())
+  var last_saved = ""
+
+  fn save(entry: Entry) {
+    @last_saved = ""
+    await Server.readings.add(id, entry)
+    position = Position { row: entry.row, column: entry.column }
+    @last_saved = "Saved {entry.wall} mm for {position.label()}."
+    await on.save(entry.date)
+  }
+
+  <div class="card stack">
+    <h2>"Enter a reading"</h2>
+    <form
+      class="fields"
+      on.submit={
+        await save(form)
+        form.reset()
+        Window.focus("row")
+      }
+    >
+      <Field label="Date" name="date" type="date" value={edit @date} required/>
+      <Field label="Row" name="row" id="row" inputmode="numeric" autocomplete="off" required/>
+      <Field label="Column" name="column" inputmode="numeric" autocomplete="off" required/>
+      <Field label="Wall (mm)" name="wall" inputmode="decimal" autocomplete="off" required/>
+      <button class="primary">"Save reading"</button>
+    </form>
+    <p role="status" class="success">{@last_saved}</p>
+  </div>
+}

@@ -1,0 +1,81 @@
+// A condenser's readings, a day at a time. The firm enters them here.
+import calls
+import locale
+import time { Date }
+import extra/data_table
+import widgets/dialog
+import ../../src/condensers
+import ../../src/readings { Entry }
+import ./condenser_frame { CondenserFrame }
+import ./layout { Shell }
+import ./reading_forms { NewReadingForm }
+
+view ReadingsScreen(id: Text, edit date: Date? = none) at "/condensers/{id}/readings" in Shell {
+  live heading = await Server.condensers.heading(id)
+  live log = await Server.readings.log(id, @date)
+
+  <CondenserFrame heading={@heading} current={:readings}>
+    if @heading.may_inspect {
+      <NewReadingForm id={id} on.save={@date = value}/>
+    } else {
+      <p class="muted">
+        "The inspection firm enters these. If one looks wrong, ask them to check it."
+      </p>
+    }
+    if @log.shown is some(shown) {
+      <div class="log">
+        <nav aria-label="Inspections" class="days">
+          for inspection in @log.inspections {
+            <a
+              href="/condensers/{id}/readings?date={inspection.date}"
+              aria-current={if inspection.date == shown { "true" }}
+            >
+              <strong>{locale.date(inspection.date)}</strong>
+              <small>{inspection.reading_count.with_noun("reading", "readings")}</small>
+            </a>
+          }
+        </nav>
+        <Day
+          id={id}
+          date={shown}
+          entries={@log.entries}
+          may_edit={@heading.may_inspect}
+          key={shown}
+        />
+      </div>
+    } else {
+      <p class="empty">"There are no readings yet."</p>
+    }
+  </CondenserFrame>
+}
+
+view Day(id: Text, date: Date, entries: List<Entry>, may_edit: Bool) {
+  live columns = [
+    data_table.column("row", "Row"),
+    data_table.column("column", "Column"),
+    data_table.column("wall", "Wall (mm)"),
+  ]
+  live table = data_table.table(entries, entry => "{entry.row} {entry.column}", @columns)
+  live decision = calls.deciding_on(entries)
+
+  action remove_all() {
+    skip if running
+
+    title: Text = "Remove the readings of {locale.date(date)}?"
+    detail: Text = "{entries.size.with_noun("tube", "tubes")} will be judged without them."
+    if await dialog.confirm(title, detail, accept: "Remove", is_destructive: true) {
+      await Server.readings.remove(id, @decision.seen)
+    }
+  }
+
+  <div class="stack">
+    <header class="row">
+      <h2>"Readings of {locale.date(date)}"</h2>
+      if may_edit {
+        <button class="ghost small end" on.click={remove_all()}>"Remove this day"</button>
+      }
+    </header>
+    <data_table.Table table={@table} label="Readings" cards={false}/>
+    <data_table.Footer table={@table}/>
+  </div>
+}
