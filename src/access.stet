@@ -5,6 +5,7 @@ import server/backend { Tx, User }
 import server/private_rows { Private, Reader }
 import ../share/condenser { Design, Line, Position }
 import ../share/wear { Reading }
+import ./plan { Plan }
 import ./roles
 import ./state { State, Station }
 
@@ -77,6 +78,20 @@ pub fn to_inspect(db: State, tx: Tx, id: Str) -> Condenser {
   found
 }
 
+// For a change to its terms or its plugs.
+pub fn to_decide(db: State, tx: Tx, id: Str) -> Condenser {
+  found = to_see(db, Caller.of_change(tx), id)
+  if roles.works_for_firm(tx.role) {
+    fail calls.forbidden("Only the station's engineer can decide that.")
+  }
+
+  found
+}
+
+// What the page should offer to someone who can see a condenser.
+pub fn Caller.may_inspect(self) -> Bool { roles.works_for_firm(@rank) }
+pub fn Caller.may_decide(self) -> Bool { not roles.works_for_firm(@rank) }
+
 pub fn condensers(db: State, caller: Caller, station_id: Str) -> List<Condenser> {
   if reader_for(db, caller, station_id) is none { return [] }
   db.condensers.all_with_key(it => it.station, station_id).keys().map(id => to_see(db, caller, id))
@@ -103,3 +118,6 @@ pub fn Condenser.readings(self, db: State, position: Position) -> List<Reading> 
   stored = db.tubes.get(@key_of(position)) else return []
   unlock(stored, @reader).readings
 }
+
+// It's none until the station has set its terms.
+pub fn Condenser.plan(self, db: State) -> Plan? { unlock(try db.plans.get(@id), @reader) }

@@ -1,13 +1,15 @@
+import calls { Edit }
 import server/access_test { Customer }
 import server/scenarios { anonymous }
 import server/two_worlds
 import ./account { joined, signed_in }
-import ./helpers { entry, unit_1 }
+import ./helpers { entry, unit_1, usual_terms }
 import ./main { play }
 import ./people { invited }
 import ./stations
 import ./condensers
 import ./readings
+import ./planning
 
 // This fails if a user can see or change what's another's, or use what's only for staff. It finds
 // each export by itself, so keep it when you replace the example. If the app is meant to share
@@ -64,11 +66,16 @@ fn set_up_users(name: Str) -> Customer {
   expect signed_out.post("/_calls/sign_out", "").status() == 204
   ((clerk, _), (leaver, leaver_id)) =
     (invited("clerk-{name}", :inspector), invited("left-{name}", :engineer, station_id))
+  _ = engineer.send(Server.planning.set_terms(id, Edit.of(none, some(usual_terms()))))
   Customer {
     people: [engineer],
     staff: [copy admin, copy clerk],  // They may see every user's data.
     staff_only: only_for_firm,
-    refused: [(signed_out, "/_calls/account/me"), (clerk, only_for_admins)],
+    refused: [
+      (signed_out, "/_calls/account/me"),
+      (copy clerk, only_for_admins),
+      (clerk, "/_calls/planning/*"),
+    ],
     leavers: [(leaver, admin.new_call(Server.people.set_disabled(leaver_id, true)))],
   }
 }

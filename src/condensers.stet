@@ -4,20 +4,30 @@ import unicode
 import server/backend { Staff, Tx, User }
 import server/private_rows { Private }
 import ../share/condenser { Design }
+import ../share/terms { Terms }
 import ./access { Caller }
-import ./roles
 import ./state { State }
 
 // What's at the top of each of a condenser's screens.
-pub data Heading { id: Text, station: Text, design: Design, may_inspect: Bool }
+pub data Heading {
+  id: Text,
+  station: Text,
+  design: Design,
+  terms: Terms?,
+  may_inspect: Bool,
+  may_decide: Bool,
+}
 
 export query heading(user: User, db: State, id: Text) -> Heading {
-  found = access.to_see(db, Caller(user), id)
+  caller = Caller(user)
+  found = access.to_see(db, caller, id)
   Heading {
     id,
-    station: access.station(db, Caller(user), found.station_id).name,
+    station: access.station(db, caller, found.station_id).name,
     design: found.design,
-    may_inspect: roles.works_for_firm(user.role),
+    terms: found.plan(db)?.terms,
+    may_inspect: caller.may_inspect(),
+    may_decide: caller.may_decide(),
   }
 }
 

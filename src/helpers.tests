@@ -1,11 +1,14 @@
 // What the scenes share.
+import calls { Edit }
 import server/scenarios { TestClient }
 import ../share/condenser { Design, Line, Position, Wall }
+import ../share/terms { Terms }
 import ../share/wear { day }
 import ./readings { Entry }
 import ./people { invited }
 import ./stations
 import ./condensers
+import ./planning
 
 pub const unit_1 = Design { name: "Unit 1", rows: 10, columns: 20, new_wall: 1.2 }
 
@@ -33,4 +36,14 @@ pub fn entry(date: Str, row: Line, column: Line, wall: Wall) -> Entry {
 // Has Ivy enter these readings.
 pub fn Portal.read(self, entries: [Entry]) {
   for it in entries { @ivy.send(Server.readings.add(@id, it)) }
+}
+
+pub fn usual_terms() -> Terms {
+  Terms { shutdown: day("2028-01-01"), minimum: 0.7, plug_limit: 3 }
+}
+
+// Has Ned set these terms.
+pub fn Portal.set_terms(self, terms: Terms) {
+  saved = @ned.send(Server.condensers.heading(@id)).terms
+  _ = @ned.send(Server.planning.set_terms(@id, Edit.of(saved, some(terms))))
 }

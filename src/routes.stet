@@ -6,6 +6,7 @@ import ./account_mail
 import ./stations
 import ./condensers
 import ./people
+import ./planning
 import ./readings
 import ./reset
 import ./state { database }
@@ -22,6 +23,7 @@ pub fn add(edit router: backend.Router) {
   account.add_routes(edit router)
   condensers.add_routes(edit router)
   people.add_routes(edit router)
+  planning.add_routes(edit router)
   readings.add_routes(edit router)
   reset.add_routes(edit router)
   stations.add_routes(edit router)

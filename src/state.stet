@@ -6,6 +6,7 @@ import server/saved_state
 import server/store
 import ../share/condenser { Design, Line, Name }
 import ../share/wear { Reading }
+import ./plan { Plan }
 import ./roles
 import ./roles { Role }
 
@@ -30,6 +31,7 @@ pub type State {
   pub stations: store.Table<Text, Private<Station>> = store.Table(),  // by id
   pub condensers: store.Table<Text, Private<Condenser>, store.InMemory, CondenserIndexes> =
     store.Table(),
+  pub plans: store.Table<Text, Private<Plan>> = store.Table(),  // by condenser
 
   // By condenser, row and column.
   pub tubes: store.Table<(Text, Line, Line), Private<Tube>> = store.Table(),
@@ -55,7 +57,7 @@ pub State is saved_state.Stored {
 
   // This runs after every change. If a rule is broken, nothing is saved.
   fn rules(before: State, after: State, edit tx: saved_state.Tx) {
-    State { names, engineers, stations, condensers, tubes } = after
+    State { names, engineers, stations, condensers, plans, tubes } = after
     is_firm = roles.works_for_firm(tx.role)
 
     only_own_name = names.all_changes(before.names, (member_id, _, _) => member_id == tx.user_id)
@@ -83,5 +85,14 @@ pub State is saved_state.Stored {
     same_tubes = tubes.all_changes(before.tubes, (_, _, _) => false)
     kept_tubes = tx.keeps_rule("only the firm changes readings", is_firm or same_tubes)
     proved require kept_tubes
+
+    own_plans = plans.all_changes(before.plans, (id, _, _) => {
+      not is_firm
+        and before.condensers.get(id) is some(stored)
+        and before.engineers.get(tx.user_id) == stored.owner
+    })
+
+    kept_plans = tx.keeps_rule("only a station's engineers change its terms and plugs", own_plans)
+    proved require kept_plans
   }
 }

@@ -2,6 +2,7 @@
 // would notice if a rule were weakened or removed.
 import ../share/condenser { Wall }
 import ../share/wear { day }
+import ./helpers { usual_terms }
 
 const unit = Condenser { design: Design { name: "Unit", rows: 10, columns: 20, new_wall: 1.2 } }
 
@@ -17,6 +18,8 @@ fn sample_state() -> State {
 
   sample.condensers.insert("unit", Private("north", unit))
   sample.tubes.insert(("unit", 1, 1), tube_with(0.9))
+  sample.engineers.insert("ned", "north")
+  sample.engineers.insert("sue", "south")
   sample
 }
 
@@ -60,4 +63,9 @@ test "only the firm changes readings" {
   who = each("ivy", "ned")
   expect is_allowed(who, db => db.tubes.put(("unit", 1, 1), tube_with(1.1))) == (who == "ivy")
   expect is_allowed(who, db => db.tubes.remove(("unit", 1, 1))) == (who == "ivy")
+}
+
+test "only a station's engineers change its terms and plugs" {
+  (who, plan) = (each("ivy", "ned", "sue"), Private("north", Plan(usual_terms())))
+  expect is_allowed(who, db => db.plans.put("unit", plan)) == (who == "ned")
 }

@@ -1,7 +1,10 @@
 // The frame around a condenser's screens.
 import icons { Icon }
+import locale
+import ../../share/terms { Terms }
 import ../../src/condensers { Heading }
 import ./condenser_forms { EditCondenserDialog }
+import ./terms_form { TermsDialog }
 
 pub table Part | label: Str {
   plan         | "Plan"
@@ -15,6 +18,7 @@ fn Part.address(self, id: Str) -> Href {
 pub view CondenserFrame(heading: Heading, current: Part, children: view()) {
   live design = heading.design
   var is_editing = false
+  var is_setting_terms = false
 
   <title>"{@design.name}, {heading.station}"</title>
   <header>
@@ -25,11 +29,21 @@ pub view CondenserFrame(heading: Heading, current: Part, children: view()) {
         " · {@design.new_wall} mm wall when new"
       </p>
     </hgroup>
-    if heading.may_inspect {
-      <button class="ghost" on.click={@is_editing = true}>
-        <Icon name={icons.pencil}/>"Edit condenser"
-      </button>
-    }
+    <div class="row facts">
+      if heading.terms is some(terms) { <TermsList terms={terms}/> }
+      if heading.may_inspect {
+        <button on.click={@is_editing = true}><Icon name={icons.pencil}/>"Edit condenser"</button>
+      }
+      if heading.may_decide and heading.terms is none {
+        <button class="primary" on.click={@is_setting_terms = true}>
+          "Set shutdown and limits"
+        </button>
+      } else if heading.may_decide {
+        <button aria-label="Change shutdown and limits" on.click={@is_setting_terms = true}>
+          <Icon name={icons.sliders_horizontal}/>"Change"
+        </button>
+      }
+    </div>
   </header>
   <nav class="parts" aria-label="This condenser">
     for part in Part.all key part {
@@ -39,7 +53,18 @@ pub view CondenserFrame(heading: Heading, current: Part, children: view()) {
     }
   </nav>
   children()
+  if @is_setting_terms {
+    <TermsDialog heading={heading} on.close={@is_setting_terms = false}/>
+  }
   if @is_editing {
     <EditCondenserDialog heading={heading} on.close={@is_editing = false}/>
   }
+}
+
+view TermsList(terms: Terms) {
+  <dl class="terms">
+    <div><dt>"Next shutdown"</dt><dd>{locale.date(terms.shutdown)}</dd></div>
+    <div><dt>"Minimum wall"</dt><dd>"{terms.minimum} mm"</dd></div>
+    <div><dt>"Plug limit"</dt><dd>{terms.plug_limit.with_noun("tube", "tubes")}</dd></div>
+  </dl>
 }
