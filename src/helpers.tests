@@ -47,3 +47,31 @@ pub fn Portal.set_terms(self, terms: Terms) {
   saved = @ned.send(Server.condensers.heading(@id)).terms
   _ = @ned.send(Server.planning.set_terms(@id, Edit.of(saved, some(terms))))
 }
+
+// Eight tubes, one in each row, with what the usual terms make of them, worked out by hand.
+pub fn usual_readings() -> List<Entry> {
+  [
+    // It loses 0.1 a year, is too thin from Jul 3, and is 0.65 at the shutdown. It ranks 4th.
+    entry("2026-01-01", 1, 11, 0.85),
+    entry("2027-01-01", 1, 11, 0.75),
+    // It's too thin already, loses 0.01 a year, and is 0.68 at the shutdown. It ranks 2nd.
+    entry("2026-01-01", 2, 12, 0.7),
+    entry("2027-01-01", 2, 12, 0.69),
+    // It loses 0.3 a year, is too thin from Sep 2, and is 0.6 at the shutdown. It ranks 5th.
+    entry("2026-01-01", 3, 13, 1.2),
+    entry("2027-01-01", 3, 13, 0.9),
+    // It loses 0.04 a year, is too thin from Apr 3, and is 0.67 at the shutdown. It ranks 3rd.
+    entry("2026-01-01", 4, 14, 0.75),
+    entry("2027-01-01", 4, 14, 0.71),
+    // It has one reading, which is too thin already. It ranks 1st.
+    entry("2027-01-01", 5, 15, 0.6),
+    // It loses 0.1 a year, and is exactly the minimum at the shutdown, so it can wait.
+    entry("2026-01-01", 6, 16, 0.9),
+    entry("2027-01-01", 6, 16, 0.8),
+    // It has one reading, far below a new tube's wall but above the minimum.
+    entry("2027-01-01", 7, 17, 0.72),
+    // It hasn't worn at all.
+    entry("2026-01-01", 8, 18, 1.1),
+    entry("2027-01-01", 8, 18, 1.1),
+  ]
+}

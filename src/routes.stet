@@ -8,6 +8,7 @@ import ./condensers
 import ./people
 import ./planning
 import ./readings
+import ./reports
 import ./reset
 import ./state { database }
 
@@ -25,6 +26,7 @@ pub fn add(edit router: backend.Router) {
   people.add_routes(edit router)
   planning.add_routes(edit router)
   readings.add_routes(edit router)
+  reports.add_routes(edit router)
   reset.add_routes(edit router)
   stations.add_routes(edit router)
   backend.add_sign_out(edit router, database)
