@@ -1,5 +1,7 @@
 // What the portal says about a condenser. The server works it out, and the page draws it.
+import codec
 import json { Json }
+import sha256
 import time { Date }
 import ./condenser { Position, Wall }
 import ./terms { Plug, Terms }
@@ -20,6 +22,9 @@ pub data Shortlist { terms: Terms, room: Size, offered: List<Tube>, left_over: L
 pub Shortlist is Json
 
 pub fn Shortlist.ranked(self) -> List<Tube> { @offered + @left_over }
+
+// An approval carries this to show which list was on the screen, since that may be very long.
+pub fn Shortlist.fingerprint(self) -> Text { codec.hex(sha256.sha256(json.encode(self))) }
 
 // The shortlist is none until the station has set its terms.
 pub data Report {

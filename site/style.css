@@ -16,6 +16,22 @@
 .masthead svg { width: 3rem; height: 3rem; color: var(--primary-text) }
 .masthead strong { font-size: 1.5rem }
 
+/* Each standing has a shape as well as a color, wherever it's drawn. */
+.is-plug_now { --mark: light-dark(#e08600, #f5a524) }
+.is-left_over { --mark: light-dark(#cf2238, #ff6b7a) }
+.is-approved { --mark: light-dark(#2b7fd0, #62aef5) }
+.is-plugged { --mark: light-dark(#2f3b47, #d3dbe3) }
+.is-unknown { --mark: light-dark(#8250c8, #bb98f5) }
+.is-can_wait { --mark: light-dark(#62b08a, #4c9c76) }
+.is-not_judged { --mark: light-dark(#7c8a98, #8794a1) }
+.standing { display: inline-flex; align-items: center; gap: 0.45em; white-space: nowrap }
+.mark { flex: none; width: 0.7em; height: 0.7em; border-radius: 50%; background: var(--mark); print-color-adjust: exact }
+.mark.is-left_over { border-radius: 0; rotate: 45deg; scale: 0.9 }
+.mark.is-approved, .mark.is-plugged { border-radius: 15% }
+.mark.is-unknown { background: none; border: 0.17em solid var(--mark) }
+
+@media screen { .long-list { max-height: 34rem } }
+
 /* Signing in */
 .sign-in { width: 100%; max-width: 24rem; margin-inline: auto }
 .signed-out { visibility: hidden }

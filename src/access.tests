@@ -1,15 +1,12 @@
-import calls { Edit }
 import server/access_test { Customer }
 import server/scenarios { anonymous }
 import server/two_worlds
 import ./account { joined, signed_in }
-import ./helpers { entry, unit_1, usual_terms }
+import ./helpers { Portal, at, entry, unit_1, usual_terms }
 import ./main { play }
 import ./people { invited }
 import ./stations
 import ./condensers
-import ./readings
-import ./planning
 
 // This fails if a user can see or change what's another's, or use what's only for staff. It finds
 // each export by itself, so keep it when you replace the example. If the app is meant to share
@@ -61,12 +58,14 @@ fn set_up_users(name: Str) -> Customer {
   (signed_out, admin) = (joined("old-{name}"), signed_in("admin"))
   station_id = admin.send(Server.stations.add("{name} station"))
   id = admin.send(Server.condensers.add(station_id, Design { ..unit_1, name: "{name} unit" }))
-  admin.send(Server.readings.add(id, entry("2027-01-01", 1, 1, 0.5)))
   (engineer, _) = invited(name, :engineer, station_id)
   expect signed_out.post("/_calls/sign_out", "").status() == 204
   ((clerk, _), (leaver, leaver_id)) =
     (invited("clerk-{name}", :inspector), invited("left-{name}", :engineer, station_id))
-  _ = engineer.send(Server.planning.set_terms(id, Edit.of(none, some(usual_terms()))))
+  portal = Portal { ivy: admin, ned: engineer, station_id, id }
+  portal.read([entry("2027-01-01", 1, 1, 0.5), entry("2027-01-01", 1, 2, 0.5)])
+  portal.set_terms(usual_terms())
+  engineer.send(portal.approval([at(1, 1)]))
   Customer {
     people: [engineer],
     staff: [copy admin, copy clerk],  // They may see every user's data.

@@ -1,14 +1,16 @@
 // What the scenes share.
-import calls { Edit }
+import calls { Edit, ExportCall, Seen }
 import server/scenarios { TestClient }
 import ../share/condenser { Design, Line, Position, Wall }
-import ../share/terms { Terms }
+import ../share/report { Report }
+import ../share/terms { Stage, Terms }
 import ../share/wear { day }
 import ./readings { Entry }
 import ./people { invited }
 import ./stations
 import ./condensers
 import ./planning
+import ./reports
 
 pub const unit_1 = Design { name: "Unit 1", rows: 10, columns: 20, new_wall: 1.2 }
 
@@ -74,4 +76,25 @@ pub fn usual_readings() -> List<Entry> {
     entry("2026-01-01", 8, 18, 1.1),
     entry("2027-01-01", 8, 18, 1.1),
   ]
+}
+
+// Unit 1 with the usual readings and terms.
+pub fn inspected() -> Portal {
+  portal = set_up()
+  portal.read(usual_readings())
+  portal.set_terms(usual_terms())
+  portal
+}
+
+pub fn Portal.report(self) -> Report { @ned.send(Server.reports.latest(@id)) }
+
+// The call that approves these tubes from the list as it is now.
+pub fn Portal.approval(self, positions: List<Position>) -> ExportCall<()> {
+  shortlist = @report().shortlist else panic("it has no terms")
+  Server.planning.approve(@id, Seen.of(shortlist.fingerprint()), positions)
+}
+
+// The tubes that are at this stage.
+pub fn Portal.plugs(self, stage: Stage) -> List<Position> {
+  @report().plugs.filter(it => it.1.stage == stage).map(it => it.0)
 }

@@ -1,12 +1,13 @@
 // What a station's engineer decides about a condenser.
-import calls { Edit }
+import calls { Edit, Seen }
 import time { Date }
 import server/backend { Tx }
 import server/private_rows { Private }
-import ../share/condenser { Design }
-import ../share/terms { Terms }
+import ../share/condenser { Design, Position }
+import ../share/terms { Plug, Terms }
 import ./access { Condenser }
 import ./plan { Plan }
+import ./reports
 import ./state { State }
 
 // The terms are none until the station first sets them.
@@ -37,6 +38,44 @@ fn check_terms(terms: Terms, design: Design, today: Date) {
   if terms.plug_limit > design.tube_count() {
     fail calls.invalid("There are only {design.tube_count()} tubes.", field: "plug_limit")
   }
+}
+
+// `seen` is the fingerprint of the shortlist that the tubes were chosen from.
+export mutation approve(
+  edit db: State,
+  edit tx: Tx,
+  id: Text,
+  seen: Seen<Text>,
+  positions: List<Position>,
+) {
+  (found, today) = (access.to_decide(db, tx, id), time.date(tx.now))
+  var plan = found.plan(db) else fail no_terms()
+  shortlist = reports.report_on(db, found, today).shortlist else fail no_terms()
+  if plan.terms.has_expired(today) {
+    fail calls.invalid("That shutdown has passed. Set the next one before approving tubes.")
+  }
+
+  seen.check_unchanged(
+    shortlist.fingerprint(),
+    "The list has changed since you saw it, so nothing was approved. Check it, and approve again.",
+  )
+  at_risk = Set.of(shortlist.ranked().map(tube => tube.position))
+  if chosen(positions).first_where(it => not at_risk.has(it)) is some(other) {
+    fail calls.invalid("{other.label()} isn't on the list of tubes at risk.")
+  }
+
+  plan.mark(positions, Plug { stage: :approved, since: today })
+  save(edit db, found, plan)
+}
+
+// The tubes in order, each once.
+fn chosen(positions: [Position]) -> List<Position> {
+  if positions.is_empty() { fail calls.invalid("Choose at least one tube.") }
+  Set.of(positions).keys().sorted()
+}
+
+fn no_terms() -> calls.CallError {
+  calls.invalid("Set the shutdown date, the minimum wall and the plug limit first.")
 }
 
 fn save(edit db: State, found: Condenser, take plan: Plan) {

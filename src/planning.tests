@@ -1,7 +1,8 @@
-import test_tabs { css }
-import server/scenarios
+import tasks
+import test_tabs { BrowserTab, css }
+import server/scenarios { kill, start, wait }
 import ../share/wear { day }
-import ./helpers { set_up, usual_terms }
+import ./helpers { at, entry, inspected, set_up, usual_terms }
 import ./main { play }
 
 test "terms that can't be right are refused, with the reason" with scenarios {
@@ -31,6 +32,60 @@ test "only the station's own engineer sets its terms, and not over a colleague's
   })
 }
 
+test "only the station's engineer approves, and only tubes at risk that fit the limit"
+    with scenarios {
+  play(() => {
+    portal = inspected()
+    expect portal.ivy.send(portal.approval([at(5, 15)])) fails e and e.kind is :forbidden
+    expect portal.outsider().send(portal.approval([at(5, 15)])) fails e and e.kind is :not_found
+    expect portal.ned.send(portal.approval([])) fails e and e.message == "Choose at least one tube."
+    expect portal.ned.send(portal.approval([at(5, 15), at(6, 16)])) fails e
+      and e.message == "R6 C16 isn't on the list of tubes at risk."
+    expect portal.ned.send(portal.approval([at(1, 11), at(2, 12), at(3, 13), at(4, 14)])) fails e
+      and e.message == "That would make 4 plugged or approved, and the limit is 3."
+    expect portal.plugs(:approved).is_empty()
+
+    portal.ned.send(portal.approval([at(3, 13), at(5, 15)]))
+    expect portal.set_terms(Terms { ..usual_terms(), plug_limit: 1 }) fails e
+      and e.message == "The limit can't be below the 2 already plugged or approved."
+    kill()
+    start([])
+    expect portal.plugs(:approved) == [at(3, 13), at(5, 15)]
+  })
+}
+
+test "approvals and a lower limit that are sent at once never pass the limit" with scenarios {
+  play(() => {
+    simulate(only: [], () => {
+      portal = inspected()
+      lower = Edit.of(some(usual_terms()), some(Terms { ..usual_terms(), plug_limit: 1 }))
+      pairs = [portal.approval([at(1, 11), at(2, 12)]), portal.approval([at(3, 13), at(4, 14)])]
+      replies = tasks.map_index(3, i => {
+        if i < 2 { return portal.ned.post_call(pairs[i]) }
+        portal.ned.post_call(Server.planning.set_terms(portal.id, lower))
+      })
+
+      expect replies.count(reply => reply.status() < 300) == 1
+      expect portal.plugs(:approved).size == if replies[2].status() < 300 { 0 } else { 2 }
+    })
+  })
+}
+
+test "a list that new readings or terms have changed isn't approved" with scenarios {
+  play(() => {
+    portal = inspected()
+    stale = portal.approval([at(5, 15)])
+    if each(true, false) {
+      portal.read([entry("2027-02-01", 9, 9, 0.3)])
+    } else {
+      portal.set_terms(Terms { ..usual_terms(), minimum: 0.695 })
+    }
+
+    expect portal.ned.send(stale) fails e and e.code == "changed_elsewhere"
+    expect portal.plugs(:approved).is_empty()
+  })
+}
+
 // ## Through the page
 
 test "the engineer sets the terms, which the firm can only see" with scenarios, test_tabs {
@@ -50,5 +105,74 @@ test "the engineer sets the terms, which the firm can only see" with scenarios, 
     expect theirs.texts(css(".terms dd")) == ["Jan 1, 2028", "0.700 mm", "4 tubes"]
     expect tab.is_visible("Change shutdown and limits")
     expect not theirs.is_visible("Change shutdown and limits")
+  })
+}
+
+fn listed(tab: BrowserTab, standing: Literal) -> List<Text> {
+  tab.texts(css(".list-{standing} tbody a"))
+}
+
+test "the engineer reads the ranked list, and approves it" with scenarios, test_tabs {
+  play(() => {
+    portal = inspected()
+    tab = portal.ned.open_tab("/condensers/{portal.id}")
+    expect tab.texts(css(".list-plug_now tbody tr:has(a)")) == [
+      "R5 C15 1 0.600 No rate – Already Jan 1, 2027",
+      "R2 C12 2 0.690 0.010 0.680 Already Jan 1, 2027",
+      "R4 C14 3 0.710 0.040 0.670 Apr 3, 2027 Jan 1, 2027",
+    ]
+    expect tab.texts(css(".list-left_over tbody tr:has(a)")) == [
+      "R1 C11 4 0.750 0.100 0.650 Jul 3, 2027 Jan 1, 2027",
+      "R3 C13 5 0.900 0.300 0.600 Sep 2, 2027 Jan 1, 2027",
+    ]
+    expect not portal.ivy.open_tab("/condensers/{portal.id}").is_visible("Approve 3 tubes")
+
+    tab.set_network(each(:ok, :lost_reply(1)))
+    tab.click("Approve 3 tubes")
+    wait(45s)
+    expect portal.plugs(:approved) == [at(2, 12), at(4, 14), at(5, 15)]
+    expect listed(tab, "plug_now").is_empty() and listed(tab, "left_over") == ["R1 C11", "R3 C13"]
+  })
+}
+
+test "approving a left-over tube pushes another off the list" with scenarios, test_tabs {
+  play(() => {
+    portal = inspected()
+    tab = portal.ned.open_tab("/condensers/{portal.id}")
+    tab.click("Select R3 C13")
+    tab.click("Approve 1 ticked")
+    expect listed(tab, "plug_now") == ["R5 C15", "R2 C12"]
+    expect listed(tab, "left_over") == ["R4 C14", "R1 C11"]
+    tab.click("Approve 2 tubes")
+    expect portal.plugs(:approved) == [at(2, 12), at(3, 13), at(5, 15)]
+  })
+}
+
+test "Approve is refused once if the list changed while the engineer was away"
+    with scenarios, test_tabs {
+  play(() => {
+    portal = inspected()
+    tab = portal.ned.open_tab("/condensers/{portal.id}")
+    tab.hide()
+    portal.read([entry("2027-02-01", 9, 9, 0.3)])
+    tab.show()
+    tab.click("Approve 3 tubes")
+    expect tab.has_text(css("body"), "this has changed since you opened it")
+    expect portal.plugs(:approved).is_empty()
+    tab.click("Approve 3 tubes")
+    expect portal.plugs(:approved) == [at(2, 12), at(5, 15), at(9, 9)]
+  })
+}
+
+test "nothing is approved after the shutdown has passed" with scenarios, test_tabs {
+  play(() => {
+    portal = inspected()
+    portal.set_terms(Terms { ..usual_terms(), shutdown: day("2027-03-01") })
+    approval = portal.approval([at(5, 15)])
+    wait(16h)
+    expect portal.ned.send(approval) fails e and e.message.contains("That shutdown has passed.")
+    tab = portal.ned.open_tab("/condensers/{portal.id}")
+    expect tab.has_text(css(".alert"), "The shutdown of Mar 1, 2027 has passed")
+    expect listed(tab, "plug_now") == ["R5 C15", "R2 C12"] and not tab.is_visible("Approve 2 tubes")
   })
 }

@@ -1,0 +1,103 @@
+// The tubes at risk, in the order that they should be plugged.
+import calls
+import extra/data_table
+import widgets/toasts
+import ../../share/report { Shortlist, Standing }
+import ../../src/planning
+import ./tube_rows { TubeCell, TubeRow, tube_column, wear_columns }
+
+pub view RankedLists(id: Text, shortlist: Shortlist, may_approve: Bool) {
+  live decision = calls.deciding_on(shortlist.fingerprint())
+  live offered_count = shortlist.offered.size
+  live rows = ranked_rows(shortlist)
+  live can_tick = may_approve and shortlist.room > 0
+
+  fn approve(chosen: List<TubeRow>) {
+    await Server.planning.approve(id, @decision.seen, chosen.map(row => row.position))
+    toasts.show("Approved {chosen.size.with_noun("tube", "tubes")} for plugging.", kind: :success)
+  }
+
+  if @offered_count > 0 {
+    <RankedList
+      id={id}
+      rows={@rows[..@offered_count]}
+      standing={:plug_now}
+      can_tick={@can_tick}
+      on.approve={await approve(value)}
+    >
+      "The most urgent tubes that fit the limit."
+      if may_approve { " Approve them all, or tick the ones that you want." }
+    </RankedList>
+  }
+  if not shortlist.left_over.is_empty() {
+    <RankedList
+      id={id}
+      rows={@rows[@offered_count..]}
+      standing={:left_over}
+      can_tick={@can_tick}
+      on.approve={await approve(value)}
+    >
+      "These are at risk too, but the limit leaves no plugs for them."
+      if @can_tick { " Approving one pushes the last tube off the list above." }
+    </RankedList>
+  }
+}
+
+fn ranked_rows(shortlist: Shortlist) -> List<TubeRow> {
+  var rows = List<TubeRow>()
+  for i, tube in shortlist.ranked() {
+    standing = if i < shortlist.offered.size { Standing.plug_now } else { Standing.left_over }
+    rows.push(TubeRow { ..TubeRow(tube, standing), rank: i + 1 })
+  }
+
+  rows
+}
+
+view RankedList(
+  id: Text,
+  rows: List<TubeRow>,
+  standing: Standing,
+  can_tick: Bool,
+  children: view(),
+  on.approve: List<TubeRow>,
+) {
+  live columns = [tube_column(), data_table.column("rank", "Rank")] + wear_columns()
+  live table = data_table.table(
+    rows,
+    row => row.tube,
+    @columns,
+    default_sort: "rank",
+    is_paged: false,
+    selectable: can_tick,
+  )
+  live ticked = @table.selected_rows()
+
+  <section class="stack list-{standing.name}">
+    <header>
+      <hgroup>
+        <h2>"{standing.label} ({rows.size.with_commas()})"</h2>
+        <p>children()</p>
+      </hgroup>
+      if can_tick and not @ticked.is_empty() {
+        <button
+          class="primary"
+          on.click={
+            await on.approve(@ticked)
+            @table.clear_selection()
+          }
+        >
+          "Approve {@ticked.size} ticked"
+        </button>
+      } else if can_tick and standing is :plug_now {
+        <button class="primary" on.click={await on.approve(rows)}>
+          "Approve {rows.size.with_noun("tube", "tubes")}"
+        </button>
+      }
+    </header>
+    <data_table.Table table={@table} label={standing.label} class="long-list">
+      view cell(row, field) {
+        <TubeCell id={id} row={row} field={field} text={@table.cell_text(row, field)}/>
+      }
+    </data_table.Table>
+  </section>
+}

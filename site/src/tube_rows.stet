@@ -1,0 +1,79 @@
+// A tube as a row of a table, which several screens list.
+import fields
+import locale
+import time { Date }
+import extra/data_table { Column }
+import ../../share/condenser { Millimeters, Position, Wall }
+import ../../share/report { Standing, Tube }
+
+// A tube that's plugged may have no readings, so most of these are optional.
+pub data TubeRow {
+  tube: Text,
+  position: Position,
+  standing: Standing,
+  rank: Int? = none,
+  since: Date? = none,
+  reading_count: Int = 0,
+  last_read: Date? = none,
+  wall: Wall? = none,
+  rate: Millimeters? = none,
+  is_rough: Bool = false,
+  projected: Wall? = none,
+  too_thin_from: Date? = none,
+  is_too_thin: Bool = false,
+}
+
+pub TubeRow is fields.Fields
+
+pub fn TubeRow.new(tube: Tube, standing: Standing) -> TubeRow {
+  TubeRow {
+    tube: tube.position.label(),
+    position: tube.position,
+    standing,
+    reading_count: tube.wear.reading_count,
+    last_read: tube.wear.latest.date,
+    wall: tube.wear.wall,
+    rate: tube.wear.rate?.per_year(),
+    is_rough: tube.wear.rate?.is_rough() else false,
+    projected: tube.forecast?.projected,
+    too_thin_from: tube.forecast?.too_thin_from,
+    is_too_thin: tube.forecast?.verdict == :too_thin,
+  }
+}
+
+pub fn tube_column() -> Column { data_table.column("tube", "Tube") }
+
+pub fn wear_columns() -> List<Column> {
+  [
+    data_table.column("wall", "Wall (mm)"),
+    data_table.column("rate", "Wear (mm a year)"),
+    data_table.column("projected", "At shutdown (mm)"),
+    data_table.column("too_thin_from", "Too thin from"),
+    data_table.column("last_read", "Last read", cell_class: "wide-only"),
+  ]
+}
+
+pub fn tube_address(id: Str, position: Position) -> Href {
+  "/condensers/{id}/tubes/{position.row}/{position.column}"
+}
+
+// `text` is how the table would show this field by itself.
+pub view TubeCell(id: Text, row: TubeRow, field: Text, text: Text) {
+  match field {
+    "tube" => <a href={tube_address(id, row.position)}>{row.tube}</a>
+    "standing" => <StandingBadge standing={row.standing}/>
+    "rate" if row.reading_count == 1 => <span class="muted">"No rate"</span>
+    "rate" if row.is_rough => {
+      <span class="badge warning" data-tip="From readings under 30 days apart">"Rough"</span>
+      " {text}"
+    }
+    "too_thin_from" if row.is_too_thin => <strong class="danger">"Already"</strong>
+    "too_thin_from" if row.too_thin_from is some(day) => "{locale.date(day)}"
+    "last_read" if row.last_read is some(day) => "{locale.date(day)}"
+    else => if text.is_empty() { <span class="muted">"–"</span> } else { "{text}" }
+  }
+}
+
+pub view StandingBadge(standing: Standing) {
+  <span class="standing"><i class="mark is-{standing.name}"></i>{standing.label}</span>
+}
