@@ -19,6 +19,20 @@ pub Position is Ordered
 
 pub fn Position.label(self) -> Text { "R{@row} C{@column}" }
 
+// Reads a row and a column as people write them, such as "3, 12" or "R3 C12".
+pub fn Position.read(text: Str) -> Position? {
+  spaced = text.lower_ascii().replace(",", " ").replace(";", " ").replace("c", " c")
+  [row, column] = spaced.words().list() else return none
+  Position { row: try read_line(row, "r"), column: try read_line(column, "c") }
+}
+
+fn read_line(word: Str, prefix: Str) -> Line? {
+  Line.of(try (word.strip_prefix(prefix) else word).to_int())
+}
+
+expect Position.read(each("3,12", " 3\t12 ", "R3 C12", "r3c12")) == Position { row: 3, column: 12 }
+expect Position.read(each("3", "3 12 5", "0 1", "3.5 2", "C12 R3")) is none
+
 // `new_wall` is the thickness of a tube that has never been used.
 pub data Design { name: Name, rows: Line, columns: Line, new_wall: SoundWall }
 

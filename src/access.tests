@@ -73,7 +73,7 @@ fn set_up_users(name: Str) -> Customer {
     refused: [
       (signed_out, "/_calls/account/me"),
       (copy clerk, only_for_admins),
-      (clerk, "/_calls/planning/*"),
+      (clerk, "/_calls/planning/* /_calls/plugs/*"),
     ],
     leavers: [(leaver, admin.new_call(Server.people.set_disabled(leaver_id, true)))],
   }

@@ -49,7 +49,8 @@ export mutation update(edit db: State, edit tx: Tx, id: Text, change: Edit<Desig
   found = access.to_inspect(db, tx, id)
   design = change.over(found.design)
   check_name_is_free(db, tx, found.station_id, id, design.name)
-  if found.tubes(db).keys().first_where(it => not design.has_tube_at(it)) is some(outside) {
+  on_record = found.tubes(db).keys() + (found.plan(db)?.plugs.keys() else [])
+  if on_record.first_where(it => not design.has_tube_at(it)) is some(outside) {
     fail calls.invalid("{outside.label()} is on record, and would be outside the condenser.")
   }
 

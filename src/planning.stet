@@ -60,24 +60,25 @@ export mutation approve(
     "The list has changed since you saw it, so nothing was approved. Check it, and approve again.",
   )
   at_risk = Set.of(shortlist.ranked().map(tube => tube.position))
-  if chosen(positions).first_where(it => not at_risk.has(it)) is some(other) {
+  tubes = chosen(positions)
+  if tubes.first_where(it => not at_risk.has(it)) is some(other) {
     fail calls.invalid("{other.label()} isn't on the list of tubes at risk.")
   }
 
-  plan.mark(positions, Plug { stage: :approved, since: today })
+  plan.mark(tubes, Plug { stage: :approved, since: today })
   save(edit db, found, plan)
 }
 
 // The tubes in order, each once.
-fn chosen(positions: [Position]) -> List<Position> {
+pub fn chosen(positions: [Position]) -> List<Position> {
   if positions.is_empty() { fail calls.invalid("Choose at least one tube.") }
   Set.of(positions).keys().sorted()
 }
 
-fn no_terms() -> calls.CallError {
+pub fn no_terms() -> calls.CallError {
   calls.invalid("Set the shutdown date, the minimum wall and the plug limit first.")
 }
 
-fn save(edit db: State, found: Condenser, take plan: Plan) {
+pub fn save(edit db: State, found: Condenser, take plan: Plan) {
   db.plans.put(found.id, Private(found.station_id, plan))
 }

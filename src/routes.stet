@@ -7,6 +7,7 @@ import ./stations
 import ./condensers
 import ./people
 import ./planning
+import ./plugs
 import ./readings
 import ./reports
 import ./reset
@@ -25,6 +26,7 @@ pub fn add(edit router: backend.Router) {
   condensers.add_routes(edit router)
   people.add_routes(edit router)
   planning.add_routes(edit router)
+  plugs.add_routes(edit router)
   readings.add_routes(edit router)
   reports.add_routes(edit router)
   reset.add_routes(edit router)

@@ -7,6 +7,7 @@ import ./account_screen
 import ./overview_screen
 import ./people_screen
 import ./plan_screen
+import ./plugs_screen
 import ./readings_screen
 import ./reset_screens
 import ./sign_in { SignInForm }

@@ -8,6 +8,7 @@ import ./terms_form { TermsDialog }
 
 pub table Part | label: Str {
   plan         | "Plan"
+  plugs        | "Plugs"
   readings     | "Readings"
 }
 

@@ -4,7 +4,7 @@ import locale
 import time { Date }
 import extra/data_table { Column }
 import ../../share/condenser { Millimeters, Position, Wall }
-import ../../share/report { Standing, Tube }
+import ../../share/report { Report, Standing, Tube }
 
 // A tube that's plugged may have no readings, so most of these are optional.
 pub data TubeRow {
@@ -41,6 +41,18 @@ pub fn TubeRow.new(tube: Tube, standing: Standing) -> TubeRow {
   }
 }
 
+// Every tube that has a reading or a plug, by row and then column.
+pub fn all_rows(report: Report) -> List<TubeRow> {
+  standings = report.standings()
+  var rows = Map.of(report.tubes, it => (it.position, TubeRow(it, standings[it.position])))
+  for (position, plug) in report.plugs {
+    unread = TubeRow { tube: position.label(), position, standing: standings[position] }
+    rows.get_or_insert(position, unread).since = plug.since
+  }
+
+  rows.values().sorted_by(row => row.position)
+}
+
 pub fn tube_column() -> Column { data_table.column("tube", "Tube") }
 
 pub fn wear_columns() -> List<Column> {
@@ -70,6 +82,7 @@ pub view TubeCell(id: Text, row: TubeRow, field: Text, text: Text) {
     "too_thin_from" if row.is_too_thin => <strong class="danger">"Already"</strong>
     "too_thin_from" if row.too_thin_from is some(day) => "{locale.date(day)}"
     "last_read" if row.last_read is some(day) => "{locale.date(day)}"
+    "since" if row.since is some(day) => "{locale.date(day)}"
     else => if text.is_empty() { <span class="muted">"–"</span> } else { "{text}" }
   }
 }

@@ -1,0 +1,59 @@
+// What becomes of a tube after it's approved, and plugs that were fitted with no approval.
+import calls
+import time
+import server/backend { Tx }
+import ../share/condenser { Position }
+import ../share/terms { Plug, Stage }
+import ./access
+import ./plan { Plan }
+import ./planning { chosen, no_terms, save }
+import ./state { State }
+
+// Says that tubes which were approved have now been plugged.
+export mutation finish(edit db: State, edit tx: Tx, id: Text, positions: List<Position>) {
+  found = access.to_decide(db, tx, id)
+  var plan = found.plan(db) else fail no_terms()
+  tubes = chosen(positions)
+  check_stage(plan, tubes, :approved)
+  plan.mark(tubes, Plug { stage: :plugged, since: time.date(tx.now) })
+  save(edit db, found, plan)
+}
+
+// Records plugs that are in place, such as those from before the portal, or for a leak.
+export mutation record(edit db: State, edit tx: Tx, id: Text, positions: List<Position>) {
+  found = access.to_decide(db, tx, id)
+  var plan = found.plan(db) else fail no_terms()
+  tubes = chosen(positions).filter(it => plan.plugs.get(it)?.stage != :plugged)
+  if tubes.is_empty() { fail calls.invalid("That's already on record as plugged.") }
+  if tubes.first_where(it => not found.design.has_tube_at(it)) is some(outside) {
+    fail calls.invalid("{outside.label()} is outside this condenser.")
+  }
+
+  plan.mark(tubes, Plug { stage: :plugged, since: time.date(tx.now) })
+  save(edit db, found, plan)
+}
+
+// Withdraws approvals, or takes back plugs. `stage` says which the engineer meant, so a screen
+// that's out of date can't withdraw a tube that has been plugged since.
+export mutation release(
+  edit db: State,
+  edit tx: Tx,
+  id: Text,
+  stage: Stage,
+  positions: List<Position>,
+) {
+  found = access.to_decide(db, tx, id)
+  var plan = found.plan(db) else fail no_terms()
+  tubes = chosen(positions)
+  check_stage(plan, tubes, stage)
+  for position in tubes { plan.unmark(position) }
+  save(edit db, found, plan)
+}
+
+fn check_stage(plan: Plan, positions: [Position], stage: Stage) {
+  if positions.first_where(it => plan.plugs.get(it)?.stage != stage) is some(other) {
+    fail calls.invalid(
+      "{other.label()} is no longer listed as {stage.name}, so nothing was changed."
+    )
+  }
+}
