@@ -3,7 +3,7 @@
 /* The build works out the page's colors from this one, which is the blue of cooling water. */
 @palette { color: #1d5f8f; gray: cool }
 
-:root { --radius: 0.5rem }
+:root { --radius: 0.5rem; --over: light-dark(#cf2238, #ff6b7a) }
 
 /* The frames */
 .me { color: inherit; text-decoration: none; line-height: 1.2 }
@@ -18,7 +18,7 @@
 
 /* Each standing has a shape as well as a color, wherever it's drawn. */
 .is-plug_now { --mark: light-dark(#e08600, #f5a524) }
-.is-left_over { --mark: light-dark(#cf2238, #ff6b7a) }
+.is-left_over { --mark: var(--over) }
 .is-approved { --mark: light-dark(#2b7fd0, #62aef5) }
 .is-plugged { --mark: light-dark(#2f3b47, #d3dbe3) }
 .is-unknown { --mark: light-dark(#8250c8, #bb98f5) }

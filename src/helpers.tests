@@ -2,10 +2,11 @@
 import calls { Edit, ExportCall, Seen }
 import server/scenarios { TestClient }
 import ../share/condenser { Design, Line, Position, Wall }
+import ../share/entry { Entry }
 import ../share/report { Report }
 import ../share/terms { Stage, Terms }
 import ../share/wear { day }
-import ./readings { Entry }
+import ./readings
 import ./people { invited }
 import ./stations
 import ./condensers

@@ -40,7 +40,7 @@ fn judge_all(readings: Map<Position, List<Reading>>, terms: Terms?, today: Date)
   tubes
 }
 
-pub fn judge(position: Position, wear: Wear, terms: Terms?, today: Date) -> Tube {
+fn judge(position: Position, wear: Wear, terms: Terms?, today: Date) -> Tube {
   set = terms else return Tube { position, wear, forecast: none }
   forecast = Forecast {
     verdict: wear.verdict(set.minimum, set.horizon(today)),

@@ -1,20 +1,13 @@
 // Wall thickness readings, which only the firm may change.
 import calls { Edit, Seen }
-import fields
 import time { Date }
 import server/backend { Now, Tx, User }
 import server/private_rows { Private }
-import ../share/condenser { Design, Line, Position, Wall }
+import ../share/condenser { Design, Position, Wall }
+import ../share/entry { Entry }
 import ../share/wear { Reading }
 import ./access { Caller, Condenser }
 import ./state { State, Tube }
-
-// A reading, and the tube that it's of.
-pub data Entry { date: Date, row: Line, column: Line, wall: Wall }
-
-pub Entry is fields.Fields
-
-fn Entry.position(self) -> Position { Position { row: @row, column: @column } }
 
 // ## Looking
 

@@ -125,11 +125,11 @@ test "an inspector enters readings one after another, and the engineer can only 
     enter(tab, "11", "4", "1.1")
     expect tab.is_visible("The last row is 10.")
     enter(tab, "2", "4", "1.1")
-    expect tab.texts(css("tbody tr")) == ["2 4 1.100", "3 12 0.950"]
+    expect tab.texts(css("tbody tr")) == ["R2 C4 1.100", "R3 C12 0.950"]
 
     theirs = portal.ned.open_tab("/condensers/{portal.id}/readings")
     expect theirs.texts(css(".days small")) == ["1 reading", "2 readings"]
-    expect theirs.texts(css("tbody tr")) == ["7 7 1.000"]
+    expect theirs.texts(css("tbody tr")) == ["R7 C7 1.000"]
     expect not theirs.is_visible("Save reading") and not theirs.is_visible("Remove this day")
 
     tab.click("Remove this day")

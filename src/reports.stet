@@ -1,7 +1,10 @@
 // What the firm and the station read about a condenser.
+import calls
 import time { Date }
 import server/backend { Now, User }
-import ../share/report { Report }
+import ../share/condenser { Line, Position }
+import ../share/report { Report, Standing, Tube }
+import ../share/wear { Reading }
 import ./access { Caller, Condenser }
 import ./ranking
 import ./state { State }
@@ -12,4 +15,29 @@ pub fn report_on(db: State, found: Condenser, today: Date) -> Report {
 
 export query latest(user: User, db: State, now: Now, id: Text) -> Report {
   report_on(db, access.to_see(db, Caller(user), id), time.date(now))
+}
+
+// `tube` is none if there are no readings, and so is `standing` unless the tube has a plug.
+pub data TubeDetail { today: Date, readings: List<Reading>, tube: Tube?, standing: Standing? }
+
+export query tube(
+  user: User,
+  db: State,
+  now: Now,
+  id: Text,
+  row: Line,
+  column: Line,
+) -> TubeDetail {
+  (found, position) = (access.to_see(db, Caller(user), id), Position { row, column })
+  if not found.design.has_tube_at(position) {
+    fail calls.not_found("This condenser has no such tube.")
+  }
+
+  whole = report_on(db, found, time.date(now))
+  TubeDetail {
+    today: whole.today,
+    readings: found.readings(db, position),
+    tube: whole.tubes.first_where(it => it.position == position),
+    standing: whole.standings().get(position),
+  }
 }

@@ -10,6 +10,8 @@ import ./plan_screen
 import ./plugs_screen
 import ./readings_screen
 import ./reset_screens
+import ./tube_screen
+import ./tubes_screen
 import ./sign_in { SignInForm }
 
 // The page's settings, which an ordinary app leaves as they are.

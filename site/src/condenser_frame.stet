@@ -8,6 +8,7 @@ import ./terms_form { TermsDialog }
 
 pub table Part | label: Str {
   plan         | "Plan"
+  tubes        | "Tubes"
   plugs        | "Plugs"
   readings     | "Readings"
 }

@@ -1,8 +1,8 @@
 // The firm's forms for one reading.
 import locale
 import time { Date }
-import ../../share/condenser { Position }
-import ../../src/readings { Entry }
+import ../../share/entry { Entry }
+import ../../src/readings
 import ./layout { Field }
 
 // An inspector enters many readings in a row, so the date stays, and the focus goes back to Row.
@@ -13,8 +13,7 @@ pub view NewReadingForm(id: Text, on.save: Date) {
   fn save(entry: Entry) {
     @last_saved = ""
     await Server.readings.add(id, entry)
-    position = Position { row: entry.row, column: entry.column }
-    @last_saved = "Saved {entry.wall} mm for {position.label()}."
+    @last_saved = "Saved {entry.wall} mm for {entry.position().label()}."
     await on.save(entry.date)
   }
 

@@ -4,11 +4,13 @@ import locale
 import time { Date }
 import extra/data_table
 import widgets/dialog
+import ../../share/entry { Entry }
 import ../../src/condensers
-import ../../src/readings { Entry }
+import ../../src/readings
 import ./condenser_frame { CondenserFrame }
 import ./layout { Shell }
 import ./reading_forms { NewReadingForm }
+import ./tube_rows { tube_address }
 
 view ReadingsScreen(id: Text, edit date: Date? = none) at "/condensers/{id}/readings" in Shell {
   live heading = await Server.condensers.heading(id)
@@ -51,11 +53,10 @@ view ReadingsScreen(id: Text, edit date: Date? = none) at "/condensers/{id}/read
 
 view Day(id: Text, date: Date, entries: List<Entry>, may_edit: Bool) {
   live columns = [
-    data_table.column("row", "Row"),
-    data_table.column("column", "Column"),
+    data_table.column("tube", "Tube", has_data: false),
     data_table.column("wall", "Wall (mm)"),
   ]
-  live table = data_table.table(entries, entry => "{entry.row} {entry.column}", @columns)
+  live table = data_table.table(entries, entry => entry.position().label(), @columns)
   live decision = calls.deciding_on(entries)
 
   action remove_all() {
@@ -75,7 +76,15 @@ view Day(id: Text, date: Date, entries: List<Entry>, may_edit: Bool) {
         <button class="ghost small end" on.click={remove_all()}>"Remove this day"</button>
       }
     </header>
-    <data_table.Table table={@table} label="Readings" cards={false}/>
+    <data_table.Table table={@table} label="Readings" cards={false}>
+      view cell(entry, field) {
+        if field == "tube" {
+          <a href={tube_address(id, entry.position())}>{entry.position().label()}</a>
+        } else {
+          "{@table.cell_text(entry, field)}"
+        }
+      }
+    </data_table.Table>
     <data_table.Footer table={@table}/>
   </div>
 }

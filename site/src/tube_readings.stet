@@ -1,0 +1,91 @@
+// One tube's readings, newest first, which the firm can correct or remove.
+import calls
+import editing { Draft }
+import icons { Icon }
+import locale
+import widgets/dialog
+import ../../share/condenser { Position }
+import ../../share/entry { Entry }
+import ../../share/wear { Reading }
+import ../../src/readings
+
+pub view TubeReadings(id: Text, position: Position, all: List<Reading>, may_edit: Bool) {
+  <ul class="list readings" tabindex="-1">
+    for reading in all.reversed() key reading.date {
+      <ReadingRow id={id} position={position} reading={reading} may_edit={may_edit}/>
+    }
+  </ul>
+}
+
+view ReadingRow(id: Text, position: Position, reading: Reading, may_edit: Bool) {
+  live day = locale.date(reading.date)
+  live entries: List<Entry> = [
+    Entry { date: reading.date, row: position.row, column: position.column, wall: reading.wall },
+  ]
+  live decision = calls.deciding_on(@entries)
+  var is_editing = false
+
+  fn remove() {
+    if await dialog.confirm(
+      "Remove the reading of {@day}?",
+      accept: "Remove",
+      is_destructive: true,
+    ) {
+      await Server.readings.remove(id, @decision.seen)
+    }
+  }
+
+  <li tabindex="-1">
+    <div>{@day}</div>
+    if @is_editing {
+      <WallEditor id={id} position={position} reading={reading} on.close={@is_editing = false}/>
+    } else {
+      <strong class="number">"{reading.wall} mm"</strong>
+      if may_edit {
+        <button
+          class="ghost icon small"
+          aria-label="Correct {@day}"
+          data-tip="Correct"
+          on.click={@is_editing = true}
+        >
+          <Icon name={icons.pencil}/>
+        </button>
+        <button
+          class="ghost icon small"
+          aria-label="Remove {@day}"
+          data-tip="Remove"
+          on.click={await remove()}
+        >
+          <Icon name={icons.trash}/>
+        </button>
+      }
+    }
+  </li>
+}
+
+view WallEditor(id: Text, position: Position, reading: Reading, on.close) {
+  var draft = Draft.of(reading.wall)
+
+  <form
+    class="row"
+    edits={edit @draft}
+    key={reading.date}
+    on.submit={
+      await Server.readings.correct(id, position, reading.date, form)
+      await on.close()
+    }
+  >
+    <div>
+      <input
+        aria-label="Wall (mm)"
+        inputmode="decimal"
+        size="6"
+        value={edit @draft}
+        required
+        autofocus
+      />
+    </div>
+    <button class="primary">"Save"</button>
+    <button type="button" on.click={on.close()}>"Cancel"</button>
+  </form>
+}

@@ -1,0 +1,109 @@
+// One tube: its readings, and how its forecast follows from them.
+import locale
+import ../../share/condenser { Line, Position }
+import ../../share/report { Tube }
+import ../../share/wear { Wear }
+import ../../src/condensers
+import ../../src/reports
+import ./condenser_frame { CondenserFrame }
+import ./layout { Shell }
+import ./tube_readings { TubeReadings }
+import ./tube_rows { StandingBadge }
+import ./wear_chart { WearChart }
+
+view TubeScreen(
+  id: Text,
+  row: Line,
+  column: Line,
+) at "/condensers/{id}/tubes/{row}/{column}" in Shell {
+  live heading = await Server.condensers.heading(id)
+  live detail = await Server.reports.tube(id, row, column)
+
+  <CondenserFrame heading={@heading} current={:tubes}>
+    <div class="row">
+      <h2>"Row {row}, column {column}"</h2>
+      if @detail.standing is some(standing) {
+        <span class="badge"><StandingBadge standing={standing}/></span>
+      }
+    </div>
+    if @detail.tube is some(tube) {
+      <Figures tube={tube}/>
+      <div class="columns">
+        <section class="wide stack">
+          <h3>"Wall thickness (mm)"</h3>
+          <WearChart
+            readings={@detail.readings}
+            wear={tube.wear}
+            terms={@heading.terms}
+            today={@detail.today}
+          />
+        </section>
+        <section class="stack">
+          <h3>"Readings"</h3>
+          <TubeReadings
+            id={id}
+            position={Position { row, column }}
+            all={@detail.readings}
+            may_edit={@heading.may_inspect}
+          />
+          <Reasoning wear={tube.wear}/>
+        </section>
+      </div>
+    } else {
+      <p class="empty">"This tube has no readings."</p>
+    }
+  </CondenserFrame>
+}
+
+view Figures(tube: Tube) {
+  <dl class="stats">
+    <div><dt>"Thinnest reading"</dt><dd>"{tube.wear.wall} mm"</dd></div>
+    <div>
+      <dt>"Wear a year"</dt>
+      <dd>
+        if tube.wear.rate is some(rate) { "{rate.per_year()} mm" } else { "No rate" }
+      </dd>
+    </div>
+    if tube.forecast is some(forecast) {
+      <div>
+        <dt>"At the shutdown"</dt>
+        <dd>
+          if forecast.projected is some(wall) { "{wall} mm" } else { "Unknown" }
+        </dd>
+      </div>
+      <div>
+        <dt>"Too thin from"</dt>
+        <dd class.danger={tube.is_risky()}>
+          match (forecast.verdict, forecast.too_thin_from) {
+            (:too_thin, _) => "Already"
+            (:unknown, _) => "Unknown"
+            (_, some(day)) => "{locale.date(day)}"
+            (_, none) => "Not in sight"
+          }
+        </dd>
+      </div>
+    }
+  </dl>
+}
+
+view Reasoning(wear: Wear) {
+  if wear.rate is some(rate) {
+    <p class="muted reasoning">
+      "The rate is the fastest loss from any earlier reading to the latest: {rate.lost} mm in "
+      "{rate.days.with_noun("day", "days")}."
+    </p>
+    if rate.is_rough() {
+      <p class="alert warning">
+        "Over so few days, a small error in a reading makes a large one in the rate."
+      </p>
+    }
+  } else {
+    <p class="alert">"One reading can't show how fast a tube is wearing. It needs a second."</p>
+  }
+  if wear.latest.wall > wear.wall {
+    <p class="alert warning">
+      "The latest reading is thicker than an earlier one. Walls don't grow back, so the forecast"
+      " starts from {wear.wall} mm."
+    </p>
+  }
+}

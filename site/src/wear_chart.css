@@ -1,0 +1,5 @@
+.too-thin { fill: var(--over); opacity: 0.08 }
+.measured, .projected { fill: none; stroke: var(--primary-text); stroke-width: 2 }
+.projected { stroke-dasharray: 6 5 }
+.projected-end { fill: var(--background); stroke: var(--primary-text); stroke-width: 2 }
+.reading { fill: var(--primary-text) }

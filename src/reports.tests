@@ -1,0 +1,81 @@
+import test_tabs { BrowserTab, css }
+import server/scenarios
+import ./helpers { at, entry, inspected }
+import ./main { play }
+import ./plugs
+
+fn figures(tab: BrowserTab) -> List<Text> { tab.texts(css(".stats dd")) }
+
+fn attributes(tab: BrowserTab, selector: Literal, names: [Str]) -> List<Text> {
+  names.map(name => tab.attribute(css(selector), name) else "")
+}
+
+test "every tube is listed with its standing" with scenarios, test_tabs {
+  play(() => {
+    portal = inspected()
+    portal.ned.send(portal.approval([at(2, 12)]))
+    portal.ned.send(Server.plugs.record(portal.id, [at(10, 1)]))
+    tab = portal.ned.open_tab("/condensers/{portal.id}/tubes")
+    expect tab.texts(css("tbody tr")) == [
+      "R1 C11 Left over 0.750 0.100 0.650 Jul 3, 2027 Jan 1, 2027",
+      "R2 C12 Approved 0.690 0.010 0.680 Already Jan 1, 2027",
+      "R3 C13 Left over 0.900 0.300 0.600 Sep 2, 2027 Jan 1, 2027",
+      "R4 C14 Left over 0.710 0.040 0.670 Apr 3, 2027 Jan 1, 2027",
+      "R5 C15 Plug now 0.600 No rate – Already Jan 1, 2027",
+      "R6 C16 Can wait 0.800 0.100 0.700 Jan 2, 2028 Jan 1, 2027",
+      "R7 C17 One reading 0.720 No rate – – Jan 1, 2027",
+      "R8 C18 Can wait 1.100 0.000 1.100 – Jan 1, 2027",
+      "R10 C1 Plugged – – – – –",
+    ]
+  })
+}
+
+test "a tube's screen shows its figures, and draws them" with scenarios, test_tabs {
+  play(() => {
+    portal = inspected()
+    tab = portal.ned.open_tab("/condensers/{portal.id}")
+    tab.click("R3 C13")
+    expect figures(tab) == ["0.900 mm", "0.300 mm", "0.600 mm", "Sep 2, 2027"]
+    expect tab.has_text(css(".reasoning"), "0.300 mm in 365 days.")
+    expect tab.count(css(".readings button")) == 0
+
+    // The 488 units across span 820 days, and the 268 up span 0.52 to 1.25 mm.
+    expect attributes(tab, ".measured", ["points"]) == ["78,43 296,153"]
+    expect attributes(tab, ".projected", ["x1", "y1", "x2", "y2"]) == ["296", "153", "513", "263"]
+    expect attributes(tab, ".limit-line", ["y1"]) + attributes(tab, ".day-line", ["x1"])
+      == ["226", "513"]
+
+    tab.visit("/condensers/{portal.id}/tubes/11/1")
+    expect tab.is_visible("This condenser has no such tube.")
+  })
+}
+
+test "correcting a reading changes the forecast, and with one left there's no rate"
+    with scenarios, test_tabs {
+  play(() => {
+    portal = inspected()
+    tab = portal.ivy.open_tab("/condensers/{portal.id}/tubes/3/13")
+    tab.click("Correct Jan 1, 2027")
+    tab.type("Wall (mm)", "9")
+    tab.click("Save")
+    expect tab.is_visible("9.000 mm is far thicker than a new tube, which is 1.200 mm.")
+    tab.type("Wall (mm)", "1.1")
+    tab.click("Save")
+    expect figures(tab) == ["1.100 mm", "0.100 mm", "1.000 mm", "Jan 1, 2031"]
+    expect tab.is_visible("Can wait")
+
+    tab.click("Remove Jan 1, 2026")
+    tab.click("Remove")
+    expect figures(tab) == ["1.100 mm", "No rate", "Unknown", "Unknown"]
+    expect tab.count(css(".projected")) == 0
+  })
+}
+
+test "a rate from a few days is marked as rough" with scenarios, test_tabs {
+  play(() => {
+    portal = inspected()
+    portal.read([entry("2027-01-06", 8, 18, 1.09)])
+    tab = portal.ned.open_tab("/condensers/{portal.id}")
+    expect tab.has_text(css("tr", showing: "R8 C18"), "Rough 0.730")
+  })
+}
