@@ -7,6 +7,8 @@ import ./main { play }
 import ./people { invited }
 import ./stations
 import ./condensers
+import ./readings
+import ./plugs
 
 // This fails if a user can see or change what's another's, or use what's only for staff. It finds
 // each export by itself, so keep it when you replace the example. If the app is meant to share
@@ -42,6 +44,7 @@ const only_for_firm: List<Text> = [
   "/_calls/condensers/add",
   "/_calls/condensers/update",
   "/_calls/readings/add",
+  "/_calls/readings/add_sheet",
   "/_calls/readings/correct",
   "/_calls/readings/remove",
 ]
@@ -64,8 +67,11 @@ fn set_up_users(name: Str) -> Customer {
     (invited("clerk-{name}", :inspector), invited("left-{name}", :engineer, station_id))
   portal = Portal { ivy: admin, ned: engineer, station_id, id }
   portal.read([entry("2027-01-01", 1, 1, 0.5), entry("2027-01-01", 1, 2, 0.5)])
+  _ = admin.send(Server.readings.add_sheet(id, "row,column,wall,date\n2,2,1,2027-01-01", none))
   portal.set_terms(usual_terms())
   engineer.send(portal.approval([at(1, 1)]))
+  engineer.send(Server.plugs.record(id, [at(3, 3), at(3, 4)]))
+  engineer.send(Server.plugs.release(id, :plugged, [at(3, 4)]))
   Customer {
     people: [engineer],
     staff: [copy admin, copy clerk],  // They may see every user's data.

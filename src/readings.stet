@@ -7,6 +7,7 @@ import ../share/condenser { Design, Position, Wall }
 import ../share/entry { Entry }
 import ../share/wear { Reading }
 import ./access { Caller, Condenser }
+import ./sheet
 import ./state { State, Tube }
 
 // ## Looking
@@ -42,6 +43,44 @@ export mutation add(edit db: State, edit tx: Tx, id: Text, entry: Entry) {
   }
 
   _ = save_if_new(edit db, found, entry)
+}
+
+// `repeated` counts the readings that were on record already.
+pub data Imported { added: Int, repeated: Int, latest: Date }
+
+// Saves all of the sheet, or none of it. `date` is for the lines that have none.
+export mutation add_sheet(
+  edit db: State,
+  edit tx: Tx,
+  id: Text,
+  text: Text,
+  date: Date?,
+) -> Imported {
+  found = access.to_inspect(db, tx, id)
+  var problems = List<Text>(), dates = List<Date>(), added = 0
+  for line in sheet.read(text, date) {
+    match line.content {
+      :unreadable(reason) => problems.push("Line {line.number}: {reason}")
+      :entry(entry) if problem_with(db, found, entry, tx.now) is some(problem) =>
+        problems.push("Line {line.number}: {problem.message}")
+      :entry(entry) => {
+        if save_if_new(edit db, found, entry) { added += 1 }
+        dates.push(entry.date)
+      }
+    }
+  }
+
+  if not problems.is_empty() { fail sheet.refusal(first_few(problems)) }
+  Imported {
+    added,
+    repeated: dates.size - added,
+    latest: dates.max() else panic("a sheet has a line"),
+  }
+}
+
+fn first_few(problems: [Text]) -> Text {
+  if problems.size <= 3 { return problems.join(" ") }
+  "{problems[..3].join(" ")} In all, {problems.size} lines are wrong."
 }
 
 export mutation correct(

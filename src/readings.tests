@@ -67,6 +67,8 @@ test "a station can't add, correct or remove a reading" with scenarios {
       adding = Server.readings.add(portal.id, entry("2027-01-01", 2, 2, 1.0))
       correcting = Server.readings.correct(portal.id, at(1, 1), first.date, Edit.of(0.9, 1.1))
       expect engineer.send(adding) fails e and e.kind == kind
+      importing = Server.readings.add_sheet(portal.id, "row,column,wall\n2,2,1", first.date)
+      expect engineer.send(importing) fails e and e.kind == kind
       expect engineer.send(correcting) fails e and e.kind == kind
       expect engineer.send(Server.readings.remove(portal.id, Seen.of([first]))) fails e
         and e.kind == kind
@@ -103,6 +105,19 @@ test "a condenser can't shrink past a tube that has a reading" with scenarios {
   })
 }
 
+test "a sheet with wrong lines saves nothing, and says which they are" with scenarios {
+  play(() => {
+    portal = set_up()
+    text = "row,column,wall\n1,1,0.9\n1,1,0.8\n11,1,1\n2,2,1\nx,1,1\n1,21,1"
+    expect portal.ivy.send(Server.readings.add_sheet(portal.id, text, day("2027-01-01"))) fails e
+      and e.message
+        == "Line 3: R1 C1 already has a reading of 0.900 mm for that day."
+          + " Line 4: The last row is 10. Line 6: The row has to be a number from 1 to 300."
+          + " In all, 4 lines are wrong."
+    expect walls_on(portal, "2027-01-01").is_empty()
+  })
+}
+
 // ## Through the page
 
 fn enter(tab: BrowserTab, row: Str, column: Str, wall: Str) {
@@ -135,5 +150,22 @@ test "an inspector enters readings one after another, and the engineer can only 
     tab.click("Remove this day")
     tab.click("Remove")
     expect tab.texts(css(".days strong")) == ["Feb 1, 2027"]
+  })
+}
+
+test "an inspector imports a sheet, and sees the day that it's for" with scenarios, test_tabs {
+  play(() => {
+    portal = set_up()
+    portal.read([entry("2026-06-01", 1, 1, 0.9), entry("2027-01-01", 5, 5, 1.0)])
+    tab = portal.ivy.open_tab("/condensers/{portal.id}/readings")
+    tab.click("Import a sheet")
+    tab.add_file("june.csv", "text/csv", "row,column,wall\n1,1,0.9\n2,3,1.05\n2,4,1.1\n")
+    tab.drop_files("Sheet", ["june.csv"])
+    tab.click("Import")
+    expect tab.has_text(css("dialog"), "Line 2: It needs a date")
+    tab.type("Date, for lines that have none", "2026-06-01")
+    tab.click("Import")
+    expect tab.is_visible("Imported 2 readings. Skipped 1 already on record.")
+    expect tab.texts(css("tbody tr")) == ["R1 C1 0.900", "R2 C3 1.050", "R2 C4 1.100"]
   })
 }

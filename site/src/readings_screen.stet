@@ -9,7 +9,7 @@ import ../../src/condensers
 import ../../src/readings
 import ./condenser_frame { CondenserFrame }
 import ./layout { Shell }
-import ./reading_forms { NewReadingForm }
+import ./reading_form { NewReadingForm }
 import ./tube_rows { tube_address }
 
 view ReadingsScreen(id: Text, edit date: Date? = none) at "/condensers/{id}/readings" in Shell {

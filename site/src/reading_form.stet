@@ -1,14 +1,17 @@
-// The firm's forms for one reading.
+// The firm's form for entering readings by hand.
+import icons { Icon }
 import locale
 import time { Date }
 import ../../share/entry { Entry }
 import ../../src/readings
+import ./import_form { ImportDialog }
 import ./layout { Field }
 
 // An inspector enters many readings in a row, so the date stays, and the focus goes back to Row.
 pub view NewReadingForm(id: Text, on.save: Date) {
   var date = locale.local_date(Clock.now())
   var last_saved = ""
+  var is_importing = false
 
   fn save(entry: Entry) {
     @last_saved = ""
@@ -18,7 +21,12 @@ pub view NewReadingForm(id: Text, on.save: Date) {
   }
 
   <div class="card stack">
-    <h2>"Enter a reading"</h2>
+    <div class="row">
+      <h2>"Enter a reading"</h2>
+      <button class="end" on.click={@is_importing = true}>
+        <Icon name={icons.upload}/>"Import a sheet"
+      </button>
+    </div>
     <form
       class="fields"
       on.submit={
@@ -35,4 +43,7 @@ pub view NewReadingForm(id: Text, on.save: Date) {
     </form>
     <p role="status" class="success">{@last_saved}</p>
   </div>
+  if @is_importing {
+    <ImportDialog id={id} on.save={on.save(value)} on.close={@is_importing = false}/>
+  }
 }

@@ -1,0 +1,77 @@
+// The firm's form for a whole inspection at once.
+import icons { Icon }
+import time { Date }
+import uploads
+import widgets/dialog { Dialog }
+import widgets/toasts
+import ../../src/readings
+import ./layout { Field, FormButtons }
+
+// `on.save` gets the latest date in the sheet.
+pub view ImportDialog(id: Text, on.save: Date, on.close) {
+  var pasted = ""
+
+  action open_file(file: File) {
+    queue if running
+
+    if await Files.read_text(file) is some(text) {
+      @pasted = text
+    } else {
+      toasts.show("That file isn't text. Save it as CSV, in UTF-8.", kind: :error)
+    }
+  }
+
+  fn save(text: Text, date: Date?) {
+    outcome = await Server.readings.add_sheet(id, text, date)
+    repeats: Text = if outcome.repeated > 0 {
+      " Skipped {outcome.repeated} already on record."
+    } else {
+      ""
+    }
+
+    toasts.show(
+      "Imported {outcome.added.with_noun("reading", "readings")}.{repeats}",
+      kind: :success,
+    )
+    await on.save(outcome.latest)
+  }
+
+  <Dialog aria-label="Import readings" on.close={on.close()}>
+    <h2>"Import readings"</h2>
+    <p class="muted">
+      "Paste from a spreadsheet, or open a CSV file. Its first line names the columns: row, column,"
+      " wall in millimeters, and date if that varies. If any line is wrong, nothing is saved."
+    </p>
+    <form
+      on.submit={
+        await save(form)
+        await on.close()
+      }
+    >
+      <uploads.DropZone class="stack" on.files={for file in value { open_file(file) }}>
+        <div>
+          <label>
+            "Sheet"
+            <textarea
+              name="text"
+              placeholder="row,column,wall"
+              value={edit @pasted}
+              required
+            ></textarea>
+          </label>
+        </div>
+        <div>
+          <uploads.FileButton
+            accept=".csv,.tsv,.txt"
+            multiple={false}
+            on.files={for file in value { open_file(file) }}
+          >
+            <Icon name={icons.file_up}/>"Open a file"
+          </uploads.FileButton>
+        </div>
+      </uploads.DropZone>
+      <Field label="Date, for lines that have none" name="date" type="date"/>
+      <FormButtons label="Import" on.cancel={on.close()}/>
+    </form>
+  </Dialog>
+}

@@ -1,0 +1,87 @@
+// Reads the readings in a spreadsheet, whether it was saved as CSV or pasted.
+import calls
+import csv
+import time { Date }
+import ../share/condenser { Line, Millimeters, Wall }
+import ../share/entry { Entry }
+
+pub const max_readings = 10_000
+
+pub type Content = entry(Entry) | unreadable(Text)
+
+// `number` is the line's place in the sheet, where the header is 1.
+pub data SheetLine { number: Int, content: Content }
+
+// Where each column is in a line.
+data Layout { row: Size, column: Size, wall: Size, date: Size? }
+
+// `usual_date` is for the lines that have no date of their own.
+pub fn read(text: Str, usual_date: Date?) -> List<SheetLine> {
+  // Blank lines are kept so that the numbers are right, and that reader keeps a byte-order mark
+  // too.
+  body = text.strip_prefix("\u{feff}") else text
+  var reader = csv.reader_with_blank_lines(body, csv.guess_separator(body))
+  rows = reader.read_all() catch e { fail refusal("That can't be read as a sheet: {e}") }
+  start = rows.find_where(cells => not is_blank(cells)) else fail no_readings()
+  layout = layout_of(rows[start]) else fail refusal(
+    "The first line has to name the columns: row, column and wall, and date if it varies."
+  )
+
+  var lines = List<SheetLine>()
+  for i, cells in rows {
+    if i <= start or is_blank(cells) { continue }
+    lines.push(SheetLine {
+      number: i + 1,
+      content: read_line(cells, layout, rows[start].size, usual_date),
+    })
+  }
+
+  if lines.is_empty() { fail no_readings() }
+  if lines.size > max_readings {
+    fail refusal("Import up to {max_readings.with_commas()} readings at a time.")
+  }
+
+  lines
+}
+
+pub fn refusal(message: Str) -> calls.CallError { calls.invalid(message, field: "text") }
+
+fn no_readings() -> calls.CallError { refusal("There are no readings in that.") }
+
+fn is_blank(cells: [Text]) -> Bool { cells.all(cell => cell.is_blank()) }
+
+fn layout_of(header: [Text]) -> Layout? {
+  names = header.map(name => name.trim().lower_ascii())
+  wall_names: [Str] = ["wall", "wall (mm)", "thickness", "thickness (mm)"]
+  Layout {
+    row: try names.find_where(name => name == "row"),
+    column: try names.find_where(name => name == "column" or name == "col"),
+    wall: try names.find_where(name => wall_names.has(name)),
+    date: names.find_where(name => name == "date"),
+  }
+}
+
+fn read_line(cells: [Text], layout: Layout, width: Size, usual_date: Date?) -> Content {
+  // With commas between cells, a wall of 1,15 would otherwise be read as 1.
+  if cells.size > width { return :unreadable("It has more cells than the first line.") }
+
+  row = read_place(cell(cells, layout.row))
+    else return :unreadable("The row has to be a number from 1 to 300.")
+  column = read_place(cell(cells, layout.column))
+    else return :unreadable("The column has to be a number from 1 to 300.")
+  wall = read_wall(cell(cells, layout.wall))
+    else return :unreadable("The wall has to be from 0 to 10 mm, with up to three decimals.")
+  written = cell(cells, layout.date)
+  date = (if written.is_empty() { usual_date } else { Date.parse(written) })
+    else return :unreadable("It needs a date, written as 2026-10-31.")
+
+  :entry(Entry { date, row, column, wall })
+}
+
+fn cell(cells: [Text], place: Size?) -> Text {
+  if place is some(i) and i < cells.size { cells[i].trim() } else { "" }
+}
+
+fn read_place(text: Str) -> Line? { Line.of(try text.to_int()) }
+
+fn read_wall(text: Str) -> Wall? { Wall.of(try Millimeters.read(text.replace(",", "."))) }
