@@ -79,3 +79,36 @@ test "a rate from a few days is marked as rough" with scenarios, test_tabs {
     expect tab.has_text(css("tr", showing: "R8 C18"), "Rough 0.730")
   })
 }
+
+test "the tube sheet marks each tube where it is, by its standing" with scenarios, test_tabs {
+  play(() => {
+    portal = inspected()
+    portal.ned.send(portal.approval([at(2, 12)]))
+    portal.ned.send(Server.plugs.record(portal.id, [at(10, 1)]))
+    tab = portal.ned.open_tab("/condensers/{portal.id}")
+    expect tab.count(css(".tube")) == 9 and tab.count(css(".tube.is-left_over")) == 3
+    expect tab.count(css(".tube.is-can_wait")) == 2
+    expect attributes(tab, ".tube.is-plug_now rect", ["x", "y"]) == ["141", "41"]
+    expect attributes(tab, ".tube.is-approved rect", ["x", "y"]) == ["111", "11"]
+    expect attributes(tab, ".tube.is-plugged rect", ["x", "y"]) == ["1", "91"]
+    tab.click("R7 C17: One reading")
+    expect tab.is_visible("Row 7, column 17")
+  })
+}
+
+test "the outlook goes up as each tube wears out, and counts a plugged one once"
+    with scenarios, test_tabs {
+  play(() => {
+    portal = inspected()
+    portal.ned.send(portal.approval([at(2, 12)]))
+    portal.ned.send(Server.plugs.record(portal.id, [at(10, 1)]))
+    tab = portal.ned.open_tab("/condensers/{portal.id}")
+
+    // It starts at 3, and goes up after 33, 124, 185 and 307 days. The 488 units across span 459
+    // days, and the 268 up span 8 plugs.
+    expect attributes(tab, ".needed", ["points"])
+      == ["52,192 87,192 87,158 183,158 183,125 248,125 248,91 378,91 378,58 540,58"]
+    expect attributes(tab, ".limit-line", ["y1"]) + attributes(tab, ".day-line", ["x1"])
+      == ["192", "377"]
+  })
+}

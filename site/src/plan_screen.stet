@@ -1,10 +1,13 @@
 // A condenser's first screen, which says what to plug now and what can wait.
 import locale
+import ../../share/report { Report, Shortlist }
 import ../../src/condensers { Heading }
 import ../../src/reports
 import ./condenser_frame { CondenserFrame }
 import ./layout { Shell }
+import ./outlook_chart { OutlookChart }
 import ./ranked_lists { RankedLists }
+import ./tube_sheet { TubeSheet }
 
 view PlanScreen(id: Text) at "/condensers/{id}" in Shell {
   live heading = await Server.condensers.heading(id)
@@ -12,22 +15,42 @@ view PlanScreen(id: Text) at "/condensers/{id}" in Shell {
 
   <CondenserFrame heading={@heading} current={:plan}>
     if @report.shortlist is some(shortlist) {
-      has_expired = shortlist.terms.has_expired(@report.today)
-      if has_expired {
-        <p class="alert warning">
-          "The shutdown of {locale.date(shortlist.terms.shutdown)} has passed, so tubes are only"
-          " judged as of today. None can be approved until the station sets its next shutdown."
-        </p>
-      }
-      <RankedLists
-        id={id}
-        shortlist={shortlist}
-        may_approve={@heading.may_decide and not has_expired}
-      />
+      <Plan heading={@heading} report={@report} shortlist={shortlist}/>
     } else {
       <NoTerms heading={@heading}/>
+      <TubeSheet id={id} design={@heading.design} standings={@report.standings()}/>
     }
   </CondenserFrame>
+}
+
+view Plan(heading: Heading, report: Report, shortlist: Shortlist) {
+  live has_expired = shortlist.terms.has_expired(report.today)
+
+  if @has_expired {
+    <p class="alert warning">
+      "The shutdown of {locale.date(shortlist.terms.shutdown)} has passed, so tubes are only"
+      " judged as of today. None can be approved until the station sets its next shutdown."
+    </p>
+  }
+  <div class="columns">
+    <section class="stack">
+      <hgroup>
+        <h2>"Tube sheet"</h2><p>"Rows run down, and columns across. Open a tube to see why."</p>
+      </hgroup>
+      <TubeSheet id={heading.id} design={heading.design} standings={report.standings()}/>
+    </section>
+    <section class="stack">
+      <hgroup>
+        <h2>"The cost of waiting"</h2><p>"The plugs that it would take to run until each day."</p>
+      </hgroup>
+      <OutlookChart report={report} terms={shortlist.terms}/>
+    </section>
+  </div>
+  <RankedLists
+    id={heading.id}
+    shortlist={shortlist}
+    may_approve={heading.may_decide and not @has_expired}
+  />
 }
 
 view NoTerms(heading: Heading) {
