@@ -68,15 +68,8 @@ fn standing_alone(tube: Tube) -> Standing {
   }
 }
 
-// How many tubes have each standing.
-pub data Tally {
-  plug_now: Int,
-  left_over: Int,
-  approved: Int,
-  plugged: Int,
-  unknown: Int,
-  can_wait: Int,
-}
+// How many tubes have each standing that calls for a plug or another reading.
+pub data Tally { plug_now: Int, left_over: Int, approved: Int, plugged: Int, unknown: Int }
 
 pub fn Report.tally(self) -> Tally {
   all = @standings().values()
@@ -86,6 +79,5 @@ pub fn Report.tally(self) -> Tally {
     approved: all.count(it => it is :approved),
     plugged: all.count(it => it is :plugged),
     unknown: all.count(it => it is :unknown),
-    can_wait: all.count(it => it is :can_wait),
   }
 }

@@ -24,7 +24,8 @@ test "an inspector adds a condenser and corrects it, and its engineer sees it"
     tab.type("Columns", "50")
     tab.click("Save")
     theirs = portal.ned.open_tab("/")
-    expect theirs.texts(css(".card hgroup > *")) == ["Unit 1", "200 tubes", "Unit 2", "2,000 tubes"]
+    expect theirs.texts(css(".card hgroup > *"))
+      == ["Unit 1", "200 tubes, 0 read", "Unit 2", "2,000 tubes, 0 read"]
     expect not theirs.is_visible("Add a station")
     theirs.click("Unit 2")
     expect not theirs.is_visible("Edit condenser")

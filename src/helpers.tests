@@ -12,6 +12,7 @@ import ./stations
 import ./condensers
 import ./planning
 import ./reports
+import ./plugs
 
 pub const unit_1 = Design { name: "Unit 1", rows: 10, columns: 20, new_wall: 1.2 }
 
@@ -98,4 +99,19 @@ pub fn Portal.approval(self, positions: List<Position>) -> ExportCall<()> {
 // The tubes that are at this stage.
 pub fn Portal.plugs(self, stage: Stage) -> List<Position> {
   @report().plugs.filter(it => it.1.stage == stage).map(it => it.0)
+}
+
+const sample_sheet: Str = embed "../sample/readings.csv"
+
+// A condenser with the sample readings and some older plugs, for trying things at a realistic size.
+pub fn with_sample() -> Portal {
+  base = inspected()
+  design = Design { name: "Unit 2 main condenser", rows: 36, columns: 60, new_wall: 1.245 }
+  portal = Portal { ..base, id: base.ivy.send(Server.condensers.add(base.station_id, design)) }
+  _ = portal.ivy.send(Server.readings.add_sheet(portal.id, sample_sheet, none))
+  portal.set_terms(Terms { shutdown: day("2028-10-10"), minimum: 0.7, plug_limit: 30 })
+  portal.ned.send(Server.plugs.record(portal.id, [
+    at(1, 8), at(1, 9), at(2, 33), at(14, 51), at(30, 7), at(31, 7),
+  ]))
+  portal
 }

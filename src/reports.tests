@@ -1,6 +1,8 @@
 import test_tabs { BrowserTab, css }
 import server/scenarios
-import ./helpers { at, entry, inspected }
+import ../share/terms { Terms }
+import ../share/wear { day }
+import ./helpers { at, entry, inspected, usual_terms }
 import ./main { play }
 import ./plugs
 
@@ -110,5 +112,46 @@ test "the outlook goes up as each tube wears out, and counts a plugged one once"
       == ["52,192 87,192 87,158 183,158 183,125 248,125 248,91 378,91 378,58 540,58"]
     expect attributes(tab, ".limit-line", ["y1"]) + attributes(tab, ".day-line", ["x1"])
       == ["192", "377"]
+  })
+}
+
+test "the plan and the overview say what to plug, and what the limit leaves over"
+    with scenarios, test_tabs {
+  play(() => {
+    portal = inspected()
+    portal.set_terms(Terms { ..usual_terms(), plug_limit: 7 })
+    portal.ned.send(portal.approval([at(2, 12)]))
+    portal.ned.send(Server.plugs.record(portal.id, [at(10, 1), at(10, 2), at(10, 3), at(8, 18)]))
+    tab = portal.ned.open_tab("/condensers/{portal.id}")
+    expect tab.texts(css(".advice h2, .advice p")) == [
+      "Plug 2 tubes now. That leaves 2 at risk, over the limit.",
+      "To cover them all, raise the limit to 9, or shut down before Jul 3, 2027, when the first left-over tube becomes too thin.",
+      "1 tube can't be projected until there's a second reading.",
+      "This plan plugs 7 of 200 tubes, or 3.5%.",
+    ]
+    expect tab.texts(css(".budget dd")) == ["4", "1", "2", "2", "7"]
+    expect tab.texts(css(".list-unknown a")) == ["R7 C17 0.720 mm"]
+
+    // Either of the two ways that it gives does cover them all.
+    sooner = Terms { ..usual_terms(), plug_limit: 7, shutdown: day("2027-07-02") }
+    portal.set_terms(each(Terms { ..usual_terms(), plug_limit: 9 }, sooner))
+    tab.visit("/")
+    expect tab.has_text(css(".card"), "That covers all that are known to be at risk.")
+    expect tab.has_text(css(".card"), "200 tubes, 8 read")
+      and tab.texts(css(".budget dd"))[3] == "0"
+  })
+}
+
+test "an earlier shutdown isn't suggested for a tube that's too thin by now"
+    with scenarios, test_tabs {
+  play(() => {
+    portal = inspected()
+    portal.set_terms(Terms { ..usual_terms(), plug_limit: 0 })
+    tab = portal.ned.open_tab("/condensers/{portal.id}")
+    expect tab.is_visible("The limit is reached, with 5 tubes still at risk.")
+    expect tab.has_text(
+      css(".advice"),
+      "an earlier shutdown won't help. Covering them all takes a limit of 5.",
+    )
   })
 }

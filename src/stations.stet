@@ -1,10 +1,14 @@
 // The power stations that the firm inspects.
 import calls { Edit }
+import time
 import unicode
-import server/backend { Staff, Tx, User }
+import server/backend { Now, Staff, Tx, User }
 import server/private_rows { Private }
 import ../share/condenser { Design, Name }
+import ../share/report { Tally }
+import ../share/terms { Terms }
 import ./access { Caller }
+import ./reports
 import ./state { State }
 
 pub data Station { key id: Text, name: Name }
@@ -18,17 +22,37 @@ fn visible_to(db: State, caller: Caller) -> List<Station> {
 
 // ## The overview
 
-pub data Summary { key id: Text, design: Design }
+pub data Summary {
+  key id: Text,
+  design: Design,
+  terms: Terms?,
+  has_expired: Bool,
+  read_count: Int,
+  tally: Tally,
+}
+
 pub data Site { station: Station, condensers: List<Summary> }
 
-export query overview(user: User, db: State) -> List<Site> {
+export query overview(user: User, db: State, now: Now) -> List<Site> {
   visible_to(db, Caller(user)).map(station => {
-    condensers = access.condensers(db, Caller(user), station.id).map(summarize)
+    condensers =
+      access.condensers(db, Caller(user), station.id).map(it => summarize(db, it, time.date(now)))
     Site { station, condensers: condensers.sorted_by(it => unicode.name_key(it.design.name)) }
   })
 }
 
-fn summarize(found: access.Condenser) -> Summary { Summary { id: found.id, design: found.design } }
+fn summarize(db: State, found: access.Condenser, today: time.Date) -> Summary {
+  report = reports.report_on(db, found, today)
+  terms = report.shortlist?.terms
+  Summary {
+    id: found.id,
+    design: found.design,
+    terms,
+    has_expired: terms?.has_expired(today) else false,
+    read_count: report.tubes.size,
+    tally: report.tally(),
+  }
+}
 
 // ## Changes
 

@@ -1,7 +1,9 @@
 // The first screen, which has each station that the person may see, with its condensers.
 import icons { Icon }
+import locale
 import ../../src/account
 import ../../src/stations { Site, Summary }
+import ./advice { Budget, headline }
 import ./condenser_forms { NewCondenserDialog }
 import ./layout { Shell }
 import ./station_forms { NewStationDialog, RenameDialog }
@@ -81,7 +83,23 @@ view CondenserCard(summary: Summary) {
   <article class="card stack">
     <hgroup>
       <h3><a href="/condensers/{summary.id}">{summary.design.name}</a></h3>
-      <p>{summary.design.tube_count().with_noun("tube", "tubes")}</p>
+      <p>
+        "{summary.design.tube_count().with_noun("tube", "tubes")}, {summary.read_count.with_commas()} read"
+      </p>
     </hgroup>
+    if summary.terms is some(terms) {
+      shutdown = locale.date(terms.shutdown)
+      if summary.has_expired {
+        <p class="status warning">"The shutdown of {shutdown} has passed"</p>
+      } else {
+        <p class="muted">"Next shutdown {shutdown}"</p>
+      }
+      <strong class.danger={summary.tally.left_over > 0}>
+        {headline(summary.tally, has_readings: summary.read_count > 0)}
+      </strong>
+      <Budget tally={summary.tally} limit={terms.plug_limit}/>
+    } else {
+      <p class="status warning">"Waiting for the station's shutdown date and limits"</p>
+    }
   </article>
 }

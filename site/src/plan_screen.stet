@@ -3,10 +3,12 @@ import locale
 import ../../share/report { Report, Shortlist }
 import ../../src/condensers { Heading }
 import ../../src/reports
+import ./advice { Advice }
 import ./condenser_frame { CondenserFrame }
 import ./layout { Shell }
 import ./outlook_chart { OutlookChart }
 import ./ranked_lists { RankedLists }
+import ./tube_rows { all_rows, tube_address }
 import ./tube_sheet { TubeSheet }
 
 view PlanScreen(id: Text) at "/condensers/{id}" in Shell {
@@ -32,6 +34,7 @@ view Plan(heading: Heading, report: Report, shortlist: Shortlist) {
       " judged as of today. None can be approved until the station sets its next shutdown."
     </p>
   }
+  <Advice report={report} shortlist={shortlist} design={heading.design}/>
   <div class="columns">
     <section class="stack">
       <hgroup>
@@ -51,6 +54,32 @@ view Plan(heading: Heading, report: Report, shortlist: Shortlist) {
     shortlist={shortlist}
     may_approve={heading.may_decide and not @has_expired}
   />
+  <ReadOnce id={heading.id} report={report}/>
+}
+
+// These are neither at risk nor safe, so they mustn't drop out of sight.
+view ReadOnce(id: Text, report: Report) {
+  live rows = all_rows(report)
+    .filter(row => row.standing is :unknown)
+    .sorted_by(row => row.wall?.units else 0)
+
+  if @rows.is_empty() { return }
+  <section class="stack list-unknown">
+    <hgroup>
+      <h2>"Read only once ({@rows.size.with_commas()})"</h2>
+      <p>
+        "These have no wear rate, so nobody can say yet whether they'll last. The thinnest are first."
+      </p>
+    </hgroup>
+    <div class="row">
+      for row in @rows key row.tube {
+        <a class="button small" href={tube_address(id, row.position)}>
+          {row.tube}
+          if row.wall is some(wall) { <span class="muted">"{wall} mm"</span> }
+        </a>
+      }
+    </div>
+  </section>
 }
 
 view NoTerms(heading: Heading) {
