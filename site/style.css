@@ -11,6 +11,7 @@
 .short-form { max-width: 26rem }
 .fields { display: grid; grid-template-columns: repeat(auto-fit, minmax(7rem, 1fr)); gap: 1rem; align-items: start }
 .fields > button { margin-block-start: 1.6rem }
+nav + section { margin-block-start: 0; border-block-start: 0 }
 .entrance { max-width: 28rem; padding-block-start: 10vh }
 .masthead { display: grid; justify-items: center; gap: 0.25rem; text-align: center }
 .masthead svg { width: 3rem; height: 3rem; color: var(--primary-text) }
@@ -30,7 +31,7 @@
 .mark.is-approved, .mark.is-plugged { border-radius: 15% }
 .mark.is-unknown { background: none; border: 0.17em solid var(--mark) }
 
-@media screen { .long-list { max-height: 34rem } }
+@media screen { .long-list { max-height: 70vh } }
 
 /* Signing in */
 .sign-in { width: 100%; max-width: 24rem; margin-inline: auto }

@@ -109,7 +109,7 @@ pub fn with_sample() -> Portal {
   design = Design { name: "Unit 2 main condenser", rows: 36, columns: 60, new_wall: 1.245 }
   portal = Portal { ..base, id: base.ivy.send(Server.condensers.add(base.station_id, design)) }
   _ = portal.ivy.send(Server.readings.add_sheet(portal.id, sample_sheet, none))
-  portal.set_terms(Terms { shutdown: day("2028-10-10"), minimum: 0.7, plug_limit: 30 })
+  portal.set_terms(Terms { shutdown: day("2028-10-10"), minimum: 0.7, plug_limit: 18 })
   portal.ned.send(Server.plugs.record(portal.id, [
     at(1, 8), at(1, 9), at(2, 33), at(14, 51), at(30, 7), at(31, 7),
   ]))

@@ -140,11 +140,11 @@ test "an inspector enters readings one after another, and the engineer can only 
     enter(tab, "11", "4", "1.1")
     expect tab.is_visible("The last row is 10.")
     enter(tab, "2", "4", "1.1")
-    expect tab.texts(css("tbody tr")) == ["R2 C4 1.100", "R3 C12 0.950"]
+    expect tab.texts(css("tbody tr")) == ["R2 C4 1.100 92%", "R3 C12 0.950 79%"]
 
     theirs = portal.ned.open_tab("/condensers/{portal.id}/readings")
     expect theirs.texts(css(".days small")) == ["1 reading", "2 readings"]
-    expect theirs.texts(css("tbody tr")) == ["R7 C7 1.000"]
+    expect theirs.texts(css("tbody tr")) == ["R7 C7 1.000 83%"]
     expect not theirs.is_visible("Save reading") and not theirs.is_visible("Remove this day")
 
     tab.click("Remove this day")
@@ -159,13 +159,13 @@ test "an inspector imports a sheet, and sees the day that it's for" with scenari
     portal.read([entry("2026-06-01", 1, 1, 0.9), entry("2027-01-01", 5, 5, 1.0)])
     tab = portal.ivy.open_tab("/condensers/{portal.id}/readings")
     tab.click("Import a sheet")
-    tab.add_file("june.csv", "text/csv", "row,column,wall\n1,1,0.9\n2,3,1.05\n2,4,1.1\n")
+    tab.add_file("june.csv", "text/csv", "row,column,wall\n1,1,0.9\n2,3,1.02\n2,4,1.1\n")
     tab.drop_files("Sheet", ["june.csv"])
     tab.click("Import")
     expect tab.has_text(css("dialog"), "Line 2: It needs a date")
     tab.type("Date, for lines that have none", "2026-06-01")
     tab.click("Import")
     expect tab.is_visible("Imported 2 readings. Skipped 1 already on record.")
-    expect tab.texts(css("tbody tr")) == ["R1 C1 0.900", "R2 C3 1.050", "R2 C4 1.100"]
+    expect tab.texts(css("tbody tr")) == ["R1 C1 0.900 75%", "R2 C3 1.020 85%", "R2 C4 1.100 92%"]
   })
 }

@@ -124,7 +124,7 @@ test "the plan and the overview say what to plug, and what the limit leaves over
     portal.ned.send(Server.plugs.record(portal.id, [at(10, 1), at(10, 2), at(10, 3), at(8, 18)]))
     tab = portal.ned.open_tab("/condensers/{portal.id}")
     expect tab.texts(css(".advice h2, .advice p")) == [
-      "Plug 2 tubes now. That leaves 2 at risk, over the limit.",
+      "Plug 2 more tubes now. That leaves 2 at risk, over the limit.",
       "To cover them all, raise the limit to 9, or shut down before Jul 3, 2027, when the first left-over tube becomes too thin.",
       "1 tube can't be projected until there's a second reading.",
       "This plan plugs 7 of 200 tubes, or 3.5%.",

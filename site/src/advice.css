@@ -18,3 +18,5 @@
 dl { display: flex; flex-wrap: wrap; justify-content: space-between; gap: 0.5rem 0.75rem; margin: 0 }
 dt { font-size: 0.8rem; font-weight: 400; color: var(--muted-foreground) }
 dd { margin: 0; font-size: 1.25rem; font-weight: 600; font-variant-numeric: tabular-nums }
+
+@media (max-width: 45rem) { dl { column-gap: 0.25rem } dt { font-size: 0.7rem } }

@@ -30,15 +30,16 @@ pub view Advice(report: Report, shortlist: Shortlist, design: Design) {
 fn tubes(count: Int) -> Text { count.with_noun("tube", "tubes") }
 
 pub fn headline(tally: Tally, has_readings: Bool) -> Text {
+  noun = if tally.approved > 0 { "more tube" } else { "tube" }
+  to_plug = tally.plug_now.with_noun(noun, "{noun}s")
   match (tally.plug_now, tally.left_over) {
     (0, 0) if not has_readings => "There are no readings yet."
     (0, 0) if tally.approved > 0 =>
       "Plug the {tubes(tally.approved)} approved. No more are known to be at risk."
     (0, 0) => "No tube in service is known to be at risk."
-    (now, 0) => "Plug {tubes(now)} now. That covers all that are known to be at risk."
+    (_, 0) => "Plug {to_plug} now. That covers all that are known to be at risk."
     (0, over) => "The limit is reached, with {tubes(over)} still at risk."
-    (now, over) =>
-      "Plug {tubes(now)} now. That leaves {over.with_commas()} at risk, over the limit."
+    (_, over) => "Plug {to_plug} now. That leaves {over.with_commas()} at risk, over the limit."
   }
 }
 

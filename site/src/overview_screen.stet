@@ -80,7 +80,7 @@ view SiteSection(site: Site, may_edit: Bool) {
 }
 
 view CondenserCard(summary: Summary) {
-  <article class="card stack">
+  <div class="card stack">
     <hgroup>
       <h3><a href="/condensers/{summary.id}">{summary.design.name}</a></h3>
       <p>
@@ -101,5 +101,5 @@ view CondenserCard(summary: Summary) {
     } else {
       <p class="status warning">"Waiting for the station's shutdown date and limits"</p>
     }
-  </article>
+  </div>
 }

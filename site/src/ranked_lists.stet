@@ -62,14 +62,8 @@ view RankedList(
   on.approve: List<TubeRow>,
 ) {
   live columns = [tube_column(), data_table.column("rank", "Rank")] + wear_columns()
-  live table = data_table.table(
-    rows,
-    row => row.tube,
-    @columns,
-    default_sort: "rank",
-    is_paged: false,
-    selectable: can_tick,
-  )
+  live table =
+    data_table.table(rows, row => row.tube, @columns, default_sort: "rank", selectable: can_tick)
   live ticked = @table.selected_rows()
 
   <section class="stack list-{standing.name}">
@@ -94,10 +88,11 @@ view RankedList(
         </button>
       }
     </header>
-    <data_table.Table table={@table} label={standing.label} class="long-list">
+    <data_table.Table table={@table} label={standing.label}>
       view cell(row, field) {
         <TubeCell id={id} row={row} field={field} text={@table.cell_text(row, field)}/>
       }
     </data_table.Table>
+    if rows.size > 25 or @table.page_count > 1 { <data_table.Footer table={@table}/> }
   </section>
 }

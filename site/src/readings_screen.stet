@@ -5,7 +5,7 @@ import time { Date }
 import extra/data_table
 import widgets/dialog
 import ../../share/entry { Entry }
-import ../../src/condensers
+import ../../src/condensers { Heading }
 import ../../src/readings
 import ./condenser_frame { CondenserFrame }
 import ./layout { Shell }
@@ -37,13 +37,7 @@ view ReadingsScreen(id: Text, edit date: Date? = none) at "/condensers/{id}/read
             </a>
           }
         </nav>
-        <Day
-          id={id}
-          date={shown}
-          entries={@log.entries}
-          may_edit={@heading.may_inspect}
-          key={shown}
-        />
+        <Day heading={@heading} date={shown} entries={@log.entries} key={shown}/>
       </div>
     } else {
       <p class="empty">"There are no readings yet."</p>
@@ -51,10 +45,11 @@ view ReadingsScreen(id: Text, edit date: Date? = none) at "/condensers/{id}/read
   </CondenserFrame>
 }
 
-view Day(id: Text, date: Date, entries: List<Entry>, may_edit: Bool) {
+view Day(heading: Heading, date: Date, entries: List<Entry>) {
   live columns = [
     data_table.column("tube", "Tube", has_data: false),
     data_table.column("wall", "Wall (mm)"),
+    data_table.column("share", "Of a new tube's wall", numeric: true, has_data: false),
   ]
   live table = data_table.table(entries, entry => entry.position().label(), @columns)
   live decision = calls.deciding_on(entries)
@@ -65,26 +60,35 @@ view Day(id: Text, date: Date, entries: List<Entry>, may_edit: Bool) {
     title: Text = "Remove the readings of {locale.date(date)}?"
     detail: Text = "{entries.size.with_noun("tube", "tubes")} will be judged without them."
     if await dialog.confirm(title, detail, accept: "Remove", is_destructive: true) {
-      await Server.readings.remove(id, @decision.seen)
+      await Server.readings.remove(heading.id, @decision.seen)
     }
   }
 
   <div class="stack">
     <header class="row">
       <h2>"Readings of {locale.date(date)}"</h2>
-      if may_edit {
+      if heading.may_inspect {
         <button class="ghost small end" on.click={remove_all()}>"Remove this day"</button>
       }
     </header>
     <data_table.Table table={@table} label="Readings" cards={false}>
       view cell(entry, field) {
-        if field == "tube" {
-          <a href={tube_address(id, entry.position())}>{entry.position().label()}</a>
-        } else {
-          "{@table.cell_text(entry, field)}"
+        match field {
+          "tube" => <a href={tube_address(heading.id, entry.position())}>
+            {entry.position().label()}
+          </a>
+          "share" => <WallShare share={F64(entry.wall.units) / F64(heading.design.new_wall.units)}/>
+          else => "{@table.cell_text(entry, field)}"
         }
       }
     </data_table.Table>
     <data_table.Footer table={@table}/>
   </div>
+}
+
+view WallShare(share: F64) {
+  <span class="gauge wide-only" aria-hidden="true">
+    <span style.width="{min(100.0, 100.0 * share)}%"></span>
+  </span>
+  {locale.percent(share)}
 }

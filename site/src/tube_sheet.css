@@ -1,4 +1,5 @@
-svg { display: block; width: 100%; max-height: 28rem }
+/* The padding keeps the zoom buttons off the tubes. */
+svg { display: block; width: 100%; max-height: 32rem; padding-block-end: 2.75rem }
 text { fill: var(--muted-foreground) }
 line { stroke: var(--border); stroke-width: 5; stroke-linecap: round; stroke-dasharray: 0 10 }
 
