@@ -7,7 +7,7 @@ import ../share/condenser { Design, Line, Position }
 import ../share/wear { Reading }
 import ./plan { Plan }
 import ./roles
-import ./state { State, Station }
+import ./state { Event, State, Station }
 
 // Who is asking. The fields are private, so nobody can be named but the real caller.
 pub check Caller { id: Text, rank: Int }
@@ -121,3 +121,7 @@ pub fn Condenser.readings(self, db: State, position: Position) -> List<Reading> 
 
 // It's none until the station has set its terms.
 pub fn Condenser.plan(self, db: State) -> Plan? { unlock(try db.plans.get(@id), @reader) }
+
+pub fn Condenser.event(self, db: State, number: Int) -> Event? {
+  unlock(try db.history.get((@id, number)), @reader)
+}

@@ -4,8 +4,10 @@ import time { Date }
 import server/backend { Tx }
 import server/private_rows { Private }
 import ../share/condenser { Design, Position }
+import ../share/change { Change }
 import ../share/terms { Plug, Terms }
 import ./access { Condenser }
+import ./history
 import ./plan { Plan }
 import ./reports
 import ./state { State }
@@ -16,9 +18,10 @@ export mutation set_terms(edit db: State, edit tx: Tx, id: Text, change: Edit<Te
   saved = found.plan(db)
   terms = change.over(saved?.terms) else fail calls.invalid("Fill in the terms.")
   check_terms(terms, found.design, time.date(tx.now))
+  if saved?.terms == terms { return terms }
   var plan = saved else Plan(terms)
   plan.set_terms(terms)
-  save(edit db, found, plan)
+  save(edit db, tx, found, plan, :set_terms(terms))
   terms
 }
 
@@ -66,7 +69,7 @@ export mutation approve(
   }
 
   plan.mark(tubes, Plug { stage: :approved, since: today })
-  save(edit db, found, plan)
+  save(edit db, tx, found, plan, :approved(tubes))
 }
 
 // The tubes in order, each once.
@@ -79,6 +82,7 @@ pub fn no_terms() -> calls.CallError {
   calls.invalid("Set the shutdown date, the minimum wall and the plug limit first.")
 }
 
-pub fn save(edit db: State, found: Condenser, take plan: Plan) {
+pub fn save(edit db: State, tx: Tx, found: Condenser, take plan: Plan, take change: Change) {
+  history.record(edit db, tx, found, change)
   db.plans.put(found.id, Private(found.station_id, plan))
 }

@@ -16,7 +16,7 @@ export mutation finish(edit db: State, edit tx: Tx, id: Text, positions: List<Po
   tubes = chosen(positions)
   check_stage(plan, tubes, :approved)
   plan.mark(tubes, Plug { stage: :plugged, since: time.date(tx.now) })
-  save(edit db, found, plan)
+  save(edit db, tx, found, plan, :plugged(tubes))
 }
 
 // Records plugs that are in place, such as those from before the portal, or for a leak.
@@ -30,7 +30,7 @@ export mutation record(edit db: State, edit tx: Tx, id: Text, positions: List<Po
   }
 
   plan.mark(tubes, Plug { stage: :plugged, since: time.date(tx.now) })
-  save(edit db, found, plan)
+  save(edit db, tx, found, plan, :plugged(tubes))
 }
 
 // Withdraws approvals, or takes back plugs. `stage` says which the engineer meant, so a screen
@@ -47,7 +47,13 @@ export mutation release(
   tubes = chosen(positions)
   check_stage(plan, tubes, stage)
   for position in tubes { plan.unmark(position) }
-  save(edit db, found, plan)
+  save(
+    edit db,
+    tx,
+    found,
+    plan,
+    if stage is :approved { :withdrew(tubes) } else { :unplugged(tubes) },
+  )
 }
 
 fn check_stage(plan: Plan, positions: [Position], stage: Stage) {

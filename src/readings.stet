@@ -3,10 +3,11 @@ import calls { Edit, Seen }
 import time { Date }
 import server/backend { Now, Tx, User }
 import server/private_rows { Private }
-import ../share/condenser { Design, Position, Wall }
+import ../share/condenser { Design, Line, Position, Wall }
 import ../share/entry { Entry }
 import ../share/wear { Reading }
 import ./access { Caller, Condenser }
+import ./history
 import ./sheet
 import ./state { State, Tube }
 
@@ -42,7 +43,7 @@ export mutation add(edit db: State, edit tx: Tx, id: Text, entry: Entry) {
     fail calls.invalid(problem.message, field: problem.field)
   }
 
-  _ = save_if_new(edit db, found, entry)
+  if save_if_new(edit db, found, entry) { history.record(edit db, tx, found, :entered(entry)) }
 }
 
 // `repeated` counts the readings that were on record already.
@@ -59,6 +60,9 @@ export mutation add_sheet(
   found = access.to_inspect(db, tx, id)
   var problems = List<Text>(), dates = List<Date>(), added = 0
   for line in sheet.read(text, date) {
+    invariant only_tubes_of(id, db, old db) and added >= 0
+    invariant added > 0 or identical(db.tubes, old db.tubes)
+
     match line.content {
       :unreadable(reason) => problems.push("Line {line.number}: {reason}")
       :entry(entry) if problem_with(db, found, entry, tx.now) is some(problem) =>
@@ -71,6 +75,7 @@ export mutation add_sheet(
   }
 
   if not problems.is_empty() { fail sheet.refusal(first_few(problems)) }
+  if added > 0 { history.record(edit db, tx, found, :imported(added)) }
   Imported {
     added,
     repeated: dates.size - added,
@@ -97,6 +102,8 @@ export mutation correct(
   if wall == saved { return wall }
   if wall_problem(found.design, wall) is some(message) { fail calls.invalid(message) }
   set_wall(edit db, found, position, date, wall)
+  entry = Entry { date, row: position.row, column: position.column, wall }
+  history.record(edit db, tx, found, :corrected(entry, saved))
   wall
 }
 
@@ -108,7 +115,13 @@ export mutation remove(edit db: State, edit tx: Tx, id: Text, seen: Seen<List<En
 
   if current.is_empty() { fail already_removed() }
   seen.check_unchanged(current)
-  for entry in current { set_wall(edit db, found, entry.position(), entry.date, none) }
+  for entry in current {
+    invariant only_tubes_of(id, db, old db)
+
+    set_wall(edit db, found, entry.position(), entry.date, none)
+  }
+
+  history.record(edit db, tx, found, :removed(current))
 }
 
 fn already_removed() -> calls.CallError { calls.not_found("That has already been removed.") }
@@ -154,6 +167,13 @@ fn wall_problem(design: Design, wall: Wall) -> Text? {
 }
 
 // ## Rows
+
+// No other condenser's tubes have changed, so one event in this one's history covers it all.
+spec fn only_tubes_of(id: Str, db: State, before: State) -> Bool {
+  every key: (Text, Line, Line) {
+    key.0 == id or identical(db.tubes.row(key), before.tubes.row(key))
+  }
+}
 
 fn saved_wall(db: State, found: Condenser, position: Position, date: Date) -> Wall? {
   found.readings(db, position).first_where(it => it.date == date)?.wall

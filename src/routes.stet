@@ -5,6 +5,7 @@ import ./account
 import ./account_mail
 import ./stations
 import ./condensers
+import ./history
 import ./people
 import ./planning
 import ./plugs
@@ -24,6 +25,7 @@ pub fn config() -> http.Config {
 pub fn add(edit router: backend.Router) {
   account.add_routes(edit router)
   condensers.add_routes(edit router)
+  history.add_routes(edit router)
   people.add_routes(edit router)
   planning.add_routes(edit router)
   plugs.add_routes(edit router)

@@ -5,6 +5,7 @@ import server/private_rows { Private }
 import server/saved_state
 import server/store
 import ../share/condenser { Design, Line, Name }
+import ../share/change { Change }
 import ../share/wear { Reading }
 import ./plan { Plan }
 import ./roles
@@ -17,6 +18,8 @@ pub data Condenser { design: Design }
 pub data Tube { readings: List<Reading> }
   where not readings.is_empty()
     and (every i in 1..readings.size { readings[i - 1].date < readings[i].date })
+
+pub data Event { at: Moment, user_id: Text, change: Change }
 
 pub data CondenserIndexes { station: store.Index<Text> }
 
@@ -35,6 +38,9 @@ pub type State {
 
   // By condenser, row and column.
   pub tubes: store.Table<(Text, Line, Line), Private<Tube>> = store.Table(),
+
+  // By condenser, and then numbered from 1.
+  pub history: store.Table<(Text, Int), Private<Event>> = store.Table(),
 }
 
 pub State is store.Tables
@@ -57,7 +63,7 @@ pub State is saved_state.Stored {
 
   // This runs after every change. If a rule is broken, nothing is saved.
   fn rules(before: State, after: State, edit tx: saved_state.Tx) {
-    State { names, engineers, stations, condensers, plans, tubes } = after
+    State { names, engineers, stations, condensers, plans, tubes, history } = after
     is_firm = roles.works_for_firm(tx.role)
 
     only_own_name = names.all_changes(before.names, (member_id, _, _) => member_id == tx.user_id)
@@ -94,5 +100,18 @@ pub State is saved_state.Stored {
 
     kept_plans = tx.keeps_rule("only a station's engineers change its terms and plugs", own_plans)
     proved require kept_plans
+
+    is_recorded = plans.all_changes(before.plans, (id, _, _) => after.has_news(before, id))
+      and tubes.all_changes(before.tubes, (key, _, _) => after.has_news(before, key.0))
+    kept_record = tx.keeps_rule("changes to readings, terms and plugs are recorded", is_recorded)
+    proved require kept_record
+
+    same_history = history.all_old_rows(before.history, _ => false)
+    kept_history = tx.keeps_rule("the history is never rewritten", same_history)
+    proved require kept_history
   }
+}
+
+fn State.has_news(self, before: State, condenser_id: Text) -> Bool {
+  @history.count_under(condenser_id) > before.history.count_under(condenser_id)
 }

@@ -10,6 +10,11 @@ fn tube_with(wall: Wall) -> Private<Tube> {
   Private("north", Tube { readings: [Reading { date: day("2027-01-01"), wall }] })
 }
 
+fn add_event(edit db: State, number: Int) {
+  event = Event { at: Moment.epoch(), user_id: "ivy", change: :imported(number) }
+  db.history.put(("unit", number), Private("north", event))
+}
+
 fn sample_state() -> State {
   var sample = State {}
   for id in ["north", "south"] {
@@ -20,6 +25,7 @@ fn sample_state() -> State {
   sample.tubes.insert(("unit", 1, 1), tube_with(0.9))
   sample.engineers.insert("ned", "north")
   sample.engineers.insert("sue", "south")
+  add_event(edit sample, 1)
   sample
 }
 
@@ -31,6 +37,13 @@ fn is_allowed(user_id: Str, make_edit: fn(edit State)) -> Bool {
   make_edit(edit after)
   saved_state.run_rules(before, after, edit tx)
   tx.broken_rule is none
+}
+
+fn is_allowed_if_recorded(user_id: Str, make_edit: fn(edit State)) -> Bool {
+  is_allowed(user_id, db => {
+    make_edit(edit db)
+    add_event(edit db, 2)
+  })
 }
 
 test "only the firm can set someone else's name" {
@@ -61,11 +74,23 @@ test "a condenser never moves to another station" {
 
 test "only the firm changes readings" {
   who = each("ivy", "ned")
-  expect is_allowed(who, db => db.tubes.put(("unit", 1, 1), tube_with(1.1))) == (who == "ivy")
-  expect is_allowed(who, db => db.tubes.remove(("unit", 1, 1))) == (who == "ivy")
+  expect is_allowed_if_recorded(who, db => db.tubes.put(("unit", 1, 1), tube_with(1.1)))
+    == (who == "ivy")
+  expect is_allowed_if_recorded(who, db => db.tubes.remove(("unit", 1, 1))) == (who == "ivy")
 }
 
 test "only a station's engineers change its terms and plugs" {
   (who, plan) = (each("ivy", "ned", "sue"), Private("north", Plan(usual_terms())))
-  expect is_allowed(who, db => db.plans.put("unit", plan)) == (who == "ned")
+  expect is_allowed_if_recorded(who, db => db.plans.put("unit", plan)) == (who == "ned")
+}
+
+test "changes to readings, terms and plugs are recorded" {
+  expect not is_allowed("ivy", db => db.tubes.remove(("unit", 1, 1)))
+  expect not is_allowed("ned", db => db.plans.put("unit", Private("north", Plan(usual_terms()))))
+}
+
+test "the history is never rewritten" {
+  forged = Private("north", Event { at: Moment.epoch(), user_id: "ned", change: :imported(1) })
+  expect not is_allowed("ivy", db => db.history.put(("unit", 1), forged))
+  expect not is_allowed("ivy", db => db.history.remove(("unit", 1)))
 }

@@ -4,6 +4,7 @@ import calls { CallError }
 import site
 import ./layout { Entrance }
 import ./account_screen
+import ./history_screen
 import ./overview_screen
 import ./people_screen
 import ./plan_screen

@@ -11,6 +11,7 @@ pub table Part | label: Str {
   tubes        | "Tubes"
   plugs        | "Plugs"
   readings     | "Readings"
+  history      | "History"
 }
 
 fn Part.address(self, id: Str) -> Href {

@@ -1,0 +1,15 @@
+// What a condenser's history can say happened.
+import ./condenser { Position, Wall }
+import ./entry { Entry }
+import ./terms { Terms }
+
+pub type Change =
+  | entered(Entry)
+  | imported(reading_count: Int)
+  | corrected(Entry, was: Wall)
+  | removed(List<Entry>)
+  | set_terms(Terms)
+  | approved(List<Position>)
+  | withdrew(List<Position>)
+  | plugged(List<Position>)
+  | unplugged(List<Position>)

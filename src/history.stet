@@ -1,0 +1,33 @@
+// Who changed a condenser's readings, terms or plugs, and when.
+import server/backend { Tx, User }
+import server/private_rows { Private }
+import ../share/change { Change }
+import ./access { Caller, Condenser }
+import ./account
+import ./state { State }
+
+// `State.rules` refuses a change that doesn't call this.
+pub fn record(edit db: State, tx: Tx, found: Condenser, take change: Change) {
+  number = db.history.count_under(found.id) + 1
+  event = state.Event { at: tx.now, user_id: tx.user_id, change }
+  db.history.insert((found.id, number), Private(found.station_id, event))
+}
+
+pub data Event { key number: Int, at: Moment, who: Text, change: Change }
+
+const page_size = 30
+
+// Gives a page of the events before that number, newest first. The oldest is number 1.
+export query events(user: User, db: State, id: Text, before: Int?) -> List<Event> {
+  found = access.to_see(db, Caller(user), id)
+  end = db.history.count_under(id) + 1
+  start = (before else end).clamp(1, end)
+  var page = List<Event>()
+  for number in reverse max(1, start - page_size)..start {
+    saved = found.event(db, number) else panic("events are numbered with no gaps")
+    who = account.name_of(db, saved.user_id)
+    page.push(Event { number, at: saved.at, who, change: saved.change })
+  }
+
+  page
+}

@@ -1,0 +1,57 @@
+import calls { Edit, Seen }
+import test_tabs { css }
+import server/scenarios
+import ./helpers { at, entry, set_up, usual_terms }
+import ./main { play }
+import ./plugs
+import ./readings
+
+test "the history says who made each change, and leaves out what changed nothing"
+    with scenarios, test_tabs {
+  play(() => {
+    portal = set_up()
+    (ivy, ned, id) = (copy portal.ivy, copy portal.ned, copy portal.id)
+    first = entry("2027-01-01", 1, 2, 0.9)
+    portal.read([first, first])
+    for _ in 0..2 {
+      _ = ivy.send(
+        Server.readings.add_sheet(id, "row,col,wall\n1,2,0.9\n3,4,0.5\n5,6,0.4", first.date)
+      )
+      portal.set_terms(usual_terms())
+    }
+
+    _ = ivy.send(Server.readings.correct(id, at(1, 2), first.date, Edit.of(0.9, 0.8)))
+    ivy.send(Server.readings.remove(id, Seen.of([entry("2027-01-01", 1, 2, 0.8)])))
+    ned.send(portal.approval([at(5, 6), at(3, 4)]))
+    ned.send(Server.plugs.release(id, :approved, [at(3, 4)]))
+    ned.send(Server.plugs.finish(id, [at(5, 6)]))
+    ned.send(Server.plugs.release(id, :plugged, [at(5, 6)]))
+
+    expect ned.open_tab("/condensers/{id}/history").texts(css(".history li > div")) == [
+      "ned took back the plugging of 1 tube R5 C6",
+      "ned recorded the plugging of 1 tube R5 C6",
+      "ned withdrew the approval of 1 tube R3 C4",
+      "ned approved 2 tubes R3 C4 · R5 C6",
+      "ivy removed 1 reading R1 C2: 0.800 mm on Jan 1, 2027",
+      "ivy corrected a reading of 0.900 mm R1 C2: 0.800 mm on Jan 1, 2027",
+      "ned set the shutdown and limits Shutdown Jan 1, 2028 · minimum 0.700 mm · limit 3",
+      "ivy imported 2 readings",
+      "ivy entered a reading R1 C2: 0.900 mm on Jan 1, 2027",
+    ]
+  })
+}
+
+test "the second page starts where the first one ends" with scenarios, test_tabs {
+  play(() => {
+    portal = set_up()
+    for n in 0..31 {
+      portal.read([entry("2027-01-01", n % 10 + 1, n / 10 + 1, 1.0)])
+    }
+
+    tab = portal.ned.open_tab("/condensers/{portal.id}/history")
+    expect tab.count(css(".history li")) == 30
+    tab.click("Older")
+    expect tab.texts(css(".history small")) == ["R1 C1: 1.000 mm on Jan 1, 2027"]
+    expect not tab.is_visible("Older")
+  })
+}
