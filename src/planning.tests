@@ -176,3 +176,22 @@ test "nothing is approved after the shutdown has passed" with scenarios, test_ta
     expect listed(tab, "plug_now") == ["R5 C15", "R2 C12"] and not tab.is_visible("Approve 2 tubes")
   })
 }
+
+test "the form shows what other terms would mean, and saves nothing until it's sent"
+    with scenarios, test_tabs {
+  play(() => {
+    portal = inspected()
+    portal.ned.send(portal.approval([at(5, 15)]))
+    tab = portal.ned.open_tab("/condensers/{portal.id}")
+    tab.click("Change shutdown and limits")
+    expect tab.texts(css(".preview dd")) == ["0", "1", "2", "2", "3"]
+    tab.type("Next shutdown", "2027-08-01")
+    tab.type("Most tubes that may be plugged", "5")
+    expect tab.texts(css(".preview dd")) == ["0", "1", "3", "0", "5"]
+    tab.type("Most tubes that may be plugged", "0")
+    expect tab.is_visible("More tubes than that are plugged or approved already.")
+    tab.click("Save")
+    expect tab.is_visible("The limit can't be below the 1 already plugged or approved.")
+    expect portal.report().shortlist?.terms == usual_terms()
+  })
+}

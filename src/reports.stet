@@ -3,9 +3,11 @@ import calls
 import time { Date }
 import server/backend { Now, User }
 import ../share/condenser { Line, Position }
-import ../share/report { Report, Standing, Tube }
+import ../share/report { Report, Standing, Tally, Tube }
+import ../share/terms { Terms }
 import ../share/wear { Reading }
 import ./access { Caller, Condenser }
+import ./plan { Plan }
 import ./ranking
 import ./state { State }
 
@@ -15,6 +17,14 @@ pub fn report_on(db: State, found: Condenser, today: Date) -> Report {
 
 export query latest(user: User, db: State, now: Now, id: Text) -> Report {
   report_on(db, access.to_see(db, Caller(user), id), time.date(now))
+}
+
+// How things would stand under other terms. It's none if their limit is below the plugs in use.
+export query what_if(user: User, db: State, now: Now, id: Text, terms: Terms) -> Tally? {
+  found = access.to_see(db, Caller(user), id)
+  var plan = found.plan(db) else Plan(terms)
+  plan.set_terms(terms) catch _ { return none }
+  ranking.assess(found.tubes(db), plan, time.date(now)).tally()
 }
 
 // `tube` is none if there are no readings, and so is `standing` unless the tube has a plug.
