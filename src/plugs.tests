@@ -90,6 +90,21 @@ test "the engineer marks, withdraws, records and takes back plugs" with scenario
     tab.click("Yes")
     theirs = portal.ivy.open_tab("/condensers/{portal.id}/plugs")
     expect theirs.texts(css("section h2")) == ["Approved (1)", "Plugged (1)"]
-    expect theirs.texts(css("section header button")) == ["Print"]
+    expect theirs.texts(css("section header button")) == ["Download", "Print"]
+  })
+}
+
+test "the crew's download has just the approved tubes" with scenarios, test_tabs {
+  play(() => {
+    portal = inspected()
+    portal.ned.send(portal.approval([at(5, 15), at(3, 13)]))
+    portal.ned.send(Server.plugs.record(portal.id, [at(2, 12)]))
+    tab = portal.ned.open_tab("/condensers/{portal.id}/plugs")
+    tab.click("Download")
+    expect tab.downloads()[0].name == "Unit 1 tubes to plug.csv"
+    expect tab.downloads()[0].text().lines()[1..] == [
+      "3,13,Approved,2,2027-01-01,0.900,0.300,0.600,2027-09-02",
+      "5,15,Approved,1,2027-01-01,0.600,,,Already",
+    ]
   })
 }

@@ -8,6 +8,7 @@ import ../../src/condensers { Heading }
 import ../../src/plugs
 import ../../src/reports
 import ./condenser_frame { CondenserFrame }
+import ./download { DownloadButton }
 import ./layout { Shell }
 import ./plug_form { RecordPlugsDialog }
 import ./tube_rows { TubeCell, TubeRow, all_rows, tube_column, wear_columns }
@@ -16,22 +17,25 @@ view PlugsScreen(id: Text) at "/condensers/{id}/plugs" in Shell {
   live heading = await Server.condensers.heading(id)
   live report = await Server.reports.latest(id)
   live rows = all_rows(@report)
+  live approved = @rows.filter(it => it.standing is :approved)
+  live plugged = @rows.filter(it => it.standing is :plugged)
   var is_recording = false
 
   <CondenserFrame heading={@heading} current={:plugs}>
     <PlugList
       heading={@heading}
       stage={:approved}
-      rows={@rows.filter(it => it.standing is :approved)}
+      rows={@approved}
     >
-      if @rows.any(it => it.standing is :approved) {
+      if not @approved.is_empty() {
+        <DownloadButton rows={@approved} file_name="{@heading.design.name} tubes to plug"/>
         <button on.click={Window.print()}><Icon name={icons.printer}/>"Print"</button>
       }
     </PlugList>
     <PlugList
       heading={@heading}
       stage={:plugged}
-      rows={@rows.filter(it => it.standing is :plugged)}
+      rows={@plugged}
     >
       if @heading.may_decide and @heading.terms is not none {
         <button on.click={@is_recording = true}>

@@ -4,6 +4,7 @@ import ../../share/report { Standing }
 import ../../src/condensers
 import ../../src/reports
 import ./condenser_frame { CondenserFrame }
+import ./download { DownloadButton }
 import ./layout { Shell }
 import ./tube_rows { TubeCell, all_rows, tube_column, wear_columns }
 
@@ -38,6 +39,9 @@ view TubesScreen(
 
   <CondenserFrame heading={@heading} current={:tubes}>
     <DataTable table={@table} label="Tubes" empty="No tube has a reading yet.">
+      view buttons() {
+        <DownloadButton rows={@table.matching_rows()} file_name="{@heading.design.name} tubes"/>
+      }
       view cell(row, field) {
         <TubeCell id={id} row={row} field={field} text={@table.cell_text(row, field)}/>
       }

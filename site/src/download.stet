@@ -1,0 +1,34 @@
+// Tubes as a spreadsheet, for the crew or for the station's own records.
+import browser
+import csv
+import icons { Icon }
+import ./tube_rows { TubeRow }
+
+pub view DownloadButton(rows: List<TubeRow>, file_name: Text) {
+  <button on.click={Files.download(File([as_csv(rows)], "{file_name}.csv"))}>
+    <Icon name={icons.download}/>"Download"
+  </button>
+}
+
+fn as_csv(rows: [TubeRow]) -> Text {
+  var sheet = csv.Writer.for_people(',')
+  sheet.write_row([
+    "Row", "Column", "Standing", "Readings", "Last read", "Thinnest wall (mm)", "Wear (mm a year)",
+    "At shutdown (mm)", "Too thin from",
+  ])
+  for row in rows {
+    sheet.write_row([
+      "{row.position.row}",
+      "{row.position.column}",
+      row.standing.label,
+      "{row.reading_count}",
+      row.last_read.map(it => "{it}") else "",
+      row.wall.map(it => "{it}") else "",
+      row.rate.map(it => "{it}") else "",
+      row.projected.map(it => "{it}") else "",
+      if row.is_too_thin { "Already" } else { row.too_thin_from.map(it => "{it}") else "" },
+    ])
+  }
+
+  sheet.take_text()
+}
