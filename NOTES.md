@@ -22,6 +22,10 @@
 - An **inspector** works for the firm. They see every station, add stations and condensers, look after readings, and invite, move and disable engineers.
 - An **admin** is an inspector who also invites the firm's own people and gives out roles.
 
+### Stations and condensers
+- No two stations share a name, and nor do two condensers at one station.
+- A condenser can't shrink past a tube that has a reading or a plug, and can only be removed while its history is empty.
+
 ### Readings
 - Walls are in millimeters, to three decimals. Rows and columns count from 1, up to 300.
 - A tube has at most one reading a day. The same reading sent twice is kept once, and a different one for that day is refused.

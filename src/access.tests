@@ -42,6 +42,7 @@ const only_for_firm: List<Text> = [
   "/_calls/stations/add",
   "/_calls/stations/rename",
   "/_calls/condensers/add",
+  "/_calls/condensers/remove",
   "/_calls/condensers/update",
   "/_calls/readings/add",
   "/_calls/readings/add_sheet",

@@ -14,6 +14,7 @@ pub data Heading {
   station: Text,
   design: Design,
   terms: Terms?,
+  is_unused: Bool,
   may_inspect: Bool,
   may_decide: Bool,
 }
@@ -26,6 +27,7 @@ export query heading(user: User, db: State, id: Text) -> Heading {
     station: access.station(db, caller, found.station_id).name,
     design: found.design,
     terms: found.plan(db)?.terms,
+    is_unused: db.history.count_under(id) == 0,
     may_inspect: caller.may_inspect(),
     may_decide: caller.may_decide(),
   }
@@ -56,6 +58,16 @@ export mutation update(edit db: State, edit tx: Tx, id: Text, change: Edit<Desig
 
   db.condensers.put(id, Private(found.station_id, state.Condenser { design }))
   design
+}
+
+// This is for one that was added by mistake. Once it has a history, that has to be kept.
+export mutation remove(edit db: State, edit tx: Tx, id: Text) {
+  _ = access.to_inspect(db, tx, id)
+  if db.history.count_under(id) > 0 {
+    fail calls.invalid("This condenser has readings or terms on record, so it can't be removed.")
+  }
+
+  db.condensers.remove(id)
 }
 
 fn check_name_is_free(db: State, tx: Tx, station_id: Str, id: Str, name: Str) {

@@ -1,6 +1,6 @@
 import test_tabs { css }
 import server/scenarios
-import ./helpers { set_up, unit_1 }
+import ./helpers { set_up, unit_1, usual_terms }
 import ./main { play }
 import ./stations
 
@@ -52,5 +52,23 @@ test "a condenser's name is only taken at its own station" with scenarios {
       and e.message == "This station already has a condenser with that name."
     southport = portal.ivy.send(Server.stations.add("Southport"))
     _ = portal.ivy.send(Server.condensers.add(southport, unit_1))
+  })
+}
+
+test "the firm can remove a condenser, but only while it has nothing on record"
+    with scenarios, test_tabs {
+  play(() => {
+    portal = set_up()
+    expect portal.ned.send(Server.condensers.remove(portal.id)) fails e and e.kind is :forbidden
+    spare =
+      portal.ivy.send(Server.condensers.add(portal.station_id, Design { ..unit_1, name: "Spare" }))
+    tab = portal.ivy.open_tab("/condensers/{spare}")
+    tab.click("Edit condenser")
+    tab.click("remove it")
+    expect tab.texts(css(".card h3")) == ["Unit 1"]
+
+    portal.set_terms(usual_terms())
+    expect portal.ivy.send(Server.condensers.remove(portal.id)) fails e
+      and e.message.ends_with("so it can't be removed.")
   })
 }

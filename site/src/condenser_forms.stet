@@ -42,6 +42,21 @@ pub view EditCondenserDialog(heading: Heading, on.close) {
       <DesignFields design={edit @draft}/>
       <FormButtons label="Save" on.cancel={on.close()}/>
     </form>
+    if heading.is_unused {
+      <p class="muted">
+        "Added by mistake? It has nothing on record yet, so you can "
+        <button
+          class="link"
+          on.click={
+            await Server.condensers.remove(heading.id)
+            router.push("/")
+          }
+        >
+          "remove it"
+        </button>
+        "."
+      </p>
+    }
   </Dialog>
 }
 
