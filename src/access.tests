@@ -1,18 +1,21 @@
+import calls { Edit, Seen }
 import server/access_test { Customer }
+import server/request_search
 import server/scenarios { anonymous }
 import server/two_worlds
+import ../share/terms { Terms }
 import ./account { joined, signed_in }
-import ./helpers { Portal, at, entry, unit_1, usual_terms }
+import ./helpers { Portal, at, entry, inspected, unit_1, usual_terms }
 import ./main { play }
 import ./people { invited }
 import ./stations
 import ./condensers
 import ./readings
 import ./plugs
+import ./planning
 
 // This fails if a user can see or change what's another's, or use what's only for staff. It finds
-// each export by itself, so keep it when you replace the example. If the app is meant to share
-// something, list that here.
+// each export by itself.
 test "each route keeps users apart" with scenarios {
   set_time_limit(5m)
   access_test.run(play, set_up_users, [
@@ -22,8 +25,7 @@ test "each route keeps users apart" with scenarios {
 }
 
 // The test above lets a `:shared` route send anything. This one plays a scene twice, changing only
-// a secret, and fails if any route then sends an outsider something different. Copy it for each
-// thing that your app hides, such as a private title or a bid.
+// a secret, and fails if any route then sends an outsider something different.
 test "only staff can tell what a member's email address is" with scenarios {
   set_time_limit(5m)
   two_worlds.run(play, worlds => {
@@ -35,6 +37,31 @@ test "only staff can tell what a member's email address is" with scenarios {
       () => admin.post_call(Server.people.invite("Ann", "amy@example.com", :engineer, none)),
     )
   })
+}
+
+test "another station can't tell what a condenser's readings, terms or plugs are" with scenarios {
+  set_time_limit(5m)
+  two_worlds.run(play, worlds => {
+    portal = inspected()
+    sue = portal.outsider()
+    _ = worlds.secretly(owner: portal.ned, outsiders: [sue, anonymous()], () => {
+      portal.read([entry("2027-02-01", 9, 9, 0.3)])
+      portal.set_terms(Terms { ..usual_terms(), plug_limit: 5 })
+      portal.ned.post_call(portal.approval([at(9, 9)]))
+    })
+
+    // These take more than the test can make up, so Sue guesses at them here.
+    guess = Edit.of(some(usual_terms()), some(usual_terms()))
+    expect sue.send(Server.planning.set_terms(portal.id, guess)) fails e and e.kind is :not_found
+    expect sue.send(Server.condensers.update(portal.id, Edit.of(unit_1, unit_1))) fails e
+      and e.kind is :not_found
+  })
+}
+
+// This sends generated requests, and fails if one breaks a rule, panics or gets a 500.
+test "no request breaks a rule" (seed: request_search.Seed) with scenarios {
+  set_time_limit(10m)
+  request_search.run(play, seed, set_up_users)
 }
 
 const only_for_firm: List<Text> = [
@@ -69,6 +96,9 @@ fn set_up_users(name: Str) -> Customer {
   portal = Portal { ivy: admin, ned: engineer, station_id, id }
   portal.read([entry("2027-01-01", 1, 1, 0.5), entry("2027-01-01", 1, 2, 0.5)])
   _ = admin.send(Server.readings.add_sheet(id, "row,column,wall,date\n2,2,1,2027-01-01", none))
+  mistake = entry("2027-01-01", 2, 2, 0.9)
+  _ = admin.send(Server.readings.correct(id, at(2, 2), mistake.date, Edit.of(1.0, mistake.wall)))
+  admin.send(Server.readings.remove(id, Seen.of([mistake])))
   portal.set_terms(usual_terms())
   engineer.send(portal.approval([at(1, 1)]))
   engineer.send(Server.plugs.record(id, [at(3, 3), at(3, 4)]))
