@@ -1,0 +1,109 @@
+#!/usr/bin/env python3
+"""Imports the largest sheets into the largest condenser, through the built server.
+
+It then checks the ranked list against an answer that's worked out here, and removes a whole day.
+"""
+import json
+import os
+import re
+import subprocess
+import time
+import urllib.error
+import urllib.request
+import uuid
+from datetime import date, timedelta
+
+PASSWORD = "a-long-password"
+TUBES = [(n // 300 + 1, n % 300 + 1) for n in range(0, 90_000, 9)]
+
+
+class Person:
+    def __init__(self):
+        self.opener = urllib.request.build_opener(urllib.request.HTTPCookieProcessor())
+
+    def call(self, path, /, **arguments):
+        headers = {"Content-Type": "application/json", "Idempotency-Key": str(uuid.uuid4())}
+        address = f"{os.environ['URL']}/_calls/{path}"
+        request = urllib.request.Request(address, json.dumps(arguments).encode(), headers)
+        started = time.monotonic()
+        try:
+            body = self.opener.open(request, timeout=60).read()
+        except urllib.error.HTTPError as refusal:
+            raise AssertionError(f"{path}: {refusal.code} {refusal.read()}") from None
+        print(f"{path}: {len(body):,} bytes in {time.monotonic() - started:.2f} s")
+        return json.loads(body or "null")
+
+
+def signed_in(email):
+    person = Person()
+    person.call("account/sign_in", email=email, password=PASSWORD)
+    return person
+
+
+def wait_for(what, find):
+    for _ in range(300):
+        if found := find():
+            return found
+        time.sleep(0.1)
+    raise AssertionError(f"gave up waiting for {what}")
+
+
+def is_up():
+    try:
+        return urllib.request.urlopen(f"{os.environ['URL']}/healthz", timeout=5)
+    except OSError:
+        return None
+
+
+def invited_engineer(admin, station):
+    admin.call("people/invite", name="Ned", email="ned@example.com", role="engineer", station_id=station)
+    link = wait_for("the invitation", lambda: re.search(r"/reset#([\w.~-]+)", open("server.log").read()))
+    Person().call("reset/set_password", code=link[1], password=PASSWORD)
+    return signed_in("ned@example.com")
+
+
+def loss(n):
+    """The micrometers that the nth tube loses in a year."""
+    return n % 400
+
+
+def check():
+    wait_for("the server", is_up)
+    admin = signed_in("admin@example.com")
+    station = admin.call("stations/add", name="Northfleet")
+    design = {"name": "Largest", "rows": 300, "columns": 300, "new_wall": 1.2}
+    condenser = admin.call("condensers/add", station_id=station, design=design)
+    ned = invited_engineer(admin, station)
+
+    last_read = date.today() - timedelta(days=10)
+    for years, day in enumerate([last_read - timedelta(days=365), last_read]):
+        lines = [f"{row},{column},{(1200 - years * loss(n)) / 1000}" for n, (row, column) in enumerate(TUBES)]
+        sheet = "\n".join(["row,column,wall"] + lines)
+        assert admin.call("readings/add_sheet", id=condenser, text=sheet, date=str(day))["added"] == 10_000
+
+    terms = {"shutdown": str(last_read + timedelta(days=365)), "minimum": 0.7, "plug_limit": 1_000}
+    ned.call("planning/set_terms", id=condenser, change={"was": None, "now": terms})
+    shortlist = ned.call("reports/latest", id=condenser)["shortlist"]
+    at_risk = sorted((-loss(n), tube) for n, tube in enumerate(TUBES) if 1200 - 2 * loss(n) < 700)
+    ranked = [tube["position"] for tube in shortlist["offered"] + shortlist["left_over"]]
+    assert [(it["row"], it["column"]) for it in ranked] == [tube for _, tube in at_risk]
+    assert len(shortlist["offered"]) == 1_000
+
+    ned.call("plugs/record", id=condenser, positions=ranked[:1_000])
+    tally = ned.call("stations/overview")[0]["condensers"][0]["tally"]
+    assert (tally["plugged"], tally["plug_now"], tally["left_over"]) == (1_000, 0, len(at_risk) - 1_000)
+
+    entries = admin.call("readings/log", id=condenser, date=str(last_read))["entries"]
+    admin.call("readings/remove", id=condenser, seen=entries)
+    assert ned.call("stations/overview")[0]["condensers"][0]["tally"]["unknown"] == 9_000
+    assert len(ned.call("history/events", id=condenser, before=None)) == 5
+
+
+settings = {"ADMIN_EMAIL": "admin@example.com", "ADMIN_PASSWORD": PASSWORD, "SMTP": "log"}
+with open("server.log", "w") as log:
+    server = subprocess.Popen([os.environ["PROGRAM"]], env=os.environ | settings, stdout=log, stderr=log)
+    try:
+        check()
+    finally:
+        server.terminate()
+        server.wait()
