@@ -92,11 +92,11 @@ pub fn Wear.too_thin_from(self, minimum: Wall) -> Date? {
   @latest.date.plus_days((@wall.units - minimum.units) * rate.days / rate.lost.units + 1)
 }
 
-pub table Verdict | label: Str         | is_risky: Bool {
-  too_thin        | "Too thin now"     | true
-  wears_out       | "Won't last"       | true
-  unknown         | "One reading only" | false
-  lasts           | "Can wait"         | false
+pub table Verdict | is_risky: Bool {
+  too_thin | true  // It's below the minimum already.
+  wears_out | true
+  unknown | false  // It has no rate.
+  lasts | false
 }
 
 // Whether the wall will still be at least `minimum` on `day`.

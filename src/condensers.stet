@@ -1,7 +1,8 @@
 // A station's condensers, which the firm describes.
 import calls { Edit }
+import time
 import unicode
-import server/backend { Staff, Tx, User }
+import server/backend { Now, Staff, Tx, User }
 import server/private_rows { Private }
 import ../share/condenser { Design }
 import ../share/terms { Terms }
@@ -14,19 +15,22 @@ pub data Heading {
   station: Text,
   design: Design,
   terms: Terms?,
+  has_expired: Bool,
   is_unused: Bool,
   may_inspect: Bool,
   may_decide: Bool,
 }
 
-export query heading(user: User, db: State, id: Text) -> Heading {
+export query heading(user: User, db: State, now: Now, id: Text) -> Heading {
   caller = Caller(user)
   found = access.to_see(db, caller, id)
+  terms = found.plan(db)?.terms
   Heading {
     id,
     station: access.station(db, caller, found.station_id).name,
     design: found.design,
-    terms: found.plan(db)?.terms,
+    terms,
+    has_expired: terms?.has_expired(time.date(now)) else false,
     is_unused: db.history.count_under(id) == 0,
     may_inspect: caller.may_inspect(),
     may_decide: caller.may_decide(),

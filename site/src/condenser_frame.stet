@@ -48,6 +48,12 @@ pub view CondenserFrame(heading: Heading, current: Part, children: view()) {
       }
     </div>
   </header>
+  if heading.has_expired and heading.terms is some(terms) {
+    <p class="alert warning">
+      "The shutdown of {locale.date(terms.shutdown)} has passed, so tubes are only judged as of"
+      " today. None can be approved until the station sets its next shutdown."
+    </p>
+  }
   <nav class="parts" aria-label="This condenser">
     for part in Part.all key part {
       <a href={part.address(heading.id)} aria-current={if part == current { "page" }}>

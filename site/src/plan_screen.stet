@@ -1,5 +1,4 @@
 // A condenser's first screen, which says what to plug now and what can wait.
-import locale
 import ../../share/report { Report, Shortlist }
 import ../../src/condensers { Heading }
 import ../../src/reports
@@ -26,14 +25,6 @@ view PlanScreen(id: Text) at "/condensers/{id}" in Shell {
 }
 
 view Plan(heading: Heading, report: Report, shortlist: Shortlist) {
-  live has_expired = shortlist.terms.has_expired(report.today)
-
-  if @has_expired {
-    <p class="alert warning">
-      "The shutdown of {locale.date(shortlist.terms.shutdown)} has passed, so tubes are only"
-      " judged as of today. None can be approved until the station sets its next shutdown."
-    </p>
-  }
   <Advice report={report} shortlist={shortlist} design={heading.design}/>
   <div class="columns">
     <section class="stack">
@@ -52,7 +43,7 @@ view Plan(heading: Heading, report: Report, shortlist: Shortlist) {
   <RankedLists
     id={heading.id}
     shortlist={shortlist}
-    may_approve={heading.may_decide and not @has_expired}
+    may_approve={heading.may_decide and not heading.has_expired}
   />
   <ReadOnce id={heading.id} report={report}/>
 }
