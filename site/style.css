@@ -10,7 +10,7 @@
 .me small { display: block; text-transform: capitalize }
 .short-form { max-width: 26rem }
 .fields { display: grid; grid-template-columns: repeat(auto-fit, minmax(7rem, 1fr)); gap: 1rem; align-items: start }
-.fields > button { margin-block-start: 1.6rem }
+@media (min-width: 45rem) { .fields > button { margin-block-start: 1.6rem } }
 nav + section { margin-block-start: 0; border-block-start: 0 }
 .entrance { max-width: 28rem; padding-block-start: 10vh }
 .masthead { display: grid; justify-items: center; gap: 0.25rem; text-align: center }
@@ -27,11 +27,13 @@ nav + section { margin-block-start: 0; border-block-start: 0 }
 .is-not_judged { --mark: light-dark(#7c8a98, #8794a1) }
 .standing { display: inline-flex; align-items: center; gap: 0.45em; white-space: nowrap }
 .mark { flex: none; width: 0.7em; height: 0.7em; border-radius: 50%; background: var(--mark); print-color-adjust: exact }
+.mark.is-plug_now { border-radius: 0; clip-path: polygon(50% 0, 100% 100%, 0 100%); scale: 1.2 }
 .mark.is-left_over { border-radius: 0; rotate: 45deg; scale: 0.9 }
 .mark.is-approved, .mark.is-plugged { border-radius: 15% }
 .mark.is-unknown { background: none; border: 0.17em solid var(--mark) }
 
 @media screen { .long-list { max-height: 70vh } }
+@media print { .shell header button { display: none } }
 
 /* Signing in */
 .sign-in { width: 100%; max-width: 24rem; margin-inline: auto }

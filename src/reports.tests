@@ -2,7 +2,7 @@ import test_tabs { BrowserTab, css }
 import server/scenarios
 import ../share/terms { Terms }
 import ../share/wear { day }
-import ./helpers { at, entry, inspected, usual_terms }
+import ./helpers { at, entry, inspected, usual_terms, with_sample }
 import ./main { play }
 import ./plugs
 
@@ -29,6 +29,13 @@ test "every tube is listed with its standing" with scenarios, test_tabs {
       "R8 C18 Can wait 1.100 0.000 1.100 – Jan 1, 2027",
       "R10 C1 Plugged – – – – –",
     ]
+
+    tab.click("Too thin from")
+    expect tab.texts(css("tbody a"))[..4] == ["R2 C12", "R5 C15", "R4 C14", "R1 C11"]
+    tab.click("Tube")
+    expect tab.texts(css("tbody a"))[7..] == ["R8 C18", "R10 C1"]
+    tab.visit("/condensers/{portal.id}/tubes?filter=standing:left_over")
+    expect tab.texts(css("tbody a")) == ["R1 C11", "R3 C13", "R4 C14"]
   })
 }
 
@@ -153,5 +160,12 @@ test "an earlier shutdown isn't suggested for a tube that's too thin by now"
       css(".advice"),
       "an earlier shutdown won't help. Covering them all takes a limit of 5.",
     )
+  })
+}
+
+test "the sample sheet has 16 tubes at risk, for the 12 plugs that are left" with scenarios {
+  play(() => {
+    expect with_sample().report().tally()
+      == Tally { plug_now: 12, left_over: 4, approved: 0, plugged: 6, unknown: 8 }
   })
 }

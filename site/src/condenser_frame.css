@@ -9,4 +9,4 @@
 .parts a[aria-current] { box-shadow: inset 0 -2px var(--primary) }
 
 @media (max-width: 45rem) { .parts { gap: 1rem } }
-@media print { .parts, button { display: none } }
+@media print { .parts { display: none } }

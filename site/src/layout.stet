@@ -9,7 +9,7 @@ import ../../src/account
 import ./sign_in { SignInAgain }
 
 // Goes around every screen.
-view Layout(children: view()) {
+pub view Layout(children: view()) {
   <title>"Plug Now or Wait"</title>
   if Server.session_ended { <SignInAgain/> }
 
@@ -24,7 +24,7 @@ view Layout(children: view()) {
 }
 
 // Goes around the screens that need no account.
-pub view Entrance(children: view()) in Layout {
+pub view Entrance(children: view()) {
   <main class="flow narrow entrance">
     <div class="masthead">
       <Icon name={icons.grip}/>

@@ -26,6 +26,7 @@ pub data TubeRow {
 pub TubeRow is fields.Fields
 
 pub fn TubeRow.new(tube: Tube, standing: Standing) -> TubeRow {
+  is_too_thin = tube.forecast?.verdict == :too_thin
   TubeRow {
     tube: tube.position.label(),
     position: tube.position,
@@ -36,8 +37,10 @@ pub fn TubeRow.new(tube: Tube, standing: Standing) -> TubeRow {
     rate: tube.wear.rate?.per_year(),
     is_rough: tube.wear.rate?.is_rough() else false,
     projected: tube.forecast?.projected,
-    too_thin_from: tube.forecast?.too_thin_from,
-    is_too_thin: tube.forecast?.verdict == :too_thin,
+
+    // A blank would sort last, and these tubes are the most urgent. Their cell says "Already".
+    too_thin_from: if is_too_thin { tube.wear.latest.date } else { tube.forecast?.too_thin_from },
+    is_too_thin,
   }
 }
 

@@ -29,7 +29,7 @@ view TubeScreen(
     if @detail.tube is some(tube) {
       <Figures tube={tube}/>
       <div class="columns">
-        <section class="wide stack">
+        <section class="stack">
           <h3>"Wall thickness (mm)"</h3>
           <WearChart
             readings={@detail.readings}
