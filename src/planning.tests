@@ -4,6 +4,7 @@ import server/scenarios { kill, start, wait }
 import ../share/wear { day }
 import ./helpers { at, entry, inspected, set_up, usual_terms }
 import ./main { play }
+import ./readings
 
 test "terms that can't be right are refused, with the reason" with scenarios {
   play(() => {
@@ -195,5 +196,22 @@ test "the form shows what other terms would mean, and saves nothing until it's s
     tab.click("Save")
     expect tab.is_visible("The limit can't be below the 1 already plugged or approved.")
     expect portal.report().shortlist?.terms == usual_terms()
+  })
+}
+
+test "a long list is in pages, and Approve takes every page of what's offered"
+    with scenarios, test_tabs {
+  play(() => {
+    portal = set_up()
+    var sheet = "row,column,wall"
+    for n in 0..60 { sheet.add("\n{n / 20 + 1},{n % 20 + 1},0.{600 + n}") }
+    _ = portal.ivy.send(Server.readings.add_sheet(portal.id, sheet, day("2027-01-01")))
+    portal.set_terms(Terms { ..usual_terms(), plug_limit: 32 })
+    tab = portal.ned.open_tab("/condensers/{portal.id}")
+    tab.click("Approve 32 tubes")
+    expect portal.plugs(:approved).size == 32 and tab.is_visible("Left over (28)")
+    expect listed(tab, "left_over")[0] == "R2 C13"
+    tab.click("Next page")
+    expect listed(tab, "left_over") == ["R3 C18", "R3 C19", "R3 C20"]
   })
 }

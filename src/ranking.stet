@@ -12,7 +12,7 @@ pub fn assess(readings: Map<Position, List<Reading>>, plan: Plan?, today: Date) 
     result.shortlist is some(list)
       and (every position, its_readings in readings {
         if measure(its_readings) is some(wear)
-            and wear.verdict(set.terms.minimum, set.terms.horizon(today)).is_risky
+            and wear.verdict(set.terms.minimum, set.terms.horizon(today)) is :too_thin | :wears_out
             and not set.plugs.has(position) {
           tube = judge(position, wear, set.terms, today)
           list.offered.has(tube) or list.left_over.has(tube)
