@@ -11,8 +11,8 @@ pub view TubeSheet(id: Text, design: Design, standings: Map<Position, Standing>)
   // The labels and their margin grow with the sheet, so they're about the same size on any screen.
   live text_size = max(4, max(design.columns, design.rows * 3 / 2) * pitch / 48)
   live margin = 3 * @text_size
-  live width = design.columns * pitch + @margin + pitch
-  live height = design.rows * pitch + @margin + pitch
+  live width = design.columns * pitch + @margin + @text_size
+  live height = design.rows * pitch + @margin + @text_size
   live step = if @text_size > 20 { 20 } else if @text_size > 8 { 10 } else { 5 }
 
   <Zoomable label="Tube sheet" most={16.0}>
