@@ -4,6 +4,7 @@
 - **Is the limit for a condenser, or for a whole station?** A plug costs capacity in its own condenser, so each condenser has its own limit, minimum and shutdown date, all set by the station.
 - **How should wear be projected?** The brief doesn't say, so we chose the cautious way (see Wear). Two readings a few days apart can then give an alarming rate. We keep such a rate, and mark it as rough when it rests on under 30 days.
 - **Who says that a tube has been plugged?** We chose the station's engineer, since plugs count against the station's limit. The firm can't record one.
+- **What if a tube is replaced?** The brief doesn't cover that. Its old readings would still count, so the firm has to remove them, or add a retubed condenser as a new one.
 
 ## Rules that always hold
 1. A condenser's plugged and approved tubes together never exceed the limit that its station set.
@@ -18,7 +19,7 @@
 ## Other rules
 ### People
 - Nobody joins by themselves. The firm invites them.
-- An **engineer** belongs to one station. They see everything about its condensers, and do what rule 6 says.
+- An **engineer** belongs to one station, or to none until the firm chooses one. They see everything about its condensers, and do what rule 6 says.
 - An **inspector** works for the firm. They see every station, add stations and condensers, look after readings, and invite, move and disable engineers.
 - An **admin** is an inspector who also invites the firm's own people and gives out roles.
 
@@ -30,7 +31,7 @@
 - Walls are in millimeters, to three decimals. Rows and columns count from 1, up to 300.
 - A tube has at most one reading a day. The same reading sent twice is kept once, and a different one for that day is refused.
 - A reading is refused if it's outside the tube sheet, dated in the future or before 1950, or over a quarter thicker than a new tube.
-- A batch of readings is saved whole or not at all.
+- An imported sheet has up to 10,000 readings, and is saved whole or not at all. Its dates are written as 2026-10-31.
 
 ### Wear
 - A tube's wear rate is the fastest loss from any earlier reading to its latest one. The wall of a new tube never counts as a reading.
@@ -41,6 +42,7 @@
 ### Terms and plugs
 - The terms are the shutdown date, the minimum wall and the plug limit.
 - A shutdown can be set from today to ten years ahead. Once it has passed, tubes are judged as of today, and none can be approved until there's a new date. Days change at midnight UTC.
+- The minimum has to be below a new tube's wall, and the limit can't be more than the condenser's tubes.
 - The limit can't be lowered below the tubes that are plugged or approved.
 - The engineer may approve any tubes at risk that fit the limit, and not only those that are offered. An approval stands until it's withdrawn or the tube is plugged.
 - Any tube can be recorded as plugged, such as one that leaked, if it fits the limit. Such a record can be taken back.
