@@ -194,6 +194,7 @@ fn set_wall(edit db: State, found: Condenser, position: Position, date: Date, wa
   if readings.is_empty() {
     db.tubes.remove(found.key_of(position))
   } else {
+    // allow(slow-guard): A tube has only one reading for each inspection.
     db.tubes.put(found.key_of(position), Private(found.station_id, Tube { readings }))
   }
 }
