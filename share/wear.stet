@@ -93,10 +93,10 @@ pub fn Wear.too_thin_from(self, minimum: Wall) -> Date? {
 }
 
 pub table Verdict | is_risky: Bool {
-  too_thin | true  // It's below the minimum already.
-  wears_out | true
-  unknown | false  // It has no rate.
-  lasts | false
+  too_thin        | true  // It's below the minimum already.
+  wears_out       | true
+  unknown         | false  // It has no rate.
+  lasts           | false
 }
 
 // Whether the wall will still be at least `minimum` on `day`.

@@ -13,6 +13,7 @@ import ./condensers
 import ./readings
 import ./plugs
 import ./planning
+import ./reports
 
 // This fails if a user can see or change what's another's, or use what's only for staff. It finds
 // each export by itself.
@@ -49,6 +50,8 @@ test "another station can't tell what a condenser's readings, terms or plugs are
       portal.set_terms(Terms { ..usual_terms(), plug_limit: 5 })
       portal.ned.post_call(portal.approval([at(9, 9)]))
     })
+
+    expect sue.send(Server.reports.tube(portal.id, 9, 9)) fails e and e.kind is :not_found
 
     // These take more than the test can make up, so Sue guesses at them here.
     guess = Edit.of(some(usual_terms()), some(usual_terms()))

@@ -29,7 +29,8 @@ view Plan(heading: Heading, report: Report, shortlist: Shortlist) {
   <div class="columns">
     <section class="stack">
       <hgroup>
-        <h2>"Tube sheet"</h2><p>"Rows run down, and columns across. Click a tube for its readings."</p>
+        <h2>"Tube sheet"</h2>
+        <p>"Rows run down, and columns across. Click a tube for its readings."</p>
       </hgroup>
       <TubeSheet id={heading.id} design={heading.design} standings={report.standings()}/>
     </section>

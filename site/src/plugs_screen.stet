@@ -22,21 +22,13 @@ view PlugsScreen(id: Text) at "/condensers/{id}/plugs" in Shell {
   var is_recording = false
 
   <CondenserFrame heading={@heading} current={:plugs}>
-    <PlugList
-      heading={@heading}
-      stage={:approved}
-      rows={@approved}
-    >
+    <PlugList heading={@heading} stage={:approved} rows={@approved}>
       if not @approved.is_empty() {
         <DownloadButton rows={@approved} file_name="{@heading.design.name} tubes to plug"/>
         <button on.click={Window.print()}><Icon name={icons.printer}/>"Print"</button>
       }
     </PlugList>
-    <PlugList
-      heading={@heading}
-      stage={:plugged}
-      rows={@plugged}
-    >
+    <PlugList heading={@heading} stage={:plugged} rows={@plugged}>
       if @heading.may_decide and @heading.terms is not none {
         <button on.click={@is_recording = true}>
           <Icon name={icons.plus}/>"Record other plugs"

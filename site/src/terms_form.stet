@@ -31,8 +31,8 @@ pub view TermsDialog(heading: Heading, on.close) {
         required
       />
       if @draft.shutdown.value() is some(shutdown)
-        and @draft.minimum.value() is some(minimum)
-        and @draft.plug_limit.value() is some(plug_limit) {
+          and @draft.minimum.value() is some(minimum)
+          and @draft.plug_limit.value() is some(plug_limit) {
         <Preview id={heading.id} terms={Terms { shutdown, minimum, plug_limit }}/>
       }
       <FormButtons label="Save" on.cancel={on.close()}/>
