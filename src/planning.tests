@@ -177,6 +177,8 @@ test "nothing is approved after the shutdown has passed" with scenarios, test_ta
     expect listed(tab, "plug_now") == ["R5 C15", "R2 C12"] and not tab.is_visible("Approve 2 tubes")
     tab.click("Tubes")
     expect tab.has_text(css(".alert"), "tubes are only judged as of today")
+    tab.click("Overview")
+    expect tab.is_visible("The shutdown of Mar 1, 2027 has passed")
   })
 }
 

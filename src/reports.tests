@@ -1,8 +1,8 @@
 import test_tabs { BrowserTab, css }
-import server/scenarios
+import server/scenarios { becomes_true }
 import ../share/terms { Terms }
 import ../share/wear { day }
-import ./helpers { at, entry, inspected, usual_terms, with_sample }
+import ./helpers { at, entry, inspected, set_up, usual_terms, with_sample }
 import ./main { play }
 import ./plugs
 
@@ -36,6 +36,9 @@ test "every tube is listed with its standing" with scenarios, test_tabs {
     expect tab.texts(css("tbody a"))[7..] == ["R8 C18", "R10 C1"]
     tab.visit("/condensers/{portal.id}/tubes?filter=standing:left_over")
     expect tab.texts(css("tbody a")) == ["R1 C11", "R3 C13", "R4 C14"]
+    tab.click("Download")
+    expect tab.downloads()[0].text().lines()[1..].map(line => line.first_bytes(4))
+      == ["1,11", "3,13", "4,14"]
   })
 }
 
@@ -167,5 +170,39 @@ test "the sample sheet has 16 tubes at risk, for the 12 plugs that are left" wit
   play(() => {
     expect with_sample().report().tally()
       == Tally { plug_now: 12, left_over: 4, approved: 0, plugged: 6, unknown: 8 }
+  })
+}
+
+test "the bar shows each share of the plugs that are wanted, and where the limit falls"
+    with scenarios, test_tabs {
+  play(() => {
+    portal = inspected()
+    portal.ned.send(portal.approval([at(2, 12)]))
+    tab = portal.ned.open_tab("/condensers/{portal.id}")
+    for (part, share) in [
+      (".is-approved", "20%"), (".is-plug_now", "40%"), (".is-left_over", "40%"), ("b", "60%"),
+    ] {
+      expect tab.attribute(css(".bar {part}"), "style")?.contains(share) == true
+    }
+  })
+}
+
+test "the advice follows a condenser from no readings until all at risk are plugged"
+    with scenarios, test_tabs {
+  play(() => {
+    portal = set_up()
+    portal.set_terms(usual_terms())
+    tab = portal.ned.open_tab("/condensers/{portal.id}")
+    expect tab.is_visible("There are no readings yet.")
+
+    // The screen follows other people's changes by itself.
+    portal.read([entry("2027-01-01", 1, 1, 0.5)])
+    expect becomes_true(15s, () => tab.is_visible("Approve 1 tube"))
+    portal.ned.send(portal.approval([at(1, 1)]))
+    tab.reload()
+    expect tab.is_visible("Plug the 1 tube approved. No more are known to be at risk.")
+    portal.ned.send(Server.plugs.finish(portal.id, [at(1, 1)]))
+    tab.reload()
+    expect tab.is_visible("No tube in service is known to be at risk.")
   })
 }
