@@ -4,12 +4,17 @@ import time
 import time { Date }
 import ./condenser { Millimeters, SoundWall, Wall }
 
+const last_day_number = 2_932_896  // The calendar ends on 9999-12-31.
+
 pub data Reading { date: Date, wall: Wall }
 
 // The wall lost `lost` in the `days` before the latest reading.
 pub data Rate { lost: Wall, days: Int } where 1 <= days <= 4_000_000
 
 pub fn Rate.per_year(self) -> Millimeters {
+  // It's the loss over 365 days, to the nearest micrometer.
+  claim -@days <= 2 * (result.units * @days - @lost.units * 365) <= @days
+
   Millimeters.units((@lost.units * 365 + @days / 2) / @days)
 }
 
@@ -26,10 +31,21 @@ pub fn measure(readings: [Reading]) -> Wear? {
   // A tube with one reading is never given a wear rate.
   claim if readings.size == 1 { result?.rate is none }
   claim if result is some(wear) {
-    readings.has(wear.latest)
+    wear.reading_count == readings.size
+      and readings.has(wear.latest)
       and (every it in readings { it.date.day_number() <= wear.latest.date.day_number() })
       and (every it in readings { wear.wall <= it.wall })
       and (any it in readings { wear.wall == it.wall })
+  }
+
+  // The rate is one that the tube has really shown, and it has shown none that's faster.
+  claim if result is some(wear) {
+    if wear.rate is some(rate) {
+      (any it in readings { is_loss_between(rate, it, wear.latest) })
+        and (every it in readings { keeps_up_with(rate, it, wear.latest) })
+    } else {
+      every it in readings { it.date.day_number() == wear.latest.date.day_number() }
+    }
   }
 
   latest = try readings.max_by(it => it.date.day_number())
@@ -43,7 +59,7 @@ pub fn measure(readings: [Reading]) -> Wear? {
 fn fastest_rate(readings: [Reading], latest: Reading) -> Rate? {
   claim (result is none) == (every it in readings { days_from(it.date, latest.date) <= 0 })
   claim if result is some(rate) {
-    (any it in readings { rate_between(it, latest) == rate })
+    (any it in readings { is_loss_between(rate, it, latest) })
       and (every it in readings { keeps_up_with(rate, it, latest) })
   }
 
@@ -60,6 +76,11 @@ fn fastest_rate(readings: [Reading], latest: Reading) -> Rate? {
   fastest
 }
 
+spec fn is_loss_between(rate: Rate, earlier: Reading, latest: Reading) -> Bool {
+  rate.days == latest.date.day_number() - earlier.date.day_number()
+    and rate.lost.units == max(0, earlier.wall.units - latest.wall.units)
+}
+
 // At this rate, the wall would have lost at least what it did between the two readings.
 spec fn keeps_up_with(rate: Rate, earlier: Reading, latest: Reading) -> Bool {
   days = latest.date.day_number() - earlier.date.day_number()
@@ -74,9 +95,23 @@ fn rate_between(earlier: Reading, later: Reading) -> Rate? {
 
 fn days_from(start: Date, end: Date) -> Int { Int(end.day_number()) - start.day_number() }
 
+// With no rounding, the wall is below `micrometers` on the day with that number.
+spec fn Wear.has_worn_past(self, micrometers: Int, day_number: Int) -> Bool {
+  @rate is some(rate)
+    and rate.lost.units * (day_number - @latest.date.day_number())
+      > (@wall.units - micrometers) * rate.days
+}
+
 // The wall that's projected for `day`, or none if the tube has no rate.
 pub fn Wear.wall_on(self, day: Date) -> Wall? {
   claim (result is none) == (@rate is none)
+
+  // It's the last whole micrometer that the wall hasn't worn past.
+  claim if result is some(wall) {
+    wall <= @wall
+      and (wall.units == 0 or not @has_worn_past(wall.units, day.day_number()))
+      and (wall == @wall or @has_worn_past(wall.units + 1, day.day_number()))
+  }
 
   rate = try @rate
   days = max(0, days_from(@latest.date, day))
@@ -87,6 +122,13 @@ pub fn Wear.wall_on(self, day: Date) -> Wall? {
 // The first day on which the wall is projected to be below `minimum`. It's none if the tube is
 // too thin already, has no rate, or won't get there within the calendar.
 pub fn Wear.too_thin_from(self, minimum: Wall) -> Date? {
+  claim (result is not none)
+    == (@wall >= minimum and @has_worn_past(minimum.units, last_day_number))
+  claim if result is some(first) {
+    @has_worn_past(minimum.units, first.day_number())
+      and not @has_worn_past(minimum.units, first.day_number() - 1)
+  }
+
   rate = try @rate
   if @wall < minimum or rate.lost.units == 0 { return none }
   @latest.date.plus_days((@wall.units - minimum.units) * rate.days / rate.lost.units + 1)
@@ -112,6 +154,14 @@ pub fn Wear.verdict(self, minimum: SoundWall, day: Date) -> Verdict {
   if @wall < minimum { return :too_thin }
   projected = @wall_on(day) else return :unknown
   if projected < minimum { :wears_out } else { :lasts }
+}
+
+// A screen can't say that a tube will last, beside a wall or a date which says that it won't.
+pub proof fn figures_agree_with_verdict(wear: Wear, minimum: SoundWall, day: Date) {
+  spec wears_out = wear.verdict(minimum, day) is :wears_out
+  claim wears_out == (wear.wall >= minimum and wear.wall_on(day) is some(wall) and wall < minimum)
+  claim wears_out
+    == (wear.too_thin_from(minimum) is some(first) and first.day_number() <= day.day_number())
 }
 
 // The harm is a tube that's left to wait and then fails. So one is only said to last if it has been
