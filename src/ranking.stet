@@ -2,37 +2,43 @@
 import time { Date }
 import ../share/condenser { Position }
 import ../share/report { Forecast, Report, Shortlist, Tube }
-import ../share/terms { Terms }
+import ../share/terms { Plug, Terms }
 import ../share/wear { Reading, Wear, measure }
 import ./plan { Plan }
 
 pub fn assess(readings: Map<Position, List<Reading>>, plan: Plan?, today: Date) -> Report {
-  // No tube is lost on the way from its readings to the list.
+  claim result.today == today
+  claim are_judged(result.tubes, readings, plan?.terms, today)
   claim if plan is some(set) {
-    result.shortlist is some(list)
-      and (every position, its_readings in readings {
-        if measure(its_readings) is some(wear)
-            and wear.verdict(set.terms.minimum, set.terms.horizon(today)) is :too_thin | :wears_out
-            and not set.plugs.has(position) {
-          tube = judge(position, wear, set.terms, today)
-          list.offered.has(tube) or list.left_over.has(tube)
-        }
-      })
+    are_listed(result.plugs, set.plugs)
+      and result.shortlist is some(list)
+      and is_shortlist(list, result.tubes, set)
+  } else {
+    result.plugs.is_empty() and result.shortlist is none
   }
 
   tubes = judge_all(readings, plan?.terms, today)
   current = plan else return Report { today, tubes, plugs: [], shortlist: none }
-  plugs = current.plugs.map((position, plug) => (position, plug)).sorted_by(it => it.0)
-  Report { today, shortlist: shortlist(tubes, current), tubes, plugs }
+  Report { today, shortlist: shortlist(tubes, current), tubes, plugs: in_order(current.plugs) }
+}
+
+fn in_order(plugs: Map<Position, Plug>) -> List<(Position, Plug)> {
+  claim are_listed(result, plugs)
+
+  plugs.map((position, plug) => (position, plug)).sorted_by(it => it.0)
 }
 
 fn judge_all(readings: Map<Position, List<Reading>>, terms: Terms?, today: Date) -> List<Tube> {
-  claim every position, its_readings in readings {
-    if measure(its_readings) is some(wear) { result.has(judge(position, wear, terms, today)) }
-  }
+  claim are_judged(result, readings, terms, today)
+  claim every tube in result { is_dated(tube) }
 
   var tubes = List<Tube>()
   for position, its_readings in readings {
+    invariant tubes.all_distinct(tube => tube.position)
+    invariant every tube in tubes {
+      not _rest.has(tube.position) and is_judged(tube, readings, terms, today) and is_dated(tube)
+    }
+
     wear = measure(its_readings) else continue
     tubes.push(judge(position, wear, terms, today))
   }
@@ -41,6 +47,9 @@ fn judge_all(readings: Map<Position, List<Reading>>, terms: Terms?, today: Date)
 }
 
 fn judge(position: Position, wear: Wear, terms: Terms?, today: Date) -> Tube {
+  claim result.position == position and result.wear == wear and has_forecast(result, terms, today)
+  claim is_dated(result)
+
   set = terms else return Tube { position, wear, forecast: none }
   forecast = Forecast {
     verdict: wear.verdict(set.minimum, set.horizon(today)),
@@ -52,21 +61,8 @@ fn judge(position: Position, wear: Wear, terms: Terms?, today: Date) -> Tube {
 }
 
 fn shortlist(tubes: [Tube], plan: Plan) -> Shortlist {
-  spec listed = result.offered + result.left_over
-
-  // Each tube at risk that has no plug is listed once, most urgent first, and nothing else is.
-  claim is_permutation(listed, tubes.filter(tube => needs_plug(tube, plan)))
-  claim every tube in tubes {
-    if needs_plug(tube, plan) { result.offered.has(tube) or result.left_over.has(tube) }
-  }
-
-  claim every i in 1..listed.size { urgency(listed[i - 1]) <= urgency(listed[i]) }
-
-  // Approving all that's offered keeps to the limit, and a tube is only left over if that's
-  // reached.
-  claim plan.plugs.size + result.offered.size <= plan.terms.plug_limit
-  claim result.left_over.is_empty()
-    or plan.plugs.size + result.offered.size == plan.terms.plug_limit
+  proved require every tube in tubes { is_dated(tube) }
+  claim is_shortlist(result, tubes, plan)
 
   ranked = tubes.filter(tube => needs_plug(tube, plan)).sorted_by(urgency)
   cut = min(plan.room(), ranked.size)
@@ -83,8 +79,127 @@ fn needs_plug(tube: Tube, plan: Plan) -> Bool {
 }
 
 // Lower is more urgent. Tubes that are too thin already come first, by their wall. The rest come by
-// the day that they become too thin, and then by their wall at the shutdown.
-fn urgency(tube: Tube) -> (Int, Int, Int) {
-  day = tube.forecast?.too_thin_from else return (0, 0, tube.wear.wall.units)
-  (1, day.day_number(), tube.forecast?.projected?.units else 0)
+// the day that they become too thin, and then by their wall at the shutdown. Ties go by position.
+fn urgency(tube: Tube) -> (Int, Int, Int, Position) {
+  day = tube.forecast?.too_thin_from else return (0, 0, tube.wear.wall.units, tube.position)
+  (1, day.day_number(), tube.forecast?.projected?.units else 0, tube.position)
+}
+
+// `urgency` tells the two kinds of risk apart by whether the tube has a date.
+spec fn is_dated(tube: Tube) -> Bool {
+  forecast = tube.forecast else return true
+  match forecast.verdict {
+    :too_thin => forecast.too_thin_from is none
+    :wears_out => forecast.too_thin_from is not none and forecast.projected is not none
+    else => true
+  }
+}
+
+// ## What a report has to say
+// These are written from NOTES.md. They call nothing above, so a slip there can't change them too.
+
+// Each tube that has readings is there once, with the wear and the forecast that they give.
+spec fn are_judged(
+  tubes: [Tube],
+  readings: Map<Position, List<Reading>>,
+  terms: Terms?,
+  today: Date,
+) -> Bool {
+  tubes.all_distinct(tube => tube.position)
+    and (every position, its_readings in readings {
+      its_readings.is_empty() or (any tube in tubes { tube.position == position })
+    })
+    and (every tube in tubes { is_judged(tube, readings, terms, today) })
+}
+
+spec fn is_judged(
+  tube: Tube,
+  readings: Map<Position, List<Reading>>,
+  terms: Terms?,
+  today: Date,
+) -> Bool {
+  readings.get(tube.position) is some(its_readings)
+    and measure(its_readings) == tube.wear
+    and has_forecast(tube, terms, today)
+}
+
+spec fn has_forecast(tube: Tube, terms: Terms?, today: Date) -> Bool {
+  set = terms else return tube.forecast is none
+  tube.forecast is some(forecast)
+    and forecast.verdict == tube.wear.verdict(set.minimum, set.horizon(today))
+    and forecast.projected == tube.wear.wall_on(set.horizon(today))
+    and forecast.too_thin_from == tube.wear.too_thin_from(set.minimum)
+}
+
+spec fn are_listed(listed: [(Position, Plug)], plugs: Map<Position, Plug>) -> Bool {
+  is_permutation(listed, plugs.map((position, plug) => (position, plug)))
+}
+
+// Each tube at risk that has no plug is listed once, most urgent first, and nothing else is.
+// Approving all that's offered keeps to the limit, and a tube is only left over if that's reached.
+spec fn is_shortlist(list: Shortlist, tubes: [Tube], plan: Plan) -> Bool {
+  listed = list.offered + list.left_over
+  list.terms == plan.terms
+    and plan.plugs.size + list.room == plan.terms.plug_limit
+    and is_permutation(listed, tubes.filter(tube => is_waiting(tube, plan)))
+    and (every i in 1..listed.size { may_precede(listed[i - 1], listed[i]) })
+    and list.offered.size == min(list.room, listed.size)
+}
+
+spec fn is_waiting(tube: Tube, plan: Plan) -> Bool {
+  tube.forecast?.verdict is some(:too_thin | :wears_out) and plan.plugs.get(tube.position) is none
+}
+
+spec fn may_precede(first: Tube, second: Tube) -> Bool {
+  a = first.forecast else return false
+  b = second.forecast else return false
+  match (a.verdict, b.verdict) {
+    (:too_thin, :too_thin) =>
+      (first.wear.wall, first.position) <= (second.wear.wall, second.position)
+    (:too_thin, :wears_out) => true
+    (:wears_out, :wears_out) => a.too_thin_from is some(a_day)
+      and b.too_thin_from is some(b_day)
+      and a.projected is some(a_wall)
+      and b.projected is some(b_wall)
+      and (a_day.day_number(), a_wall, first.position)
+        <= (b_day.day_number(), b_wall, second.position)
+    else => false
+  }
+}
+
+// ## What must never happen
+
+// A tube at risk drops out of sight, or a plug is offered that the limit has no room for.
+pub proof fn no_risky_tube_is_lost(
+  readings: Map<Position, List<Reading>>,
+  plan: Plan,
+  today: Date,
+  position: Position,
+) {
+  claim assess(readings, plan, today).shortlist is some(list)
+    and plan.plugs.size + list.offered.size <= plan.terms.plug_limit
+    and (list.left_over.is_empty() or plan.plugs.size + list.offered.size == plan.terms.plug_limit)
+    and (any tube in list.offered + list.left_over { tube.position == position })
+      == (is_at_risk(readings.get(position) else [], plan.terms, today)
+        and not plan.plugs.has(position))
+}
+
+pub spec fn is_at_risk(readings: [Reading], terms: Terms, today: Date) -> Bool {
+  measure(readings)?.verdict(terms.minimum, terms.horizon(today)) is some(:too_thin | :wears_out)
+}
+
+// A guess from one reading is shown as if it were a forecast.
+pub proof fn one_reading_is_never_projected(
+  readings: Map<Position, List<Reading>>,
+  plan: Plan?,
+  today: Date,
+) {
+  claim every tube in assess(readings, plan, today).tubes {
+    if readings.get(tube.position)?.size == 1 {
+      tube.wear.rate is none
+        and tube.forecast?.projected is none
+        and tube.forecast?.too_thin_from is none
+        and tube.forecast?.verdict is not some(:lasts | :wears_out)
+    }
+  }
 }
