@@ -46,16 +46,57 @@ pub table Standing | label: Str {
 
 // Where each tube stands, if it has a reading or a plug.
 pub fn Report.standings(self) -> Map<Position, Standing> {
-  var standings = Map.of(@tubes, tube => (tube.position, standing_alone(tube)))
-  if @shortlist is some(shortlist) {
-    for tube in shortlist.offered { standings[tube.position] = :plug_now }
+  claim if @plugs.all_distinct(it => it.0) {
+    every it in @plugs {
+      result.get(it.0) == if it.1.stage is :plugged { Standing.plugged } else { Standing.approved }
+    }
   }
 
-  for (position, plug) in @plugs {
+  claim every position: Position {
+    if every it in @plugs { it.0 != position } {
+      if @shortlist is some(list) and has_tube(list.offered, position) {
+        result.get(position) == :plug_now
+      } else if has_tube(@tubes, position) {
+        any tube in @tubes {
+          tube.position == position and result.get(position) == standing_alone(tube)
+        }
+      } else {
+        result.get(position) is none
+      }
+    }
+  }
+
+  var standings = Map.of(@tubes, tube => (tube.position, standing_alone(tube)))
+  if @shortlist is some(shortlist) {
+    spec alone = standings
+    for done, tube in shortlist.offered {
+      invariant every other: Position {
+        standings.get(other)
+          == if has_tube(shortlist.offered[..done], other) {
+            some(Standing.plug_now)
+          } else {
+            alone.get(other)
+          }
+      }
+
+      standings[tube.position] = :plug_now
+    }
+  }
+
+  spec unplugged = standings
+  for done, (position, plug) in @plugs {
+    invariant every other: Position {
+      (any i in 0..done { @plugs[i].0 == other }) or standings.get(other) == unplugged.get(other)
+    }
+
     standings[position] = if plug.stage is :plugged { :plugged } else { :approved }
   }
 
   standings
+}
+
+pub spec fn has_tube(tubes: [Tube], position: Position) -> Bool {
+  any tube in tubes { tube.position == position }
 }
 
 // Where a tube stands if it has no plug and isn't offered one.
@@ -72,12 +113,11 @@ fn standing_alone(tube: Tube) -> Standing {
 pub data Tally { plug_now: Int, left_over: Int, approved: Int, plugged: Int, unknown: Int }
 
 pub fn Report.tally(self) -> Tally {
-  all = @standings().values()
   Tally {
-    plug_now: all.count(it => it is :plug_now),
-    left_over: all.count(it => it is :left_over),
-    approved: all.count(it => it is :approved),
-    plugged: all.count(it => it is :plugged),
-    unknown: all.count(it => it is :unknown),
+    plug_now: @shortlist?.offered.size else 0,
+    left_over: @shortlist?.left_over.size else 0,
+    approved: @plugs.count(it => it.1.stage is :approved),
+    plugged: @plugs.count(it => it.1.stage is :plugged),
+    unknown: @standings().values().count(it => it is :unknown),
   }
 }

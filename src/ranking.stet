@@ -133,11 +133,14 @@ spec fn has_forecast(tube: Tube, terms: Terms?, today: Date) -> Bool {
 
 spec fn are_listed(listed: [(Position, Plug)], plugs: Map<Position, Plug>) -> Bool {
   is_permutation(listed, plugs.map((position, plug) => (position, plug)))
+    and listed.all_distinct(it => it.0)
+    and (every it in listed { plugs.get(it.0) == it.1 })
+    and (every position, plug in plugs { listed.has((position, plug)) })
 }
 
 // Each tube at risk that has no plug is listed once, most urgent first, and nothing else is.
 // Approving all that's offered keeps to the limit, and a tube is only left over if that's reached.
-spec fn is_shortlist(list: Shortlist, tubes: [Tube], plan: Plan) -> Bool {
+pub spec fn is_shortlist(list: Shortlist, tubes: [Tube], plan: Plan) -> Bool {
   listed = list.offered + list.left_over
   list.terms == plan.terms
     and plan.plugs.size + list.room == plan.terms.plug_limit
@@ -146,7 +149,7 @@ spec fn is_shortlist(list: Shortlist, tubes: [Tube], plan: Plan) -> Bool {
     and list.offered.size == min(list.room, listed.size)
 }
 
-spec fn is_waiting(tube: Tube, plan: Plan) -> Bool {
+pub spec fn is_waiting(tube: Tube, plan: Plan) -> Bool {
   tube.forecast?.verdict is some(:too_thin | :wears_out) and plan.plugs.get(tube.position) is none
 }
 
@@ -164,42 +167,5 @@ spec fn may_precede(first: Tube, second: Tube) -> Bool {
       and (a_day.day_number(), a_wall, first.position)
         <= (b_day.day_number(), b_wall, second.position)
     else => false
-  }
-}
-
-// ## What must never happen
-
-// A tube at risk drops out of sight, or a plug is offered that the limit has no room for.
-pub proof fn no_risky_tube_is_lost(
-  readings: Map<Position, List<Reading>>,
-  plan: Plan,
-  today: Date,
-  position: Position,
-) {
-  claim assess(readings, plan, today).shortlist is some(list)
-    and plan.plugs.size + list.offered.size <= plan.terms.plug_limit
-    and (list.left_over.is_empty() or plan.plugs.size + list.offered.size == plan.terms.plug_limit)
-    and (any tube in list.offered + list.left_over { tube.position == position })
-      == (is_at_risk(readings.get(position) else [], plan.terms, today)
-        and not plan.plugs.has(position))
-}
-
-pub spec fn is_at_risk(readings: [Reading], terms: Terms, today: Date) -> Bool {
-  measure(readings)?.verdict(terms.minimum, terms.horizon(today)) is some(:too_thin | :wears_out)
-}
-
-// A guess from one reading is shown as if it were a forecast.
-pub proof fn one_reading_is_never_projected(
-  readings: Map<Position, List<Reading>>,
-  plan: Plan?,
-  today: Date,
-) {
-  claim every tube in assess(readings, plan, today).tubes {
-    if readings.get(tube.position)?.size == 1 {
-      tube.wear.rate is none
-        and tube.forecast?.projected is none
-        and tube.forecast?.too_thin_from is none
-        and tube.forecast?.verdict is not some(:lasts | :wears_out)
-    }
   }
 }

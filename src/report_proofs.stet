@@ -1,0 +1,117 @@
+// What must never happen in a condenser's report, for any readings, terms and plugs. The comment on
+// each proof names the harm that it rules out. None of this runs.
+import time { Date }
+import ../share/condenser { Position }
+import ../share/report { Shortlist, Tube, has_tube }
+import ../share/terms { Terms }
+import ../share/wear { Reading, Verdict, measure }
+import ./plan { Plan }
+import ./ranking { assess, is_shortlist, is_waiting }
+
+// A tube at risk drops out of sight, or a plug is offered that the limit has no room for.
+pub proof fn no_risky_tube_is_lost(
+  readings: Map<Position, List<Reading>>,
+  plan: Plan,
+  today: Date,
+  position: Position,
+) {
+  claim assess(readings, plan, today).shortlist is some(list)
+    and plan.plugs.size + list.offered.size <= plan.terms.plug_limit
+    and (list.left_over.is_empty() or plan.plugs.size + list.offered.size == plan.terms.plug_limit)
+    and has_tube(list.offered + list.left_over, position)
+      == (is_at_risk(readings.get(position) else [], plan.terms, today)
+        and not plan.plugs.has(position))
+}
+
+pub spec fn is_at_risk(readings: [Reading], terms: Terms, today: Date) -> Bool {
+  verdict_on(readings, terms, today) is some(:too_thin | :wears_out)
+}
+
+spec fn verdict_on(readings: [Reading], terms: Terms, today: Date) -> Verdict? {
+  measure(readings)?.verdict(terms.minimum, terms.horizon(today))
+}
+
+// A guess from one reading is shown as if it were a forecast.
+pub proof fn one_reading_is_never_projected(
+  readings: Map<Position, List<Reading>>,
+  plan: Plan?,
+  today: Date,
+) {
+  claim every tube in assess(readings, plan, today).tubes {
+    if readings.get(tube.position)?.size == 1 {
+      tube.wear.rate is none
+        and tube.forecast?.projected is none
+        and tube.forecast?.too_thin_from is none
+        and tube.forecast?.verdict is not some(:lasts | :wears_out)
+    }
+  }
+}
+
+// The tube sheet says one thing about a tube, and the lists or the plan say another.
+pub proof fn standings_agree_with_lists(
+  readings: Map<Position, List<Reading>>,
+  plan: Plan,
+  today: Date,
+  position: Position,
+) {
+  spec report = assess(readings, plan, today)
+  spec standing = report.standings().get(position)
+  spec stage = plan.plugs.get(position)?.stage
+  spec verdict = verdict_on(readings.get(position) else [], plan.terms, today)
+  claim report.shortlist is some(list)
+    and (standing == :plug_now) == has_tube(list.offered, position)
+    and (standing == :left_over) == has_tube(list.left_over, position)
+  claim (standing == :approved) == (stage == :approved)
+  claim (standing == :plugged) == (stage == :plugged)
+  claim (standing == :can_wait) == (stage is none and verdict == :lasts)
+  claim (standing == :unknown) == (stage is none and verdict == :unknown)
+
+  no_risky_tube_is_lost(readings, plan, today, position)
+  if report.shortlist is some(list) {
+    is_on_one_list(list, report.tubes, plan, position)
+    if stage is not none {
+      prove any it in report.plugs { it.0 == position and it.1.stage == stage }
+    } else {
+      prove every it in report.plugs { it.0 != position }
+      prove has_tube(report.tubes, position) == (verdict is not none)
+      prove every tube in report.tubes {
+        if tube.position == position { tube.forecast?.verdict == verdict and verdict is not none }
+      }
+    }
+  }
+}
+
+proof fn is_on_one_list(list: Shortlist, tubes: [Tube], plan: Plan, position: Position) {
+  require tubes.all_distinct(tube => tube.position), is_shortlist(list, tubes, plan)
+  claim not (has_tube(list.offered, position) and has_tube(list.left_over, position))
+  claim has_tube(list.offered + list.left_over, position)
+    == (has_tube(list.offered, position) or has_tube(list.left_over, position))
+
+  spec waiting = tubes.filter(tube => is_waiting(tube, plan))
+  prove waiting.all_distinct(tube => tube.position)
+  permutation_distinct(list.offered + list.left_over, waiting, tube => tube.position)
+}
+
+// The headline or the bar counts other tubes than the lists or the plan have.
+pub proof fn counts_agree_with_lists(
+  readings: Map<Position, List<Reading>>,
+  plan: Plan,
+  today: Date,
+) {
+  spec report = assess(readings, plan, today)
+  spec tally = report.tally()
+  claim report.shortlist is some(list)
+    and tally.plug_now == list.offered.size
+    and tally.left_over == list.left_over.size
+  claim tally.approved == plan.plugs.values().count(plug => plug.stage is :approved)
+  claim tally.approved + tally.plugged == plan.plugs.size
+  claim tally.plugged + tally.approved + tally.plug_now <= plan.terms.plug_limit
+
+  spec pairs = plan.plugs.map((position, plug) => (position, plug))
+  permutation_filter(report.plugs, pairs, it => it.1.stage is :approved)
+  prove report.plugs.count(it => it.1.stage is :approved)
+    == pairs.count(it => it.1.stage is :approved)
+  prove pairs.map(it => it.1) == plan.plugs.values()
+  prove pairs.count(it => it.1.stage is :approved)
+    == pairs.map(it => it.1).count(plug => plug.stage is :approved)
+}
