@@ -1,5 +1,6 @@
 import ../share/condenser { Millimeters }
-import ../share/terms { Plug }
+import ../share/report { Standing, Tally }
+import ../share/terms { Stage }
 import ../share/wear { day }
 import ./helpers { at, usual_readings, usual_terms }
 
@@ -74,4 +75,130 @@ test "the ranking matches a plain model" (
   list = assess(tubes, plan, day("2027-04-11")).shortlist else panic("it has terms")
   expect rows(list.ranked()) == expected.sorted().map(it => it.1)
   expect list.offered.size == min(limit, expected.size)
+}
+
+test "tubes that tie are ranked by row and then column, whatever order they come in" {
+  var tubes = Map<Position, List<Reading>>()
+  last = Reading { date: day("2027-01-01"), wall: each(0.6, 0.75) }
+  for position in [at(2, 1), at(1, 10), at(1, 9)] {
+    tubes[position] = [Reading { date: day("2026-01-01"), wall: 1.0 }, last]
+  }
+
+  list = assess(tubes, Plan(usual_terms()), day("2027-03-01")).shortlist else panic("it has terms")
+  expect list.offered.map(tube => tube.position) == [at(1, 9), at(1, 10), at(2, 1)]
+}
+
+// ## A model of the whole report
+// There are nine tubes, so that readings and plugs often fall on the same one. Days are numbers,
+// walls are micrometers, and the minimum is 700.
+
+type Side = Int where 1 <= it <= 3
+type ReadDay = Int where 0 <= it <= 30
+type LaterDay = Int where 29 <= it <= 90
+type NearMinimum = Int where 697 <= it <= 760
+
+type Walls = Map<ReadDay, NearMinimum>
+
+data Sample { row: Side, column: Side, readings: List<(ReadDay, NearMinimum)> }
+
+// `rank` is none unless the tube is at risk.
+data Outlook { standing: Standing, projected: Int?, rank: (Int, Int)? = none }
+
+fn date_of(number: Int) -> Date { Date.from_day_number(20_000 + number) }
+
+// The lowest of the lines from each earlier reading through the latest. It picks no rate.
+fn model_wall(walls: Walls, on: Int) -> Int? {
+  (latest, thinnest) = (try walls.keys().max(), try walls.values().min())
+  var lowest: Int? = none
+  for earlier, wall in walls {
+    if earlier == latest { continue }
+    (span, lost) = (latest - earlier, max(0, wall - walls[latest]) * max(0, on - latest))
+    lowest = min(lowest else thinnest, max(0, thinnest * span - lost) / span)
+  }
+
+  lowest
+}
+
+fn model_outlook(walls: Walls, until: Int) -> Outlook {
+  (thinnest, projected) = (walls.values().min() else panic("no readings"), model_wall(walls, until))
+  if thinnest < 700 {
+    return Outlook { standing: :left_over, projected, rank: (-1, thinnest) }
+  }
+
+  last_wall = projected else return Outlook { standing: :unknown, projected }
+  for on in 0..=until {
+    if (model_wall(walls, on) else never) < 700 {
+      return Outlook { standing: :left_over, projected, rank: (on, last_wall) }
+    }
+  }
+
+  Outlook { standing: :can_wait, projected }
+}
+
+test "a report matches a plain model, for any readings, plugs and days" (
+  samples: List<Sample>,
+  marks: List<(Side, Side, Stage)>,
+  room: SmallLimit,
+  today: LaterDay,
+  shutdown: LaterDay,
+) {
+  walls = Map.of(samples, it => (at(it.row, it.column), Map.of(it.readings, pair => pair)))
+  stages = Map.of(marks.first_items(4), ((row, column, stage)) => (at(row, column), stage))
+
+  var standings = Map<Position, Standing>(), projected = Map<Position, Int?>()
+  var waiting = List<((Int, Int), Int, Int)>()
+  for position, its_walls in walls {
+    if its_walls.is_empty() { continue }
+    outlook = model_outlook(its_walls, max(today, shutdown))
+    standings[position] = outlook.standing
+    projected[position] = outlook.projected
+    if outlook.rank is some(rank) and not stages.has(position) {
+      waiting.push((rank, position.row, position.column))
+    }
+  }
+
+  ranked = waiting.sorted().map(((_, row, column)) => at(row, column))
+  cut = min(room, ranked.size)
+  for position in ranked[..cut] { standings[position] = :plug_now }
+  for position, stage in stages {
+    standings[position] = if stage is :approved { :approved } else { :plugged }
+  }
+
+  terms = Terms { shutdown: date_of(shutdown), minimum: 0.7, plug_limit: stages.size + room }
+  report = assess(as_readings(walls), as_plan(terms, stages), date_of(today))
+  list = report.shortlist else panic("it has terms")
+  expect list.offered.map(tube => tube.position) == ranked[..cut]
+  expect list.left_over.map(tube => tube.position) == ranked[cut..]
+  expect Map.of(report.tubes, it => (it.position, it.forecast?.projected?.units)) == projected
+  expect report.standings() == standings
+  expect report.tally() == model_tally(standings.values())
+}
+
+fn model_tally(all: [Standing]) -> Tally {
+  Tally {
+    plug_now: all.count(it => it is :plug_now),
+    left_over: all.count(it => it is :left_over),
+    approved: all.count(it => it is :approved),
+    plugged: all.count(it => it is :plugged),
+    unknown: all.count(it => it is :unknown),
+  }
+}
+
+fn as_readings(walls: Map<Position, Walls>) -> Map<Position, List<Reading>> {
+  var tubes = Map<Position, List<Reading>>()
+  for position, its_walls in walls {
+    tubes[position] =
+      its_walls.map((on, wall) => Reading { date: date_of(on), wall: Millimeters.units(wall) })
+  }
+
+  tubes
+}
+
+fn as_plan(terms: Terms, stages: Map<Position, Stage>) -> Plan {
+  var plan = Plan(terms)
+  for position, stage in stages {
+    plan.mark([position], Plug { stage, since: date_of(0) }) catch _ { panic("they fit the limit") }
+  }
+
+  plan
 }
