@@ -31,7 +31,7 @@ export query heading(user: User, db: State, now: Now, id: Text) -> Heading {
     design: found.design,
     terms,
     has_expired: terms?.has_expired(time.date(now)) else false,
-    is_unused: db.history.count_under(id) == 0,
+    is_unused: not db.has_records(id),
     may_inspect: caller.may_inspect(),
     may_decide: caller.may_decide(),
   }
@@ -67,7 +67,7 @@ export mutation update(edit db: State, edit tx: Tx, id: Text, change: Edit<Desig
 // This is for one that was added by mistake. Once it has a history, that has to be kept.
 export mutation remove(edit db: State, edit tx: Tx, id: Text) {
   _ = access.to_inspect(db, tx, id)
-  if db.history.count_under(id) > 0 {
+  if db.has_records(id) {
     fail calls.invalid("This condenser has readings or terms on record, so it can't be removed.")
   }
 

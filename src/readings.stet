@@ -60,7 +60,7 @@ export mutation add_sheet(
   found = access.to_inspect(db, tx, id)
   var problems = List<Text>(), dates = List<Date>(), added = 0
   for line in sheet.read(text, date) {
-    invariant only_tubes_of(id, db, old db) and added >= 0
+    invariant only_tubes_of(found, db, old db) and added >= 0
     invariant added > 0 or identical(db.tubes, old db.tubes)
 
     match line.content {
@@ -116,7 +116,7 @@ export mutation remove(edit db: State, edit tx: Tx, id: Text, seen: Seen<List<En
   if current.is_empty() { fail already_removed() }
   seen.check_unchanged(current)
   for entry in current {
-    invariant only_tubes_of(id, db, old db)
+    invariant only_tubes_of(found, db, old db)
 
     set_wall(edit db, found, entry.position(), entry.date, none)
   }
@@ -168,10 +168,12 @@ fn wall_problem(design: Design, wall: Wall) -> Text? {
 
 // ## Rows
 
-// No other condenser's tubes have changed, so one event in this one's history covers it all.
-spec fn only_tubes_of(id: Str, db: State, before: State) -> Bool {
+// No other condenser's tubes have changed, so one event in this one's history covers it all. Those
+// that have changed are filed under its station.
+spec fn only_tubes_of(found: Condenser, db: State, before: State) -> Bool {
   every key: (Text, Line, Line) {
-    key.0 == id or identical(db.tubes.row(key), before.tubes.row(key))
+    identical(db.tubes.row(key), before.tubes.row(key))
+      or (key.0 == found.id and (db.tubes.row(key) is none or db.tubes.row(key)?.owner == found.station_id))
   }
 }
 

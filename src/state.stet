@@ -110,6 +110,61 @@ pub State is saved_state.Stored {
     kept_history = tx.keeps_rule("the history is never rewritten", same_history)
     proved require kept_history
   }
+
+  // Who may read a row rests on its owner. These run after every change, and on all of the rows
+  // when a new release starts.
+  fn invariants(before: State, after: State, edit checks: saved_state.Checks) {
+    State { stations, condensers, plans, tubes, history, .. } = after
+
+    own_names =
+      stations.all_changes(before.stations, (id, _, now) => now is none or now?.owner == id)
+    kept_names = checks.keeps_rule("a station's row is its own", own_names)
+    proved require kept_names
+
+    are_filed = plans.all_changes(before.plans, (id, _, now) => after.is_filed(id, now?.owner))
+      and tubes.all_changes(before.tubes, (key, _, now) => after.is_filed(key.0, now?.owner))
+      and history.all_changes(before.history, (key, _, now) => after.is_filed(key.0, now?.owner))
+    kept_filing = checks.keeps_rule("a condenser's rows are filed under its station", are_filed)
+    proved require kept_filing
+
+    none_left = condensers.all_changes(before.condensers, (id, was, now) => {
+      was is none or was?.owner == now?.owner or not after.has_records(id)
+    })
+
+    kept_together = checks.keeps_rule("a condenser never leaves its rows behind", none_left)
+    proved require kept_together
+
+    proved require if before.is_in_order() and checks.have_passed() { after.is_in_order() }
+  }
+}
+
+// Every row belongs to the station that it's about.
+pub spec fn State.is_in_order(self) -> Bool {
+  (every id: Text {
+    if @stations.row(id) is some(it) { it.owner == id }
+  })
+    and (every id: Text {
+      if @plans.row(id) is some(it) { @condensers.row(id)?.owner == it.owner }
+    })
+    and (every key: (Text, Line, Line) {
+      if @tubes.row(key) is some(it) { @condensers.row(key.0)?.owner == it.owner }
+    })
+    and (every key: (Text, Int) {
+      if @history.row(key) is some(it) { @condensers.row(key.0)?.owner == it.owner }
+    })
+}
+
+pub proof fn new_state_is_in_order() { claim State {}.is_in_order() }
+
+// `owner` is none for a row that has been removed.
+fn State.is_filed(self, condenser_id: Text, owner: Text?) -> Bool {
+  owner is none or @condensers.get(condenser_id)?.owner == owner
+}
+
+pub fn State.has_records(self, condenser_id: Text) -> Bool {
+  @history.count_under(condenser_id) > 0
+    or @plans.has(condenser_id)
+    or @tubes.count_under(condenser_id) > 0
 }
 
 fn State.has_news(self, before: State, condenser_id: Text) -> Bool {

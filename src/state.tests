@@ -22,6 +22,7 @@ fn sample_state() -> State {
   }
 
   sample.condensers.insert("unit", Private("north", unit))
+  sample.condensers.insert("spare", Private("north", unit))
   sample.tubes.insert(("unit", 1, 1), tube_with(0.9))
   sample.engineers.insert("ned", "north")
   sample.engineers.insert("sue", "south")
@@ -30,13 +31,17 @@ fn sample_state() -> State {
 }
 
 // Ivy is an inspector, and everyone else is an engineer.
-fn is_allowed(user_id: Str, make_edit: fn(edit State)) -> Bool {
+fn broken_rule(user_id: Str, make_edit: fn(edit State)) -> Text? {
   role = if user_id == "ivy" { Role.inspector } else { Role.engineer }
   before = sample_state()
   var after = copy before, tx = saved_state.fake_tx(user_id, Moment.epoch(), role.rank())
   make_edit(edit after)
   saved_state.run_rules(before, after, edit tx)
-  tx.broken_rule is none
+  tx.broken_rule.map(name => "{name}")
+}
+
+fn is_allowed(user_id: Str, make_edit: fn(edit State)) -> Bool {
+  broken_rule(user_id, make_edit) is none
 }
 
 fn is_allowed_if_recorded(user_id: Str, make_edit: fn(edit State)) -> Bool {
@@ -69,7 +74,8 @@ test "only the firm changes condensers" {
 }
 
 test "a condenser never moves to another station" {
-  expect not is_allowed("ivy", db => db.condensers.put("unit", Private("south", unit)))
+  id = each("unit", "spare")
+  expect not is_allowed("ivy", db => db.condensers.put(id, Private("south", unit)))
 }
 
 test "only the firm changes readings" {
@@ -93,4 +99,37 @@ test "the history is never rewritten" {
   forged = Private("north", Event { at: Moment.epoch(), user_id: "ned", change: :imported(1) })
   expect not is_allowed("ivy", db => db.history.put(("unit", 1), forged))
   expect not is_allowed("ivy", db => db.history.remove(("unit", 1)))
+}
+
+test "a station's row is its own" {
+  theirs = Private("south", Station { name: "North" })
+  expect broken_rule("ivy", db => db.stations.put("north", theirs)) == "a station's row is its own"
+}
+
+const misfiled = "a condenser's rows are filed under its station"
+
+test "a condenser's rows are filed under its station" {
+  (id, owner) = each(("unit", "north"), ("unit", "south"), ("missing", "north"))
+  expected: Text? = if (id, owner) == ("unit", "north") { none } else { misfiled }
+  event = Event { at: Moment.epoch(), user_id: "ivy", change: :imported(1) }
+  expect broken_rule("ivy", db => db.history.put((id, 2), Private(owner, event))) == expected
+
+  tube = Tube { readings: [Reading { date: day("2027-01-01"), wall: 1.0 }] }
+  expect broken_rule("ivy", db => {
+    db.tubes.put((id, 2, 2), Private(owner, tube))
+    db.history.put((id, 2), Private("north", event))
+  }) == expected
+}
+
+test "a plan is filed under its condenser's station" {
+  expect broken_rule("ned", db => {
+    db.plans.put("unit", Private("south", Plan(usual_terms())))
+    add_event(edit db, 2)
+  }) == misfiled
+}
+
+test "a condenser never leaves its rows behind" {
+  expect broken_rule("ivy", db => db.condensers.remove("unit"))
+    == "a condenser never leaves its rows behind"
+  expect is_allowed("ivy", db => db.condensers.remove("spare"))
 }
