@@ -105,8 +105,21 @@ pub fn Condenser.key_of(self, position: Position) -> (Text, Line, Line) {
 
 // The readings of each tube that has any, by row and then column.
 pub fn Condenser.tubes(self, db: State) -> Map<Position, List<Reading>> {
+  claim every position: Position {
+    (result.get(position) else []) == db.readings_of(@id, position)
+  }
+
   var tubes = Map<Position, List<Reading>>()
   for stored in db.tubes.all().under(@id) {
+    invariant every position: Position {
+      (tubes.get(position) else [])
+        == if _rest.rows_left().get(@key_of(position)) is none {
+          db.readings_of(@id, position)
+        } else {
+          []
+        }
+    }
+
     (_, row, column) = stored.key()
     tubes[Position { row, column }] = unlock(stored.value(), @reader).readings
   }
@@ -115,12 +128,18 @@ pub fn Condenser.tubes(self, db: State) -> Map<Position, List<Reading>> {
 }
 
 pub fn Condenser.readings(self, db: State, position: Position) -> List<Reading> {
+  claim result == db.readings_of(@id, position)
+
   stored = db.tubes.get(@key_of(position)) else return []
   unlock(stored, @reader).readings
 }
 
 // It's none until the station has set its terms.
-pub fn Condenser.plan(self, db: State) -> Plan? { unlock(try db.plans.get(@id), @reader) }
+pub fn Condenser.plan(self, db: State) -> Plan? {
+  claim identical(result, db.plan_of(@id))
+
+  unlock(try db.plans.get(@id), @reader)
+}
 
 pub fn Condenser.event(self, db: State, number: Int) -> Event? {
   unlock(try db.history.get((@id, number)), @reader)

@@ -5,10 +5,12 @@ import server/backend { Tx }
 import server/private_rows { Private }
 import ../share/condenser { Design, Position }
 import ../share/change { Change }
+import ../share/report { Shortlist, has_tube }
 import ../share/terms { Plug, Terms }
 import ./access { Condenser }
 import ./history
 import ./plan { Plan }
+import ./plan_changes
 import ./reports
 import ./state { State }
 
@@ -51,10 +53,27 @@ export mutation approve(
   seen: Seen<Text>,
   positions: List<Position>,
 ) {
-  (found, today) = (access.to_decide(db, tx, id), time.date(tx.now))
+  found = access.to_decide(db, tx, id)
+  today = time.date(tx.now)
   var plan = found.plan(db) else fail no_terms()
+  tubes = approvable(db, found, seen, positions, today)
+  plan.mark(tubes, Plug { stage: :approved, since: today })
+  save(edit db, tx, found, plan, :approved(tubes))
+}
+
+fn approvable(
+  db: State,
+  found: Condenser,
+  seen: Seen<Text>,
+  positions: [Position],
+  today: Date,
+) -> List<Position> {
+  claim if succeeds and db.plan_of(found.id) is some(plan) {
+    every it in result { not plan.plugs.has(it) }
+  }
+
   shortlist = reports.report_on(db, found, today).shortlist else fail no_terms()
-  if plan.terms.has_expired(today) {
+  if shortlist.terms.has_expired(today) {
     fail calls.invalid("That shutdown has passed. Set the next one before approving tubes.")
   }
 
@@ -62,18 +81,28 @@ export mutation approve(
     shortlist.fingerprint(),
     "The list has changed since you saw it, so nothing was approved. Check it, and approve again.",
   )
-  at_risk = Set.of(shortlist.ranked().map(tube => tube.position))
   tubes = chosen(positions)
-  if tubes.first_where(it => not at_risk.has(it)) is some(other) {
+  check_listed(shortlist, tubes)
+  tubes
+}
+
+fn check_listed(shortlist: Shortlist, positions: [Position]) {
+  claim succeeds
+    == (every it in positions { has_tube(shortlist.offered + shortlist.left_over, it) })
+
+  at_risk = Set.of(shortlist.ranked().map(tube => tube.position))
+  if positions.first_where(it => not at_risk.has(it)) is some(other) {
     fail calls.invalid("{other.label()} isn't on the list of tubes at risk.")
   }
-
-  plan.mark(tubes, Plug { stage: :approved, since: today })
-  save(edit db, tx, found, plan, :approved(tubes))
 }
 
 // The tubes in order, each once.
 pub fn chosen(positions: [Position]) -> List<Position> {
+  claim fails == positions.is_empty()
+  claim if succeeds {
+    result.all_distinct(it => it) and (every it: Position { result.has(it) == positions.has(it) })
+  }
+
   if positions.is_empty() { fail calls.invalid("Choose at least one tube.") }
   Set.of(positions).keys().sorted()
 }
@@ -83,6 +112,10 @@ pub fn no_terms() -> calls.CallError {
 }
 
 pub fn save(edit db: State, tx: Tx, found: Condenser, take plan: Plan, take change: Change) {
+  proved require plan_changes.accounts_for(change, db.plan_of(found.id), plan)
+  claim identical(db.plan_of(found.id), some(old plan))
+    and identical(db.news_of(found.id), some(old change))
+
   history.record(edit db, tx, found, change)
   db.plans.put(found.id, Private(found.station_id, plan))
 }

@@ -46,7 +46,16 @@ export mutation release(
   var plan = found.plan(db) else fail no_terms()
   tubes = chosen(positions)
   check_stage(plan, tubes, stage)
-  for position in tubes { plan.unmark(position) }
+  spec was = plan
+  for done, position in tubes {
+    invariant plan.terms == was.terms
+    invariant every it: Position {
+      plan.plugs.get(it) == if tubes[..done].has(it) { none } else { was.plugs.get(it) }
+    }
+
+    plan.unmark(position)
+  }
+
   save(
     edit db,
     tx,
@@ -57,6 +66,8 @@ export mutation release(
 }
 
 fn check_stage(plan: Plan, positions: [Position], stage: Stage) {
+  claim succeeds == (every it in positions { plan.plugs.get(it)?.stage == stage })
+
   if positions.first_where(it => plan.plugs.get(it)?.stage != stage) is some(other) {
     fail calls.invalid(
       "{other.label()} is no longer listed as {stage.name}, so nothing was changed."

@@ -173,7 +173,8 @@ fn wall_problem(design: Design, wall: Wall) -> Text? {
 spec fn only_tubes_of(found: Condenser, db: State, before: State) -> Bool {
   every key: (Text, Line, Line) {
     identical(db.tubes.row(key), before.tubes.row(key))
-      or (key.0 == found.id and (db.tubes.row(key) is none or db.tubes.row(key)?.owner == found.station_id))
+      or (key.0 == found.id
+        and (db.tubes.row(key) is none or db.tubes.row(key)?.owner == found.station_id))
   }
 }
 

@@ -4,10 +4,12 @@ import server/members
 import server/private_rows { Private }
 import server/saved_state
 import server/store
-import ../share/condenser { Design, Line, Name }
+import ../share/condenser { Design, Line, Name, Position }
 import ../share/change { Change }
 import ../share/wear { Reading }
+import ./access { Caller }
 import ./plan { Plan }
+import ./plan_changes
 import ./roles
 import ./roles { Role }
 
@@ -106,6 +108,13 @@ pub State is saved_state.Stored {
     kept_record = tx.keeps_rule("changes to readings, terms and plugs are recorded", is_recorded)
     proved require kept_record
 
+    is_explained = plans.all_changes(before.plans, (id, was, now) => {
+      after.explains(Caller.of_change(tx), id, was, now)
+    })
+
+    kept_plugs = tx.keeps_rule("terms and plugs change just as the history says", is_explained)
+    proved require kept_plugs
+
     same_history = history.all_old_rows(before.history, _ => false)
     kept_history = tx.keeps_rule("the history is never rewritten", same_history)
     proved require kept_history
@@ -167,6 +176,42 @@ pub fn State.has_records(self, condenser_id: Text) -> Bool {
     or @tubes.count_under(condenser_id) > 0
 }
 
+// The condenser's newest event has to account for the change, so a plan is never removed.
+fn State.explains(
+  self,
+  caller: Caller,
+  id: Text,
+  was: Private<Plan>?,
+  now: Private<Plan>?,
+) -> Bool {
+  saved = now else return false
+  reader = access.reader_for(self, caller, saved.owner) else return false
+  newest = @history.get((id, @history.count_under(id))) else return false
+  event = newest.read(reader) else return false
+  plan = saved.read(reader) else return false
+  earlier = was else return plan_changes.explains(event.change, none, plan)
+  plan_changes.explains(event.change, earlier.read(reader) else return false, plan)
+}
+
 fn State.has_news(self, before: State, condenser_id: Text) -> Bool {
   @history.count_under(condenser_id) > before.history.count_under(condenser_id)
+}
+
+// ## What's saved, for claims to refer to
+// Code can't call these, so they don't get around access.stet.
+
+pub spec fn State.plan_of(self, condenser_id: Text) -> Plan? {
+  stored = @plans.row(condenser_id) else return none
+  stored.read(private_rows.read_as(stored.owner))
+}
+
+pub spec fn State.readings_of(self, condenser_id: Text, position: Position) -> [Reading] {
+  stored = @tubes.row((condenser_id, position.row, position.column)) else return []
+  stored.read(private_rows.read_as(stored.owner))?.readings else []
+}
+
+// The newest entry in the condenser's history.
+pub spec fn State.news_of(self, condenser_id: Text) -> Change? {
+  stored = @history.row((condenser_id, @history.count_in(:under(condenser_id)))) else return none
+  stored.read(private_rows.read_as(stored.owner))?.change
 }

@@ -1,8 +1,9 @@
 // These tests break each rule in `State.rules` on purpose. The mutations never do, so nothing else
 // would notice if a rule were weakened or removed.
-import ../share/condenser { Wall }
+import ../share/condenser { Position, Wall }
+import ../share/terms { Plug, Terms }
 import ../share/wear { day }
-import ./helpers { usual_terms }
+import ./helpers { at, usual_terms }
 
 const unit = Condenser { design: Design { name: "Unit", rows: 10, columns: 20, new_wall: 1.2 } }
 
@@ -10,8 +11,8 @@ fn tube_with(wall: Wall) -> Private<Tube> {
   Private("north", Tube { readings: [Reading { date: day("2027-01-01"), wall }] })
 }
 
-fn add_event(edit db: State, number: Int) {
-  event = Event { at: Moment.epoch(), user_id: "ivy", change: :imported(number) }
+fn add_event(edit db: State, number: Int, change: Change = :imported(1)) {
+  event = Event { at: Moment.epoch(), user_id: "ivy", change }
   db.history.put(("unit", number), Private("north", event))
 }
 
@@ -31,9 +32,8 @@ fn sample_state() -> State {
 }
 
 // Ivy is an inspector, and everyone else is an engineer.
-fn broken_rule(user_id: Str, make_edit: fn(edit State)) -> Text? {
+fn broken_rule(user_id: Str, make_edit: fn(edit State), before: State = sample_state()) -> Text? {
   role = if user_id == "ivy" { Role.inspector } else { Role.engineer }
-  before = sample_state()
   var after = copy before, tx = saved_state.fake_tx(user_id, Moment.epoch(), role.rank())
   make_edit(edit after)
   saved_state.run_rules(before, after, edit tx)
@@ -87,12 +87,76 @@ test "only the firm changes readings" {
 
 test "only a station's engineers change its terms and plugs" {
   (who, plan) = (each("ivy", "ned", "sue"), Private("north", Plan(usual_terms())))
-  expect is_allowed_if_recorded(who, db => db.plans.put("unit", plan)) == (who == "ned")
+  broken = broken_rule(who, db => {
+    db.plans.put("unit", plan)
+    add_event(edit db, 2, :set_terms(usual_terms()))
+  })
+
+  expect broken
+    == if who == "ned" { none } else { "only a station's engineers change its terms and plugs" }
 }
 
 test "changes to readings, terms and plugs are recorded" {
   expect not is_allowed("ivy", db => db.tubes.remove(("unit", 1, 1)))
-  expect not is_allowed("ned", db => db.plans.put("unit", Private("north", Plan(usual_terms()))))
+  expect broken_rule("ned", db => db.plans.put("unit", Private("north", Plan(usual_terms()))))
+    == "changes to readings, terms and plugs are recorded"
+}
+
+// Its tubes are in row 1, and these are their columns.
+fn plan_with(approved: [Line], plugged: [Line], terms: Terms = usual_terms()) -> Private<Plan> {
+  var plan = Plan(terms)
+  plan.mark(columns(approved), Plug { stage: :approved, since: day("2027-01-01") })
+  plan.mark(columns(plugged), Plug { stage: :plugged, since: day("2027-01-01") })
+  Private("north", plan)
+}
+
+fn columns(numbers: [Line]) -> List<Position> { numbers.map(column => at(1, column)) }
+
+// Tube 1 was approved, and tube 2 was plugged.
+fn is_explained(change: Change, now: Private<Plan>?) -> Bool {
+  var before = sample_state()
+  before.plans.put("unit", plan_with([1], [2]))
+  broken = broken_rule("ned", before: before, db => {
+    if now is some(plan) { db.plans.put("unit", plan) } else { db.plans.remove("unit") }
+    add_event(edit db, 2, change)
+  })
+
+  expect broken is none or broken == "terms and plugs change just as the history says"
+  broken is none
+}
+
+test "each change to a plan is explained by its own entry in the history, and by no other" {
+  wider = Terms { ..usual_terms(), plug_limit: 9 }
+  fair: List<(Change, Private<Plan>)> = [
+    (:set_terms(wider), plan_with([1], [2], wider)),
+    (:approved(columns([3])), plan_with([1, 3], [2])),
+    (:withdrew(columns([1])), plan_with([], [2])),
+    (:plugged(columns([1])), plan_with([], [1, 2])),
+    (:plugged(columns([3])), plan_with([1], [2, 3])),
+    (:unplugged(columns([2])), plan_with([1], [])),
+  ]
+
+  (entry, plan) = (each(0..6), each(0..6))
+  expect is_explained(fair[entry].0, fair[plan].1) == (entry == plan)
+}
+
+test "a plug can't be dropped or demoted along with some other change" {
+  wider = Terms { ..usual_terms(), plug_limit: 9 }
+  expect not is_explained(:set_terms(wider), plan_with([1], [], wider))
+  expect not is_explained(:approved(columns([3])), plan_with([3], [2]))
+  expect not is_explained(:approved(columns([3])), plan_with([1, 3], [2], wider))
+  expect not is_explained(:approved(columns([2])), plan_with([1, 2], []))
+  expect not is_explained(:withdrew(columns([2])), plan_with([1], []))
+  expect not is_explained(:unplugged(columns([1])), plan_with([], [2]))
+  expect not is_explained(:imported(1), plan_with([], [2]))
+  expect not is_explained(:set_terms(usual_terms()), none)
+}
+
+test "a first plan has no plugs" {
+  expect not is_allowed("ned", db => {
+    db.plans.put("unit", plan_with([1], []))
+    add_event(edit db, 2, :set_terms(usual_terms()))
+  })
 }
 
 test "the history is never rewritten" {
@@ -122,10 +186,10 @@ test "a condenser's rows are filed under its station" {
 }
 
 test "a plan is filed under its condenser's station" {
-  expect broken_rule("ned", db => {
+  expect not is_allowed("ned", db => {
     db.plans.put("unit", Private("south", Plan(usual_terms())))
-    add_event(edit db, 2)
-  }) == misfiled
+    add_event(edit db, 2, :set_terms(usual_terms()))
+  })
 }
 
 test "a condenser never leaves its rows behind" {
