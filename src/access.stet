@@ -62,6 +62,11 @@ pub check Condenser {
 
 // Another station's condenser gets the same answer as one that doesn't exist.
 pub fn to_see(db: State, caller: Caller, id: Str) -> Condenser {
+  claim succeeds
+    == (db.condensers.row(id) is some(it)
+      and (caller.rank >= 1 or db.engineers.row(caller.id) == it.owner))
+  claim if succeeds { result.id == id }
+
   missing = calls.not_found("There's no such condenser.")
   stored = db.condensers.get(id) else fail missing
   reader = reader_for(db, caller, stored.owner) else fail missing

@@ -14,7 +14,6 @@ import server/private_rows
 import server/saved_state
 import ./access
 import ./people
-import ./report_proofs
 import ./routes
 import ./state { database }
 

@@ -7,15 +7,24 @@ import ../share/condenser { Design, Position }
 import ../share/change { Change }
 import ../share/report { Shortlist, has_tube }
 import ../share/terms { Plug, Terms }
-import ./access { Condenser }
+import ./access { Caller, Condenser }
 import ./history
 import ./plan { Plan }
 import ./plan_changes
+import ./report_proofs { is_at_risk }
 import ./reports
 import ./state { State }
 
 // The terms are none until the station first sets them.
 export mutation set_terms(edit db: State, edit tx: Tx, id: Text, change: Edit<Terms?>) -> Terms? {
+  // What's saved is what was typed, over the terms that were on the screen.
+  claim if succeeds {
+    result is not none
+      and db.plan_of(id)?.terms == result
+      and change.over((old db).plan_of(id)?.terms) returns typed
+      and typed == result
+  }
+
   found = access.to_decide(db, tx, id)
   saved = found.plan(db)
   terms = change.over(saved?.terms) else fail calls.invalid("Fill in the terms.")
@@ -53,6 +62,31 @@ export mutation approve(
   seen: Seen<Text>,
   positions: List<Position>,
 ) {
+  spec day = time.date((old tx).now)
+
+  // What's approved is what was chosen, from the list as it is now, which is the one that was seen.
+  claim if succeeds {
+    is_marked(db, old db, id, positions, Plug { stage: :approved, since: day })
+      and access.to_see(old db, Caller.of_change(old tx), id) returns it
+      and reports.report_on(old db, it, day).shortlist?.fingerprint() == seen.value
+  }
+
+  // The harm is a plug that's spent on a sound tube, or judged against a shutdown that has passed.
+  claim if succeeds {
+    (old db).plan_of(id) is some(was)
+      and was.terms.shutdown >= day
+      and (every it in positions { is_at_risk((old db).readings_of(id, it), was.terms, day) })
+  }
+
+  // The station's engineer isn't refused any tubes at risk that fit the limit.
+  claim if access.to_decide(old db, old tx, id) returns it
+      and (old db).plan_of(id) is some(was)
+      and was.terms.shutdown >= day
+      and reports.report_on(old db, it, day).shortlist is some(list)
+      and identical(seen, Seen.of(list.fingerprint()))
+      and 1 <= positions.size <= was.terms.plug_limit - was.plugs.size
+      and (every tube in positions { has_tube(list.offered + list.left_over, tube) }) { succeeds }
+
   found = access.to_decide(db, tx, id)
   today = time.date(tx.now)
   var plan = found.plan(db) else fail no_terms()
@@ -68,8 +102,22 @@ fn approvable(
   positions: [Position],
   today: Date,
 ) -> List<Position> {
-  claim if succeeds and db.plan_of(found.id) is some(plan) {
-    every it in result { not plan.plugs.has(it) }
+  claim if succeeds {
+    (every it: Position { result.has(it) == positions.has(it) })
+      and reports.report_on(db, found, today).shortlist?.fingerprint() == seen.value
+      and db.plan_of(found.id) is some(plan)
+      and plan.terms.shutdown >= today
+      and (every it in result {
+        is_at_risk(db.readings_of(found.id, it), plan.terms, today) and not plan.plugs.has(it)
+      })
+  }
+
+  claim if reports.report_on(db, found, today).shortlist is some(list)
+      and list.terms.shutdown >= today
+      and identical(seen, Seen.of(list.fingerprint()))
+      and not positions.is_empty()
+      and (every it in positions { has_tube(list.offered + list.left_over, it) }) {
+    succeeds and result.size <= positions.size
   }
 
   shortlist = reports.report_on(db, found, today).shortlist else fail no_terms()
@@ -100,7 +148,7 @@ fn check_listed(shortlist: Shortlist, positions: [Position]) {
 pub fn chosen(positions: [Position]) -> List<Position> {
   claim fails == positions.is_empty()
   claim if succeeds {
-    result.all_distinct(it => it) and (every it: Position { result.has(it) == positions.has(it) })
+    result.size <= positions.size and (every it: Position { result.has(it) == positions.has(it) })
   }
 
   if positions.is_empty() { fail calls.invalid("Choose at least one tube.") }
@@ -118,4 +166,19 @@ pub fn save(edit db: State, tx: Tx, found: Condenser, take plan: Plan, take chan
 
   history.record(edit db, tx, found, change)
   db.plans.put(found.id, Private(found.station_id, plan))
+}
+
+// Each of these tubes now has that plug, and every other is as it was.
+pub spec fn is_marked(
+  db: State,
+  before: State,
+  id: Text,
+  positions: [Position],
+  plug: Plug?,
+) -> Bool {
+  before.plan_of(id) is some(was)
+    and db.plan_of(id) is some(now)
+    and (every it: Position {
+      now.plugs.get(it) == if positions.has(it) { plug } else { was.plugs.get(it) }
+    })
 }

@@ -6,11 +6,16 @@ import ../share/condenser { Position }
 import ../share/terms { Plug, Stage }
 import ./access
 import ./plan { Plan }
-import ./planning { chosen, no_terms, save }
+import ./planning { chosen, is_marked, no_terms, save }
 import ./state { State }
 
 // Says that tubes which were approved have now been plugged.
 export mutation finish(edit db: State, edit tx: Tx, id: Text, positions: List<Position>) {
+  claim if succeeds {
+    were_at(:approved, old db, id, positions)
+      and is_marked(db, old db, id, positions, Plug { stage: :plugged, since: time.date(tx.now) })
+  }
+
   found = access.to_decide(db, tx, id)
   var plan = found.plan(db) else fail no_terms()
   tubes = chosen(positions)
@@ -21,6 +26,20 @@ export mutation finish(edit db: State, edit tx: Tx, id: Text, positions: List<Po
 
 // Records plugs that are in place, such as those from before the portal, or for a leak.
 export mutation record(edit db: State, edit tx: Tx, id: Text, positions: List<Position>) {
+  // A tube that was plugged already keeps its date.
+  claim if succeeds {
+    (old db).plan_of(id) is some(was)
+      and db.plan_of(id) is some(now)
+      and (every it: Position {
+        now.plugs.get(it)
+          == if positions.has(it) and was.plugs.get(it)?.stage != :plugged {
+            some(Plug { stage: :plugged, since: time.date(tx.now) })
+          } else {
+            was.plugs.get(it)
+          }
+      })
+  }
+
   found = access.to_decide(db, tx, id)
   var plan = found.plan(db) else fail no_terms()
   tubes = chosen(positions).filter(it => plan.plugs.get(it)?.stage != :plugged)
@@ -42,6 +61,10 @@ export mutation release(
   stage: Stage,
   positions: List<Position>,
 ) {
+  claim if succeeds {
+    were_at(stage, old db, id, positions) and is_marked(db, old db, id, positions, none)
+  }
+
   found = access.to_decide(db, tx, id)
   var plan = found.plan(db) else fail no_terms()
   tubes = chosen(positions)
@@ -73,4 +96,8 @@ fn check_stage(plan: Plan, positions: [Position], stage: Stage) {
       "{other.label()} is no longer listed as {stage.name}, so nothing was changed."
     )
   }
+}
+
+spec fn were_at(stage: Stage, db: State, id: Text, positions: [Position]) -> Bool {
+  every it in positions { db.plan_of(id)?.plugs.get(it)?.stage == stage }
 }

@@ -88,6 +88,25 @@ test "tubes that tie are ranked by row and then column, whatever order they come
   expect list.offered.map(tube => tube.position) == [at(1, 9), at(1, 10), at(2, 1)]
 }
 
+test "a list's fingerprint changes with anything that's shown on it" {
+  list = assess(usual_tubes(), Plan(usual_terms()), day("2027-03-01")).shortlist
+    else panic("it has terms")
+  var other = copy list
+  expect other.fingerprint() == list.fingerprint()
+  match each(0..8) {
+    0 => other.terms.shutdown = day("2028-01-02")
+    1 => other.terms.minimum = 0.701
+    2 => other.room = 2
+    3 => other.offered.swap(0, 1)
+    4 => other.offered[2].wear.wall = 0.709
+    5 => other.left_over[1].position = at(9, 9)
+    6 => other.left_over[1].forecast = other.left_over[0].forecast
+    else => other.left_over.insert(0, other.offered.pop() else never)
+  }
+
+  expect other.fingerprint() != list.fingerprint()
+}
+
 // ## A model of the whole report
 // There are nine tubes, so that readings and plugs often fall on the same one. Days are numbers,
 // walls are micrometers, and the minimum is 700.

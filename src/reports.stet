@@ -3,19 +3,52 @@ import calls
 import time { Date }
 import server/backend { Now, User }
 import ../share/condenser { Line, Position }
-import ../share/report { Report, Standing, Tally, Tube }
+import ../share/report { Report, Standing, Tally, Tube, has_tube }
 import ../share/terms { Terms }
 import ../share/wear { Reading }
 import ./access { Caller, Condenser }
 import ./plan { Plan }
 import ./ranking
+import ./report_proofs { is_at_risk }
 import ./state { State }
 
 pub fn report_on(db: State, found: Condenser, today: Date) -> Report {
-  ranking.assess(found.tubes(db), found.plan(db), today)
+  claim lists_each_risk(result, db, found.id, today)
+
+  tubes = found.tubes(db)
+  plan = found.plan(db)
+  if plan is some(set) {
+    prove every position: Position {
+      ranking.assess(tubes, set, today).shortlist is some(list)
+        and has_tube(list.offered + list.left_over, position)
+          == (is_at_risk(db.readings_of(found.id, position), set.terms, today)
+            and not set.plugs.has(position))
+    } by {
+      report_proofs.no_risky_tube_is_lost(tubes, set, today, position)
+    }
+  }
+
+  ranking.assess(tubes, plan, today)
+}
+
+// By what's saved, the tubes on the two lists are those at risk that have no plug or approval, and
+// those offered take what room the limit has.
+pub spec fn lists_each_risk(report: Report, db: State, id: Text, today: Date) -> Bool {
+  plan = db.plan_of(id) else return report.shortlist is none
+  report.shortlist is some(list)
+    and list.terms == plan.terms
+    and list.offered.size
+      == min(plan.terms.plug_limit - plan.plugs.size, list.offered.size + list.left_over.size)
+    and (every position: Position {
+      has_tube(list.offered + list.left_over, position)
+        == (is_at_risk(db.readings_of(id, position), plan.terms, today)
+          and not plan.plugs.has(position))
+    })
 }
 
 export query latest(user: User, db: State, now: Now, id: Text) -> Report {
+  claim if succeeds { lists_each_risk(result, db, id, time.date(now)) }
+
   report_on(db, access.to_see(db, Caller(user), id), time.date(now))
 }
 
