@@ -5,7 +5,7 @@ import server/scenarios { anonymous }
 import server/two_worlds
 import ../share/terms { Terms }
 import ./account { joined, signed_in }
-import ./helpers { Portal, at, entry, inspected, unit_1, usual_terms }
+import ./helpers { Portal, at, entry, inspected, set_up, unit_1, usual_terms }
 import ./main { play }
 import ./people { invited }
 import ./stations
@@ -58,6 +58,28 @@ test "another station can't tell what a condenser's readings, terms or plugs are
     expect sue.send(Server.planning.set_terms(portal.id, guess)) fails e and e.kind is :not_found
     expect sue.send(Server.condensers.update(portal.id, Edit.of(unit_1, unit_1))) fails e
       and e.kind is :not_found
+  })
+}
+
+// Sue has a condenser of her own here, so a count or a list that strays past it would show.
+test "nothing at another station changes what an engineer is told about their own" with scenarios {
+  set_time_limit(5m)
+  two_worlds.run(play, worlds => {
+    north = set_up()
+    south = north.neighbor()
+    south.read([entry("2027-01-01", 1, 1, 0.5)])
+    south.set_terms(usual_terms())
+    _ = worlds.secretly(owner: north.ned, outsiders: [copy south.ned], () => {
+      spare = Design { ..unit_1, name: "Spare" }
+      _ = north.ivy.send(Server.condensers.add(north.station_id, spare))
+      north.read([entry("2026-01-01", 1, 1, 0.9), entry("2027-01-01", 1, 2, 0.3)])
+      north.set_terms(Terms { ..usual_terms(), plug_limit: 5 })
+      north.ned.post_call(Server.plugs.record(north.id, [at(1, 1)]))
+    })
+
+    _ = south.ned.send(Server.reports.tube(south.id, 1, 1))
+    south.ned.send(south.approval([at(1, 1)]))
+    south.set_terms(Terms { ..usual_terms(), plug_limit: 1 })
   })
 }
 

@@ -31,6 +31,13 @@ pub fn Portal.outsider(self) -> TestClient {
   invited("sue", :engineer, @ivy.send(Server.stations.add("Southport"))).0
 }
 
+// Adds Southport with a Unit 1 of its own. In the result, `ned` is Sue.
+pub fn Portal.neighbor(self) -> Portal {
+  station_id = @ivy.send(Server.stations.add("Southport"))
+  id = @ivy.send(Server.condensers.add(station_id, unit_1))
+  Portal { ivy: @ivy, ned: invited("sue", :engineer, station_id).0, station_id, id }
+}
+
 pub fn at(row: Line, column: Line) -> Position { Position { row, column } }
 
 pub fn entry(date: Str, row: Line, column: Line, wall: Wall) -> Entry {

@@ -85,7 +85,9 @@ export mutation approve(
       and reports.report_on(old db, it, day).shortlist is some(list)
       and identical(seen, Seen.of(list.fingerprint()))
       and 1 <= positions.size <= was.terms.plug_limit - was.plugs.size
-      and (every tube in positions { has_tube(list.offered + list.left_over, tube) }) { succeeds }
+      and (every tube in positions { has_tube(list.offered + list.left_over, tube) }) {
+    succeeds
+  }
 
   found = access.to_decide(db, tx, id)
   today = time.date(tx.now)
