@@ -42,7 +42,7 @@
 ### Terms and plugs
 - The terms are the shutdown date, the minimum wall and the plug limit.
 - A shutdown can be set from today to ten years ahead. Once it has passed, tubes are judged as of today, and none can be approved until there's a new date. Days change at midnight UTC.
-- The minimum has to be below a new tube's wall, and the limit can't be more than the condenser's tubes.
+- The minimum has to be below a new tube's wall, and the limit can't be more than the condenser's tubes. So the firm can't change a condenser past either until the station has lowered it.
 - The limit can't be lowered below the tubes that are plugged or approved.
 - The engineer may approve any tubes at risk that fit the limit, and not only those that are offered. An approval stands until it's withdrawn or the tube is plugged.
 - Any tube can be recorded as plugged, such as one that leaked, if it fits the limit. Such a record can be taken back.

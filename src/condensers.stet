@@ -4,7 +4,7 @@ import time
 import unicode
 import server/backend { Now, Staff, Tx, User }
 import server/private_rows { Private }
-import ../share/condenser { Design }
+import ../share/condenser { Design, Position }
 import ../share/terms { Terms }
 import ./access { Caller }
 import ./state { State }
@@ -52,6 +52,18 @@ export mutation add(
 }
 
 export mutation update(edit db: State, edit tx: Tx, id: Text, change: Edit<Design>) -> Design {
+  // What's on record still fits the condenser.
+  claim if succeeds {
+    every it: Position {
+      (it.row <= result.rows and it.column <= result.columns)
+        or (db.readings_of(id, it).is_empty() and db.plan_of(id)?.plugs.get(it) is none)
+    }
+  }
+
+  claim if succeeds and db.plan_of(id) is some(plan) {
+    plan.terms.minimum < result.new_wall and plan.terms.plug_limit <= result.rows * result.columns
+  }
+
   found = access.to_inspect(db, tx, id)
   design = change.over(found.design)
   check_name_is_free(db, tx, found.station_id, id, design.name)
@@ -60,8 +72,24 @@ export mutation update(edit db: State, edit tx: Tx, id: Text, change: Edit<Desig
     fail calls.invalid("{outside.label()} is on record, and would be outside the condenser.")
   }
 
+  if found.plan(db)?.terms is some(terms) { check_terms_fit(terms, design) }
   db.condensers.put(id, Private(found.station_id, state.Condenser { design }))
   design
+}
+
+fn check_terms_fit(terms: Terms, design: Design) {
+  if design.new_wall <= terms.minimum {
+    fail calls.invalid(
+      "The station's minimum is {terms.minimum} mm, and a new tube's wall has to be above that.",
+      field: "new_wall",
+    )
+  }
+
+  if design.tube_count() < terms.plug_limit {
+    fail calls.invalid(
+      "The station's limit is {terms.plug_limit}, which is more than these {design.tube_count()} tubes."
+    )
+  }
 }
 
 // This is for one that was added by mistake. Once it has a history, that has to be kept.

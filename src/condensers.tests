@@ -72,3 +72,27 @@ test "the firm can remove a condenser, but only while it has nothing on record"
       and e.message.ends_with("so it can't be removed.")
   })
 }
+
+test "a condenser can't be changed so that its station's terms no longer fit" with scenarios {
+  play(() => {
+    portal = set_up()
+    portal.set_terms(Terms { ..usual_terms(), plug_limit: 20 })
+    for (design, reason) in [
+      (
+        Design { ..unit_1, new_wall: 0.7 },
+        "The station's minimum is 0.700 mm, and a new tube's wall has to be above that.",
+      ),
+      (
+        Design { ..unit_1, rows: 1, columns: 19 },
+        "The station's limit is 20, which is more than these 19 tubes.",
+      ),
+    ] {
+      editing = Server.condensers.update(portal.id, Edit.of(unit_1, design))
+      expect portal.ivy.send(editing) fails e and e.message == reason
+    }
+
+    just_enough = Design { ..unit_1, rows: 1, new_wall: 0.701 }
+    expect portal.ivy.send(Server.condensers.update(portal.id, Edit.of(unit_1, just_enough)))
+      == just_enough
+  })
+}

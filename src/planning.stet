@@ -37,6 +37,12 @@ export mutation set_terms(edit db: State, edit tx: Tx, id: Text, change: Edit<Te
 }
 
 fn check_terms(terms: Terms, design: Design, today: Date) {
+  claim if succeeds {
+    terms.shutdown >= today
+      and terms.minimum < design.new_wall
+      and terms.plug_limit <= design.rows * design.columns
+  }
+
   if terms.has_expired(today) {
     fail calls.invalid("That date has already passed.", field: "shutdown")
   }
