@@ -38,6 +38,12 @@ export query log(user: User, db: State, id: Text, date: Date?) -> Log {
 // ## Changing
 
 export mutation add(edit db: State, edit tx: Tx, id: Text, entry: Entry) {
+  claim if succeeds {
+    every it: Entry {
+      is_saved(db, id, it) == (it == entry or is_saved(old db, id, it))
+    }
+  }
+
   found = access.to_inspect(db, tx, id)
   if problem_with(db, found, entry, tx.now) is some(problem) {
     fail calls.invalid(problem.message, field: problem.field)
@@ -57,10 +63,14 @@ export mutation add_sheet(
   text: Text,
   date: Date?,
 ) -> Imported {
+  // An import never loses or alters a reading that was on record.
+  claim if succeeds { keeps_readings(db, old db, id) }
+
   found = access.to_inspect(db, tx, id)
   var problems = List<Text>(), dates = List<Date>(), added = 0
   for line in sheet.read(text, date) {
     invariant only_tubes_of(found, db, old db) and added >= 0
+    invariant keeps_readings(db, old db, id)
     invariant added > 0 or identical(db.tubes, old db.tubes)
 
     match line.content {
@@ -96,6 +106,8 @@ export mutation correct(
   date: Date,
   change: Edit<Wall>,
 ) -> Wall {
+  claim if succeeds { has_wall(db, old db, id, position, date, result) }
+
   found = access.to_inspect(db, tx, id)
   saved = saved_wall(db, found, position, date) else fail already_removed()
   wall = change.over(saved)
@@ -108,6 +120,12 @@ export mutation correct(
 }
 
 export mutation remove(edit db: State, edit tx: Tx, id: Text, seen: Seen<List<Entry>>) {
+  claim if succeeds {
+    every it: Entry {
+      is_saved(db, id, it) == (is_saved(old db, id, it) and not seen.value.has(it))
+    }
+  }
+
   found = access.to_inspect(db, tx, id)
   current = seen.value.filter_map(entry => {
     Entry { ..entry, wall: try saved_wall(db, found, entry.position(), entry.date) }
@@ -115,7 +133,12 @@ export mutation remove(edit db: State, edit tx: Tx, id: Text, seen: Seen<List<En
 
   if current.is_empty() { fail already_removed() }
   seen.check_unchanged(current)
-  for entry in current {
+  prove every it in current { is_saved(db, id, it) }
+  for done, entry in current {
+    invariant every it: Entry {
+      is_saved(db, id, it) == (is_saved(old db, id, it) and not current[..done].has(it))
+    }
+
     invariant only_tubes_of(found, db, old db)
 
     set_wall(edit db, found, entry.position(), entry.date, none)
@@ -178,7 +201,42 @@ spec fn only_tubes_of(found: Condenser, db: State, before: State) -> Bool {
   }
 }
 
+spec fn is_saved(db: State, id: Text, entry: Entry) -> Bool {
+  db.readings_of(id, Position { row: entry.row, column: entry.column })
+    .has(Reading { date: entry.date, wall: entry.wall })
+}
+
+spec fn keeps_readings(db: State, before: State, id: Text) -> Bool {
+  every it: Entry {
+    if is_saved(before, id, it) { is_saved(db, id, it) }
+  }
+}
+
+// That tube has just this wall for that day, and the condenser's other readings are as they were.
+spec fn has_wall(
+  db: State,
+  before: State,
+  id: Text,
+  position: Position,
+  date: Date,
+  wall: Wall?,
+) -> Bool {
+  every it: Entry {
+    is_saved(db, id, it)
+      == if (it.row, it.column, it.date) == (position.row, position.column, date) {
+        it.wall == wall
+      } else {
+        is_saved(before, id, it)
+      }
+  }
+}
+
 fn saved_wall(db: State, found: Condenser, position: Position, date: Date) -> Wall? {
+  claim every wall: Wall {
+    (result == wall)
+      == is_saved(db, found.id, Entry { date, row: position.row, column: position.column, wall })
+  }
+
   found.readings(db, position).first_where(it => it.date == date)?.wall
 }
 
@@ -191,13 +249,27 @@ fn save_if_new(edit db: State, found: Condenser, entry: Entry) -> Bool {
 
 // Replaces the tube's reading for that day, or removes it if `wall` is none.
 fn set_wall(edit db: State, found: Condenser, position: Position, date: Date, wall: Wall?) {
+  claim has_wall(db, old db, found.id, position, date, wall)
+
   var readings = found.readings(db, position).filter(it => it.date != date)
   if wall is some(measured) { readings.push(Reading { date, wall: measured }) }
   readings.sort_by(it => it.date)
+  spec kept = readings
+  prove every it: Reading {
+    kept.has(it)
+      == if it.date == date { it.wall == wall } else { db.readings_of(found.id, position).has(it) }
+  }
+
   if readings.is_empty() {
     db.tubes.remove(found.key_of(position))
   } else {
     // allow(slow-guard): A tube has only one reading for each inspection.
     db.tubes.put(found.key_of(position), Private(found.station_id, Tube { readings }))
+  }
+
+  prove identical(db.readings_of(found.id, position), kept[..])
+  prove every other: Position {
+    other == position
+      or identical(db.readings_of(found.id, other), (old db).readings_of(found.id, other))
   }
 }
