@@ -8,9 +8,21 @@ import ./state { State }
 
 // `State.rules` refuses a change that doesn't call this.
 pub fn record(edit db: State, tx: Tx, found: Condenser, take change: Change) {
+  claim is_signed(db, old db, tx)
+
   number = db.history.count_under(found.id) + 1
   event = state.Event { at: tx.now, user_id: tx.user_id, change }
   db.history.insert((found.id, number), Private(found.station_id, event))
+}
+
+// Any entry that's new names this change's user and time.
+pub spec fn is_signed(db: State, before: State, tx: Tx) -> Bool {
+  every key: (Text, Int) {
+    identical(db.history.row(key), before.history.row(key))
+      or (state.opened(db.history.row(key)) is some(event)
+        and event.user_id == tx.user_id
+        and event.at == tx.now)
+  }
 }
 
 pub data Event { key number: Int, at: Moment, who: Text, change: Change }

@@ -169,8 +169,15 @@ pub fn no_terms() -> calls.CallError {
 
 pub fn save(edit db: State, tx: Tx, found: Condenser, take plan: Plan, take change: Change) {
   proved require plan_changes.accounts_for(change, db.plan_of(found.id), plan)
+  spec was = (old db).plans.row(found.id)
   claim identical(db.plan_of(found.id), some(old plan))
-    and identical(db.news_of(found.id), some(old change))
+
+  // These are what `State.rules` needs. Without them, its proof has to start over for each caller.
+  claim history.is_signed(db, old db, tx)
+  claim if db.engineers.row(tx.user_id) == found.station_id
+      and (was is none or was?.owner == found.station_id) {
+    db.explains(Caller.of_change(tx), found.id, was, db.plans.row(found.id))
+  }
 
   history.record(edit db, tx, found, change)
   db.plans.put(found.id, Private(found.station_id, plan))

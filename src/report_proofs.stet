@@ -24,6 +24,8 @@ pub proof fn no_risky_tube_is_lost(
 }
 
 pub spec fn is_at_risk(readings: [Reading], terms: Terms, today: Date) -> Bool {
+  opaque
+
   verdict_on(readings, terms, today) is some(:too_thin | :wears_out)
 }
 

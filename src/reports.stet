@@ -34,6 +34,8 @@ pub fn report_on(db: State, found: Condenser, today: Date) -> Report {
 // By what's saved, the tubes on the two lists are those at risk that have no plug or approval, and
 // those offered take what room the limit has.
 pub spec fn lists_each_risk(report: Report, db: State, id: Text, today: Date) -> Bool {
+  opaque
+
   plan = db.plan_of(id) else return report.shortlist is none
   report.shortlist is some(list)
     and list.terms == plan.terms

@@ -115,6 +115,15 @@ pub State is saved_state.Stored {
     kept_plugs = tx.keeps_rule("terms and plugs change just as the history says", is_explained)
     proved require kept_plugs
 
+    is_signed = history.all_changes(before.history, (_, _, now) => {
+      stored = now else return true
+      reader = access.reader_for(after, Caller.of_change(tx), stored.owner) else return false
+      stored.read(reader) is some(event) and event.user_id == tx.user_id and event.at == tx.now
+    })
+
+    kept_authors = tx.keeps_rule("the history says who made a change, and when", is_signed)
+    proved require kept_authors
+
     same_history = history.all_old_rows(before.history, _ => false)
     kept_history = tx.keeps_rule("the history is never rewritten", same_history)
     proved require kept_history
@@ -177,7 +186,7 @@ pub fn State.has_records(self, condenser_id: Text) -> Bool {
 }
 
 // The condenser's newest event has to account for the change, so a plan is never removed.
-fn State.explains(
+pub fn State.explains(
   self,
   caller: Caller,
   id: Text,
@@ -200,18 +209,13 @@ fn State.has_news(self, before: State, condenser_id: Text) -> Bool {
 // ## What's saved, for claims to refer to
 // Code can't call these, so they don't get around access.stet.
 
-pub spec fn State.plan_of(self, condenser_id: Text) -> Plan? {
-  stored = @plans.row(condenser_id) else return none
-  stored.read(private_rows.read_as(stored.owner))
-}
+pub spec fn State.plan_of(self, condenser_id: Text) -> Plan? { opened(@plans.row(condenser_id)) }
 
 pub spec fn State.readings_of(self, condenser_id: Text, position: Position) -> [Reading] {
-  stored = @tubes.row((condenser_id, position.row, position.column)) else return []
-  stored.read(private_rows.read_as(stored.owner))?.readings else []
+  opened(@tubes.row((condenser_id, position.row, position.column)))?.readings else []
 }
 
-// The newest entry in the condenser's history.
-pub spec fn State.news_of(self, condenser_id: Text) -> Change? {
-  stored = @history.row((condenser_id, @history.count_in(:under(condenser_id)))) else return none
-  stored.read(private_rows.read_as(stored.owner))?.change
+pub spec fn opened<T: Owned + Copy>(row: Private<T>?) -> T? {
+  stored = row else return none
+  stored.read(private_rows.read_as(stored.owner))
 }

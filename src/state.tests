@@ -11,8 +11,8 @@ fn tube_with(wall: Wall) -> Private<Tube> {
   Private("north", Tube { readings: [Reading { date: day("2027-01-01"), wall }] })
 }
 
-fn add_event(edit db: State, number: Int, change: Change = :imported(1)) {
-  event = Event { at: Moment.epoch(), user_id: "ivy", change }
+fn add_event(edit db: State, user_id: Str, number: Int, change: Change = :imported(1)) {
+  event = Event { at: Moment.epoch(), user_id, change }
   db.history.put(("unit", number), Private("north", event))
 }
 
@@ -27,7 +27,7 @@ fn sample_state() -> State {
   sample.tubes.insert(("unit", 1, 1), tube_with(0.9))
   sample.engineers.insert("ned", "north")
   sample.engineers.insert("sue", "south")
-  add_event(edit sample, 1)
+  add_event(edit sample, "ivy", 1)
   sample
 }
 
@@ -47,7 +47,7 @@ fn is_allowed(user_id: Str, make_edit: fn(edit State)) -> Bool {
 fn is_allowed_if_recorded(user_id: Str, make_edit: fn(edit State)) -> Bool {
   is_allowed(user_id, db => {
     make_edit(edit db)
-    add_event(edit db, 2)
+    add_event(edit db, user_id, 2)
   })
 }
 
@@ -89,7 +89,7 @@ test "only a station's engineers change its terms and plugs" {
   (who, plan) = (each("ivy", "ned", "sue"), Private("north", Plan(usual_terms())))
   broken = broken_rule(who, db => {
     db.plans.put("unit", plan)
-    add_event(edit db, 2, :set_terms(usual_terms()))
+    add_event(edit db, who, 2, :set_terms(usual_terms()))
   })
 
   expect broken
@@ -118,7 +118,7 @@ fn is_explained(change: Change, now: Private<Plan>?) -> Bool {
   before.plans.put("unit", plan_with([1], [2]))
   broken = broken_rule("ned", before: before, db => {
     if now is some(plan) { db.plans.put("unit", plan) } else { db.plans.remove("unit") }
-    add_event(edit db, 2, change)
+    add_event(edit db, "ned", 2, change)
   })
 
   expect broken is none or broken == "terms and plugs change just as the history says"
@@ -155,12 +155,19 @@ test "a plug can't be dropped or demoted along with some other change" {
 test "a first plan has no plugs" {
   expect not is_allowed("ned", db => {
     db.plans.put("unit", plan_with([1], []))
-    add_event(edit db, 2, :set_terms(usual_terms()))
+    add_event(edit db, "ned", 2, :set_terms(usual_terms()))
   })
 }
 
+test "the history says who made a change, and when" {
+  (user_id, delay) = (each("ivy", "ned"), each(0s, 1s))
+  event = Private("north", Event { at: Moment.epoch() + delay, user_id, change: :imported(1) })
+  expect is_allowed("ivy", db => db.history.put(("unit", 2), event))
+    == (user_id == "ivy" and delay == 0s)
+}
+
 test "the history is never rewritten" {
-  forged = Private("north", Event { at: Moment.epoch(), user_id: "ned", change: :imported(1) })
+  forged = Private("north", Event { at: Moment.epoch(), user_id: "ivy", change: :imported(2) })
   expect not is_allowed("ivy", db => db.history.put(("unit", 1), forged))
   expect not is_allowed("ivy", db => db.history.remove(("unit", 1)))
 }
@@ -188,7 +195,7 @@ test "a condenser's rows are filed under its station" {
 test "a plan is filed under its condenser's station" {
   expect not is_allowed("ned", db => {
     db.plans.put("unit", Private("south", Plan(usual_terms())))
-    add_event(edit db, 2, :set_terms(usual_terms()))
+    add_event(edit db, "ned", 2, :set_terms(usual_terms()))
   })
 }
 
