@@ -72,6 +72,28 @@ test "approvals and a lower limit that are sent at once never pass the limit" wi
   })
 }
 
+test "an approval that races a new reading only counts if it came first" with scenarios {
+  play(() => {
+    portal = inspected()
+    (approval, urgent) = (portal.approval([at(5, 15)]), entry("2027-02-01", 9, 9, 0.3))
+    (approving, reading) = simulate(
+      only: [],
+      () => tasks.all(
+        () => portal.ned.post_call(approval),
+        () => portal.ivy.post_call(Server.readings.add(portal.id, urgent)),
+      ),
+    )
+
+    events = portal.ned.send(Server.history.events(portal.id, none))
+    expect reading.status() < 300 and events[0].change == :entered(urgent)
+    if approving.status() < 300 {
+      expect events[1].change == :approved([at(5, 15)]) and portal.plugs(:approved) == [at(5, 15)]
+    } else {
+      expect approving.contains("changed_elsewhere") and portal.plugs(:approved).is_empty()
+    }
+  })
+}
+
 test "a list that new readings or terms have changed isn't approved" with scenarios {
   play(() => {
     portal = inspected()

@@ -1,9 +1,12 @@
-import calls { Edit }
+import calls { Edit, Seen }
+import tasks
 import test_tabs { BrowserTab, css }
-import server/scenarios
+import server/scenarios { kill, start }
 import ../share/condenser { Design }
+import ../share/terms { Terms }
 import ./condensers
-import ./helpers { at, inspected, set_up, unit_1 }
+import ./helpers { Portal, at, inspected, set_up, unit_1, usual_terms }
+import ./history
 import ./main { play }
 
 test "recorded plugs have to fit the condenser and the limit" with scenarios {
@@ -57,6 +60,130 @@ test "neither the firm nor another station can touch a station's plugs" with sce
     ] {
       expect portal.ivy.send(call) fails e and e.kind is :forbidden
       expect sue.send(call) fails e and e.kind is :not_found
+    }
+  })
+}
+
+test "of a withdrawal and two reports of plugging that are sent at once, one counts"
+    with scenarios {
+  play(() => {
+    portal = inspected()
+    portal.ned.send(portal.approval([at(5, 15)]))
+    rivals = [
+      Server.plugs.release(portal.id, :approved, [at(5, 15)]),
+      Server.plugs.finish(portal.id, [at(5, 15)]),
+      Server.plugs.finish(portal.id, [at(5, 15)]),
+    ]
+
+    replies = simulate(only: [], () => tasks.map_index(3, i => portal.ned.post_call(rivals[i])))
+    expect replies.count(reply => reply.status() < 300) == 1
+    expect replies.count(reply => reply.contains("is no longer listed as approved")) == 2
+    expect portal.plugs(:plugged).size == if replies[0].status() < 300 { 0 } else { 1 }
+    expect portal.plugs(:approved).is_empty()
+  })
+}
+
+// ## A model of the plan
+// The rules and claims stop a wrong change. This also checks that each fair one is accepted.
+
+// A tube is known by its row in the usual readings. 6 can wait, and 7 has one reading.
+type Row = Int where 1 <= it <= 7
+type Rows = List<Row> where it.size <= 3
+type Limit = Int where 0 <= it <= 5
+
+// `approve_as_seen` approves from the list as it was at the last `look`.
+type Step =
+  | approve(Rows)
+  | look
+  | approve_as_seen(Rows)
+  | finish(Rows)
+  | record(Rows)
+  | release(Stage, Rows)
+  | set_limit(Limit)
+  | crash
+
+type Steps = List<Step> where it.size <= 24
+
+data Model { limit: Int = 3, stages: Map<Int, Stage> = Map() }
+
+fn Model.waiting(self) -> List<Int> { [5, 2, 4, 1, 3].filter(row => not @stages.has(row)) }
+
+fn Model.shown(self) -> (Int, Int, List<Int>) { (@limit, @stages.size, @waiting()) }
+
+// It's none if the step is refused.
+fn Model.after(self, step: Step, seen: Model) -> Model? {
+  next = match step {
+    :approve_as_seen(_) if seen.shown() != @shown() => return none
+    :approve(rows) | :approve_as_seen(rows) =>
+      try @moving(rows, rows.all(it => @waiting().has(it)), :approved)
+    :finish(rows) => try @moving(rows, rows.all(it => @stages.get(it) == :approved), :plugged)
+    :record(rows) => try @moving(rows, rows.any(it => @stages.get(it) != :plugged), :plugged)
+    :release(stage, rows) => try @moving(rows, rows.all(it => @stages.get(it) == stage), none)
+    :set_limit(limit) => Model { ..self, limit }
+    :look | :crash => copy self
+  }
+
+  if next.stages.size <= next.limit { next } else { none }
+}
+
+fn Model.moving(self, rows: [Row], is_fair: Bool, to: Stage?) -> Model? {
+  if rows.is_empty() or not is_fair { return none }
+  var next = copy self
+  for row in rows {
+    if to is some(stage) { next.stages[row] = stage } else { _ = next.stages.swap_remove(row) }
+  }
+
+  next
+}
+
+fn fingerprint_of(portal: Portal) -> Text { portal.report().shortlist?.fingerprint() else never }
+
+fn take_step(portal: Portal, step: Step, edit seen: Text) {
+  (ned, id) = (portal.ned, portal.id)
+  match step {
+    :approve(rows) => ned.send(portal.approval(tubes_in(rows)))
+    :look => seen = fingerprint_of(portal)
+    :approve_as_seen(rows) => ned.send(Server.planning.approve(id, Seen.of(seen), tubes_in(rows)))
+    :finish(rows) => ned.send(Server.plugs.finish(id, tubes_in(rows)))
+    :record(rows) => ned.send(Server.plugs.record(id, tubes_in(rows)))
+    :release(stage, rows) => ned.send(Server.plugs.release(id, stage, tubes_in(rows)))
+    :set_limit(plug_limit) => portal.set_terms(Terms { ..usual_terms(), plug_limit })
+    :crash => {
+      kill()
+      start([])
+    }
+  }
+}
+
+fn tubes_in(rows: [Row]) -> List<Position> { rows.map(row => at(row, row + 10)) }
+
+fn newest_event(portal: Portal) -> Int {
+  portal.ned.send(Server.history.events(portal.id, none))[0].number
+}
+
+test "the server agrees with a plain model of the plan" (steps: Steps) with scenarios {
+  set_time_limit(2m)
+  play(() => {
+    portal = inspected()
+    var model = Model {}, seen_model = Model {}
+    var seen = fingerprint_of(portal), event_count = newest_event(portal)
+    for step in steps {
+      if step is :look { seen_model = model }
+      if model.after(step, seen_model) is some(next) {
+        take_step(portal, step, edit seen)
+        if next != model { event_count += 1 }
+        model = next
+      } else {
+        expect take_step(portal, step, edit seen) fails e
+          and (e.kind is :invalid or e.code == "changed_elsewhere")
+      }
+
+      report = portal.report()
+      list = report.shortlist else panic("it has terms")
+      expect Map.of(report.plugs, it => (Int(it.0.row), it.1.stage)) == model.stages
+      expect list.ranked().map(tube => Int(tube.position.row)) == model.waiting()
+      expect list.offered.size == min(model.limit - model.stages.size, model.waiting().size)
+      expect newest_event(portal) == event_count
     }
   })
 }
