@@ -1,7 +1,7 @@
 import calls { Edit, Seen }
 import tasks
 import test_tabs { BrowserTab, css }
-import server/scenarios { kill, start }
+import server/scenarios { kill, start, wait }
 import ../share/condenser { Design }
 import ../share/terms { Terms }
 import ./condensers
@@ -229,9 +229,52 @@ test "the crew's download has just the approved tubes" with scenarios, test_tabs
     tab = portal.ned.open_tab("/condensers/{portal.id}/plugs")
     tab.click("Download")
     expect tab.downloads()[0].name == "Unit 1 tubes to plug.csv"
+    expect tab.downloads()[0]
+      .text()
+      .lines()[0]
+      .ends_with(
+        "Row,Column,Standing,Readings,Last read,Thinnest wall (mm),Wear (mm a year),At shutdown (mm),Too thin from"
+      )
     expect tab.downloads()[0].text().lines()[1..] == [
       "3,13,Approved,2,2027-01-01,0.900,0.300,0.600,2027-09-02",
       "5,15,Approved,1,2027-01-01,0.600,,,Already",
     ]
+  })
+}
+
+test "each button acts on all of the ticked tubes, and on none if it's called off"
+    with scenarios, test_tabs {
+  play(() => {
+    portal = inspected()
+    portal.set_terms(Terms { ..usual_terms(), plug_limit: 9 })
+    portal.ned.send(portal.approval([at(1, 11), at(2, 12), at(3, 13), at(4, 14), at(5, 15)]))
+    wait(24h)
+    tab = portal.ned.open_tab("/condensers/{portal.id}/plugs")
+    tab.click("Select R1 C11")
+    tab.click("Select R3 C13")
+    tab.click("Mark ticked as plugged")
+    expect portal.plugs(:plugged) == [at(1, 11), at(3, 13)]
+
+    tab.click("Select R2 C12")
+    tab.click("Select R5 C15")
+    tab.click("Withdraw ticked")
+    tab.click("Cancel")
+    expect portal.plugs(:approved).size == 3
+    tab.click("Withdraw ticked")
+    tab.click("Yes")
+
+    tab.click("Record other plugs")
+    tab.type("Row and column, one tube to a line", "9, 1\n\n9, 2")
+    tab.click("Record as plugged")
+    expect listed(tab, "plugged") == ["R1 C11", "R3 C13", "R9 C1", "R9 C2"]
+    expect tab.texts(css(".list-plugged tbody tr"))[0]
+      == "R1 C11 Mar 2, 2027 0.750 0.100 0.650 Jul 3, 2027 Jan 1, 2027"
+    expect tab.texts(css(".list-approved tbody tr"))
+      == ["R4 C14 Mar 1, 2027 0.710 0.040 0.670 Apr 3, 2027 Jan 1, 2027"]
+
+    // A tube that was never read has no figures, which isn't the same as a wall of 0.
+    tab.click("Tubes")
+    tab.click("Download")
+    expect tab.downloads()[0].text().lines().last() == "9,2,Plugged,0,,,,,"
   })
 }

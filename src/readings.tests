@@ -169,3 +169,15 @@ test "an inspector imports a sheet, and sees the day that it's for" with scenari
     expect tab.texts(css("tbody tr")) == ["R1 C1 0.900 75%", "R2 C3 1.020 85%", "R2 C4 1.100 92%"]
   })
 }
+
+test "a removal that's called off removes nothing" with scenarios, test_tabs {
+  play(() => {
+    portal = set_up()
+    portal.read([entry("2027-01-01", 1, 1, 0.9)])
+    (screen, button) = each(("readings", "Remove this day"), ("tubes/1/1", "Remove Jan 1, 2027"))
+    tab = portal.ivy.open_tab("/condensers/{portal.id}/{screen}")
+    tab.click(button)
+    tab.click("Cancel")
+    expect walls_on(portal, "2027-01-01") == [0.9]
+  })
+}

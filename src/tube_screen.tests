@@ -1,0 +1,95 @@
+// What's shown about one tube, on its screen and in its row, when its readings are unusual.
+import test_tabs { BrowserTab, css }
+import server/scenarios { wait }
+import ../share/condenser { Wall }
+import ../share/terms { Terms }
+import ../share/wear { day }
+import ./helpers { Portal, entry, set_up, usual_terms }
+import ./main { play }
+
+// They are all of the tube R1 C2.
+fn with_readings(readings: [(Str, Wall)]) -> Portal {
+  portal = set_up()
+  portal.read(readings.map(((date, wall)) => entry(date, 1, 2, wall)))
+  portal.set_terms(usual_terms())
+  portal
+}
+
+fn Portal.open_tube(self) -> BrowserTab { @ned.open_tab("/condensers/{@id}/tubes/1/2") }
+
+fn projected_line(tab: BrowserTab) -> List<Text> {
+  ["x1", "y1", "x2", "y2"].map(name => tab.attribute(css(".projected"), name) else "")
+}
+
+test "a thicker reading is shown, but every figure starts from the thinnest"
+    with scenarios, test_tabs {
+  play(() => {
+    portal = with_readings([
+      ("2026-01-01", 0.8),
+      ("2027-01-01", 0.9),
+      ("2025-01-01", 1.0),
+    ])
+
+    tab = portal.open_tube()
+    expect tab.texts(css(".stats > div")) == [
+      "Thinnest reading 0.800 mm",
+      "Wear a year 0.050 mm",
+      "At the shutdown 0.750 mm",
+      "Too thin from Jan 1, 2029",
+    ]
+    expect tab.texts(css(".readings li"))
+      == ["Jan 1, 2027 0.900 mm", "Jan 1, 2026 0.800 mm", "Jan 1, 2025 1.000 mm"]
+    expect tab.texts(css(".alert")) == [
+      "The latest reading is thicker than an earlier one. Walls don't grow back, so the forecast starts from 0.800 mm.",
+    ]
+
+    // The 488 units across span 1,231 days, and the 268 up span 0.62 to 1.05 mm. A label is 4 units
+    // below its line.
+    expect projected_line(tab) == ["368", "180", "513", "211"]
+    expect tab.attribute(css(".chart text", text: "2027"), "x") == "368"
+    expect tab.attribute(css(".chart text", text: "0.800"), "y") == "184"
+
+    tab.click("Tubes")
+    expect tab.texts(css("thead th")) == [
+      "Tube", "Standing", "Wall (mm)", "Wear (mm a year)", "At shutdown (mm)", "Too thin from",
+      "Last read",
+    ]
+    expect tab.texts(css("tbody tr"))
+      == ["R1 C2 Can wait 0.800 0.050 0.750 Jan 1, 2029 Jan 1, 2027"]
+  })
+}
+
+test "a tube that's too thin at its only reading says so, and has no rate"
+    with scenarios, test_tabs {
+  play(() => {
+    tab = with_readings([("2027-01-01", 0.6)]).open_tube()
+    expect tab.texts(css(".stats dd")) == ["0.600 mm", "No rate", "Unknown", "Already"]
+    expect tab.count(css(".projected")) == 0
+  })
+}
+
+test "a rough rate comes with a warning, and its line stops where the wall is gone"
+    with scenarios, test_tabs {
+  play(() => {
+    tab = with_readings([("2026-12-22", 1.0), ("2027-01-01", 0.9)]).open_tube()
+    expect tab.texts(css(".stats dd")) == ["0.900 mm", "3.650 mm", "0.000 mm", "Jan 22, 2027"]
+    expect tab.has_text(css(".alert"), "Over so few days")
+
+    // That's on Apr 1, 123 days into the 421 that the chart spans.
+    expect projected_line(tab) == ["90", "63", "194", "292"]
+  })
+}
+
+test "once the shutdown has passed, the chart projects to today" with scenarios, test_tabs {
+  play(() => {
+    portal = with_readings([("2026-01-01", 1.165), ("2027-01-01", 0.8)])
+    portal.set_terms(Terms { ..usual_terms(), shutdown: day("2027-03-01") })
+    wait(72h)
+    tab = portal.open_tube()
+    expect tab.texts(css(".stats dd"))[2] == "0.738 mm"
+      and tab.texts(css(".day-label")) == ["Today"]
+
+    // The 488 units across span 479 days, and the 268 up span 0.62 to 1.215 mm.
+    expect projected_line(tab) == ["450", "211", "513", "239"]
+  })
+}
