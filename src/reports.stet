@@ -15,6 +15,9 @@ import ./state { State }
 pub fn report_on(db: State, found: Condenser, today: Date) -> Report {
   claim lists_each_risk(result, db, found.id, today)
 
+  // So all that's proved of `assess` is true of the saved readings and plan.
+  claim identical(result, ranking.assess(found.tubes(db), db.plan_of(found.id), today))
+
   tubes = found.tubes(db)
   plan = found.plan(db)
   if plan is some(set) {
@@ -49,7 +52,11 @@ pub spec fn lists_each_risk(report: Report, db: State, id: Text, today: Date) ->
 }
 
 export query latest(user: User, db: State, now: Now, id: Text) -> Report {
-  claim if succeeds { lists_each_risk(result, db, id, time.date(now)) }
+  claim if succeeds {
+    lists_each_risk(result, db, id, time.date(now))
+      and access.to_see(db, Caller(user), id) returns found
+      and identical(result, report_on(db, found, time.date(now)))
+  }
 
   report_on(db, access.to_see(db, Caller(user), id), time.date(now))
 }
