@@ -107,7 +107,7 @@ pub fn outsider_is_refused_every_change(
   id: Text,
   mutation: Mutation,
 ) -> ProofOnly<Bool> fails nothing {
-  claim result
+  claim result by { cases mutation }
 
   if not is_outsider(db, tx.user_id, tx.role, id) { return proof_only(true) }
   expected = no_such_condenser()
