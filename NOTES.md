@@ -5,6 +5,7 @@
 - **How should wear be projected?** The brief doesn't say, so we chose the cautious way (see Wear). Two readings a few days apart can then give an alarming rate. We keep such a rate, and mark it as rough when it rests on under 30 days.
 - **Who says that a tube has been plugged?** We chose the station's engineer, since plugs count against the station's limit. The firm can't record one.
 - **What if a tube is replaced?** The brief doesn't cover that. Its old readings would still count, so the firm has to remove them, or add a retubed condenser as a new one.
+- **What if the firm corrects a condenser, and the station's terms no longer fit it?** The firm can't change the terms, so we refuse the correction until the station has lowered its minimum or its limit.
 
 ## Rules that always hold
 1. A condenser's plugged and approved tubes together never exceed the limit that its station set.
@@ -13,8 +14,11 @@
 4. A station's engineers see only their own station and its condensers.
 5. Only the firm enters, corrects or removes readings.
 6. Only a station's own engineers set its terms, approve its tubes and record its plugs.
-7. Nobody approves from a list that has changed since they saw it.
-8. Every change to a condenser's readings, terms or plugs goes in its history, which nobody can rewrite.
+7. Nobody approves from a list that has changed since they saw it, and what's approved is what they chose.
+8. Every change to a condenser's readings, terms or plugs goes in its history, under the name of whoever made it, and nobody can rewrite that.
+9. An approval only goes when the engineer withdraws it or the tube is plugged, and a plug only when they take it back.
+10. A condenser's readings, terms, plugs and history belong to that condenser's station.
+11. The headline, the tube sheet and the lists agree on which tubes to plug now, and which are left over.
 
 ## Other rules
 ### People

@@ -16,22 +16,35 @@ NOTES.md has the rules, and how wear is projected.
 Admins can demote or disable each other. `stet test --scripts` runs the tests, and `stet prove` the proofs. The tests and `--watch` need Node 22.15 or later.
 
 ## What's proved
-These rest on Stet's store and sign-in working as their authors say.
+These rest on Stet's store and sign-in working as their authors say. They're about calls that return, so none says that the server can't panic or run out of memory.
 
-| Proved | Where | Only tested |
+| Proved | Where | Where the proof stops, and tests take over |
 |-|-|-|
-| Plugged and approved tubes together never exceed the saved limit, and tubes that fit it aren't refused for lack of room | src/plan.stet | That the tubes and terms which are saved are those that the engineer chose |
-| A tube with one reading gets no wear rate. A tube is only judged to last if it has two readings or more, none below the minimum, and stays at or above it on the line from each earlier reading through the latest | share/wear.stet | The yearly rate, the projected wall and the date that are shown |
-| Of the readings that the ranking is given, each tube at risk with no plug or approval is offered or left over. Those offered fit the limit, and a tube is only left over once they fill it | src/ranking.stet | Fetching the readings, the order of urgency, and each tube's standing on the screens |
+| Plugged and approved tubes together never exceed the saved limit | src/plan.stet | |
+| A tube's rate is the fastest loss from any earlier reading to its latest. Its yearly rate, its projected wall and the day that it becomes too thin follow from that rate, and agree with whether it's said to last | share/wear.stet | Marking a rate as rough |
+| A tube is only said to last if it has two readings or more, none below the minimum, and stays at or above it on the line from each earlier reading through the latest. A tube with one reading gets no rate, projected wall or date | share/wear.stet, src/report_proofs.stet | |
+| In the report that the server sends, the two lists have just the tubes that the saved readings put at risk and that have no plug or approval, each once and most urgent first. Those offered fit the limit, and a tube is only left over once they fill it | src/ranking.stet, src/reports.stet | That the overview, the preview of other terms and a tube's own screen use the right report |
+| Once there are terms, each tube's standing on the tube sheet agrees with those lists and with the saved plugs. So do the counts of tubes to plug now, left over, approved and plugged | src/report_proofs.stet | The count of tubes that were read once, and all that the page draws or says |
+| An approval adds just the chosen tubes to the condenser's plan. They're all at risk, the shutdown hasn't passed, and the list's fingerprint is the one that was sent. Such an approval isn't refused if it fits the limit | src/planning.stet | That a changed list has another fingerprint, and that the page sends the one that it showed |
+| Setting the terms, and marking, recording, withdrawing or taking back plugs, do just what was asked to the condenser's plan | src/planning.stet, src/plugs.stet | That a fair request is accepted, and which terms and positions are refused |
+| No mutation changes terms or plugs except as its entry in the history says. So an approval only goes by being withdrawn or plugged, and a plug by being taken back | src/state.stet, src/plan_changes.stet | |
+| A reading is entered, corrected or removed as asked, and the condenser's others stay as they were. An import loses none that were on record | src/readings.stet | Which readings are refused, reading a spreadsheet, and that all of it is saved |
+| An edit to a condenser leaves its readings and plugs inside it, its minimum below a new tube's wall and its limit within its tubes | src/condensers.stet | |
 | No mutation lets anyone but the firm change readings, or anyone but a station's own engineers change its terms and plugs | src/state.stet | Giving out roles |
-| Each such change adds to the condenser's history, and nothing rewrites that | src/state.stet | What the entry says |
-| A station's saved rows can only be opened through one function, which admits just the firm and that station's engineers | src/access.stet, src/main.stet | That it's given the real caller, and that no count or refusal tells one station about another |
+| Each such change adds to the condenser's history, under the name of whoever made it, and nothing rewrites that | src/state.stet | What an entry says about readings |
+| A condenser's readings, plan and history are filed under its station. A station's rows can only be opened through one function, which admits just the firm and that station's engineers | src/state.stet, src/access.stet, src/main.stet | |
+| A query or a mutation about another station's condenser gets the same refusal as for one that doesn't exist. That condenser's terms and plugs make no difference to a query about your own | src/privacy.stet, for the exports that it lists | That the overview gives nothing away, and that no count depends on another station's readings, history or condensers. Nothing checks how long a reply takes |
 
-Everything else is only tested, including the page, reading a spreadsheet, and refusing an approval from a list that has changed. test/largest.py runs 10,000 suspect tubes through the built server.
+Three more things are checked at run time:
+- Only the firm can set someone else's name. That's checked at each change.
+- A tube's saved readings are in order, with at most one a day. That's checked as they're saved.
+- A new release doesn't start if the rows that it finds are filed under the wrong station.
+
+Everything else is only tested, including accounts and the page. Generated readings are compared with a plain model of the report, and generated approvals, plugs and crashes with one of the plan. test/largest.py runs 10,000 suspect tubes through the built server.
 
 ## Finding your way
 - share/ has what both sides use, including the sums for wear.
-- src/ is the server. Start with state.stet for what's saved, and access.stet for who may do what.
+- src/ is the server. Start with state.stet for what's saved, and access.stet for who may do what. report_proofs.stet and privacy.stet are only proofs.
 - site/src/ is the page, with a file for each screen.
 
 The page uses Stet's look, data tables, zoomable frame, dialogs, menus, toasts, tooltips and uploads. It leaves three parts that might have fitted:
