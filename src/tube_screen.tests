@@ -59,6 +59,20 @@ test "a thicker reading is shown, but every figure starts from the thinnest"
   })
 }
 
+test "a tube that's wearing out stays on the list when a later reading misses the pit"
+    with scenarios, test_tabs {
+  play(() => {
+    portal = with_readings([("2025-01-01", 1.1), ("2026-01-01", 0.75)])
+    expect portal.report().tally().plug_now == 1
+    portal.read([entry("2027-01-01", 1, 2, 1.1)])
+    expect portal.report().tally().plug_now == 1
+
+    // It has lost at least 0.35 mm in two years, so its last 0.05 mm go in 105 days.
+    expect portal.open_tube().texts(css(".stats dd"))
+      == ["0.750 mm", "0.175 mm", "0.575 mm", "Apr 16, 2027"]
+  })
+}
+
 test "a tube that's too thin at its only reading says so, and has no rate"
     with scenarios, test_tabs {
   play(() => {
