@@ -197,6 +197,39 @@ pub proof fn no_failing_tube_waits(
   }
 }
 
+// A probe can miss a pit, so a thicker reading mustn't excuse the wear that was measured before it.
+// A tube is only said to last if it would at the slowest pace that gets from `seen` to `thinnest`
+// by the latest reading.
+pub proof fn no_measured_loss_is_forgotten(
+  readings: [Reading],
+  minimum: SoundWall,
+  day: Date,
+  seen: Reading,
+  thinnest: Reading,
+) {
+  claim if readings.has(seen)
+      and readings.has(thinnest)
+      and (every it in readings { thinnest.wall <= it.wall })
+      and seen.date.day_number() < thinnest.date.day_number()
+      and measure(readings) is some(wear)
+      and wear.verdict(minimum, day) is :lasts {
+    span = wear.latest.date.day_number() - seen.date.day_number()
+    ahead = day.day_number() - wear.latest.date.day_number()
+    lost = seen.wall.units - thinnest.wall.units
+    ahead < 0 or lost * ahead <= (thinnest.wall.units - minimum.units) * span
+  }
+
+  if measure(readings) is some(wear) and wear.rate is some(rate) {
+    slower_wear_fits(
+      rate,
+      seen.wall.units - thinnest.wall.units,
+      wear.latest.date.day_number() - seen.date.day_number(),
+      day.day_number() - wear.latest.date.day_number(),
+      wear.wall.units - minimum.units,
+    )
+  }
+}
+
 // If wear at `rate` stays within `margin` for the days `ahead`, so does any slower wear.
 proof fn slower_wear_fits(rate: Rate, lost: Int, span: Int, ahead: Int, margin: Int) {
   claim if span > 0

@@ -59,3 +59,19 @@ test "a tube stops lasting on just the day that it's said to become too thin" (
   expect wear.verdict(minimum, first_day) is :wears_out
   expect wear.verdict(minimum, first_day.plus_days(-1) else never) is :lasts
 }
+
+test "a wall that seems to grow back never looks safer than one that stayed as it was" (
+  walls: List<Micrometers>,
+  ahead: DayCount,
+) {
+  var as_read = List<Reading>(), never_growing = List<Reading>()
+  for year, wall in walls.first_items(8) {
+    date = Date.from_day_number(18_000 + 365 * year)
+    as_read.push(Reading { date, wall: Millimeters.units(wall) })
+    never_growing.push(Reading { date, wall: Millimeters.units(walls[..=year].min() else never) })
+  }
+
+  shutdown = (as_read.last() else return).date.plus_days(ahead) else never
+  projected = measure(as_read)?.wall_on(shutdown) else return
+  expect projected <= (measure(never_growing)?.wall_on(shutdown) else never)
+}
