@@ -1,6 +1,7 @@
 # Notes
 
 ## Open questions
+- **Which is right when a later reading is thicker?** A probe can miss a pit, so we believe the thinner one, for the wear as well as the wall. Walls of 1.1, 0.75 and 1.1 mm, a year apart, give 0.175 mm a year. Believing the latest would give no wear, and let that tube wait. The cost is that a reading which is wrongly thin can take a plug, until the firm corrects it.
 - **Is the limit for a condenser, or for a whole station?** A plug costs capacity in its own condenser, so each condenser has its own limit, minimum and shutdown date, all set by the station.
 - **How should wear be projected?** The brief doesn't say, so we chose the cautious way (see Wear). Two readings a few days apart can then give an alarming rate. We keep such a rate, and mark it as rough when it rests on under 30 days.
 - **Who says that a tube has been plugged?** We chose the station's engineer, since plugs count against the station's limit. The firm can't record one.
@@ -38,8 +39,8 @@
 - An imported sheet has up to 10,000 readings, and is saved whole or not at all. Its dates are written as 2026-10-31.
 
 ### Wear
-- A tube's wear rate is the fastest loss from any earlier reading to its latest one. The wall of a new tube never counts as a reading.
-- Walls don't grow back. So a projection starts from the thinnest reading, on the day of the latest, and a rate is never below zero.
+- A tube's wear rate is the fastest loss from any earlier reading to the day of its latest one. The wall of a new tube never counts as a reading.
+- Walls don't grow back. So a projection starts from the thinnest reading, on the day of the latest, and a rate is never below zero. The loss since a reading is down to the thinnest if that came later, and otherwise down to the latest.
 - A tube is at risk if its wall is below the minimum already, or is projected to be on the day of the shutdown. Exactly the minimum is enough.
 - Tubes that are already too thin rank first, thinnest first. The rest rank by the day that they become too thin, then by their wall at the shutdown, then by row and column.
 

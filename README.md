@@ -21,8 +21,8 @@ These rest on Stet's store and sign-in working as their authors say. They're abo
 | Proved | Where | Where the proof stops, and tests take over |
 |-|-|-|
 | Plugged and approved tubes together never exceed the saved limit | src/plan.stet | |
-| A tube's rate is the fastest loss from any earlier reading to its latest. Its yearly rate, its projected wall and the day that it becomes too thin follow from that rate, and agree with whether it's said to last | share/wear.stet | Marking a rate as rough |
-| A tube is only said to last if it has two readings or more, none below the minimum, and stays at or above it on the line from each earlier reading through the latest. A tube with one reading gets no rate, projected wall or date | share/wear.stet, src/report_proofs.stet | |
+| A tube's rate is the fastest loss since any earlier reading. Its yearly rate, its projected wall and the day that it becomes too thin follow from that rate, and agree with whether it's said to last | share/wear.stet | Marking a rate as rough |
+| A tube is only said to last if it has two readings or more, none below the minimum, and stays at or above it on the line from each earlier reading through the latest. A thicker reading doesn't excuse the loss down to its thinnest. A tube with one reading gets no rate, projected wall or date | share/wear.stet, src/report_proofs.stet | |
 | In the report that the server sends, the two lists have just the tubes that the saved readings put at risk and that have no plug or approval, each once and most urgent first. Those offered fit the limit, and a tube is only left over once they fill it | src/ranking.stet, src/reports.stet | That the overview, the preview of other terms and a tube's own screen use the right report |
 | Once there are terms, each tube's standing on the tube sheet agrees with those lists and with the saved plugs. So do the counts of tubes to plug now, left over, approved and plugged | src/report_proofs.stet | The count of tubes that were read once, and all that the page draws or says |
 | An approval adds just the chosen tubes to the condenser's plan. They're all at risk, the shutdown hasn't passed, and the list's fingerprint is the one that was sent. Such an approval isn't refused if it fits the limit | src/planning.stet | That a changed list has another fingerprint, and that the page sends the one that it showed |

@@ -41,31 +41,29 @@ pub fn measure(readings: [Reading]) -> Wear? {
   // The rate is one that the tube has really shown, and it has shown none that's faster.
   claim if result is some(wear) {
     if wear.rate is some(rate) {
-      (any it in readings { is_loss_between(rate, it, wear.latest) })
-        and (every it in readings { keeps_up_with(rate, it, wear.latest) })
+      any thinnest in readings {
+        is_last_thinnest(thinnest, readings) and is_fastest(rate, readings, thinnest, wear.latest)
+      }
     } else {
       every it in readings { it.date.day_number() == wear.latest.date.day_number() }
     }
   }
 
   latest = try readings.max_by(it => it.date.day_number())
-  thinnest = try readings.min_by(it => it.wall.units)
-  rate = fastest_rate(readings, latest)
+  thinnest = try readings.min_by(it => (it.wall.units, days_from(it.date, latest.date)))
+  rate = fastest_rate(readings, thinnest, latest)
   Wear { reading_count: readings.size, wall: thinnest.wall, latest, rate }
 }
 
-// The fastest loss from any earlier reading to the latest, so that a tube whose wear has sped up
-// isn't excused by its quiet years.
-fn fastest_rate(readings: [Reading], latest: Reading) -> Rate? {
+// The fastest loss since any earlier reading, so that a tube whose wear has sped up isn't excused
+// by its quiet years.
+fn fastest_rate(readings: [Reading], thinnest: Reading, latest: Reading) -> Rate? {
   claim (result is none) == (every it in readings { days_from(it.date, latest.date) <= 0 })
-  claim if result is some(rate) {
-    (any it in readings { is_loss_between(rate, it, latest) })
-      and (every it in readings { keeps_up_with(rate, it, latest) })
-  }
+  claim if result is some(rate) { is_fastest(rate, readings, thinnest, latest) }
 
   var fastest: Rate? = none
   for earlier in readings {
-    rate = rate_between(earlier, latest) else continue
+    rate = rate_since(earlier, thinnest, latest) else continue
     if fastest is some(best) and rate.lost.units * best.days <= best.lost.units * rate.days {
       continue
     }
@@ -76,21 +74,40 @@ fn fastest_rate(readings: [Reading], latest: Reading) -> Rate? {
   fastest
 }
 
-spec fn is_loss_between(rate: Rate, earlier: Reading, latest: Reading) -> Bool {
-  rate.days == latest.date.day_number() - earlier.date.day_number()
-    and rate.lost.units == max(0, earlier.wall.units - latest.wall.units)
+spec fn is_last_thinnest(thinnest: Reading, readings: [Reading]) -> Bool {
+  every it in readings {
+    thinnest.wall < it.wall
+      or (thinnest.wall == it.wall and it.date.day_number() <= thinnest.date.day_number())
+  }
 }
 
-// At this rate, the wall would have lost at least what it did between the two readings.
-spec fn keeps_up_with(rate: Rate, earlier: Reading, latest: Reading) -> Bool {
-  days = latest.date.day_number() - earlier.date.day_number()
-  days <= 0 or rate.lost.units * days >= (earlier.wall.units - latest.wall.units) * rate.days
+// The rate is the loss since one of the readings, and keeps up with the loss since each of them.
+spec fn is_fastest(rate: Rate, readings: [Reading], thinnest: Reading, latest: Reading) -> Bool {
+  (any it in readings {
+    rate.days == latest.date.day_number() - it.date.day_number()
+      and rate.lost.units == max(0, loss_since(it, thinnest, latest))
+  })
+    and (every it in readings {
+      days = latest.date.day_number() - it.date.day_number()
+      days <= 0 or rate.lost.units * days >= loss_since(it, thinnest, latest) * rate.days
+    })
 }
 
-fn rate_between(earlier: Reading, later: Reading) -> Rate? {
-  days = days_from(earlier.date, later.date)
+spec fn loss_since(earlier: Reading, thinnest: Reading, latest: Reading) -> Int {
+  if earlier.date.day_number() < thinnest.date.day_number() {
+    earlier.wall.units - thinnest.wall.units
+  } else {
+    earlier.wall.units - latest.wall.units
+  }
+}
+
+fn rate_since(earlier: Reading, thinnest: Reading, latest: Reading) -> Rate? {
+  days = days_from(earlier.date, latest.date)
   if days <= 0 { return none }
-  Rate { lost: Millimeters.units(max(0, earlier.wall.units - later.wall.units)), days }
+
+  // What was lost by the thinnest reading stays lost, even if the latest is thicker.
+  left = if days_from(earlier.date, thinnest.date) > 0 { thinnest.wall } else { latest.wall }
+  Rate { lost: Millimeters.units(max(0, earlier.wall.units - left.units)), days }
 }
 
 fn days_from(start: Date, end: Date) -> Int { Int(end.day_number()) - start.day_number() }

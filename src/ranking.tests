@@ -125,13 +125,16 @@ data Outlook { standing: Standing, projected: Int?, rank: (Int, Int)? = none }
 
 fn date_of(number: Int) -> Date { Date.from_day_number(20_000 + number) }
 
-// The lowest of the lines from each earlier reading through the latest. It picks no rate.
+// The lowest of the lines from each earlier reading to the day of the latest. A line ends at the
+// thinnest wall if that was read later, and otherwise at the latest. It picks no rate.
 fn model_wall(walls: Walls, on: Int) -> Int? {
   (latest, thinnest) = (try walls.keys().max(), try walls.values().min())
   var lowest: Int? = none
   for earlier, wall in walls {
     if earlier == latest { continue }
-    (span, lost) = (latest - earlier, max(0, wall - walls[latest]) * max(0, on - latest))
+    ends_thinnest = walls.any((later, it) => later > earlier and it == thinnest)
+    end = if ends_thinnest { thinnest } else { walls[latest] }
+    (span, lost) = (latest - earlier, max(0, wall - end) * max(0, on - latest))
     lowest = min(lowest else thinnest, max(0, thinnest * span - lost) / span)
   }
 

@@ -33,9 +33,9 @@ test "a thicker reading is shown, but every figure starts from the thinnest"
     tab = portal.open_tube()
     expect tab.texts(css(".stats > div")) == [
       "Thinnest reading 0.800 mm",
-      "Wear a year 0.050 mm",
-      "At the shutdown 0.750 mm",
-      "Too thin from Jan 1, 2029",
+      "Wear a year 0.100 mm",
+      "At the shutdown 0.700 mm",
+      "Too thin from Jan 2, 2028",
     ]
     expect tab.texts(css(".readings li"))
       == ["Jan 1, 2027 0.900 mm", "Jan 1, 2026 0.800 mm", "Jan 1, 2025 1.000 mm"]
@@ -45,7 +45,7 @@ test "a thicker reading is shown, but every figure starts from the thinnest"
 
     // The 488 units across span 1,231 days, and the 268 up span 0.62 to 1.05 mm. A label is 4 units
     // below its line.
-    expect projected_line(tab) == ["368", "180", "513", "211"]
+    expect projected_line(tab) == ["368", "180", "513", "243"]
     expect tab.attribute(css(".chart text", text: "2027"), "x") == "368"
     expect tab.attribute(css(".chart text", text: "0.800"), "y") == "184"
 
@@ -55,7 +55,7 @@ test "a thicker reading is shown, but every figure starts from the thinnest"
       "Last read",
     ]
     expect tab.texts(css("tbody tr"))
-      == ["R1 C2 Can wait 0.800 0.050 0.750 Jan 1, 2029 Jan 1, 2027"]
+      == ["R1 C2 Can wait 0.800 0.100 0.700 Jan 2, 2028 Jan 1, 2027"]
   })
 }
 

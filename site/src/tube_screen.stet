@@ -89,7 +89,7 @@ view Figures(tube: Tube) {
 view Reasoning(wear: Wear) {
   if wear.rate is some(rate) {
     <p class="muted reasoning">
-      "The rate is the fastest loss from any earlier reading to the latest: {rate.lost} mm in "
+      "The rate is the fastest loss since any earlier reading: {rate.lost} mm in "
       "{rate.days.with_noun("day", "days")}."
     </p>
     if rate.is_rough() {
