@@ -24,6 +24,12 @@ test "a line that isn't a reading is never guessed at" {
     is [SheetLine { number: 3, content: :unreadable(_) }]
 }
 
+test "a reading between two ditto marks isn't taken for a note" {
+  expect contents(
+    "row\tcolumn\twall\tnote\n1\t1\t1.1\tpitted\n1\t2\t1.0\t\"\n1\t3\t0.4\t\""
+  ) fails e and e.message.starts_with("Line 3 has a quote")
+}
+
 test "a sheet needs a header, and from 1 to 10,000 readings" {
   expect contents("1,1,0.9") fails e and e.message.starts_with("The first line has to name")
   expect contents(each("", "row,column,wall\n")) fails e
