@@ -41,3 +41,66 @@ test "a sheet needs a header, and from 1 to 10,000 readings" {
 test "any text is read or refused" (text: Text) {
   _ = contents("row,column,wall\n{text}") catch _ { return }
 }
+
+// ## Sheets that are written from known readings
+
+type Remark = blank | word | list | ditto | inches | opened | two_lines
+
+table Remark.text(self) -> Str {
+  :blank     => ""
+  :word      => "pitted"
+  :list      => "pits; 3 deep, near the inlet"
+  :ditto     => "\""
+  :inches    => "at 3\""
+  :opened    => "\"pitted"
+  :two_lines => "pitted, 2 places\nread it again"
+}
+
+type NotePlace = Int where 0 <= it <= 3
+type Remarks = List<Remark> where 1 <= it.size <= 6
+
+// Each line has a tube and a wall of its own, so cells from two lines don't make a right answer.
+fn nth_entry(n: Int) -> Entry {
+  entry("2027-02-01", n + 1, n + 11, Millimeters.units(901 + n))
+}
+
+fn cells_with(notes: [Text], place: NotePlace) -> List<List<Text>> {
+  var rows: List<List<Text>> = [["row", "column", "wall"]]
+  rows[0].insert(place, "note")
+  for n, note in notes {
+    it = nth_entry(n)
+    rows.push(["{it.row}", "{it.column}", "{it.wall}"])
+    rows[n + 1].insert(place, note)
+  }
+
+  rows
+}
+
+fn all_entries(count: Size) -> List<Content> {
+  List.filled_by(count, n => Content.entry(nth_entry(n)))
+}
+
+// It's none if an import would save nothing.
+fn imported(text: Str) -> List<Content>? {
+  lines = contents(text) catch _ { return none }
+  if lines.all(it => it is :entry(_)) { lines } else { none }
+}
+
+test "whatever is typed in its notes, a sheet is read whole or not at all" (
+  remarks: Remarks,
+  place: NotePlace,
+) {
+  separator = each(",", ";", "\t")
+  rows = cells_with(remarks.map(it => "{it.text()}"), place)
+  lines = imported(rows.map(cells => cells.join(separator)).join("\n")) else return
+  expect lines == all_entries(remarks.size)
+}
+
+test "notes that a spreadsheet has quoted don't stop an import" (
+  remarks: Remarks,
+  place: NotePlace,
+) {
+  var sheet = csv.Writer.for_programs(each(',', ';', '\t'))
+  for cells in cells_with(remarks.map(it => "{it.text()}"), place) { sheet.write_row(cells) }
+  expect imported(sheet.take_text()) == all_entries(remarks.size)
+}
