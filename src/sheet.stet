@@ -20,8 +20,15 @@ pub fn read(text: Str, usual_date: Date?) -> List<SheetLine> {
   // Blank lines are kept so that the numbers are right, and that reader keeps a byte-order mark
   // too.
   body = text.strip_prefix("\u{feff}") else text
-  var reader = csv.reader_with_blank_lines(body, csv.guess_separator(body))
+  separator = csv.guess_separator(body)
+  var reader = csv.reader_with_blank_lines(body, separator)
   rows = reader.read_all() catch e { fail refusal("That can't be read as a sheet: {e}") }
+  if rows.find_where(cells => cells.any(it => hides_a_line(it, separator))) is some(i) {
+    fail refusal(
+      "Line {i + 1} has a quote (\") that runs on into the next line, and may hide a reading. Remove the quote."
+    )
+  }
+
   start = rows.find_where(cells => not is_blank(cells)) else fail no_readings()
   layout = layout_of(rows[start]) else fail refusal(
     "The first line has to name the columns: row, column and wall, and date if it varies."
@@ -49,6 +56,14 @@ pub fn refusal(message: Str) -> calls.CallError { calls.invalid(message, field: 
 fn no_readings() -> calls.CallError { refusal("There are no readings in that.") }
 
 fn is_blank(cells: [Text]) -> Bool { cells.all(cell => cell.is_blank()) }
+
+// A ditto mark opens a quoted cell, which takes in the lines up to the next one. Such a cell has a
+// row and a column among its separators, unlike a note of several lines.
+fn hides_a_line(text: Str, separator: csv.Separator) -> Bool {
+  if not text.has('\n') { return false }
+  pieces = text.lines().flat_map(line => line.split(separator).list())
+  pieces.count(it => read_place(it.trim()) is not none) >= 2
+}
 
 fn layout_of(header: [Text]) -> Layout? {
   names = header.map(name => name.trim().lower_ascii())
