@@ -30,6 +30,15 @@ test "a reading between two ditto marks isn't taken for a note" {
   ) fails e and e.message.starts_with("Line 3 has a quote")
 }
 
+test "a sheet with two inspections side by side, or two kinds of wall, isn't half read" {
+  (text, named) = each(
+    ("row,column,date,wall,date,wall\n1,1,2026-01-01,1.1,2027-01-01,0.5", "wall"),
+    ("row,column,wall,thickness\n1,1,1.2,0.5", "wall"),
+    ("row,column,wall,row,column,wall\n1,1,1.2,2,2,0.5", "row"),
+  )
+  expect contents(text) fails e and e.message.starts_with("The first line names the {named} more")
+}
+
 test "a sheet needs a header, and from 1 to 10,000 readings" {
   expect contents("1,1,0.9") fails e and e.message.starts_with("The first line has to name")
   expect contents(each("", "row,column,wall\n")) fails e
