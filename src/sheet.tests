@@ -113,3 +113,18 @@ test "notes that a spreadsheet has quoted don't stop an import" (
   for cells in cells_with(remarks.map(it => "{it.text()}"), place) { sheet.write_row(cells) }
   expect imported(sheet.take_text()) == all_entries(remarks.size)
 }
+
+type Header = row | column | col | wall | thickness | date | note
+type MoreHeaders = List<Header> where it.size <= 3
+
+// If it did, the portal would be choosing between two columns that say different things.
+test "the order of a sheet's columns makes no difference to what's read" (more: MoreHeaders) {
+  var names = List<Text>(), cells = List<Text>()
+  for i, header in [Header.row, Header.column, Header.wall][..] + more {
+    names.push(header.name)
+    cells.push(if header is :date { "2027-01-0{i + 1}" } else { "{i + 1}" })
+  }
+
+  expect imported("{names.join(",")}\n{cells.join(",")}")
+    == imported("{names.reversed().join(",")}\n{cells.reversed().join(",")}")
+}
