@@ -65,15 +65,25 @@ fn hides_a_line(text: Str, separator: csv.Separator) -> Bool {
   pieces.count(it => read_place(it.trim()) is not none) >= 2
 }
 
+// It's none if a column is missing, and it fails if one is there twice.
 fn layout_of(header: [Text]) -> Layout? {
   names = header.map(name => name.trim().lower_ascii())
-  wall_names: [Str] = ["wall", "wall (mm)", "thickness", "thickness (mm)"]
   Layout {
-    row: try names.find_where(name => name == "row"),
-    column: try names.find_where(name => name == "column" or name == "col"),
-    wall: try names.find_where(name => wall_names.has(name)),
-    date: names.find_where(name => name == "date"),
+    row: try find_column(names, ["row"]),
+    column: try find_column(names, ["column", "col"]),
+    wall: try find_column(names, ["wall", "wall (mm)", "thickness", "thickness (mm)"]),
+    date: find_column(names, ["date"]),
   }
+}
+
+fn find_column(names: [Text], spellings: [Str]) -> Size? {
+  if names.count(name => spellings.has(name)) > 1 {
+    fail refusal(
+      "The first line names the {spellings[0]} more than once. Give each reading a line of its own, and remove the other columns."
+    )
+  }
+
+  names.find_where(name => spellings.has(name))
 }
 
 fn read_line(cells: [Text], layout: Layout, width: Size, usual_date: Date?) -> Content {
