@@ -181,3 +181,16 @@ test "a removal that's called off removes nothing" with scenarios, test_tabs {
     expect walls_on(portal, "2027-01-01") == [0.9]
   })
 }
+
+test "two files that are dropped together aren't imported as if they were one"
+    with scenarios, test_tabs {
+  play(() => {
+    portal = set_up()
+    tab = portal.ivy.open_tab("/condensers/{portal.id}/readings")
+    tab.click("Import a sheet")
+    tab.add_file("inlet.csv", "text/csv", "row,column,wall,date\n1,1,0.4,2027-01-01\n")
+    tab.add_file("outlet.csv", "text/csv", "row,column,wall,date\n2,2,0.9,2027-01-01\n")
+    tab.drop_files("Sheet", ["inlet.csv", "outlet.csv"])
+    expect tab.value("Sheet") == "" and tab.is_visible("Import one file at a time.")
+  })
+}
