@@ -194,3 +194,21 @@ test "two files that are dropped together aren't imported as if they were one"
     expect tab.value("Sheet") == "" and tab.is_visible("Import one file at a time.")
   })
 }
+
+test "however many files are dropped, all of their readings are saved or none"
+    with scenarios, test_tabs {
+  play(() => {
+    (portal, count) = (set_up(), each(1..=3))
+    tab = portal.ivy.open_tab("/condensers/{portal.id}/readings")
+    tab.click("Import a sheet")
+    names = List.filled_by(count, n => "part-{n}.csv")
+    for n, name in names {
+      tab.add_file(name, "text/csv", "row,column,wall,date\n{n + 1},1,0.9,2027-01-01\n")
+    }
+
+    tab.drop_files("Sheet", names.map(name => name[..]))
+    tab.click("Import")
+    expect walls_on(portal, "2027-01-01").size
+      == if tab.count(css("dialog")) == 0 { count } else { 0 }
+  })
+}
