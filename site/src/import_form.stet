@@ -11,8 +11,13 @@ import ./layout { Field, FormButtons }
 pub view ImportDialog(id: Text, on.save: Date, on.close) {
   var pasted = ""
 
-  action open_file(file: File) {
+  action open_file(files: List<File>) {
     queue if running
+
+    [file] = files else {
+      toasts.show("Import one file at a time.", kind: :error)
+      return
+    }
 
     if await Files.read_text(file) is some(text) {
       @pasted = text
@@ -48,7 +53,7 @@ pub view ImportDialog(id: Text, on.save: Date, on.close) {
         await on.close()
       }
     >
-      <uploads.DropZone class="stack" on.files={for file in value { open_file(file) }}>
+      <uploads.DropZone class="stack" on.files={open_file(value)}>
         <div>
           <label>
             "Sheet"
@@ -61,11 +66,7 @@ pub view ImportDialog(id: Text, on.save: Date, on.close) {
           </label>
         </div>
         <div>
-          <uploads.FileButton
-            accept=".csv,.tsv,.txt"
-            multiple={false}
-            on.files={for file in value { open_file(file) }}
-          >
+          <uploads.FileButton accept=".csv,.tsv,.txt" multiple={false} on.files={open_file(value)}>
             <Icon name={icons.file_up}/>"Open a file"
           </uploads.FileButton>
         </div>
