@@ -2,6 +2,7 @@
 """Imports the largest sheets into the largest condenser, through the built server.
 
 It then checks the ranked list against an answer that's worked out here, and removes a whole day.
+Last, it reads every tube of such a condenser, and acts on them all at once.
 """
 import json
 import os
@@ -97,6 +98,20 @@ def check():
     admin.call("readings/remove", id=condenser, seen=entries)
     assert ned.call("stations/overview")[0]["condensers"][0]["tally"]["unknown"] == 9_000
     assert len(ned.call("history/events", id=condenser, before=None)) == 5
+    check_every_tube(admin, ned, station, last_read)
+
+
+def check_every_tube(admin, ned, station, day):
+    design = {"name": "Fully read", "rows": 300, "columns": 300, "new_wall": 1.2}
+    condenser = admin.call("condensers/add", station_id=station, design=design)
+    for start in range(0, 90_000, 10_000):
+        lines = [f"{n // 300 + 1},{n % 300 + 1},0.655" for n in range(start, start + 10_000)]
+        admin.call("readings/add_sheet", id=condenser, text="\n".join(["row,column,wall"] + lines), date=str(day))
+
+    entries = admin.call("readings/log", id=condenser, date=str(day))["entries"]
+    assert len(entries) == 90_000
+    admin.call("readings/remove", id=condenser, seen=entries)
+    assert admin.call("readings/log", id=condenser, date=None)["entries"] == []
 
 
 settings = {"ADMIN_EMAIL": "admin@example.com", "ADMIN_PASSWORD": PASSWORD, "SMTP": "log"}
