@@ -4,6 +4,7 @@
 It then checks the ranked list against an answer that's worked out here, and removes a whole day.
 Last, it reads every tube of such a condenser, and acts on them all at once.
 """
+import hashlib
 import json
 import os
 import re
@@ -23,6 +24,9 @@ class Person:
         self.opener = urllib.request.build_opener(urllib.request.HTTPCookieProcessor())
 
     def call(self, path, /, **arguments):
+        return json.loads(self.send(path, **arguments) or "null")
+
+    def send(self, path, /, **arguments):
         headers = {"Content-Type": "application/json", "Idempotency-Key": str(uuid.uuid4())}
         address = f"{os.environ['URL']}/_calls/{path}"
         request = urllib.request.Request(address, json.dumps(arguments).encode(), headers)
@@ -32,7 +36,7 @@ class Person:
         except urllib.error.HTTPError as refusal:
             raise AssertionError(f"{path}: {refusal.code} {refusal.read()}") from None
         print(f"{path}: {len(body):,} bytes in {time.monotonic() - started:.2f} s")
-        return json.loads(body or "null")
+        return body
 
 
 def signed_in(email):
@@ -107,6 +111,21 @@ def check_every_tube(admin, ned, station, day):
     for start in range(0, 90_000, 10_000):
         lines = [f"{n // 300 + 1},{n % 300 + 1},0.655" for n in range(start, start + 10_000)]
         admin.call("readings/add_sheet", id=condenser, text="\n".join(["row,column,wall"] + lines), date=str(day))
+
+    terms = {"shutdown": str(day + timedelta(days=365)), "minimum": 0.7, "plug_limit": 90_000}
+    ned.call("planning/set_terms", id=condenser, change={"was": None, "now": terms})
+    report = ned.send("reports/latest", id=condenser)
+    fingerprint = hashlib.sha256(report.partition(b'"shortlist":')[2].removesuffix(b"}")).hexdigest()
+    everything = [{"row": n // 300 + 1, "column": n % 300 + 1} for n in range(90_000)]
+    for path, arguments, approved, plugged in [
+        ("planning/approve", {"seen": fingerprint}, 90_000, 0),
+        ("plugs/finish", {}, 0, 90_000),
+        ("plugs/release", {"stage": "plugged"}, 0, 0),
+        ("plugs/record", {}, 0, 90_000),
+    ]:
+        ned.call(path, id=condenser, positions=everything, **arguments)
+        tally = ned.call("stations/overview")[0]["condensers"][0]["tally"]
+        assert (tally["approved"], tally["plugged"]) == (approved, plugged)
 
     entries = admin.call("readings/log", id=condenser, date=str(day))["entries"]
     assert len(entries) == 90_000
