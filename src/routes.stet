@@ -1,6 +1,7 @@
 // The server's routes.
 import server/backend
 import server/http
+import ../share/condenser { max_lines }
 import ./account
 import ./account_mail
 import ./stations
@@ -27,12 +28,17 @@ pub fn add(edit router: backend.Router) {
   condensers.add_routes(edit router)
   history.add_routes(edit router)
   people.add_routes(edit router)
-  planning.add_routes(edit router)
-  plugs.add_routes(edit router)
-  readings.add_routes(edit router)
   reports.add_routes(edit router)
   reset.add_routes(edit router)
   stations.add_routes(edit router)
+
+  // These calls may name every tube of the largest condenser, at under 80 bytes each.
+  router.with(http.Options { max_body: 80 * max_lines * max_lines }, group => {
+    planning.add_routes(edit group)
+    plugs.add_routes(edit group)
+    readings.add_routes(edit group)
+  })
+
   backend.add_sign_out(edit router, database)
   router.background(() => account_mail.send_codes(database))
   router.background(() => account_mail.send_links(database))
