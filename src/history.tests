@@ -55,3 +55,14 @@ test "the second page starts where the first one ends" with scenarios, test_tabs
     expect not tab.is_visible("Older")
   })
 }
+
+test "a reading that's named twice isn't recorded as two removals" with scenarios {
+  play(() => {
+    (portal, first) = (set_up(), entry("2027-01-01", 1, 2, 0.9))
+    portal.read([first])
+    expect portal.ivy.send(Server.readings.remove(portal.id, Seen.of([first, first]))) fails e
+      and e.code == "changed_elsewhere"
+    expect portal.ned.send(Server.history.events(portal.id, none)).map(event => event.change)
+      == [:entered(first)]
+  })
+}
