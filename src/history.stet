@@ -9,6 +9,7 @@ import ./state { State }
 // `State.rules` refuses a change that doesn't call this.
 pub fn record(edit db: State, tx: Tx, found: Condenser, take change: Change) {
   claim is_signed(db, old db, tx)
+  claim added(db, old db, found.id) == old change
 
   number = db.history.count_under(found.id) + 1
   event = state.Event { at: tx.now, user_id: tx.user_id, change }
@@ -23,6 +24,11 @@ pub spec fn is_signed(db: State, before: State, tx: Tx) -> Bool {
         and event.user_id == tx.user_id
         and event.at == tx.now)
   }
+}
+
+// What the condenser's first new entry says.
+pub spec fn added(db: State, before: State, id: Text) -> Change? {
+  state.opened(db.history.row((id, before.history.count_under(id) + 1)))?.change
 }
 
 pub data Event { key number: Int, at: Moment, who: Text, change: Change }

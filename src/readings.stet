@@ -44,6 +44,10 @@ export mutation add(edit db: State, edit tx: Tx, id: Text, entry: Entry) {
     }
   }
 
+  claim if succeeds and not is_saved(old db, id, entry) {
+    history.added(db, old db, id) == :entered(entry)
+  }
+
   found = access.to_inspect(db, tx, id)
   if problem_with(db, found, entry, tx.now) is some(problem) {
     fail calls.invalid(problem.message, field: problem.field)
@@ -107,6 +111,11 @@ export mutation correct(
   change: Edit<Wall>,
 ) -> Wall {
   claim if succeeds { has_wall(db, old db, id, position, date, result) }
+  claim if succeeds and not identical(db.history, old db.history) {
+    history.added(db, old db, id) is some(:corrected(entry, was))
+      and entry == Entry { date, row: position.row, column: position.column, wall: result }
+      and is_saved(old db, id, Entry { ..entry, wall: was })
+  }
 
   found = access.to_inspect(db, tx, id)
   saved = saved_wall(db, found, position, date) else fail already_removed()
@@ -124,6 +133,15 @@ export mutation remove(edit db: State, edit tx: Tx, id: Text, seen: Seen<List<En
     every it: Entry {
       is_saved(db, id, it) == (is_saved(old db, id, it) and not seen.value.has(it))
     }
+  }
+
+  // The history lists just the readings that went, each once.
+  claim if succeeds {
+    history.added(db, old db, id) is some(:removed(listed))
+      and listed.all_distinct(it => it)
+      and (every it: Entry {
+        listed.has(it) == (is_saved(old db, id, it) and not is_saved(db, id, it))
+      })
   }
 
   found = access.to_inspect(db, tx, id)
