@@ -145,7 +145,7 @@ export mutation remove(edit db: State, edit tx: Tx, id: Text, seen: Seen<List<En
   }
 
   found = access.to_inspect(db, tx, id)
-  current = seen.value.filter_map(entry => {
+  current = Set.of(seen.value).keys().filter_map(entry => {
     Entry { ..entry, wall: try saved_wall(db, found, entry.position(), entry.date) }
   })
 
