@@ -107,3 +107,13 @@ test "once the shutdown has passed, the chart projects to today" with scenarios,
     expect projected_line(tab) == ["450", "211", "513", "239"]
   })
 }
+
+test "the download says that a rate is rough" with scenarios, test_tabs {
+  play(() => {
+    portal = with_readings([("2026-12-31", 0.701), ("2027-01-01", 0.701)])
+    tab = portal.ned.open_tab("/condensers/{portal.id}/tubes")
+    tab.click("Download")
+    expect tab.downloads()[0].text().lines()[1]
+      == "1,2,Can wait,2,2027-01-01,0.701,0.000,0.701,,Rough"
+  })
+}
