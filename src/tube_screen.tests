@@ -4,7 +4,7 @@ import server/scenarios { wait }
 import ../share/condenser { Wall }
 import ../share/terms { Terms }
 import ../share/wear { day }
-import ./helpers { Portal, entry, set_up, usual_terms }
+import ./helpers { Portal, at, entry, set_up, usual_terms }
 import ./main { play }
 
 // They are all of the tube R1 C2.
@@ -115,5 +115,21 @@ test "the download says that a rate is rough" with scenarios, test_tabs {
     tab.click("Download")
     expect tab.downloads()[0].text().lines()[1]
       == "1,2,Can wait,2,2027-01-01,0.701,0.000,0.701,,Rough"
+  })
+}
+
+// A file is read away from the portal, so it has to carry the screen's warnings with it.
+test "each download is as cautious as the screen that it came from" with scenarios, test_tabs {
+  play(() => {
+    portal = with_readings([(each("2026-12-03", "2026-12-02"), 0.8), ("2027-01-01", 0.6)])
+    portal.set_terms(Terms { ..usual_terms(), shutdown: day("2027-03-01") })
+    portal.ned.send(portal.approval([at(1, 2)]))
+    wait(each(0h, 24h))
+    tab = portal.ned.open_tab("/condensers/{portal.id}/{each("tubes", "plugs")}")
+    tab.click("Download")
+    [header, line] = tab.downloads()[0].text().lines() else panic("it has one tube")
+    expect line.contains("Rough") == tab.is_visible("Rough")
+    expect header.contains("Today (mm)") == tab.has_text(css("main"), "only judged as of today")
+    expect header.contains("At shutdown (mm)") != header.contains("Today (mm)")
   })
 }
