@@ -233,11 +233,11 @@ test "the crew's download has just the approved tubes" with scenarios, test_tabs
       .text()
       .lines()[0]
       .ends_with(
-        "Row,Column,Standing,Readings,Last read,Thinnest wall (mm),Wear (mm a year),At shutdown (mm),Too thin from"
+        "Row,Column,Standing,Readings,Last read,Thinnest wall (mm),Wear (mm a year),At shutdown (mm),Too thin from,Note on the rate"
       )
     expect tab.downloads()[0].text().lines()[1..] == [
-      "3,13,Approved,2,2027-01-01,0.900,0.300,0.600,2027-09-02",
-      "5,15,Approved,1,2027-01-01,0.600,,,Already",
+      "3,13,Approved,2,2027-01-01,0.900,0.300,0.600,2027-09-02,",
+      "5,15,Approved,1,2027-01-01,0.600,,,Already,",
     ]
   })
 }
@@ -275,6 +275,6 @@ test "each button acts on all of the ticked tubes, and on none if it's called of
     // A tube that was never read has no figures, which isn't the same as a wall of 0.
     tab.click("Tubes")
     tab.click("Download")
-    expect tab.downloads()[0].text().lines().last() == "9,2,Plugged,0,,,,,"
+    expect tab.downloads()[0].text().lines().last() == "9,2,Plugged,0,,,,,,"
   })
 }

@@ -4,17 +4,19 @@ import csv
 import icons { Icon }
 import ./tube_rows { TubeRow }
 
-pub view DownloadButton(rows: List<TubeRow>, file_name: Text) {
-  <button on.click={Files.download(File([as_csv(rows)], "{file_name}.csv"))}>
+// Once the shutdown has passed, walls are only projected to today.
+pub view DownloadButton(rows: List<TubeRow>, file_name: Text, has_expired: Bool) {
+  <button on.click={Files.download(File([as_csv(rows, has_expired)], "{file_name}.csv"))}>
     <Icon name={icons.download}/>"Download"
   </button>
 }
 
-fn as_csv(rows: [TubeRow]) -> Text {
+fn as_csv(rows: [TubeRow], has_expired: Bool) -> Text {
+  projected = if has_expired { "Today (mm)" } else { "At shutdown (mm)" }
   var sheet = csv.Writer.for_people(',')
   sheet.write_row([
     "Row", "Column", "Standing", "Readings", "Last read", "Thinnest wall (mm)", "Wear (mm a year)",
-    "At shutdown (mm)", "Too thin from",
+    projected, "Too thin from", "Note on the rate",
   ])
   for row in rows {
     sheet.write_row([
@@ -27,6 +29,7 @@ fn as_csv(rows: [TubeRow]) -> Text {
       row.rate.map(it => "{it}") else "",
       row.projected.map(it => "{it}") else "",
       if row.is_too_thin { "Already" } else { row.too_thin_from.map(it => "{it}") else "" },
+      if row.is_rough { "Rough" } else { "" },
     ])
   }
 

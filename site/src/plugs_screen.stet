@@ -24,7 +24,11 @@ view PlugsScreen(id: Text) at "/condensers/{id}/plugs" in Shell {
   <CondenserFrame heading={@heading} current={:plugs}>
     <PlugList heading={@heading} stage={:approved} rows={@approved}>
       if not @approved.is_empty() {
-        <DownloadButton rows={@approved} file_name="{@heading.design.name} tubes to plug"/>
+        <DownloadButton
+          rows={@approved}
+          file_name="{@heading.design.name} tubes to plug"
+          has_expired={@heading.has_expired}
+        />
         <button on.click={Window.print()}><Icon name={icons.printer}/>"Print"</button>
       }
     </PlugList>

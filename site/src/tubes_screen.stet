@@ -40,7 +40,11 @@ view TubesScreen(
   <CondenserFrame heading={@heading} current={:tubes}>
     <DataTable table={@table} label="Tubes" empty="No tube has a reading yet.">
       view buttons() {
-        <DownloadButton rows={@table.matching_rows()} file_name="{@heading.design.name} tubes"/>
+        <DownloadButton
+          rows={@table.matching_rows()}
+          file_name="{@heading.design.name} tubes"
+          has_expired={@heading.has_expired}
+        />
       }
       view cell(row, field) {
         <TubeCell id={id} row={row} field={field} text={@table.cell_text(row, field)}/>
