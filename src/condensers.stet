@@ -52,6 +52,8 @@ export mutation add(
 }
 
 export mutation update(edit db: State, edit tx: Tx, id: Text, change: Edit<Design>) -> Design {
+  claim if succeeds { state.opened(db.condensers.row(id))?.design == result }
+
   // What's on record still fits the condenser.
   claim if succeeds {
     every it: Position {

@@ -111,6 +111,17 @@ export mutation correct(
   change: Edit<Wall>,
 ) -> Wall {
   claim if succeeds { has_wall(db, old db, id, position, date, result) }
+
+  // That wall is the one that was typed, over the one that was on the screen.
+  claim if succeeds {
+    any was: Wall {
+      is_saved(old db, id, Entry { date, row: position.row, column: position.column, wall: was })
+        and change.over(was) returns typed
+        and typed == result
+    }
+  }
+
+  // The history gives the new wall, and the one that it replaced.
   claim if succeeds and not identical(db.history, old db.history) {
     history.added(db, old db, id) is some(:corrected(entry, was))
       and entry == Entry { date, row: position.row, column: position.column, wall: result }
