@@ -3,6 +3,7 @@ import test_tabs { css }
 import server/scenarios
 import ./helpers { at, entry, set_up, usual_terms }
 import ./main { play }
+import ./people
 import ./plugs
 import ./readings
 
@@ -64,5 +65,19 @@ test "a reading that's named twice isn't recorded as two removals" with scenario
       and e.code == "changed_elsewhere"
     expect portal.ned.send(Server.history.events(portal.id, none)).map(event => event.change)
       == [:entered(first)]
+  })
+}
+
+// An entry saves an account's id, and the name is looked up when it's shown.
+test "the firm can't change the name on an entry, or take it off" with scenarios {
+  play(() => {
+    portal = set_up()
+    portal.set_terms(usual_terms())
+    ned = portal.ivy.send(Server.people.list()).first_where(it => it.name == "ned") else never
+    renaming = Server.people.invite("Someone else", ned.email, :engineer, portal.station_id)
+    expect portal.ivy.send(renaming) fails e and e.code == "taken"
+    expect portal.ivy.send(Server.people.withdraw(ned.id)) fails e and e.code == "in_use"
+    portal.ivy.send(Server.people.set_disabled(ned.id, true))
+    expect portal.ivy.send(Server.history.events(portal.id, none))[0].who == "ned"
   })
 }
