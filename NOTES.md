@@ -4,6 +4,11 @@
 - **Which is right when a later reading is thicker?** A probe can miss a pit, so we believe the thinner one, for the wear as well as the wall. Walls of 1.1, 0.75 and 1.1 mm, a year apart, give 0.175 mm a year. Believing the latest would give no wear, and let that tube wait. The cost is that a reading which is wrongly thin can take a plug, until the firm corrects it.
 - **Is the limit for a condenser, or for a whole station?** A plug costs capacity in its own condenser, so each condenser has its own limit, minimum and shutdown date, all set by the station.
 - **How should wear be projected?** The brief doesn't say, so we chose the cautious way (see Wear). Two readings a few days apart can then give an alarming rate. We keep such a rate, and mark it as rough when it rests on under 30 days.
+- **Should a tube be allowed to wait on weak evidence?** Two readings of 0.701 mm, a day apart, show no wear, so that tube can wait for any shutdown and is on none of the plan's lists. So can one that showed no wear when it was last read, ten years ago. We could list such tubes with those that were read once, given a shortest span and an oldest age. The overview doesn't count tubes that were read once, either.
+- **Should a station have a say in who its engineers are?** Any inspector can invite a second address of their own as an engineer, under any name, and then decide for that station. The history shows only names, and a station can't list its engineers. Every admin that ADMIN_EMAIL adds is called "Admin", and an invitation still works after its sender is disabled.
+- **Should an import stop at a column that it doesn't know?** We ignore those, since sheets have notes. So dates under "Date read" give way to the form's date. And in a sheet that's typed with commas, `1,1,1,15` under `row,column,wall,note` is a wall of 1 mm with the note 15.
+- **Should the history say more?** It gives only the number of readings in an import, and leaves out the firm's edits to a condenser's name, size and new wall.
+- **Should one account's changes be capped?** They aren't, and the history is kept for good, in memory. An engineer who records and takes back thousands of plugs over and over could fill the server that all the stations share.
 - **Who says that a tube has been plugged?** We chose the station's engineer, since plugs count against the station's limit. The firm can't record one.
 - **What if a tube is replaced?** The brief doesn't cover that. Its old readings would still count, so the firm has to remove them, or add a retubed condenser as a new one.
 - **What if the firm corrects a condenser, and the station's terms no longer fit it?** The firm can't change the terms, so we refuse the correction until the station has lowered its minimum or its limit.
