@@ -1,0 +1,102 @@
+// Tubes that aren't at risk, but whose readings are too few, too close or too old to let them wait.
+import calls { Edit }
+import test_tabs { css }
+import server/scenarios
+import ../share/condenser { Design }
+import ../share/terms { Terms }
+import ../share/wear { day }
+import ./condensers
+import ./helpers { Portal, at, entry, set_up, unit_1 }
+import ./main { play }
+
+fn until(shutdown: Str) -> Terms {
+  Terms { shutdown: day(shutdown), minimum: 0.7, plug_limit: 5 }
+}
+
+fn new_portal() -> Portal {
+  portal = set_up()
+  design = Edit.of(unit_1, Design { ..unit_1, new_wall: 1.245 })
+  _ = portal.ivy.send(Server.condensers.update(portal.id, design))
+  portal.set_terms(until("2028-10-01"))
+  portal
+}
+
+// By row and then column.
+fn Portal.standings(self) -> List<Text> {
+  @ned.open_tab("/condensers/{@id}/tubes").texts(css("tbody .standing"))
+}
+
+// `listed` is what the plan lists, and `count` is what it and the overview say above that.
+fn Portal.expect_to_read_again(self, listed: List<Text>, count: List<Text>) {
+  tab = @ned.open_tab("/condensers/{@id}")
+  expect tab.texts(css(".list-unknown a")) == listed
+  expect tab.count(css(".tube.is-unknown")) == listed.size
+  expect tab.texts(css(".read-again")) == count
+  tab.visit("/")
+  expect tab.texts(css(".read-again")) == count
+}
+
+test "a tube can't wait on readings that are under 90 days apart" with scenarios, test_tabs {
+  play(() => {
+    portal = new_portal()
+    portal.read([
+      entry("2026-09-30", 1, 1, 0.701),
+      entry("2026-10-01", 1, 1, 0.701),
+      entry("2026-07-04", 1, 2, 1.0),
+      entry("2026-10-01", 1, 2, 1.0),
+      entry("2026-07-03", 1, 3, 1.0),
+      entry("2026-10-01", 1, 3, 1.0),
+      entry("2026-10-01", 1, 4, 0.9),
+    ])
+    expect portal.standings() == ["Read again", "Read again", "Can wait", "Read again"]
+    listed: List<Text> = [
+      "R1 C1 0.701 mm Readings too close",
+      "R1 C4 0.900 mm One reading",
+      "R1 C2 1.000 mm Readings too close",
+    ]
+    portal.expect_to_read_again(listed, ["3 tubes must be read again."])
+    expect portal.ned.send(portal.approval([at(1, 1)])) fails e
+      and e.message == "R1 C1 isn't on the list of tubes at risk."
+
+    portal.read([entry("2024-10-01", 1, 1, 0.701)])
+    expect portal.standings() == ["Can wait", "Read again", "Can wait", "Read again"]
+    portal.expect_to_read_again(listed[1..], ["2 tubes must be read again."])
+  })
+}
+
+test "a tube can't wait for over 2,190 days after it was last read" with scenarios, test_tabs {
+  play(() => {
+    portal = new_portal()
+    portal.read([
+      entry("2020-10-01", 2, 1, 1.0),
+      entry("2022-10-02", 2, 1, 1.0),
+      entry("2020-10-01", 2, 2, 1.0),
+      entry("2022-10-03", 2, 2, 1.0),
+    ])
+    expect portal.standings() == ["Read again", "Can wait"]
+    portal.expect_to_read_again(
+      ["R2 C1 1.000 mm Last read too long ago"],
+      ["1 tube must be read again."],
+    )
+
+    portal.set_terms(until("2028-09-30"))
+    expect portal.standings() == ["Can wait", "Can wait"]
+    portal.expect_to_read_again([], [])
+  })
+}
+
+test "a tube at risk is offered, however close or old its readings are" with scenarios, test_tabs {
+  play(() => {
+    portal = new_portal()
+    portal.read([
+      entry("2026-08-02", 3, 1, 1.0),
+      entry("2026-10-01", 3, 1, 0.9),
+      entry("2019-10-01", 3, 2, 1.2),
+      entry("2021-10-01", 3, 2, 1.0),
+    ])
+    offered = portal.report().shortlist?.offered else panic("it has terms")
+    expect offered.map(tube => (tube.position, tube.forecast?.too_thin_from))
+      == [(at(3, 2), some(day("2024-10-02"))), (at(3, 1), some(day("2027-01-30")))]
+    portal.expect_to_read_again([], [])
+  })
+}
