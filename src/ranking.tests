@@ -116,7 +116,7 @@ type ReadDay = Int where 0 <= it <= 30
 type LaterDay = Int where 29 <= it <= 90
 type NearMinimum = Int where 697 <= it <= 760
 
-type Walls = Map<ReadDay, NearMinimum>
+type Walls = Map<Int, NearMinimum>
 
 data Sample { row: Side, column: Side, readings: List<(ReadDay, NearMinimum)> }
 
@@ -148,23 +148,33 @@ fn model_outlook(walls: Walls, until: Int) -> Outlook {
   }
 
   last_wall = projected else return Outlook { standing: :unknown, projected }
-  for on in 0..=until {
-    if (model_wall(walls, on) else never) < 700 {
-      return Outlook { standing: :left_over, projected, rank: (on, last_wall) }
-    }
+  if last_wall < 700 {
+    var on = 0
+    while (model_wall(walls, on) else never) >= 700 { on += 1 }
+    return Outlook { standing: :left_over, projected, rank: (on, last_wall) }
   }
 
-  Outlook { standing: :can_wait, projected }
+  days = walls.keys()
+  is_spread = days.any(earlier => days.any(later => later >= earlier + 90))
+  is_recent = days.any(on => on + 2_190 >= until)
+  Outlook { standing: if is_spread and is_recent { :can_wait } else { :unknown }, projected }
 }
 
 test "a report matches a plain model, for any readings, plugs and days" (
   samples: List<Sample>,
   marks: List<(Side, Side, Stage)>,
   room: SmallLimit,
-  today: LaterDay,
-  shutdown: LaterDay,
+  days: (LaterDay, LaterDay),
 ) {
-  walls = Map.of(samples, it => (at(it.row, it.column), Map.of(it.readings, pair => pair)))
+  // These move the later days, so that readings fall on both sides of being 90 days apart, and
+  // 2,190 days old.
+  (gap, delay) = each((0, 0), (75, 0), (75, 2_160))
+  (today, shutdown) = (days.0 + gap + delay, days.1 + gap + delay)
+  walls = Map.of(samples, it => {
+    dated = it.readings.map(((on, wall)) => (if on < 15 { Int(on) } else { on + gap }, wall))
+    (at(it.row, it.column), Map.of(dated, pair => pair))
+  })
+
   stages = Map.of(marks.first_items(4), ((row, column, stage)) => (at(row, column), stage))
 
   var standings = Map<Position, Standing>(), projected = Map<Position, Int?>()

@@ -49,6 +49,57 @@ pub proof fn one_reading_is_never_projected(
   }
 }
 
+// A tube is left to wait on readings that say next to nothing. One that has no plug and isn't at risk
+// waits if its readings are good enough, and otherwise has to be read again.
+pub proof fn no_tube_waits_on_weak_evidence(
+  readings: Map<Position, List<Reading>>,
+  plan: Plan,
+  today: Date,
+  position: Position,
+) {
+  spec own = readings.get(position) else []
+  spec standing = assess(readings, plan, today).standings().get(position)
+  spec is_spared =
+    not own.is_empty() and not plan.plugs.has(position) and not is_at_risk(own, plan.terms, today)
+  spec is_strong = spans_90_days(own) and is_recent(own, plan.terms, today)
+  claim (standing == :can_wait) == (is_spared and is_strong)
+  claim (standing == :unknown) == (is_spared and not is_strong)
+
+  standings_agree_with_lists(readings, plan, today, position)
+}
+
+spec fn spans_90_days(readings: [Reading]) -> Bool {
+  any earlier in readings {
+    any later in readings { later.date.day_number() - earlier.date.day_number() >= 90 }
+  }
+}
+
+// A reading is from at most 2,190 days before both today and the shutdown.
+spec fn is_recent(readings: [Reading], terms: Terms, today: Date) -> Bool {
+  any it in readings {
+    today.day_number() - it.date.day_number() <= 2_190
+      and terms.shutdown.day_number() - it.date.day_number() <= 2_190
+  }
+}
+
+// Doubt about its readings takes a tube off the lists, though its wall is too thin or is projected
+// to be.
+pub proof fn weak_evidence_hides_no_risk(
+  readings: Map<Position, List<Reading>>,
+  plan: Plan,
+  today: Date,
+  position: Position,
+) {
+  claim if measure(readings.get(position) else []) is some(wear)
+      and (wear.wall_on(plan.terms.horizon(today)) else wear.wall) < plan.terms.minimum
+      and not plan.plugs.has(position) {
+    assess(readings, plan, today).shortlist is some(list)
+      and has_tube(list.offered + list.left_over, position)
+  }
+
+  no_risky_tube_is_lost(readings, plan, today, position)
+}
+
 // The tube sheet says one thing about a tube, and the lists or the plan say another.
 pub proof fn standings_agree_with_lists(
   readings: Map<Position, List<Reading>>,
