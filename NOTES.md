@@ -4,7 +4,6 @@
 - **Which is right when a later reading is thicker?** A probe can miss a pit, so we believe the thinner one, for the wear as well as the wall. Walls of 1.1, 0.75 and 1.1 mm, a year apart, give 0.175 mm a year. Believing the latest would give no wear, and let that tube wait. The cost is that a reading which is wrongly thin can take a plug, until the firm corrects it.
 - **Is the limit for a condenser, or for a whole station?** A plug costs capacity in its own condenser, so each condenser has its own limit, minimum and shutdown date, all set by the station.
 - **How should wear be projected?** The brief doesn't say, so we chose the cautious way (see Wear). Two readings a few days apart can then give an alarming rate. We keep such a rate, and mark it as rough when it rests on under 30 days.
-- **Should a tube be allowed to wait on weak evidence?** Two readings of 0.701 mm, a day apart, show no wear, so that tube can wait for any shutdown and is on none of the plan's lists. So can one that showed no wear when it was last read, ten years ago. We could list such tubes with those that were read once, given a shortest span and an oldest age. The overview doesn't count tubes that were read once, either.
 - **Should a station have a say in who its engineers are?** Any inspector can invite a second address of their own as an engineer, under any name, and then decide for that station. The history shows only names, and a station can't list its engineers. Every admin that ADMIN_EMAIL adds is called "Admin", and an invitation still works after its sender is disabled.
 - **Should an import stop at a column that it doesn't know?** We ignore those, since sheets have notes. So dates under "Date read" give way to the form's date. And in a sheet that's typed with commas, `1,1,1,15` under `row,column,wall,note` is a wall of 1 mm with the note 15.
 - **Should the history say more?** It gives only the number of readings in an import, and leaves out the firm's edits to a condenser's name, size and new wall.
@@ -25,6 +24,8 @@
 9. An approval only goes when the engineer withdraws it or the tube is plugged, and a plug only when they take it back.
 10. A condenser's readings, terms, plugs and history belong to that condenser's station.
 11. The headline, the tube sheet and the lists agree on which tubes to plug now, and which are left over.
+12. No tube is said to wait on readings that are too close or too old.
+13. Weak evidence never takes a tube at risk off the lists.
 
 ## Other rules
 ### People
@@ -49,6 +50,8 @@
 - A tube's wear rate is the fastest loss from any earlier reading to the day of its latest one. The wall of a new tube never counts as a reading.
 - Walls don't grow back. So a projection starts from the thinnest reading, on the day of the latest, and a rate is never below zero. The loss since a reading is down to the thinnest if that came later, and otherwise down to the latest.
 - A tube is at risk if its wall is below the minimum already, or is projected to be on the day of the shutdown. Exactly the minimum is enough.
+- A tube that isn't at risk can wait only if its first and latest readings are at least 90 days apart, and the day that it's judged on is at most 2,190 days after the latest.
+- Any other that isn't at risk, plugged or approved is "Read again", and can't be approved. The plan lists those, thinnest first, each with the first reason that applies: "One reading", "Readings too close" or "Last read too long ago". The plan and the overview count them.
 - Tubes that are already too thin rank first, thinnest first. The rest rank by the day that they become too thin, then by their wall at the shutdown, then by row and column.
 
 ### Terms and plugs

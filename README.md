@@ -1,6 +1,6 @@
 # Plug Now or Wait
 
-An inspection firm's portal for power stations. The firm enters wall thickness readings for a condenser's suspect tubes, by hand or from a spreadsheet. The station's engineer sets the next shutdown, the minimum wall and the most tubes that may be plugged. The portal projects each tube's wear, draws the tube sheet, and offers a ranked list to approve. If the limit leaves risky tubes over, it lists them, and says what limit or what earlier shutdown would cover them.
+An inspection firm's portal for power stations. The firm enters wall thickness readings for a condenser's suspect tubes, by hand or from a spreadsheet. The station's engineer sets the next shutdown, the minimum wall and the most tubes that may be plugged. The portal projects each tube's wear, draws the tube sheet, and offers a ranked list to approve. If the limit leaves risky tubes over, it lists them, and says what limit or what earlier shutdown would cover them. It also lists the tubes that have to be read again before they can wait.
 
 NOTES.md has the rules, and how wear is projected.
 
@@ -23,8 +23,9 @@ These rest on Stet's store and sign-in working as their authors say. They're abo
 | Plugged and approved tubes together never exceed the saved limit | src/plan.stet | |
 | A tube's rate is the fastest loss since any earlier reading. Its yearly rate, its projected wall and the day that it becomes too thin follow from that rate, and agree with whether it's said to last | share/wear.stet | Marking a rate as rough |
 | A tube is only said to last if it has two readings or more, none below the minimum, and stays at or above it on the line from each earlier reading through the latest. A thicker reading doesn't excuse the loss down to its thinnest. A tube with one reading gets no rate, projected wall or date | share/wear.stet, src/report_proofs.stet | |
+| A tube that isn't at risk, plugged or approved can wait if two of its readings are at least 90 days apart, and one is at most 2,190 days before both the shutdown and today. Otherwise it's "Read again", with the first reason that applies. A tube that's too thin, or projected to be, is listed however weak its readings are | share/wear.stet, src/report_proofs.stet | The plan's list of tubes to read again, and its order |
 | In the report that the server sends, the two lists have just the tubes that the saved readings put at risk and that have no plug or approval, each once and most urgent first. Those offered fit the limit, and a tube is only left over once they fill it | src/ranking.stet, src/reports.stet | That the overview, the preview of other terms and a tube's own screen use the right report |
-| Once there are terms, each tube's standing on the tube sheet agrees with those lists and with the saved plugs. So do the counts of tubes to plug now, left over, approved and plugged | src/report_proofs.stet | The count of tubes that were read once, and all that the page draws or says |
+| Once there are terms, each tube's standing on the tube sheet agrees with those lists and with the saved plugs. So do the counts of tubes to plug now, left over, approved and plugged | src/report_proofs.stet | The count of tubes to read again, and all that the page draws or says |
 | An approval adds just the chosen tubes to the condenser's plan. They're all at risk, the shutdown hasn't passed, and the list's fingerprint is the one that was sent. Such an approval isn't refused if it fits the limit | src/planning.stet | That a changed list has another fingerprint, and that the page sends the one that it showed |
 | Setting the terms, and marking, recording, withdrawing or taking back plugs, do just what was asked to the condenser's plan | src/planning.stet, src/plugs.stet | That a fair request is accepted, and which terms and positions are refused |
 | No mutation changes terms or plugs except as its entry in the history says. So an approval only goes by being withdrawn or plugged, and a plug by being taken back | src/state.stet, src/plan_changes.stet | |

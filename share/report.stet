@@ -13,7 +13,7 @@ pub data Forecast { verdict: Verdict, projected: Wall?, too_thin_from: Date? }
 // A tube that has readings. It has no forecast until the station has set its terms.
 pub data Tube { position: Position, wear: Wear, forecast: Forecast? }
 
-pub fn Tube.is_risky(self) -> Bool { @forecast is some(forecast) and forecast.verdict.is_risky }
+pub fn Tube.is_risky(self) -> Bool { @forecast is some(forecast) and forecast.verdict.is_risky() }
 
 // The tubes at risk that aren't plugged or approved, most urgent first. Those that are `offered`
 // fit in the `room` that's left under the limit.
@@ -39,7 +39,7 @@ pub table Standing | label: Str {
   left_over        | "Left over"
   approved         | "Approved"
   plugged          | "Plugged"
-  unknown          | "One reading"
+  unknown          | "Read again"
   can_wait         | "Can wait"
   not_judged       | "Not judged"
 }
@@ -104,7 +104,7 @@ fn standing_alone(tube: Tube) -> Standing {
   forecast = tube.forecast else return :not_judged
   match forecast.verdict {
     :too_thin | :wears_out => :left_over
-    :unknown => :unknown
+    :unknown(_) => :unknown
     :lasts => :can_wait
   }
 }

@@ -6,6 +6,11 @@ import ./condenser { Millimeters, SoundWall, Wall }
 
 const last_day_number = 2_932_896  // The calendar ends on 9999-12-31.
 
+// A tube may only wait if its readings span this many days, and the latest is no older than this on
+// the day that it's judged.
+pub const least_span_days = 90
+pub const most_age_days = 2_190
+
 pub data Reading { date: Date, wall: Wall }
 
 // The wall lost `lost` in the `days` before the latest reading.
@@ -22,7 +27,7 @@ pub fn Rate.per_year(self) -> Millimeters {
 pub fn Rate.is_rough(self) -> Bool { @days < 30 }
 
 // Walls don't grow back, so `wall` is the thinnest reading, even if the latest was thicker.
-pub data Wear { reading_count: Int, wall: Wall, latest: Reading, rate: Rate? }
+pub data Wear { reading_count: Int, wall: Wall, first_read: Date, latest: Reading, rate: Rate? }
 
 // The readings may be in any order.
 pub fn measure(readings: [Reading]) -> Wear? {
@@ -34,6 +39,8 @@ pub fn measure(readings: [Reading]) -> Wear? {
     wear.reading_count == readings.size
       and readings.has(wear.latest)
       and (every it in readings { it.date.day_number() <= wear.latest.date.day_number() })
+      and (every it in readings { wear.first_read.day_number() <= it.date.day_number() })
+      and (any it in readings { wear.first_read == it.date })
       and (every it in readings { wear.wall <= it.wall })
       and (any it in readings { wear.wall == it.wall })
   }
@@ -49,10 +56,11 @@ pub fn measure(readings: [Reading]) -> Wear? {
     }
   }
 
+  first = try readings.min_by(it => it.date.day_number())
   latest = try readings.max_by(it => it.date.day_number())
   thinnest = try readings.min_by(it => (it.wall.units, days_from(it.date, latest.date)))
   rate = fastest_rate(readings, thinnest, latest)
-  Wear { reading_count: readings.size, wall: thinnest.wall, latest, rate }
+  Wear { reading_count: readings.size, wall: thinnest.wall, first_read: first.date, latest, rate }
 }
 
 // The fastest loss since any earlier reading, so that a tube whose wear has sped up isn't excused
@@ -151,26 +159,38 @@ pub fn Wear.too_thin_from(self, minimum: Wall) -> Date? {
   @latest.date.plus_days((@wall.units - minimum.units) * rate.days / rate.lost.units + 1)
 }
 
-pub table Verdict | is_risky: Bool {
-  too_thin        | true  // It's below the minimum already.
-  wears_out       | true
-  unknown         | false  // It has no rate.
-  lasts           | false
+// Why a tube that isn't at risk can't be said to last.
+pub table Doubt | label: Str {
+  one_reading   | "One reading"
+  too_close     | "Readings too close"
+  too_old       | "Last read too long ago"
 }
 
-// Whether the wall will still be at least `minimum` on `day`.
+// A tube that's `too_thin` is below the minimum already.
+pub type Verdict = too_thin | wears_out | unknown(Doubt) | lasts
+
+pub fn Verdict.is_risky(self) -> Bool { self is :too_thin | :wears_out }
+
+// Whether the wall will still be at least `minimum` on `day`. Any evidence is enough to put a tube
+// at risk, but it takes good evidence to say that one lasts.
 pub fn Wear.verdict(self, minimum: SoundWall, day: Date) -> Verdict {
+  spec span = @latest.date.day_number() - @first_read.day_number()
+  spec age = day.day_number() - @latest.date.day_number()
+  spec stays_thick = @wall >= minimum
+    and @rate is some(rate)
+    and rate.lost.units * age <= (@wall.units - minimum.units) * rate.days
   claim (result is :too_thin) == (@wall < minimum)
-  claim (result is :unknown) == (@wall >= minimum and @rate is none)
-  claim (result is :lasts)
-    == (@wall >= minimum
-      and @rate is some(rate)
-      and rate.lost.units * (day.day_number() - @latest.date.day_number())
-        <= (@wall.units - minimum.units) * rate.days)
+  claim (result is :unknown(:one_reading)) == (@wall >= minimum and @rate is none)
+  claim (result is :unknown(:too_close)) == (stays_thick and span < 90)
+  claim (result is :unknown(:too_old)) == (stays_thick and span >= 90 and age > 2_190)
+  claim (result is :lasts) == (stays_thick and span >= 90 and age <= 2_190)
 
   if @wall < minimum { return :too_thin }
-  projected = @wall_on(day) else return :unknown
-  if projected < minimum { :wears_out } else { :lasts }
+  projected = @wall_on(day) else return :unknown(:one_reading)
+  if projected < minimum { return :wears_out }
+  if days_from(@first_read, @latest.date) < least_span_days { return :unknown(:too_close) }
+  if days_from(@latest.date, day) > most_age_days { return :unknown(:too_old) }
+  :lasts
 }
 
 // A screen can't say that a tube will last, beside a wall or a date which says that it won't.

@@ -17,8 +17,15 @@ test "steady wear is carried on to the shutdown" {
 test "one reading gives no rate, though it can show that a tube is too thin" {
   wear = wear_of([("2027-01-01", 0.7)])
   expect wear.rate is none and wear.wall_on(day("2028-01-01")) is none
-  expect wear.verdict(0.7, day("2028-01-01")) is :unknown
+  expect wear.verdict(0.7, day("2028-01-01")) is :unknown(:one_reading)
   expect wear.verdict(0.701, day("2028-01-01")) is :too_thin
+}
+
+test "of the reasons to read a tube again, the first that applies is given" {
+  far_off = day("2040-01-01")
+  expect wear_of([("2027-01-01", 1.0)]).verdict(0.7, far_off) is :unknown(:one_reading)
+  expect wear_of([("2027-01-01", 1.0), ("2027-01-02", 1.0)]).verdict(0.7, far_off)
+    is :unknown(:too_close)
 }
 
 test "the faster of recent and long-term wear is used, whatever order the readings are in" {
@@ -57,7 +64,17 @@ test "a tube stops lasting on just the day that it's said to become too thin" (
   (wear, minimum) = (measure(readings) else return, Millimeters.units(least))
   first_day = wear.too_thin_from(minimum) else return
   expect wear.verdict(minimum, first_day) is :wears_out
-  expect wear.verdict(minimum, first_day.plus_days(-1) else never) is :lasts
+
+  (eve, dates) = (first_day.plus_days(-1) else never, readings.map(it => it.date))
+  (earliest, latest) = (dates.min() else never, dates.max() else never)
+  expect wear.verdict(minimum, eve)
+    == if time.days_between(earliest, latest) < 90 {
+      :unknown(:too_close)
+    } else if time.days_between(latest, eve) > 2_190 {
+      :unknown(:too_old)
+    } else {
+      :lasts
+    }
 }
 
 test "a wall that seems to grow back never looks safer than one that stayed as it was" (

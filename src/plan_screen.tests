@@ -52,15 +52,19 @@ test "the firm and the station get the same advice, lists and marks" with scenar
     expect tab.texts(css(".advice.is-short h2, .advice p")) == [
       busy_headline,
       "To cover them all, raise the limit to 11, or shut down before Sep 2, 2027, when the first left-over tube becomes too thin.",
-      "4 tubes can't be projected until there's a second reading.",
+      "4 tubes must be read again.",
       "This plan plugs 10 of 200 tubes, or 5%.",
     ]
     expect_busy_budget(tab)
 
     expect tab.texts(css(".list-plug_now tbody a")) == ["R5 C15", "R4 C14", "R1 C11"]
     expect tab.texts(css(".list-left_over tbody a")) == ["R3 C13"]
-    expect tab.texts(css(".list-unknown a"))
-      == ["R9 C3 0.710 mm", "R7 C17 0.720 mm", "R9 C4 0.800 mm", "R9 C2 0.900 mm"]
+    expect tab.texts(css(".list-unknown a")) == [
+      "R9 C3 0.710 mm One reading",
+      "R7 C17 0.720 mm One reading",
+      "R9 C4 0.800 mm One reading",
+      "R9 C2 0.900 mm One reading",
+    ]
     for (standing, count) in [
       ("plugged", 5), ("approved", 2), ("plug_now", 3), ("left_over", 1), ("unknown", 4),
     ] {
@@ -75,6 +79,7 @@ test "the overview says what the plan does, and warns until the limit covers it 
     portal = busy()
     tab = portal.ned.open_tab("/")
     expect tab.texts(css(".card > strong.danger")) == [busy_headline]
+    expect tab.texts(css(".read-again")) == ["4 tubes must be read again."]
     expect_busy_budget(tab)
 
     portal.set_terms(Terms { ..usual_terms(), plug_limit: 11 })

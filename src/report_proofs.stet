@@ -117,7 +117,7 @@ pub proof fn standings_agree_with_lists(
   claim (standing == :approved) == (stage == :approved)
   claim (standing == :plugged) == (stage == :plugged)
   claim (standing == :can_wait) == (stage is none and verdict == :lasts)
-  claim (standing == :unknown) == (stage is none and verdict == :unknown)
+  claim (standing == :unknown) == (stage is none and verdict is some(:unknown(_)))
 
   no_risky_tube_is_lost(readings, plan, today, position)
   if report.shortlist is some(list) {

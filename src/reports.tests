@@ -25,7 +25,7 @@ test "every tube is listed with its standing" with scenarios, test_tabs {
       "R4 C14 Left over 0.710 0.040 0.670 Apr 3, 2027 Jan 1, 2027",
       "R5 C15 Plug now 0.600 No rate – Already Jan 1, 2027",
       "R6 C16 Can wait 0.800 0.100 0.700 Jan 2, 2028 Jan 1, 2027",
-      "R7 C17 One reading 0.720 No rate – – Jan 1, 2027",
+      "R7 C17 Read again 0.720 No rate – – Jan 1, 2027",
       "R8 C18 Can wait 1.100 0.000 1.100 – Jan 1, 2027",
       "R10 C1 Plugged – – – – –",
     ]
@@ -103,7 +103,7 @@ test "the tube sheet marks each tube where it is, by its standing" with scenario
     expect attributes(tab, ".tube.is-plug_now rect", ["x", "y"]) == ["141", "41"]
     expect attributes(tab, ".tube.is-approved rect", ["x", "y"]) == ["111", "11"]
     expect attributes(tab, ".tube.is-plugged rect", ["x", "y"]) == ["1", "91"]
-    tab.click("R7 C17: One reading")
+    tab.click("R7 C17: Read again")
     expect tab.is_visible("Row 7, column 17")
   })
 }
@@ -136,11 +136,11 @@ test "the plan and the overview say what to plug, and what the limit leaves over
     expect tab.texts(css(".advice h2, .advice p")) == [
       "Plug 2 more tubes now. That leaves 2 at risk, over the limit.",
       "To cover them all, raise the limit to 9, or shut down before Jul 3, 2027, when the first left-over tube becomes too thin.",
-      "1 tube can't be projected until there's a second reading.",
+      "1 tube must be read again.",
       "This plan plugs 7 of 200 tubes, or 3.5%.",
     ]
     expect tab.texts(css(".budget dd")) == ["4", "1", "2", "2", "7"]
-    expect tab.texts(css(".list-unknown a")) == ["R7 C17 0.720 mm"]
+    expect tab.texts(css(".list-unknown a")) == ["R7 C17 0.720 mm One reading"]
 
     // Either of the two ways that it gives does cover them all.
     sooner = Terms { ..usual_terms(), plug_limit: 7, shutdown: day("2027-07-02") }

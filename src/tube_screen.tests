@@ -82,6 +82,18 @@ test "a tube that's too thin at its only reading says so, and has no rate"
   })
 }
 
+test "a tube that has to be read again says why, and keeps its figures" with scenarios, test_tabs {
+  play(() => {
+    (dates, reason) = each(
+      (("2026-12-01", "2027-01-01"), "Readings too close"),
+      (("2020-01-01", "2021-01-01"), "Last read too long ago"),
+    )
+    tab = with_readings([(dates.0, 0.9), (dates.1, 0.9)]).open_tube()
+    expect tab.is_visible("Read again") and tab.is_visible(reason)
+    expect tab.texts(css(".stats dd")) == ["0.900 mm", "0.000 mm", "0.900 mm", "Not in sight"]
+  })
+}
+
 test "a rough rate comes with a warning, and its line stops where the wall is gone"
     with scenarios, test_tabs {
   play(() => {
@@ -114,7 +126,7 @@ test "the download says that a rate is rough" with scenarios, test_tabs {
     tab = portal.ned.open_tab("/condensers/{portal.id}/tubes")
     tab.click("Download")
     expect tab.downloads()[0].text().lines()[1]
-      == "1,2,Can wait,2,2027-01-01,0.701,0.000,0.701,,Rough"
+      == "1,2,Read again,2,2027-01-01,0.701,0.000,0.701,,Rough"
   })
 }
 

@@ -14,17 +14,17 @@ pub view Advice(report: Report, shortlist: Shortlist, design: Design) {
       if shortlist.left_over.first() is some(first) {
         <p>{ways_to_cover(shortlist, first, report.today)}</p>
       }
-      if @tally.unknown > 0 {
-        <p class="muted">
-          "{tubes(@tally.unknown)} can't be projected until there's a second reading."
-        </p>
-      }
+      <ReadAgainCount tally={@tally}/>
     </div>
     <div class="stack">
       <Budget tally={@tally} limit={shortlist.terms.plug_limit}/>
       <p class="muted share">{capacity_cost(@tally, design)}</p>
     </div>
   </div>
+}
+
+pub view ReadAgainCount(tally: Tally) {
+  if tally.unknown > 0 { <p class="read-again">"{tubes(tally.unknown)} must be read again."</p> }
 }
 
 fn tubes(count: Int) -> Text { count.with_noun("tube", "tubes") }

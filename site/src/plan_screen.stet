@@ -1,5 +1,6 @@
 // A condenser's first screen, which says what to plug now and what can wait.
 import ../../share/report { Report, Shortlist }
+import ../../share/wear { least_span_days, most_age_days }
 import ../../src/condensers { Heading }
 import ../../src/reports
 import ./advice { Advice }
@@ -46,11 +47,11 @@ view Plan(heading: Heading, report: Report, shortlist: Shortlist) {
     shortlist={shortlist}
     may_approve={heading.may_decide and not heading.has_expired}
   />
-  <ReadOnce id={heading.id} report={report}/>
+  <ReadAgain id={heading.id} report={report}/>
 }
 
 // These are neither at risk nor safe, so they mustn't drop out of sight.
-view ReadOnce(id: Text, report: Report) {
+view ReadAgain(id: Text, report: Report) {
   live rows = all_rows(report)
     .filter(row => row.standing is :unknown)
     .sorted_by(row => row.wall?.units else 0)
@@ -58,9 +59,11 @@ view ReadOnce(id: Text, report: Report) {
   if @rows.is_empty() { return }
   <section class="stack list-unknown">
     <hgroup>
-      <h2>"Read only once ({@rows.size.with_commas()})"</h2>
+      <h2>"Read again ({@rows.size.with_commas()})"</h2>
       <p>
-        "These have no wear rate, so nobody can say yet whether they'll last. The thinnest are first."
+        "Nobody can say yet whether these will last. That takes readings at least {least_span_days}"
+        " days apart, the latest within {most_age_days.with_commas()} days of the shutdown. The"
+        " thinnest are first."
       </p>
     </hgroup>
     <div class="row">
@@ -68,6 +71,7 @@ view ReadOnce(id: Text, report: Report) {
         <a class="button small" href={tube_address(id, row.position)}>
           {row.tube}
           if row.wall is some(wall) { <span class="muted">"{wall} mm"</span> }
+          if row.doubt is some(doubt) { <span class="muted">{doubt.label}</span> }
         </a>
       }
     </div>

@@ -5,6 +5,7 @@ import time { Date }
 import extra/data_table { Column }
 import ../../share/condenser { Millimeters, Position, Wall }
 import ../../share/report { Report, Standing, Tube }
+import ../../share/wear { Doubt }
 
 // A tube that's plugged may have no readings, so most of these are optional.
 pub data TubeRow {
@@ -21,6 +22,7 @@ pub data TubeRow {
   projected: Wall? = none,
   too_thin_from: Date? = none,
   is_too_thin: Bool = false,
+  doubt: Doubt? = none,
 }
 
 pub TubeRow is fields.Fields
@@ -41,6 +43,7 @@ pub fn TubeRow.new(tube: Tube, standing: Standing) -> TubeRow {
     // A blank would sort last, and these tubes are the most urgent. Their cell says "Already".
     too_thin_from: if is_too_thin { tube.wear.latest.date } else { tube.forecast?.too_thin_from },
     is_too_thin,
+    doubt: if tube.forecast?.verdict is some(:unknown(doubt)) { doubt } else { none },
   }
 }
 

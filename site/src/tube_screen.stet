@@ -24,6 +24,9 @@ view TubeScreen(
       <h2>"Row {row}, column {column}"</h2>
       if @detail.standing is some(standing) {
         <span class="badge"><StandingBadge standing={standing}/></span>
+        if standing is :unknown and @detail.tube?.forecast?.verdict is some(:unknown(doubt)) {
+          <span class="muted">{doubt.label}</span>
+        }
       }
     </div>
     if @detail.tube is some(tube) {
@@ -76,7 +79,7 @@ view Figures(tube: Tube) {
         <dd class.danger={tube.is_risky()}>
           match (forecast.verdict, forecast.too_thin_from) {
             (:too_thin, _) => "Already"
-            (:unknown, _) => "Unknown"
+            (:unknown(:one_reading), _) => "Unknown"
             (_, some(day)) => "{locale.date(day)}"
             (_, none) => "Not in sight"
           }
