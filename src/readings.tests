@@ -118,6 +118,30 @@ test "a sheet with wrong lines saves nothing, and says which they are" with scen
   })
 }
 
+// The form's date is 2026-10-01.
+fn import_sheet(portal: Portal, text: Str) {
+  _ = portal.ivy.send(Server.readings.add_sheet(portal.id, text, day("2026-10-01")))
+}
+
+// Every reading on record, newest day first.
+fn all_saved(portal: Portal) -> List<Entry> {
+  days = portal.ned.send(Server.readings.log(portal.id, none)).inspections
+  days.flat_map(it => portal.ned.send(Server.readings.log(portal.id, it.date)).entries)
+}
+
+test "dates under another heading don't give way to the form's date" with scenarios {
+  play(() => {
+    portal = set_up()
+    expect import_sheet(portal, "row,column,wall,Date read\n1,1,1.2,2024-10-01") fails e
+      and e.message.contains(`"Date read"`)
+    expect all_saved(portal).is_empty()
+
+    import_sheet(portal, "row,column,wall,Notes,\n1,1,1.2,pit,")
+    import_sheet(portal, "date,row,column,wall,volts\n2024-10-01,1,2,1.1,3")
+    expect all_saved(portal) == [entry("2026-10-01", 1, 1, 1.2), entry("2024-10-01", 1, 2, 1.1)]
+  })
+}
+
 // ## Through the page
 
 fn enter(tab: BrowserTab, row: Str, column: Str, wall: Str) {
