@@ -128,3 +128,26 @@ test "the order of a sheet's columns makes no difference to what's read" (more: 
   expect imported("{names.join(",")}\n{cells.join(",")}")
     == imported("{names.reversed().join(",")}\n{cells.reversed().join(",")}")
 }
+
+// Only the last reading has a date, so that the whole of its column has to be looked at.
+fn with_dates_under(heading: Str, place: NotePlace, separator: csv.Separator) -> Text {
+  var rows = cells_with(["", "", "2024-10-01"], place), sheet = csv.Writer.for_programs(separator)
+  rows[0][place] = heading
+  for cells in rows { sheet.write_row(cells) }
+  sheet.take_text()
+}
+
+test "whatever its heading, a column of dates is used or refused, unless it's called a note" (
+  drawn: Text,
+  place: NotePlace,
+) {
+  heading =
+    each(drawn[..], "", "Date read", "Datum", " DATE", "Note", "NOTES", "comment", "Comments")
+  lines = imported(with_dates_under(heading, place, each(',', ';', '\t')))
+  dated = Content.entry(Entry { ..nth_entry(2), date: day("2024-10-01") })
+  match heading.trim().lower_ascii() {
+    "date" => expect lines == all_entries(2) + [dated]
+    "note" | "notes" | "comment" | "comments" => expect lines == all_entries(3)
+    else => expect lines is none
+  }
+}
