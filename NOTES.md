@@ -43,7 +43,8 @@
 - A tube has at most one reading a day. The same reading sent twice is kept once, and a different one for that day is refused.
 - A reading is refused if it's outside the tube sheet, dated in the future or before 1950, or over a quarter thicker than a new tube.
 - An imported sheet has up to 10,000 readings, and is saved whole or not at all. Its dates are written as 2026-10-31.
-- A sheet has one column each for the row, the column and the wall, and at most one for the date. "Thickness" means the wall too. Columns with other names are ignored.
+- A sheet has one column each for the row, the column and the wall, and at most one for the date. "Thickness" means the wall too.
+- A sheet with a "date" column may have any others, which are ignored. One without is refused for any column but notes, even one that has a name and nothing in it, or the reverse. A column with neither doesn't count.
 - A sheet is refused if a quoted cell of several lines seems to have a row and a column in it, as happens between two ditto marks.
 
 ### Wear

@@ -15,6 +15,9 @@ NOTES.md has the rules, and how wear is projected.
 
 Admins can demote or disable each other. `stet test --scripts` runs the tests, and `stet prove` the proofs. The tests and `--watch` need Node 22.15 or later.
 
+## Limits
+- A sheet with no "date" column may only have the row, the column, the wall, and notes that are headed "note", "notes", "comment" or "comments", in any case. Notes are never read, even if they're dates.
+
 ## What's proved
 These rest on Stet's store and sign-in working as their authors say. They're about calls that return, so none says that the server can't panic or run out of memory.
 

@@ -15,6 +15,10 @@ pub data SheetLine { number: Int, content: Content }
 // Where each column is in a line.
 data Layout { row: Size, column: Size, wall: Size, date: Size? }
 
+fn Layout.ignores(self, place: Int) -> Bool {
+  place != @row and place != @column and place != @wall and place != @date
+}
+
 // `usual_date` is for the lines that have no date of their own.
 pub fn read(text: Str, usual_date: Date?) -> List<SheetLine> {
   // Blank lines are kept so that the numbers are right, and that reader keeps a byte-order mark
@@ -33,6 +37,10 @@ pub fn read(text: Str, usual_date: Date?) -> List<SheetLine> {
   layout = layout_of(rows[start]) else fail refusal(
     "The first line has to name the columns: row, column and wall, and date if it varies."
   )
+
+  if layout.date is none and find_stray_column(rows[start..], layout) is some(place) {
+    fail refuse_column(rows[start][place].trim(), place)
+  }
 
   var lines = List<SheetLine>()
   for i, cells in rows {
@@ -84,6 +92,33 @@ fn find_column(names: [Text], spellings: [Str]) -> Size? {
   }
 
   names.find_where(name => spellings.has(name))
+}
+
+// A column that has a name or anything in it, and is neither read nor for notes. `rows` begins with
+// the header.
+fn find_stray_column(rows: [List<Text>], layout: Layout) -> Size? {
+  are_notes =
+    rows[0].map(name => name.trim().lower_ascii() is "note" | "notes" | "comment" | "comments")
+  for cells in rows {
+    for place, text in cells.first_items(are_notes.size) {
+      if layout.ignores(place) and not are_notes[place] and not text.is_blank() { return place }
+    }
+  }
+
+  none
+}
+
+// It may hold the dates, and its readings would then be saved under the usual one.
+fn refuse_column(name: Str, place: Size) -> calls.CallError {
+  which: Text = if name.is_empty() {
+    "column {place + 1} has no name"
+  } else {
+    "the column \"{name}\" isn't one that we know"
+  }
+
+  refusal(
+    "The sheet has no \"date\" column, and {which}. If it holds the dates, name it \"date\". Otherwise name it \"notes\", or remove it."
+  )
 }
 
 fn read_line(cells: [Text], layout: Layout, width: Size, usual_date: Date?) -> Content {

@@ -39,6 +39,29 @@ test "a sheet with two inspections side by side, or two kinds of wall, isn't hal
   expect contents(text) fails e and e.message.starts_with("The first line names the {named} more")
 }
 
+test "a sheet with no dates is refused for a column that isn't notes, which is named" {
+  (text, which) = each(
+    (
+      "row,column,wall, Date read\n1,1,1.2,2024-10-01",
+      `the column "Date read" isn't one that we know`,
+    ),
+    ("Volts,row,column,wall,note\n,1,1,1.2,", `the column "Volts" isn't one that we know`),
+    ("\nrow,column,wall,,\n1,1,1.2,,\n1,2,1.2,,x", "column 5 has no name"),
+  )
+  expect contents(text) fails e
+    and e.message
+      == "The sheet has no \"date\" column, and {which}. If it holds the dates, name it \"date\"."
+        + ` Otherwise name it "notes", or remove it.`
+}
+
+test "notes and empty columns are ignored, and so are any others beside a date column" {
+  text = each(
+    ",row,column,Comment,wall, ,NOTES\n,3,12,pit,0.95, ,deep",
+    "row,column,wall,date,Date read,\n3,12,0.95,2027-02-01,2024-10-01,x",
+  )
+  expect contents(text) == [:entry(entry("2027-02-01", 3, 12, 0.95))]
+}
+
 test "a sheet needs a header, and from 1 to 10,000 readings" {
   expect contents("1,1,0.9") fails e and e.message.starts_with("The first line has to name")
   expect contents(each("", "row,column,wall\n")) fails e

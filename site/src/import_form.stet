@@ -47,6 +47,9 @@ pub view ImportDialog(id: Text, on.save: Date, on.close) {
       "Paste from a spreadsheet, or open a CSV file. Its first line names the columns: row, column,"
       " wall in millimeters, and date if that varies. If any line is wrong, nothing is saved."
     </p>
+    <p class="muted">
+      "With no date column, any others have to be named note, notes, comment or comments."
+    </p>
     <form
       on.submit={
         await save(form)
