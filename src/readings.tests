@@ -142,6 +142,21 @@ test "dates under another heading don't give way to the form's date" with scenar
   })
 }
 
+test "a wall that a decimal comma has split isn't saved as its first half" with scenarios {
+  play(() => {
+    portal = set_up()
+    expect import_sheet(portal, "row,column,wall,note\n1,1,0,85") fails e
+      and e.message.starts_with("Line 2: ")
+      and e.message.contains("Write the wall with a point")
+    expect all_saved(portal).is_empty()
+
+    import_sheet(portal, "row,column,wall,note\n1,1,1.0,85\n1,2,1,pit")
+    import_sheet(portal, "row;column;wall;note\n1;3;1;85")
+    import_sheet(portal, "wall,row,column\n1,1,4")
+    expect all_saved(portal) == List.filled_by(4, n => entry("2026-10-01", 1, n + 1, 1.0))
+  })
+}
+
 // ## Through the page
 
 fn enter(tab: BrowserTab, row: Str, column: Str, wall: Str) {
