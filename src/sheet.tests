@@ -174,3 +174,31 @@ test "whatever its heading, a column of dates is used or refused, unless it's ca
     else => expect lines is none
   }
 }
+
+type Micrometers = Int where 0 <= it <= 1_500
+type Extra = note | comments | volts | unnamed | date
+type Extras = List<(Extra, NotePlace)> where it.size <= 3
+
+// The wall comes after the row and the column, since a half of it can't be told from one of those.
+// A line stops at its last cell that isn't empty, as one that's typed does.
+fn typed_sheet(wall: Str, extras: Extras, separator: Str) -> Text {
+  var columns: List<(Text, Text)> = [("row", "3"), ("column", "12"), ("wall", wall)]
+  for (extra, from_end) in extras {
+    name = if extra is :unnamed { "" } else { extra.name }
+    columns.insert(columns.size - from_end, (name, if extra is :date { "2027-02-01" } else { "" }))
+  }
+
+  last = columns.find_last_where(it => not it.1.is_empty()) else never
+  "{columns.map(it => it.0).join(separator)}\n{columns[..=last].map(it => it.1).join(separator)}"
+}
+
+test "a wall that's typed with a decimal comma is read whole, or else refused" (
+  units: Micrometers,
+  extras: Extras,
+) {
+  (wall, separator) = (Millimeters.units(units), each(",", ";", "\t"))
+  with_point = imported(typed_sheet("{wall}", extras, separator))
+  with_comma = imported(typed_sheet("{wall}".replace(".", ","), extras, separator))
+  expect with_comma == if separator == "," { none } else { with_point }
+  if with_point is some(lines) { expect lines == [:entry(entry("2027-02-01", 3, 12, wall))] }
+}
