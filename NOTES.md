@@ -5,7 +5,6 @@
 - **Is the limit for a condenser, or for a whole station?** A plug costs capacity in its own condenser, so each condenser has its own limit, minimum and shutdown date, all set by the station.
 - **How should wear be projected?** The brief doesn't say, so we chose the cautious way (see Wear). Two readings a few days apart can then give an alarming rate. We keep such a rate, and mark it as rough when it rests on under 30 days.
 - **Should a station have a say in who its engineers are?** Any inspector can invite a second address of their own as an engineer, under any name, and then decide for that station. The history shows only names, and a station can't list its engineers. Every admin that ADMIN_EMAIL adds is called "Admin", and an invitation still works after its sender is disabled.
-- **Should an import stop at a column that it doesn't know?** We ignore those, since sheets have notes. So dates under "Date read" give way to the form's date. And in a sheet that's typed with commas, `1,1,1,15` under `row,column,wall,note` is a wall of 1 mm with the note 15.
 - **Should the history say more?** It gives only the number of readings in an import, and leaves out the firm's edits to a condenser's name, size and new wall.
 - **Should one account's changes be capped?** They aren't, and the history is kept for good, in memory. An engineer who records and takes back thousands of plugs over and over could fill the server that all the stations share.
 - **Who says that a tube has been plugged?** We chose the station's engineer, since plugs count against the station's limit. The firm can't record one.

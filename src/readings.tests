@@ -198,6 +198,8 @@ test "an inspector imports a sheet, and sees the day that it's for" with scenari
     portal.read([entry("2026-06-01", 1, 1, 0.9), entry("2027-01-01", 5, 5, 1.0)])
     tab = portal.ivy.open_tab("/condensers/{portal.id}/readings")
     tab.click("Import a sheet")
+    expect tab.has_text(css("dialog"), "have to be named note, notes, comment or comments.")
+    expect tab.has_text(css("dialog"), "write walls with a point")
     tab.add_file("june.csv", "text/csv", "row,column,wall\n1,1,0.9\n2,3,1.02\n2,4,1.1\n")
     tab.drop_files("Sheet", ["june.csv"])
     tab.click("Import")

@@ -47,7 +47,7 @@ pub fn read(text: Str, usual_date: Date?) -> List<SheetLine> {
     if i <= start or is_blank(cells) { continue }
     lines.push(SheetLine {
       number: i + 1,
-      content: read_line(cells, layout, rows[start].size, usual_date),
+      content: read_line(cells, layout, rows[start].size, separator, usual_date),
     })
   }
 
@@ -121,8 +121,20 @@ fn refuse_column(name: Str, place: Size) -> calls.CallError {
   )
 }
 
-fn read_line(cells: [Text], layout: Layout, width: Size, usual_date: Date?) -> Content {
-  // With commas between cells, a wall of 1,15 would otherwise be read as 1.
+fn read_line(
+  cells: [Text],
+  layout: Layout,
+  width: Size,
+  separator: csv.Separator,
+  usual_date: Date?,
+) -> Content {
+  // With commas between cells, a wall of 1,15 would be read as 1 but for these two checks.
+  if separator == ',' and may_be_split(cells, layout, width) {
+    return :unreadable(
+      "A comma may have split its wall. Write the wall with a point, as in 0.85 or 1.0."
+    )
+  }
+
   if cells.size > width { return :unreadable("It has more cells than the first line.") }
 
   row = read_place(cell(cells, layout.row))
@@ -137,6 +149,17 @@ fn read_line(cells: [Text], layout: Layout, width: Size, usual_date: Date?) -> C
 
   :entry(Entry { date, row, column, wall })
 }
+
+// The wall is a whole number, and what would be its decimals are in a column that's ignored.
+fn may_be_split(cells: [Text], layout: Layout, width: Size) -> Bool {
+  next = layout.wall + 1
+  next < width
+    and layout.ignores(next)
+    and is_digits(cell(cells, layout.wall))
+    and is_digits(cell(cells, next))
+}
+
+fn is_digits(text: Str) -> Bool { not text.is_empty() and text.bytes.all(it => it.is_digit()) }
 
 fn cell(cells: [Text], place: Size?) -> Text {
   if place is some(i) and i < cells.size { cells[i].trim() } else { "" }

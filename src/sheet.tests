@@ -24,6 +24,25 @@ test "a line that isn't a reading is never guessed at" {
     is [SheetLine { number: 3, content: :unreadable(_) }]
 }
 
+test "a whole wall is refused just when digits follow it, in a column that's ignored" {
+  split = each(
+    "row,column,wall,note\n3,12,0, 85",
+    "row,column,wall,note\n3,12,0,85,pit",
+    "date,row,column,wall,volts\n2027-02-01,3,12,1,3",
+    "wall,,row,column,date\n1,15,3,12,2027-02-01",
+  )
+  expect contents(split) is [:unreadable(reason)] and reason.contains("Write the wall with a point")
+
+  whole = each(
+    "row,column,wall,note\n3,12,1,",
+    "row,column,wall,note\n3,12,1,8 pits",
+    "row,column,wall,note\n3,12,\"1,0\",85",
+    "row,wall,column,note\n3,1,12,85",
+    "row\tcolumn\twall\tnote\n3\t12\t1\t85",
+  )
+  expect contents(whole) == [:entry(entry("2027-02-01", 3, 12, 1.0))]
+}
+
 test "a reading between two ditto marks isn't taken for a note" {
   expect contents(
     "row\tcolumn\twall\tnote\n1\t1\t1.1\tpitted\n1\t2\t1.0\t\"\n1\t3\t0.4\t\""
@@ -142,14 +161,20 @@ type MoreHeaders = List<Header> where it.size <= 3
 
 // If it did, the portal would be choosing between two columns that say different things.
 test "the order of a sheet's columns makes no difference to what's read" (more: MoreHeaders) {
+  // Between commas, a whole wall is refused before a note that's a number, and not after one.
+  (separator, decimals) = each((",", ".0"), (";", ""))
   var names = List<Text>(), cells = List<Text>()
   for i, header in [Header.row, Header.column, Header.wall][..] + more {
     names.push(header.name)
-    cells.push(if header is :date { "2027-01-0{i + 1}" } else { "{i + 1}" })
+    cells.push(match header {
+      :date => "2027-01-0{i + 1}"
+      :wall | :thickness => "{i + 1}{decimals}"
+      else => "{i + 1}"
+    })
   }
 
-  expect imported("{names.join(",")}\n{cells.join(",")}")
-    == imported("{names.reversed().join(",")}\n{cells.reversed().join(",")}")
+  expect imported("{names.join(separator)}\n{cells.join(separator)}")
+    == imported("{names.reversed().join(separator)}\n{cells.reversed().join(separator)}")
 }
 
 // Only the last reading has a date, so that the whole of its column has to be looked at.

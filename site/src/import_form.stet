@@ -49,6 +49,8 @@ pub view ImportDialog(id: Text, on.save: Date, on.close) {
     </p>
     <p class="muted">
       "With no date column, any others have to be named note, notes, comment or comments."
+      " With commas between cells, write walls with a point, as in 0.85 or 1.0. A line is refused if"
+      " its wall and the next cell are both only digits, and that cell's column is ignored."
     </p>
     <form
       on.submit={
