@@ -1,9 +1,10 @@
 import calls { Edit, Seen }
 import test_tabs { css }
 import server/scenarios
-import ./helpers { at, entry, set_up, usual_terms }
+import ./account { signed_in }
+import ./helpers { Portal, at, entry, set_up, usual_terms }
 import ./main { play }
-import ./people
+import ./people { accept, id_of, send_invitation }
 import ./plugs
 import ./readings
 
@@ -79,5 +80,21 @@ test "the firm can't change the name on an entry, or take it off" with scenarios
     expect portal.ivy.send(Server.people.withdraw(ned.id)) fails e and e.code == "in_use"
     portal.ivy.send(Server.people.set_disabled(ned.id, true))
     expect portal.ivy.send(Server.history.events(portal.id, none))[0].who == "ned"
+  })
+}
+
+test "a station can tell its engineer from a look-alike, even one who has been moved away"
+    with scenarios, test_tabs {
+  play(() => {
+    north = set_up()
+    south = north.neighbor()
+    accept(send_invitation(north.ivy, "ivy2", "ned", north.station_id))
+    Portal { ..north, ned: signed_in("ivy2") }.set_terms(usual_terms())
+    tab = north.ned.open_tab("/condensers/{north.id}/history")
+    expect tab.texts(css(".what")) == ["ned (ivy2@example.com) set the shutdown and limits"]
+
+    north.ivy.send(Server.people.set_station(id_of(north.ivy, "ivy2"), south.station_id))
+    tab.reload()
+    expect tab.texts(css(".what")) == ["ned (ivy2@example.com) set the shutdown and limits"]
   })
 }

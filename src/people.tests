@@ -10,13 +10,21 @@ import ./stations
 
 // Returns someone whom the admin has invited, and their account's id.
 pub fn invited(name: Str, role: Role = :engineer, station_id: Text? = none) -> (TestClient, Text) {
-  (admin, since) = (signed_in("admin"), checkpoint())
-  admin.send(Server.people.invite(name, "{name}@example.com", role, station_id))
-  anonymous().send(Server.reset.set_password(mailed_code(name, since), "a-password"))
+  admin = signed_in("admin")
+  accept(send_invitation(admin, name, name, station_id, role))
   (signed_in(name), id_of(admin, name))
 }
 
-fn id_of(staff: TestClient, name: Str) -> Text {
+// Returns the code in the link that's mailed to `mailbox` at example.com.
+pub fn send_invitation(sender: TestClient, mailbox: Str, name: Str, station_id: Text?, role: Role = :engineer) -> Text {
+  since = checkpoint()
+  sender.send(Server.people.invite(name, "{mailbox}@example.com", role, station_id))
+  mailed_code(mailbox, since)
+}
+
+pub fn accept(code: Str) { anonymous().send(Server.reset.set_password(code, "a-password")) }
+
+pub fn id_of(staff: TestClient, name: Str) -> Text {
   everyone = staff.send(Server.people.list())
   copy (everyone.first_where(it => it.email == "{name}@example.com") else panic("not listed")).id
 }
