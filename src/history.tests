@@ -1,12 +1,15 @@
 import calls { Edit, Seen }
 import test_tabs { css }
 import server/scenarios
+import ../share/terms { Terms }
 import ./account { signed_in }
 import ./helpers { Portal, at, entry, set_up, usual_terms }
 import ./main { play }
 import ./people { accept, id_of, send_invitation }
 import ./plugs
 import ./readings
+import ./roles { Role }
+import ./stations
 
 test "the history says who made each change, and leaves out what changed nothing"
     with scenarios, test_tabs {
@@ -96,5 +99,48 @@ test "a station can tell its engineer from a look-alike, even one who has been m
     north.ivy.send(Server.people.set_station(id_of(north.ivy, "ivy2"), south.station_id))
     tab.reload()
     expect tab.texts(css(".what")) == ["ned (ivy2@example.com) set the shutdown and limits"]
+  })
+}
+
+// What becomes of an account once it has made its entry.
+type Fate = stays | moved | disabled | promoted
+data Author { is_inspector: Bool, fate: Fate }
+type Authors = List<Author> where it.size <= 4
+
+test "each entry shows its account's address, though all share a name, whatever becomes of it" (
+  authors: Authors,
+) with scenarios, test_tabs {
+  set_time_limit(2m)
+  play(() => {
+    (north, admin) = (set_up(), signed_in("admin"))
+    south_id = admin.send(Server.stations.add("Southport"))
+    north.set_terms(usual_terms())
+    var expected: List<Text> = ["ned (ned@example.com)"]
+    for i, author in authors {
+      mailbox: Text = "person{i}"
+      role = if author.is_inspector { Role.inspector } else { Role.engineer }
+      accept(send_invitation(admin, mailbox, "ned", north.station_id, role))
+      acting = Portal { ..north, ivy: signed_in(mailbox), ned: signed_in(mailbox) }
+      if author.is_inspector {
+        acting.read([entry("2027-01-01", 1, i + 1, 1.0)])
+      } else {
+        acting.set_terms(Terms { ..usual_terms(), plug_limit: 10 + i })
+      }
+
+      expected.insert(0, "ned ({mailbox}@example.com)")
+      id = id_of(admin, mailbox)
+      match author.fate {
+        :stays => {}
+        :moved => {
+          admin.send(Server.people.set_role(id, :engineer))
+          admin.send(Server.people.set_station(id, south_id))
+        }
+        :disabled => admin.send(Server.people.set_disabled(id, true))
+        :promoted => admin.send(Server.people.set_role(id, :admin))
+      }
+    }
+
+    shown = north.ned.open_tab("/condensers/{north.id}/history").texts(css(".what"))
+    expect shown.map(line => line.words().list()[..2].join(" ")) == expected
   })
 }
