@@ -16,13 +16,21 @@ pub fn invited(name: Str, role: Role = :engineer, station_id: Text? = none) -> (
 }
 
 // Returns the code in the link that's mailed to `mailbox` at example.com.
-pub fn send_invitation(sender: TestClient, mailbox: Str, name: Str, station_id: Text?, role: Role = :engineer) -> Text {
+pub fn send_invitation(
+  sender: TestClient,
+  mailbox: Str,
+  name: Str,
+  station_id: Text?,
+  role: Role = :engineer,
+) -> Text {
   since = checkpoint()
   sender.send(Server.people.invite(name, "{mailbox}@example.com", role, station_id))
   mailed_code(mailbox, since)
 }
 
-pub fn accept(code: Str) { anonymous().send(Server.reset.set_password(code, "a-password")) }
+pub fn accept(code: Str) {
+  anonymous().send(Server.reset.set_password(code, "a-password"))
+}
 
 pub fn id_of(staff: TestClient, name: Str) -> Text {
   everyone = staff.send(Server.people.list())

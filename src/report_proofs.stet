@@ -49,8 +49,8 @@ pub proof fn one_reading_is_never_projected(
   }
 }
 
-// A tube is left to wait on readings that say next to nothing. One that has no plug and isn't at risk
-// waits if its readings are good enough, and otherwise has to be read again.
+// A tube is left to wait on readings that say next to nothing. One that has no plug and isn't at
+// risk waits if its readings are good enough, and otherwise has to be read again.
 pub proof fn no_tube_waits_on_weak_evidence(
   readings: Map<Position, List<Reading>>,
   plan: Plan,

@@ -24,7 +24,9 @@ pub view Advice(report: Report, shortlist: Shortlist, design: Design) {
 }
 
 pub view ReadAgainCount(tally: Tally) {
-  if tally.unknown > 0 { <p class="read-again">"{tubes(tally.unknown)} must be read again."</p> }
+  if tally.unknown > 0 {
+    <p class="read-again">"{tubes(tally.unknown)} must be read again."</p>
+  }
 }
 
 fn tubes(count: Int) -> Text { count.with_noun("tube", "tubes") }
