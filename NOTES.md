@@ -19,7 +19,7 @@
 5. Only the firm enters, corrects or removes readings.
 6. Only a station's own engineers set its terms, approve its tubes and record its plugs.
 7. Nobody approves from a list that has changed since they saw it, and what's approved is what they chose.
-8. Every change to a condenser's readings, terms or plugs goes in its history, under the name of whoever made it, and nobody can rewrite that.
+8. Every change to a condenser's readings, terms or plugs goes in its history, under the name and address of whoever made it, and nobody can rewrite that.
 9. An approval only goes when the engineer withdraws it or the tube is plugged, and a plug only when they take it back.
 10. A condenser's readings, terms, plugs and history belong to that condenser's station.
 11. The headline, the tube sheet and the lists agree on which tubes to plug now, and which are left over.

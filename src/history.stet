@@ -1,10 +1,11 @@
 // Who changed a condenser's readings, terms or plugs, and when.
-import server/backend { Tx, User }
+import server/backend { Request, Tx, User }
+import server/members { Members }
 import server/private_rows { Private }
 import ../share/change { Change }
 import ./access { Caller, Condenser }
 import ./account
-import ./state { State }
+import ./state { database, State }
 
 // `State.rules` refuses a change that doesn't call this.
 pub fn record(edit db: State, tx: Tx, found: Condenser, take change: Change) {
@@ -31,12 +32,21 @@ pub spec fn added(db: State, before: State, id: Text) -> Change? {
   state.opened(db.history.row((id, before.history.count_under(id) + 1)))?.change
 }
 
-pub data Event { key number: Int, at: Moment, who: Text, change: Change }
+pub data Event { key number: Int, at: Moment, who: Text, email: Text, change: Change }
 
 const page_size = 30
 
 // Gives a page of the events before that number, newest first. The oldest is number 1.
-export query events(user: User, db: State, id: Text, before: Int?) -> List<Event> {
+// The accounts aren't in `State`, and an export that takes that can't read them.
+export query events(user: User, request: Request, id: Text, before: Int?) -> List<Event> {
+  // So what privacy.stet proves of `events_in` is true of the reply.
+  claim if succeeds { events_in(user, _, _, id, before) returned result }
+
+  accounts = database.members()
+  database.read(request, db => events_in(user, db, accounts, id, before))
+}
+
+pub fn events_in(user: User, db: State, accounts: Members, id: Text, before: Int?) -> List<Event> {
   found = access.to_see(db, Caller(user), id)
   end = db.history.count_under(id) + 1
   start = (before else end).clamp(1, end)
@@ -44,7 +54,8 @@ export query events(user: User, db: State, id: Text, before: Int?) -> List<Event
   for number in reverse max(1, start - page_size)..start {
     saved = found.event(db, number) else panic("events are numbered with no gaps")
     who = account.name_of(db, saved.user_id)
-    page.push(Event { number, at: saved.at, who, change: saved.change })
+    author = accounts.get(saved.user_id) else panic("only unused accounts are removed")
+    page.push(Event { number, at: saved.at, who, email: author.name, change: saved.change })
   }
 
   page

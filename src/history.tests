@@ -1,6 +1,6 @@
 import calls { Edit, Seen }
 import test_tabs { css }
-import server/scenarios
+import server/scenarios { becomes_true }
 import ../share/terms { Terms }
 import ./account { signed_in }
 import ./helpers { Portal, at, entry, set_up, usual_terms }
@@ -33,16 +33,25 @@ test "the history says who made each change, and leaves out what changed nothing
     ned.send(Server.plugs.release(id, :plugged, [at(5, 6)]))
 
     expect ned.open_tab("/condensers/{id}/history").texts(css(".history li > div")) == [
-      "ned took back the plugging of 1 tube R5 C6",
-      "ned recorded the plugging of 1 tube R5 C6",
-      "ned withdrew the approval of 1 tube R3 C4",
-      "ned approved 2 tubes R3 C4 · R5 C6",
-      "ivy removed 1 reading R1 C2: 0.800 mm on Jan 1, 2027",
-      "ivy corrected a reading of 0.900 mm R1 C2: 0.800 mm on Jan 1, 2027",
-      "ned set the shutdown and limits Shutdown Jan 1, 2028 · minimum 0.700 mm · limit 3",
-      "ivy imported 2 readings",
-      "ivy entered a reading R1 C2: 0.900 mm on Jan 1, 2027",
+      "ned (ned@example.com) took back the plugging of 1 tube R5 C6",
+      "ned (ned@example.com) recorded the plugging of 1 tube R5 C6",
+      "ned (ned@example.com) withdrew the approval of 1 tube R3 C4",
+      "ned (ned@example.com) approved 2 tubes R3 C4 · R5 C6",
+      "ivy (ivy@example.com) removed 1 reading R1 C2: 0.800 mm on Jan 1, 2027",
+      "ivy (ivy@example.com) corrected a reading of 0.900 mm R1 C2: 0.800 mm on Jan 1, 2027",
+      "ned (ned@example.com) set the shutdown and limits Shutdown Jan 1, 2028 · minimum 0.700 mm · limit 3",
+      "ivy (ivy@example.com) imported 2 readings",
+      "ivy (ivy@example.com) entered a reading R1 C2: 0.900 mm on Jan 1, 2027",
     ]
+  })
+}
+
+test "an open history follows other people's changes" with scenarios, test_tabs {
+  play(() => {
+    portal = set_up()
+    tab = portal.ned.open_tab("/condensers/{portal.id}/history")
+    portal.read([entry("2027-01-01", 1, 1, 1.0)])
+    expect becomes_true(15s, () => tab.count(css(".history li")) == 1)
   })
 }
 
@@ -72,8 +81,8 @@ test "a reading that's named twice isn't recorded as two removals" with scenario
   })
 }
 
-// An entry saves an account's id, and the name is looked up when it's shown.
-test "the firm can't change the name on an entry, or take it off" with scenarios {
+// An entry saves an account's id, and the rest is looked up when it's shown.
+test "the firm can't change the name or the address on an entry, or take them off" with scenarios {
   play(() => {
     portal = set_up()
     portal.set_terms(usual_terms())
@@ -82,7 +91,8 @@ test "the firm can't change the name on an entry, or take it off" with scenarios
     expect portal.ivy.send(renaming) fails e and e.code == "taken"
     expect portal.ivy.send(Server.people.withdraw(ned.id)) fails e and e.code == "in_use"
     portal.ivy.send(Server.people.set_disabled(ned.id, true))
-    expect portal.ivy.send(Server.history.events(portal.id, none))[0].who == "ned"
+    shown = portal.ivy.send(Server.history.events(portal.id, none))[0]
+    expect shown.who == "ned" and shown.email == "ned@example.com"
   })
 }
 

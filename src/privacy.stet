@@ -3,6 +3,7 @@ import calls { CallError, Edit, Seen }
 import error
 import time { Date }
 import server/backend { Now, Tx, User }
+import server/members { Members }
 import server/private_rows { Private }
 import ../share/condenser { Design, Line, Position, Wall }
 import ../share/entry { Entry }
@@ -17,7 +18,8 @@ import ./readings
 import ./reports
 import ./state { State }
 
-// Every query about one condenser. Add a case for each new one.
+// Every query about one condenser. Add a case for each new one. `history.events` uses ports, so it
+// claims to return what `events_in` does, and that's asked here.
 pub type Query = heading | latest | what_if(Terms) | tube(Line, Line) | log(Date?) | events(Int?)
 
 type Reply =
@@ -30,14 +32,15 @@ type Reply =
   | refused(CallError)
   | failed(error.Error)
 
-fn ask(user: User, db: State, now: Now, id: Text, query: Query) -> Reply fails nothing {
+fn ask(user: User, db: State, accounts: Members, now: Now, id: Text, query: Query) -> Reply
+    fails nothing {
   match query {
     :heading => Reply.heading(condensers.heading(user, db, now, id))
     :latest => Reply.latest(reports.latest(user, db, now, id))
     :what_if(terms) => Reply.what_if(reports.what_if(user, db, now, id, terms))
     :tube(row, column) => Reply.tube(reports.tube(user, db, now, id, row, column))
     :log(date) => Reply.log(readings.log(user, db, id, date))
-    :events(before) => Reply.events(history.events(user, db, id, before))
+    :events(before) => Reply.events(history.events_in(user, db, accounts, id, before))
   } catch failure {
     match failure {
       CallError(refusal) => Reply.refused(refusal)
@@ -89,6 +92,7 @@ fn no_such_condenser() -> CallError { calls.not_found("There's no such condenser
 pub fn outsider_is_told_nothing(
   user: User,
   db: State,
+  accounts: Members,
   now: Now,
   id: Text,
   query: Query,
@@ -96,7 +100,7 @@ pub fn outsider_is_told_nothing(
   claim result
 
   if not is_outsider(db, user.id, user.role, id) { return proof_only(true) }
-  reply = ask(user, db, now, id, query)
+  reply = ask(user, db, accounts, now, id, query)
   expected = Reply.refused(no_such_condenser())
   proof_only(identical(reply, expected))
 }
@@ -129,6 +133,7 @@ pub fn outsider_is_refused_every_change(
 pub fn hidden_plan_changes_no_reply(
   user: User,
   edit db: State,
+  accounts: Members,
   now: Now,
   id: Text,
   query: Query,
@@ -138,8 +143,8 @@ pub fn hidden_plan_changes_no_reply(
   claim result
 
   if not is_outsider(db, user.id, user.role, hidden_id) { return proof_only(true) }
-  before = ask(user, db, now, id, query)
+  before = ask(user, db, accounts, now, id, query)
   if plan is some(it) { db.plans.put(hidden_id, it) } else { db.plans.remove(hidden_id) }
-  after = ask(user, db, now, id, query)
+  after = ask(user, db, accounts, now, id, query)
   proof_only(identical(before, after))
 }

@@ -35,7 +35,12 @@ view EventRow(happened: Event) {
   <li>
     <Avatar name={happened.who}/>
     <div>
-      <span class="what"><strong>{happened.who}</strong>" {@words.action}"</span>
+      <span class="what">
+        // Anyone can be given any name, so it's kept from rearranging the address beside it.
+        <strong><bdi>{happened.who}</bdi></strong>
+        <span class="muted">" ({happened.email})"</span>
+        " {@words.action}"
+      </span>
       if @words.details.size > 12 {
         <details><summary>"Show them"</summary><small>{@words.details.join(" · ")}</small></details>
       } else if not @words.details.is_empty() {
