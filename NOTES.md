@@ -25,11 +25,14 @@
 11. The headline, the tube sheet and the lists agree on which tubes to plug now, and which are left over.
 12. No tube is said to wait on readings that are too close or too old.
 13. Weak evidence never takes a tube at risk off the lists.
+14. An engineer learns nothing about another station's engineers.
 
 ## Other rules
 ### People
 - Nobody joins by themselves. The firm invites them.
 - An **engineer** belongs to one station, or to none until the firm chooses one. They see everything about its condensers, and do what rule 6 says.
+- An engineer can list their own station's engineers, with each one's name, address, and whether they're invited, active or disabled. Someone who is disabled before accepting is shown as disabled. They can change nothing there.
+- An entry in the history keeps its name and address, even once that engineer has moved to another station.
 - An **inspector** works for the firm. They see every station, add stations and condensers, look after readings, and invite, move and disable engineers.
 - An **admin** is an inspector who also invites the firm's own people and gives out roles.
 

@@ -38,6 +38,7 @@ These rest on Stet's store and sign-in working as their authors say. They're abo
 | No mutation lets anyone but the firm change readings, or anyone but a station's own engineers change its terms and plugs | src/state.stet | Giving out roles and stations. The firm does that, so it could make one of its own people an engineer |
 | Each such change adds to the condenser's history, under the account that made it, and nothing rewrites that. An entry gives the very readings that were entered, corrected or removed | src/state.stet, src/readings.stet | The name and address that are shown for an account, and the count in an import's entry |
 | A condenser's readings, plan and history are filed under its station. A station's rows can only be opened through one function, which admits just the firm and that station's engineers | src/state.stet, src/access.stet, src/main.stet | |
+| The accounts that are picked for an engineer's list are just those of their own station, and none if they have no station | src/access.stet | The names, addresses and statuses that are shown for them, and that no other reply gives away another station's engineers |
 | A query or a mutation about another station's condenser gets the same refusal as for one that doesn't exist. That condenser's terms and plugs make no difference to a query about your own | src/privacy.stet, for the exports that it lists | That the overview gives nothing away, and that no count depends on another station's readings, history or condensers. Nothing checks how long a reply takes |
 
 Three more things are checked at run time:

@@ -46,6 +46,25 @@ pub fn station(db: State, caller: Caller, id: Str) -> Station {
   unlock(db.stations.get(id) else fail missing, reader)
 }
 
+// The ids of the engineers at the caller's own station, including the caller.
+pub fn colleagues(db: State, caller: Caller) -> List<Text> {
+  claim every id: Text {
+    result.has(id) == (db.engineers.row(caller.id) is some(own) and db.engineers.row(id) == own)
+  }
+
+  station_id = db.engineers.get(caller.id) else return []
+  var ids = List<Text>()
+  for row in db.engineers.all() {
+    invariant every id: Text {
+      ids.has(id) == (_rest.rows_left().get(id) is none and db.engineers.row(id) == station_id)
+    }
+
+    if row.value() == station_id { ids.push(row.key()) }
+  }
+
+  ids
+}
+
 fn unlock<T: Owned + Copy>(stored: Private<T>, reader: Reader) -> T {
   stored.read(reader) else panic("a row belongs to the station that it's filed under")
 }

@@ -6,6 +6,7 @@ import ./account
 import ./account_mail
 import ./stations
 import ./condensers
+import ./engineers
 import ./history
 import ./people
 import ./planning
@@ -26,6 +27,7 @@ pub fn config() -> http.Config {
 pub fn add(edit router: backend.Router) {
   account.add_routes(edit router)
   condensers.add_routes(edit router)
+  engineers.add_routes(edit router)
   history.add_routes(edit router)
   people.add_routes(edit router)
   reports.add_routes(edit router)

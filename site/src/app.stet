@@ -4,6 +4,7 @@ import calls { CallError }
 import site
 import ./layout { Entrance, Layout }
 import ./account_screen
+import ./engineers_screen
 import ./history_screen
 import ./overview_screen
 import ./people_screen

@@ -53,6 +53,10 @@ pub view Shell(children: view()) in Layout {
           <a href="/people" aria-current={if router.segments() == ["people"] { "page" }}>
             <Icon name={icons.users}/>"People"
           </a>
+        } else {
+          <a href="/engineers" aria-current={if router.segments() == ["engineers"] { "page" }}>
+            <Icon name={icons.users}/>"Engineers"
+          </a>
         }
       </nav>
       <div class="row">
