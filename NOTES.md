@@ -4,7 +4,6 @@
 - **Which is right when a later reading is thicker?** A probe can miss a pit, so we believe the thinner one, for the wear as well as the wall. Walls of 1.1, 0.75 and 1.1 mm, a year apart, give 0.175 mm a year. Believing the latest would give no wear, and let that tube wait. The cost is that a reading which is wrongly thin can take a plug, until the firm corrects it.
 - **Is the limit for a condenser, or for a whole station?** A plug costs capacity in its own condenser, so each condenser has its own limit, minimum and shutdown date, all set by the station.
 - **How should wear be projected?** The brief doesn't say, so we chose the cautious way (see Wear). Two readings a few days apart can then give an alarming rate. We keep such a rate, and mark it as rough when it rests on under 30 days.
-- **Should a station have a say in who its engineers are?** Any inspector can invite a second address of their own as an engineer, under any name, and then decide for that station. The history shows only names, and a station can't list its engineers. Every admin that ADMIN_EMAIL adds is called "Admin", and an invitation still works after its sender is disabled.
 - **Should the history say more?** It gives only the number of readings in an import, and leaves out the firm's edits to a condenser's name, size and new wall.
 - **Should one account's changes be capped?** They aren't, and the history is kept for good, in memory. An engineer who records and takes back thousands of plugs over and over could fill the server that all the stations share.
 - **Who says that a tube has been plugged?** We chose the station's engineer, since plugs count against the station's limit. The firm can't record one.
@@ -35,6 +34,7 @@
 - An entry in the history keeps its name and address, even once that engineer has moved to another station.
 - An **inspector** works for the firm. They see every station, add stations and condensers, look after readings, and invite, move and disable engineers.
 - An **admin** is an inspector who also invites the firm's own people and gives out roles.
+- An unused invitation is withdrawn when whoever last sent it is disabled or given a lower role. Undoing that doesn't bring it back, but the address can be invited afresh. One that was last sent before the portal recorded senders stays as it is.
 
 ### Stations and condensers
 - No two stations share a name, and nor do two condensers at one station.

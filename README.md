@@ -18,6 +18,7 @@ Admins can demote or disable each other. `stet test --scripts` runs the tests, a
 ## Limits
 - A sheet with no "date" column may only have the row, the column, the wall, and notes that are headed "note", "notes", "comment" or "comments", in any case. Notes are never read, even if they're dates.
 - In a sheet that's separated by commas, write walls with a point. A line is refused if its wall is only digits, and so is the next cell, in a column that's ignored. That can't catch a decimal comma just before the row or the column, so `0,85,1,1` under `wall,row,column,note` is a wall of 0 mm in row 85.
+- The firm is trusted with accounts. It chooses a station's engineers and their names, and could make one of its own people an engineer. The station can see that, by the addresses in its history and its list of engineers, but can't prevent it.
 
 ## What's proved
 These rest on Stet's store and sign-in working as their authors say. They're about calls that return, so none says that the server can't panic or run out of memory.
@@ -41,12 +42,13 @@ These rest on Stet's store and sign-in working as their authors say. They're abo
 | The accounts that are picked for an engineer's list are just those of their own station, and none if they have no station | src/access.stet | The names, addresses and statuses that are shown for them, and that no other reply gives away another station's engineers |
 | A query or a mutation about another station's condenser gets the same refusal as for one that doesn't exist. That condenser's terms and plugs make no difference to a query about your own | src/privacy.stet, for the exports that it lists | That the overview gives nothing away, and that no count depends on another station's readings, history or condensers. Nothing checks how long a reply takes |
 
-Three more things are checked at run time:
+Four more things are checked at run time:
 - Only the firm can set someone else's name. That's checked at each change.
+- Only the firm records an invitation, and only under its sender's account. That's checked at each change.
 - A tube's saved readings are in order, with at most one a day. That's checked as they're saved.
 - A new release doesn't start if the rows that it finds are filed under the wrong station.
 
-Everything else is only tested, including accounts and the page. Generated readings are compared with a plain model of the report, and generated approvals, plugs and crashes with one of the plan. Generated sheets have to be read whole or not at all, whatever their notes, the heading of their dates or the commas in their walls. test/largest.py ranks 10,000 suspect tubes in the built server, and approves, plugs and removes 90,000 at once.
+Everything else is only tested, including accounts and the page. Generated readings are compared with a plain model of the report, and generated approvals, plugs and crashes with one of the plan. Generated invitations and changes of rights are compared with a model of which links work. Generated sheets have to be read whole or not at all, whatever their notes, the heading of their dates or the commas in their walls. test/largest.py ranks 10,000 suspect tubes in the built server, and approves, plugs and removes 90,000 at once.
 
 ## Finding your way
 - share/ has what both sides use, including the sums for wear.

@@ -1,11 +1,13 @@
 // What becomes of an invitation when its sender loses their rights.
-import server/scenarios { TestClient, kill, start }
+import tasks
+import server/scenarios { TestClient, anonymous, kill, start, wait }
 import ./account { signed_in }
 import ./helpers { set_up }
 import ./main { play }
 import ./people { accept, id_of, invited, send_invitation }
 import ./roles { Role }
 import ./stations
+import ./reset
 
 test "an unused invitation goes when its last sender is disabled or demoted" with scenarios {
   play(() => {
@@ -29,6 +31,44 @@ test "an unused invitation goes when its last sender is disabled or demoted" wit
     for name in ["a", "b", "c"] {
       expect signed_in(name).send(Server.stations.list()).map(it => it.name) == ["Northfleet"]
     }
+  })
+}
+
+test "an invitation goes with its sender, whatever its role, and even if it's disabled"
+    with scenarios {
+  play(() => {
+    ((ada, ada_id), admin) = (invited("ada", :admin), signed_in("admin"))
+    code = send_invitation(ada, "bo", "bo", none, each(Role.all))
+    if each(false, true) {
+      admin.send(Server.people.set_disabled(id_of(admin, "bo"), true))
+    }
+
+    admin.send(
+      each(Server.people.set_disabled(ada_id, true), Server.people.set_role(ada_id, :inspector))
+    )
+    expect accept(code) fails e and e.kind is :invalid
+    expect admin.send(Server.people.list()).map(it => it.name).sorted() == ["Admin", "ada"]
+  })
+}
+
+test "no invitation is left unused if it's sent or accepted just as its sender is disabled"
+    with scenarios {
+  play(() => {
+    ((ivy, ivy_id), admin) = (invited("ivy", :inspector), signed_in("admin"))
+    code = send_invitation(ivy, "a", "a", none)
+    delay = each(0ms, 2ms, 20ms, 1s)
+    replies = tasks.map_index(3, i => match i {
+      0 => {
+        wait(delay)
+        admin.post_call(Server.people.set_disabled(ivy_id, true))
+      }
+      1 => anonymous().post_call(Server.reset.set_password(code, "a-password"))
+      else => ivy.post_call(Server.people.invite("b", "b@example.com", :engineer, none))
+    })
+
+    everyone = admin.send(Server.people.list())
+    expect replies[0].status() < 300 and not everyone.any(it => it.is_invited)
+    expect everyone.any(it => it.name == "a") == (replies[1].status() < 300)
   })
 }
 

@@ -84,6 +84,7 @@ Invitation is backend.Change {
     member = password_reset.invite(edit tx, @email, members.as_staff(staff), database)
     members.set_role(edit tx, member.id, @role.rank(), members.as_staff(staff), database)
     db.names.put(member.id, @name)
+    db.inviters.put(member.id, staff.id)
     db.engineers.remove(member.id)
     if @role is :engineer and @station_id is some(station_id) {
       place(edit db, member.id, station_id)
@@ -107,28 +108,45 @@ export mutation set_station(_: Staff, edit db: State, edit tx: Tx, id: Text, sta
 
 // Removes someone who hasn't accepted, which ends their link and frees their address.
 export mutation withdraw(staff: Staff, edit db: State, edit tx: Tx, id: Text) {
+  remove_invitee(staff, edit db, edit tx, id)
+}
+
+fn remove_invitee(staff: Staff, edit db: State, edit tx: Tx, id: Str) {
   members.withdraw_invitation(edit tx, id, members.as_staff(staff), database)
   db.names.remove(id)
   db.engineers.remove(id)
+  db.inviters.remove(id)
+}
+
+// Otherwise someone could keep a way in, by inviting a second address of their own.
+fn withdraw_sent_by(staff: Staff, edit db: State, edit tx: Tx, sender_id: Str) {
+  for id in db.inviters.all().keys() {
+    if db.inviters.get(id) == sender_id and tx.members.get(id)?.invited == true {
+      remove_invitee(staff, edit db, edit tx, id)
+    }
+  }
 }
 
 // Someone who joins the firm leaves their station, and doesn't get it back if they're demoted.
 export mutation set_role(staff: Staff, edit db: State, edit tx: Tx, id: Text, role: Role) {
   roles.check_at_least(staff.role, :admin)
+  is_lowered = tx.members.get(id) is some(member) and role.rank() < member.role
   members.set_role(edit tx, id, role.rank(), members.as_staff(staff), database)
+  if is_lowered { withdraw_sent_by(staff, edit db, edit tx, id) }
   if role is not :engineer { db.engineers.remove(id) }
 }
 
 // For someone who has left. They're signed out and can't sign in, and their rows stay.
 export mutation set_disabled(
   staff: Staff,
-  edit _db: State,
+  edit db: State,
   edit tx: Tx,
   id: Text,
   is_disabled: Bool,
 ) {
   if is_disabled {
     members.disable(edit tx, id, members.as_staff(staff), database)
+    withdraw_sent_by(staff, edit db, edit tx, id)
   } else {
     members.enable(edit tx, id, members.as_staff(staff), database)
   }

@@ -31,8 +31,11 @@ pub CondenserIndexes is store.Indexes<Text, Private<Condenser>> {
 
 // A private row's owner is the id of its station, and only access.stet can look inside one.
 pub type State {
-  pub names: store.Table<Text, Name> = store.Table(),  // by user id
+  pub names: store.Table<Text, Name> = store.Table(),      // by user id
   pub engineers: store.Table<Text, Text> = store.Table(),  // each one's station, by user id
+
+  // Who last invited each account, by user id. The oldest accounts have no row.
+  pub inviters: store.Table<Text, Text> = store.Table(),
   pub stations: store.Table<Text, Private<Station>> = store.Table(),  // by id
   pub condensers: store.Table<Text, Private<Condenser>, store.InMemory, CondenserIndexes> =
     store.Table(),
@@ -65,7 +68,7 @@ pub State is saved_state.Stored {
 
   // This runs after every change. If a rule is broken, nothing is saved.
   fn rules(before: State, after: State, edit tx: saved_state.Tx) {
-    State { names, engineers, stations, condensers, plans, tubes, history } = after
+    State { names, engineers, inviters, stations, condensers, plans, tubes, history } = after
     is_firm = roles.works_for_firm(tx.role)
 
     only_own_name = names.all_changes(before.names, (member_id, _, _) => member_id == tx.user_id)
@@ -74,6 +77,12 @@ pub State is saved_state.Stored {
     same_engineers = engineers.all_changes(before.engineers, (_, _, _) => false)
     kept_engineers = tx.keeps_rule("only the firm moves engineers", is_firm or same_engineers)
     proved require kept_engineers
+
+    own_invitations = inviters.all_changes(
+      before.inviters,
+      (_, _, now) => is_firm and (now is none or now == tx.user_id),
+    )
+    tx.guard_rule("only the firm invites, and under its sender's account", own_invitations)
 
     same_stations = stations.all_changes(before.stations, (_, _, _) => false)
     kept_stations = tx.keeps_rule("only the firm changes stations", is_firm or same_stations)

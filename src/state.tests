@@ -68,6 +68,16 @@ test "only the firm moves engineers" {
   expect is_allowed(who, db => db.engineers.put("ned", "south")) == (who == "ivy")
 }
 
+test "only the firm invites, and under its sender's account" {
+  (who, sender) = (each("ivy", "ned"), each("ivy", "ned"))
+  expect is_allowed(who, db => db.inviters.put("sue", sender)) == (who == "ivy" and sender == "ivy")
+
+  var before = sample_state()
+  before.inviters.put("sue", sender)
+  expect (broken_rule(who, before: before, db => db.inviters.remove("sue")) is none)
+    == (who == "ivy")
+}
+
 test "only the firm changes condensers" {
   who = each("ivy", "ned")
   expect is_allowed(who, db => db.condensers.put("new", Private("north", unit))) == (who == "ivy")
