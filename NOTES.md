@@ -1,14 +1,7 @@
 # Notes
 
 ## Open questions
-- **Which is right when a later reading is thicker?** A probe can miss a pit, so we believe the thinner one, for the wear as well as the wall. Walls of 1.1, 0.75 and 1.1 mm, a year apart, give 0.175 mm a year. Believing the latest would give no wear, and let that tube wait. The cost is that a reading which is wrongly thin can take a plug, until the firm corrects it.
-- **Is the limit for a condenser, or for a whole station?** A plug costs capacity in its own condenser, so each condenser has its own limit, minimum and shutdown date, all set by the station.
-- **How should wear be projected?** The brief doesn't say, so we chose the cautious way (see Wear). Two readings a few days apart can then give an alarming rate. We keep such a rate, and mark it as rough when it rests on under 30 days.
-- **Should the history say more?** It gives only the number of readings in an import, and leaves out the firm's edits to a condenser's name, size and new wall.
-- **Should one account's changes be capped?** They aren't, and the history is kept for good, in memory. An engineer who records and takes back thousands of plugs over and over could fill the server that all the stations share.
-- **Who says that a tube has been plugged?** We chose the station's engineer, since plugs count against the station's limit. The firm can't record one.
-- **What if a tube is replaced?** The brief doesn't cover that. Its old readings would still count, so the firm has to remove them, or add a retubed condenser as a new one.
-- **What if the firm corrects a condenser, and the station's terms no longer fit it?** The firm can't change the terms, so we refuse the correction until the station has lowered its minimum or its limit.
+There are none.
 
 ## Rules that always hold
 1. A condenser's plugged and approved tubes together never exceed the limit that its station set.
@@ -31,7 +24,6 @@
 - Nobody joins by themselves. The firm invites them.
 - An **engineer** belongs to one station, or to none until the firm chooses one. They see everything about its condensers, and do what rule 6 says.
 - An engineer can list their own station's engineers, with each one's name, address, and whether they're invited, active or disabled. Someone who is disabled before accepting is shown as disabled. They can change nothing there.
-- An entry in the history keeps its name and address, even once that engineer has moved to another station.
 - An **inspector** works for the firm. They see every station, add stations and condensers, look after readings, and invite, move and disable engineers.
 - An **admin** is an inspector who also invites the firm's own people and gives out roles.
 - An unused invitation is withdrawn when whoever last sent it is disabled or given a lower role. Undoing that doesn't bring it back, but the address can be invited afresh. One that was last sent before the portal recorded senders stays as it is.
@@ -44,6 +36,7 @@
 - Walls are in millimeters, to three decimals. Rows and columns count from 1, up to 300.
 - A tube has at most one reading a day. The same reading sent twice is kept once, and a different one for that day is refused.
 - A reading is refused if it's outside the tube sheet, dated in the future or before 1950, or over a quarter thicker than a new tube.
+- If a tube is replaced, its old readings still count until the firm removes them.
 - An imported sheet has up to 10,000 readings, and is saved whole or not at all. Its dates are written as 2026-10-31.
 - A sheet has one column each for the row, the column and the wall, and at most one for the date. "Thickness" means the wall too.
 - A sheet with a "date" column may have any others, which are ignored. One without is refused for any column but notes, even one that has a name and nothing in it, or the reverse. A column with neither doesn't count.
@@ -52,15 +45,21 @@
 ### Wear
 - A tube's wear rate is the fastest loss from any earlier reading to the day of its latest one. The wall of a new tube never counts as a reading.
 - Walls don't grow back. So a projection starts from the thinnest reading, on the day of the latest, and a rate is never below zero. The loss since a reading is down to the thinnest if that came later, and otherwise down to the latest.
+- So the thinner reading is believed, until the firm corrects it. Walls of 1.1, 0.75 and 1.1 mm, a year apart, give 0.175 mm a year.
+- A rate that rests on under 30 days is kept, however alarming, and is marked as rough.
 - A tube is at risk if its wall is below the minimum already, or is projected to be on the day of the shutdown. Exactly the minimum is enough.
 - A tube that isn't at risk can wait only if its first and latest readings are at least 90 days apart, and the day that it's judged on is at most 2,190 days after the latest.
 - Any other that isn't at risk, plugged or approved is "Read again", and can't be approved. The plan lists those, thinnest first, each with the first reason that applies: "One reading", "Readings too close" or "Last read too long ago". The plan and the overview count them.
 - Tubes that are already too thin rank first, thinnest first. The rest rank by the day that they become too thin, then by their wall at the shutdown, then by row and column.
 
 ### Terms and plugs
-- The terms are the shutdown date, the minimum wall and the plug limit.
+- The terms are the shutdown date, the minimum wall and the plug limit. Each condenser has its own.
 - A shutdown can be set from today to ten years ahead. Once it has passed, tubes are judged as of today, and none can be approved until there's a new date. Days change at midnight UTC.
-- The minimum has to be below a new tube's wall, and the limit can't be more than the condenser's tubes. So the firm can't change a condenser past either until the station has lowered it.
+- The minimum has to be below a new tube's wall, and the limit can't be more than the condenser's tubes. So an edit to a condenser that the terms wouldn't fit is refused until the station has lowered them.
 - The limit can't be lowered below the tubes that are plugged or approved.
 - The engineer may approve any tubes at risk that fit the limit, and not only those that are offered. An approval stands until it's withdrawn or the tube is plugged.
-- Any tube can be recorded as plugged, such as one that leaked, if it fits the limit. Such a record can be taken back.
+- Any tube can be recorded as plugged, such as one that leaked, if it fits the limit. Such a record can be taken back. The station records plugs, and the firm can't.
+
+### History
+- An entry shows its account's name and address, even once that engineer has moved to another station.
+- An import's entry gives only the number of readings. Edits to a condenser's name, size and new wall aren't recorded.
