@@ -39,7 +39,7 @@ There are none.
 - If a tube is replaced, its old readings still count until the firm removes them.
 - An imported sheet has up to 10,000 readings, and is saved whole or not at all. Its dates are written as 2026-10-31.
 - A sheet has one column each for the row, the column and the wall, and at most one for the date. "Thickness" means the wall too.
-- A sheet with a "date" column may have any others, which are ignored. One without is refused for any column but notes, even one that has a name and nothing in it, or the reverse. A column with neither doesn't count.
+- A sheet with a "date" column may have any others, which are ignored. One without may only have notes besides, as README.md says. A column counts if it has a name or anything in it, and the refusal names it.
 - A sheet is refused if a quoted cell of several lines seems to have a row and a column in it, as happens between two ditto marks.
 
 ### Wear
@@ -48,7 +48,7 @@ There are none.
 - So the thinner reading is believed, until the firm corrects it. Walls of 1.1, 0.75 and 1.1 mm, a year apart, give 0.175 mm a year.
 - A rate that rests on under 30 days is kept, however alarming, and is marked as rough.
 - A tube is at risk if its wall is below the minimum already, or is projected to be on the day of the shutdown. Exactly the minimum is enough.
-- A tube that isn't at risk can wait only if its first and latest readings are at least 90 days apart, and the day that it's judged on is at most 2,190 days after the latest.
+- A tube that isn't at risk can wait only if its first and latest readings are at least 90 days apart, and the day that it's judged on is at most 2,190 days after the latest. So none can wait for a shutdown that's over six years off.
 - Any other that isn't at risk, plugged or approved is "Read again", and can't be approved. The plan lists those, thinnest first, each with the first reason that applies: "One reading", "Readings too close" or "Last read too long ago". The plan and the overview count them.
 - Tubes that are already too thin rank first, thinnest first. The rest rank by the day that they become too thin, then by their wall at the shutdown, then by row and column.
 
