@@ -27,9 +27,9 @@ These rest on Stet's store and sign-in working as their authors say. They're abo
 | Proved | Where | Where the proof stops, and tests take over |
 |-|-|-|
 | Plugged and approved tubes together never exceed the saved limit | src/plan.stet | |
-| A tube's rate is the fastest loss since any earlier reading. Its yearly rate, its projected wall and the day that it becomes too thin follow from that rate, and agree with whether it's said to last | share/wear.stet | Marking a rate as rough |
+| A tube's rate is the fastest loss since any earlier reading. Its yearly rate, its projected wall and the day that it becomes too thin follow from that rate, and agree with whether it's said to be at risk | share/wear.stet | Marking a rate as rough |
 | A tube is only said to last if it has two readings or more, none below the minimum, and stays at or above it on the line from each earlier reading through the latest. A thicker reading doesn't excuse the loss down to its thinnest. A tube with one reading gets no rate, projected wall or date | share/wear.stet, src/report_proofs.stet | |
-| A tube that isn't at risk, plugged or approved can wait if two of its readings are at least 90 days apart, and one is at most 2,190 days before both the shutdown and today. Otherwise it's "Read again", with the first reason that applies. A tube that's too thin, or projected to be, is listed however weak its readings are | share/wear.stet, src/report_proofs.stet | The plan's list of tubes to read again, and its order |
+| Once there are terms, a tube that has been read and isn't at risk, plugged or approved can wait if two of its readings are at least 90 days apart, and one is at most 2,190 days before both the shutdown and today. Otherwise it's "Read again", with the first reason that applies. A tube that's too thin, or projected to be, is listed until it's approved or plugged, however weak its readings are | share/wear.stet, src/report_proofs.stet | The plan's list of tubes to read again, and its order |
 | In the report that the server sends, the two lists have just the tubes that the saved readings put at risk and that have no plug or approval, each once and most urgent first. Those offered fit the limit, and a tube is only left over once they fill it | src/ranking.stet, src/reports.stet | That the overview, the preview of other terms and a tube's own screen use the right report |
 | Once there are terms, each tube's standing on the tube sheet agrees with those lists and with the saved plugs. So do the counts of tubes to plug now, left over, approved and plugged | src/report_proofs.stet | The count of tubes to read again, and all that the page draws or says |
 | An approval adds just the chosen tubes to the condenser's plan. They're all at risk, the shutdown hasn't passed, and the list's fingerprint is the one that was sent. Such an approval isn't refused if it fits the limit | src/planning.stet | That a changed list has another fingerprint, and that the page sends the one that it showed |
@@ -49,7 +49,7 @@ Four more things are checked at run time:
 - A tube's saved readings are in order, with at most one a day. That's checked as they're saved.
 - A new release doesn't start if the rows that it finds are filed under the wrong station.
 
-Everything else is only tested, including accounts and the page. Generated readings are compared with a plain model of the report, and generated approvals, plugs and crashes with one of the plan. Generated invitations and changes of rights are compared with a model of which links work. Generated sheets have to be read whole or not at all, whatever their notes, the heading of their dates or the commas in their walls. test/largest.py ranks 10,000 suspect tubes in the built server, and approves, plugs and removes 90,000 at once.
+Everything else is only tested, including accounts and the page. Generated readings are compared with a plain model of the report, and generated approvals, plugs and crashes with one of the plan. Generated invitations and changes of rights are compared with a model of which links work. Generated sheets have to be read whole or not at all, within the limits above. test/largest.py ranks 10,000 suspect tubes in the built server, and approves, plugs and removes 90,000 at once.
 
 ## Finding your way
 - share/ has what both sides use, including the sums for wear.
