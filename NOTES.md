@@ -8,16 +8,19 @@ There are none.
 2. Every tube at risk is plugged, approved, offered for approval or listed as left over.
 3. A tube with one reading is never given a wear rate, and is never said to last.
 4. A station's engineers see only their own station and its condensers.
-5. Only the firm enters, corrects or removes readings.
+5. Only the firm enters, corrects or removes readings, or sets a probe error.
 6. Only a station's own engineers set its terms, approve its tubes and record its plugs.
 7. Nobody approves from a list that has changed since they saw it, and what's approved is what they chose.
-8. Every change to a condenser's readings, terms or plugs goes in its history, under the name and address of whoever made it, and nobody can rewrite that.
+8. Every change to a condenser's readings, probe error, terms or plugs goes in its history, under the name and address of whoever made it, and nobody can rewrite that.
 9. An approval only goes when the engineer withdraws it or the tube is plugged, and a plug only when they take it back.
 10. A condenser's readings, terms, plugs and history belong to that condenser's station.
 11. The headline, the tube sheet and the lists agree on which tubes to plug now, and which are left over.
 12. No tube is said to wait on readings that are too close or too old.
-13. Weak evidence never takes a tube at risk off the lists.
+13. Weak evidence never takes a tube at risk off the lists. A loss that's put down to the probe isn't wear, so that may.
 14. An engineer learns nothing about another station's engineers.
+15. No tube is said to wait if steady wear, with every reading within the probe error, could leave it too thin on the day that it's judged.
+16. Approving a borderline tube never takes a plug that a tube at risk needs.
+17. With a probe error of 0, every loss counts whole and no tube is borderline.
 
 ## Other rules
 ### People
@@ -30,7 +33,7 @@ There are none.
 
 ### Stations and condensers
 - No two stations share a name, and nor do two condensers at one station.
-- A condenser can't shrink past a tube that has a reading or a plug, and can only be removed while its history is empty.
+- A condenser can't shrink past a tube that has a reading or a plug, and can only be removed while its history is empty. So one whose probe error has been set can't be removed.
 
 ### Readings
 - Walls are in millimeters, to three decimals. Rows and columns count from 1, up to 300.
@@ -43,14 +46,22 @@ There are none.
 - A sheet is refused if a quoted cell of several lines seems to have a row and a column in it, as happens between two ditto marks.
 
 ### Wear
-- A tube's wear rate is the fastest loss from any earlier reading to the day of its latest one. The wall of a new tube never counts as a reading.
+- A tube's wear rate is the fastest loss from any earlier reading to the day of its latest one, apart from those that are put down to the probe. The wall of a new tube never counts as a reading.
 - Walls don't grow back. So a projection starts from the thinnest reading, on the day of the latest, and a rate is never below zero. The loss since a reading is down to the thinnest if that came later, and otherwise down to the latest.
 - So the thinner reading is believed, until the firm corrects it. Walls of 1.1, 0.75 and 1.1 mm, a year apart, give 0.175 mm a year.
 - A rate that rests on under 30 days is kept, however alarming, and is marked as rough.
 - A tube is at risk if its wall is below the minimum already, or is projected to be on the day of the shutdown. Exactly the minimum is enough.
 - A tube that isn't at risk can wait only if its first and latest readings are at least 90 days apart, and the day that it's judged on is at most 2,190 days after the latest. So none can wait for a shutdown that's over six years off.
-- Any other that isn't at risk, plugged or approved is "Read again", and can't be approved. The plan lists those, thinnest first, each with the first reason that applies: "One reading", "Readings too close" or "Last read too long ago". The plan and the overview count them.
+- One whose readings fall short of that, and that isn't at risk, plugged or approved, is "Read again", and can't be approved. The plan lists those, thinnest first, each with the first reason that applies: "One reading", "Readings too close" or "Last read too long ago". The plan and the overview count them.
 - Tubes that are already too thin rank first, thinnest first. The rest rank by the day that they become too thin, then by their wall at the shutdown, then by row and column.
+
+### The probe's error
+- Each condenser has a probe error, which is the most that any of its readings, old or new, may be off either way. It's from 0 to 0.200 mm, to three decimals, and 0 until it's set. It's shown beside the terms, even before there are any.
+- If a reading is under 90 days before the tube's latest, and the loss since it is at most twice the error, that loss counts as zero. The tube's screen gives each loss that was put down to the probe. A tube that was read below the minimum is too thin whatever the error.
+- A tube whose first and latest readings are at least 90 days apart has a margin of error × (1 + 2 × ahead ÷ span), rounded up to 0.001 mm. The span is the days between those readings. Ahead is the days from the latest to the day that it's judged on, and never below zero. Other tubes have none, and nor has any until there are terms.
+- Unless the error is 0, the margin is beside the projected wall in the tables, the downloads and the tube's screen. The tube's chart draws it down from the projected wall.
+- A tube that would otherwise wait is "Borderline" if its projected wall, less its margin, is below the minimum. Exactly the minimum is enough to wait. The margin never changes which tubes are at risk, their ranking, or which must be read again.
+- The plan lists borderline tubes after those left over, by projected wall less margin, lowest first, then by row and column. The plan, the overview and the preview of other terms count them, if there are any.
 
 ### Terms and plugs
 - The terms are the shutdown date, the minimum wall and the plug limit. Each condenser has its own.
@@ -58,8 +69,11 @@ There are none.
 - The minimum has to be below a new tube's wall, and the limit can't be more than the condenser's tubes. So an edit to a condenser that the terms wouldn't fit is refused until the station has lowered them.
 - The limit can't be lowered below the tubes that are plugged or approved.
 - The engineer may approve any tubes at risk that fit the limit, and not only those that are offered. An approval stands until it's withdrawn or the tube is plugged.
+- Spare plugs are the limit, less the tubes that are plugged or approved, less the other tubes at risk, and never below zero. The engineer may tick and approve up to that many borderline tubes, so none can be ticked while no plug is spare. An approval of more is refused whole, and says how many are spare. None is offered or ticked unasked.
+- An approved tube stays approved, whatever happens to the error or the readings. So a tube that comes to be at risk later may be left over, until the engineer withdraws a borderline one.
+- For rule 7, the plan's lists count as one, with their margins. A change to the borderline list refuses an approval from the others, and the other way round.
 - Any tube can be recorded as plugged, such as one that leaked, if it fits the limit. Such a record can be taken back. The station records plugs, and the firm can't.
 
 ### History
 - An entry shows its account's name and address, even once that engineer has moved to another station.
-- An import's entry gives only the number of readings. Edits to a condenser's name, size and new wall aren't recorded.
+- A probe error's entry gives the new figure, and an import's gives only the number of readings. Edits to a condenser's name, size and new wall aren't recorded.
