@@ -1,5 +1,5 @@
 // What a condenser's history can say happened.
-import ./condenser { Position, Wall }
+import ./condenser { Position, ProbeError, Wall }
 import ./entry { Entry }
 import ./terms { Terms }
 
@@ -13,3 +13,4 @@ pub type Change =
   | withdrew(List<Position>)
   | plugged(List<Position>)
   | unplugged(List<Position>)
+  | set_probe_error(ProbeError)

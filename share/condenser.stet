@@ -10,6 +10,9 @@ pub type Millimeters = Decimal(3)
 pub type Wall = Millimeters where 0 <= it <= 10, "Enter a thickness from 0 to 10 mm."
 pub type SoundWall = Millimeters where 0 < it <= 10, "Enter a thickness above 0, up to 10 mm."
 
+// The most that a reading may be off, either way.
+pub type ProbeError = Millimeters where 0 <= it <= 0.2, "Enter an error from 0 to 0.200 mm."
+
 // The number of a row or a column.
 pub type Line = Int where 1 <= it <= max_lines, "Enter a number from 1 to 300."
 

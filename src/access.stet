@@ -3,7 +3,7 @@
 import calls
 import server/backend { Tx, User }
 import server/private_rows { Private, Reader }
-import ../share/condenser { Design, Line, Position }
+import ../share/condenser { Design, Line, Position, ProbeError }
 import ../share/wear { Reading }
 import ./plan { Plan }
 import ./roles
@@ -76,6 +76,7 @@ pub check Condenser {
   pub readonly id: Text,
   pub readonly station_id: Text,
   pub readonly design: Design,
+  pub readonly probe_error: ProbeError,
   reader: Reader,
 }
 
@@ -84,15 +85,18 @@ pub fn to_see(db: State, caller: Caller, id: Str) -> Condenser {
   claim succeeds
     == (db.condensers.row(id) is some(it)
       and (caller.rank >= 1 or db.engineers.row(caller.id) == it.owner))
-  claim if succeeds { result.id == id }
+  claim if succeeds {
+    result.id == id and db.probe_error_of(id) == result.probe_error
+  }
 
   missing = calls.not_found("There's no such condenser.")
   stored = db.condensers.get(id) else fail missing
   reader = reader_for(db, caller, stored.owner) else fail missing
-  Condenser { id, station_id: stored.owner, design: unlock(stored, reader).design, reader }
+  state.Condenser { design, probe_error } = unlock(stored, reader)
+  Condenser { id, station_id: stored.owner, design, probe_error, reader }
 }
 
-// For a change to its design or its readings.
+// For a change to its design, its probe error or its readings.
 pub fn to_inspect(db: State, tx: Tx, id: Str) -> Condenser {
   found = to_see(db, Caller.of_change(tx), id)
   if not roles.works_for_firm(tx.role) {

@@ -47,6 +47,7 @@ test "another station can't tell what a condenser's readings, terms or plugs are
     sue = portal.outsider()
     _ = worlds.secretly(owner: portal.ned, outsiders: [sue, anonymous()], () => {
       portal.read([entry("2027-02-01", 9, 9, 0.3)])
+      portal.set_probe_error(0.02)
       portal.set_terms(Terms { ..usual_terms(), plug_limit: 5 })
       portal.ned.post_call(portal.approval([at(9, 9)]))
     })
@@ -73,6 +74,7 @@ test "nothing at another station changes what an engineer is told about their ow
       spare = Design { ..unit_1, name: "Spare" }
       _ = north.ivy.send(Server.condensers.add(north.station_id, spare))
       north.read([entry("2026-01-01", 1, 1, 0.9), entry("2027-01-01", 1, 2, 0.3)])
+      north.set_probe_error(0.02)
       north.set_terms(Terms { ..usual_terms(), plug_limit: 5 })
       north.ned.post_call(Server.plugs.record(north.id, [at(1, 1)]))
     })
@@ -95,6 +97,7 @@ const only_for_firm: List<Text> = [
   "/_calls/stations/rename",
   "/_calls/condensers/add",
   "/_calls/condensers/remove",
+  "/_calls/condensers/set_probe_error",
   "/_calls/condensers/update",
   "/_calls/readings/add",
   "/_calls/readings/add_sheet",
@@ -124,6 +127,7 @@ fn set_up_users(name: Str) -> Customer {
   mistake = entry("2027-01-01", 2, 2, 0.9)
   _ = admin.send(Server.readings.correct(id, at(2, 2), mistake.date, Edit.of(1.0, mistake.wall)))
   admin.send(Server.readings.remove(id, Seen.of([mistake])))
+  portal.set_probe_error(0.02)
   portal.set_terms(usual_terms())
   engineer.send(portal.approval([at(1, 1)]))
   engineer.send(Server.plugs.record(id, [at(3, 3), at(3, 4)]))

@@ -4,9 +4,10 @@ import time
 import unicode
 import server/backend { Now, Staff, Tx, User }
 import server/private_rows { Private }
-import ../share/condenser { Design, Position }
+import ../share/condenser { Design, Position, ProbeError }
 import ../share/terms { Terms }
 import ./access { Caller }
+import ./history
 import ./state { State }
 
 // What's at the top of each of a condenser's screens.
@@ -14,6 +15,7 @@ pub data Heading {
   id: Text,
   station: Text,
   design: Design,
+  probe_error: ProbeError,
   terms: Terms?,
   has_expired: Bool,
   is_unused: Bool,
@@ -29,6 +31,7 @@ export query heading(user: User, db: State, now: Now, id: Text) -> Heading {
     id,
     station: access.station(db, caller, found.station_id).name,
     design: found.design,
+    probe_error: found.probe_error,
     terms,
     has_expired: terms?.has_expired(time.date(now)) else false,
     is_unused: not db.has_records(id),
@@ -53,6 +56,7 @@ export mutation add(
 
 export mutation update(edit db: State, edit tx: Tx, id: Text, change: Edit<Design>) -> Design {
   claim if succeeds { state.opened(db.condensers.row(id))?.design == result }
+  claim db.probe_error_of(id) == (old db).probe_error_of(id)
 
   // What's on record still fits the condenser.
   claim if succeeds {
@@ -75,7 +79,8 @@ export mutation update(edit db: State, edit tx: Tx, id: Text, change: Edit<Desig
   }
 
   if found.plan(db)?.terms is some(terms) { check_terms_fit(terms, design) }
-  db.condensers.put(id, Private(found.station_id, state.Condenser { design }))
+  edited = state.Condenser { design, probe_error: found.probe_error }
+  db.condensers.put(id, Private(found.station_id, edited))
   design
 }
 
@@ -94,11 +99,39 @@ fn check_terms_fit(terms: Terms, design: Design) {
   }
 }
 
+export mutation set_probe_error(
+  edit db: State,
+  edit tx: Tx,
+  id: Text,
+  change: Edit<ProbeError>,
+) -> ProbeError {
+  // What's saved is what was typed, over the error that was on the screen.
+  claim if succeeds {
+    db.probe_error_of(id) == result
+      and (old db).probe_error_of(id) is some(was)
+      and change.over(was) returns typed
+      and typed == result
+  }
+
+  claim state.opened(db.condensers.row(id))?.design
+    == state.opened((old db).condensers.row(id))?.design
+
+  found = access.to_inspect(db, tx, id)
+  probe_error = change.over(found.probe_error)
+  if probe_error == found.probe_error { return probe_error }
+  edited = state.Condenser { design: found.design, probe_error }
+  db.condensers.put(id, Private(found.station_id, edited))
+  history.record(edit db, tx, found, :set_probe_error(probe_error))
+  probe_error
+}
+
 // This is for one that was added by mistake. Once it has a history, that has to be kept.
 export mutation remove(edit db: State, edit tx: Tx, id: Text) {
   _ = access.to_inspect(db, tx, id)
   if db.has_records(id) {
-    fail calls.invalid("This condenser has readings or terms on record, so it can't be removed.")
+    fail calls.invalid(
+      "This condenser has readings, terms or a probe error on record, so it can't be removed."
+    )
   }
 
   db.condensers.remove(id)

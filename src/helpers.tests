@@ -1,7 +1,7 @@
 // What the scenes share.
 import calls { Edit, ExportCall, Seen }
 import server/scenarios { TestClient }
-import ../share/condenser { Design, Line, Position, Wall }
+import ../share/condenser { Design, Line, Position, ProbeError, Wall }
 import ../share/entry { Entry }
 import ../share/report { Report }
 import ../share/terms { Stage, Terms }
@@ -57,6 +57,12 @@ pub fn usual_terms() -> Terms {
 pub fn Portal.set_terms(self, terms: Terms) {
   saved = @ned.send(Server.condensers.heading(@id)).terms
   _ = @ned.send(Server.planning.set_terms(@id, Edit.of(saved, some(terms))))
+}
+
+// Has Ivy set this error.
+pub fn Portal.set_probe_error(self, probe_error: ProbeError) {
+  saved = @ivy.send(Server.condensers.heading(@id)).probe_error
+  _ = @ivy.send(Server.condensers.set_probe_error(@id, Edit.of(saved, probe_error)))
 }
 
 // Eight tubes, one in each row, with what the usual terms make of them, worked out by hand.

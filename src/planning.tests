@@ -125,7 +125,7 @@ test "the engineer sets the terms, which the firm can only see" with scenarios, 
     tab.click("Save")
 
     theirs = portal.ivy.open_tab("/condensers/{portal.id}")
-    expect theirs.texts(css(".terms dd")) == ["Jan 1, 2028", "0.700 mm", "4 tubes"]
+    expect theirs.texts(css(".terms dd")) == ["Jan 1, 2028", "0.700 mm", "4 tubes", "0.000 mm"]
     expect tab.is_visible("Change shutdown and limits")
     expect not theirs.is_visible("Change shutdown and limits")
   })

@@ -5,7 +5,7 @@ import time { Date }
 import server/backend { Now, Tx, User }
 import server/members { Members }
 import server/private_rows { Private }
-import ../share/condenser { Design, Line, Position, Wall }
+import ../share/condenser { Design, Line, Position, ProbeError, Wall }
 import ../share/entry { Entry }
 import ../share/report { Report, Tally }
 import ../share/terms { Stage, Terms }
@@ -52,6 +52,7 @@ fn ask(user: User, db: State, accounts: Members, now: Now, id: Text, query: Quer
 // Every mutation of one condenser. Add a case for each new one.
 pub type Mutation =
   | update(Edit<Design>)
+  | set_probe_error(Edit<ProbeError>)
   | remove
   | add_reading(Entry)
   | add_sheet(Text, Date?)
@@ -66,6 +67,7 @@ pub type Mutation =
 fn send(edit db: State, edit tx: Tx, id: Text, mutation: Mutation) {
   match mutation {
     :update(change) => _ = condensers.update(edit db, edit tx, id, change)
+    :set_probe_error(change) => _ = condensers.set_probe_error(edit db, edit tx, id, change)
     :remove => condensers.remove(edit db, edit tx, id)
     :add_reading(entry) => readings.add(edit db, edit tx, id, entry)
     :add_sheet(text, date) => _ = readings.add_sheet(edit db, edit tx, id, text, date)

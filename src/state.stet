@@ -4,7 +4,7 @@ import server/members
 import server/private_rows { Private }
 import server/saved_state
 import server/store
-import ../share/condenser { Design, Line, Name, Position }
+import ../share/condenser { Design, Line, Name, Position, ProbeError }
 import ../share/change { Change }
 import ../share/wear { Reading }
 import ./access { Caller }
@@ -14,7 +14,7 @@ import ./roles
 import ./roles { Role }
 
 pub data Station { name: Name }
-pub data Condenser { design: Design }
+pub data Condenser { design: Design, probe_error: ProbeError = 0 }
 
 // The readings are oldest first, and there's at most one for each day.
 pub data Tube { readings: List<Reading> }
@@ -124,6 +124,13 @@ pub State is saved_state.Stored {
     kept_plugs = tx.keeps_rule("terms and plugs change just as the history says", is_explained)
     proved require kept_plugs
 
+    errors_explained = condensers.all_changes(before.condensers, (id, was, now) => {
+      after.explains_probe_error(before, Caller.of_change(tx), id, was, now)
+    })
+
+    kept_errors = tx.keeps_rule("a probe error changes just as the history says", errors_explained)
+    proved require kept_errors
+
     is_signed = history.all_changes(before.history, (_, _, now) => {
       stored = now else return true
       reader = access.reader_for(after, Caller.of_change(tx), stored.owner) else return false
@@ -211,6 +218,24 @@ pub fn State.explains(
   plan_changes.explains(event.change, earlier.read(reader) else return false, plan)
 }
 
+// The error is as it was, or else the condenser's newest event is new, and gives the figure.
+fn State.explains_probe_error(
+  self,
+  before: State,
+  caller: Caller,
+  id: Text,
+  was: Private<Condenser>?,
+  now: Private<Condenser>?,
+) -> Bool {
+  saved = now else return true
+  reader = access.reader_for(self, caller, saved.owner) else return false
+  probe_error = saved.read(reader)?.probe_error else return false
+  earlier = was else return probe_error == 0
+  if earlier.read(reader)?.probe_error == probe_error { return true }
+  newest = @history.get((id, @history.count_under(id))) else return false
+  @has_news(before, id) and newest.read(reader)?.change == :set_probe_error(probe_error)
+}
+
 fn State.has_news(self, before: State, condenser_id: Text) -> Bool {
   @history.count_under(condenser_id) > before.history.count_under(condenser_id)
 }
@@ -219,6 +244,10 @@ fn State.has_news(self, before: State, condenser_id: Text) -> Bool {
 // Code can't call these, so they don't get around access.stet.
 
 pub spec fn State.plan_of(self, condenser_id: Text) -> Plan? { opened(@plans.row(condenser_id)) }
+
+pub spec fn State.probe_error_of(self, condenser_id: Text) -> ProbeError? {
+  opened(@condensers.row(condenser_id))?.probe_error
+}
 
 pub spec fn State.readings_of(self, condenser_id: Text, position: Position) -> [Reading] {
   opened(@tubes.row((condenser_id, position.row, position.column)))?.readings else []

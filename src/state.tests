@@ -83,6 +83,22 @@ test "only the firm changes condensers" {
   expect is_allowed(who, db => db.condensers.put("new", Private("north", unit))) == (who == "ivy")
 }
 
+test "only the firm changes a probe error, and just as the history says" {
+  (who, is_true) = (each("ivy", "ned"), each(true, false))
+  rough = Private("north", Condenser { ..unit, probe_error: 0.02 })
+  expect is_allowed(who, db => {
+    db.condensers.put("unit", rough)
+    add_event(edit db, who, 2, :set_probe_error(if is_true { 0.02 } else { 0.03 }))
+  }) == (who == "ivy" and is_true)
+
+  // An entry that was there already explains nothing, and a new condenser starts at 0.
+  var before = sample_state()
+  add_event(edit before, "ivy", 2, :set_probe_error(0.02))
+  id = each("unit", "spare", "new")
+  expect broken_rule("ivy", before: before, db => db.condensers.put(id, rough))
+    == "a probe error changes just as the history says"
+}
+
 test "a condenser never moves to another station" {
   id = each("unit", "spare")
   expect not is_allowed("ivy", db => db.condensers.put(id, Private("south", unit)))

@@ -1,4 +1,4 @@
-// The firm's forms for a condenser's design.
+// The firm's forms for a condenser's design and its probe error.
 import editing { Draft }
 import router
 import widgets/dialog { Dialog }
@@ -72,4 +72,27 @@ view DesignFields(edit design: Draft<Design>) {
     inputmode="decimal"
     required
   />
+}
+
+pub view ProbeErrorDialog(heading: Heading, on.close) {
+  var draft = Draft.of(heading.probe_error)
+
+  <Dialog aria-label="The probe's error" on.close={on.close()}>
+    <h2>"The probe's error"</h2>
+    <p class="muted">
+      "This is the most that a reading may be off, either way. It applies to all of this"
+      " condenser's readings, old and new."
+    </p>
+    <form
+      edits={edit @draft}
+      key={heading.id}
+      on.submit={
+        await Server.condensers.set_probe_error(heading.id, form)
+        await on.close()
+      }
+    >
+      <Field label="Probe error (mm)" value={edit @draft} inputmode="decimal" required autofocus/>
+      <FormButtons label="Save" on.cancel={on.close()}/>
+    </form>
+  </Dialog>
 }

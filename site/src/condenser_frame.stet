@@ -1,9 +1,8 @@
 // The frame around a condenser's screens.
 import icons { Icon }
 import locale
-import ../../share/terms { Terms }
 import ../../src/condensers { Heading }
-import ./condenser_forms { EditCondenserDialog }
+import ./condenser_forms { EditCondenserDialog, ProbeErrorDialog }
 import ./terms_form { TermsDialog }
 
 pub table Part | label: Str {
@@ -21,6 +20,7 @@ fn Part.address(self, id: Str) -> Href {
 pub view CondenserFrame(heading: Heading, current: Part, children: view()) {
   live design = heading.design
   var is_editing = false
+  var is_setting_error = false
   var is_setting_terms = false
 
   <title>"{@design.name}, {heading.station}"</title>
@@ -33,8 +33,9 @@ pub view CondenserFrame(heading: Heading, current: Part, children: view()) {
       </p>
     </hgroup>
     <div class="row facts">
-      if heading.terms is some(terms) { <TermsList terms={terms}/> }
+      <TermsList heading={heading}/>
       if heading.may_inspect {
+        <button on.click={@is_setting_error = true}><Icon name={icons.ruler}/>"Set probe error"</button>
         <button on.click={@is_editing = true}><Icon name={icons.pencil}/>"Edit condenser"</button>
       }
       if heading.may_decide and heading.terms is none {
@@ -65,15 +66,21 @@ pub view CondenserFrame(heading: Heading, current: Part, children: view()) {
   if @is_setting_terms {
     <TermsDialog heading={heading} on.close={@is_setting_terms = false}/>
   }
+  if @is_setting_error {
+    <ProbeErrorDialog heading={heading} on.close={@is_setting_error = false}/>
+  }
   if @is_editing {
     <EditCondenserDialog heading={heading} on.close={@is_editing = false}/>
   }
 }
 
-view TermsList(terms: Terms) {
+view TermsList(heading: Heading) {
   <dl class="terms">
-    <div><dt>"Next shutdown"</dt><dd>{locale.date(terms.shutdown)}</dd></div>
-    <div><dt>"Minimum wall"</dt><dd>"{terms.minimum} mm"</dd></div>
-    <div><dt>"Plug limit"</dt><dd>{terms.plug_limit.with_noun("tube", "tubes")}</dd></div>
+    if heading.terms is some(terms) {
+      <div><dt>"Next shutdown"</dt><dd>{locale.date(terms.shutdown)}</dd></div>
+      <div><dt>"Minimum wall"</dt><dd>"{terms.minimum} mm"</dd></div>
+      <div><dt>"Plug limit"</dt><dd>{terms.plug_limit.with_noun("tube", "tubes")}</dd></div>
+    }
+    <div><dt>"Probe error"</dt><dd>"{heading.probe_error} mm"</dd></div>
   </dl>
 }

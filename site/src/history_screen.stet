@@ -65,6 +65,7 @@ fn describe(change: Change) -> Words {
       action: "removed {entries.size.with_noun("reading", "readings")}",
       details: entries.map(reading),
     }
+    :set_probe_error(probe_error) => Words { action: "set the probe error to {probe_error} mm" }
     :set_terms(terms) => Words {
       action: "set the shutdown and limits",
       details: [
