@@ -2,7 +2,7 @@
 // a projected wall is rounded down, so rounding never makes a tube look safe.
 import time
 import time { Date }
-import ./condenser { Millimeters, SoundWall, Wall }
+import ./condenser { Millimeters, ProbeError, SoundWall, Wall }
 
 const last_day_number = 2_932_896  // The calendar ends on 9999-12-31.
 
@@ -26,11 +26,16 @@ pub fn Rate.per_year(self) -> Millimeters {
 // Over a few days, a probe's error can be more than the wear.
 pub fn Rate.is_rough(self) -> Bool { @days < 30 }
 
+// A second look isn't wear, if the two readings could be of the same wall.
+fn Rate.is_down_to_probe(self, probe_error: ProbeError) -> Bool {
+  @days < least_span_days and 0 < @lost.units <= 2 * probe_error.units
+}
+
 // Walls don't grow back, so `wall` is the thinnest reading, even if the latest was thicker.
 pub data Wear { reading_count: Int, wall: Wall, first_read: Date, latest: Reading, rate: Rate? }
 
 // The readings may be in any order.
-pub fn measure(readings: [Reading]) -> Wear? {
+pub fn measure(readings: [Reading], probe_error: ProbeError) -> Wear? {
   claim (result is none) == readings.is_empty()
 
   // A tube with one reading is never given a wear rate.
@@ -45,11 +50,12 @@ pub fn measure(readings: [Reading]) -> Wear? {
       and (any it in readings { wear.wall == it.wall })
   }
 
-  // The rate is one that the tube has really shown, and it has shown none that's faster.
+  // Of the losses that count, the rate is one that the tube has really shown, and none is faster.
   claim if result is some(wear) {
     if wear.rate is some(rate) {
       any thinnest in readings {
-        is_last_thinnest(thinnest, readings) and is_fastest(rate, readings, thinnest, wear.latest)
+        is_last_thinnest(thinnest, readings)
+          and is_fastest(rate, readings, thinnest, wear.latest, probe_error)
       }
     } else {
       every it in readings { it.date.day_number() == wear.latest.date.day_number() }
@@ -58,20 +64,39 @@ pub fn measure(readings: [Reading]) -> Wear? {
 
   first = try readings.min_by(it => it.date.day_number())
   latest = try readings.max_by(it => it.date.day_number())
-  thinnest = try readings.min_by(it => (it.wall.units, days_from(it.date, latest.date)))
-  rate = fastest_rate(readings, thinnest, latest)
+  thinnest = try last_thinnest(readings)
+  rate = fastest_rate(readings, thinnest, latest, probe_error)
   Wear { reading_count: readings.size, wall: thinnest.wall, first_read: first.date, latest, rate }
+}
+
+fn last_thinnest(readings: [Reading]) -> Reading? {
+  readings.min_by(it => (it.wall.units, -Int(it.date.day_number())))
+}
+
+// The losses that `measure` puts down to the probe.
+pub fn probe_losses(readings: [Reading], probe_error: ProbeError) -> List<Rate> {
+  latest = readings.max_by(it => it.date.day_number()) else return []
+  thinnest = last_thinnest(readings) else return []
+  readings
+    .filter_map(it => rate_since(it, thinnest, latest))
+    .filter(rate => rate.is_down_to_probe(probe_error))
 }
 
 // The fastest loss since any earlier reading, so that a tube whose wear has sped up isn't excused
 // by its quiet years.
-fn fastest_rate(readings: [Reading], thinnest: Reading, latest: Reading) -> Rate? {
+fn fastest_rate(
+  readings: [Reading],
+  thinnest: Reading,
+  latest: Reading,
+  probe_error: ProbeError,
+) -> Rate? {
   claim (result is none) == (every it in readings { days_from(it.date, latest.date) <= 0 })
-  claim if result is some(rate) { is_fastest(rate, readings, thinnest, latest) }
+  claim if result is some(rate) { is_fastest(rate, readings, thinnest, latest, probe_error) }
 
   var fastest: Rate? = none
   for earlier in readings {
-    rate = rate_since(earlier, thinnest, latest) else continue
+    seen = rate_since(earlier, thinnest, latest) else continue
+    rate = if seen.is_down_to_probe(probe_error) { Rate { ..seen, lost: 0 } } else { seen }
     if fastest is some(best) and rate.lost.units * best.days <= best.lost.units * rate.days {
       continue
     }
@@ -90,23 +115,38 @@ spec fn is_last_thinnest(thinnest: Reading, readings: [Reading]) -> Bool {
 }
 
 // The rate is the loss since one of the readings, and keeps up with the loss since each of them.
-spec fn is_fastest(rate: Rate, readings: [Reading], thinnest: Reading, latest: Reading) -> Bool {
+spec fn is_fastest(
+  rate: Rate,
+  readings: [Reading],
+  thinnest: Reading,
+  latest: Reading,
+  probe_error: ProbeError,
+) -> Bool {
   (any it in readings {
     rate.days == latest.date.day_number() - it.date.day_number()
-      and rate.lost.units == max(0, loss_since(it, thinnest, latest))
+      and rate.lost.units == max(0, loss_since(it, thinnest, latest, probe_error))
   })
     and (every it in readings {
       days = latest.date.day_number() - it.date.day_number()
-      days <= 0 or rate.lost.units * days >= loss_since(it, thinnest, latest) * rate.days
+      days <= 0
+        or rate.lost.units * days >= loss_since(it, thinnest, latest, probe_error) * rate.days
     })
 }
 
-spec fn loss_since(earlier: Reading, thinnest: Reading, latest: Reading) -> Int {
-  if earlier.date.day_number() < thinnest.date.day_number() {
+spec fn loss_since(
+  earlier: Reading,
+  thinnest: Reading,
+  latest: Reading,
+  probe_error: ProbeError,
+) -> Int {
+  lost = if earlier.date.day_number() < thinnest.date.day_number() {
     earlier.wall.units - thinnest.wall.units
   } else {
     earlier.wall.units - latest.wall.units
   }
+
+  days = latest.date.day_number() - earlier.date.day_number()
+  if days < 90 and lost <= 2 * probe_error.units { 0 } else { lost }
 }
 
 fn rate_since(earlier: Reading, thinnest: Reading, latest: Reading) -> Rate? {
@@ -203,15 +243,16 @@ pub proof fn figures_agree_with_verdict(wear: Wear, minimum: SoundWall, day: Dat
 
 // The harm is a tube that's left to wait and then fails. So one is only said to last if it has been
 // read twice, was never found too thin, and stays thick enough on the straight line from any of
-// its readings through the latest.
+// its readings through the latest. Only a second look, within the probe's error, is let off.
 pub proof fn no_failing_tube_waits(
   readings: [Reading],
+  probe_error: ProbeError,
   minimum: SoundWall,
   day: Date,
   seen: Reading,
 ) {
   claim if readings.has(seen)
-      and measure(readings) is some(wear)
+      and measure(readings, probe_error) is some(wear)
       and wear.verdict(minimum, day) is :lasts {
     span = wear.latest.date.day_number() - seen.date.day_number()
     ahead = day.day_number() - wear.latest.date.day_number()
@@ -220,10 +261,11 @@ pub proof fn no_failing_tube_waits(
       and seen.wall >= minimum
       and (span == 0
         or ahead < 0
+        or (span < 90 and lost <= 2 * probe_error.units)
         or lost * ahead <= (wear.latest.wall.units - minimum.units) * span)
   }
 
-  if measure(readings) is some(wear) and wear.rate is some(rate) {
+  if measure(readings, probe_error) is some(wear) and wear.rate is some(rate) {
     slower_wear_fits(
       rate,
       seen.wall.units - wear.latest.wall.units,
@@ -236,9 +278,10 @@ pub proof fn no_failing_tube_waits(
 
 // A probe can miss a pit, so a thicker reading mustn't excuse the wear that was measured before it.
 // A tube is only said to last if it would at the slowest pace that gets from `seen` to `thinnest`
-// by the latest reading.
+// by the latest reading, unless that's a second look, within the probe's error.
 pub proof fn no_measured_loss_is_forgotten(
   readings: [Reading],
+  probe_error: ProbeError,
   minimum: SoundWall,
   day: Date,
   seen: Reading,
@@ -248,15 +291,17 @@ pub proof fn no_measured_loss_is_forgotten(
       and readings.has(thinnest)
       and (every it in readings { thinnest.wall <= it.wall })
       and seen.date.day_number() < thinnest.date.day_number()
-      and measure(readings) is some(wear)
+      and measure(readings, probe_error) is some(wear)
       and wear.verdict(minimum, day) is :lasts {
     span = wear.latest.date.day_number() - seen.date.day_number()
     ahead = day.day_number() - wear.latest.date.day_number()
     lost = seen.wall.units - thinnest.wall.units
-    ahead < 0 or lost * ahead <= (thinnest.wall.units - minimum.units) * span
+    ahead < 0
+      or (span < 90 and lost <= 2 * probe_error.units)
+      or lost * ahead <= (thinnest.wall.units - minimum.units) * span
   }
 
-  if measure(readings) is some(wear) and wear.rate is some(rate) {
+  if measure(readings, probe_error) is some(wear) and wear.rate is some(rate) {
     slower_wear_fits(
       rate,
       seen.wall.units - thinnest.wall.units,

@@ -1,7 +1,7 @@
 pub fn day(text: Str) -> Date { Date.parse(text) else panic("that isn't a date") }
 
-fn wear_of(readings: [(Str, Wall)]) -> Wear {
-  measure(readings.map(((date, wall)) => Reading { date: day(date), wall }))
+fn wear_of(readings: [(Str, Wall)], probe_error: ProbeError = 0) -> Wear {
+  measure(readings.map(((date, wall)) => Reading { date: day(date), wall }), probe_error)
     else panic("no readings")
 }
 
@@ -42,6 +42,16 @@ test "a thicker reading doesn't grow the wall back" {
   expect wear.too_thin_from(0.6) is none
 }
 
+test "each loss is put down to the probe or counted whole, by itself" {
+  readings: List<(Str, Wall)> = [
+    ("2026-09-01", 1.0), ("2026-09-21", 0.98), ("2026-09-29", 0.95), ("2026-10-01", 0.96),
+  ]
+  expect wear_of(readings, 0.014).rate == Rate { lost: 0.03, days: 10 }
+  expect wear_of(readings, 0.015).rate == Rate { lost: 0.05, days: 30 }
+  expect wear_of(readings, 0.025).rate == Rate { lost: 0, days: 30 }
+  expect wear_of(readings, 0.025).wall_on(day("2028-01-01")) == 0.95
+}
+
 test "the extremes stay in range" {
   sudden = wear_of([("2027-01-01", 10.0), ("2027-01-02", 0.001)])
   expect sudden.wall_on(day("9999-12-31")) == 0.0 and sudden.rate?.is_rough() == true
@@ -55,13 +65,14 @@ type DayCount = Int where 0 <= it <= 4_000
 test "a tube stops lasting on just the day that it's said to become too thin" (
   points: List<(DayCount, Micrometers)>,
   least: Micrometers,
+  probe_error: ProbeError,
 ) {
   readings = points.map(((days, wall)) => Reading {
     date: Date.from_day_number(18_000 + days),
     wall: Millimeters.units(wall),
   })
 
-  (wear, minimum) = (measure(readings) else return, Millimeters.units(least))
+  (wear, minimum) = (measure(readings, probe_error) else return, Millimeters.units(least))
   first_day = wear.too_thin_from(minimum) else return
   expect wear.verdict(minimum, first_day) is :wears_out
 
@@ -80,6 +91,7 @@ test "a tube stops lasting on just the day that it's said to become too thin" (
 test "a wall that seems to grow back never looks safer than one that stayed as it was" (
   walls: List<Micrometers>,
   ahead: DayCount,
+  probe_error: ProbeError,
 ) {
   var as_read = List<Reading>(), never_growing = List<Reading>()
   for year, wall in walls.first_items(8) {
@@ -89,6 +101,6 @@ test "a wall that seems to grow back never looks safer than one that stayed as i
   }
 
   shutdown = (as_read.last() else return).date.plus_days(ahead) else never
-  projected = measure(as_read)?.wall_on(shutdown) else return
-  expect projected <= (measure(never_growing)?.wall_on(shutdown) else never)
+  projected = measure(as_read, probe_error)?.wall_on(shutdown) else return
+  expect projected <= (measure(never_growing, probe_error)?.wall_on(shutdown) else never)
 }

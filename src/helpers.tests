@@ -1,5 +1,6 @@
 // What the scenes share.
 import calls { Edit, ExportCall, Seen }
+import test_tabs { css }
 import server/scenarios { TestClient }
 import ../share/condenser { Design, Line, Position, ProbeError, Wall }
 import ../share/entry { Entry }
@@ -99,6 +100,34 @@ pub fn inspected() -> Portal {
   portal.read(usual_readings())
   portal.set_terms(usual_terms())
   portal
+}
+
+pub fn until(shutdown: Str) -> Terms {
+  Terms { shutdown: day(shutdown), minimum: 0.7, plug_limit: 5 }
+}
+
+// Unit 1 with no readings, a 1.245 mm wall, and a shutdown on 2028-10-01.
+pub fn new_portal() -> Portal {
+  portal = set_up()
+  design = Edit.of(unit_1, Design { ..unit_1, new_wall: 1.245 })
+  _ = portal.ivy.send(Server.condensers.update(portal.id, design))
+  portal.set_terms(until("2028-10-01"))
+  portal
+}
+
+// By row and then column.
+pub fn Portal.standings(self) -> List<Text> {
+  @ned.open_tab("/condensers/{@id}/tubes").texts(css("tbody .standing"))
+}
+
+// What the Tubes screen lists.
+pub fn Portal.rows(self) -> List<Text> {
+  @ned.open_tab("/condensers/{@id}/tubes").texts(css("tbody tr"))
+}
+
+// The links on one of the plan's lists.
+pub fn Portal.listed(self, standing: Literal) -> List<Text> {
+  @ned.open_tab("/condensers/{@id}").texts(css(".list-{standing} a"))
 }
 
 pub fn Portal.report(self) -> Report { @ned.send(Server.reports.latest(@id)) }

@@ -81,7 +81,10 @@ export mutation approve(
   claim if succeeds {
     (old db).plan_of(id) is some(was)
       and was.terms.shutdown >= day
-      and (every it in positions { is_at_risk((old db).readings_of(id, it), was.terms, day) })
+      and (old db).probe_error_of(id) is some(probe_error)
+      and (every it in positions {
+        is_at_risk((old db).readings_of(id, it), probe_error, was.terms, day)
+      })
   }
 
   // The station's engineer isn't refused any tubes at risk that fit the limit.
@@ -116,7 +119,8 @@ fn approvable(
       and db.plan_of(found.id) is some(plan)
       and plan.terms.shutdown >= today
       and (every it in result {
-        is_at_risk(db.readings_of(found.id, it), plan.terms, today) and not plan.plugs.has(it)
+        is_at_risk(db.readings_of(found.id, it), found.probe_error, plan.terms, today)
+          and not plan.plugs.has(it)
       })
   }
 

@@ -5,7 +5,7 @@ import test_tabs { css }
 import server/scenarios { kill, start }
 import ../share/condenser { Design, ProbeError }
 import ./condensers
-import ./helpers { Portal, set_up, unit_1, usual_terms }
+import ./helpers { Portal, entry, new_portal, set_up, unit_1, usual_terms }
 import ./history
 import ./main { play }
 
@@ -91,5 +91,88 @@ test "of three errors that are set at once, one is saved and recorded" with scen
     expect portal.probe_error() == saved
     expect portal.ned.send(Server.history.events(portal.id, none)).map(event => event.change)
       == [:set_probe_error(saved)]
+  })
+}
+
+// ## A second look
+
+fn Portal.probe_note(self, row: Int, column: Int) -> List<Text> {
+  @ned.open_tab("/condensers/{@id}/tubes/{row}/{column}").texts(css(".probe-losses"))
+}
+
+test "a second look isn't wear, and the tube's screen says so" with scenarios, test_tabs {
+  play(() => {
+    portal = new_portal()
+    portal.read([
+      entry("2024-10-01", 1, 1, 1.2),
+      entry("2026-09-29", 1, 1, 1.19),
+      entry("2026-10-01", 1, 1, 1.18),
+    ])
+    expect portal.rows() == ["R1 C1 Plug now 1.180 Rough 1.825 0.000 Jan 6, 2027 Oct 1, 2026"]
+    expect portal.probe_note(1, 1).is_empty()
+
+    portal.set_probe_error(0.02)
+    expect portal.rows() == ["R1 C1 Can wait 1.180 0.010 1.159 Sep 20, 2074 Oct 1, 2026"]
+    expect portal.probe_note(1, 1)
+      == ["A loss was put down to the probe, and not counted as wear: 0.010 mm in 2 days."]
+
+    // A wall that stays the same has lost nothing.
+    portal.read([entry("2026-09-28", 1, 1, 1.18), entry("2026-09-30", 1, 1, 1.2)])
+    expect portal.probe_note(1, 1) == [
+      "2 losses were put down to the probe, and not counted as wear: 0.010 mm in 2 days, 0.020 mm in 1 day.",
+    ]
+  })
+}
+
+test "a loss counts whole if it's over twice the error, or took 90 days" with scenarios, test_tabs {
+  play(() => {
+    portal = new_portal()
+    portal.set_probe_error(0.02)
+    portal.read([
+      entry("2024-10-01", 2, 1, 1.0),
+      entry("2026-07-04", 2, 1, 1.0),
+      entry("2026-10-01", 2, 1, 0.96),
+      entry("2024-10-01", 2, 2, 1.0),
+      entry("2026-07-04", 2, 2, 1.0),
+      entry("2026-10-01", 2, 2, 0.959),
+      entry("2024-10-01", 2, 3, 1.0),
+      entry("2026-07-03", 2, 3, 1.0),
+      entry("2026-10-01", 2, 3, 0.96),
+    ])
+    expect portal.rows() == [
+      "R2 C1 Can wait 0.960 0.020 0.919 Sep 29, 2039 Oct 1, 2026",
+      "R2 C2 Plug now 0.959 0.168 0.622 Apr 16, 2028 Oct 1, 2026",
+      "R2 C3 Plug now 0.960 0.162 0.635 May 9, 2028 Oct 1, 2026",
+    ]
+    expect portal.listed("plug_now") == ["R2 C2", "R2 C3"]
+    expect [1, 2, 3].map(column => portal.probe_note(2, column).size) == [1, 0, 0]
+  })
+}
+
+test "the error doesn't excuse a thin wall, or make weak readings enough"
+    with scenarios, test_tabs {
+  play(() => {
+    portal = new_portal()
+    portal.set_probe_error(0.02)
+    portal.read([
+      entry("2026-09-28", 3, 1, 1.0),
+      entry("2026-10-01", 3, 1, 0.97),
+      entry("2026-09-28", 3, 2, 0.71),
+      entry("2026-10-01", 3, 2, 0.699),
+      entry("2026-10-01", 3, 3, 0.705),
+      entry("2020-10-01", 3, 4, 0.71),
+      entry("2022-10-02", 3, 4, 0.71),
+    ])
+    expect portal.rows() == [
+      "R3 C1 Read again 0.970 Rough 0.000 0.970 – Oct 1, 2026",
+      "R3 C2 Plug now 0.699 Rough 0.000 0.699 Already Oct 1, 2026",
+      "R3 C3 Read again 0.705 No rate – – Oct 1, 2026",
+      "R3 C4 Read again 0.710 0.000 0.710 – Oct 2, 2022",
+    ]
+    expect portal.listed("unknown") == [
+      "R3 C3 0.705 mm One reading",
+      "R3 C4 0.710 mm Last read too long ago",
+      "R3 C1 0.970 mm Readings too close",
+    ]
   })
 }

@@ -1,14 +1,19 @@
 // Judges each tube, and ranks those at risk for the plugs that are left.
 import time { Date }
-import ../share/condenser { Position }
+import ../share/condenser { Position, ProbeError }
 import ../share/report { Forecast, Report, Shortlist, Tube }
 import ../share/terms { Plug, Terms }
 import ../share/wear { Reading, Wear, measure }
 import ./plan { Plan }
 
-pub fn assess(readings: Map<Position, List<Reading>>, plan: Plan?, today: Date) -> Report {
+pub fn assess(
+  readings: Map<Position, List<Reading>>,
+  probe_error: ProbeError,
+  plan: Plan?,
+  today: Date,
+) -> Report {
   claim result.today == today
-  claim are_judged(result.tubes, readings, plan?.terms, today)
+  claim are_judged(result.tubes, readings, probe_error, plan?.terms, today)
   claim if plan is some(set) {
     are_listed(result.plugs, set.plugs)
       and result.shortlist is some(list)
@@ -17,7 +22,7 @@ pub fn assess(readings: Map<Position, List<Reading>>, plan: Plan?, today: Date) 
     result.plugs.is_empty() and result.shortlist is none
   }
 
-  tubes = judge_all(readings, plan?.terms, today)
+  tubes = judge_all(readings, probe_error, plan?.terms, today)
   current = plan else return Report { today, tubes, plugs: [], shortlist: none }
   Report { today, shortlist: shortlist(tubes, current), tubes, plugs: in_order(current.plugs) }
 }
@@ -28,18 +33,25 @@ fn in_order(plugs: Map<Position, Plug>) -> List<(Position, Plug)> {
   plugs.map((position, plug) => (position, plug)).sorted_by(it => it.0)
 }
 
-fn judge_all(readings: Map<Position, List<Reading>>, terms: Terms?, today: Date) -> List<Tube> {
-  claim are_judged(result, readings, terms, today)
+fn judge_all(
+  readings: Map<Position, List<Reading>>,
+  probe_error: ProbeError,
+  terms: Terms?,
+  today: Date,
+) -> List<Tube> {
+  claim are_judged(result, readings, probe_error, terms, today)
   claim every tube in result { is_dated(tube) }
 
   var tubes = List<Tube>()
   for position, its_readings in readings {
     invariant tubes.all_distinct(tube => tube.position)
     invariant every tube in tubes {
-      not _rest.has(tube.position) and is_judged(tube, readings, terms, today) and is_dated(tube)
+      not _rest.has(tube.position)
+        and is_judged(tube, readings, probe_error, terms, today)
+        and is_dated(tube)
     }
 
-    wear = measure(its_readings) else continue
+    wear = measure(its_readings, probe_error) else continue
     tubes.push(judge(position, wear, terms, today))
   }
 
@@ -102,6 +114,7 @@ spec fn is_dated(tube: Tube) -> Bool {
 spec fn are_judged(
   tubes: [Tube],
   readings: Map<Position, List<Reading>>,
+  probe_error: ProbeError,
   terms: Terms?,
   today: Date,
 ) -> Bool {
@@ -109,17 +122,18 @@ spec fn are_judged(
     and (every position, its_readings in readings {
       its_readings.is_empty() or (any tube in tubes { tube.position == position })
     })
-    and (every tube in tubes { is_judged(tube, readings, terms, today) })
+    and (every tube in tubes { is_judged(tube, readings, probe_error, terms, today) })
 }
 
 spec fn is_judged(
   tube: Tube,
   readings: Map<Position, List<Reading>>,
+  probe_error: ProbeError,
   terms: Terms?,
   today: Date,
 ) -> Bool {
   readings.get(tube.position) is some(its_readings)
-    and measure(its_readings) == tube.wear
+    and measure(its_readings, probe_error) == tube.wear
     and has_forecast(tube, terms, today)
 }
 

@@ -16,7 +16,7 @@ fn usual_tubes() -> Map<Position, List<Reading>> {
 fn rows(tubes: [Tube]) -> List<Int> { tubes.map(tube => tube.position.row) }
 
 fn list_for(plan: Plan, today: Str = "2027-03-01") -> (List<Int>, List<Int>) {
-  list = assess(usual_tubes(), plan, day(today)).shortlist else panic("it has terms")
+  list = assess(usual_tubes(), 0, plan, day(today)).shortlist else panic("it has terms")
   (rows(list.offered), rows(list.left_over))
 }
 
@@ -38,7 +38,7 @@ test "once the shutdown has passed, tubes are judged as of today" {
 }
 
 test "with no terms, nothing is judged" {
-  report = assess(usual_tubes(), none, day("2027-03-01"))
+  report = assess(usual_tubes(), 0, none, day("2027-03-01"))
   expect report.shortlist is none and report.tubes.size == 8
   expect report.standings().values().all(it => it is :not_judged)
 }
@@ -72,7 +72,7 @@ test "the ranking matches a plain model" (
   }
 
   plan = Plan(Terms { shutdown: day("2027-10-28"), minimum: 0.7, plug_limit: limit })
-  list = assess(tubes, plan, day("2027-04-11")).shortlist else panic("it has terms")
+  list = assess(tubes, 0, plan, day("2027-04-11")).shortlist else panic("it has terms")
   expect rows(list.ranked()) == expected.sorted().map(it => it.1)
   expect list.offered.size == min(limit, expected.size)
 }
@@ -84,12 +84,13 @@ test "tubes that tie are ranked by row and then column, whatever order they come
     tubes[position] = [Reading { date: day("2026-01-01"), wall: 1.0 }, last]
   }
 
-  list = assess(tubes, Plan(usual_terms()), day("2027-03-01")).shortlist else panic("it has terms")
+  list =
+    assess(tubes, 0, Plan(usual_terms()), day("2027-03-01")).shortlist else panic("it has terms")
   expect list.offered.map(tube => tube.position) == [at(1, 9), at(1, 10), at(2, 1)]
 }
 
 test "a list's fingerprint changes with anything that's shown on it" {
-  list = assess(usual_tubes(), Plan(usual_terms()), day("2027-03-01")).shortlist
+  list = assess(usual_tubes(), 0, Plan(usual_terms()), day("2027-03-01")).shortlist
     else panic("it has terms")
   var other = copy list
   expect other.fingerprint() == list.fingerprint()
@@ -115,6 +116,7 @@ type Side = Int where 1 <= it <= 3
 type ReadDay = Int where 0 <= it <= 30
 type LaterDay = Int where 29 <= it <= 90
 type NearMinimum = Int where 697 <= it <= 760
+type SmallError = Int where 1 <= it <= 20
 
 type Walls = Map<Int, NearMinimum>
 
@@ -126,23 +128,26 @@ data Outlook { standing: Standing, projected: Int?, rank: (Int, Int)? = none }
 fn date_of(number: Int) -> Date { Date.from_day_number(20_000 + number) }
 
 // The lowest of the lines from each earlier reading to the day of the latest. A line ends at the
-// thinnest wall if that was read later, and otherwise at the latest. It picks no rate.
-fn model_wall(walls: Walls, on: Int) -> Int? {
+// thinnest wall if that was read later, and otherwise at the latest. It's level if the probe could
+// explain it. This picks no rate.
+fn model_wall(walls: Walls, error: Int, on: Int) -> Int? {
   (latest, thinnest) = (try walls.keys().max(), try walls.values().min())
   var lowest: Int? = none
   for earlier, wall in walls {
     if earlier == latest { continue }
     ends_thinnest = walls.any((later, it) => later > earlier and it == thinnest)
     end = if ends_thinnest { thinnest } else { walls[latest] }
-    (span, lost) = (latest - earlier, max(0, wall - end) * max(0, on - latest))
+    is_level = wall <= end or (earlier + 90 > latest and wall - error <= end + error)
+    (span, lost) = (latest - earlier, if is_level { 0 } else { (wall - end) * max(0, on - latest) })
     lowest = min(lowest else thinnest, max(0, thinnest * span - lost) / span)
   }
 
   lowest
 }
 
-fn model_outlook(walls: Walls, until: Int) -> Outlook {
-  (thinnest, projected) = (walls.values().min() else panic("no readings"), model_wall(walls, until))
+fn model_outlook(walls: Walls, error: Int, until: Int) -> Outlook {
+  (thinnest, projected) =
+    (walls.values().min() else panic("no readings"), model_wall(walls, error, until))
   if thinnest < 700 {
     return Outlook { standing: :left_over, projected, rank: (-1, thinnest) }
   }
@@ -150,7 +155,7 @@ fn model_outlook(walls: Walls, until: Int) -> Outlook {
   last_wall = projected else return Outlook { standing: :unknown, projected }
   if last_wall < 700 {
     var on = 0
-    while (model_wall(walls, on) else never) >= 700 { on += 1 }
+    while (model_wall(walls, error, on) else never) >= 700 { on += 1 }
     return Outlook { standing: :left_over, projected, rank: (on, last_wall) }
   }
 
@@ -160,12 +165,15 @@ fn model_outlook(walls: Walls, until: Int) -> Outlook {
   Outlook { standing: if is_spread and is_recent { :can_wait } else { :unknown }, projected }
 }
 
-test "a report matches a plain model, for any readings, plugs and days" (
+test "a report matches a plain model, for any readings, error, plugs and days" (
   samples: List<Sample>,
   marks: List<(Side, Side, Stage)>,
   room: SmallLimit,
   days: (LaterDay, LaterDay),
+  some_error: SmallError,
 ) {
+  error = each(0, Int(some_error))
+
   // These move the later days, so that readings fall on both sides of being 90 days apart, and
   // 2,190 days old.
   (gap, delay) = each((0, 0), (75, 0), (75, 2_160))
@@ -181,7 +189,7 @@ test "a report matches a plain model, for any readings, plugs and days" (
   var waiting = List<((Int, Int), Int, Int)>()
   for position, its_walls in walls {
     if its_walls.is_empty() { continue }
-    outlook = model_outlook(its_walls, max(today, shutdown))
+    outlook = model_outlook(its_walls, error, max(today, shutdown))
     standings[position] = outlook.standing
     projected[position] = outlook.projected
     if outlook.rank is some(rank) and not stages.has(position) {
@@ -197,7 +205,8 @@ test "a report matches a plain model, for any readings, plugs and days" (
   }
 
   terms = Terms { shutdown: date_of(shutdown), minimum: 0.7, plug_limit: stages.size + room }
-  report = assess(as_readings(walls), as_plan(terms, stages), date_of(today))
+  report =
+    assess(as_readings(walls), Millimeters.units(error), as_plan(terms, stages), date_of(today))
   list = report.shortlist else panic("it has terms")
   expect list.offered.map(tube => tube.position) == ranked[..cut]
   expect list.left_over.map(tube => tube.position) == ranked[cut..]

@@ -1,30 +1,9 @@
 // Tubes that aren't at risk, but whose readings are too few, too close or too old to let them wait.
-import calls { Edit }
 import test_tabs { css }
 import server/scenarios
-import ../share/condenser { Design }
-import ../share/terms { Terms }
 import ../share/wear { day }
-import ./condensers
-import ./helpers { Portal, at, entry, set_up, unit_1 }
+import ./helpers { Portal, at, entry, new_portal, until }
 import ./main { play }
-
-fn until(shutdown: Str) -> Terms {
-  Terms { shutdown: day(shutdown), minimum: 0.7, plug_limit: 5 }
-}
-
-fn new_portal() -> Portal {
-  portal = set_up()
-  design = Edit.of(unit_1, Design { ..unit_1, new_wall: 1.245 })
-  _ = portal.ivy.send(Server.condensers.update(portal.id, design))
-  portal.set_terms(until("2028-10-01"))
-  portal
-}
-
-// By row and then column.
-fn Portal.standings(self) -> List<Text> {
-  @ned.open_tab("/condensers/{@id}/tubes").texts(css("tbody .standing"))
-}
 
 // `listed` is what the plan lists, and `count` is what it and the overview say above that.
 fn Portal.expect_to_read_again(self, listed: List<Text>, count: List<Text>) {

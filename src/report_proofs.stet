@@ -1,7 +1,7 @@
 // What must never happen in a condenser's report, for any readings, terms and plugs. The comment on
 // each proof names the harm that it rules out. None of this runs.
 import time { Date }
-import ../share/condenser { Position }
+import ../share/condenser { Position, ProbeError }
 import ../share/report { Shortlist, Tube, has_tube }
 import ../share/terms { Terms }
 import ../share/wear { Reading, Verdict, measure }
@@ -11,35 +11,47 @@ import ./ranking { assess, is_shortlist, is_waiting }
 // A tube at risk drops out of sight, or a plug is offered that the limit has no room for.
 pub proof fn no_risky_tube_is_lost(
   readings: Map<Position, List<Reading>>,
+  probe_error: ProbeError,
   plan: Plan,
   today: Date,
   position: Position,
 ) {
-  claim assess(readings, plan, today).shortlist is some(list)
+  claim assess(readings, probe_error, plan, today).shortlist is some(list)
     and plan.plugs.size + list.offered.size <= plan.terms.plug_limit
     and (list.left_over.is_empty() or plan.plugs.size + list.offered.size == plan.terms.plug_limit)
     and has_tube(list.offered + list.left_over, position)
-      == (is_at_risk(readings.get(position) else [], plan.terms, today)
+      == (is_at_risk(readings.get(position) else [], probe_error, plan.terms, today)
         and not plan.plugs.has(position))
 }
 
-pub spec fn is_at_risk(readings: [Reading], terms: Terms, today: Date) -> Bool {
+pub spec fn is_at_risk(
+  readings: [Reading],
+  probe_error: ProbeError,
+  terms: Terms,
+  today: Date,
+) -> Bool {
   opaque
 
-  verdict_on(readings, terms, today) is some(:too_thin | :wears_out)
+  verdict_on(readings, probe_error, terms, today) is some(:too_thin | :wears_out)
 }
 
-spec fn verdict_on(readings: [Reading], terms: Terms, today: Date) -> Verdict? {
-  measure(readings)?.verdict(terms.minimum, terms.horizon(today))
+spec fn verdict_on(
+  readings: [Reading],
+  probe_error: ProbeError,
+  terms: Terms,
+  today: Date,
+) -> Verdict? {
+  measure(readings, probe_error)?.verdict(terms.minimum, terms.horizon(today))
 }
 
 // A guess from one reading is shown as if it were a forecast.
 pub proof fn one_reading_is_never_projected(
   readings: Map<Position, List<Reading>>,
+  probe_error: ProbeError,
   plan: Plan?,
   today: Date,
 ) {
-  claim every tube in assess(readings, plan, today).tubes {
+  claim every tube in assess(readings, probe_error, plan, today).tubes {
     if readings.get(tube.position)?.size == 1 {
       tube.wear.rate is none
         and tube.forecast?.projected is none
@@ -53,19 +65,21 @@ pub proof fn one_reading_is_never_projected(
 // risk waits if its readings are good enough, and otherwise has to be read again.
 pub proof fn no_tube_waits_on_weak_evidence(
   readings: Map<Position, List<Reading>>,
+  probe_error: ProbeError,
   plan: Plan,
   today: Date,
   position: Position,
 ) {
   spec own = readings.get(position) else []
-  spec standing = assess(readings, plan, today).standings().get(position)
-  spec is_spared =
-    not own.is_empty() and not plan.plugs.has(position) and not is_at_risk(own, plan.terms, today)
+  spec standing = assess(readings, probe_error, plan, today).standings().get(position)
+  spec is_spared = not own.is_empty()
+    and not plan.plugs.has(position)
+    and not is_at_risk(own, probe_error, plan.terms, today)
   spec is_strong = spans_90_days(own) and is_recent(own, plan.terms, today)
   claim (standing == :can_wait) == (is_spared and is_strong)
   claim (standing == :unknown) == (is_spared and not is_strong)
 
-  standings_agree_with_lists(readings, plan, today, position)
+  standings_agree_with_lists(readings, probe_error, plan, today, position)
 }
 
 spec fn spans_90_days(readings: [Reading]) -> Bool {
@@ -86,31 +100,33 @@ spec fn is_recent(readings: [Reading], terms: Terms, today: Date) -> Bool {
 // to be.
 pub proof fn weak_evidence_hides_no_risk(
   readings: Map<Position, List<Reading>>,
+  probe_error: ProbeError,
   plan: Plan,
   today: Date,
   position: Position,
 ) {
-  claim if measure(readings.get(position) else []) is some(wear)
+  claim if measure(readings.get(position) else [], probe_error) is some(wear)
       and (wear.wall_on(plan.terms.horizon(today)) else wear.wall) < plan.terms.minimum
       and not plan.plugs.has(position) {
-    assess(readings, plan, today).shortlist is some(list)
+    assess(readings, probe_error, plan, today).shortlist is some(list)
       and has_tube(list.offered + list.left_over, position)
   }
 
-  no_risky_tube_is_lost(readings, plan, today, position)
+  no_risky_tube_is_lost(readings, probe_error, plan, today, position)
 }
 
 // The tube sheet says one thing about a tube, and the lists or the plan say another.
 pub proof fn standings_agree_with_lists(
   readings: Map<Position, List<Reading>>,
+  probe_error: ProbeError,
   plan: Plan,
   today: Date,
   position: Position,
 ) {
-  spec report = assess(readings, plan, today)
+  spec report = assess(readings, probe_error, plan, today)
   spec standing = report.standings().get(position)
   spec stage = plan.plugs.get(position)?.stage
-  spec verdict = verdict_on(readings.get(position) else [], plan.terms, today)
+  spec verdict = verdict_on(readings.get(position) else [], probe_error, plan.terms, today)
   claim report.shortlist is some(list)
     and (standing == :plug_now) == has_tube(list.offered, position)
     and (standing == :left_over) == has_tube(list.left_over, position)
@@ -119,7 +135,7 @@ pub proof fn standings_agree_with_lists(
   claim (standing == :can_wait) == (stage is none and verdict == :lasts)
   claim (standing == :unknown) == (stage is none and verdict is some(:unknown(_)))
 
-  no_risky_tube_is_lost(readings, plan, today, position)
+  no_risky_tube_is_lost(readings, probe_error, plan, today, position)
   if report.shortlist is some(list) {
     is_on_one_list(list, report.tubes, plan, position)
     if stage is not none {
@@ -148,10 +164,11 @@ proof fn is_on_one_list(list: Shortlist, tubes: [Tube], plan: Plan, position: Po
 // The headline or the bar counts other tubes than the lists or the plan have.
 pub proof fn counts_agree_with_lists(
   readings: Map<Position, List<Reading>>,
+  probe_error: ProbeError,
   plan: Plan,
   today: Date,
 ) {
-  spec report = assess(readings, plan, today)
+  spec report = assess(readings, probe_error, plan, today)
   spec tally = report.tally()
   claim report.shortlist is some(list)
     and tally.plug_now == list.offered.size

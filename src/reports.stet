@@ -2,10 +2,10 @@
 import calls
 import time { Date }
 import server/backend { Now, User }
-import ../share/condenser { Line, Position }
+import ../share/condenser { Line, Position, ProbeError }
 import ../share/report { Report, Standing, Tally, Tube, has_tube }
 import ../share/terms { Terms }
-import ../share/wear { Reading }
+import ../share/wear { Rate, Reading, probe_losses }
 import ./access { Caller, Condenser }
 import ./plan { Plan }
 import ./ranking
@@ -13,30 +13,39 @@ import ./report_proofs { is_at_risk }
 import ./state { State }
 
 pub fn report_on(db: State, found: Condenser, today: Date) -> Report {
-  claim lists_each_risk(result, db, found.id, today)
+  claim lists_each_risk(result, db, found.id, found.probe_error, today)
 
   // So all that's proved of `assess` is true of the saved readings and plan.
-  claim identical(result, ranking.assess(found.tubes(db), db.plan_of(found.id), today))
+  claim identical(
+    result,
+    ranking.assess(found.tubes(db), found.probe_error, db.plan_of(found.id), today),
+  )
 
   tubes = found.tubes(db)
   plan = found.plan(db)
   if plan is some(set) {
     prove every position: Position {
-      ranking.assess(tubes, set, today).shortlist is some(list)
+      ranking.assess(tubes, found.probe_error, set, today).shortlist is some(list)
         and has_tube(list.offered + list.left_over, position)
-          == (is_at_risk(db.readings_of(found.id, position), set.terms, today)
+          == (is_at_risk(db.readings_of(found.id, position), found.probe_error, set.terms, today)
             and not set.plugs.has(position))
     } by {
-      report_proofs.no_risky_tube_is_lost(tubes, set, today, position)
+      report_proofs.no_risky_tube_is_lost(tubes, found.probe_error, set, today, position)
     }
   }
 
-  ranking.assess(tubes, plan, today)
+  ranking.assess(tubes, found.probe_error, plan, today)
 }
 
 // By what's saved, the tubes on the two lists are those at risk that have no plug or approval, and
 // those offered take what room the limit has.
-pub spec fn lists_each_risk(report: Report, db: State, id: Text, today: Date) -> Bool {
+pub spec fn lists_each_risk(
+  report: Report,
+  db: State,
+  id: Text,
+  probe_error: ProbeError,
+  today: Date,
+) -> Bool {
   opaque
 
   plan = db.plan_of(id) else return report.shortlist is none
@@ -46,14 +55,15 @@ pub spec fn lists_each_risk(report: Report, db: State, id: Text, today: Date) ->
       == min(plan.terms.plug_limit - plan.plugs.size, list.offered.size + list.left_over.size)
     and (every position: Position {
       has_tube(list.offered + list.left_over, position)
-        == (is_at_risk(db.readings_of(id, position), plan.terms, today)
+        == (is_at_risk(db.readings_of(id, position), probe_error, plan.terms, today)
           and not plan.plugs.has(position))
     })
 }
 
 export query latest(user: User, db: State, now: Now, id: Text) -> Report {
   claim if succeeds {
-    lists_each_risk(result, db, id, time.date(now))
+    db.probe_error_of(id) is some(probe_error)
+      and lists_each_risk(result, db, id, probe_error, time.date(now))
       and access.to_see(db, Caller(user), id) returns found
       and identical(result, report_on(db, found, time.date(now)))
   }
@@ -66,11 +76,17 @@ export query what_if(user: User, db: State, now: Now, id: Text, terms: Terms) ->
   found = access.to_see(db, Caller(user), id)
   var plan = found.plan(db) else Plan(terms)
   plan.set_terms(terms) catch _ { return none }
-  ranking.assess(found.tubes(db), plan, time.date(now)).tally()
+  ranking.assess(found.tubes(db), found.probe_error, plan, time.date(now)).tally()
 }
 
 // `tube` is none if there are no readings, and so is `standing` unless the tube has a plug.
-pub data TubeDetail { today: Date, readings: List<Reading>, tube: Tube?, standing: Standing? }
+pub data TubeDetail {
+  today: Date,
+  readings: List<Reading>,
+  probe_losses: List<Rate>,
+  tube: Tube?,
+  standing: Standing?,
+}
 
 export query tube(
   user: User,
@@ -86,9 +102,11 @@ export query tube(
   }
 
   whole = report_on(db, found, time.date(now))
+  readings = found.readings(db, position)
   TubeDetail {
     today: whole.today,
-    readings: found.readings(db, position),
+    probe_losses: probe_losses(readings, found.probe_error),
+    readings,
     tube: whole.tubes.first_where(it => it.position == position),
     standing: whole.standings().get(position),
   }

@@ -35,7 +35,9 @@ pub view CondenserFrame(heading: Heading, current: Part, children: view()) {
     <div class="row facts">
       <TermsList heading={heading}/>
       if heading.may_inspect {
-        <button on.click={@is_setting_error = true}><Icon name={icons.ruler}/>"Set probe error"</button>
+        <button on.click={@is_setting_error = true}>
+          <Icon name={icons.ruler}/>"Set probe error"
+        </button>
         <button on.click={@is_editing = true}><Icon name={icons.pencil}/>"Edit condenser"</button>
       }
       if heading.may_decide and heading.terms is none {

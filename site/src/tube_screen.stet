@@ -2,7 +2,7 @@
 import locale
 import ../../share/condenser { Line, Position }
 import ../../share/report { Tube }
-import ../../share/wear { Wear }
+import ../../share/wear { Rate, Wear }
 import ../../src/condensers
 import ../../src/reports
 import ./condenser_frame { CondenserFrame }
@@ -49,7 +49,7 @@ view TubeScreen(
             all={@detail.readings}
             may_edit={@heading.may_inspect}
           />
-          <Reasoning wear={tube.wear}/>
+          <Reasoning wear={tube.wear} probe_losses={@detail.probe_losses}/>
         </section>
       </div>
     } else {
@@ -89,11 +89,12 @@ view Figures(tube: Tube) {
   </dl>
 }
 
-view Reasoning(wear: Wear) {
+view Reasoning(wear: Wear, probe_losses: List<Rate>) {
   if wear.rate is some(rate) {
     <p class="muted reasoning">
-      "The rate is the fastest loss since any earlier reading: {rate.lost} mm in "
-      "{rate.days.with_noun("day", "days")}."
+      "The rate is the fastest loss "
+      if probe_losses.is_empty() { "since any earlier reading" } else { "that counts" }
+      ": {rate.lost} mm in {rate.days.with_noun("day", "days")}."
     </p>
     if rate.is_rough() {
       <p class="alert warning">
@@ -102,6 +103,13 @@ view Reasoning(wear: Wear) {
     }
   } else {
     <p class="alert">"One reading can't show how fast a tube is wearing. It needs a second."</p>
+  }
+  if not probe_losses.is_empty() {
+    losses = probe_losses.map(it => "{it.lost} mm in {it.days.with_noun("day", "days")}")
+    <p class="alert probe-losses">
+      if losses.size == 1 { "A loss was" } else { "{losses.size} losses were" }
+      " put down to the probe, and not counted as wear: {losses.join(", ")}."
+    </p>
   }
   if wear.latest.wall > wear.wall {
     <p class="alert warning">
