@@ -3,12 +3,12 @@ import codec
 import json { Json }
 import sha256
 import time { Date }
-import ./condenser { Position, Wall }
+import ./condenser { Millimeters, Position, Wall }
 import ./terms { Plug, Terms }
 import ./wear { Verdict, Wear }
 
-// `projected` is the wall at the shutdown.
-pub data Forecast { verdict: Verdict, projected: Wall?, too_thin_from: Date? }
+// `projected` is the wall at the shutdown, and the probe's error could hide `margin` more wear.
+pub data Forecast { verdict: Verdict, projected: Wall?, margin: Millimeters?, too_thin_from: Date? }
 
 // A tube that has readings. It has no forecast until the station has set its terms.
 pub data Tube { position: Position, wear: Wear, forecast: Forecast? }

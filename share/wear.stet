@@ -1,5 +1,5 @@
 // What a tube's readings say about its wear. All of the sums are in whole micrometers and days, and
-// a projected wall is rounded down, so rounding never makes a tube look safe.
+// a projected wall is rounded down and a margin up, so rounding never makes a tube look safe.
 import time
 import time { Date }
 import ./condenser { Millimeters, ProbeError, SoundWall, Wall }
@@ -197,6 +197,24 @@ pub fn Wear.too_thin_from(self, minimum: Wall) -> Date? {
   rate = try @rate
   if @wall < minimum or rate.lost.units == 0 { return none }
   @latest.date.plus_days((@wall.units - minimum.units) * rate.days / rate.lost.units + 1)
+}
+
+// How far the wall on `day` could be below its projection, by the probe's error alone. The latest
+// reading may be too thick by the error, and the loss since the first too small by twice that.
+pub fn Wear.margin_on(self, day: Date, probe_error: ProbeError) -> Millimeters? {
+  spec span = @latest.date.day_number() - @first_read.day_number()
+  spec ahead = max(0, day.day_number() - @latest.date.day_number())
+  claim (result is none) == (span < 90)
+
+  // It's error × (1 + 2 × ahead ÷ span), rounded up to a micrometer.
+  claim if result is some(margin) {
+    (margin.units - 1) * span < probe_error.units * (span + 2 * ahead) <= margin.units * span
+  }
+
+  days_read = days_from(@first_read, @latest.date)
+  if days_read < least_span_days { return none }
+  days_left = max(0, days_from(@latest.date, day))
+  Millimeters.units(probe_error.units + (2 * probe_error.units * days_left).ceil_div(days_read))
 }
 
 // Why a tube that isn't at risk can't be said to last.

@@ -52,6 +52,16 @@ test "each loss is put down to the probe or counted whole, by itself" {
   expect wear_of(readings, 0.025).wall_on(day("2028-01-01")) == 0.95
 }
 
+test "a margin is never less than the error, and takes readings 90 days apart" {
+  wear = wear_of([("2026-07-03", 0.8), ("2026-09-01", 0.8), ("2026-10-01", 0.8)])
+  expect wear.margin_on(day(each("2026-01-01", "2026-09-30", "2026-10-01")), 0.2) == 0.2
+  expect wear.margin_on(day("2026-10-02"), 0.02) == 0.021
+  expect wear.margin_on(day("2026-12-30"), 0.02) == 0.06
+  expect wear.margin_on(day("9999-12-31"), 0) == 0
+  expect wear_of([("2026-07-04", 0.8), ("2026-10-01", 0.8)]).margin_on(day("2027-01-01"), 0.2)
+    is none
+}
+
 test "the extremes stay in range" {
   sudden = wear_of([("2027-01-01", 10.0), ("2027-01-02", 0.001)])
   expect sudden.wall_on(day("9999-12-31")) == 0.0 and sudden.rate?.is_rough() == true

@@ -5,7 +5,7 @@ import test_tabs { css }
 import server/scenarios { kill, start }
 import ../share/condenser { Design, ProbeError }
 import ./condensers
-import ./helpers { Portal, entry, new_portal, set_up, unit_1, usual_terms }
+import ./helpers { Portal, at, entry, new_portal, set_up, unit_1, usual_terms }
 import ./history
 import ./main { play }
 
@@ -112,7 +112,7 @@ test "a second look isn't wear, and the tube's screen says so" with scenarios, t
     expect portal.probe_note(1, 1).is_empty()
 
     portal.set_probe_error(0.02)
-    expect portal.rows() == ["R1 C1 Can wait 1.180 0.010 1.159 Sep 20, 2074 Oct 1, 2026"]
+    expect portal.rows() == ["R1 C1 Can wait 1.180 0.010 1.159 0.061 Sep 20, 2074 Oct 1, 2026"]
     expect portal.probe_note(1, 1)
       == ["A loss was put down to the probe, and not counted as wear: 0.010 mm in 2 days."]
 
@@ -140,9 +140,9 @@ test "a loss counts whole if it's over twice the error, or took 90 days" with sc
       entry("2026-10-01", 2, 3, 0.96),
     ])
     expect portal.rows() == [
-      "R2 C1 Can wait 0.960 0.020 0.919 Sep 29, 2039 Oct 1, 2026",
-      "R2 C2 Plug now 0.959 0.168 0.622 Apr 16, 2028 Oct 1, 2026",
-      "R2 C3 Plug now 0.960 0.162 0.635 May 9, 2028 Oct 1, 2026",
+      "R2 C1 Can wait 0.960 0.020 0.919 0.061 Sep 29, 2039 Oct 1, 2026",
+      "R2 C2 Plug now 0.959 0.168 0.622 0.061 Apr 16, 2028 Oct 1, 2026",
+      "R2 C3 Plug now 0.960 0.162 0.635 0.061 May 9, 2028 Oct 1, 2026",
     ]
     expect portal.listed("plug_now") == ["R2 C2", "R2 C3"]
     expect [1, 2, 3].map(column => portal.probe_note(2, column).size) == [1, 0, 0]
@@ -164,15 +164,70 @@ test "the error doesn't excuse a thin wall, or make weak readings enough"
       entry("2022-10-02", 3, 4, 0.71),
     ])
     expect portal.rows() == [
-      "R3 C1 Read again 0.970 Rough 0.000 0.970 – Oct 1, 2026",
-      "R3 C2 Plug now 0.699 Rough 0.000 0.699 Already Oct 1, 2026",
-      "R3 C3 Read again 0.705 No rate – – Oct 1, 2026",
-      "R3 C4 Read again 0.710 0.000 0.710 – Oct 2, 2022",
+      "R3 C1 Read again 0.970 Rough 0.000 0.970 – – Oct 1, 2026",
+      "R3 C2 Plug now 0.699 Rough 0.000 0.699 – Already Oct 1, 2026",
+      "R3 C3 Read again 0.705 No rate – – – Oct 1, 2026",
+      "R3 C4 Read again 0.710 0.000 0.710 0.140 – Oct 2, 2022",
     ]
     expect portal.listed("unknown") == [
       "R3 C3 0.705 mm One reading",
       "R3 C4 0.710 mm Last read too long ago",
       "R3 C1 0.970 mm Readings too close",
+    ]
+  })
+}
+
+// ## The margin
+
+// R1 C1 loses 0.2 mm in 730 days, and has 731 to go. R1 C2 has one reading.
+fn worn() -> Portal {
+  portal = new_portal()
+  portal.read([
+    entry("2024-10-01", 1, 1, 1.0), entry("2026-10-01", 1, 1, 0.8), entry("2026-10-01", 1, 2, 0.6),
+  ])
+  portal
+}
+
+test "a tube's screen gives its margin and draws it, unless the error is 0"
+    with scenarios, test_tabs {
+  play(() => {
+    portal = worn()
+    tab = portal.ned.open_tab("/condensers/{portal.id}/tubes/1/1")
+    expect not tab.screen().contains("Margin") and tab.count(css(".margin")) == 0
+
+    portal.set_probe_error(0.02)
+    tab.reload()
+    expect tab.texts(css(".stats > div"))[2..4] == ["At the shutdown 0.599 mm", "Margin 0.061 mm"]
+    expect tab.texts(css(".margin-label")) == ["Margin 0.061 mm"]
+
+    // It goes from 0.599 to 0.538 mm at the shutdown, and the 268 units up span 0.458 to 1.05 mm.
+    expect ["x1", "y1", "x2", "y2"].map(name => tab.attribute(css(".margin"), name) else "")
+      == ["512", "229", "512", "256"]
+    expect tab.attribute(css(".day-line"), "x1") == "512"
+
+    tab.visit("/condensers/{portal.id}/tubes/1/2")
+    expect not tab.screen().contains("Margin") and tab.count(css(".margin")) == 0
+  })
+}
+
+test "each table and download has the margin beside the projected wall" with scenarios, test_tabs {
+  play(() => {
+    portal = worn()
+    portal.set_probe_error(0.02)
+    tab = portal.ned.open_tab("/condensers/{portal.id}")
+    expect tab.texts(css("tr", showing: "R1 C1"))
+      == ["R1 C1 2 0.800 0.100 0.599 0.061 Oct 2, 2027 Oct 1, 2026"]
+    portal.ned.send(portal.approval([at(1, 1), at(1, 2)]))
+
+    tab.visit("/condensers/{portal.id}/{each("tubes", "plugs")}")
+    expect tab.texts(css("thead"))[0].contains("At shutdown (mm) Margin (mm)")
+    expect tab.texts(css("tr", showing: "R1 C1"))[0].contains("0.599 0.061")
+    tab.click("Download")
+    lines = tab.downloads()[0].text().lines()
+    expect lines[0].ends_with("a year),At shutdown (mm),Margin (mm),Too thin from,Note on the rate")
+    expect lines[1..] == [
+      "1,1,Approved,2,2026-10-01,0.800,0.100,0.599,0.061,2027-10-02,",
+      "1,2,Approved,1,2026-10-01,0.600,,,,Already,",
     ]
   })
 }

@@ -52,20 +52,29 @@ fn judge_all(
     }
 
     wear = measure(its_readings, probe_error) else continue
-    tubes.push(judge(position, wear, terms, today))
+    tubes.push(judge(position, wear, probe_error, terms, today))
   }
 
   tubes
 }
 
-fn judge(position: Position, wear: Wear, terms: Terms?, today: Date) -> Tube {
-  claim result.position == position and result.wear == wear and has_forecast(result, terms, today)
+fn judge(
+  position: Position,
+  wear: Wear,
+  probe_error: ProbeError,
+  terms: Terms?,
+  today: Date,
+) -> Tube {
+  claim result.position == position
+    and result.wear == wear
+    and has_forecast(result, probe_error, terms, today)
   claim is_dated(result)
 
   set = terms else return Tube { position, wear, forecast: none }
   forecast = Forecast {
     verdict: wear.verdict(set.minimum, set.horizon(today)),
     projected: wear.wall_on(set.horizon(today)),
+    margin: wear.margin_on(set.horizon(today), probe_error),
     too_thin_from: wear.too_thin_from(set.minimum),
   }
 
@@ -134,14 +143,15 @@ spec fn is_judged(
 ) -> Bool {
   readings.get(tube.position) is some(its_readings)
     and measure(its_readings, probe_error) == tube.wear
-    and has_forecast(tube, terms, today)
+    and has_forecast(tube, probe_error, terms, today)
 }
 
-spec fn has_forecast(tube: Tube, terms: Terms?, today: Date) -> Bool {
+spec fn has_forecast(tube: Tube, probe_error: ProbeError, terms: Terms?, today: Date) -> Bool {
   set = terms else return tube.forecast is none
   tube.forecast is some(forecast)
     and forecast.verdict == tube.wear.verdict(set.minimum, set.horizon(today))
     and forecast.projected == tube.wear.wall_on(set.horizon(today))
+    and forecast.margin == tube.wear.margin_on(set.horizon(today), probe_error)
     and forecast.too_thin_from == tube.wear.too_thin_from(set.minimum)
 }
 

@@ -2,24 +2,25 @@
 import browser
 import csv
 import icons { Icon }
+import ../../src/condensers { Heading }
 import ./tube_rows { TubeRow }
 
 // Once the shutdown has passed, walls are only projected to today.
-pub view DownloadButton(rows: List<TubeRow>, file_name: Text, has_expired: Bool) {
-  <button on.click={Files.download(File([as_csv(rows, has_expired)], "{file_name}.csv"))}>
+pub view DownloadButton(rows: List<TubeRow>, file_name: Text, heading: Heading) {
+  <button on.click={Files.download(File([as_csv(rows, heading)], "{file_name}.csv"))}>
     <Icon name={icons.download}/>"Download"
   </button>
 }
 
-fn as_csv(rows: [TubeRow], has_expired: Bool) -> Text {
-  projected = if has_expired { "Today (mm)" } else { "At shutdown (mm)" }
+fn as_csv(rows: [TubeRow], heading: Heading) -> Text {
+  projected = if heading.has_expired { "Today (mm)" } else { "At shutdown (mm)" }
   var sheet = csv.Writer.for_people(',')
-  sheet.write_row([
+  sheet.write_row(cells_for(heading, [
     "Row", "Column", "Standing", "Readings", "Last read", "Thinnest wall (mm)", "Wear (mm a year)",
-    projected, "Too thin from", "Note on the rate",
-  ])
+    projected, "Margin (mm)", "Too thin from", "Note on the rate",
+  ]))
   for row in rows {
-    sheet.write_row([
+    sheet.write_row(cells_for(heading, [
       "{row.position.row}",
       "{row.position.column}",
       row.standing.label,
@@ -28,10 +29,19 @@ fn as_csv(rows: [TubeRow], has_expired: Bool) -> Text {
       row.wall.map(it => "{it}") else "",
       row.rate.map(it => "{it}") else "",
       row.projected.map(it => "{it}") else "",
+      row.margin.map(it => "{it}") else "",
       if row.is_too_thin { "Already" } else { row.too_thin_from.map(it => "{it}") else "" },
       if row.is_rough { "Rough" } else { "" },
-    ])
+    ]))
   }
 
   sheet.take_text()
+}
+
+const margin_column = 8
+
+// Leaves out the margin if there's no probe error.
+fn cells_for(heading: Heading, take cells: List<Text>) -> List<Text> {
+  if heading.probe_error == 0 { _ = cells.remove(margin_column) }
+  cells
 }

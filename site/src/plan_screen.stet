@@ -45,6 +45,7 @@ view Plan(heading: Heading, report: Report, shortlist: Shortlist) {
   <RankedLists
     id={heading.id}
     shortlist={shortlist}
+    has_margins={heading.probe_error > 0}
     may_approve={heading.may_decide and not heading.has_expired}
   />
   <ReadAgain id={heading.id} report={report}/>

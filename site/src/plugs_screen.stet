@@ -27,7 +27,7 @@ view PlugsScreen(id: Text) at "/condensers/{id}/plugs" in Shell {
         <DownloadButton
           rows={@approved}
           file_name="{@heading.design.name} tubes to plug"
-          has_expired={@heading.has_expired}
+          heading={@heading}
         />
         <button on.click={Window.print()}><Icon name={icons.printer}/>"Print"</button>
       }
@@ -52,7 +52,8 @@ table purpose_of(stage: Stage) -> Str {
 
 // `children` are more buttons for the list's header.
 view PlugList(heading: Heading, stage: Stage, rows: List<TubeRow>, children: view()) {
-  live columns = [tube_column(), data_table.column("since", "Recorded")] + wear_columns()
+  live columns = [tube_column(), data_table.column("since", "Recorded")]
+    + wear_columns(has_margins: heading.probe_error > 0)
   live table = data_table.table(
     rows,
     row => row.tube,

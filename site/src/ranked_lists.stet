@@ -6,7 +6,7 @@ import ../../share/report { Shortlist, Standing }
 import ../../src/planning
 import ./tube_rows { TubeCell, TubeRow, tube_column, wear_columns }
 
-pub view RankedLists(id: Text, shortlist: Shortlist, may_approve: Bool) {
+pub view RankedLists(id: Text, shortlist: Shortlist, has_margins: Bool, may_approve: Bool) {
   live decision = calls.deciding_on(shortlist.fingerprint())
   live offered_count = shortlist.offered.size
   live rows = ranked_rows(shortlist)
@@ -22,6 +22,7 @@ pub view RankedLists(id: Text, shortlist: Shortlist, may_approve: Bool) {
       id={id}
       rows={@rows[..@offered_count]}
       standing={:plug_now}
+      has_margins={has_margins}
       can_tick={@can_tick}
       on.approve={await approve(value)}
     >
@@ -34,6 +35,7 @@ pub view RankedLists(id: Text, shortlist: Shortlist, may_approve: Bool) {
       id={id}
       rows={@rows[@offered_count..]}
       standing={:left_over}
+      has_margins={has_margins}
       can_tick={@can_tick}
       on.approve={await approve(value)}
     >
@@ -57,11 +59,12 @@ view RankedList(
   id: Text,
   rows: List<TubeRow>,
   standing: Standing,
+  has_margins: Bool,
   can_tick: Bool,
   children: view(),
   on.approve: List<TubeRow>,
 ) {
-  live columns = [tube_column(), data_table.column("rank", "Rank")] + wear_columns()
+  live columns = [tube_column(), data_table.column("rank", "Rank")] + wear_columns(has_margins)
   live table =
     data_table.table(rows, row => row.tube, @columns, default_sort: "rank", selectable: can_tick)
   live ticked = @table.selected_rows()

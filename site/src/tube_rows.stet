@@ -20,6 +20,7 @@ pub data TubeRow {
   rate: Millimeters? = none,
   is_rough: Bool = false,
   projected: Wall? = none,
+  margin: Millimeters? = none,
   too_thin_from: Date? = none,
   is_too_thin: Bool = false,
   doubt: Doubt? = none,
@@ -39,6 +40,7 @@ pub fn TubeRow.new(tube: Tube, standing: Standing) -> TubeRow {
     rate: tube.wear.rate?.per_year(),
     is_rough: tube.wear.rate?.is_rough() else false,
     projected: tube.forecast?.projected,
+    margin: tube.forecast?.margin,
 
     // A blank would sort last, and these tubes are the most urgent. Their cell says "Already".
     too_thin_from: if is_too_thin { tube.wear.latest.date } else { tube.forecast?.too_thin_from },
@@ -61,14 +63,15 @@ pub fn all_rows(report: Report) -> List<TubeRow> {
 
 pub fn tube_column() -> Column { data_table.column("tube", "Tube") }
 
-pub fn wear_columns() -> List<Column> {
+pub fn wear_columns(has_margins: Bool) -> List<Column> {
   [
     data_table.column("wall", "Wall (mm)"),
     data_table.column("rate", "Wear (mm a year)"),
     data_table.column("projected", "At shutdown (mm)"),
+    data_table.column("margin", "Margin (mm)"),
     data_table.column("too_thin_from", "Too thin from"),
     data_table.column("last_read", "Last read", cell_class: "wide-only"),
-  ]
+  ].filter(column => has_margins or column.field != "margin")
 }
 
 pub fn tube_address(id: Str, position: Position) -> Href {

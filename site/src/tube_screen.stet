@@ -1,6 +1,6 @@
 // One tube: its readings, and how its forecast follows from them.
 import locale
-import ../../share/condenser { Line, Position }
+import ../../share/condenser { Line, Millimeters, Position }
 import ../../share/report { Tube }
 import ../../share/wear { Rate, Wear }
 import ../../src/condensers
@@ -30,13 +30,15 @@ view TubeScreen(
       }
     </div>
     if @detail.tube is some(tube) {
-      <Figures tube={tube}/>
+      margin = if @heading.probe_error > 0 { tube.forecast?.margin } else { none }
+      <Figures tube={tube} margin={margin}/>
       <div class="columns">
         <section class="stack">
           <h3>"Wall thickness (mm)"</h3>
           <WearChart
             readings={@detail.readings}
             wear={tube.wear}
+            margin={margin}
             terms={@heading.terms}
             today={@detail.today}
           />
@@ -58,7 +60,7 @@ view TubeScreen(
   </CondenserFrame>
 }
 
-view Figures(tube: Tube) {
+view Figures(tube: Tube, margin: Millimeters?) {
   <dl class="stats">
     <div><dt>"Thinnest reading"</dt><dd>"{tube.wear.wall} mm"</dd></div>
     <div>
@@ -74,6 +76,7 @@ view Figures(tube: Tube) {
           if forecast.projected is some(wall) { "{wall} mm" } else { "Unknown" }
         </dd>
       </div>
+      if margin is some(width) { <div><dt>"Margin"</dt><dd>"{width} mm"</dd></div> }
       <div>
         <dt>"Too thin from"</dt>
         <dd class.danger={tube.is_risky()}>

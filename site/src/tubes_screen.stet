@@ -19,8 +19,8 @@ view TubesScreen(
   live heading = await Server.condensers.heading(id)
   live report = await Server.reports.latest(id)
   live options = Standing.all.map(it => FilterOption { value: it.name, label: it.label })
-  live columns =
-    [tube_column(), data_table.column("standing", "Standing", options: @options)] + wear_columns()
+  live columns = [tube_column(), data_table.column("standing", "Standing", options: @options)]
+    + wear_columns(has_margins: @heading.probe_error > 0)
   live query = Query {
     search: @search,
     filter: @filter,
@@ -43,7 +43,7 @@ view TubesScreen(
         <DownloadButton
           rows={@table.matching_rows()}
           file_name="{@heading.design.name} tubes"
-          has_expired={@heading.has_expired}
+          heading={@heading}
         />
       }
       view cell(row, field) {

@@ -3,3 +3,5 @@
 .projected { stroke-dasharray: 6 5 }
 .projected-end { fill: var(--background); stroke: var(--primary-text); stroke-width: 2 }
 .reading { fill: var(--primary-text) }
+.margin { stroke: var(--primary-text); stroke-width: 10; opacity: 0.4 }
+.margin-label { fill: var(--primary-text); font-weight: 600; paint-order: stroke; stroke: var(--background); stroke-width: 3 }

@@ -5,10 +5,21 @@ import ../../share/terms { Terms }
 import ../../share/wear { Reading, Wear }
 import ./chart { Chart, DayLine, Frame, LimitLine }
 
-pub view WearChart(readings: List<Reading>, wear: Wear, terms: Terms?, today: Date) {
+pub view WearChart(
+  readings: List<Reading>,
+  wear: Wear,
+  margin: Millimeters?,
+  terms: Terms?,
+  today: Date,
+) {
   live end = terms?.horizon(today) else today
   live projection = projection_to(wear, @end)
-  live frame = frame_around(readings + [@projection else wear.latest], terms?.minimum, @end)
+  live lowest = less_margin(wear, margin, @end)
+  live frame = frame_around(
+    readings + [@projection else wear.latest, @lowest else wear.latest],
+    terms?.minimum,
+    @end,
+  )
 
   <Chart frame={@frame} label="Wall thickness in millimeters, over time">
     view tick(value) { "{Millimeters.units(value)}" }
@@ -41,6 +52,18 @@ pub view WearChart(readings: List<Reading>, wear: Wear, terms: Terms?, today: Da
         x2={x}
         y2={y}
       />
+      if @lowest is some(lowest) and margin is some(width) {
+        (foot_x, foot_y) = (@frame.x(lowest.date), @frame.y(lowest.wall.units))
+        <line class="margin" x1={foot_x} y1={y} x2={foot_x} y2={foot_y}/>
+        <text
+          class="margin-label"
+          x={foot_x - 10}
+          y={min(foot_y + 12, chart.bottom - 6)}
+          text-anchor="end"
+        >
+          "Margin {width} mm"
+        </text>
+      }
       <circle class="projected-end" cx={x} cy={y} r="4"/>
     }
     for it in readings key it.date {
@@ -56,15 +79,21 @@ fn projection_to(wear: Wear, end: Date) -> Reading? {
   Reading { date, wall: try wear.wall_on(date) }
 }
 
+// The margin is drawn down from the projected wall, to here.
+fn less_margin(wear: Wear, margin: Millimeters?, end: Date) -> Reading? {
+  left = (try wear.wall_on(end)).units - (try margin).units
+  Reading { date: max(wear.latest.date, end), wall: Millimeters.units(max(0, left)) }
+}
+
 fn frame_around(points: [Reading], minimum: Wall?, end: Date) -> Frame {
   var walls = points.map(it => it.wall.units)
   if minimum is some(wall) { walls.push(wall.units) }
   days = points.map(it => it.date) + [end]
   (first, last) = (days.min() else end, days.max() else end)
-  margin = max(20, time.days_between(first, last) / 16)
+  padding = max(20, time.days_between(first, last) / 16)
   Frame {
-    first: first.plus_days(-margin) else first,
-    last: last.plus_days(margin) else last,
+    first: first.plus_days(-padding) else first,
+    last: last.plus_days(padding) else last,
     low: max(0, (walls.min() else 0) - 80),
     high: (walls.max() else 0) + 50,
   }
