@@ -16,8 +16,15 @@ pub data Tube { position: Position, wear: Wear, forecast: Forecast? }
 pub fn Tube.is_risky(self) -> Bool { @forecast is some(forecast) and forecast.verdict.is_risky() }
 
 // The tubes at risk that aren't plugged or approved, most urgent first. Those that are `offered`
-// fit in the `room` that's left under the limit.
-pub data Shortlist { terms: Terms, room: Size, offered: List<Tube>, left_over: List<Tube> }
+// fit in the `room` that's left under the limit. Then come the `borderline` tubes that aren't
+// plugged or approved, with the one that could be thinnest first.
+pub data Shortlist {
+  terms: Terms,
+  room: Size,
+  offered: List<Tube>,
+  left_over: List<Tube>,
+  borderline: List<Tube>,
+}
 
 pub Shortlist is Json
 
@@ -37,6 +44,7 @@ pub data Report {
 pub table Standing | label: Str {
   plug_now         | "Plug now"
   left_over        | "Left over"
+  borderline       | "Borderline"
   approved         | "Approved"
   plugged          | "Plugged"
   unknown          | "Read again"
@@ -105,17 +113,26 @@ fn standing_alone(tube: Tube) -> Standing {
   match forecast.verdict {
     :too_thin | :wears_out => :left_over
     :unknown(_) => :unknown
+    :borderline => :borderline
     :lasts => :can_wait
   }
 }
 
-// How many tubes have each standing that calls for a plug or another reading.
-pub data Tally { plug_now: Int, left_over: Int, approved: Int, plugged: Int, unknown: Int }
+// How many tubes have each standing that may call for a plug or another reading.
+pub data Tally {
+  plug_now: Int,
+  left_over: Int,
+  borderline: Int,
+  approved: Int,
+  plugged: Int,
+  unknown: Int,
+}
 
 pub fn Report.tally(self) -> Tally {
   Tally {
     plug_now: @shortlist?.offered.size else 0,
     left_over: @shortlist?.left_over.size else 0,
+    borderline: @shortlist?.borderline.size else 0,
     approved: @plugs.count(it => it.1.stage is :approved),
     plugged: @plugs.count(it => it.1.stage is :plugged),
     unknown: @standings().values().count(it => it is :unknown),

@@ -224,14 +224,15 @@ pub table Doubt | label: Str {
   too_old       | "Last read too long ago"
 }
 
-// A tube that's `too_thin` is below the minimum already.
-pub type Verdict = too_thin | wears_out | unknown(Doubt) | lasts
+// A tube that's `too_thin` is below the minimum already. One that's `borderline` is projected to
+// last, but by less than its margin.
+pub type Verdict = too_thin | wears_out | unknown(Doubt) | borderline | lasts
 
 pub fn Verdict.is_risky(self) -> Bool { self is :too_thin | :wears_out }
 
 // Whether the wall will still be at least `minimum` on `day`. Any evidence is enough to put a tube
 // at risk, but it takes good evidence to say that one lasts.
-pub fn Wear.verdict(self, minimum: SoundWall, day: Date) -> Verdict {
+pub fn Wear.verdict(self, minimum: SoundWall, day: Date, probe_error: ProbeError) -> Verdict {
   spec span = @latest.date.day_number() - @first_read.day_number()
   spec age = day.day_number() - @latest.date.day_number()
   spec stays_thick = @wall >= minimum
@@ -241,19 +242,29 @@ pub fn Wear.verdict(self, minimum: SoundWall, day: Date) -> Verdict {
   claim (result is :unknown(:one_reading)) == (@wall >= minimum and @rate is none)
   claim (result is :unknown(:too_close)) == (stays_thick and span < 90)
   claim (result is :unknown(:too_old)) == (stays_thick and span >= 90 and age > 2_190)
-  claim (result is :lasts) == (stays_thick and span >= 90 and age <= 2_190)
+  claim (result is :borderline | :lasts) == (stays_thick and span >= 90 and age <= 2_190)
+  claim if result is :borderline | :lasts {
+    @wall_on(day) is some(wall)
+      and @margin_on(day, probe_error) is some(width)
+      and (result is :lasts) == (wall.units - width.units >= minimum.units)
+  }
 
   if @wall < minimum { return :too_thin }
   projected = @wall_on(day) else return :unknown(:one_reading)
   if projected < minimum { return :wears_out }
-  if days_from(@first_read, @latest.date) < least_span_days { return :unknown(:too_close) }
+  margin = @margin_on(day, probe_error) else return :unknown(:too_close)
   if days_from(@latest.date, day) > most_age_days { return :unknown(:too_old) }
-  :lasts
+  if projected.units - margin.units < minimum.units { :borderline } else { :lasts }
 }
 
 // A screen can't say that a tube will last, beside a wall or a date which says that it won't.
-pub proof fn figures_agree_with_verdict(wear: Wear, minimum: SoundWall, day: Date) {
-  spec wears_out = wear.verdict(minimum, day) is :wears_out
+pub proof fn figures_agree_with_verdict(
+  wear: Wear,
+  minimum: SoundWall,
+  day: Date,
+  probe_error: ProbeError,
+) {
+  spec wears_out = wear.verdict(minimum, day, probe_error) is :wears_out
   claim wears_out == (wear.wall >= minimum and wear.wall_on(day) is some(wall) and wall < minimum)
   claim wears_out
     == (wear.too_thin_from(minimum) is some(first) and first.day_number() <= day.day_number())
@@ -271,7 +282,7 @@ pub proof fn no_failing_tube_waits(
 ) {
   claim if readings.has(seen)
       and measure(readings, probe_error) is some(wear)
-      and wear.verdict(minimum, day) is :lasts {
+      and wear.verdict(minimum, day, probe_error) is :borderline | :lasts {
     span = wear.latest.date.day_number() - seen.date.day_number()
     ahead = day.day_number() - wear.latest.date.day_number()
     lost = seen.wall.units - wear.latest.wall.units
@@ -310,7 +321,7 @@ pub proof fn no_measured_loss_is_forgotten(
       and (every it in readings { thinnest.wall <= it.wall })
       and seen.date.day_number() < thinnest.date.day_number()
       and measure(readings, probe_error) is some(wear)
-      and wear.verdict(minimum, day) is :lasts {
+      and wear.verdict(minimum, day, probe_error) is :borderline | :lasts {
     span = wear.latest.date.day_number() - seen.date.day_number()
     ahead = day.day_number() - wear.latest.date.day_number()
     lost = seen.wall.units - thinnest.wall.units

@@ -10,21 +10,21 @@ test "steady wear is carried on to the shutdown" {
   expect wear.rate?.per_year() == 0.1
   expect wear.wall_on(day("2028-01-01")) == 0.8
   expect wear.too_thin_from(0.8) == day("2028-01-02")
-  expect wear.verdict(0.8, day("2028-01-01")) is :lasts
-  expect wear.verdict(0.8, day("2028-01-02")) is :wears_out
+  expect wear.verdict(0.8, day("2028-01-01"), 0) is :lasts
+  expect wear.verdict(0.8, day("2028-01-02"), 0) is :wears_out
 }
 
 test "one reading gives no rate, though it can show that a tube is too thin" {
   wear = wear_of([("2027-01-01", 0.7)])
   expect wear.rate is none and wear.wall_on(day("2028-01-01")) is none
-  expect wear.verdict(0.7, day("2028-01-01")) is :unknown(:one_reading)
-  expect wear.verdict(0.701, day("2028-01-01")) is :too_thin
+  expect wear.verdict(0.7, day("2028-01-01"), 0) is :unknown(:one_reading)
+  expect wear.verdict(0.701, day("2028-01-01"), 0) is :too_thin
 }
 
 test "of the reasons to read a tube again, the first that applies is given" {
   far_off = day("2040-01-01")
-  expect wear_of([("2027-01-01", 1.0)]).verdict(0.7, far_off) is :unknown(:one_reading)
-  expect wear_of([("2027-01-01", 1.0), ("2027-01-02", 1.0)]).verdict(0.7, far_off)
+  expect wear_of([("2027-01-01", 1.0)]).verdict(0.7, far_off, 0) is :unknown(:one_reading)
+  expect wear_of([("2027-01-01", 1.0), ("2027-01-02", 1.0)]).verdict(0.7, far_off, 0)
     is :unknown(:too_close)
 }
 
@@ -38,7 +38,7 @@ test "the faster of recent and long-term wear is used, whatever order the readin
 test "a thicker reading doesn't grow the wall back" {
   wear = wear_of([("2025-01-01", 0.65), ("2027-01-01", 0.9)])
   expect wear.rate?.per_year() == 0.0 and wear.wall_on(day("2030-01-01")) == 0.65
-  expect wear.verdict(0.7, day("2028-01-01")) is :too_thin
+  expect wear.verdict(0.7, day("2028-01-01"), 0) is :too_thin
   expect wear.too_thin_from(0.6) is none
 }
 
@@ -84,18 +84,22 @@ test "a tube stops lasting on just the day that it's said to become too thin" (
 
   (wear, minimum) = (measure(readings, probe_error) else return, Millimeters.units(least))
   first_day = wear.too_thin_from(minimum) else return
-  expect wear.verdict(minimum, first_day) is :wears_out
+  expect wear.verdict(minimum, first_day, probe_error) is :wears_out
 
   (eve, dates) = (first_day.plus_days(-1) else never, readings.map(it => it.date))
   (earliest, latest) = (dates.min() else never, dates.max() else never)
-  expect wear.verdict(minimum, eve)
+  expect wear.verdict(minimum, eve, probe_error)
     == if time.days_between(earliest, latest) < 90 {
       :unknown(:too_close)
     } else if time.days_between(latest, eve) > 2_190 {
       :unknown(:too_old)
-    } else {
-      :lasts
-    }
+    } else if (wear.wall_on(eve) else never).units
+          - (wear.margin_on(eve, probe_error) else never).units
+        < least {
+          :borderline
+        } else {
+          :lasts
+        }
 }
 
 test "a wall that seems to grow back never looks safer than one that stayed as it was" (

@@ -20,6 +20,7 @@ nav + section { margin-block-start: 0; border-block-start: 0 }
 /* Each standing has a shape as well as a color, wherever it's drawn. */
 .is-plug_now { --mark: light-dark(#e08600, #f5a524) }
 .is-left_over { --mark: var(--over) }
+.is-borderline { --mark: light-dark(#a39200, #e3d34a) }
 .is-approved { --mark: light-dark(#2b7fd0, #62aef5) }
 .is-plugged { --mark: light-dark(#2f3b47, #d3dbe3) }
 .is-unknown { --mark: light-dark(#8250c8, #bb98f5) }
@@ -29,6 +30,7 @@ nav + section { margin-block-start: 0; border-block-start: 0 }
 .mark { flex: none; width: 0.7em; height: 0.7em; border-radius: 50%; background: var(--mark); print-color-adjust: exact }
 .mark.is-plug_now { border-radius: 0; clip-path: polygon(50% 0, 100% 100%, 0 100%); scale: 1.2 }
 .mark.is-left_over { border-radius: 0; rotate: 45deg; scale: 0.9 }
+.mark.is-borderline { border-radius: 0; clip-path: polygon(0 0, 100% 0, 50% 100%); scale: 1.1 }
 .mark.is-approved, .mark.is-plugged { border-radius: 15% }
 .mark.is-unknown { background: none; border: 0.17em solid var(--mark) }
 

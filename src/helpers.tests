@@ -143,7 +143,7 @@ pub fn Portal.plugs(self, stage: Stage) -> List<Position> {
   @report().plugs.filter(it => it.1.stage == stage).map(it => it.0)
 }
 
-const sample_sheet: Str = embed "../sample/readings.csv"
+pub const sample_sheet: Str = embed "../sample/readings.csv"
 
 // A condenser with the sample readings and some older plugs, for trying things at a realistic size.
 pub fn with_sample() -> Portal {

@@ -18,6 +18,7 @@ pub fn assess(
     are_listed(result.plugs, set.plugs)
       and result.shortlist is some(list)
       and is_shortlist(list, result.tubes, set)
+      and is_borderline_list(list.borderline, result.tubes, set)
   } else {
     result.plugs.is_empty() and result.shortlist is none
   }
@@ -72,7 +73,7 @@ fn judge(
 
   set = terms else return Tube { position, wear, forecast: none }
   forecast = Forecast {
-    verdict: wear.verdict(set.minimum, set.horizon(today)),
+    verdict: wear.verdict(set.minimum, set.horizon(today), probe_error),
     projected: wear.wall_on(set.horizon(today)),
     margin: wear.margin_on(set.horizon(today), probe_error),
     too_thin_from: wear.too_thin_from(set.minimum),
@@ -84,6 +85,7 @@ fn judge(
 fn shortlist(tubes: [Tube], plan: Plan) -> Shortlist {
   proved require every tube in tubes { is_dated(tube) }
   claim is_shortlist(result, tubes, plan)
+  claim is_borderline_list(result.borderline, tubes, plan)
 
   ranked = tubes.filter(tube => needs_plug(tube, plan)).sorted_by(urgency)
   cut = min(plan.room(), ranked.size)
@@ -92,7 +94,23 @@ fn shortlist(tubes: [Tube], plan: Plan) -> Shortlist {
     room: plan.room(),
     offered: ranked[..cut],
     left_over: ranked[cut..],
+    borderline: borderline_list(tubes, plan),
   }
+}
+
+fn borderline_list(tubes: [Tube], plan: Plan) -> List<Tube> {
+  claim is_borderline_list(result, tubes, plan)
+
+  tubes
+    .filter(tube => tube.forecast?.verdict == :borderline and not plan.plugs.has(tube.position))
+    .sorted_by(tube => (wall_less_margin(tube), tube.position))
+}
+
+// In micrometers. It may be below zero.
+fn wall_less_margin(tube: Tube) -> Int {
+  (some(wall), some(margin)) =
+    (tube.forecast?.projected, tube.forecast?.margin) else panic("a borderline tube has both")
+  wall.units - margin.units
 }
 
 fn needs_plug(tube: Tube, plan: Plan) -> Bool {
@@ -149,7 +167,7 @@ spec fn is_judged(
 spec fn has_forecast(tube: Tube, probe_error: ProbeError, terms: Terms?, today: Date) -> Bool {
   set = terms else return tube.forecast is none
   tube.forecast is some(forecast)
-    and forecast.verdict == tube.wear.verdict(set.minimum, set.horizon(today))
+    and forecast.verdict == tube.wear.verdict(set.minimum, set.horizon(today), probe_error)
     and forecast.projected == tube.wear.wall_on(set.horizon(today))
     and forecast.margin == tube.wear.margin_on(set.horizon(today), probe_error)
     and forecast.too_thin_from == tube.wear.too_thin_from(set.minimum)
@@ -191,5 +209,27 @@ spec fn may_precede(first: Tube, second: Tube) -> Bool {
       and (a_day.day_number(), a_wall, first.position)
         <= (b_day.day_number(), b_wall, second.position)
     else => false
+  }
+}
+
+// Each borderline tube that has no plug is listed once, and nothing else is. They go by projected
+// wall less margin, and then by row and column.
+pub spec fn is_borderline_list(listed: [Tube], tubes: [Tube], plan: Plan) -> Bool {
+  is_permutation(listed, tubes.filter(tube => is_open_borderline(tube, plan)))
+    and (every i in 1..listed.size { could_be_thinner(listed[i - 1], listed[i]) })
+}
+
+spec fn is_open_borderline(tube: Tube, plan: Plan) -> Bool {
+  tube.forecast?.verdict is some(:borderline) and plan.plugs.get(tube.position) is none
+}
+
+// A borderline tube has both figures, as `Wear.verdict` claims.
+spec fn could_be_thinner(first: Tube, second: Tube) -> Bool {
+  if first.forecast?.projected is some(a_wall)
+      and first.forecast?.margin is some(a_margin)
+      and second.forecast?.projected is some(b_wall)
+      and second.forecast?.margin is some(b_margin) {
+    (a_wall.units - a_margin.units, first.position)
+      <= (b_wall.units - b_margin.units, second.position)
   }
 }

@@ -89,12 +89,27 @@ test "tubes that tie are ranked by row and then column, whatever order they come
   expect list.offered.map(tube => tube.position) == [at(1, 9), at(1, 10), at(2, 1)]
 }
 
+test "borderline tubes go by wall less margin, even below zero, and then by row and column" {
+  var tubes = Map<Position, List<Reading>>()
+  walls: List<(Position, Millimeters)> = [
+    (at(1, 1), 0.9), (at(2, 1), 0.8), (at(1, 10), 0.8), (at(1, 9), 0.8),
+  ]
+  for (position, wall) in walls {
+    tubes[position] = ["2026-10-01", "2027-01-01"].map(date => Reading { date: day(date), wall })
+  }
+
+  // Each margin is 1.787 mm.
+  list =
+    assess(tubes, 0.2, Plan(usual_terms()), day("2027-03-01")).shortlist else panic("it has terms")
+  expect list.borderline.map(tube => tube.position) == [at(1, 9), at(1, 10), at(2, 1), at(1, 1)]
+}
+
 test "a list's fingerprint changes with anything that's shown on it" {
   list = assess(usual_tubes(), 0, Plan(usual_terms()), day("2027-03-01")).shortlist
     else panic("it has terms")
   var other = copy list
   expect other.fingerprint() == list.fingerprint()
-  match each(0..8) {
+  match each(0..9) {
     0 => other.terms.shutdown = day("2028-01-02")
     1 => other.terms.minimum = 0.701
     2 => other.room = 2
@@ -102,6 +117,7 @@ test "a list's fingerprint changes with anything that's shown on it" {
     4 => other.offered[2].wear.wall = 0.709
     5 => other.left_over[1].position = at(9, 9)
     6 => other.left_over[1].forecast = other.left_over[0].forecast
+    7 => other.borderline.push(other.left_over[0])
     else => other.left_over.insert(0, other.offered.pop() else never)
   }
 
@@ -122,8 +138,8 @@ type Walls = Map<Int, NearMinimum>
 
 data Sample { row: Side, column: Side, readings: List<(ReadDay, NearMinimum)> }
 
-// `rank` is none unless the tube is at risk.
-data Outlook { standing: Standing, projected: Int?, rank: (Int, Int)? = none }
+// `rank` is none unless the tube is at risk, and `worst` unless it's borderline.
+data Outlook { standing: Standing, projected: Int?, rank: (Int, Int)? = none, worst: Int? = none }
 
 fn date_of(number: Int) -> Date { Date.from_day_number(20_000 + number) }
 
@@ -145,6 +161,15 @@ fn model_wall(walls: Walls, error: Int, on: Int) -> Int? {
   lowest
 }
 
+// The first whole micrometer that's enough.
+fn model_margin(walls: Walls, error: Int, until: Int) -> Int? {
+  (first, latest) = (try walls.keys().min(), try walls.keys().max())
+  if first + 90 > latest { return none }
+  var margin = error
+  while (margin - error) * (latest - first) < 2 * error * (until - latest) { margin += 1 }
+  margin
+}
+
 fn model_outlook(walls: Walls, error: Int, until: Int) -> Outlook {
   (thinnest, projected) =
     (walls.values().min() else panic("no readings"), model_wall(walls, error, until))
@@ -162,7 +187,10 @@ fn model_outlook(walls: Walls, error: Int, until: Int) -> Outlook {
   days = walls.keys()
   is_spread = days.any(earlier => days.any(later => later >= earlier + 90))
   is_recent = days.any(on => on + 2_190 >= until)
-  Outlook { standing: if is_spread and is_recent { :can_wait } else { :unknown }, projected }
+  if not (is_spread and is_recent) { return Outlook { standing: :unknown, projected } }
+  worst = last_wall - (model_margin(walls, error, until) else never)
+  if worst < 700 { return Outlook { standing: :borderline, projected, worst } }
+  Outlook { standing: :can_wait, projected }
 }
 
 test "a report matches a plain model, for any readings, error, plugs and days" (
@@ -186,12 +214,18 @@ test "a report matches a plain model, for any readings, error, plugs and days" (
   stages = Map.of(marks.first_items(4), ((row, column, stage)) => (at(row, column), stage))
 
   var standings = Map<Position, Standing>(), projected = Map<Position, Int?>()
-  var waiting = List<((Int, Int), Int, Int)>()
+  var waiting = List<((Int, Int), Int, Int)>(), borderline = List<(Int, Int, Int)>()
+  var margins = Map<Position, Int?>()
   for position, its_walls in walls {
     if its_walls.is_empty() { continue }
     outlook = model_outlook(its_walls, error, max(today, shutdown))
     standings[position] = outlook.standing
     projected[position] = outlook.projected
+    margins[position] = model_margin(its_walls, error, max(today, shutdown))
+    if outlook.worst is some(worst) and not stages.has(position) {
+      borderline.push((worst, position.row, position.column))
+    }
+
     if outlook.rank is some(rank) and not stages.has(position) {
       waiting.push((rank, position.row, position.column))
     }
@@ -211,6 +245,9 @@ test "a report matches a plain model, for any readings, error, plugs and days" (
   expect list.offered.map(tube => tube.position) == ranked[..cut]
   expect list.left_over.map(tube => tube.position) == ranked[cut..]
   expect Map.of(report.tubes, it => (it.position, it.forecast?.projected?.units)) == projected
+  expect Map.of(report.tubes, it => (it.position, it.forecast?.margin?.units)) == margins
+  expect list.borderline.map(tube => tube.position)
+    == borderline.sorted().map(((_, row, column)) => at(row, column))
   expect report.standings() == standings
   expect report.tally() == model_tally(standings.values())
 }
@@ -219,6 +256,7 @@ fn model_tally(all: [Standing]) -> Tally {
   Tally {
     plug_now: all.count(it => it is :plug_now),
     left_over: all.count(it => it is :left_over),
+    borderline: all.count(it => it is :borderline),
     approved: all.count(it => it is :approved),
     plugged: all.count(it => it is :plugged),
     unknown: all.count(it => it is :unknown),

@@ -41,7 +41,7 @@ spec fn verdict_on(
   terms: Terms,
   today: Date,
 ) -> Verdict? {
-  measure(readings, probe_error)?.verdict(terms.minimum, terms.horizon(today))
+  measure(readings, probe_error)?.verdict(terms.minimum, terms.horizon(today), probe_error)
 }
 
 // A guess from one reading is shown as if it were a forecast.
@@ -62,7 +62,7 @@ pub proof fn one_reading_is_never_projected(
 }
 
 // A tube is left to wait on readings that say next to nothing. One that has no plug and isn't at
-// risk waits if its readings are good enough, and otherwise has to be read again.
+// risk waits or is borderline if its readings are good enough, and otherwise has to be read again.
 pub proof fn no_tube_waits_on_weak_evidence(
   readings: Map<Position, List<Reading>>,
   probe_error: ProbeError,
@@ -76,7 +76,7 @@ pub proof fn no_tube_waits_on_weak_evidence(
     and not plan.plugs.has(position)
     and not is_at_risk(own, probe_error, plan.terms, today)
   spec is_strong = spans_90_days(own) and is_recent(own, plan.terms, today)
-  claim (standing == :can_wait) == (is_spared and is_strong)
+  claim (standing is some(:can_wait | :borderline)) == (is_spared and is_strong)
   claim (standing == :unknown) == (is_spared and not is_strong)
 
   standings_agree_with_lists(readings, probe_error, plan, today, position)
@@ -130,9 +130,11 @@ pub proof fn standings_agree_with_lists(
   claim report.shortlist is some(list)
     and (standing == :plug_now) == has_tube(list.offered, position)
     and (standing == :left_over) == has_tube(list.left_over, position)
+    and (standing == :borderline) == has_tube(list.borderline, position)
   claim (standing == :approved) == (stage == :approved)
   claim (standing == :plugged) == (stage == :plugged)
   claim (standing == :can_wait) == (stage is none and verdict == :lasts)
+  claim (standing == :borderline) == (stage is none and verdict == :borderline)
   claim (standing == :unknown) == (stage is none and verdict is some(:unknown(_)))
 
   no_risky_tube_is_lost(readings, probe_error, plan, today, position)
@@ -173,6 +175,7 @@ pub proof fn counts_agree_with_lists(
   claim report.shortlist is some(list)
     and tally.plug_now == list.offered.size
     and tally.left_over == list.left_over.size
+    and tally.borderline == list.borderline.size
   claim tally.approved == plan.plugs.values().count(plug => plug.stage is :approved)
   claim tally.approved + tally.plugged == plan.plugs.size
   claim tally.plugged + tally.approved + tally.plug_now <= plan.terms.plug_limit

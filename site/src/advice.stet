@@ -14,6 +14,7 @@ pub view Advice(report: Report, shortlist: Shortlist, design: Design) {
       if shortlist.left_over.first() is some(first) {
         <p>{ways_to_cover(shortlist, first, report.today)}</p>
       }
+      <BorderlineCount tally={@tally}/>
       <ReadAgainCount tally={@tally}/>
     </div>
     <div class="stack">
@@ -21,6 +22,14 @@ pub view Advice(report: Report, shortlist: Shortlist, design: Design) {
       <p class="muted share">{capacity_cost(@tally, design)}</p>
     </div>
   </div>
+}
+
+pub view BorderlineCount(tally: Tally) {
+  if tally.borderline > 0 {
+    <p class="borderline-count">
+      "{tally.borderline.with_noun("tube is", "tubes are")} borderline."
+    </p>
+  }
 }
 
 pub view ReadAgainCount(tally: Tally) {

@@ -1,4 +1,4 @@
-// The tubes at risk, in the order that they should be plugged.
+// The tubes at risk, in the order that they should be plugged, and then the borderline ones.
 import calls
 import extra/data_table
 import widgets/toasts
@@ -9,6 +9,7 @@ import ./tube_rows { TubeCell, TubeRow, tube_column, wear_columns }
 pub view RankedLists(id: Text, shortlist: Shortlist, has_margins: Bool, may_approve: Bool) {
   live decision = calls.deciding_on(shortlist.fingerprint())
   live offered_count = shortlist.offered.size
+  live risky_count = @offered_count + shortlist.left_over.size
   live rows = ranked_rows(shortlist)
   live can_tick = may_approve and shortlist.room > 0
 
@@ -33,7 +34,7 @@ pub view RankedLists(id: Text, shortlist: Shortlist, has_margins: Bool, may_appr
   if not shortlist.left_over.is_empty() {
     <RankedList
       id={id}
-      rows={@rows[@offered_count..]}
+      rows={@rows[@offered_count..@risky_count]}
       standing={:left_over}
       has_margins={has_margins}
       can_tick={@can_tick}
@@ -43,6 +44,18 @@ pub view RankedLists(id: Text, shortlist: Shortlist, has_margins: Bool, may_appr
       if @can_tick { " Approving one pushes the last tube off the list above." }
     </RankedList>
   }
+  if not shortlist.borderline.is_empty() {
+    <RankedList
+      id={id}
+      rows={@rows[@risky_count..]}
+      standing={:borderline}
+      has_margins={has_margins}
+      can_tick={false}
+      on.approve={await approve(value)}
+    >
+      "These are projected to last, but by less than their margin for the probe's error."
+    </RankedList>
+  }
 }
 
 fn ranked_rows(shortlist: Shortlist) -> List<TubeRow> {
@@ -50,6 +63,10 @@ fn ranked_rows(shortlist: Shortlist) -> List<TubeRow> {
   for i, tube in shortlist.ranked() {
     standing = if i < shortlist.offered.size { Standing.plug_now } else { Standing.left_over }
     rows.push(TubeRow { ..TubeRow(tube, standing), rank: i + 1 })
+  }
+
+  for tube in shortlist.borderline {
+    rows.push(TubeRow { ..TubeRow(tube, :borderline), rank: rows.size + 1 })
   }
 
   rows

@@ -6,7 +6,7 @@ import ../../share/terms { Terms }
 import ../../src/condensers { Heading }
 import ../../src/planning
 import ../../src/reports
-import ./advice { Budget }
+import ./advice { BorderlineCount, Budget }
 import ./layout { Field, FormButtons }
 
 pub view TermsDialog(heading: Heading, on.close) {
@@ -48,7 +48,10 @@ view Preview(id: Text, terms: Terms) {
   <div class="card preview" aria-live="polite" aria-busy={@kept.is_stale}>
     <small class="muted">"If you save this"</small>
     match @kept.value {
-      some(some(tally)) => <Budget tally={tally} limit={terms.plug_limit}/>
+      some(some(tally)) => {
+        <Budget tally={tally} limit={terms.plug_limit}/>
+        <BorderlineCount tally={tally}/>
+      }
       some(none) => <p>"More tubes than that are plugged or approved already."</p>
       none => <p class="muted">"Working it out…"</p>
     }

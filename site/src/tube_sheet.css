@@ -8,6 +8,7 @@ rect { fill: var(--mark); rx: 4px; transform-box: fill-box; transform-origin: ce
 .is-can_wait rect { scale: 0.8 }
 .is-plug_now rect { rx: 0; clip-path: polygon(50% 0, 100% 100%, 0 100%) fill-box; scale: 1.3 }
 .is-left_over rect { rx: 0; rotate: 45deg; scale: 0.95 }
+.is-borderline rect { rx: 0; clip-path: polygon(0 0, 100% 0, 50% 100%) fill-box; scale: 1.15 }
 .is-approved rect, .is-plugged rect { rx: 1px }
 .is-unknown rect { fill: var(--background); stroke: var(--mark); stroke-width: 2; scale: 0.8 }
 a:hover rect { stroke: var(--foreground); stroke-width: 1.5 }
