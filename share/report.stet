@@ -30,6 +30,13 @@ pub Shortlist is Json
 
 pub fn Shortlist.ranked(self) -> List<Tube> { @offered + @left_over }
 
+// The plugs that no tube at risk needs, which may go to borderline tubes.
+pub fn Shortlist.spare(self) -> Int { max(0, @room - @offered.size - @left_over.size) }
+
+pub fn Shortlist.spare_in_words(self) -> Text {
+  "{@spare().with_noun("plug is", "plugs are")} spare"
+}
+
 // An approval carries this to show which list was on the screen, since that may be very long.
 pub fn Shortlist.fingerprint(self) -> Text { codec.hex(sha256.sha256(json.encode(self))) }
 

@@ -1,11 +1,13 @@
 // Tubes that are projected to last, but by less than their margin.
+import tasks
 import test_tabs { css }
-import server/scenarios
+import server/scenarios { wait }
 import ../share/condenser { Design }
 import ../share/report { Report, Standing }
 import ./condensers
-import ./helpers { Portal, entry, new_portal, sample_sheet, until }
+import ./helpers { Portal, at, entry, new_portal, sample_sheet, until }
 import ./main { play }
+import ./plugs
 import ./readings
 
 // Less their margins, they're projected at 0.700, 0.699, 0.678 and 0.455 mm.
@@ -39,6 +41,8 @@ test "the plan lists and marks borderline tubes, and each summary counts them"
       "R4 C2 3 0.760 0.000 0.760 0.061 – Oct 1, 2026",
     ]
     expect tab.count(css(".tube.is-borderline")) == 3 and tab.count(css(".list-plug_now")) == 0
+    expect tab.texts(css(".spare")) == ["5 plugs are spare."]
+    expect tab.count(css("input:checked, section header button")) == 0
     expect tab.texts(css(".legend .standing")) == ["Borderline", "Can wait"]
 
     tab.click("Change shutdown and limits")
@@ -99,5 +103,117 @@ test "an error of 0.020 mm makes 7 of the sample's tubes borderline, and moves n
       .all((tube, now) => was[tube] == if now is :borderline { :can_wait } else { now })
     expect rough.shortlist?.ranked().map(it => it.position)
       == exact.shortlist?.ranked().map(it => it.position)
+  })
+}
+
+// ## Spare plugs
+
+// Of the limit of 5, one plug is used and two are needed.
+fn two_spare() -> Portal {
+  portal = four_tubes()
+  portal.read([entry("2026-10-01", 5, 1, 0.65), entry("2026-10-01", 5, 2, 0.65)])
+  portal.ned.send(Server.plugs.record(portal.id, [at(5, 3)]))
+  portal
+}
+
+test "borderline tubes only get the plugs that are spare, and keep them" with scenarios, test_tabs {
+  play(() => {
+    portal = two_spare()
+    tab = portal.ned.open_tab("/condensers/{portal.id}")
+    expect tab.texts(css(".spare")) == ["2 plugs are spare."]
+    for column in 2..=4 { tab.click("Select R4 C{column}") }
+    tab.click("Approve 3 ticked")
+    expect tab.has_text(
+      css("body"),
+      "That's 3 borderline tubes, and 2 plugs are spare, so nothing was approved.",
+    )
+    expect portal.plugs(:approved).is_empty()
+
+    tab.click("Select R4 C4")
+    tab.click("Approve 2 ticked")
+    expect tab.texts(css(".list-plug_now tbody a")) == ["R5 C1", "R5 C2"]
+    expect tab.texts(css(".spare")) == ["0 plugs are spare."] and not tab.is_visible("Select R4 C4")
+    expect portal.ned.send(portal.approval([at(4, 4)])) fails e
+      and e.message == "That's 1 borderline tube, and 0 plugs are spare, so nothing was approved."
+
+    portal.set_probe_error(0)
+    expect portal.standings()
+      == ["Can wait", "Approved", "Approved", "Can wait", "Plug now", "Plug now", "Plugged"]
+  })
+}
+
+test "approving all that's offered takes no borderline tube" with scenarios, test_tabs {
+  play(() => {
+    portal = two_spare()
+    tab = portal.ned.open_tab("/condensers/{portal.id}")
+    tab.click("Approve 2 tubes")
+    expect portal.plugs(:approved) == [at(5, 1), at(5, 2)]
+    expect tab.texts(css(".spare")) == ["2 plugs are spare."]
+  })
+}
+
+test "an approval of both kinds counts just its borderline tubes, each once" with scenarios {
+  play(() => {
+    portal = two_spare()
+    expect portal.ned.send(portal.approval([at(5, 1), at(4, 2), at(4, 3), at(4, 4)])) fails e
+      and e.message.contains("2 plugs are spare")
+    portal.ned.send(portal.approval([at(5, 1), at(4, 2), at(4, 3), at(4, 3)]))
+    expect portal.plugs(:approved) == [at(4, 2), at(4, 3), at(5, 1)]
+  })
+}
+
+test "a borderline tube isn't approved from a list that a new error has changed"
+    with scenarios, test_tabs {
+  play(() => {
+    portal = four_tubes()
+    tab = portal.ned.open_tab("/condensers/{portal.id}")
+    stale = portal.approval([at(4, 3)])
+    tab.click("Select R4 C3")
+    tab.hide()
+    portal.set_probe_error(0.03)
+    expect portal.ned.send(stale) fails e and e.code == "changed_elsewhere"
+    tab.show()
+    tab.click("Approve 1 ticked")
+    expect tab.has_text(css("body"), "this has changed since you opened it")
+    expect portal.plugs(:approved).is_empty()
+
+    expect tab.texts(css(".list-borderline tbody a")) == ["R4 C4", "R4 C3", "R4 C2", "R4 C1"]
+    tab.click("Approve 1 ticked")
+    expect portal.plugs(:approved) == [at(4, 3)]
+    tab.click("History")
+    expect tab.texts(css(".what"))[1] == "ivy (ivy@example.com) set the probe error to 0.030 mm"
+  })
+}
+
+test "only its engineer approves a borderline tube, and only before the shutdown"
+    with scenarios, test_tabs {
+  play(() => {
+    portal = four_tubes()
+    portal.set_probe_error(0.2)
+    portal.set_terms(until("2027-03-01"))
+    approval = portal.approval([at(4, 4)])
+    expect portal.ivy.send(approval) fails e and e.kind is :forbidden
+    expect portal.outsider().send(approval) fails e and e.kind is :not_found
+    theirs = portal.ivy.open_tab("/condensers/{portal.id}")
+    expect theirs.is_visible("Borderline (4)") and not theirs.is_visible("Select R4 C4")
+    theirs.close()
+
+    wait(16h)
+    expect portal.ned.send(portal.approval([at(4, 4)])) fails e
+      and e.message.contains("That shutdown has passed.")
+    tab = portal.ned.open_tab("/condensers/{portal.id}")
+    expect tab.is_visible("Borderline (4)") and not tab.is_visible("Select R4 C4")
+  })
+}
+
+test "approvals that are sent at once never spend a spare plug twice" with scenarios {
+  play(() => {
+    portal = two_spare()
+    pairs = [[at(4, 2), at(4, 3)], [at(4, 2), at(4, 4)], [at(4, 3), at(4, 4)]]
+    rivals = pairs.map(pair => portal.approval(pair))
+    replies = simulate(only: [], () => tasks.map_index(3, i => portal.ned.post_call(rivals[i])))
+    expect replies.count(reply => reply.contains("changed_elsewhere")) == 2
+    winner = replies.find_where(reply => reply.status() < 300) else panic("none was saved")
+    expect portal.plugs(:approved) == pairs[winner] and portal.report().tally().plug_now == 2
   })
 }

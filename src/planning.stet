@@ -11,7 +11,7 @@ import ./access { Caller, Condenser }
 import ./history
 import ./plan { Plan }
 import ./plan_changes
-import ./report_proofs { is_at_risk }
+import ./report_proofs { is_at_risk, is_borderline }
 import ./reports
 import ./state { State }
 
@@ -84,17 +84,19 @@ export mutation approve(
       and (old db).probe_error_of(id) is some(probe_error)
       and (every it in positions {
         is_at_risk((old db).readings_of(id, it), probe_error, was.terms, day)
+          or is_borderline((old db).readings_of(id, it), probe_error, was.terms, day)
       })
   }
 
-  // The station's engineer isn't refused any tubes at risk that fit the limit.
+  // The station's engineer isn't refused any tubes at risk that fit the limit, or any borderline
+  // ones that fit the spare plugs.
   claim if access.to_decide(old db, old tx, id) returns it
       and (old db).plan_of(id) is some(was)
       and was.terms.shutdown >= day
       and reports.report_on(old db, it, day).shortlist is some(list)
       and identical(seen, Seen.of(list.fingerprint()))
       and 1 <= positions.size <= was.terms.plug_limit - was.plugs.size
-      and (every tube in positions { has_tube(list.offered + list.left_over, tube) }) {
+      and is_fair_choice(list, positions) {
     succeeds
   }
 
@@ -104,6 +106,12 @@ export mutation approve(
   tubes = approvable(db, found, seen, positions, today)
   plan.mark(tubes, Plug { stage: :approved, since: today })
   save(edit db, tx, found, plan, :approved(tubes))
+}
+
+spec fn is_fair_choice(list: Shortlist, positions: [Position]) -> Bool {
+  (every it in positions { has_tube(list.offered + list.left_over, it) })
+    or ((every it in positions { has_tube(list.borderline, it) })
+      and positions.size + list.offered.size + list.left_over.size <= list.room)
 }
 
 fn approvable(
@@ -119,7 +127,8 @@ fn approvable(
       and db.plan_of(found.id) is some(plan)
       and plan.terms.shutdown >= today
       and (every it in result {
-        is_at_risk(db.readings_of(found.id, it), found.probe_error, plan.terms, today)
+        (is_at_risk(db.readings_of(found.id, it), found.probe_error, plan.terms, today)
+            or is_borderline(db.readings_of(found.id, it), found.probe_error, plan.terms, today))
           and not plan.plugs.has(it)
       })
   }
@@ -128,7 +137,7 @@ fn approvable(
       and list.terms.shutdown >= today
       and identical(seen, Seen.of(list.fingerprint()))
       and not positions.is_empty()
-      and (every it in positions { has_tube(list.offered + list.left_over, it) }) {
+      and is_fair_choice(list, positions) {
     succeeds and result.size <= positions.size
   }
 
@@ -146,13 +155,25 @@ fn approvable(
   tubes
 }
 
+// Each tube has to be at risk, or else be borderline and have a spare plug.
 fn check_listed(shortlist: Shortlist, positions: [Position]) {
+  spec unranked = positions.filter(it => not has_tube(shortlist.offered + shortlist.left_over, it))
   claim succeeds
-    == (every it in positions { has_tube(shortlist.offered + shortlist.left_over, it) })
+    == ((every it in unranked { has_tube(shortlist.borderline, it) })
+      and unranked.size <= shortlist.spare())
 
   at_risk = Set.of(shortlist.ranked().map(tube => tube.position))
-  if positions.first_where(it => not at_risk.has(it)) is some(other) {
+  borderline = Set.of(shortlist.borderline.map(tube => tube.position))
+  others = positions.filter(it => not at_risk.has(it))
+  if others.first_where(it => not borderline.has(it)) is some(other) {
     fail calls.invalid("{other.label()} isn't on the list of tubes at risk.")
+  }
+
+  if others.size > shortlist.spare() {
+    wanted = others.size.with_noun("borderline tube", "borderline tubes")
+    fail calls.invalid(
+      "That's {wanted}, and {shortlist.spare_in_words()}, so nothing was approved."
+    )
   }
 }
 

@@ -2,7 +2,7 @@ import calls { Edit, Seen }
 import tasks
 import test_tabs { BrowserTab, css }
 import server/scenarios { kill, start, wait }
-import ../share/condenser { Design }
+import ../share/condenser { Design, ProbeError }
 import ../share/terms { Terms }
 import ./condensers
 import ./helpers { Portal, at, inspected, set_up, unit_1, usual_terms }
@@ -86,10 +86,17 @@ test "of a withdrawal and two reports of plugging that are sent at once, one cou
 // ## A model of the plan
 // The rules and claims stop a wrong change. This also checks that each fair one is accepted.
 
-// A tube is known by its row in the usual readings. 6 can wait, and 7 has one reading.
-type Row = Int where 1 <= it <= 7
+// A tube is known by its row in the usual readings. 6 and 8 aren't at risk, and 7 has one reading.
+type Row = Int where 1 <= it <= 8
 type Rows = List<Row> where it.size <= 3
-type Limit = Int where 0 <= it <= 5
+type Limit = Int where 0 <= it <= 7
+
+// A margin is three times the error, and tubes 6 and 8 are projected at 0.7 and 1.1 mm.
+table Probe | error: ProbeError | borderline_count: Int {
+  exact     | 0                 | 0
+  fine      | 0.02              | 1
+  coarse    | 0.2               | 2
+}
 
 // `approve_as_seen` approves from the list as it was at the last `look`.
 type Step =
@@ -100,26 +107,43 @@ type Step =
   | record(Rows)
   | release(Stage, Rows)
   | set_limit(Limit)
+  | set_probe(Probe)
   | crash
 
 type Steps = List<Step> where it.size <= 24
 
-data Model { limit: Int = 3, stages: Map<Int, Stage> = Map() }
+data Model { probe: Probe, limit: Int = 3, stages: Map<Int, Stage> = Map() }
 
 fn Model.waiting(self) -> List<Int> { [5, 2, 4, 1, 3].filter(row => not @stages.has(row)) }
 
-fn Model.shown(self) -> (Int, Int, List<Int>) { (@limit, @stages.size, @waiting()) }
+fn Model.borderline(self) -> List<Int> {
+  [6, 8][..@probe.borderline_count].filter(row => not @stages.has(row))
+}
+
+// The error shows in the margins, and tube 5 has none.
+fn Model.shown(self) -> (Int, Int, List<(Int, Probe?)>) {
+  listed =
+    (@waiting() + @borderline()).map(row => (row, if row == 5 { none } else { some(@probe) }))
+  (@limit, @stages.size, listed)
+}
+
+// If any is borderline, the limit has to cover them along with every tube at risk.
+fn Model.may_approve(self, rows: [Row]) -> Bool {
+  extra = @borderline().count(row => rows.any(it => it == row))
+  rows.all(it => (@waiting() + @borderline()).has(it))
+    and (extra == 0 or @stages.size + @waiting().size + extra <= @limit)
+}
 
 // It's none if the step is refused.
 fn Model.after(self, step: Step, seen: Model) -> Model? {
   next = match step {
     :approve_as_seen(_) if seen.shown() != @shown() => return none
-    :approve(rows) | :approve_as_seen(rows) =>
-      try @moving(rows, rows.all(it => @waiting().has(it)), :approved)
+    :approve(rows) | :approve_as_seen(rows) => try @moving(rows, @may_approve(rows), :approved)
     :finish(rows) => try @moving(rows, rows.all(it => @stages.get(it) == :approved), :plugged)
     :record(rows) => try @moving(rows, rows.any(it => @stages.get(it) != :plugged), :plugged)
     :release(stage, rows) => try @moving(rows, rows.all(it => @stages.get(it) == stage), none)
     :set_limit(limit) => Model { ..self, limit }
+    :set_probe(probe) => Model { ..self, probe }
     :look | :crash => copy self
   }
 
@@ -148,6 +172,7 @@ fn take_step(portal: Portal, step: Step, edit seen: Text) {
     :record(rows) => ned.send(Server.plugs.record(id, tubes_in(rows)))
     :release(stage, rows) => ned.send(Server.plugs.release(id, stage, tubes_in(rows)))
     :set_limit(plug_limit) => portal.set_terms(Terms { ..usual_terms(), plug_limit })
+    :set_probe(probe) => portal.set_probe_error(probe.error)
     :crash => {
       kill()
       start([])
@@ -165,7 +190,12 @@ test "the server agrees with a plain model of the plan" (steps: Steps) with scen
   set_time_limit(2m)
   play(() => {
     portal = inspected()
-    var model = Model {}, seen_model = Model {}
+
+    // The second start has two borderline tubes, and one spare plug.
+    var model = each(Model { probe: :exact }, Model { probe: :coarse, limit: 6 })
+    portal.set_probe_error(model.probe.error)
+    portal.set_terms(Terms { ..usual_terms(), plug_limit: model.limit })
+    var seen_model = copy model
     var seen = fingerprint_of(portal), event_count = newest_event(portal)
     for step in steps {
       if step is :look { seen_model = model }
@@ -183,6 +213,8 @@ test "the server agrees with a plain model of the plan" (steps: Steps) with scen
       expect Map.of(report.plugs, it => (Int(it.0.row), it.1.stage)) == model.stages
       expect list.ranked().map(tube => Int(tube.position.row)) == model.waiting()
       expect list.offered.size == min(model.limit - model.stages.size, model.waiting().size)
+      expect list.borderline.map(tube => Int(tube.position.row)) == model.borderline()
+      expect list.spare() == max(0, model.limit - model.stages.size - model.waiting().size)
       expect newest_event(portal) == event_count
     }
   })

@@ -35,6 +35,17 @@ pub spec fn is_at_risk(
   verdict_on(readings, probe_error, terms, today) is some(:too_thin | :wears_out)
 }
 
+pub spec fn is_borderline(
+  readings: [Reading],
+  probe_error: ProbeError,
+  terms: Terms,
+  today: Date,
+) -> Bool {
+  opaque
+
+  verdict_on(readings, probe_error, terms, today) == :borderline
+}
+
 spec fn verdict_on(
   readings: [Reading],
   probe_error: ProbeError,

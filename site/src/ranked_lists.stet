@@ -12,6 +12,7 @@ pub view RankedLists(id: Text, shortlist: Shortlist, has_margins: Bool, may_appr
   live risky_count = @offered_count + shortlist.left_over.size
   live rows = ranked_rows(shortlist)
   live can_tick = may_approve and shortlist.room > 0
+  live can_spare = may_approve and shortlist.spare() > 0
 
   fn approve(chosen: List<TubeRow>) {
     await Server.planning.approve(id, @decision.seen, chosen.map(row => row.position))
@@ -50,10 +51,12 @@ pub view RankedLists(id: Text, shortlist: Shortlist, has_margins: Bool, may_appr
       rows={@rows[@risky_count..]}
       standing={:borderline}
       has_margins={has_margins}
-      can_tick={false}
+      can_tick={@can_spare}
       on.approve={await approve(value)}
     >
-      "These are projected to last, but by less than their margin for the probe's error."
+      "These are projected to last, but by less than their margin for the probe's error. "
+      <strong class="spare">"{shortlist.spare_in_words()}."</strong>
+      if @can_spare { " You may tick up to that many, and approve them." }
     </RankedList>
   }
 }
