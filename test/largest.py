@@ -2,7 +2,8 @@
 """Imports the largest sheets into the largest condenser, through the built server.
 
 It then checks the ranked list against an answer that's worked out here, and removes a whole day.
-Last, it reads every tube of such a condenser, and acts on them all at once.
+Last, it reads every tube of such a condenser, and acts on them all at once, first with all of them
+too thin, and then with all of them borderline.
 """
 import hashlib
 import json
@@ -103,6 +104,11 @@ def check():
     assert ned.call("stations/overview")[0]["condensers"][0]["tally"]["unknown"] == 9_000
     assert len(ned.call("history/events", id=condenser, before=None)) == 5
     check_every_tube(admin, ned, station, last_read)
+    check_all_borderline(admin, ned, station, last_read)
+
+
+def fingerprint_of(report):
+    return hashlib.sha256(report.partition(b'"shortlist":')[2].removesuffix(b"}")).hexdigest()
 
 
 def check_every_tube(admin, ned, station, day):
@@ -114,8 +120,7 @@ def check_every_tube(admin, ned, station, day):
 
     terms = {"shutdown": str(day + timedelta(days=365)), "minimum": 0.7, "plug_limit": 90_000}
     ned.call("planning/set_terms", id=condenser, change={"was": None, "now": terms})
-    report = ned.send("reports/latest", id=condenser)
-    fingerprint = hashlib.sha256(report.partition(b'"shortlist":')[2].removesuffix(b"}")).hexdigest()
+    fingerprint = fingerprint_of(ned.send("reports/latest", id=condenser))
     everything = [{"row": n // 300 + 1, "column": n % 300 + 1} for n in range(90_000)]
     for path, arguments, approved, plugged in [
         ("planning/approve", {"seen": fingerprint}, 90_000, 0),
@@ -131,6 +136,30 @@ def check_every_tube(admin, ned, station, day):
     assert len(entries) == 90_000
     admin.call("readings/remove", id=condenser, seen=entries)
     assert admin.call("readings/log", id=condenser, date=None)["entries"] == []
+
+
+def check_all_borderline(admin, ned, station, day):
+    design = {"name": "Borderline", "rows": 300, "columns": 300, "new_wall": 1.2}
+    condenser = admin.call("condensers/add", station_id=station, design=design)
+    walls = [(700 + n % 499, n // 300 + 1, n % 300 + 1) for n in range(90_000)]
+    for read_on in [day - timedelta(days=365), day]:
+        for start in range(0, 90_000, 10_000):
+            lines = [f"{row},{column},{wall / 1000}" for wall, row, column in walls[start:start + 10_000]]
+            admin.call("readings/add_sheet", id=condenser, text="\n".join(["row,column,wall"] + lines), date=str(read_on))
+
+    # Each margin is 0.6 mm.
+    admin.call("condensers/set_probe_error", id=condenser, change={"was": 0, "now": 0.2})
+    terms = {"shutdown": str(day + timedelta(days=365)), "minimum": 0.7, "plug_limit": 90_000}
+    ned.call("planning/set_terms", id=condenser, change={"was": None, "now": terms})
+    assert ned.call("reports/what_if", id=condenser, terms=terms)["borderline"] == 90_000
+    assert ned.call("reports/tube", id=condenser, row=300, column=300)["tube"]["forecast"]["margin"] == 0.6
+
+    report = ned.send("reports/latest", id=condenser)
+    listed = [tube["position"] for tube in json.loads(report)["shortlist"]["borderline"]]
+    assert listed == [{"row": row, "column": column} for _, row, column in sorted(walls)]
+    ned.call("planning/approve", id=condenser, seen=fingerprint_of(report), positions=listed)
+    tally = ned.call("stations/overview")[0]["condensers"][0]["tally"]
+    assert (tally["approved"], tally["borderline"]) == (90_000, 0)
 
 
 settings = {"ADMIN_EMAIL": "admin@example.com", "ADMIN_PASSWORD": PASSWORD, "SMTP": "log"}
