@@ -295,6 +295,7 @@ pub proof fn no_failing_tube_waits(
   }
 
   if measure(readings, probe_error) is some(wear) and wear.rate is some(rate) {
+    rate_keeps_up(readings, probe_error, seen)
     slower_wear_fits(
       rate,
       seen.wall.units - wear.latest.wall.units,
@@ -338,6 +339,19 @@ pub proof fn no_measured_loss_is_forgotten(
       day.day_number() - wear.latest.date.day_number(),
       wear.wall.units - minimum.units,
     )
+  }
+}
+
+// The rate is no slower than the line from `seen` to the latest reading, if that loss counts.
+proof fn rate_keeps_up(readings: [Reading], probe_error: ProbeError, seen: Reading) {
+  claim if readings.has(seen)
+      and measure(readings, probe_error) is some(wear)
+      and wear.rate is some(rate) {
+    span = wear.latest.date.day_number() - seen.date.day_number()
+    lost = seen.wall.units - wear.latest.wall.units
+    span == 0
+      or (span < 90 and lost <= 2 * probe_error.units)
+      or lost * rate.days <= rate.lost.units * span
   }
 }
 

@@ -151,6 +151,7 @@ fn approvable(
     "The list has changed since you saw it, so nothing was approved. Check it, and approve again.",
   )
   tubes = chosen(positions)
+  prove if is_fair_choice(shortlist, positions) { is_fair_choice(shortlist, tubes) }
   check_listed(shortlist, tubes)
   tubes
 }
@@ -161,10 +162,16 @@ fn check_listed(shortlist: Shortlist, positions: [Position]) {
   claim succeeds
     == ((every it in unranked { has_tube(shortlist.borderline, it) })
       and unranked.size <= shortlist.spare())
+  claim if is_fair_choice(shortlist, positions) { succeeds }
 
   at_risk = Set.of(shortlist.ranked().map(tube => tube.position))
   borderline = Set.of(shortlist.borderline.map(tube => tube.position))
   others = positions.filter(it => not at_risk.has(it))
+  proof filter_same(
+    positions,
+    it => not at_risk.has(it),
+    it => not has_tube(shortlist.offered + shortlist.left_over, it),
+  )
   if others.first_where(it => not borderline.has(it)) is some(other) {
     fail calls.invalid("{other.label()} isn't on the list of tubes at risk.")
   }

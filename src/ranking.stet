@@ -215,6 +215,8 @@ spec fn may_precede(first: Tube, second: Tube) -> Bool {
 // Each borderline tube that has no plug is listed once, and nothing else is. They go by projected
 // wall less margin, and then by row and column.
 pub spec fn is_borderline_list(listed: [Tube], tubes: [Tube], plan: Plan) -> Bool {
+  opaque
+
   is_permutation(listed, tubes.filter(tube => is_open_borderline(tube, plan)))
     and (every i in 1..listed.size { could_be_thinner(listed[i - 1], listed[i]) })
 }

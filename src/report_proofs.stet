@@ -22,6 +22,39 @@ pub proof fn no_risky_tube_is_lost(
     and has_tube(list.offered + list.left_over, position)
       == (is_at_risk(readings.get(position) else [], probe_error, plan.terms, today)
         and not plan.plugs.has(position))
+
+  tube_has_its_verdict(readings, probe_error, plan, today, position)
+}
+
+// A borderline tube drops out of sight, or some other tube is listed for a spare plug.
+pub proof fn no_borderline_tube_is_lost(
+  readings: Map<Position, List<Reading>>,
+  probe_error: ProbeError,
+  plan: Plan,
+  today: Date,
+  position: Position,
+) {
+  claim assess(readings, probe_error, plan, today).shortlist is some(list)
+    and has_tube(list.borderline, position)
+      == (is_borderline(readings.get(position) else [], probe_error, plan.terms, today)
+        and not plan.plugs.has(position))
+
+  tube_has_its_verdict(readings, probe_error, plan, today, position)
+}
+
+proof fn tube_has_its_verdict(
+  readings: Map<Position, List<Reading>>,
+  probe_error: ProbeError,
+  plan: Plan,
+  today: Date,
+  position: Position,
+) {
+  spec tubes = assess(readings, probe_error, plan, today).tubes
+  spec verdict = verdict_on(readings.get(position) else [], probe_error, plan.terms, today)
+  claim has_tube(tubes, position) == (verdict is not none)
+  claim every tube in tubes {
+    if tube.position == position { tube.forecast?.verdict == verdict and verdict is not none }
+  }
 }
 
 pub spec fn is_at_risk(
@@ -149,16 +182,14 @@ pub proof fn standings_agree_with_lists(
   claim (standing == :unknown) == (stage is none and verdict is some(:unknown(_)))
 
   no_risky_tube_is_lost(readings, probe_error, plan, today, position)
+  no_borderline_tube_is_lost(readings, probe_error, plan, today, position)
   if report.shortlist is some(list) {
     is_on_one_list(list, report.tubes, plan, position)
     if stage is not none {
       prove any it in report.plugs { it.0 == position and it.1.stage == stage }
     } else {
       prove every it in report.plugs { it.0 != position }
-      prove has_tube(report.tubes, position) == (verdict is not none)
-      prove every tube in report.tubes {
-        if tube.position == position { tube.forecast?.verdict == verdict and verdict is not none }
-      }
+      tube_has_its_verdict(readings, probe_error, plan, today, position)
     }
   }
 }

@@ -9,7 +9,7 @@ import ../share/wear { Rate, Reading, probe_losses }
 import ./access { Caller, Condenser }
 import ./plan { Plan }
 import ./ranking
-import ./report_proofs { is_at_risk }
+import ./report_proofs { is_at_risk, is_borderline }
 import ./state { State }
 
 pub fn report_on(db: State, found: Condenser, today: Date) -> Report {
@@ -29,7 +29,11 @@ pub fn report_on(db: State, found: Condenser, today: Date) -> Report {
         and has_tube(list.offered + list.left_over, position)
           == (is_at_risk(db.readings_of(found.id, position), found.probe_error, set.terms, today)
             and not set.plugs.has(position))
+        and has_tube(list.borderline, position)
+          == (is_borderline(db.readings_of(found.id, position), found.probe_error, set.terms, today)
+            and not set.plugs.has(position))
     } by {
+      report_proofs.no_borderline_tube_is_lost(tubes, found.probe_error, set, today, position)
       report_proofs.no_risky_tube_is_lost(tubes, found.probe_error, set, today, position)
     }
   }
@@ -38,7 +42,7 @@ pub fn report_on(db: State, found: Condenser, today: Date) -> Report {
 }
 
 // By what's saved, the tubes on the two lists are those at risk that have no plug or approval, and
-// those offered take what room the limit has.
+// those offered take what room the limit has. The third list has the borderline ones likewise.
 pub spec fn lists_each_risk(
   report: Report,
   db: State,
@@ -51,12 +55,16 @@ pub spec fn lists_each_risk(
   plan = db.plan_of(id) else return report.shortlist is none
   report.shortlist is some(list)
     and list.terms == plan.terms
+    and plan.plugs.size + list.room == plan.terms.plug_limit
     and list.offered.size
       == min(plan.terms.plug_limit - plan.plugs.size, list.offered.size + list.left_over.size)
     and (every position: Position {
       has_tube(list.offered + list.left_over, position)
-        == (is_at_risk(db.readings_of(id, position), probe_error, plan.terms, today)
-          and not plan.plugs.has(position))
+          == (is_at_risk(db.readings_of(id, position), probe_error, plan.terms, today)
+            and not plan.plugs.has(position))
+        and has_tube(list.borderline, position)
+          == (is_borderline(db.readings_of(id, position), probe_error, plan.terms, today)
+            and not plan.plugs.has(position))
     })
 }
 
