@@ -364,3 +364,76 @@ proof fn slower_wear_fits(rate: Rate, lost: Int, span: Int, ahead: Int, margin: 
     lost * ahead <= margin * span
   }
 }
+
+// ## The true wall
+
+// A wall that wears steadily, which is (start - pace × day number) ÷ scale micrometers thick. The
+// scale lets it be any fraction.
+pub data SteadyWall { start: Int, pace: Int, scale: Int } where pace >= 0 and scale >= 1
+
+spec fn SteadyWall.scaled_on(self, day: Date) -> Int { @start - @pace * day.day_number() }
+
+pub spec fn SteadyWall.could_read(self, reading: Reading, probe_error: ProbeError) -> Bool {
+  (reading.wall.units - probe_error.units) * @scale
+    <= @scaled_on(reading.date)
+    <= (reading.wall.units + probe_error.units) * @scale
+}
+
+pub spec fn SteadyWall.is_too_thin(self, minimum: SoundWall, day: Date) -> Bool {
+  @scaled_on(day) < minimum.units * @scale
+}
+
+// The harm is a tube that's left to wait because the probe flattered it. So if one is said to last,
+// then so does every steady wall that could have given its readings.
+pub proof fn no_probe_error_hides_a_failure(
+  readings: [Reading],
+  probe_error: ProbeError,
+  minimum: SoundWall,
+  day: Date,
+  truth: SteadyWall,
+) {
+  claim if (every it in readings { truth.could_read(it, probe_error) })
+      and measure(readings, probe_error)?.verdict(minimum, day, probe_error) == :lasts {
+    not truth.is_too_thin(minimum, day)
+  }
+
+  if (every it in readings { truth.could_read(it, probe_error) })
+      and measure(readings, probe_error) is some(wear)
+      and wear.verdict(minimum, day, probe_error) is :lasts
+      and wear.rate is some(rate)
+      and wear.wall_on(day) is some(projected)
+      and wear.margin_on(day, probe_error) is some(margin)
+      and readings.first_where(it => it.date == wear.first_read) is some(first) {
+    span = wear.latest.date.day_number() - first.date.day_number()
+    ahead = max(0, day.day_number() - wear.latest.date.day_number())
+    lost = first.wall.units - wear.latest.wall.units
+
+    // The projection keeps up with the line from the first reading to the latest.
+    drop = wear.wall.units - projected.units
+    rate_keeps_up(readings, probe_error, first)
+    prove projected >= minimum and not wear.has_worn_past(projected.units, day.day_number())
+    prove rate.lost.units * ahead <= drop * rate.days by { cases ahead == 0 }
+    slower_wear_fits(rate, lost, span, ahead, drop)
+    prove lost * ahead <= drop * span
+
+    // The true line loses at most twice the error more than that one, and the margin covers it.
+    (most, room) = (lost + 2 * probe_error.units, drop + margin.units - probe_error.units)
+    prove most * ahead <= room * span
+    steepest_line_bounds(truth, most, span, ahead, room)
+    prove truth.could_read(first, probe_error) and truth.could_read(wear.latest, probe_error)
+    prove truth.pace * span <= most * truth.scale
+    prove truth.scaled_on(day) >= truth.scaled_on(wear.latest.date) - truth.pace * ahead
+    prove truth.scaled_on(day) >= (projected.units - margin.units) * truth.scale
+  }
+}
+
+// If a loss of `most` in `span` days stays within `room` for the days `ahead`, so does a true wall
+// that loses no more.
+proof fn steepest_line_bounds(truth: SteadyWall, most: Int, span: Int, ahead: Int, room: Int) {
+  claim if span > 0
+      and ahead >= 0
+      and truth.pace * span <= most * truth.scale
+      and most * ahead <= room * span {
+    truth.pace * ahead <= room * truth.scale
+  }
+}

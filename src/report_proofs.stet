@@ -4,7 +4,7 @@ import time { Date }
 import ../share/condenser { Position, ProbeError }
 import ../share/report { Shortlist, Tube, has_tube }
 import ../share/terms { Terms }
-import ../share/wear { Reading, Verdict, measure }
+import ../share/wear { Reading, SteadyWall, Verdict, measure }
 import ./plan { Plan }
 import ./ranking { assess, is_shortlist, is_waiting }
 
@@ -138,6 +138,43 @@ spec fn is_recent(readings: [Reading], terms: Terms, today: Date) -> Bool {
     today.day_number() - it.date.day_number() <= 2_190
       and terms.shutdown.day_number() - it.date.day_number() <= 2_190
   }
+}
+
+// A tube is said to wait, though steady wear that fits its readings would leave it too thin.
+pub proof fn no_tube_waits_on_the_probes_error(
+  readings: Map<Position, List<Reading>>,
+  probe_error: ProbeError,
+  plan: Plan,
+  today: Date,
+  position: Position,
+  truth: SteadyWall,
+) {
+  spec own = readings.get(position) else []
+  claim if (every it in own { truth.could_read(it, probe_error) })
+      and truth.is_too_thin(plan.terms.minimum, plan.terms.horizon(today)) {
+    assess(readings, probe_error, plan, today).standings().get(position) != :can_wait
+  }
+
+  standings_agree_with_lists(readings, probe_error, plan, today, position)
+  wear.no_probe_error_hides_a_failure(
+    own,
+    probe_error,
+    plan.terms.minimum,
+    plan.terms.horizon(today),
+    truth,
+  )
+}
+
+// A condenser whose error was never set has a tube that no longer waits.
+pub proof fn no_exact_tube_is_borderline(
+  readings: Map<Position, List<Reading>>,
+  plan: Plan,
+  today: Date,
+  position: Position,
+) {
+  claim assess(readings, 0, plan, today).standings().get(position) != :borderline
+
+  standings_agree_with_lists(readings, 0, plan, today, position)
 }
 
 // Doubt about its readings takes a tube off the lists, though its wall is too thin or is projected
