@@ -38,6 +38,7 @@ pub fn Plan.set_terms(edit self, terms: Terms) {
 pub fn Plan.mark(edit self, positions: [Position], plug: Plug) {
   claim @terms == old @terms
   claim if old @plugs.size + positions.size <= @terms.plug_limit { succeeds }
+  claim @plugs.size <= old @plugs.size + positions.size
   claim if fails {
     identical(self, old self)
   } else {

@@ -5,7 +5,7 @@ import server/backend { Tx }
 import server/private_rows { Private }
 import ../share/condenser { Design, Position }
 import ../share/change { Change }
-import ../share/report { Shortlist, has_tube }
+import ../share/report { Shortlist, Tube, has_tube }
 import ../share/terms { Plug, Terms }
 import ./access { Caller, Condenser }
 import ./history
@@ -88,6 +88,18 @@ export mutation approve(
       })
   }
 
+  // Another is a borderline tube taking a plug that a tube at risk needs. So if any chosen tube
+  // isn't at risk, the limit still covers all of those that are.
+  claim if succeeds {
+    access.to_see(old db, Caller.of_change(old tx), id) returns it
+      and reports.report_on(old db, it, day).shortlist is some(list)
+      and db.plan_of(id) is some(now)
+      and ((every tube in positions { has_tube(list.offered + list.left_over, tube) })
+        or now.plugs.size
+            + (list.offered + list.left_over).count(tube => not now.plugs.has(tube.position))
+          <= now.terms.plug_limit)
+  }
+
   // The station's engineer isn't refused any tubes at risk that fit the limit, or any borderline
   // ones that fit the spare plugs.
   claim if access.to_decide(old db, old tx, id) returns it
@@ -105,7 +117,29 @@ export mutation approve(
   var plan = found.plan(db) else fail no_terms()
   tubes = approvable(db, found, seen, positions, today)
   plan.mark(tubes, Plug { stage: :approved, since: today })
+  spec shown = reports.report_on(db, found, today).shortlist
+  proof if shown is some(list) {
+    each_approval_meets_a_need(list.offered + list.left_over, tubes, plan)
+  }
+
   save(edit db, tx, found, plan, :approved(tubes))
+}
+
+// Each approved tube that was at risk leaves one fewer that needs a plug.
+proof fn each_approval_meets_a_need(at_risk: [Tube], approved: [Position], plan: Plan) {
+  require approved.all_distinct(it => it), every it in approved { plan.plugs.has(it) }
+  claim approved.size + at_risk.count(tube => not plan.plugs.has(tube.position))
+    <= at_risk.size + not_among(at_risk, approved).size
+
+  spec needed = approved.filter(it => has_tube(at_risk, it))
+  spec met = at_risk.filter(tube => plan.plugs.has(tube.position))
+  pigeonhole(needed, it => it, met.map(tube => tube.position))
+  prove needed.size + not_among(at_risk, approved).size == approved.size
+  prove met.size + at_risk.count(tube => not plan.plugs.has(tube.position)) == at_risk.size
+}
+
+spec fn not_among(tubes: [Tube], positions: [Position]) -> [Position] {
+  positions.filter(it => not has_tube(tubes, it))
 }
 
 spec fn is_fair_choice(list: Shortlist, positions: [Position]) -> Bool {
@@ -133,6 +167,12 @@ fn approvable(
       })
   }
 
+  claim if succeeds {
+    result.all_distinct(it => it)
+      and reports.report_on(db, found, today).shortlist is some(list)
+      and not_among(list.offered + list.left_over, result).size <= list.spare()
+  }
+
   claim if reports.report_on(db, found, today).shortlist is some(list)
       and list.terms.shutdown >= today
       and identical(seen, Seen.of(list.fingerprint()))
@@ -158,7 +198,7 @@ fn approvable(
 
 // Each tube has to be at risk, or else be borderline and have a spare plug.
 fn check_listed(shortlist: Shortlist, positions: [Position]) {
-  spec unranked = positions.filter(it => not has_tube(shortlist.offered + shortlist.left_over, it))
+  spec unranked = not_among(shortlist.offered + shortlist.left_over, positions)
   claim succeeds
     == ((every it in unranked { has_tube(shortlist.borderline, it) })
       and unranked.size <= shortlist.spare())
@@ -188,7 +228,9 @@ fn check_listed(shortlist: Shortlist, positions: [Position]) {
 pub fn chosen(positions: [Position]) -> List<Position> {
   claim fails == positions.is_empty()
   claim if succeeds {
-    result.size <= positions.size and (every it: Position { result.has(it) == positions.has(it) })
+    result.size <= positions.size
+      and result.all_distinct(it => it)
+      and (every it: Position { result.has(it) == positions.has(it) })
   }
 
   if positions.is_empty() { fail calls.invalid("Choose at least one tube.") }
