@@ -2,7 +2,7 @@
 import calls { Edit }
 import tasks
 import test_tabs { css }
-import server/scenarios { kill, start }
+import server/scenarios { becomes_true, kill, start }
 import ../share/condenser { Design, ProbeError }
 import ./condensers
 import ./helpers { Portal, at, entry, new_portal, set_up, unit_1, usual_terms }
@@ -229,5 +229,16 @@ test "each table and download has the margin beside the projected wall" with sce
       "1,1,Approved,2,2026-10-01,0.800,0.100,0.599,0.061,2027-10-02,",
       "1,2,Approved,1,2026-10-01,0.600,,,,Already,",
     ]
+  })
+}
+
+test "an open table gains and loses its margins as the error changes" with scenarios, test_tabs {
+  play(() => {
+    portal = worn()
+    tab = portal.ned.open_tab("/condensers/{portal.id}/tubes")
+    portal.set_probe_error(0.02)
+    expect becomes_true(15s, () => tab.texts(css("tbody tr"))[0].contains("0.599 0.061 Oct 2"))
+    portal.set_probe_error(0)
+    expect becomes_true(15s, () => tab.texts(css("tbody tr"))[0].contains("0.599 Oct 2"))
   })
 }
