@@ -1,5 +1,5 @@
 .facts { --gap: 1.5rem }
-.terms { display: flex; gap: 1.5rem; margin: 0 }
+.terms { display: flex; flex-wrap: wrap; gap: 0.5rem 1.5rem; margin: 0 }
 .terms dt { font-size: 0.8rem; font-weight: 400; color: var(--muted-foreground) }
 .terms dd { margin: 0; font-weight: 600 }
 
