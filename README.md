@@ -1,6 +1,6 @@
 # Plug Now or Wait
 
-An inspection firm's portal for power stations. The firm enters wall thickness readings for a condenser's suspect tubes, by hand or from a spreadsheet. The station's engineer sets the next shutdown, the minimum wall and the most tubes that may be plugged. The portal projects each tube's wear, draws the tube sheet, and offers a ranked list to approve. If the limit leaves risky tubes over, it lists them, and says what limit or what earlier shutdown would cover them. It also lists the tubes that have to be read again before they can wait.
+An inspection firm's portal for power stations. The firm enters wall thickness readings for a condenser's suspect tubes, by hand or from a spreadsheet. The station's engineer sets the next shutdown, the minimum wall and the most tubes that may be plugged. The portal projects each tube's wear, draws the tube sheet, and offers a ranked list to approve. If the limit leaves risky tubes over, it lists them, and says what limit or what earlier shutdown would cover them. It also lists the tubes that have to be read again before they can wait. If the firm gives its probe's error, the portal allows for that, and lists the borderline tubes that any spare plugs could go to.
 
 NOTES.md has the rules, and how wear is projected.
 
@@ -9,13 +9,16 @@ NOTES.md has the rules, and how wear is projected.
     ADMIN_EMAIL=you@example.com ADMIN_PASSWORD=a-long-password stet run --watch
 
 1. Sign in at http://127.0.0.1:8081, and add a station. Give it a condenser of 36 rows and 60 columns, with a 1.245 mm wall.
-2. Under Readings, import sample/readings.csv, whose readings are made up.
+2. Under Readings, import sample/readings.csv, whose readings are made up. Press "Set probe error", and give 0.020 mm.
 3. Under People, invite an engineer to that station. `stet run` prints the mail, so open its link in a private window.
-4. As the engineer, set a shutdown in October 2028, a minimum of 0.7 mm and a limit of 12.
+4. As the engineer, set a shutdown on October 1, 2028, a minimum of 0.7 mm and a limit of 12. That puts 16 tubes at risk, and makes 7 borderline.
+5. Raise the limit to 20, which leaves 4 spare plugs for the borderline tubes that you tick.
 
 Admins can demote or disable each other. `stet test --scripts` runs the tests, and `stet prove` the proofs. The tests and `--watch` need Node 22.15 or later.
 
 ## Limits
+- The margin assumes steady wear, and that no reading is off by more than the probe error. A tube whose wear speeds up can become too thin though it was said to wait.
+- A larger error isn't always more cautious. A real loss of up to twice the error, in under 90 days, is put down to the probe too, which can take a tube off the lists of those at risk.
 - A sheet with no "date" column may only have the row, the column, the wall, and notes that are headed "note", "notes", "comment" or "comments", in any case. Notes are never read, even if they're dates.
 - In a sheet that's separated by commas, write walls with a point. A line is refused if its wall is only digits, and so is the next cell, in a column that's ignored. That can't catch a decimal comma just before the row or the column, so `0,85,1,1` under `wall,row,column,note` is a wall of 0 mm in row 85.
 - The firm is trusted with accounts. It chooses a station's engineers and their names, and could make one of its own people an engineer. The station can see that, by the addresses in its history and its list of engineers, but can't prevent it. The list only has today's engineers, and nothing records who has looked at a station's condensers.
@@ -27,12 +30,16 @@ These rest on Stet's store and sign-in working as their authors say. They're abo
 | Proved | Where | Where the proof stops, and tests take over |
 |-|-|-|
 | Plugged and approved tubes together never exceed the saved limit | src/plan.stet | |
-| A tube's rate is the fastest loss since any earlier reading. Its yearly rate, its projected wall and the day that it becomes too thin follow from that rate, and agree with whether it's said to be at risk | share/wear.stet | Marking a rate as rough |
-| A tube is only said to last if it has two readings or more, none below the minimum, and stays at or above it on the line from each earlier reading through the latest. A thicker reading doesn't excuse the loss down to its thinnest. A tube with one reading gets no rate, projected wall or date | share/wear.stet, src/report_proofs.stet | |
-| Once there are terms, a tube that has been read and isn't at risk, plugged or approved can wait if two of its readings are at least 90 days apart, and one is at most 2,190 days before both the shutdown and today. Otherwise it's "Read again", with the first reason that applies. A tube that's too thin, or projected to be, is listed until it's approved or plugged, however weak its readings are | share/wear.stet, src/report_proofs.stet | The plan's list of tubes to read again, and its order |
-| In the report that the server sends, the two lists have just the tubes that the saved readings put at risk and that have no plug or approval, each once and most urgent first. Those offered fit the limit, and a tube is only left over once they fill it | src/ranking.stet, src/reports.stet | That the overview, the preview of other terms and a tube's own screen use the right report |
-| Once there are terms, each tube's standing on the tube sheet agrees with those lists and with the saved plugs. So do the counts of tubes to plug now, left over, approved and plugged | src/report_proofs.stet | The count of tubes to read again, and all that the page draws or says |
-| An approval adds just the chosen tubes to the condenser's plan. They're all at risk, the shutdown hasn't passed, and the list's fingerprint is the one that was sent. Such an approval isn't refused if it fits the limit | src/planning.stet | That a changed list has another fingerprint, and that the page sends the one that it showed |
+| A tube's rate is the fastest loss since any earlier reading, where one of at most twice the probe error, in under 90 days, counts as zero. Its yearly rate, its projected wall and the day that it becomes too thin follow from that rate, and agree with whether it's said to be at risk | share/wear.stet | Marking a rate as rough, and which losses a tube's screen says were put down to the probe |
+| A tube is only said to last if it has two readings or more, none below the minimum, and stays at or above it on the line from each earlier reading through the latest. A thicker reading doesn't excuse the loss down to its thinnest. Neither applies to a loss that counts as zero. A tube with one reading gets no rate, projected wall or date | share/wear.stet, src/report_proofs.stet | |
+| Once there are terms, a tube that has been read and isn't at risk, plugged or approved can wait or is borderline if two of its readings are at least 90 days apart, and one is at most 2,190 days before both the shutdown and today. Otherwise it's "Read again", with the first reason that applies. A tube that's too thin, or projected to be, is listed until it's approved or plugged, however weak its readings are | share/wear.stet, src/report_proofs.stet | The plan's list of tubes to read again, and its order |
+| A tube's margin follows the formula in NOTES.md. A tube that would otherwise wait is borderline just if its projected wall, less its margin, is below the minimum. With an error of 0, none is | share/wear.stet, src/report_proofs.stet | |
+| No tube is said to wait if a wall that wears steadily, and is within the probe error of each of its readings, would be too thin on the day that it's judged | share/wear.stet, src/report_proofs.stet | |
+| In the report that the server sends, the two lists have just the tubes that the saved readings and probe error put at risk and that have no plug or approval, each once and most urgent first. Those offered fit the limit, and a tube is only left over once they fill it. A third list has just the borderline tubes that have no plug or approval, by projected wall less margin, and then by row and column | src/ranking.stet, src/reports.stet | That the overview, the preview of other terms and a tube's own screen use the right report |
+| Once there are terms, each tube's standing on the tube sheet agrees with those lists and with the saved plugs. So do the counts of tubes to plug now, left over, borderline, approved and plugged | src/report_proofs.stet | The count of tubes to read again, and all that the page draws or says |
+| An approval adds just the chosen tubes to the condenser's plan. They're all at risk or borderline, the shutdown hasn't passed, and the list's fingerprint is the one that was sent. Such an approval isn't refused if its tubes are all at risk and fit the limit, or are all borderline and fit the spare plugs | src/planning.stet | That a changed list has another fingerprint, that the page sends the one that it showed, and that a fair mix of both kinds is accepted |
+| Just after an approval that has a borderline tube, the limit still has a plug for every tube at risk | src/planning.stet | The number of spare plugs that's shown, on the list and in a refusal |
+| Setting the probe error saves what was typed, and editing the condenser's design leaves it alone. No mutation changes it unless the firm sent it, and adds the new figure to the history | src/condensers.stet, src/state.stet | That a fair figure is accepted, and which are refused |
 | Setting the terms, and marking, recording, withdrawing or taking back plugs, do just what was asked to the condenser's plan | src/planning.stet, src/plugs.stet | That a fair request is accepted, and which terms and positions are refused |
 | No mutation changes terms or plugs except as its entry in the history says. So an approval only goes by being withdrawn or plugged, and a plug by being taken back | src/state.stet, src/plan_changes.stet | |
 | A reading is entered, corrected or removed as asked, and the condenser's others stay as they were. An import loses none that were on record | src/readings.stet | Which readings are refused, reading a spreadsheet, and that all of it is saved |
@@ -49,7 +56,7 @@ Four more things are checked at run time:
 - A tube's saved readings are in order, with at most one a day. That's checked as they're saved.
 - A new release doesn't start if the rows that it finds are filed under the wrong station.
 
-Everything else is only tested, including accounts and the page. Generated readings are compared with a plain model of the report, and generated approvals, plugs and crashes with one of the plan. Generated invitations and changes of rights are compared with a model of which links work. Generated sheets have to be read whole or not at all, within the limits above. test/largest.py ranks 10,000 suspect tubes in the built server, and approves, plugs and removes 90,000 at once.
+Everything else is only tested, including accounts and the page. Generated readings and errors are compared with a plain model of the report, and generated approvals, plugs, errors and crashes with one of the plan. Generated invitations and changes of rights are compared with a model of which links work. Generated sheets have to be read whole or not at all, within the limits above. test/largest.py ranks 10,000 suspect tubes in the built server, and approves, plugs and removes 90,000 at once. It also lists and approves 90,000 borderline tubes.
 
 ## Finding your way
 - share/ has what both sides use, including the sums for wear.
