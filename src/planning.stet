@@ -248,6 +248,7 @@ pub fn save(edit db: State, tx: Tx, found: Condenser, take plan: Plan, take chan
 
   // These are what `State.rules` needs. Without them, its proof has to start over for each caller.
   claim history.is_signed(db, old db, tx)
+  claim db.history.count_under(found.id) > (old db).history.count_under(found.id)
   claim if db.engineers.row(tx.user_id) == found.station_id
       and (was is none or was?.owner == found.station_id) {
     db.explains(Caller.of_change(tx), found.id, was, db.plans.row(found.id))
