@@ -1,19 +1,19 @@
 # Notes
 
 ## Open questions
-There are none.
+- **Should a replacement clear the old tube's plug or approval?** The new tube is to start with a clean slate, but rules 6 and 9 leave plugs and approvals to the station's engineer, and it's the firm that records a replacement. So for now the tube stays plugged or approved, counts against the limit and is kept off the ranked lists, until the engineer takes that back. Its screen says so.
 
 ## Rules that always hold
 1. A condenser's plugged and approved tubes together never exceed the limit that its station set.
 2. Every tube at risk is plugged, approved, offered for approval or listed as left over.
 3. A tube with one reading is never given a wear rate, and is never said to last.
 4. A station's engineers see only their own station and its condensers.
-5. Only the firm enters, corrects or removes readings, or sets a probe error.
+5. Only the firm enters, corrects or removes readings or replacements, or sets a probe error.
 6. Only a station's own engineers set its terms, approve its tubes and record its plugs.
 7. Nobody approves from a list that has changed since they saw it, and what's approved is what they chose.
-8. Every change to a condenser's readings, probe error, terms or plugs goes in its history, under the name and address of whoever made it, and nobody can rewrite that.
+8. Every change to a condenser's readings, replacements, probe error, terms or plugs goes in its history, under the name and address of whoever made it, and nobody can rewrite that.
 9. An approval only goes when the engineer withdraws it or the tube is plugged, and a plug only when they take it back.
-10. A condenser's readings, terms, plugs and history belong to that condenser's station.
+10. A condenser's readings, replacements, terms, plugs and history belong to that condenser's station.
 11. The headline, the tube sheet and the lists agree on which tubes to plug now, and which are left over.
 12. No tube is said to wait on readings that are too close or too old.
 13. Weak evidence never takes a tube at risk off the lists. A loss that's put down to the probe isn't wear, so that may.
@@ -21,29 +21,36 @@ There are none.
 15. No tube is said to wait if steady wear, with every reading within the probe error, could leave it too thin on the day that it's judged.
 16. Approving a borderline tube never takes a plug that a tube at risk needs.
 17. With a probe error of 0, every loss counts whole and no tube is borderline.
+18. Nothing that was read before a tube was replaced affects the new tube's rate, projection, margin or standing.
+19. Recording, changing or removing a replacement never loses or alters a reading.
 
 ## Other rules
 ### People
 - Nobody joins by themselves. The firm invites them.
 - An **engineer** belongs to one station, or to none until the firm chooses one. They see everything about its condensers, and do what rule 6 says.
 - An engineer can list their own station's engineers, with each one's name, address, and whether they're invited, active or disabled. Someone who is disabled before accepting is shown as disabled. They can change nothing there.
-- An **inspector** works for the firm. They see every station, add stations and condensers, look after readings, and invite, move and disable engineers.
+- An **inspector** works for the firm. They see every station, add stations and condensers, look after readings and replacements, and invite, move and disable engineers.
 - An **admin** is an inspector who also invites the firm's own people and gives out roles.
 - An unused invitation is withdrawn when whoever last sent it is disabled or given a lower role. Undoing that doesn't bring it back, but the address can be invited afresh. One that was last sent before the portal recorded senders stays as it is.
 
 ### Stations and condensers
 - No two stations share a name, and nor do two condensers at one station.
-- A condenser can't shrink past a tube that has a reading or a plug, and can only be removed while its history is empty. So one whose probe error has been set can't be removed.
+- A condenser can't shrink past a tube that has a reading, a replacement or a plug, and can only be removed while its history is empty. So one that has ever had a probe error or a replacement can't be removed.
 
 ### Readings
 - Walls are in millimeters, to three decimals. Rows and columns count from 1, up to 300.
 - A tube has at most one reading a day. The same reading sent twice is kept once, and a different one for that day is refused.
 - A reading is refused if it's outside the tube sheet, dated in the future or before 1950, or over a quarter thicker than a new tube.
-- If a tube is replaced, its old readings still count until the firm removes them.
 - An imported sheet has up to 10,000 readings, and is saved whole or not at all. Its dates are written as 2026-10-31.
 - A sheet has one column each for the row, the column and the wall, and at most one for the date. "Thickness" means the wall too.
 - A sheet with a "date" column may have any others, which are ignored. One without may only have notes besides, as README.md says. A column counts if it has a name or anything in it, and the refusal names it.
 - A sheet is refused if a quoted cell of several lines seems to have a row and a column in it, as happens between two ditto marks.
+
+### Replaced tubes
+- On a tube's screen, the firm records the day that it was replaced, changes that day or removes the record. Any tube in the condenser can have one, even if it has never been read. The day can't be in the future or before 1950, as for a reading.
+- A tube has one such day, so a second replacement overwrites the first. It has none until the firm records one.
+- Only readings from that day on, including the day itself, count in the tube's figures, standing and chart, and in the lists, counts and downloads. Those are the readings that the rules below mean. With none, it's like a tube that has never been read.
+- The earlier readings stay on the Readings screen, and the firm can still enter, correct and remove them. The tube's screen gives the day, and lists them marked as the old tube's, to the station too.
 
 ### Wear
 - A tube's wear rate is the fastest loss from any earlier reading to the day of its latest one, apart from those that are put down to the probe. The wall of a new tube never counts as a reading.
@@ -76,4 +83,5 @@ There are none.
 
 ### History
 - An entry shows its account's name and address, even once that engineer has moved to another station.
+- A replacement's entry gives the tube and the day that was recorded or removed. If the day was changed, it gives the earlier one too.
 - A probe error's entry gives the new figure, and an import's gives only the number of readings. Edits to a condenser's name, size and new wall aren't recorded.
