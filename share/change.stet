@@ -1,4 +1,5 @@
 // What a condenser's history can say happened.
+import time { Date }
 import ./condenser { Position, ProbeError, Wall }
 import ./entry { Entry }
 import ./terms { Terms }
@@ -14,3 +15,5 @@ pub type Change =
   | plugged(List<Position>)
   | unplugged(List<Position>)
   | set_probe_error(ProbeError)
+  | replaced(Position, Date, was: Date?)
+  | removed_replacement(Position, Date)

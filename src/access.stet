@@ -1,6 +1,7 @@
 // Who may see and do what. Queries and mutations get their rows from these functions, and don't
 // test the user themselves.
 import calls
+import time { Date }
 import server/backend { Tx, User }
 import server/private_rows { Private, Reader }
 import ../share/condenser { Design, Line, Position, ProbeError }
@@ -96,7 +97,7 @@ pub fn to_see(db: State, caller: Caller, id: Str) -> Condenser {
   Condenser { id, station_id: stored.owner, design, probe_error, reader }
 }
 
-// For a change to its design, its probe error or its readings.
+// For a change to its design, its probe error, its readings or its replacements.
 pub fn to_inspect(db: State, tx: Tx, id: Str) -> Condenser {
   found = to_see(db, Caller.of_change(tx), id)
   if not roles.works_for_firm(tx.role) {
@@ -160,6 +161,21 @@ pub fn Condenser.readings(self, db: State, position: Position) -> List<Reading> 
 
   stored = db.tubes.get(@key_of(position)) else return []
   unlock(stored, @reader).readings
+}
+
+// The day that each replaced tube was put in.
+pub fn Condenser.replacements(self, db: State) -> Map<Position, Date> {
+  var dates = Map<Position, Date>()
+  for stored in db.replacements.all().under(@id) {
+    (_, row, column) = stored.key()
+    dates[Position { row, column }] = unlock(stored.value(), @reader).date
+  }
+
+  dates
+}
+
+pub fn Condenser.replacement(self, db: State, position: Position) -> Date? {
+  unlock(try db.replacements.get(@key_of(position)), @reader).date
 }
 
 // It's none until the station has set its terms.

@@ -4,6 +4,7 @@ import server/request_search
 import server/scenarios { anonymous }
 import server/two_worlds
 import ../share/terms { Terms }
+import ../share/wear { day }
 import ./account { joined, signed_in }
 import ./helpers { Portal, at, entry, inspected, set_up, unit_1, usual_terms }
 import ./main { play }
@@ -14,6 +15,7 @@ import ./readings
 import ./plugs
 import ./planning
 import ./reports
+import ./replacements
 
 // This fails if a user can see or change what's another's, or use what's only for staff. It finds
 // each export by itself.
@@ -47,6 +49,7 @@ test "another station can't tell what a condenser's readings, terms or plugs are
     sue = portal.outsider()
     _ = worlds.secretly(owner: portal.ned, outsiders: [sue, anonymous()], () => {
       portal.read([entry("2027-02-01", 9, 9, 0.3)])
+      portal.replace(at(9, 9), "2027-01-15")
       portal.set_probe_error(0.02)
       portal.set_terms(Terms { ..usual_terms(), plug_limit: 5 })
       portal.ned.post_call(portal.approval([at(9, 9)]))
@@ -69,16 +72,20 @@ test "nothing at another station changes what an engineer is told about their ow
     north = set_up()
     south = north.neighbor()
     south.read([entry("2027-01-01", 1, 1, 0.5)])
+    south.replace(at(1, 1), "2026-06-01")
     south.set_terms(usual_terms())
     _ = worlds.secretly(owner: north.ned, outsiders: [copy south.ned], () => {
       spare = Design { ..unit_1, name: "Spare" }
       _ = north.ivy.send(Server.condensers.add(north.station_id, spare))
       north.read([entry("2026-01-01", 1, 1, 0.9), entry("2027-01-01", 1, 2, 0.3)])
+      north.replace(at(1, 1), "2027-02-01")
       north.set_probe_error(0.02)
       north.set_terms(Terms { ..usual_terms(), plug_limit: 5 })
       north.ned.post_call(Server.plugs.record(north.id, [at(1, 1)]))
     })
 
+    guess = Server.replacements.remove(north.id, at(1, 1), Seen.of(day("2027-02-01")))
+    expect south.ned.send(guess) fails e and e.kind is :not_found
     _ = south.ned.send(Server.reports.tube(south.id, 1, 1))
     south.ned.send(south.approval([at(1, 1)]))
     south.set_terms(Terms { ..usual_terms(), plug_limit: 1 })
@@ -103,6 +110,7 @@ const only_for_firm: List<Text> = [
   "/_calls/readings/add_sheet",
   "/_calls/readings/correct",
   "/_calls/readings/remove",
+  "/_calls/replacements/*",
 ]
 
 // List what a lower role may use after `except`, so that a route that's added later is refused too.
@@ -127,6 +135,8 @@ fn set_up_users(name: Str) -> Customer {
   mistake = entry("2027-01-01", 2, 2, 0.9)
   _ = admin.send(Server.readings.correct(id, at(2, 2), mistake.date, Edit.of(1.0, mistake.wall)))
   admin.send(Server.readings.remove(id, Seen.of([mistake])))
+  for column in [1, 2] { portal.replace(at(1, column), "2026-01-01") }
+  portal.remove_replacement(at(1, 2))
   portal.set_probe_error(0.02)
   portal.set_terms(usual_terms())
   engineer.send(portal.approval([at(1, 1)]))

@@ -73,7 +73,8 @@ export mutation update(edit db: State, edit tx: Tx, id: Text, change: Edit<Desig
   found = access.to_inspect(db, tx, id)
   design = change.over(found.design)
   check_name_is_free(db, tx, found.station_id, id, design.name)
-  on_record = found.tubes(db).keys() + (found.plan(db)?.plugs.keys() else [])
+  on_record =
+    found.tubes(db).keys() + found.replacements(db).keys() + (found.plan(db)?.plugs.keys() else [])
   if on_record.first_where(it => not design.has_tube_at(it)) is some(outside) {
     fail calls.invalid("{outside.label()} is on record, and would be outside the condenser.")
   }
@@ -130,7 +131,7 @@ export mutation remove(edit db: State, edit tx: Tx, id: Text) {
   _ = access.to_inspect(db, tx, id)
   if db.has_records(id) {
     fail calls.invalid(
-      "This condenser has readings, terms or a probe error on record, so it can't be removed."
+      "This condenser has readings, replacements, terms or a probe error on record, so it can't be removed."
     )
   }
 

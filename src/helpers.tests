@@ -12,6 +12,7 @@ import ./people { invited }
 import ./stations
 import ./condensers
 import ./planning
+import ./replacements
 import ./reports
 import ./plugs
 
@@ -64,6 +65,17 @@ pub fn Portal.set_terms(self, terms: Terms) {
 pub fn Portal.set_probe_error(self, probe_error: ProbeError) {
   saved = @ivy.send(Server.condensers.heading(@id)).probe_error
   _ = @ivy.send(Server.condensers.set_probe_error(@id, Edit.of(saved, probe_error)))
+}
+
+// Has Ivy record that the tube was replaced on that day, or change its day to that.
+pub fn Portal.replace(self, position: Position, date: Str) {
+  saved = @ivy.send(Server.reports.tube(@id, position.row, position.column)).replaced_on
+  _ = @ivy.send(Server.replacements.set(@id, position, Edit.of(saved, some(day(date)))))
+}
+
+pub fn Portal.remove_replacement(self, position: Position) {
+  saved = @ivy.send(Server.reports.tube(@id, position.row, position.column)).replaced_on
+  @ivy.send(Server.replacements.remove(@id, position, Seen.of(saved else panic("it has none"))))
 }
 
 // Eight tubes, one in each row, with what the usual terms make of them, worked out by hand.

@@ -1,4 +1,4 @@
-// Who changed a condenser's readings, probe error, terms or plugs, and when.
+// Who changed a condenser's readings, replacements, probe error, terms or plugs, and when.
 import server/backend { Request, Tx, User }
 import server/members { Members }
 import server/private_rows { Private }

@@ -23,6 +23,7 @@ pub spec fn accounts_for(change: Change, was: Plan?, now: Plan) -> Bool {
         })
     }
     :entered(_) | :imported(_) | :corrected(_, _) | :removed(_) | :set_probe_error(_) => false
+    :replaced(_, _, _) | :removed_replacement(_, _) => false
   }
 }
 
@@ -40,6 +41,7 @@ pub fn explains(change: Change, was: Plan?, now: Plan) -> Bool {
         and differ_only_at(tubes, earlier, now)
     }
     :entered(_) | :imported(_) | :corrected(_, _) | :removed(_) | :set_probe_error(_) => false
+    :replaced(_, _, _) | :removed_replacement(_, _) => false
   }
 }
 

@@ -15,6 +15,7 @@ import ./plan { Plan }
 import ./planning
 import ./plugs
 import ./readings
+import ./replacements
 import ./reports
 import ./state { State }
 
@@ -58,6 +59,8 @@ pub type Mutation =
   | add_sheet(Text, Date?)
   | correct(Position, Date, Edit<Wall>)
   | remove_readings(Seen<List<Entry>>)
+  | set_replacement(Position, Edit<Date?>)
+  | remove_replacement(Position, Seen<Date>)
   | set_terms(Edit<Terms?>)
   | approve(Seen<Text>, List<Position>)
   | finish(List<Position>)
@@ -74,6 +77,9 @@ fn send(edit db: State, edit tx: Tx, id: Text, mutation: Mutation) {
     :correct(position, date, change) =>
       _ = readings.correct(edit db, edit tx, id, position, date, change)
     :remove_readings(seen) => readings.remove(edit db, edit tx, id, seen)
+    :set_replacement(position, change) =>
+      _ = replacements.set(edit db, edit tx, id, position, change)
+    :remove_replacement(position, seen) => replacements.remove(edit db, edit tx, id, position, seen)
     :set_terms(change) => _ = planning.set_terms(edit db, edit tx, id, change)
     :approve(seen, positions) => planning.approve(edit db, edit tx, id, seen, positions)
     :finish(positions) => plugs.finish(edit db, edit tx, id, positions)

@@ -176,7 +176,7 @@ export mutation remove(edit db: State, edit tx: Tx, id: Text, seen: Seen<List<En
   history.record(edit db, tx, found, :removed(current))
 }
 
-fn already_removed() -> calls.CallError { calls.not_found("That has already been removed.") }
+pub fn already_removed() -> calls.CallError { calls.not_found("That has already been removed.") }
 
 // ## Checking an entry
 
@@ -192,7 +192,10 @@ fn problem_with(db: State, found: Condenser, entry: Entry, now: Moment) -> Probl
     return Problem { field: "column", message: "The last column is {columns}." }
   }
 
-  if date_problem(entry.date, now) is some(message) { return Problem { field: "date", message } }
+  if date_problem("A reading", entry.date, now) is some(message) {
+    return Problem { field: "date", message }
+  }
+
   if wall_problem(found.design, entry.wall) is some(message) {
     return Problem { field: "wall", message }
   }
@@ -205,10 +208,11 @@ fn problem_with(db: State, found: Condenser, entry: Entry, now: Moment) -> Probl
   }
 }
 
-fn date_problem(date: Date, now: Moment) -> Text? {
+// `what` is the thing that has the date, as a sentence would begin with it.
+pub fn date_problem(what: Str, date: Date, now: Moment) -> Text? {
   // The inspector's day may be up to 14 hours ahead of UTC.
-  if date > time.date(now + 14h) { return "A reading can't be dated in the future." }
-  if date.year < 1950 { return "A reading can't be dated before 1950." }
+  if date > time.date(now + 14h) { return "{what} can't be dated in the future." }
+  if date.year < 1950 { return "{what} can't be dated before 1950." }
   none
 }
 

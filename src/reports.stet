@@ -90,6 +90,7 @@ export query what_if(user: User, db: State, now: Now, id: Text, terms: Terms) ->
 // `tube` is none if there are no readings, and so is `standing` unless the tube has a plug.
 pub data TubeDetail {
   today: Date,
+  replaced_on: Date?,
   readings: List<Reading>,
   probe_losses: List<Rate>,
   tube: Tube?,
@@ -113,6 +114,7 @@ export query tube(
   readings = found.readings(db, position)
   TubeDetail {
     today: whole.today,
+    replaced_on: found.replacement(db, position),
     probe_losses: probe_losses(readings, found.probe_error),
     readings,
     tube: whole.tubes.first_where(it => it.position == position),

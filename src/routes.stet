@@ -12,6 +12,7 @@ import ./people
 import ./planning
 import ./plugs
 import ./readings
+import ./replacements
 import ./reports
 import ./reset
 import ./state { database }
@@ -30,6 +31,7 @@ pub fn add(edit router: backend.Router) {
   engineers.add_routes(edit router)
   history.add_routes(edit router)
   people.add_routes(edit router)
+  replacements.add_routes(edit router)
   reports.add_routes(edit router)
   reset.add_routes(edit router)
   stations.add_routes(edit router)

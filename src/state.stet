@@ -1,5 +1,6 @@
 // What the server saves, and the rules that every change has to follow. Rows are held in memory,
 // and each change is synced to a log on disk before the reply is sent.
+import time { Date }
 import server/members
 import server/private_rows { Private }
 import server/saved_state
@@ -20,6 +21,9 @@ pub data Condenser { design: Design, probe_error: ProbeError = 0 }
 pub data Tube { readings: List<Reading> }
   where not readings.is_empty()
     and (every i in 1..readings.size { readings[i - 1].date < readings[i].date })
+
+// The day that the tube which is there now was put in.
+pub data Replacement { date: Date }
 
 pub data Event { at: Moment, user_id: Text, change: Change }
 
@@ -43,6 +47,7 @@ pub type State {
 
   // By condenser, row and column.
   pub tubes: store.Table<(Text, Line, Line), Private<Tube>> = store.Table(),
+  pub replacements: store.Table<(Text, Line, Line), Private<Replacement>> = store.Table(),
 
   // By condenser, and then numbered from 1.
   pub history: store.Table<(Text, Int), Private<Event>> = store.Table(),
@@ -68,7 +73,18 @@ pub State is saved_state.Stored {
 
   // This runs after every change. If a rule is broken, nothing is saved.
   fn rules(before: State, after: State, edit tx: saved_state.Tx) {
-    State { names, engineers, inviters, stations, condensers, plans, tubes, history } = after
+    State {
+      names,
+      engineers,
+      inviters,
+      stations,
+      condensers,
+      plans,
+      tubes,
+      replacements,
+      history,
+    } = after
+
     is_firm = roles.works_for_firm(tx.role)
 
     only_own_name = names.all_changes(before.names, (member_id, _, _) => member_id == tx.user_id)
@@ -103,6 +119,15 @@ pub State is saved_state.Stored {
     kept_tubes = tx.keeps_rule("only the firm changes readings", is_firm or same_tubes)
     proved require kept_tubes
 
+    same_replacements = replacements.all_changes(before.replacements, (_, _, _) => false)
+    kept_replacements =
+      tx.keeps_rule("only the firm changes replacements", is_firm or same_replacements)
+    proved require kept_replacements
+
+    kept_readings =
+      tx.keeps_rule("a replacement leaves the readings alone", same_replacements or same_tubes)
+    proved require kept_readings
+
     own_plans = plans.all_changes(before.plans, (id, _, _) => {
       not is_firm
         and before.condensers.get(id) is some(stored)
@@ -131,6 +156,13 @@ pub State is saved_state.Stored {
     kept_errors = tx.keeps_rule("a probe error changes just as the history says", errors_explained)
     proved require kept_errors
 
+    dates_explained = replacements.all_changes(before.replacements, (key, was, now) => {
+      after.explains_replacement(before, Caller.of_change(tx), key, was, now)
+    })
+
+    kept_dates = tx.keeps_rule("a replacement changes just as the history says", dates_explained)
+    proved require kept_dates
+
     is_signed = history.all_changes(before.history, (_, _, now) => {
       stored = now else return true
       reader = access.reader_for(after, Caller.of_change(tx), stored.owner) else return false
@@ -148,7 +180,7 @@ pub State is saved_state.Stored {
   // Who may read a row rests on its owner. These run after every change, and on all of the rows
   // when a new release starts.
   fn invariants(before: State, after: State, edit checks: saved_state.Checks) {
-    State { stations, condensers, plans, tubes, history, .. } = after
+    State { stations, condensers, plans, tubes, replacements, history, .. } = after
 
     own_names =
       stations.all_changes(before.stations, (id, _, now) => now is none or now?.owner == id)
@@ -157,6 +189,10 @@ pub State is saved_state.Stored {
 
     are_filed = plans.all_changes(before.plans, (id, _, now) => after.is_filed(id, now?.owner))
       and tubes.all_changes(before.tubes, (key, _, now) => after.is_filed(key.0, now?.owner))
+      and replacements.all_changes(
+        before.replacements,
+        (key, _, now) => after.is_filed(key.0, now?.owner),
+      )
       and history.all_changes(before.history, (key, _, now) => after.is_filed(key.0, now?.owner))
     kept_filing = checks.keeps_rule("a condenser's rows are filed under its station", are_filed)
     proved require kept_filing
@@ -183,6 +219,9 @@ pub spec fn State.is_in_order(self) -> Bool {
     and (every key: (Text, Line, Line) {
       if @tubes.row(key) is some(it) { @condensers.row(key.0)?.owner == it.owner }
     })
+    and (every key: (Text, Line, Line) {
+      if @replacements.row(key) is some(it) { @condensers.row(key.0)?.owner == it.owner }
+    })
     and (every key: (Text, Int) {
       if @history.row(key) is some(it) { @condensers.row(key.0)?.owner == it.owner }
     })
@@ -199,6 +238,7 @@ pub fn State.has_records(self, condenser_id: Text) -> Bool {
   @history.count_under(condenser_id) > 0
     or @plans.has(condenser_id)
     or @tubes.count_under(condenser_id) > 0
+    or @replacements.count_under(condenser_id) > 0
 }
 
 // The condenser's newest event has to account for the change, so a plan is never removed.
@@ -236,6 +276,28 @@ fn State.explains_probe_error(
   @has_news(before, id) and newest.read(reader)?.change == :set_probe_error(probe_error)
 }
 
+// The condenser's newest event is new, and gives the tube and its dates.
+fn State.explains_replacement(
+  self,
+  before: State,
+  caller: Caller,
+  key: (Text, Line, Line),
+  was: Private<Replacement>?,
+  now: Private<Replacement>?,
+) -> Bool {
+  (id, row, column) = key
+  newest = @history.get((id, @history.count_under(id))) else return false
+  reader = access.reader_for(self, caller, newest.owner) else return false
+  (position, earlier) = (Position { row, column }, was?.read(reader)?.date)
+  expected = if now?.read(reader) is some(saved) {
+    Change.replaced(position, saved.date, earlier)
+  } else {
+    Change.removed_replacement(position, earlier else return false)
+  }
+
+  @has_news(before, id) and newest.read(reader)?.change == expected
+}
+
 fn State.has_news(self, before: State, condenser_id: Text) -> Bool {
   @history.count_under(condenser_id) > before.history.count_under(condenser_id)
 }
@@ -251,6 +313,10 @@ pub spec fn State.probe_error_of(self, condenser_id: Text) -> ProbeError? {
 
 pub spec fn State.readings_of(self, condenser_id: Text, position: Position) -> [Reading] {
   opened(@tubes.row((condenser_id, position.row, position.column)))?.readings else []
+}
+
+pub spec fn State.replacement_of(self, condenser_id: Text, position: Position) -> Date? {
+  opened(@replacements.row((condenser_id, position.row, position.column)))?.date
 }
 
 pub spec fn opened<T: Owned + Copy>(row: Private<T>?) -> T? {

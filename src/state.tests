@@ -111,6 +111,52 @@ test "only the firm changes readings" {
   expect is_allowed_if_recorded(who, db => db.tubes.remove(("unit", 1, 1))) == (who == "ivy")
 }
 
+fn replaced(date: Str, owner: Str = "north") -> Private<Replacement> {
+  Private(owner, Replacement { date: day(date) })
+}
+
+test "only the firm changes replacements, and that leaves the readings alone" {
+  (who, loses_readings) = (each("ivy", "ned"), each(true, false))
+  expect is_allowed(who, db => {
+    db.replacements.put(("unit", 1, 1), replaced("2027-02-01"))
+    if loses_readings { db.tubes.remove(("unit", 1, 1)) }
+    add_event(edit db, who, 2, :replaced(at(1, 1), day("2027-02-01"), none))
+  }) == (who == "ivy" and not loses_readings)
+}
+
+test "each change to a replacement is explained by its own entry in the history, and by no other" {
+  var before = sample_state()
+  before.replacements.put(("unit", 1, 1), replaced("2026-01-01"))
+  fair: List<(Change, Line, Private<Replacement>?)> = [
+    (:replaced(at(1, 2), day("2026-02-01"), none), 2, replaced("2026-02-01")),
+    (:replaced(at(1, 3), day("2026-02-01"), none), 3, replaced("2026-02-01")),
+    (:replaced(at(1, 1), day("2026-02-01"), day("2026-01-01")), 1, replaced("2026-02-01")),
+    (:replaced(at(1, 1), day("2026-03-01"), day("2026-01-01")), 1, replaced("2026-03-01")),
+    (:removed_replacement(at(1, 1), day("2026-01-01")), 1, none),
+  ]
+
+  // An entry that was there already explains nothing.
+  (entry, made, is_new) = (each(0..5), each(0..5), each(true, false))
+  if not is_new { add_event(edit before, "ivy", 2, fair[entry].0) }
+  broken = broken_rule("ivy", before: before, db => {
+    key = ("unit", 1, fair[made].1)
+    if fair[made].2 is some(row) {
+      db.replacements.put(key, row)
+    } else {
+      db.replacements.remove(key)
+    }
+
+    if is_new { add_event(edit db, "ivy", 2, fair[entry].0) }
+  })
+
+  expect broken
+    == if entry == made and is_new {
+      none
+    } else {
+      "a replacement changes just as the history says"
+    }
+}
+
 test "only a station's engineers change its terms and plugs" {
   (who, plan) = (each("ivy", "ned", "sue"), Private("north", Plan(usual_terms())))
   broken = broken_rule(who, db => {
@@ -222,6 +268,13 @@ test "a plan is filed under its condenser's station" {
   expect not is_allowed("ned", db => {
     db.plans.put("unit", Private("south", Plan(usual_terms())))
     add_event(edit db, "ned", 2, :set_terms(usual_terms()))
+  })
+}
+
+test "a replacement is filed under its condenser's station" {
+  expect not is_allowed("ivy", db => {
+    db.replacements.put(("unit", 1, 1), replaced("2026-01-01", "south"))
+    add_event(edit db, "ivy", 2, :replaced(at(1, 1), day("2026-01-01"), none))
   })
 }
 

@@ -1,6 +1,7 @@
 // Who did what to a condenser, newest first.
 import avatar { Avatar }
 import locale
+import time { Date }
 import ../../share/condenser { Position }
 import ../../share/entry { Entry }
 import ../../share/change { Change }
@@ -65,6 +66,11 @@ fn describe(change: Change) -> Words {
       action: "removed {entries.size.with_noun("reading", "readings")}",
       details: entries.map(reading),
     }
+    :replaced(tube, date, none) => replacement("recorded a replacement", tube, date)
+    :replaced(tube, date, some(was)) =>
+      replacement("changed a replacement's date from {locale.date(was)}", tube, date)
+    :removed_replacement(tube, date) =>
+      replacement("removed the record of a replacement", tube, date)
     :set_probe_error(probe_error) => Words { action: "set the probe error to {probe_error} mm" }
     :set_terms(terms) => Words {
       action: "set the shutdown and limits",
@@ -83,6 +89,10 @@ fn describe(change: Change) -> Words {
 
 fn reading(entry: Entry) -> Text {
   "{entry.position().label()}: {entry.wall} mm on {locale.date(entry.date)}"
+}
+
+fn replacement(action: Str, tube: Position, date: Date) -> Words {
+  Words { action, details: ["{tube.label()}: replaced on {locale.date(date)}"] }
 }
 
 fn about(verb: Str, tubes: [Position]) -> Words {
