@@ -13,6 +13,11 @@ pub const most_age_days = 2_190
 
 pub data Reading { date: Date, wall: Wall }
 
+// A reading on the very day that a tube was replaced is of the new one.
+pub fn Reading.is_of_old_tube(self, replaced_on: Date?) -> Bool {
+  replaced_on is some(day) and @date < day
+}
+
 // The wall lost `lost` in the `days` before the latest reading.
 pub data Rate { lost: Wall, days: Int } where 1 <= days <= 4_000_000
 

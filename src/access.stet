@@ -132,7 +132,7 @@ pub fn Condenser.key_of(self, position: Position) -> (Text, Line, Line) {
   (@id, position.row, position.column)
 }
 
-// The readings of each tube that has any, by row and then column.
+// All the readings at each position that has any, by row and then column.
 pub fn Condenser.tubes(self, db: State) -> Map<Position, List<Reading>> {
   claim every position: Position {
     (result.get(position) else []) == db.readings_of(@id, position)
@@ -176,6 +176,17 @@ pub fn Condenser.replacements(self, db: State) -> Map<Position, Date> {
 
 pub fn Condenser.replacement(self, db: State, position: Position) -> Date? {
   unlock(try db.replacements.get(@key_of(position)), @reader).date
+}
+
+// The readings that each tube is judged by. One that was replaced has just those from that day on,
+// which may be none.
+pub fn Condenser.current_tubes(self, db: State) -> Map<Position, List<Reading>> {
+  var tubes = @tubes(db)
+  for position, date in @replacements(db) {
+    if edit tubes.get(position) is some(readings) { readings.retain(it => not it.is_of_old_tube(date)) }
+  }
+
+  tubes
 }
 
 // It's none until the station has set its terms.

@@ -1,12 +1,14 @@
 // Replaced tubes: who records them, and what that does to a tube's figures and screen.
 import tasks
-import test_tabs { css }
+import test_tabs { BrowserTab, css }
 import server/scenarios { kill, start }
 import ../share/condenser { Design, Line }
+import ../share/terms { Stage, Terms }
 import ../share/wear { day }
 import ./condensers
-import ./helpers { Portal, at, new_portal, unit_1 }
+import ./helpers { Portal, at, entry, new_portal, unit_1, until }
 import ./main { play }
+import ./plugs
 import ./reports
 
 const square = Design { ..unit_1, rows: 10, columns: 10, new_wall: 1.245 }
@@ -127,5 +129,182 @@ test "of two changes and a removal that are sent at once, one counts" with scena
     winner = replies.find_where(reply => reply.status() < 300) else panic("none was saved")
     expect portal.replaced_on(1, 1) == wanted[winner]
     expect portal.ned.send(Server.history.events(portal.id, none)).size == 3
+  })
+}
+
+// ## A fresh start
+
+fn Portal.open_tube(self, row: Line, column: Line) -> BrowserTab {
+  @ned.open_tab("/condensers/{@id}/tubes/{row}/{column}")
+}
+
+// R1 C1 was too thin, and has been read twice since it was replaced, which isn't on record yet.
+fn retubed() -> Portal {
+  portal = square_portal()
+  portal.read([
+    entry("2022-10-01", 1, 1, 1.0),
+    entry("2024-10-01", 1, 1, 0.65),
+    entry("2025-10-01", 1, 1, 1.24),
+    entry("2026-10-01", 1, 1, 1.235),
+  ])
+  portal
+}
+
+test "a new tube is judged by its own readings, and the old tube's stay on record"
+    with scenarios, test_tabs {
+  play(() => {
+    portal = retubed()
+    expect portal.listed("plug_now") == ["R1 C1"] and portal.rows()[0].contains("Already")
+    portal.replace(at(1, 1), "2025-04-01")
+    expect portal.rows() == ["R1 C1 Can wait 1.235 0.005 1.224 Sep 6, 2133 Oct 1, 2026"]
+    expect portal.listed("plug_now").is_empty()
+    preview = portal.ned.send(Server.reports.what_if(portal.id, until("2029-10-01")))
+    expect preview?.plug_now == 0
+
+    tab = portal.open_tube(1, 1)
+    expect tab.is_visible("Replaced on Apr 1, 2025.")
+    expect tab.texts(css(".stats dd")) == ["1.235 mm", "0.005 mm", "1.224 mm", "Sep 6, 2133"]
+    expect tab.texts(css(".readings li")) == [
+      "Oct 1, 2026 1.235 mm",
+      "Oct 1, 2025 1.240 mm",
+      "Oct 1, 2024 Old tube 0.650 mm",
+      "Oct 1, 2022 Old tube 1.000 mm",
+    ]
+
+    // The 488 units across span 1,232 days, and the 268 up span 0.62 to 1.29 mm.
+    expect tab.attribute(css(".measured"), "points") == "78,44 223,46"
+    expect tab.count(css(".chart .reading")) == 2 and tab.count(css(".alert")) == 0
+
+    tab.click("Tubes")
+    tab.click("Download")
+    expect tab.downloads()[0].text().lines()[1..]
+      == ["1,1,Can wait,2,2026-10-01,1.235,0.005,1.224,2133-09-06,"]
+    tab.click("Readings")
+    expect tab.texts(css(".days strong"))
+      == ["Oct 1, 2026", "Oct 1, 2025", "Oct 1, 2024", "Oct 1, 2022"]
+  })
+}
+
+test "the firm enters, corrects and removes an old tube's reading, and no figure changes"
+    with scenarios, test_tabs {
+  play(() => {
+    portal = retubed()
+    portal.replace(at(1, 1), "2025-04-01")
+    report = portal.report()
+    portal.read([entry("2025-01-15", 1, 1, 0.5)])
+    expect portal.report() == report
+
+    tab = portal.ivy.open_tab("/condensers/{portal.id}/tubes/1/1")
+    tab.click("Correct Jan 15, 2025")
+    tab.type("Wall (mm)", "0.510")
+    tab.click("Save")
+    expect tab.texts(css(".readings li"))[2] == "Jan 15, 2025 Old tube 0.510 mm"
+    expect portal.report() == report
+
+    tab.click("Remove Jan 15, 2025")
+    tab.click("Remove")
+    expect tab.count(css(".readings li")) == 4 and portal.report() == report
+  })
+}
+
+test "a reading on the day of the replacement is the new tube's" with scenarios, test_tabs {
+  play(() => {
+    portal = square_portal()
+    portal.read([
+      entry("2025-03-31", 2, 1, 0.69),
+      entry("2025-04-01", 2, 1, 1.24),
+      entry("2026-04-01", 2, 1, 1.1),
+      entry("2026-10-01", 2, 1, 1.09),
+    ])
+    for (date, row, old_count) in [
+      ("2025-04-01", "R2 C1 Can wait 1.090 0.100 0.889 ", 1),
+      ("2025-04-02", "R2 C1 Can wait 1.090 0.020 1.050 ", 2),
+      ("2025-03-31", "R2 C1 Plug now 0.690 0.100 0.489 Already", 0),
+    ] {
+      portal.replace(at(2, 1), date)
+      expect portal.rows()[0].starts_with(row)
+      expect portal.open_tube(2, 1).count(css(".readings .badge")) == old_count
+    }
+  })
+}
+
+test "an old tube's readings don't narrow a margin, or make readings far enough apart"
+    with scenarios, test_tabs {
+  play(() => {
+    portal = square_portal()
+    portal.set_probe_error(0.02)
+    for (column, date) in [(Line(1), "2026-07-03"), (Line(2), "2026-07-04")] {
+      portal.read([
+        entry("2020-10-01", 3, column, 1.0),
+        entry(date, 3, column, 1.24),
+        entry("2026-10-01", 3, column, 1.2),
+      ])
+      portal.replace(at(3, column), "2026-06-01")
+    }
+
+    expect portal.rows() == [
+      "R3 C1 Borderline 1.200 0.162 0.875 0.345 Oct 31, 2029 Oct 1, 2026",
+      "R3 C2 Read again 1.200 0.000 1.200 – – Oct 1, 2026",
+    ]
+    expect portal.listed("borderline") == ["R3 C1"]
+    expect portal.listed("unknown") == ["R3 C2 1.200 mm Readings too close"]
+
+    // Nor is a loss since one of them put down to the probe.
+    expect portal.open_tube(3, 2).count(css(".probe-losses")) == 1
+    portal.replace(at(3, 2), "2026-07-05")
+    expect portal.open_tube(3, 2).count(css(".probe-losses")) == 0
+  })
+}
+
+// The limit is 1, so R4 C1 is offered and R4 C2 is left over.
+fn two_too_thin() -> Portal {
+  portal = square_portal()
+  portal.set_terms(Terms { ..until("2028-10-01"), plug_limit: 1 })
+  portal.read([entry("2026-10-01", 4, 1, 0.6), entry("2026-10-01", 4, 2, 0.65)])
+  portal
+}
+
+test "a tube with no reading since it was replaced is on no list" with scenarios, test_tabs {
+  play(() => {
+    portal = two_too_thin()
+    (at_first, stale) = (portal.report(), portal.approval([at(4, 1)]))
+    expect portal.standings() == ["Plug now", "Left over"]
+    portal.replace(at(4, 1), "2026-11-01")
+    expect portal.rows() == ["R4 C2 Plug now 0.650 No rate – Already Oct 1, 2026"]
+    expect portal.ned.open_tab("/condensers/{portal.id}").count(css("a", showing: "R4 C1")) == 0
+    overview = portal.ned.open_tab("/")
+    expect overview.texts(css(".budget dd")) == ["0", "0", "1", "0", "1"]
+    expect overview.is_visible("100 tubes, 1 read")
+    expect portal.ned.send(stale) fails e and e.code == "changed_elsewhere"
+    expect portal.ned.send(portal.approval([at(4, 1)])) fails e
+      and e.message == "R4 C1 isn't on the list of tubes at risk."
+
+    tab = portal.open_tube(4, 1)
+    expect tab.is_visible("Replaced on Nov 1, 2026.")
+    expect tab.texts(css(".readings li")) == ["Oct 1, 2026 Old tube 0.600 mm"]
+    expect tab.count(css(".stats, .chart, .standing")) == 0
+
+    portal.remove_replacement(at(4, 1))
+    expect portal.report() == at_first
+    expect portal.history()[..2] == [
+      "ivy (ivy@example.com) removed the record of a replacement R4 C1: replaced on Nov 1, 2026",
+      "ivy (ivy@example.com) recorded a replacement R4 C1: replaced on Nov 1, 2026",
+    ]
+  })
+}
+
+test "a replaced tube keeps its plug or approval until the engineer takes that back"
+    with scenarios, test_tabs {
+  play(() => {
+    (portal, stage) = (two_too_thin(), each(Stage.approved, Stage.plugged))
+    portal.ned.send(portal.approval([at(4, 1)]))
+    if stage is :plugged { portal.ned.send(Server.plugs.finish(portal.id, [at(4, 1)])) }
+    portal.replace(at(4, 1), "2026-11-01")
+    expect portal.rows()[0] == "R4 C1 {stage.label} – – – – –"
+    expect portal.listed("left_over") == ["R4 C2"]
+    expect portal.open_tube(4, 1).has_text(css(".alert"), "doesn't take back a plug or an approval")
+
+    portal.ned.send(Server.plugs.release(portal.id, stage, [at(4, 1)]))
+    expect portal.standings() == ["Plug now"] and portal.open_tube(4, 1).count(css(".alert")) == 0
   })
 }

@@ -18,10 +18,10 @@ pub fn report_on(db: State, found: Condenser, today: Date) -> Report {
   // So all that's proved of `assess` is true of the saved readings and plan.
   claim identical(
     result,
-    ranking.assess(found.tubes(db), found.probe_error, db.plan_of(found.id), today),
+    ranking.assess(found.current_tubes(db), found.probe_error, db.plan_of(found.id), today),
   )
 
-  tubes = found.tubes(db)
+  tubes = found.current_tubes(db)
   plan = found.plan(db)
   if plan is some(set) {
     prove every position: Position {
@@ -84,13 +84,15 @@ export query what_if(user: User, db: State, now: Now, id: Text, terms: Terms) ->
   found = access.to_see(db, Caller(user), id)
   var plan = found.plan(db) else Plan(terms)
   plan.set_terms(terms) catch _ { return none }
-  ranking.assess(found.tubes(db), found.probe_error, plan, time.date(now)).tally()
+  ranking.assess(found.current_tubes(db), found.probe_error, plan, time.date(now)).tally()
 }
 
-// `tube` is none if there are no readings, and so is `standing` unless the tube has a plug.
+// `old_readings` are from before the tube was replaced, and `readings` are the rest. `tube` is none
+// if there are none of those, and so is `standing` unless the tube has a plug.
 pub data TubeDetail {
   today: Date,
   replaced_on: Date?,
+  old_readings: List<Reading>,
   readings: List<Reading>,
   probe_losses: List<Rate>,
   tube: Tube?,
@@ -111,10 +113,12 @@ export query tube(
   }
 
   whole = report_on(db, found, time.date(now))
-  readings = found.readings(db, position)
+  (on_record, replaced_on) = (found.readings(db, position), found.replacement(db, position))
+  readings = on_record.filter(it => not it.is_of_old_tube(replaced_on))
   TubeDetail {
     today: whole.today,
-    replaced_on: found.replacement(db, position),
+    replaced_on,
+    old_readings: on_record.filter(it => it.is_of_old_tube(replaced_on)),
     probe_losses: probe_losses(readings, found.probe_error),
     readings,
     tube: whole.tubes.first_where(it => it.position == position),

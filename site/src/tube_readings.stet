@@ -8,16 +8,17 @@ import ../../share/condenser { Position }
 import ../../share/entry { Entry }
 import ../../share/wear { Reading }
 import ../../src/readings
+import ../../src/reports { TubeDetail }
 
-pub view TubeReadings(id: Text, position: Position, all: List<Reading>, may_edit: Bool) {
+pub view TubeReadings(id: Text, position: Position, detail: TubeDetail, may_edit: Bool) {
   <ul class="list readings" tabindex="-1">
-    for reading in all.reversed() key reading.date {
-      <ReadingRow id={id} position={position} reading={reading} may_edit={may_edit}/>
+    for reading in (detail.old_readings + detail.readings).reversed() key reading.date {
+      <ReadingRow id={id} position={position} reading={reading} is_old={reading.is_of_old_tube(detail.replaced_on)} may_edit={may_edit}/>
     }
   </ul>
 }
 
-view ReadingRow(id: Text, position: Position, reading: Reading, may_edit: Bool) {
+view ReadingRow(id: Text, position: Position, reading: Reading, is_old: Bool, may_edit: Bool) {
   live day = locale.date(reading.date)
   live entries: List<Entry> = [
     Entry { date: reading.date, row: position.row, column: position.column, wall: reading.wall },
@@ -36,7 +37,10 @@ view ReadingRow(id: Text, position: Position, reading: Reading, may_edit: Bool) 
   }
 
   <li tabindex="-1">
-    <div>{@day}</div>
+    <div>
+      {@day}
+      if is_old { " " <span class="badge">"Old tube"</span> }
+    </div>
     if @is_editing {
       <WallEditor id={id} position={position} reading={reading} on.close={@is_editing = false}/>
     } else {

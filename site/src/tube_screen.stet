@@ -29,6 +29,18 @@ view TubeScreen(
         }
       }
     </div>
+    if @detail.replaced_on is some(date) {
+      <p class="replaced">
+        <strong>"Replaced on {locale.date(date)}."</strong>
+        " Only readings from that day on count."
+      </p>
+      if @detail.standing is some(:approved | :plugged) {
+        <p class="alert">
+          "A replacement doesn't take back a plug or an approval. If this one was the old tube's,"
+          " the station's engineer can do that under Plugs."
+        </p>
+      }
+    }
     if @detail.tube is some(tube) {
       margin = if @heading.probe_error > 0 { tube.forecast?.margin } else { none }
       <Figures tube={tube} margin={margin}/>
@@ -48,14 +60,22 @@ view TubeScreen(
           <TubeReadings
             id={id}
             position={Position { row, column }}
-            all={@detail.readings}
+            detail={@detail}
             may_edit={@heading.may_inspect}
           />
           <Reasoning wear={tube.wear} probe_losses={@detail.probe_losses}/>
         </section>
       </div>
-    } else {
+    } else if @detail.old_readings.is_empty() {
       <p class="empty">"This tube has no readings."</p>
+    } else {
+      <div class="columns">
+        <p class="empty">"This tube hasn't been read since it was replaced."</p>
+        <section class="stack">
+          <h3>"Readings"</h3>
+          <TubeReadings id={id} position={Position { row, column }} detail={@detail} may_edit={@heading.may_inspect}/>
+        </section>
+      </div>
     }
   </CondenserFrame>
 }
