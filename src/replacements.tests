@@ -1,7 +1,7 @@
 // Replaced tubes: who records them, and what that does to a tube's figures and screen.
 import tasks
 import test_tabs { BrowserTab, css }
-import server/scenarios { kill, start }
+import server/scenarios { becomes_true, kill, start }
 import ../share/condenser { Design, Line }
 import ../share/terms { Stage, Terms }
 import ../share/wear { day }
@@ -306,5 +306,54 @@ test "a replaced tube keeps its plug or approval until the engineer takes that b
 
     portal.ned.send(Server.plugs.release(portal.id, stage, [at(4, 1)]))
     expect portal.standings() == ["Plug now"] and portal.open_tube(4, 1).count(css(".alert")) == 0
+  })
+}
+
+// ## Through the page
+
+test "the firm records, changes and removes a replacement on the tube's screen"
+    with scenarios, test_tabs {
+  play(() => {
+    portal = retubed()
+    (tab, theirs) =
+      (portal.ivy.open_tab("/condensers/{portal.id}/tubes/1/1"), portal.open_tube(1, 1))
+    expect not theirs.screen().lower_ascii().contains("replace")
+    tab.click("Record a replacement")
+    tab.type("Replaced on", "2027-03-08")
+    tab.click("Save")
+    expect tab.is_visible("A replacement can't be dated in the future.")
+    tab.type("Replaced on", "2025-04-01")
+    tab.click("Save")
+    expect tab.is_visible("Replaced on Apr 1, 2025.") and tab.is_visible("Can wait")
+    expect becomes_true(15s, () => theirs.is_visible("Replaced on Apr 1, 2025."))
+    expect theirs.count(css(".replacement button")) == 0
+
+    tab.click("Change the date")
+    expect tab.value("Replaced on") == "2025-04-01"
+    tab.type("Replaced on", "2026-11-01")
+    tab.click("Save")
+    expect tab.is_visible("This tube hasn't been read since it was replaced.")
+    expect tab.count(css(".readings .badge")) == 4 and tab.is_visible("Correct Oct 1, 2026")
+
+    tab.click("Remove the record")
+    tab.click("Cancel")
+    expect portal.replaced_on(1, 1) == day("2026-11-01")
+    tab.click("Remove the record")
+    tab.click("Remove")
+    expect tab.is_visible("Plug now") and tab.count(css(".readings .badge")) == 0
+    expect tab.texts(css(".replacement")) == ["Record a replacement"]
+  })
+}
+
+test "a tube that has never been read has the form too" with scenarios, test_tabs {
+  play(() => {
+    portal = square_portal()
+    tab = portal.ivy.open_tab("/condensers/{portal.id}/tubes/10/10")
+    tab.click("Record a replacement")
+    tab.type("Replaced on", "2026-11-01")
+    tab.click("Save")
+    expect tab.is_visible("Replaced on Nov 1, 2026.")
+      and tab.is_visible("This tube has no readings.")
+    expect portal.report().tubes.is_empty()
   })
 }

@@ -7,6 +7,7 @@ import ../../src/condensers
 import ../../src/reports
 import ./condenser_frame { CondenserFrame }
 import ./layout { Shell }
+import ./replacement { Replacement }
 import ./tube_readings { TubeReadings }
 import ./tube_rows { StandingBadge }
 import ./wear_chart { WearChart }
@@ -18,6 +19,7 @@ view TubeScreen(
 ) at "/condensers/{id}/tubes/{row}/{column}" in Shell {
   live heading = await Server.condensers.heading(id)
   live detail = await Server.reports.tube(id, row, column)
+  live position = Position { row, column }
 
   <CondenserFrame heading={@heading} current={:tubes}>
     <div class="row">
@@ -29,18 +31,7 @@ view TubeScreen(
         }
       }
     </div>
-    if @detail.replaced_on is some(date) {
-      <p class="replaced">
-        <strong>"Replaced on {locale.date(date)}."</strong>
-        " Only readings from that day on count."
-      </p>
-      if @detail.standing is some(:approved | :plugged) {
-        <p class="alert">
-          "A replacement doesn't take back a plug or an approval. If this one was the old tube's,"
-          " the station's engineer can do that under Plugs."
-        </p>
-      }
-    }
+    <Replacement id={id} position={@position} detail={@detail} may_edit={@heading.may_inspect}/>
     if @detail.tube is some(tube) {
       margin = if @heading.probe_error > 0 { tube.forecast?.margin } else { none }
       <Figures tube={tube} margin={margin}/>
@@ -59,7 +50,7 @@ view TubeScreen(
           <h3>"Readings"</h3>
           <TubeReadings
             id={id}
-            position={Position { row, column }}
+            position={@position}
             detail={@detail}
             may_edit={@heading.may_inspect}
           />
@@ -73,7 +64,7 @@ view TubeScreen(
         <p class="empty">"This tube hasn't been read since it was replaced."</p>
         <section class="stack">
           <h3>"Readings"</h3>
-          <TubeReadings id={id} position={Position { row, column }} detail={@detail} may_edit={@heading.may_inspect}/>
+          <TubeReadings id={id} position={@position} detail={@detail} may_edit={@heading.may_inspect}/>
         </section>
       </div>
     }
