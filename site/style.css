@@ -35,6 +35,7 @@ nav + section { margin-block-start: 0; border-block-start: 0 }
 .mark.is-unknown { background: none; border: 0.17em solid var(--mark) }
 
 @media screen { .long-list { max-height: 70vh } }
+.long-list table { table-layout: auto }  /* Equal columns would cut the longer headings short. */
 @media print { .shell header button { display: none } }
 
 /* Signing in */

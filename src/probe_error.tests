@@ -8,6 +8,7 @@ import ./condensers
 import ./helpers { Portal, at, entry, new_portal, set_up, unit_1, usual_terms }
 import ./history
 import ./main { play }
+import ./plugs
 
 fn Portal.probe_error(self) -> ProbeError { @ned.send(Server.condensers.heading(@id)).probe_error }
 
@@ -240,5 +241,27 @@ test "an open table gains and loses its margins as the error changes" with scena
     expect becomes_true(15s, () => tab.texts(css("tbody tr"))[0].contains("0.599 0.061 Oct 2"))
     portal.set_probe_error(0)
     expect becomes_true(15s, () => tab.texts(css("tbody tr"))[0].contains("0.599 Oct 2"))
+  })
+}
+
+test "the margin's column cuts nothing short on the Plugs screen, 1,280 pixels wide"
+    with scenarios, test_tabs {
+  play(() => {
+    portal = worn()
+    portal.set_probe_error(0.02)
+    portal.ned.send(Server.plugs.record(portal.id, [at(5, 1)]))
+    portal.read([entry("2026-09-11", 10, 20, 1.2), entry("2026-10-01", 10, 20, 1.15)])
+    portal.ned.send(portal.approval([at(1, 1), at(10, 20)]))
+
+    // Only the engineer's tables have tick boxes.
+    for person in [portal.ivy, portal.ned] {
+      tab = person.open_tab("/condensers/{portal.id}/plugs")
+      tab.resize(1_280, 800)
+      expect tab.texts(css(".list-plugged thead")) == [
+        "Tube Recorded Wall (mm) Wear (mm a year) At shutdown (mm) Margin (mm) Too thin from Last read",
+      ]
+      expect not tab.overflows_horizontally(css("th, th button, th span"))
+      expect not tab.overflows_horizontally(css(".long-list, td"))
+    }
   })
 }
