@@ -8,6 +8,7 @@ import ./condensers
 import ./helpers { Portal, at, inspected, set_up, unit_1, usual_terms }
 import ./history
 import ./main { play }
+import ./reports
 
 test "recorded plugs have to fit the condenser and the limit" with scenarios {
   play(() => {
@@ -98,7 +99,8 @@ table Probe | error: ProbeError | borderline_count: Int {
   coarse    | 0.2               | 2
 }
 
-// `approve_as_seen` approves from the list as it was at the last `look`.
+// `approve_as_seen` approves from the list as it was at the last `look`. `replace` records a day
+// that's after all of the tube's readings, or else removes that record.
 type Step =
   | approve(Rows)
   | look
@@ -108,16 +110,24 @@ type Step =
   | release(Stage, Rows)
   | set_limit(Limit)
   | set_probe(Probe)
+  | replace(Row)
   | crash
 
 type Steps = List<Step> where it.size <= 24
 
-data Model { probe: Probe, limit: Int = 3, stages: Map<Int, Stage> = Map() }
+data Model {
+  probe: Probe,
+  limit: Int = 3,
+  stages: Map<Int, Stage> = Map(),
+  replaced: Set<Int> = Set(),
+}
 
-fn Model.waiting(self) -> List<Int> { [5, 2, 4, 1, 3].filter(row => not @stages.has(row)) }
+fn Model.is_open(self, row: Int) -> Bool { not @stages.has(row) and not @replaced.has(row) }
+
+fn Model.waiting(self) -> List<Int> { [5, 2, 4, 1, 3].filter(row => @is_open(row)) }
 
 fn Model.borderline(self) -> List<Int> {
-  [6, 8][..@probe.borderline_count].filter(row => not @stages.has(row))
+  [6, 8][..@probe.borderline_count].filter(row => @is_open(row))
 }
 
 // The error shows in the margins, and tube 5 has none.
@@ -144,6 +154,16 @@ fn Model.after(self, step: Step, seen: Model) -> Model? {
     :release(stage, rows) => try @moving(rows, rows.all(it => @stages.get(it) == stage), none)
     :set_limit(limit) => Model { ..self, limit }
     :set_probe(probe) => Model { ..self, probe }
+    :replace(row) => {
+      var changed = copy self
+      if @replaced.has(row) {
+        _ = changed.replaced.swap_remove(row)
+      } else {
+        _ = changed.replaced.add(row)
+      }
+
+      changed
+    }
     :look | :crash => copy self
   }
 
@@ -173,6 +193,11 @@ fn take_step(portal: Portal, step: Step, edit seen: Text) {
     :release(stage, rows) => ned.send(Server.plugs.release(id, stage, tubes_in(rows)))
     :set_limit(plug_limit) => portal.set_terms(Terms { ..usual_terms(), plug_limit })
     :set_probe(probe) => portal.set_probe_error(probe.error)
+    :replace(row) => if ned.send(Server.reports.tube(id, row, row + 10)).replaced_on is none {
+      portal.replace(at(row, row + 10), "2027-02-01")
+    } else {
+      portal.remove_replacement(at(row, row + 10))
+    }
     :crash => {
       kill()
       start([])

@@ -2,7 +2,7 @@
 import tasks
 import test_tabs { BrowserTab, css }
 import server/scenarios { becomes_true, kill, start }
-import ../share/condenser { Design, Line }
+import ../share/condenser { Design, Line, Millimeters }
 import ../share/terms { Stage, Terms }
 import ../share/wear { day }
 import ./condensers
@@ -306,6 +306,69 @@ test "a replaced tube keeps its plug or approval until the engineer takes that b
 
     portal.ned.send(Server.plugs.release(portal.id, stage, [at(4, 1)]))
     expect portal.standings() == ["Plug now"] and portal.open_tube(4, 1).count(css(".alert")) == 0
+  })
+}
+
+// ## Any readings and dates
+// There are three tubes and nine days, so that replacements often fall on a reading's tube and day.
+
+type Column = Int where 1 <= it <= 3
+type Day = Int where 0 <= it <= 8
+type Micrometers = Int where 650 <= it <= 1_250
+type Samples = List<(Column, Day, Micrometers)> where it.size <= 12
+type Records = List<(Column, Day?)> where it.size <= 4
+
+fn date_of(number: Day) -> Date { day("2025-06-01").plus_days(60 * number) else never }
+
+test "a condenser is judged just like one that never had the old tubes' readings" (
+  samples: Samples,
+  records: Records,
+) with scenarios {
+  set_time_limit(2m)
+  play(() => {
+    portal = square_portal()
+    twin_design = Design { ..square, name: "Twin" }
+    twin = Portal {
+      ..portal,
+      id: portal.ivy.send(Server.condensers.add(portal.station_id, twin_design)),
+    }
+
+    entries = Map
+      .of(
+        samples,
+        ((column, on, wall)) => (
+          (column, on),
+          entry("{date_of(on)}", 1, column, Millimeters.units(wall)),
+        ),
+      )
+      .values()
+    portal.read(entries)
+
+    var dates = Map<Int, Date>()
+    for (column, on) in records {
+      if on is some(number) {
+        portal.replace(at(1, column), "{date_of(number)}")
+        dates[column] = date_of(number)
+      } else if dates.swap_remove(column) is not none {
+        portal.remove_replacement(at(1, column))
+      }
+    }
+
+    twin.read(entries.filter(it => it.date >= (dates.get(it.column) else it.date)))
+    for one in [portal, twin] {
+      one.set_probe_error(0.02)
+      one.set_terms(Terms { ..until("2028-10-01"), plug_limit: 1 })
+    }
+
+    expect portal.report() == twin.report()
+    for column in 1..=3 {
+      detail = portal.ned.send(Server.reports.tube(portal.id, 1, column))
+      expect reports.TubeDetail { ..detail, replaced_on: none, old_readings: [] }
+        == twin.ned.send(Server.reports.tube(twin.id, 1, column))
+      expect detail.replaced_on == dates.get(column)
+      expect (detail.old_readings + detail.readings).map(it => (it.date, it.wall))
+        == entries.filter(it => it.column == column).map(it => (it.date, it.wall)).sorted()
+    }
   })
 }
 
