@@ -3,7 +3,7 @@
 
 It then checks the ranked list against an answer that's worked out here, and removes a whole day.
 Last, it reads every tube of such a condenser, and acts on them all at once, first with all of them
-too thin, and then with all of them borderline.
+too thin, and then with all of them borderline. A row of those is then replaced.
 """
 import hashlib
 import json
@@ -160,6 +160,21 @@ def check_all_borderline(admin, ned, station, day):
     ned.call("planning/approve", id=condenser, seen=fingerprint_of(report), positions=listed)
     tally = ned.call("stations/overview")[0]["condensers"][0]["tally"]
     assert (tally["approved"], tally["borderline"]) == (90_000, 0)
+    check_replaced_row(admin, ned, condenser, listed, day)
+
+
+def check_replaced_row(admin, ned, condenser, approved, day):
+    """Each new tube has one reading, and keeps its approval until that's withdrawn."""
+    for column in range(1, 301):
+        change = {"was": None, "now": str(day)}
+        admin.call("replacements/set", id=condenser, position={"row": 300, "column": column}, change=change)
+    detail = ned.call("reports/tube", id=condenser, row=300, column=300)
+    assert (len(detail["old_readings"]), len(detail["readings"]), detail["standing"]) == (1, 1, "approved")
+
+    ned.call("plugs/release", id=condenser, stage="approved", positions=approved)
+    admin.call("replacements/remove", id=condenser, position={"row": 300, "column": 300}, seen=str(day))
+    tally = ned.call("stations/overview")[0]["condensers"][0]["tally"]
+    assert (tally["unknown"], tally["borderline"]) == (299, 89_701)
 
 
 settings = {"ADMIN_EMAIL": "admin@example.com", "ADMIN_PASSWORD": PASSWORD, "SMTP": "log"}
