@@ -26,7 +26,9 @@ pub view Replacement(id: Text, position: Position, detail: TubeDetail, may_edit:
         <Icon name={icons.replace}/>
         if detail.replaced_on is none { "Record a replacement" } else { "Change the date" }
       </button>
-      if detail.replaced_on is some(date) { <RemoveButton id={id} position={position} date={date}/> }
+      if detail.replaced_on is some(date) {
+        <RemoveButton id={id} position={position} date={date}/>
+      }
     }
   </div>
   if detail.replaced_on is not none and detail.standing is some(:approved | :plugged) {
@@ -36,7 +38,12 @@ pub view Replacement(id: Text, position: Position, detail: TubeDetail, may_edit:
     </p>
   }
   if @is_editing {
-    <DateDialog id={id} position={position} saved={detail.replaced_on} on.close={@is_editing = false}/>
+    <DateDialog
+      id={id}
+      position={position}
+      saved={detail.replaced_on}
+      on.close={@is_editing = false}
+    />
   }
 }
 

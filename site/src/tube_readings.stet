@@ -13,7 +13,13 @@ import ../../src/reports { TubeDetail }
 pub view TubeReadings(id: Text, position: Position, detail: TubeDetail, may_edit: Bool) {
   <ul class="list readings" tabindex="-1">
     for reading in (detail.old_readings + detail.readings).reversed() key reading.date {
-      <ReadingRow id={id} position={position} reading={reading} is_old={reading.is_of_old_tube(detail.replaced_on)} may_edit={may_edit}/>
+      <ReadingRow
+        id={id}
+        position={position}
+        reading={reading}
+        is_old={reading.is_of_old_tube(detail.replaced_on)}
+        may_edit={may_edit}
+      />
     }
   </ul>
 }

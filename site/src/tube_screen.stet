@@ -64,7 +64,12 @@ view TubeScreen(
         <p class="empty">"This tube hasn't been read since it was replaced."</p>
         <section class="stack">
           <h3>"Readings"</h3>
-          <TubeReadings id={id} position={@position} detail={@detail} may_edit={@heading.may_inspect}/>
+          <TubeReadings
+            id={id}
+            position={@position}
+            detail={@detail}
+            may_edit={@heading.may_inspect}
+          />
         </section>
       </div>
     }
