@@ -165,8 +165,19 @@ pub fn Condenser.readings(self, db: State, position: Position) -> List<Reading> 
 
 // The day that each replaced tube was put in.
 pub fn Condenser.replacements(self, db: State) -> Map<Position, Date> {
+  claim every position: Position { result.get(position) == db.replacement_of(@id, position) }
+
   var dates = Map<Position, Date>()
   for stored in db.replacements.all().under(@id) {
+    invariant every position: Position {
+      dates.get(position)
+        == if _rest.rows_left().get(@key_of(position)) is none {
+          db.replacement_of(@id, position)
+        } else {
+          none
+        }
+    }
+
     (_, row, column) = stored.key()
     dates[Position { row, column }] = unlock(stored.value(), @reader).date
   }
@@ -175,15 +186,33 @@ pub fn Condenser.replacements(self, db: State) -> Map<Position, Date> {
 }
 
 pub fn Condenser.replacement(self, db: State, position: Position) -> Date? {
+  claim result == db.replacement_of(@id, position)
+
   unlock(try db.replacements.get(@key_of(position)), @reader).date
 }
 
 // The readings that each tube is judged by. One that was replaced has just those from that day on,
 // which may be none.
 pub fn Condenser.current_tubes(self, db: State) -> Map<Position, List<Reading>> {
+  claim every position: Position {
+    (result.get(position) else []) == db.current_readings_of(@id, position)
+  }
+
   var tubes = @tubes(db)
-  for position, date in @replacements(db) {
-    if edit tubes.get(position) is some(readings) { readings.retain(it => not it.is_of_old_tube(date)) }
+  dates = @replacements(db)
+  for position, date in dates {
+    invariant every other: Position {
+      (tubes.get(other) else [])
+        == if _rest.has(other) {
+          db.readings_of(@id, other)
+        } else {
+          db.current_readings_of(@id, other)
+        }
+    }
+
+    if edit tubes.get(position) is some(readings) {
+      readings.retain(it => not it.is_of_old_tube(date))
+    }
   }
 
   tubes

@@ -62,7 +62,9 @@ export mutation update(edit db: State, edit tx: Tx, id: Text, change: Edit<Desig
   claim if succeeds {
     every it: Position {
       (it.row <= result.rows and it.column <= result.columns)
-        or (db.readings_of(id, it).is_empty() and db.plan_of(id)?.plugs.get(it) is none)
+        or (db.readings_of(id, it).is_empty()
+          and db.replacement_of(id, it) is none
+          and db.plan_of(id)?.plugs.get(it) is none)
     }
   }
 

@@ -83,8 +83,8 @@ export mutation approve(
       and was.terms.shutdown >= day
       and (old db).probe_error_of(id) is some(probe_error)
       and (every it in positions {
-        is_at_risk((old db).readings_of(id, it), probe_error, was.terms, day)
-          or is_borderline((old db).readings_of(id, it), probe_error, was.terms, day)
+        is_at_risk((old db).current_readings_of(id, it), probe_error, was.terms, day)
+          or is_borderline((old db).current_readings_of(id, it), probe_error, was.terms, day)
       })
   }
 
@@ -161,8 +161,13 @@ fn approvable(
       and db.plan_of(found.id) is some(plan)
       and plan.terms.shutdown >= today
       and (every it in result {
-        (is_at_risk(db.readings_of(found.id, it), found.probe_error, plan.terms, today)
-            or is_borderline(db.readings_of(found.id, it), found.probe_error, plan.terms, today))
+        (is_at_risk(db.current_readings_of(found.id, it), found.probe_error, plan.terms, today)
+            or is_borderline(
+              db.current_readings_of(found.id, it),
+              found.probe_error,
+              plan.terms,
+              today,
+            ))
           and not plan.plugs.has(it)
       })
   }

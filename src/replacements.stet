@@ -18,6 +18,16 @@ export mutation set(
   position: Position,
   change: Edit<Date?>,
 ) -> Date? {
+  // What's saved is what was typed, over the day that was on the screen.
+  claim if succeeds {
+    result is not none
+      and has_day(db, old db, id, position, result)
+      and change.over((old db).replacement_of(id, position)) returns typed
+      and typed == result
+  }
+
+  claim identical(db.tubes, (old db).tubes) and identical(db.plans, (old db).plans)
+
   found = access.to_inspect(db, tx, id)
   if not found.design.has_tube_at(position) {
     fail calls.invalid("{position.label()} is outside this condenser.")
@@ -39,9 +49,22 @@ export mutation remove(
   position: Position,
   seen: Seen<Date>,
 ) {
+  claim if succeeds {
+    (old db).replacement_of(id, position) == seen.value and has_day(db, old db, id, position, none)
+  }
+
+  claim identical(db.tubes, (old db).tubes) and identical(db.plans, (old db).plans)
+
   found = access.to_inspect(db, tx, id)
   saved = found.replacement(db, position) else fail readings.already_removed()
   seen.check_unchanged(saved)
   db.replacements.remove(found.key_of(position))
   history.record(edit db, tx, found, :removed_replacement(position, saved))
+}
+
+// That tube has this day, and the condenser's other tubes have the ones that they had.
+spec fn has_day(db: State, before: State, id: Text, position: Position, day: Date?) -> Bool {
+  every it: Position {
+    db.replacement_of(id, it) == if it == position { day } else { before.replacement_of(id, it) }
+  }
 }

@@ -2,7 +2,7 @@
 // each proof names the harm that it rules out. None of this runs.
 import time { Date }
 import ../share/condenser { Position, ProbeError }
-import ../share/report { Shortlist, Tube, has_tube }
+import ../share/report { Report, Shortlist, Tube, has_tube }
 import ../share/terms { Terms }
 import ../share/wear { Reading, SteadyWall, Verdict, measure }
 import ./plan { Plan }
@@ -86,6 +86,40 @@ spec fn verdict_on(
   today: Date,
 ) -> Verdict? {
   measure(readings, probe_error)?.verdict(terms.minimum, terms.horizon(today), probe_error)
+}
+
+// A tube's figures or standing come from something besides the readings that it's judged by. Other
+// tubes only decide whether one that's at risk is offered or left over.
+pub proof fn only_its_own_readings_count(
+  readings: Map<Position, List<Reading>>,
+  others: Map<Position, List<Reading>>,
+  probe_error: ProbeError,
+  plan: Plan?,
+  today: Date,
+  position: Position,
+) {
+  require (readings.get(position) else []) == (others.get(position) else [])
+
+  spec ours = assess(readings, probe_error, plan, today)
+  spec theirs = assess(others, probe_error, plan, today)
+  claim judge_alike(ours, theirs, position)
+
+  prove every tube in ours.tubes { tube.position != position or theirs.tubes.has(tube) }
+  if plan is some(set) {
+    standings_agree_with_lists(readings, probe_error, set, today, position)
+    standings_agree_with_lists(others, probe_error, set, today, position)
+    tube_has_its_verdict(readings, probe_error, set, today, position)
+    tube_has_its_verdict(others, probe_error, set, today, position)
+    no_risky_tube_is_lost(readings, probe_error, set, today, position)
+    no_risky_tube_is_lost(others, probe_error, set, today, position)
+  }
+}
+
+pub spec fn judge_alike(ours: Report, theirs: Report, position: Position) -> Bool {
+  (standing, other) = (ours.standings().get(position), theirs.standings().get(position))
+  (every tube in ours.tubes { tube.position != position or theirs.tubes.has(tube) })
+    and (standing == other
+      or (standing is some(:plug_now | :left_over) and other is some(:plug_now | :left_over)))
 }
 
 // A guess from one reading is shown as if it were a forecast.

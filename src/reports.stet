@@ -27,11 +27,19 @@ pub fn report_on(db: State, found: Condenser, today: Date) -> Report {
     prove every position: Position {
       ranking.assess(tubes, found.probe_error, set, today).shortlist is some(list)
         and has_tube(list.offered + list.left_over, position)
-          == (is_at_risk(db.readings_of(found.id, position), found.probe_error, set.terms, today)
-            and not set.plugs.has(position))
+          == (is_at_risk(
+            db.current_readings_of(found.id, position),
+            found.probe_error,
+            set.terms,
+            today,
+          ) and not set.plugs.has(position))
         and has_tube(list.borderline, position)
-          == (is_borderline(db.readings_of(found.id, position), found.probe_error, set.terms, today)
-            and not set.plugs.has(position))
+          == (is_borderline(
+            db.current_readings_of(found.id, position),
+            found.probe_error,
+            set.terms,
+            today,
+          ) and not set.plugs.has(position))
     } by {
       report_proofs.no_borderline_tube_is_lost(tubes, found.probe_error, set, today, position)
       report_proofs.no_risky_tube_is_lost(tubes, found.probe_error, set, today, position)
@@ -60,12 +68,44 @@ pub spec fn lists_each_risk(
       == min(plan.terms.plug_limit - plan.plugs.size, list.offered.size + list.left_over.size)
     and (every position: Position {
       has_tube(list.offered + list.left_over, position)
-          == (is_at_risk(db.readings_of(id, position), probe_error, plan.terms, today)
+          == (is_at_risk(db.current_readings_of(id, position), probe_error, plan.terms, today)
             and not plan.plugs.has(position))
         and has_tube(list.borderline, position)
-          == (is_borderline(db.readings_of(id, position), probe_error, plan.terms, today)
+          == (is_borderline(db.current_readings_of(id, position), probe_error, plan.terms, today)
             and not plan.plugs.has(position))
     })
+}
+
+// The harm is a new tube that's judged by the old one's readings. So take two stores, in which a
+// tube has the same readings from the day that it was replaced, and any at all before that. It has
+// the same figures in both, and the same standing, apart from whether other tubes leave it a plug.
+pub proof fn old_readings_change_nothing(
+  db: State,
+  other: State,
+  found: Condenser,
+  position: Position,
+  day: Date,
+  today: Date,
+) {
+  require db.replacement_of(found.id, position) == day
+  require other.replacement_of(found.id, position) == day
+  require identical(db.plan_of(found.id), other.plan_of(found.id))
+  require db.readings_of(found.id, position).filter(it => it.date >= day)
+    == other.readings_of(found.id, position).filter(it => it.date >= day)
+
+  claim if report_on(db, found, today) returns ours
+      and report_on(other, found, today) returns theirs {
+    report_proofs.judge_alike(ours, theirs, position)
+  }
+
+  report_proofs.only_its_own_readings_count(
+    found.current_tubes(db),
+    found.current_tubes(other),
+    found.probe_error,
+    db.plan_of(found.id),
+    today,
+    position,
+  )
 }
 
 export query latest(user: User, db: State, now: Now, id: Text) -> Report {
@@ -107,6 +147,17 @@ export query tube(
   row: Line,
   column: Line,
 ) -> TubeDetail {
+  // Each reading on record is given as the old tube's or the new one's, by its day.
+  spec here = Position { row, column }
+  claim if succeeds {
+    result.replaced_on == db.replacement_of(id, here)
+      and result.readings == db.current_readings_of(id, here)
+      and (every it: Reading {
+        result.old_readings.has(it)
+          == (db.readings_of(id, here).has(it) and not result.readings.has(it))
+      })
+  }
+
   (found, position) = (access.to_see(db, Caller(user), id), Position { row, column })
   if not found.design.has_tube_at(position) {
     fail calls.not_found("This condenser has no such tube.")

@@ -319,6 +319,13 @@ pub spec fn State.replacement_of(self, condenser_id: Text, position: Position) -
   opened(@replacements.row((condenser_id, position.row, position.column)))?.date
 }
 
+// The readings that the tube is judged by, which are those from the day that it was replaced.
+pub spec fn State.current_readings_of(self, condenser_id: Text, position: Position) -> [Reading] {
+  all = @readings_of(condenser_id, position)
+  day = @replacement_of(condenser_id, position) else return all
+  all.filter(it => it.date >= day)
+}
+
 pub spec fn opened<T: Owned + Copy>(row: Private<T>?) -> T? {
   stored = row else return none
   stored.read(private_rows.read_as(stored.owner))
