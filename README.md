@@ -28,33 +28,66 @@ Admins can demote or disable each other. `stet test --scripts` runs the tests, a
 - An account's changes aren't capped, and the history is kept for good, in memory. An engineer who records and takes back thousands of plugs over and over could fill the server that all the stations share.
 
 ## What's proved
-These rest on Stet's store and sign-in working as their authors say. They're about calls that return, so none says that the server can't panic or run out of memory. Where a tube is judged, its readings are those from the day that it was replaced, if it was.
+The proofs are about what the server saves and answers. They rest on Stet's store and sign-in working as their authors say, and none says that the server can't panic or run out of memory. Two things are only tested throughout:
+- All that the page shows, sends, prints or downloads.
+- Which requests are accepted and which are refused, unless a rule below says so.
 
-| Proved | Where | Where the proof stops, and tests take over |
-|-|-|-|
-| Plugged and approved tubes together never exceed the saved limit | src/plan.stet | |
-| A tube's rate is the fastest loss since any earlier reading, where one of at most twice the probe error, in under 90 days, counts as zero. Its yearly rate, its projected wall and the day that it becomes too thin follow from that rate, and agree with whether it's said to be at risk | share/wear.stet | Marking a rate as rough, and which losses a tube's screen says were put down to the probe |
-| A tube is only said to last if it has two readings or more, none below the minimum, and stays at or above it on the line from each earlier reading through the latest. A thicker reading doesn't excuse the loss down to its thinnest. Neither applies to a loss that counts as zero. A tube with one reading gets no rate, projected wall or date | share/wear.stet, src/report_proofs.stet | |
-| Once there are terms, a tube that has been read and isn't at risk, plugged or approved can wait or is borderline if two of its readings are at least 90 days apart, and one is at most 2,190 days before both the shutdown and today. Otherwise it's "Read again", with the first reason that applies. A tube that's too thin, or projected to be, is listed until it's approved or plugged, however weak its readings are | share/wear.stet, src/report_proofs.stet | The plan's list of tubes to read again, and its order |
-| A tube's margin follows the formula in NOTES.md. A tube that would otherwise wait is borderline just if its projected wall, less its margin, is below the minimum. With an error of 0, none is | share/wear.stet, src/report_proofs.stet | |
-| No tube is said to wait if a wall that wears steadily, and is within the probe error of each of its readings, would be too thin on the day that it's judged | share/wear.stet, src/report_proofs.stet | |
-| In the report that the server sends, the two lists have just the tubes that the saved readings and probe error put at risk and that have no plug or approval, each once and most urgent first. Those offered fit the limit, and a tube is only left over once they fill it. A third list has just the borderline tubes that have no plug or approval, by projected wall less margin, and then by row and column | src/ranking.stet, src/reports.stet | That the overview, the preview of other terms and a tube's own screen use the right report |
-| Once there are terms, each tube's standing on the tube sheet agrees with those lists and with the saved plugs. So do the counts of tubes to plug now, left over, borderline, approved and plugged | src/report_proofs.stet | The count of tubes to read again, and all that the page draws or says |
-| In that report, nothing that was read before a tube was replaced affects its rate, projection, margin or standing. A tube's own query gives every reading on record, split at that day | src/reports.stet, src/access.stet | The preview of other terms, the losses that are put down to the probe, and what the chart, the marks and the downloads show |
-| A replacement is recorded, changed or removed as asked, and the condenser's other replacements, its readings and its plugs stay as they were. Any mutation that changes one was sent by the firm, changes no reading, and adds the tube and the date to the history | src/replacements.stet, src/state.stet | That a fair date is accepted, and which dates and positions are refused |
-| An approval adds just the chosen tubes to the condenser's plan. They're all at risk or borderline, the shutdown hasn't passed, and the list's fingerprint is the one that was sent. Such an approval isn't refused if its tubes are all at risk and fit the limit, or are all borderline and fit the spare plugs | src/planning.stet | That a changed list has another fingerprint, that the page sends the one that it showed, and that a fair mix of both kinds is accepted |
-| Just after an approval that has a borderline tube, the limit still has a plug for every tube at risk | src/planning.stet | The number of spare plugs that's shown, on the list and in a refusal |
-| Setting the probe error saves what was typed, and editing the condenser's design leaves it alone. No mutation changes it unless the firm sent it, and adds the new figure to the history | src/condensers.stet, src/state.stet | That a fair figure is accepted, and which are refused |
-| Setting the terms, and marking, recording, withdrawing or taking back plugs, do just what was asked to the condenser's plan | src/planning.stet, src/plugs.stet | That a fair request is accepted, and which terms and positions are refused |
-| No mutation changes terms or plugs except as its entry in the history says. So an approval only goes by being withdrawn or plugged, and a plug by being taken back | src/state.stet, src/plan_changes.stet | |
-| A reading is entered, corrected or removed as asked, and the condenser's others stay as they were. An import loses none that were on record | src/readings.stet | Which readings are refused, reading a spreadsheet, and that all of it is saved |
-| An edit to a condenser leaves its readings, replacements and plugs inside it, its minimum below a new tube's wall and its limit within its tubes | src/condensers.stet | |
-| No mutation lets anyone but the firm change readings, or anyone but a station's own engineers change its terms and plugs | src/state.stet | Giving out roles and stations. The firm does that, so it could make one of its own people an engineer |
-| Each such change adds to the condenser's history, under the account that made it, and nothing rewrites that. An entry gives the very readings that were entered, corrected or removed | src/state.stet, src/readings.stet | The name and address that are shown for an account, and the count in an import's entry |
-| A condenser's readings, replacements, plan and history are filed under its station. A station's rows can only be opened through one function, which admits just the firm and that station's engineers | src/state.stet, src/access.stet, src/main.stet | |
-| The accounts that are picked for an engineer's list are just those of their own station, and none if they have no station | src/access.stet | The names, addresses and statuses that are shown for them, and that no other reply gives away another station's engineers |
-| A query or a mutation about another station's condenser gets the same refusal as for one that doesn't exist. That condenser's terms and plugs make no difference to a query about your own | src/privacy.stet, for the exports that it lists | That the overview gives nothing away, and that no count depends on another station's readings, replacements, history or condensers. Nothing checks how long a reply takes |
+### A tube's wear
+In share/wear.stet and src/report_proofs.stet. A tube is judged on the day of the shutdown, or today if that has passed. If it was replaced, only its readings from that day on count.
+- Its rate is the fastest loss since any earlier reading. A loss of at most twice the probe error, in under 90 days, is put down to the probe and counts as zero.
+- Its wear a year, its projected wall and the day that it becomes too thin follow from that rate, and agree with whether it's at risk.
+- A tube with one reading gets none of those figures, and is never said to wait.
+- A tube that was read below the minimum is at risk, whatever the probe error.
+- No tube waits if the line from an earlier reading through its latest would leave it too thin. Nor does a thicker reading excuse the loss down to its thinnest. The exception to both is a loss that's put down to the probe.
+- No tube waits if steady wear, within the probe error of every reading, could leave it too thin.
+- To wait or be borderline, a tube needs two readings at least 90 days apart, and one at most 2,190 days before it's judged. If its readings fall short, it's "Read again", with the first reason that applies, unless it's at risk, plugged or approved.
+- Its margin follows the formula in NOTES.md. A tube that would otherwise wait is borderline just if its projected wall, less its margin, is below the minimum. With an error of 0, none is.
 
+Only tested: marking a rate as rough, and the list of losses that were put down to the probe.
+
+### The plan's lists
+In src/ranking.stet, src/reports.stet and src/report_proofs.stet. These apply once the station has set its terms.
+- The tubes that are offered or left over are just those at risk that have no plug or approval, however weak their readings are. Each is listed once, most urgent first.
+- Those offered fit the limit, and a tube is only left over once they fill it.
+- The borderline list has just the borderline tubes that have no plug or approval, by projected wall less margin, and then by row and column.
+- Each tube's standing agrees with those lists and with the saved plugs. So do the counts of tubes to plug now, left over, borderline, approved and plugged.
+
+Only tested: the list and the count of tubes to read again, and that the overview, the preview of other terms and a tube's own screen get the right figures.
+
+### Approvals and plugs
+In src/plan.stet, src/planning.stet, src/plugs.stet, src/plan_changes.stet and src/state.stet.
+- Plugged and approved tubes together never exceed the limit.
+- An approval adds just the chosen tubes. They're all at risk or borderline, the shutdown hasn't passed, and the request carries the checksum of the list as it is now.
+- Such an approval from the station's engineer is accepted if its tubes are all at risk and fit the limit, or are all borderline and fit the spare plugs.
+- Just after a borderline tube is approved, the limit still has a plug for every tube at risk.
+- Setting the terms, and marking, recording, withdrawing or taking back plugs, do just what was asked.
+- Terms and plugs only change as the history says. So an approval only goes by being withdrawn or plugged, and a plug by being taken back.
+
+Only tested: that a changed list has another checksum, which is what stops an approval from an old list, and the number of spare plugs that's shown.
+
+### Readings, replacements and condensers
+In src/readings.stet, src/replacements.stet, src/condensers.stet, src/reports.stet and src/state.stet.
+- A reading is entered, corrected or removed as asked, and the condenser's others stay as they were. An import loses none that were on record.
+- A replacement is recorded, changed or removed as asked. The condenser's readings, plugs and other replacements stay as they were.
+- On the plan, nothing that was read before a tube was replaced counts in its rate, projection, margin or standing. **But the old tube's plug or approval stays,** and keeps the new one off the ranked lists, however thin it gets, until the engineer takes that back.
+- A tube's screen is sent all of its readings, split at the day that it was replaced.
+- Setting the probe error saves what was typed, and editing the condenser leaves it alone.
+- An edit to a condenser leaves its readings, replacements and plugs inside it, its minimum below a new tube's wall and its limit within its tubes.
+
+Only tested: reading a spreadsheet, and that all of it is saved.
+
+### Who may do what, and the history
+In src/state.stet, src/access.stet, src/privacy.stet, src/readings.stet and src/main.stet.
+- Only the firm changes readings, replacements or a probe error. Only a station's own engineers change its terms and plugs. The firm chooses those engineers, so it could choose one of its own people.
+- Each such change adds to the condenser's history, under the account that made it, and nothing rewrites that.
+- The entry gives the very readings that were entered, corrected or removed, a replacement's tube and date, or the new probe error.
+- A condenser's readings, replacements, terms, plugs and history are filed under its station, and can only be opened for the firm or that station's engineers. That doesn't cover how many records there are, or which tubes have them.
+- A request about another station's condenser gets the same refusal as for one that doesn't exist. That condenser's terms and plugs make no difference to what you can read about your own. Both hold for the requests that src/privacy.stet lists, which today is all that name a condenser.
+- An engineer's list of colleagues is made from just the accounts at their own station, and from none if they have no station.
+
+Only tested: giving out roles and stations, the names, addresses and statuses of accounts, and the count in an import's entry. It's also only tested that nothing else about another station gets out, as through the overview, the list of stations or a count. Nothing checks whether the time that a reply takes gives anything away.
+
+### The rest
 Four more things are checked at run time:
 - Only the firm can set someone else's name. That's checked at each change.
 - Only the firm records an invitation, and only under its sender's account. That's checked at each change.
