@@ -38,3 +38,40 @@ I used the built server, and Chromium for the page. A passed shutdown was simula
 - **Sheets:** 42 odd ones, with quotes, decimal commas, repeats and one sheet after another, and files that were cut short or in other encodings.
 - **The page:** approving, removing and editing while someone else changed the same thing, recording a replacement and then changing and removing it, moving an engineer whose screen was open, typing on a slow network, other time zones, odd addresses, and printing 2,500 approved tubes.
 - **Size:** the plan took under 2 seconds to draw with 10,000 tubes read, and up to 16 with all 90,000.
+
+## 2027-01-09, a second look, at 9e3d309
+I found two bugs, and no lost data, wrong figure or leak between stations. The program hasn't changed since the review above, so its bug and its questions still stand. The wall, the minimum and the shutdown are as they were there.
+
+### The bugs
+**1. An engineer who ticked one tube can approve all the others, from a list that has just changed.**
+- **Input:** The limit is 5, and R1 C1 to R1 C4 read 0.601, 0.602, 0.603 and 0.604 on 2026-10-01. The engineer ticks R1 C1, and the button says "Approve 1 ticked". Just before they click it, an inspector corrects R1 C1 to 1.100.
+- **Right answer:** Nothing is approved, and the page says that the list has changed. Rule 7 in NOTES.md is "Nobody approves from a list that has changed since they saw it, and what's approved is what they chose." The page does refuse the click if no tube was ticked, or if another tick is left.
+- **What it did:** The button turned into "Approve 3 tubes" under the pointer, and a click there at once approved R1 C2, R1 C3 and R1 C4, with no warning. The same happened when a second engineer approved the ticked tube, with the click 20 ms or 300 ms after the list changed. The approvals can be withdrawn.
+
+**2. The firm can decide for a station under an address that looks just like its engineer's.**
+- **Input:** North's engineer is Ned, at ned@example.com. An inspector calls `people/invite` for another "Ned" at North, whose address has a Cyrillic letter (U+0430) for the "a" of "example". Its mail goes to ned@xn--exmple-4nf.com, a domain that the inspector would have to own. That account accepts, and raises the limit from 1 to 50. The inspector then moves it to another station.
+- **Right answer:** The station can tell that it wasn't Ned. README.md says that it "can see that, by the addresses in its history and its list of engineers", and the ticket on look-alike engineers asked for it.
+- **What it did:** The history shows both that entry and the real Ned's as "Ned (ned@example.com)", and they look the same in Chromium. The list of engineers shows the two addresses alike too, and only until the move. This takes a direct call, since Chromium's own field turns the domain into its xn-- form.
+
+### For the owner to decide
+Each of these is as NOTES.md says. They're worst first.
+
+1. **Should a tube that's barely too thin outrank one that's projected to wear through?** The limit is 1. R1 C1 reads 0.699 on 2024-10-01 and on 2026-10-01. R1 C2 reads 1.200 on 2025-10-01 and 0.700 on 2026-10-01. The plug goes to R1 C1, which isn't wearing. R1 C2 is left over, though it's been too thin since 2026-10-02 and is 0.000 at the shutdown. The plan does say that a left-over tube is too thin by now.
+2. **Should a sheet that covers two condensers be refused?** Under `unit,date,row,column,wall`, the lines `Unit 1,2024-10-01,1,1,0.750` and `Unit 2,2026-10-01,1,1,1.200` are both saved to the one condenser, with no warning. Its R1 C1 has really been read once, at 0.750, and "Can wait".
+3. **Should an import be possible to trace, or to undo?** Its entry in the history has only a count. So once a wrong sheet has been imported under a day that has good readings, nothing says which are which, and "Remove this day" takes both. An earlier ticket left the history as it is.
+4. **Should renaming a condenser go in its history?** An inspector swapped the names of Unit 1 and Unit 2, and neither history changed. That name is all that tells the crew which condenser a list is for. The same ticket settled this.
+
+### Smaller things
+- An inspector who is entering readings for 2024-05-05, looks at a tube and presses Back finds the form's date set to today, above the list for May 5. The next reading is saved under today.
+- The preview of other terms leaves out tubes to read again. A shutdown on 2033-10-01 showed only zeros, though saving it turned a tube that could wait into "Read again".
+- Ticks on the plan are lost on a look at a tube and Back, and the button is then the one that approves them all.
+- An invitation that the mail relay refuses stays "Invited", and the list of people doesn't say that it never went.
+
+### What I tried
+I used the built server, and Chromium for the page.
+- **Ticks:** in two lists, over several pages, by range in a long list, with a double click, a double tap or a held key, and while someone else changed the list.
+- **Forms:** Cancel, Back and a reload partway through, a question left open while its readings changed, one file after another, lists of plugs, and signing out in another tab.
+- **Accounts:** inviting someone again, odd addresses, promoting or disabling an invitee, two admins disabling each other at once, ADMIN_EMAIL set to an address in use, and a relay that was down over a restart or refused one address.
+- **Saved data:** upgrading from each of the three earlier layouts, going back, a second server on the same folder, and files that were cut short, altered or missing. It kept everything, or else refused to start.
+- **Screens:** searching, sorting and downloading Tubes, charts of extreme readings, widths from 320 to 1,280 pixels, and six languages.
+- **Size:** with 6 million readings in 60 condensers, the overview took 0.3 seconds, a restart 2, and the server about 170 MB. A reading was saved in 0.1 seconds with five overviews open.
