@@ -1,7 +1,7 @@
 // Replaced tubes: who records them, and what that does to a tube's figures and screen.
 import tasks
 import test_tabs { BrowserTab, css }
-import server/scenarios { becomes_true, kill, start }
+import server/scenarios { TestClient, becomes_true, kill, start }
 import ../share/condenser { Design, Line, Millimeters }
 import ../share/terms { Stage, Terms }
 import ../share/wear { day }
@@ -418,5 +418,86 @@ test "a tube that has never been read has the form too" with scenarios, test_tab
     expect tab.is_visible("Replaced on Nov 1, 2026.")
       and tab.is_visible("This tube has no readings.")
     expect portal.report().tubes.is_empty()
+  })
+}
+
+// ## A plug or an approval that may have been the old tube's
+
+const one_warning = "1 replaced tube has a plug or an approval."
+
+// What the overview and the plan count, and the tubes that the plan's warning links to.
+fn Portal.warnings(self, person: TestClient) -> (List<Text>, List<Text>, List<Text>) {
+  tab = person.open_tab("/")
+  on_overview = tab.texts(css(".replaced-count"))
+  tab.visit("/condensers/{@id}")
+  on_plan = (tab.texts(css(".advice .replaced-count")), tab.texts(css(".list-replaced a")))
+  tab.close()
+  (on_overview, on_plan.0, on_plan.1)
+}
+
+test "a plug that hides a new tube is warned of, until the engineer takes it back"
+    with scenarios, test_tabs {
+  play(() => {
+    portal = square_portal()
+    portal.read([entry("2024-10-01", 1, 1, 0.65)])
+    portal.ned.send(Server.plugs.record(portal.id, [at(1, 1), at(2, 2)]))
+    for position in [at(1, 1), at(3, 3)] { portal.replace(position, "2025-04-01") }
+    portal.read([entry("2025-10-01", 1, 1, 1.2), entry("2026-10-01", 1, 1, 0.6)])
+    for person in [portal.ned, portal.ivy] {
+      expect portal.warnings(person) == ([one_warning], [one_warning], ["R1 C1"])
+    }
+
+    tab = portal.ned.open_tab("/condensers/{portal.id}")
+    expect tab.texts(css(".budget dd")) == ["2", "0", "0", "0", "5"]
+    expect tab.has_text(
+      css(".list-replaced"),
+      "engineer should take back any plug or approval that was the old tube's",
+    )
+    tab.click(css(".list-replaced a"))
+    expect tab.is_visible("Row 1, column 1")
+
+    tab.click("Plugs")
+    expect tab.texts(css(".list-plugged th"))[1..4] == ["Tube", "Replaced on", "Recorded"]
+    expect tab.texts(css(".list-plugged tbody tr")) == [
+      "R1 C1 Apr 1, 2025 Mar 1, 2027 0.600 0.600 0.000 Already Oct 1, 2026",
+      "R2 C2 – Mar 1, 2027 – – – – –",
+    ]
+
+    tab.click("Select R1 C1")
+    tab.click("Take back ticked")
+    tab.click("Yes")
+    expect portal.warnings(portal.ned) == ([], [], [])
+    expect portal.rows()[0] == "R1 C1 Plug now 0.600 0.600 0.000 Already Oct 1, 2026"
+  })
+}
+
+test "the crew's list says that an approved tube has been replaced" with scenarios, test_tabs {
+  play(() => {
+    portal = two_too_thin()
+    portal.set_probe_error(0.02)
+    portal.ned.send(portal.approval([at(4, 1)]))
+    portal.replace(at(4, 1), "2026-11-01")
+    expect portal.standings() == ["Approved", "Left over"]
+    expect portal.warnings(portal.ned) == ([one_warning], [one_warning], ["R4 C1"])
+
+    tab = portal.ned.open_tab("/condensers/{portal.id}/plugs")
+    rows = css(".list-approved tbody tr")
+    expect tab.texts(rows) == ["R4 C1 Nov 1, 2026 Mar 1, 2027 – – – – – –"]
+    expect not tab.overflows_horizontally(css("html, .long-list, th, th *"))
+    tab.click("Download")
+    expect tab.downloads()[0].text().lines()[0].ends_with(",Note on the rate,Replaced on")
+    expect tab.downloads()[0].text().lines()[1..] == ["4,1,Approved,0,,,,,,,,2026-11-01"]
+    tab.set_printing(true)
+    expect tab.has_text(rows, "Nov 1, 2026")
+    tab.set_printing(false)
+
+    portal.remove_replacement(at(4, 1))
+    expect portal.warnings(portal.ned) == ([], [], [])
+    expect becomes_true(15s, () => not tab.screen().contains("Replaced on"))
+    expect tab.texts(rows) == ["R4 C1 Mar 1, 2027 0.600 No rate – – Already Oct 1, 2026"]
+
+    portal.replace(at(4, 1), "2026-11-01")
+    portal.ned.send(Server.plugs.release(portal.id, :approved, [at(4, 1)]))
+    expect portal.warnings(portal.ned) == ([], [], []) and portal.listed("plug_now") == ["R4 C2"]
   })
 }
