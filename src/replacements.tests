@@ -2,7 +2,7 @@
 import tasks
 import test_tabs { BrowserTab, css }
 import server/scenarios { TestClient, becomes_true, kill, start }
-import ../share/condenser { Design, Line, Millimeters }
+import ../share/condenser { Design, Line, Millimeters, Position }
 import ../share/terms { Stage, Terms }
 import ../share/wear { day }
 import ./condensers
@@ -499,5 +499,67 @@ test "the crew's list says that an approved tube has been replaced" with scenari
     portal.replace(at(4, 1), "2026-11-01")
     portal.ned.send(Server.plugs.release(portal.id, :approved, [at(4, 1)]))
     expect portal.warnings(portal.ned) == ([], [], []) and portal.listed("plug_now") == ["R4 C2"]
+  })
+}
+
+// Each tube was too thin on 2026-01-01. One that's replaced after that has no readings.
+type Act = approve | plug | take_back | replace_before | replace_after | remove_replacement
+
+// What should be on record for a tube.
+data Past { stage: Stage? = none, replaced_on: Date? = none }
+
+// An act that doesn't apply to the tube is left out.
+fn Portal.act(self, tube: Position, act: Act, edit past: Past) {
+  match act {
+    :approve => if @report().standings().get(tube) == :plug_now {
+      @ned.send(@approval([tube]))
+      past.stage = :approved
+    }
+    :plug => if past.stage != :plugged {
+      @ned.send(Server.plugs.record(@id, [tube]))
+      past.stage = :plugged
+    }
+    :take_back => if past.stage.take() is some(stage) {
+      @ned.send(Server.plugs.release(@id, stage, [tube]))
+    }
+    :replace_before | :replace_after => {
+      date = if act is :replace_before { "2025-04-01" } else { "2026-11-01" }
+      @replace(tube, date)
+      past.replaced_on = day(date)
+    }
+    :remove_replacement => if past.replaced_on.take() is not none { @remove_replacement(tube) }
+  }
+}
+
+test "after any three acts, a tube is warned of just if it's replaced, and plugged or approved"
+    with scenarios, test_tabs {
+  set_time_limit(3m)
+  play(() => {
+    portal = square_portal()
+    portal.set_design(Design { ..square, rows: 36, columns: 6 })
+    portal.set_terms(Terms { ..until("2028-10-01"), plug_limit: 216 })
+    var expected = List<(Stage, Text, Date)>()
+    for n in 0..216 {
+      tube = at(n / 6 + 1, n % 6 + 1)
+      portal.read([entry("2026-01-01", tube.row, tube.column, 0.6)])
+      var past = Past {}
+      for i in [n / 36, n / 6 % 6, n % 6] { portal.act(tube, Act.all[i], edit past) }
+      if past.stage is some(stage) and past.replaced_on is some(date) {
+        expected.push((stage, tube.label(), date))
+      }
+    }
+
+    count: Text = "{expected.size} replaced tubes have a plug or an approval."
+    expect portal.warnings(portal.ned) == ([count], [count], expected.map(it => it.1))
+
+    // On the screen, only the rows in view are drawn.
+    tab = portal.ned.open_tab("/condensers/{portal.id}/plugs")
+    tab.set_printing(true)
+    for stage in Stage.all {
+      own = expected.filter(it => it.0 == stage)
+      expect tab.texts(css(".list-{stage.name} tr:has(.replaced-on) a")) == own.map(it => it.1)
+      expect tab.texts(css(".list-{stage.name} .replaced-on"))
+        == own.map(it => "{if it.2.year == 2025 { "Apr" } else { "Nov" }} 1, {it.2.year}")
+    }
   })
 }
