@@ -1,7 +1,7 @@
 # Notes
 
 ## Open questions
-- **Should a replacement clear the old tube's plug or approval?** The new tube is to start with a clean slate, but rules 6 and 9 leave plugs and approvals to the station's engineer, and it's the firm that records a replacement. So for now the tube stays plugged or approved, counts against the limit and is kept off the ranked lists, until the engineer takes that back. Its screen says so.
+None.
 
 ## Rules that always hold
 1. A condenser's plugged and approved tubes together never exceed the limit that its station set.
@@ -23,6 +23,7 @@
 17. With a probe error of 0, every loss counts whole and no tube is borderline.
 18. Nothing that was read before a tube was replaced affects the new tube's rate, projection, margin or standing.
 19. Recording, changing or removing a replacement never loses or alters a reading.
+20. No replaced tube is plugged or approved without the plan and the Plugs screen saying so.
 
 ## Other rules
 ### People
@@ -51,6 +52,9 @@
 - A tube has one such day, so a second replacement overwrites the first. It has none until the firm records one.
 - Only readings from that day on, including the day itself, count in the tube's figures, standing and chart, and in the lists, counts and downloads. Those are the readings that the rules below mean. With none, it's like a tube that has never been read.
 - The earlier readings stay on the Readings screen, and the firm can still enter, correct and remove them. The tube's screen gives the day, and lists them marked as the old tube's, to the station too.
+- A replaced tube keeps its plug or approval, which counts against the limit and keeps it off the ranked lists, until the engineer takes that back.
+- Every tube that has both a replacement and a plug or an approval is warned of, whatever their dates, and even with no readings. The plan and the overview count those beside the headline. The plan links to each, and says that the engineer should take back any that was the old tube's, as the tube's own screen does.
+- A list on the Plugs screen that has such a tube gets a "Replaced on" column, on paper too. The crew's download, which has just the approved tubes, then has that as its last column.
 
 ### Wear
 - A tube's wear rate is the fastest loss from any earlier reading to the day of its latest one, apart from those that are put down to the probe. The wall of a new tube never counts as a reading.

@@ -1,6 +1,6 @@
 # Plug Now or Wait
 
-An inspection firm's portal for power stations. The firm enters wall thickness readings for a condenser's suspect tubes, by hand or from a spreadsheet. The station's engineer sets the next shutdown, the minimum wall and the most tubes that may be plugged. The portal projects each tube's wear, draws the tube sheet, and offers a ranked list to approve. If the limit leaves risky tubes over, it lists them, and says what limit or what earlier shutdown would cover them. It also lists the tubes that have to be read again before they can wait. If the firm gives its probe's error, the portal allows for that, and lists the borderline tubes that any spare plugs could go to. Once the firm records that a tube was replaced, the new tube is judged by its own readings alone.
+An inspection firm's portal for power stations. The firm enters wall thickness readings for a condenser's suspect tubes, by hand or from a spreadsheet. The station's engineer sets the next shutdown, the minimum wall and the most tubes that may be plugged. The portal projects each tube's wear, draws the tube sheet, and offers a ranked list to approve. If the limit leaves risky tubes over, it lists them, and says what limit or what earlier shutdown would cover them. It also lists the tubes that have to be read again before they can wait. If the firm gives its probe's error, the portal allows for that, and lists the borderline tubes that any spare plugs could go to. Once the firm records that a tube was replaced, the new tube is judged by its own readings alone, and the station is warned if it has a plug or an approval.
 
 NOTES.md has the rules, and how wear is projected.
 
@@ -21,6 +21,7 @@ Admins can demote or disable each other. `stet test --scripts` runs the tests, a
 - The margin assumes steady wear, and that no reading is off by more than the probe error. A tube whose wear speeds up can become too thin though it was said to wait.
 - A larger error isn't always more cautious. A real loss of up to twice the error, in under 90 days, is put down to the probe too, which can take a tube off the lists of those at risk.
 - A replacement is taken on trust. One that's recorded for the wrong tube, or too late, hides readings that should count, and can take a tube off the lists.
+- The portal can't know whether a plug or an approval was meant for the old tube or the new one. So it warns of every replaced tube that has either, whatever their dates. A new tube that was rightly plugged is warned of for as long as it has both.
 - A replaced tube that hasn't been read since isn't on the tube sheet or under Tubes, unless it has a plug or an approval. Its old readings link to it, under Readings. Nothing links to a tube that has no readings at all and no plug, so open it by its address, /condensers/ID/tubes/ROW/COLUMN.
 - A sheet with no "date" column may only have the row, the column, the wall, and notes that are headed "note", "notes", "comment" or "comments", in any case. Notes are never read, even if they're dates.
 - In a sheet that's separated by commas, write walls with a point. A line is refused if its wall is only digits, and so is the next cell, in a column that's ignored. That can't catch a decimal comma just before the row or the column, so `0,85,1,1` under `wall,row,column,note` is a wall of 0 mm in row 85.
@@ -70,6 +71,7 @@ In src/readings.stet, src/replacements.stet, src/condensers.stet, src/reports.st
 - A reading is entered, corrected or removed as asked, and the condenser's others stay as they were. An import loses none that were on record.
 - A replacement is recorded, changed or removed as asked. The condenser's readings, plugs and other replacements stay as they were.
 - On the plan, nothing that was read before a tube was replaced counts in its rate, projection, margin or standing. **But the old tube's plug or approval stays,** and keeps the new one off the ranked lists, however thin it gets, until the engineer takes that back.
+- The plan and the Plugs screen are sent just the tubes that have both a replacement and a plug or an approval, each once, with its day. The plan's count is of those.
 - A tube's screen is sent all of its readings, split at the day that it was replaced.
 - Setting the probe error saves what was typed, and editing the condenser leaves it alone.
 - An edit to a condenser leaves its readings, replacements and plugs inside it, its minimum below a new tube's wall and its limit within its tubes.

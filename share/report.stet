@@ -40,11 +40,13 @@ pub fn Shortlist.spare_in_words(self) -> Text {
 // An approval carries this to show which list was on the screen, since that may be very long.
 pub fn Shortlist.fingerprint(self) -> Text { codec.hex(sha256.sha256(json.encode(self))) }
 
-// The shortlist is none until the station has set its terms.
+// `replaced` has the day of replacement for each tube in `plugs` that has one, since its plug or
+// approval may have been the old tube's. The shortlist is none until the station has set its terms.
 pub data Report {
   today: Date,
   tubes: List<Tube>,
   plugs: List<(Position, Plug)>,
+  replaced: List<(Position, Date)>,
   shortlist: Shortlist?,
 }
 
@@ -125,7 +127,8 @@ fn standing_alone(tube: Tube) -> Standing {
   }
 }
 
-// How many tubes have each standing that may call for a plug or another reading.
+// How many tubes have each standing that may call for a plug or another reading. `replaced`
+// counts those of the approved and plugged ones that have a replacement.
 pub data Tally {
   plug_now: Int,
   left_over: Int,
@@ -133,6 +136,7 @@ pub data Tally {
   approved: Int,
   plugged: Int,
   unknown: Int,
+  replaced: Int,
 }
 
 pub fn Report.tally(self) -> Tally {
@@ -143,5 +147,6 @@ pub fn Report.tally(self) -> Tally {
     approved: @plugs.count(it => it.1.stage is :approved),
     plugged: @plugs.count(it => it.1.stage is :plugged),
     unknown: @standings().values().count(it => it is :unknown),
+    replaced: @replaced.size,
   }
 }

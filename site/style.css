@@ -37,6 +37,7 @@ nav + section { margin-block-start: 0; border-block-start: 0 }
 @media screen { .long-list { max-height: 70vh } }
 .long-list table { table-layout: auto }  /* Equal columns would cut the longer headings short. */
 @media print { .shell header button { display: none } }
+@media print { .long-list th, .long-list th * { white-space: normal } }  /* Or the last columns run off the paper. */
 
 /* Signing in */
 .sign-in { width: 100%; max-width: 24rem; margin-inline: auto }

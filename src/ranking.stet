@@ -8,6 +8,7 @@ import ./plan { Plan }
 
 pub fn assess(
   readings: Map<Position, List<Reading>>,
+  replacements: Map<Position, Date>,
   probe_error: ProbeError,
   plan: Plan?,
   today: Date,
@@ -16,16 +17,29 @@ pub fn assess(
   claim are_judged(result.tubes, readings, probe_error, plan?.terms, today)
   claim if plan is some(set) {
     are_listed(result.plugs, set.plugs)
+      and are_warned_of(result.replaced, replacements, set)
       and result.shortlist is some(list)
       and is_shortlist(list, result.tubes, set)
       and is_borderline_list(list.borderline, result.tubes, set)
   } else {
-    result.plugs.is_empty() and result.shortlist is none
+    result.plugs.is_empty() and result.replaced.is_empty() and result.shortlist is none
   }
 
   tubes = judge_all(readings, probe_error, plan?.terms, today)
-  current = plan else return Report { today, tubes, plugs: [], shortlist: none }
-  Report { today, shortlist: shortlist(tubes, current), tubes, plugs: in_order(current.plugs) }
+  current = plan else return Report { today, tubes, plugs: [], replaced: [], shortlist: none }
+  Report {
+    today,
+    shortlist: shortlist(tubes, current),
+    tubes,
+    plugs: in_order(current.plugs),
+    replaced: replaced_with_plugs(replacements, current),
+  }
+}
+
+fn replaced_with_plugs(replacements: Map<Position, Date>, plan: Plan) -> List<(Position, Date)> {
+  claim are_warned_of(result, replacements, plan)
+
+  replacements.map((position, day) => (position, day)).filter(it => plan.plugs.has(it.0))
 }
 
 fn in_order(plugs: Map<Position, Plug>) -> List<(Position, Plug)> {
@@ -178,6 +192,22 @@ spec fn are_listed(listed: [(Position, Plug)], plugs: Map<Position, Plug>) -> Bo
     and listed.all_distinct(it => it.0)
     and (every it in listed { plugs.get(it.0) == it.1 })
     and (every position, plug in plugs { listed.has((position, plug)) })
+}
+
+// Each tube that has both a replacement and a plug or an approval is there once, with its day, and
+// nothing else is.
+pub spec fn are_warned_of(
+  listed: [(Position, Date)],
+  replacements: Map<Position, Date>,
+  plan: Plan,
+) -> Bool {
+  opaque
+
+  listed.all_distinct(it => it.0)
+    and (every it in listed { replacements.get(it.0) == it.1 and plan.plugs.has(it.0) })
+    and (every position, day in replacements {
+      if plan.plugs.has(position) { listed.has((position, day)) }
+    })
 }
 
 // Each tube at risk that has no plug is listed once, most urgent first, and nothing else is.

@@ -16,7 +16,7 @@ fn usual_tubes() -> Map<Position, List<Reading>> {
 fn rows(tubes: [Tube]) -> List<Int> { tubes.map(tube => tube.position.row) }
 
 fn list_for(plan: Plan, today: Str = "2027-03-01") -> (List<Int>, List<Int>) {
-  list = assess(usual_tubes(), 0, plan, day(today)).shortlist else panic("it has terms")
+  list = assess(usual_tubes(), Map(), 0, plan, day(today)).shortlist else panic("it has terms")
   (rows(list.offered), rows(list.left_over))
 }
 
@@ -38,7 +38,7 @@ test "once the shutdown has passed, tubes are judged as of today" {
 }
 
 test "with no terms, nothing is judged" {
-  report = assess(usual_tubes(), 0, none, day("2027-03-01"))
+  report = assess(usual_tubes(), Map(), 0, none, day("2027-03-01"))
   expect report.shortlist is none and report.tubes.size == 8
   expect report.standings().values().all(it => it is :not_judged)
 }
@@ -72,7 +72,7 @@ test "the ranking matches a plain model" (
   }
 
   plan = Plan(Terms { shutdown: day("2027-10-28"), minimum: 0.7, plug_limit: limit })
-  list = assess(tubes, 0, plan, day("2027-04-11")).shortlist else panic("it has terms")
+  list = assess(tubes, Map(), 0, plan, day("2027-04-11")).shortlist else panic("it has terms")
   expect rows(list.ranked()) == expected.sorted().map(it => it.1)
   expect list.offered.size == min(limit, expected.size)
 }
@@ -84,8 +84,8 @@ test "tubes that tie are ranked by row and then column, whatever order they come
     tubes[position] = [Reading { date: day("2026-01-01"), wall: 1.0 }, last]
   }
 
-  list =
-    assess(tubes, 0, Plan(usual_terms()), day("2027-03-01")).shortlist else panic("it has terms")
+  list = assess(tubes, Map(), 0, Plan(usual_terms()), day("2027-03-01")).shortlist
+    else panic("it has terms")
   expect list.offered.map(tube => tube.position) == [at(1, 9), at(1, 10), at(2, 1)]
 }
 
@@ -99,13 +99,13 @@ test "borderline tubes go by wall less margin, even below zero, and then by row 
   }
 
   // Each margin is 1.787 mm.
-  list =
-    assess(tubes, 0.2, Plan(usual_terms()), day("2027-03-01")).shortlist else panic("it has terms")
+  list = assess(tubes, Map(), 0.2, Plan(usual_terms()), day("2027-03-01")).shortlist
+    else panic("it has terms")
   expect list.borderline.map(tube => tube.position) == [at(1, 9), at(1, 10), at(2, 1), at(1, 1)]
 }
 
 test "a list's fingerprint changes with anything that's shown on it" {
-  list = assess(usual_tubes(), 0, Plan(usual_terms()), day("2027-03-01")).shortlist
+  list = assess(usual_tubes(), Map(), 0, Plan(usual_terms()), day("2027-03-01")).shortlist
     else panic("it has terms")
   var other = copy list
   expect other.fingerprint() == list.fingerprint()
@@ -196,6 +196,7 @@ fn model_outlook(walls: Walls, error: Int, until: Int) -> Outlook {
 test "a report matches a plain model, for any readings, error, plugs and days" (
   samples: List<Sample>,
   marks: List<(Side, Side, Stage)>,
+  renewed: List<(Side, Side)>,
   room: SmallLimit,
   days: (LaterDay, LaterDay),
   some_error: SmallError,
@@ -239,8 +240,14 @@ test "a report matches a plain model, for any readings, error, plugs and days" (
   }
 
   terms = Terms { shutdown: date_of(shutdown), minimum: 0.7, plug_limit: stages.size + room }
-  report =
-    assess(as_readings(walls), Millimeters.units(error), as_plan(terms, stages), date_of(today))
+  replacements = Map.of(renewed, ((row, column)) => (at(row, column), date_of(-row)))
+  report = assess(
+    as_readings(walls),
+    replacements,
+    Millimeters.units(error),
+    as_plan(terms, stages),
+    date_of(today),
+  )
   list = report.shortlist else panic("it has terms")
   expect list.offered.map(tube => tube.position) == ranked[..cut]
   expect list.left_over.map(tube => tube.position) == ranked[cut..]
@@ -249,10 +256,12 @@ test "a report matches a plain model, for any readings, error, plugs and days" (
   expect list.borderline.map(tube => tube.position)
     == borderline.sorted().map(((_, row, column)) => at(row, column))
   expect report.standings() == standings
-  expect report.tally() == model_tally(standings.values())
+  both = stages.keys().filter(it => replacements.has(it)).sorted()
+  expect report.replaced.sorted() == both.map(it => (it, date_of(-it.row)))
+  expect report.tally() == model_tally(standings.values(), both.size)
 }
 
-fn model_tally(all: [Standing]) -> Tally {
+fn model_tally(all: [Standing], replaced: Int) -> Tally {
   Tally {
     plug_now: all.count(it => it is :plug_now),
     left_over: all.count(it => it is :left_over),
@@ -260,6 +269,7 @@ fn model_tally(all: [Standing]) -> Tally {
     approved: all.count(it => it is :approved),
     plugged: all.count(it => it is :plugged),
     unknown: all.count(it => it is :unknown),
+    replaced,
   }
 }
 

@@ -488,7 +488,9 @@ test "the crew's list says that an approved tube has been replaced" with scenari
     expect tab.downloads()[0].text().lines()[0].ends_with(",Note on the rate,Replaced on")
     expect tab.downloads()[0].text().lines()[1..] == ["4,1,Approved,0,,,,,,,,2026-11-01"]
     tab.set_printing(true)
-    expect tab.has_text(rows, "Nov 1, 2026")
+    tab.resize(740, 800)  // About the width of a sheet of paper.
+    expect tab.has_text(rows, "Nov 1, 2026") and not tab.overflows_horizontally(css("html"))
+    tab.resize(1280, 800)
     tab.set_printing(false)
 
     portal.remove_replacement(at(4, 1))

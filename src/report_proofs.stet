@@ -11,45 +11,48 @@ import ./ranking { assess, is_shortlist, is_waiting }
 // A tube at risk drops out of sight, or a plug is offered that the limit has no room for.
 pub proof fn no_risky_tube_is_lost(
   readings: Map<Position, List<Reading>>,
+  replacements: Map<Position, Date>,
   probe_error: ProbeError,
   plan: Plan,
   today: Date,
   position: Position,
 ) {
-  claim assess(readings, probe_error, plan, today).shortlist is some(list)
+  claim assess(readings, replacements, probe_error, plan, today).shortlist is some(list)
     and plan.plugs.size + list.offered.size <= plan.terms.plug_limit
     and (list.left_over.is_empty() or plan.plugs.size + list.offered.size == plan.terms.plug_limit)
     and has_tube(list.offered + list.left_over, position)
       == (is_at_risk(readings.get(position) else [], probe_error, plan.terms, today)
         and not plan.plugs.has(position))
 
-  tube_has_its_verdict(readings, probe_error, plan, today, position)
+  tube_has_its_verdict(readings, replacements, probe_error, plan, today, position)
 }
 
 // A borderline tube drops out of sight, or some other tube is listed for a spare plug.
 pub proof fn no_borderline_tube_is_lost(
   readings: Map<Position, List<Reading>>,
+  replacements: Map<Position, Date>,
   probe_error: ProbeError,
   plan: Plan,
   today: Date,
   position: Position,
 ) {
-  claim assess(readings, probe_error, plan, today).shortlist is some(list)
+  claim assess(readings, replacements, probe_error, plan, today).shortlist is some(list)
     and has_tube(list.borderline, position)
       == (is_borderline(readings.get(position) else [], probe_error, plan.terms, today)
         and not plan.plugs.has(position))
 
-  tube_has_its_verdict(readings, probe_error, plan, today, position)
+  tube_has_its_verdict(readings, replacements, probe_error, plan, today, position)
 }
 
 proof fn tube_has_its_verdict(
   readings: Map<Position, List<Reading>>,
+  replacements: Map<Position, Date>,
   probe_error: ProbeError,
   plan: Plan,
   today: Date,
   position: Position,
 ) {
-  spec tubes = assess(readings, probe_error, plan, today).tubes
+  spec tubes = assess(readings, replacements, probe_error, plan, today).tubes
   spec verdict = verdict_on(readings.get(position) else [], probe_error, plan.terms, today)
   claim has_tube(tubes, position) == (verdict is not none)
   claim every tube in tubes {
@@ -92,7 +95,9 @@ spec fn verdict_on(
 // tubes only decide whether one that's at risk is offered or left over.
 pub proof fn only_its_own_readings_count(
   readings: Map<Position, List<Reading>>,
+  replacements: Map<Position, Date>,
   others: Map<Position, List<Reading>>,
+  other_replacements: Map<Position, Date>,
   probe_error: ProbeError,
   plan: Plan?,
   today: Date,
@@ -100,18 +105,18 @@ pub proof fn only_its_own_readings_count(
 ) {
   require (readings.get(position) else []) == (others.get(position) else [])
 
-  spec ours = assess(readings, probe_error, plan, today)
-  spec theirs = assess(others, probe_error, plan, today)
+  spec ours = assess(readings, replacements, probe_error, plan, today)
+  spec theirs = assess(others, other_replacements, probe_error, plan, today)
   claim judge_alike(ours, theirs, position)
 
   prove every tube in ours.tubes { tube.position != position or theirs.tubes.has(tube) }
   if plan is some(set) {
-    standings_agree_with_lists(readings, probe_error, set, today, position)
-    standings_agree_with_lists(others, probe_error, set, today, position)
-    tube_has_its_verdict(readings, probe_error, set, today, position)
-    tube_has_its_verdict(others, probe_error, set, today, position)
-    no_risky_tube_is_lost(readings, probe_error, set, today, position)
-    no_risky_tube_is_lost(others, probe_error, set, today, position)
+    standings_agree_with_lists(readings, replacements, probe_error, set, today, position)
+    standings_agree_with_lists(others, other_replacements, probe_error, set, today, position)
+    tube_has_its_verdict(readings, replacements, probe_error, set, today, position)
+    tube_has_its_verdict(others, other_replacements, probe_error, set, today, position)
+    no_risky_tube_is_lost(readings, replacements, probe_error, set, today, position)
+    no_risky_tube_is_lost(others, other_replacements, probe_error, set, today, position)
   }
 }
 
@@ -125,11 +130,12 @@ pub spec fn judge_alike(ours: Report, theirs: Report, position: Position) -> Boo
 // A guess from one reading is shown as if it were a forecast.
 pub proof fn one_reading_is_never_projected(
   readings: Map<Position, List<Reading>>,
+  replacements: Map<Position, Date>,
   probe_error: ProbeError,
   plan: Plan?,
   today: Date,
 ) {
-  claim every tube in assess(readings, probe_error, plan, today).tubes {
+  claim every tube in assess(readings, replacements, probe_error, plan, today).tubes {
     if readings.get(tube.position)?.size == 1 {
       tube.wear.rate is none
         and tube.forecast?.projected is none
@@ -143,13 +149,14 @@ pub proof fn one_reading_is_never_projected(
 // risk waits or is borderline if its readings are good enough, and otherwise has to be read again.
 pub proof fn no_tube_waits_on_weak_evidence(
   readings: Map<Position, List<Reading>>,
+  replacements: Map<Position, Date>,
   probe_error: ProbeError,
   plan: Plan,
   today: Date,
   position: Position,
 ) {
   spec own = readings.get(position) else []
-  spec standing = assess(readings, probe_error, plan, today).standings().get(position)
+  spec standing = assess(readings, replacements, probe_error, plan, today).standings().get(position)
   spec is_spared = not own.is_empty()
     and not plan.plugs.has(position)
     and not is_at_risk(own, probe_error, plan.terms, today)
@@ -157,7 +164,7 @@ pub proof fn no_tube_waits_on_weak_evidence(
   claim (standing is some(:can_wait | :borderline)) == (is_spared and is_strong)
   claim (standing == :unknown) == (is_spared and not is_strong)
 
-  standings_agree_with_lists(readings, probe_error, plan, today, position)
+  standings_agree_with_lists(readings, replacements, probe_error, plan, today, position)
 }
 
 spec fn spans_90_days(readings: [Reading]) -> Bool {
@@ -177,6 +184,7 @@ spec fn is_recent(readings: [Reading], terms: Terms, today: Date) -> Bool {
 // A tube is said to wait, though steady wear that fits its readings would leave it too thin.
 pub proof fn no_tube_waits_on_the_probes_error(
   readings: Map<Position, List<Reading>>,
+  replacements: Map<Position, Date>,
   probe_error: ProbeError,
   plan: Plan,
   today: Date,
@@ -186,10 +194,10 @@ pub proof fn no_tube_waits_on_the_probes_error(
   spec own = readings.get(position) else []
   claim if (every it in own { truth.could_read(it, probe_error) })
       and truth.is_too_thin(plan.terms.minimum, plan.terms.horizon(today)) {
-    assess(readings, probe_error, plan, today).standings().get(position) != :can_wait
+    assess(readings, replacements, probe_error, plan, today).standings().get(position) != :can_wait
   }
 
-  standings_agree_with_lists(readings, probe_error, plan, today, position)
+  standings_agree_with_lists(readings, replacements, probe_error, plan, today, position)
   wear.no_probe_error_hides_a_failure(
     own,
     probe_error,
@@ -202,19 +210,21 @@ pub proof fn no_tube_waits_on_the_probes_error(
 // A condenser whose error was never set has a tube that no longer waits.
 pub proof fn no_exact_tube_is_borderline(
   readings: Map<Position, List<Reading>>,
+  replacements: Map<Position, Date>,
   plan: Plan,
   today: Date,
   position: Position,
 ) {
-  claim assess(readings, 0, plan, today).standings().get(position) != :borderline
+  claim assess(readings, replacements, 0, plan, today).standings().get(position) != :borderline
 
-  standings_agree_with_lists(readings, 0, plan, today, position)
+  standings_agree_with_lists(readings, replacements, 0, plan, today, position)
 }
 
 // Doubt about its readings takes a tube off the lists, though its wall is too thin or is projected
 // to be.
 pub proof fn weak_evidence_hides_no_risk(
   readings: Map<Position, List<Reading>>,
+  replacements: Map<Position, Date>,
   probe_error: ProbeError,
   plan: Plan,
   today: Date,
@@ -223,22 +233,23 @@ pub proof fn weak_evidence_hides_no_risk(
   claim if measure(readings.get(position) else [], probe_error) is some(wear)
       and (wear.wall_on(plan.terms.horizon(today)) else wear.wall) < plan.terms.minimum
       and not plan.plugs.has(position) {
-    assess(readings, probe_error, plan, today).shortlist is some(list)
+    assess(readings, replacements, probe_error, plan, today).shortlist is some(list)
       and has_tube(list.offered + list.left_over, position)
   }
 
-  no_risky_tube_is_lost(readings, probe_error, plan, today, position)
+  no_risky_tube_is_lost(readings, replacements, probe_error, plan, today, position)
 }
 
 // The tube sheet says one thing about a tube, and the lists or the plan say another.
 pub proof fn standings_agree_with_lists(
   readings: Map<Position, List<Reading>>,
+  replacements: Map<Position, Date>,
   probe_error: ProbeError,
   plan: Plan,
   today: Date,
   position: Position,
 ) {
-  spec report = assess(readings, probe_error, plan, today)
+  spec report = assess(readings, replacements, probe_error, plan, today)
   spec standing = report.standings().get(position)
   spec stage = plan.plugs.get(position)?.stage
   spec verdict = verdict_on(readings.get(position) else [], probe_error, plan.terms, today)
@@ -252,15 +263,15 @@ pub proof fn standings_agree_with_lists(
   claim (standing == :borderline) == (stage is none and verdict == :borderline)
   claim (standing == :unknown) == (stage is none and verdict is some(:unknown(_)))
 
-  no_risky_tube_is_lost(readings, probe_error, plan, today, position)
-  no_borderline_tube_is_lost(readings, probe_error, plan, today, position)
+  no_risky_tube_is_lost(readings, replacements, probe_error, plan, today, position)
+  no_borderline_tube_is_lost(readings, replacements, probe_error, plan, today, position)
   if report.shortlist is some(list) {
     is_on_one_list(list, report.tubes, plan, position)
     if stage is not none {
       prove any it in report.plugs { it.0 == position and it.1.stage == stage }
     } else {
       prove every it in report.plugs { it.0 != position }
-      tube_has_its_verdict(readings, probe_error, plan, today, position)
+      tube_has_its_verdict(readings, replacements, probe_error, plan, today, position)
     }
   }
 }
@@ -279,16 +290,18 @@ proof fn is_on_one_list(list: Shortlist, tubes: [Tube], plan: Plan, position: Po
 // The headline or the bar counts other tubes than the lists or the plan have.
 pub proof fn counts_agree_with_lists(
   readings: Map<Position, List<Reading>>,
+  replacements: Map<Position, Date>,
   probe_error: ProbeError,
   plan: Plan,
   today: Date,
 ) {
-  spec report = assess(readings, probe_error, plan, today)
+  spec report = assess(readings, replacements, probe_error, plan, today)
   spec tally = report.tally()
   claim report.shortlist is some(list)
     and tally.plug_now == list.offered.size
     and tally.left_over == list.left_over.size
     and tally.borderline == list.borderline.size
+  claim tally.replaced == report.replaced.size
   claim tally.approved == plan.plugs.values().count(plug => plug.stage is :approved)
   claim tally.approved + tally.plugged == plan.plugs.size
   claim tally.plugged + tally.approved + tally.plug_now <= plan.terms.plug_limit

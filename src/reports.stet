@@ -18,14 +18,20 @@ pub fn report_on(db: State, found: Condenser, today: Date) -> Report {
   // So all that's proved of `assess` is true of the saved readings and plan.
   claim identical(
     result,
-    ranking.assess(found.current_tubes(db), found.probe_error, db.plan_of(found.id), today),
+    ranking.assess(
+      found.current_tubes(db),
+      found.replacements(db),
+      found.probe_error,
+      db.plan_of(found.id),
+      today,
+    ),
   )
 
-  tubes = found.current_tubes(db)
+  (tubes, replacements) = (found.current_tubes(db), found.replacements(db))
   plan = found.plan(db)
   if plan is some(set) {
     prove every position: Position {
-      ranking.assess(tubes, found.probe_error, set, today).shortlist is some(list)
+      ranking.assess(tubes, replacements, found.probe_error, set, today).shortlist is some(list)
         and has_tube(list.offered + list.left_over, position)
           == (is_at_risk(
             db.current_readings_of(found.id, position),
@@ -41,12 +47,16 @@ pub fn report_on(db: State, found: Condenser, today: Date) -> Report {
             today,
           ) and not set.plugs.has(position))
     } by {
-      report_proofs.no_borderline_tube_is_lost(tubes, found.probe_error, set, today, position)
-      report_proofs.no_risky_tube_is_lost(tubes, found.probe_error, set, today, position)
+      report_proofs.no_borderline_tube_is_lost(
+        tubes, replacements, found.probe_error, set, today, position,
+      )
+      report_proofs.no_risky_tube_is_lost(
+        tubes, replacements, found.probe_error, set, today, position,
+      )
     }
   }
 
-  ranking.assess(tubes, found.probe_error, plan, today)
+  ranking.assess(tubes, replacements, found.probe_error, plan, today)
 }
 
 // By what's saved, the tubes on the two lists are those at risk that have no plug or approval, and
@@ -100,12 +110,30 @@ pub proof fn old_readings_change_nothing(
 
   report_proofs.only_its_own_readings_count(
     found.current_tubes(db),
+    found.replacements(db),
     found.current_tubes(other),
+    found.replacements(other),
     found.probe_error,
     db.plan_of(found.id),
     today,
     position,
   )
+}
+
+// The harm is a plug or an approval that passes from an old tube to a new one with no word of it.
+// So the report has a tube's day of replacement just if it's on record, with a plug or an approval.
+pub proof fn no_replaced_tube_is_plugged_unseen(
+  db: State,
+  found: Condenser,
+  position: Position,
+  day: Date,
+  today: Date,
+) {
+  claim if report_on(db, found, today) returns report {
+    report.replaced.has((position, day))
+      == (db.replacement_of(found.id, position) == day
+        and db.plan_of(found.id)?.plugs.has(position) == true)
+  }
 }
 
 export query latest(user: User, db: State, now: Now, id: Text) -> Report {
@@ -124,7 +152,13 @@ export query what_if(user: User, db: State, now: Now, id: Text, terms: Terms) ->
   found = access.to_see(db, Caller(user), id)
   var plan = found.plan(db) else Plan(terms)
   plan.set_terms(terms) catch _ { return none }
-  ranking.assess(found.current_tubes(db), found.probe_error, plan, time.date(now)).tally()
+  ranking.assess(
+    found.current_tubes(db),
+    found.replacements(db),
+    found.probe_error,
+    plan,
+    time.date(now),
+  ).tally()
 }
 
 // `old_readings` are from before the tube was replaced, and `readings` are the rest. `tube` is none

@@ -168,8 +168,15 @@ test "an earlier shutdown isn't suggested for a tube that's too thin by now"
 
 test "the sample sheet has 16 tubes at risk, for the 12 plugs that are left" with scenarios {
   play(() => {
-    expect with_sample().report().tally()
-      == Tally { plug_now: 12, left_over: 4, borderline: 0, approved: 0, plugged: 6, unknown: 8 }
+    expect with_sample().report().tally() == Tally {
+      plug_now: 12,
+      left_over: 4,
+      borderline: 0,
+      approved: 0,
+      plugged: 6,
+      unknown: 8,
+      replaced: 0,
+    }
   })
 }
 

@@ -11,6 +11,7 @@ pub view Advice(report: Report, shortlist: Shortlist, design: Design) {
   <div class="card advice" class.is-short={@tally.left_over > 0}>
     <div class="stack">
       <h2>{headline(@tally, has_readings: not report.tubes.is_empty())}</h2>
+      <ReplacedCount tally={@tally}/>
       if shortlist.left_over.first() is some(first) {
         <p>{ways_to_cover(shortlist, first, report.today)}</p>
       }
@@ -22,6 +23,14 @@ pub view Advice(report: Report, shortlist: Shortlist, design: Design) {
       <p class="muted share">{capacity_cost(@tally, design)}</p>
     </div>
   </div>
+}
+
+pub view ReplacedCount(tally: Tally) {
+  if tally.replaced > 0 {
+    <p class="replaced-count danger">
+      "{tally.replaced.with_noun("replaced tube has", "replaced tubes have")} a plug or an approval."
+    </p>
+  }
 }
 
 pub view BorderlineCount(tally: Tally) {

@@ -27,6 +27,7 @@ view PlanScreen(id: Text) at "/condensers/{id}" in Shell {
 
 view Plan(heading: Heading, report: Report, shortlist: Shortlist) {
   <Advice report={report} shortlist={shortlist} design={heading.design}/>
+  <Replaced id={heading.id} report={report}/>
   <div class="columns">
     <section class="stack">
       <hgroup>
@@ -49,6 +50,26 @@ view Plan(heading: Heading, report: Report, shortlist: Shortlist) {
     may_approve={heading.may_decide and not heading.has_expired}
   />
   <ReadAgain id={heading.id} report={report}/>
+}
+
+// An old tube's plug keeps the new one off the lists, and its approval has the crew plug the new
+// one.
+view Replaced(id: Text, report: Report) {
+  if report.replaced.is_empty() { return }
+  <div class="alert warning list-replaced">
+    <div class="stack">
+      <p>
+        "A replaced tube that has a plug or an approval counts against the limit, and is left off the"
+        " lists below however thin it gets. The station's engineer should take back any plug or"
+        " approval that was the old tube's, under Plugs."
+      </p>
+      <div class="row">
+        for (position, _) in report.replaced key position {
+          <a class="button small" href={tube_address(id, position)}>{position.label()}</a>
+        }
+      </div>
+    </div>
+  </div>
 }
 
 // These are neither at risk nor safe, so they mustn't drop out of sight.

@@ -11,7 +11,7 @@ import ./condenser_frame { CondenserFrame }
 import ./download { DownloadButton }
 import ./layout { Shell }
 import ./plug_form { RecordPlugsDialog }
-import ./tube_rows { TubeCell, TubeRow, all_rows, tube_column, wear_columns }
+import ./tube_rows { TubeCell, TubeRow, all_rows, has_replacements, tube_column, wear_columns }
 
 view PlugsScreen(id: Text) at "/condensers/{id}/plugs" in Shell {
   live heading = await Server.condensers.heading(id)
@@ -28,6 +28,7 @@ view PlugsScreen(id: Text) at "/condensers/{id}/plugs" in Shell {
           rows={@approved}
           file_name="{@heading.design.name} tubes to plug"
           heading={@heading}
+          with_replacements={has_replacements(@approved)}
         />
         <button on.click={Window.print()}><Icon name={icons.printer}/>"Print"</button>
       }
@@ -52,7 +53,11 @@ table purpose_of(stage: Stage) -> Str {
 
 // `children` are more buttons for the list's header.
 view PlugList(heading: Heading, stage: Stage, rows: List<TubeRow>, children: view()) {
-  live columns = [tube_column(), data_table.column("since", "Recorded")]
+  live columns = [
+    tube_column(),
+    data_table.column("replaced_on", "Replaced on"),
+    data_table.column("since", "Recorded"),
+  ].filter(column => column.field != "replaced_on" or has_replacements(rows))
     + wear_columns(has_margins: heading.probe_error > 0)
   live table = data_table.table(
     rows,

@@ -14,6 +14,7 @@ pub data TubeRow {
   standing: Standing,
   rank: Int? = none,
   since: Date? = none,
+  replaced_on: Date? = none,  // Only a tube that has a plug or an approval is given this.
   reading_count: Int = 0,
   last_read: Date? = none,
   wall: Wall? = none,
@@ -58,8 +59,12 @@ pub fn all_rows(report: Report) -> List<TubeRow> {
     rows.get_or_insert(position, unread).since = plug.since
   }
 
+  for (position, day) in report.replaced { rows[position].replaced_on = day }
+
   rows.values().sorted_by(row => row.position)
 }
+
+pub fn has_replacements(rows: [TubeRow]) -> Bool { rows.any(row => row.replaced_on is not none) }
 
 pub fn tube_column() -> Column { data_table.column("tube", "Tube") }
 
@@ -92,6 +97,9 @@ pub view TubeCell(id: Text, row: TubeRow, field: Text, text: Text) {
     "too_thin_from" if row.too_thin_from is some(day) => "{locale.date(day)}"
     "last_read" if row.last_read is some(day) => "{locale.date(day)}"
     "since" if row.since is some(day) => "{locale.date(day)}"
+    "replaced_on" if row.replaced_on is some(day) => <strong class="replaced-on danger">
+      {locale.date(day)}
+    </strong>
     else => if text.is_empty() { <span class="muted">"–"</span> } else { "{text}" }
   }
 }
