@@ -127,6 +127,20 @@ pub fn new_portal() -> Portal {
   portal
 }
 
+pub const square = Design { ..unit_1, rows: 10, columns: 10, new_wall: 1.245 }
+
+// It has no readings, a minimum of 0.7 mm, a shutdown on 2028-10-01 and a limit of 5.
+pub fn square_portal() -> Portal {
+  portal = new_portal()
+  portal.set_design(square)
+  portal
+}
+
+pub fn Portal.set_design(self, design: Design) {
+  saved = @ivy.send(Server.condensers.heading(@id)).design
+  _ = @ivy.send(Server.condensers.update(@id, Edit.of(saved, design)))
+}
+
 // By row and then column.
 pub fn Portal.standings(self) -> List<Text> {
   @ned.open_tab("/condensers/{@id}/tubes").texts(css("tbody .standing"))

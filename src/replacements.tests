@@ -6,24 +6,10 @@ import ../share/condenser { Design, Line, Millimeters, Position }
 import ../share/terms { Stage, Terms }
 import ../share/wear { day }
 import ./condensers
-import ./helpers { Portal, at, entry, new_portal, unit_1, until }
+import ./helpers { Portal, at, entry, square, square_portal, until }
 import ./main { play }
 import ./plugs
 import ./reports
-
-const square = Design { ..unit_1, rows: 10, columns: 10, new_wall: 1.245 }
-
-// It has no readings, a minimum of 0.7 mm, a shutdown on 2028-10-01 and a limit of 5.
-fn square_portal() -> Portal {
-  portal = new_portal()
-  portal.set_design(square)
-  portal
-}
-
-fn Portal.set_design(self, design: Design) {
-  saved = @ivy.send(Server.condensers.heading(@id)).design
-  _ = @ivy.send(Server.condensers.update(@id, Edit.of(saved, design)))
-}
 
 fn Portal.replaced_on(self, row: Line, column: Line) -> Date? {
   @ned.send(Server.reports.tube(@id, row, column)).replaced_on
