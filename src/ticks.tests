@@ -3,10 +3,12 @@ import calls { Edit }
 import test_tabs { BrowserTab, css }
 import server/scenarios { becomes_true, wait }
 import ../share/condenser { Millimeters, Position, Wall }
+import ../share/terms { Terms }
 import ../share/wear { day }
-import ./helpers { Portal, at, entry, square_portal }
+import ./helpers { Portal, at, entry, square_portal, until }
 import ./main { play }
 import ./people { invited }
+import ./plugs
 import ./readings
 
 const list_changed = "The list has changed"
@@ -67,5 +69,85 @@ test "a click for a ticked tube that a colleague has approved approves no others
 
     tab.click("Approve 3 tubes")
     expect portal.plugs(:approved) == [at(1, 1), at(1, 2), at(1, 3), at(1, 4)]
+  })
+}
+
+// ## Any list, and any change to it
+
+// The list that R1 C1 is on. If it's borderline, there's no other list.
+type Start = plug_now | left_over | borderline
+
+type Meddling = thicken | thin | approve | plug | replace | read_another | raise_limit | undo
+
+fn starting_on(start: Start) -> Portal {
+  if start is :borderline {
+    portal = square_portal()
+    portal.set_probe_error(0.02)
+    portal.read([entry("2025-10-01", 1, 1, 0.75), entry("2026-10-01", 1, 1, 0.75)])
+    return portal
+  }
+
+  portal = four_too_thin()
+  if start is :left_over {
+    portal.read([entry("2026-10-01", 2, 1, 0.5)])
+    portal.set_terms(Terms { ..until("2028-10-01"), plug_limit: 1 })
+  }
+
+  portal
+}
+
+// Ned's calls here don't come from his tab, so it takes them for a colleague's.
+fn meddle(portal: Portal, start: Start, meddling: Meddling) {
+  (tube, wall) = (at(1, 1), if start is :borderline { Wall(0.75) } else { Wall(0.601) })
+  match meddling {
+    :thicken => portal.correct(tube, wall, 1.1)
+    :thin => portal.correct(tube, wall, 0.3)
+    :approve => portal.ned.send(portal.approval([tube]))
+    :plug => portal.ned.send(Server.plugs.record(portal.id, [tube]))
+    :replace => portal.replace(tube, "2026-11-01")
+    :read_another => portal.read([entry("2026-10-01", 9, 9, 0.4)])
+    :raise_limit => portal.set_terms(Terms { ..until("2028-10-01"), plug_limit: 9 })
+    :undo => {
+      portal.replace(tube, "2026-11-01")
+      wait(3s)
+      portal.remove_replacement(tube)
+    }
+  }
+}
+
+test "after someone else's change, no Approve button works until the page has said so"
+    with scenarios, test_tabs {
+  set_time_limit(2m)
+  (start, is_ticked) = each(
+    (Start.plug_now, true),
+    (Start.plug_now, false),
+    (Start.left_over, true),
+    (Start.borderline, true),
+  )
+  meddling = Meddling.all[each(0..Meddling.all.size)]
+  play(() => {
+    portal = starting_on(start)
+    tab = portal.ned.open_tab("/condensers/{portal.id}")
+    if is_ticked { tab.click("Select R1 C1") }
+    meddle(portal, start, meddling)
+    wait(3s)
+    (approved, buttons) = (portal.plugs(:approved), tab.texts(css("section header button")))
+    is_still_ticked = buttons.has("Approve 1 ticked")
+    is_warned = tab.has_text(css("body"), list_changed)
+
+    // Any of the buttons could be under the pointer by now, and the first takes the most.
+    if buttons.first() is some(button) {
+      tab.click(button)
+      expect portal.plugs(:approved) == approved
+      expect tab.has_text(css("#notices"), "this has changed since you opened it")
+
+      offered = portal.report().shortlist?.offered.map(it => it.position) else never
+      chosen: List<Position> = if button == "Approve 1 ticked" { [at(1, 1)] } else { offered }
+      wait(1s)
+      tab.click(button)
+      expect portal.plugs(:approved) == (approved + chosen).sorted()
+    }
+
+    expect is_warned == (is_ticked and not is_still_ticked)
   })
 }
