@@ -10,7 +10,7 @@ None.
 4. A station's engineers see only their own station and its condensers.
 5. Only the firm enters, corrects or removes readings or replacements, or sets a probe error.
 6. Only a station's own engineers set its terms, approve its tubes and record its plugs.
-7. Nobody approves from a list that has changed since they saw it, and what's approved is what they chose.
+7. An engineer only ever approves tubes that they chose, from the list as they saw it.
 8. Every change to a condenser's readings, replacements, probe error, terms or plugs goes in its history, under the name and address of whoever made it, and nobody can rewrite that.
 9. An approval only goes when the engineer withdraws it or the tube is plugged, and a plug only when they take it back.
 10. A condenser's readings, replacements, terms, plugs and history belong to that condenser's station.
@@ -83,6 +83,8 @@ None.
 - Spare plugs are the limit, less the tubes that are plugged or approved, less the other tubes at risk, and never below zero. The engineer may tick and approve up to that many borderline tubes, so none can be ticked while no plug is spare. An approval of more is refused whole, and says how many are spare. None is offered or ticked unasked.
 - An approved tube stays approved, whatever happens to the error or the readings. So a tube that comes to be at risk later may be left over, until the engineer withdraws a borderline one.
 - For rule 7, the plan's lists count as one, with their margins. A change to the borderline list refuses an approval from the others, and the other way round.
+- After someone else changes those lists, the next click on any Approve button approves nothing, and the page says so. The click after that works.
+- A ticked tube loses its tick if it leaves its list, or that list can no longer be ticked. The page then says at once that the list has changed.
 - Any tube can be recorded as plugged, such as one that leaked, if it fits the limit. Such a record can be taken back. The station records plugs, and the firm can't.
 
 ### History

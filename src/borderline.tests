@@ -40,9 +40,9 @@ test "the plan lists and marks borderline tubes, and each summary counts them"
       "R4 C3 2 0.820 0.040 0.739 0.061 Oct 1, 2029 Oct 1, 2026",
       "R4 C2 3 0.760 0.000 0.760 0.061 – Oct 1, 2026",
     ]
-    expect tab.count(css(".tube.is-borderline")) == 3 and tab.count(css(".list-plug_now")) == 0
+    expect tab.count(css(".tube.is-borderline")) == 3 and not tab.is_visible(css(".list-plug_now"))
     expect tab.texts(css(".spare")) == ["5 plugs are spare."]
-    expect tab.count(css("input:checked, section header button")) == 0
+    expect not tab.is_visible(css("input:checked, section header button"))
     expect tab.texts(css(".legend .standing")) == ["Borderline", "Can wait"]
 
     tab.click("Change shutdown and limits")

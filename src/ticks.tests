@@ -72,12 +72,76 @@ test "a click for a ticked tube that a colleague has approved approves no others
   })
 }
 
+test "a double click on the ticked tubes' button doesn't go on to approve the rest"
+    with scenarios, test_tabs {
+  play(() => {
+    portal = four_too_thin()
+    tab = portal.ned.open_tab("/condensers/{portal.id}")
+    tab.click("Select R1 C1")
+    if each(true, false) {
+      tab.double_click("Approve 1 ticked")
+    } else {
+      tab.focus("Approve 1 ticked")
+      tab.key_down("enter")
+      wait(1s)
+      tab.key_repeat("enter")
+      tab.key_up("enter")
+    }
+
+    wait(1s)
+    expect portal.plugs(:approved) == [at(1, 1)] and tab.is_visible("Approve 3 tubes")
+    expect not tab.has_text(css("body"), "has changed")
+  })
+}
+
+test "an approval that's slow to be answered isn't taken for someone else's change"
+    with scenarios, test_tabs {
+  play(() => {
+    portal = four_too_thin()
+    tab = portal.ned.open_tab("/condensers/{portal.id}")
+    tab.click("Select R1 C1")
+    tab.set_network(each(:lost_reply(1), :late_request(5s)))
+    tab.click("Approve 1 ticked")
+    expect becomes_true(45s, () => tab.is_visible("Approved 1 tube for plugging."))
+    wait(1s)
+    expect not tab.has_text(css("body"), "has changed")
+    wait(10s)
+    expect portal.plugs(:approved) == [at(1, 1)]
+  })
+}
+
+test "unticking a tube, or changing the terms oneself, stops no approval"
+    with scenarios, test_tabs {
+  play(() => {
+    portal = four_too_thin()
+    tab = portal.ned.open_tab("/condensers/{portal.id}")
+    tab.click("Select R1 C1")
+    wait(1s)
+    tab.click("Select R1 C1")
+    tab.click("Change shutdown and limits")
+    tab.type("Most tubes that may be plugged", "2")
+    tab.click("Save")
+    tab.click("Approve 2 tubes")
+    expect portal.plugs(:approved) == [at(1, 1), at(1, 2)]
+    expect not tab.has_text(css("body"), "has changed")
+  })
+}
+
 // ## Any list, and any change to it
 
 // The list that R1 C1 is on. If it's borderline, there's no other list.
 type Start = plug_now | left_over | borderline
 
-type Meddling = thicken | thin | approve | plug | replace | read_another | raise_limit | undo
+type Meddling =
+  | thicken
+  | thin
+  | approve
+  | plug
+  | replace
+  | read_another
+  | raise_limit
+  | no_room
+  | undo
 
 fn starting_on(start: Start) -> Portal {
   if start is :borderline {
@@ -107,6 +171,7 @@ fn meddle(portal: Portal, start: Start, meddling: Meddling) {
     :replace => portal.replace(tube, "2026-11-01")
     :read_another => portal.read([entry("2026-10-01", 9, 9, 0.4)])
     :raise_limit => portal.set_terms(Terms { ..until("2028-10-01"), plug_limit: 9 })
+    :no_room => portal.set_terms(Terms { ..until("2028-10-01"), plug_limit: 0 })
     :undo => {
       portal.replace(tube, "2026-11-01")
       wait(3s)

@@ -19,46 +19,40 @@ pub view RankedLists(id: Text, shortlist: Shortlist, has_margins: Bool, may_appr
     toasts.show("Approved {chosen.size.with_noun("tube", "tubes")} for plugging.", kind: :success)
   }
 
-  if @offered_count > 0 {
-    <RankedList
-      id={id}
-      rows={@rows[..@offered_count]}
-      standing={:plug_now}
-      has_margins={has_margins}
-      can_tick={@can_tick}
-      on.approve={await approve(value)}
-    >
-      "The most urgent tubes that fit the limit."
-      if may_approve { " Approve them all, or tick the ones that you want." }
-    </RankedList>
-  }
-  if not shortlist.left_over.is_empty() {
-    <RankedList
-      id={id}
-      rows={@rows[@offered_count..@risky_count]}
-      standing={:left_over}
-      has_margins={has_margins}
-      can_tick={@can_tick}
-      on.approve={await approve(value)}
-    >
-      "These are at risk too, but the limit leaves no plugs for them."
-      if @can_tick { " Approving one pushes the last tube off the list above." }
-    </RankedList>
-  }
-  if not shortlist.borderline.is_empty() {
-    <RankedList
-      id={id}
-      rows={@rows[@risky_count..]}
-      standing={:borderline}
-      has_margins={has_margins}
-      can_tick={@can_spare}
-      on.approve={await approve(value)}
-    >
-      "These are projected to last, but by less than their margin for the probe's error. "
-      <strong class="spare">"{shortlist.spare_in_words()}."</strong>
-      if @can_spare { " You may tick up to that many, and approve them." }
-    </RankedList>
-  }
+  <RankedList
+    id={id}
+    rows={@rows[..@offered_count]}
+    standing={:plug_now}
+    has_margins={has_margins}
+    can_tick={@can_tick}
+    on.approve={await approve(value)}
+  >
+    "The most urgent tubes that fit the limit."
+    if may_approve { " Approve them all, or tick the ones that you want." }
+  </RankedList>
+  <RankedList
+    id={id}
+    rows={@rows[@offered_count..@risky_count]}
+    standing={:left_over}
+    has_margins={has_margins}
+    can_tick={@can_tick}
+    on.approve={await approve(value)}
+  >
+    "These are at risk too, but the limit leaves no plugs for them."
+    if @can_tick { " Approving one pushes the last tube off the list above." }
+  </RankedList>
+  <RankedList
+    id={id}
+    rows={@rows[@risky_count..]}
+    standing={:borderline}
+    has_margins={has_margins}
+    can_tick={@can_spare}
+    on.approve={await approve(value)}
+  >
+    "These are projected to last, but by less than their margin for the probe's error. "
+    <strong class="spare">"{shortlist.spare_in_words()}."</strong>
+    if @can_spare { " You may tick up to that many, and approve them." }
+  </RankedList>
 }
 
 fn ranked_rows(shortlist: Shortlist) -> List<TubeRow> {
@@ -75,6 +69,13 @@ fn ranked_rows(shortlist: Shortlist) -> List<TubeRow> {
   rows
 }
 
+fn has_all(rows: [TubeRow], wanted: [TubeRow]) -> Bool {
+  listed = Set.of(rows.map(row => row.position))
+  wanted.all(row => listed.has(row.position))
+}
+
+// After someone else's change, `calls.deciding_on` stops the next click, but not on a button that
+// the change has brought. So a list keeps its one button, and both are hidden instead of removed.
 view RankedList(
   id: Text,
   rows: List<TubeRow>,
@@ -87,35 +88,55 @@ view RankedList(
   live columns = [tube_column(), data_table.column("rank", "Rank")] + wear_columns(has_margins)
   live table =
     data_table.table(rows, row => row.tube, @columns, default_sort: "rank", selectable: can_tick)
-  live ticked = @table.selected_rows()
+  live ticked = if can_tick { @table.selected_rows() } else { [] }
+  live offers_all = can_tick and standing is :plug_now and @ticked.is_empty()
+  live chosen = if @offers_all { rows } else { @ticked }
+  var last_ticked = List<TubeRow>()
 
-  <section class="stack list-{standing.name}">
+  fn approve() {
+    await on.approve(@chosen)
+    @table.clear_selection()
+    @last_ticked = []
+  }
+
+  // A tick's button may go with it, and then there's no click to stop.
+  task warn_of_lost_ticks {
+    restart on @ticked
+
+    if @ticked.size < @last_ticked.size and not (can_tick and has_all(rows, @last_ticked)) {
+      toasts.show(
+        "The list has changed, and a tube that you chose is no longer ticked.",
+        kind: :warning,
+        duration: 10s,
+      )
+    }
+
+    @last_ticked = @ticked
+  }
+
+  <section class="stack list-{standing.name}" hidden={rows.is_empty()}>
     <header>
-      <hgroup>
-        <h2>"{standing.label} ({rows.size.with_commas()})"</h2>
-        <p>children()</p>
-      </hgroup>
-      if can_tick and not @ticked.is_empty() {
-        <button
-          class="primary"
-          on.click={
-            await on.approve(@ticked)
-            @table.clear_selection()
-          }
-        >
+      if not rows.is_empty() {
+        <hgroup>
+          <h2>"{standing.label} ({rows.size.with_commas()})"</h2>
+          <p>children()</p>
+        </hgroup>
+      }
+      <button class="primary" hidden={@chosen.is_empty()} on.click={await approve()}>
+        if not @ticked.is_empty() {
           "Approve {@ticked.size} ticked"
-        </button>
-      } else if can_tick and standing is :plug_now {
-        <button class="primary" on.click={await on.approve(rows)}>
-          "Approve {rows.size.with_noun("tube", "tubes")}"
-        </button>
-      }
+        } else if not @chosen.is_empty() {
+          "Approve {@chosen.size.with_noun("tube", "tubes")}"
+        }
+      </button>
     </header>
-    <data_table.Table table={@table} label={standing.label}>
-      view cell(row, field) {
-        <TubeCell id={id} row={row} field={field} text={@table.cell_text(row, field)}/>
-      }
-    </data_table.Table>
+    if not rows.is_empty() {
+      <data_table.Table table={@table} label={standing.label}>
+        view cell(row, field) {
+          <TubeCell id={id} row={row} field={field} text={@table.cell_text(row, field)}/>
+        }
+      </data_table.Table>
+    }
     if rows.size > 25 or @table.page_count > 1 { <data_table.Footer table={@table}/> }
   </section>
 }
