@@ -2,7 +2,7 @@ import tasks
 import test_tabs { BrowserTab, css, role }
 import server/scenarios { kill, start }
 import ../share/wear { day }
-import ./helpers { Portal, at, entry, set_up, unit_1 }
+import ./helpers { Portal, at, entry, set_up, square_portal, unit_1 }
 import ./main { play }
 import ./condensers
 
@@ -154,6 +154,24 @@ test "a wall that a decimal comma has split isn't saved as its first half" with 
     import_sheet(portal, "row;column;wall;note\n1;3;1;85")
     import_sheet(portal, "wall,row,column\n1,1,4")
     expect all_saved(portal) == List.filled_by(4, n => entry("2026-10-01", 1, n + 1, 1.0))
+  })
+}
+
+test "a sheet for two condensers isn't saved to one" with scenarios {
+  play(() => {
+    (portal, heading) = (square_portal(), each("unit", "Condenser"))
+    first: Text = "{heading},date,row,column,wall\nUnit 1,2024-10-01,1,1,0.750"
+    expect import_sheet(portal, "{first}\nUnit 2,2026-10-01,1,1,1.200") fails e
+      and e.message.contains("\"{heading}\"")
+      and e.message.contains("Import one condenser at a time.")
+    expect all_saved(portal).is_empty()
+
+    import_sheet(portal, "{first}\nUNIT 1 ,2026-10-01,1,1,0.740\n,2026-10-01,1,2,1.200")
+    expect all_saved(portal) == [
+      entry("2026-10-01", 1, 1, 0.74),
+      entry("2026-10-01", 1, 2, 1.2),
+      entry("2024-10-01", 1, 1, 0.75),
+    ]
   })
 }
 
