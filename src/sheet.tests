@@ -1,3 +1,4 @@
+import unicode
 import ../share/wear { day }
 import ./helpers { entry }
 
@@ -226,4 +227,55 @@ test "a wall that's typed with a decimal comma is read whole, or else refused" (
   with_comma = imported(typed_sheet("{wall}".replace(".", ","), extras, separator))
   expect with_comma == if separator == "," { none } else { with_point }
   if with_point is some(lines) { expect lines == [:entry(entry("2027-02-01", 3, 12, wall))] }
+}
+
+// ## Sheets that name their condensers
+
+// Those with the same `unit` are one condenser, however they're written.
+table UnitCell | text: Str     | unit: Int? {
+  empty        | ""            | none
+  spaces       | " \u{a0}"     | none
+  first        | "Süd 1"       | 1
+  shouted      | " SÜD 1 "     | 1
+  pasted       | "süd 1\u{a0}" | 1
+  second       | "Süd 2"       | 2
+  run_on       | "Süd1"        | 3
+}
+
+table Title | text: Str     | names_a_unit: Bool {
+  unit      | "unit"        | true
+  padded    | " UNIT\u{a0}" | true
+  condenser | "Condenser"   | true
+  units     | "units"       | false
+  note      | "note"        | false
+}
+
+type UnitColumns = List<(Title, NotePlace, (UnitCell, UnitCell, UnitCell))> where it.size <= 2
+
+fn with_unit_columns(columns: UnitColumns, separator: csv.Separator) -> Text {
+  var rows = cells_with(["", "", ""], 3), sheet = csv.Writer.for_programs(separator)
+  rows[0][3] = "date"
+  for (title, place, (a, b, c)) in columns {
+    for i, text in [title.text, a.text, b.text, c.text] { rows[i].insert(place, text) }
+  }
+
+  for cells in rows { sheet.write_row(cells) }
+  sheet.take_text()
+}
+
+test "a sheet is refused just if one column names two condensers, and is otherwise read whole" (
+  columns: UnitColumns,
+) {
+  text = with_unit_columns(columns, each(',', ';', '\t'))
+  mixed = columns.filter(((title, _, (a, b, c))) => {
+    title.names_a_unit and Set.of([a, b, c].filter_map(it => it.unit)).size > 1
+  })
+
+  if mixed.is_empty() {
+    expect contents(text) == all_entries(3)
+  } else {
+    expect contents(text) fails e
+      and e.message.ends_with("Import one condenser at a time.")
+      and mixed.any(it => e.message.contains("\"{unicode.trim(it.0.text)}\""))
+  }
 }
