@@ -44,7 +44,8 @@ None.
 - A reading is refused if it's outside the tube sheet, dated in the future or before 1950, or over a quarter thicker than a new tube.
 - An imported sheet has up to 10,000 readings, and is saved whole or not at all. Its dates are written as 2026-10-31.
 - A sheet has one column each for the row, the column and the wall, and at most one for the date. "Thickness" means the wall too.
-- A sheet with a "date" column may have any others, which are ignored. One without may only have notes besides, as README.md says. A column counts if it has a name or anything in it, and the refusal names it.
+- A sheet with a "date" column may have any others, which are ignored, apart from the next rule. One without may only have notes besides, as README.md says. A column counts if it has a name or anything in it, and the refusal names it.
+- A sheet is refused whole if a column headed "unit" or "condenser" has two different values. Case and surrounding spaces don't count, in the heading or the values, and nor do blank cells. The refusal names the column, and says to import one condenser at a time.
 - A sheet is refused if a quoted cell of several lines seems to have a row and a column in it, as happens between two ditto marks.
 
 ### Replaced tubes

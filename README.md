@@ -24,6 +24,7 @@ Admins can demote or disable each other. `stet test --scripts` runs the tests, a
 - The portal can't know whether a plug or an approval was meant for the old tube or the new one. So it warns of every replaced tube that has either, whatever their dates. A new tube that was rightly plugged is warned of for as long as it has both.
 - A replaced tube that hasn't been read since isn't on the tube sheet or under Tubes, unless it has a plug or an approval. Its old readings link to it, under Readings. Nothing links to a tube that has no readings at all and no plug, so open it by its address, /condensers/ID/tubes/ROW/COLUMN.
 - A sheet with no "date" column may only have the row, the column, the wall, and notes that are headed "note", "notes", "comment" or "comments", in any case. Notes are never read, even if they're dates.
+- A sheet for several condensers is only noticed if a column that's headed "unit" or "condenser" has two different values. Under any other heading, such as "Unit no.", they're all saved to the condenser that's open. So is a sheet that names just one condenser, even if that's another.
 - In a sheet that's separated by commas, write walls with a point. A line is refused if its wall is only digits, and so is the next cell, in a column that's ignored. That can't catch a decimal comma just before the row or the column, so `0,85,1,1` under `wall,row,column,note` is a wall of 0 mm in row 85.
 - The firm is trusted with accounts. It chooses a station's engineers and their names, and could make one of its own people an engineer. The station can see that, by the addresses in its history and its list of engineers, but can't prevent it. The list only has today's engineers, and nothing records who has looked at a station's condensers.
 - An account's changes aren't capped, and the history is kept for good, in memory. An engineer who records and takes back thousands of plugs over and over could fill the server that all the stations share.

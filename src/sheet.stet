@@ -2,6 +2,7 @@
 import calls
 import csv
 import time { Date }
+import unicode
 import ../share/condenser { Line, Millimeters, Wall }
 import ../share/entry { Entry }
 
@@ -38,6 +39,8 @@ pub fn read(text: Str, usual_date: Date?) -> List<SheetLine> {
     "The first line has to name the columns: row, column and wall, and date if it varies."
   )
 
+  // This comes first, since the next refusal would advise removing that column.
+  check_one_condenser(rows[start..])
   if layout.date is none and find_stray_column(rows[start..], layout) is some(place) {
     fail refuse_column(rows[start][place].trim(), place)
   }
@@ -93,6 +96,22 @@ fn find_column(names: [Text], spellings: [Str]) -> Size? {
 
   names.find_where(name => spellings.has(name))
 }
+
+// `rows` begins with the header.
+fn check_one_condenser(rows: [List<Text>]) {
+  for place, heading in rows[0] {
+    if folded(heading) is not "unit" | "condenser" { continue }
+    names = rows[1..].map(cells => folded(cell(cells, place))).filter(name => not name.is_empty())
+    if names.any(name => name != names[0]) {
+      fail refusal(
+        "The column \"{unicode.trim(heading)}\" names more than one condenser. Import one condenser at a time."
+      )
+    }
+  }
+}
+
+// Without its case, or the spaces around it.
+fn folded(text: Str) -> Text { unicode.fold_full(unicode.trim(text)) }
 
 // A column that has a name or anything in it, and is neither read nor for notes. `rows` begins with
 // the header.

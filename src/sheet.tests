@@ -231,6 +231,14 @@ test "a wall that's typed with a decimal comma is read whole, or else refused" (
 
 // ## Sheets that name their condensers
 
+test "with no date column, two condensers are refused as such, and one as any other column is" {
+  expect contents("row,column,wall,Unit\n1,1,1.2,A\n1,2,1.2,B") fails e
+    and e.message
+      == `The column "Unit" names more than one condenser. Import one condenser at a time.`
+  expect contents("row,column,wall,Unit\n1,1,1.2,A\n1,2,1.2,A") fails e
+    and e.message.contains(`the column "Unit" isn't one that we know`)
+}
+
 // Those with the same `unit` are one condenser, however they're written.
 table UnitCell | text: Str     | unit: Int? {
   empty        | ""            | none
