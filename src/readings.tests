@@ -210,6 +210,35 @@ test "an inspector enters readings one after another, and the engineer can only 
   })
 }
 
+test "the date that readings are being entered under outlasts Back and a reload"
+    with scenarios, test_tabs {
+  play(() => {
+    portal = square_portal()
+    tab = portal.ivy.open_tab("/condensers/{portal.id}/readings")
+    tab.type("Date", "2024-05-05")
+    enter(tab, "1", "1", "1.100")
+    tab.click("R1 C1")
+    tab.back()
+    enter(tab, "1", "2", "1.050")
+    expect walls_on(portal, "2024-05-05") == [1.1, 1.05] and tab.value("Date") == "2024-05-05"
+    tab.reload()
+    expect tab.value("Date") == "2024-05-05"
+  })
+}
+
+test "looking at another day's list leaves the form's date alone" with scenarios, test_tabs {
+  play(() => {
+    portal = square_portal()
+    portal.read([entry("2024-05-05", 1, 1, 1.1), entry("2025-05-05", 1, 1, 1.05)])
+    tab = portal.ivy.open_tab("/condensers/{portal.id}/readings")
+    expect tab.value("Date") == "2027-03-01"
+    tab.click(css(".days a", showing: "May 5, 2024"))
+    tab.click("R1 C1")
+    tab.back()
+    expect tab.is_visible("Readings of May 5, 2024") and tab.value("Date") == "2027-03-01"
+  })
+}
+
 test "an inspector imports a sheet, and sees the day that it's for" with scenarios, test_tabs {
   play(() => {
     portal = set_up()
