@@ -300,3 +300,80 @@ test "however many files are dropped, all of their readings are saved or none"
       == if tab.count(css("dialog")) == 0 { count } else { 0 }
   })
 }
+
+// ## The form's date, wherever the inspector goes
+
+type Move =
+  | choose
+  | choose_today
+  | save
+  | look_at_day
+  | tube_and_back
+  | tube_and_link
+  | other_condenser
+  | other_tab
+  | import_sheet
+  | reload
+
+// `n` is different at each move. It gives the date that was chosen, if one was.
+fn make_move(portal: Portal, tab: BrowserTab, move: Move, n: Int) -> Text? {
+  match move {
+    :choose | :choose_today => {
+      date: Text = if move is :choose { "{1960 + n}-05-05" } else { "2027-03-01" }
+      tab.type("Date", date)
+      return date
+    }
+    :save => enter(tab, "{n / 20 + 2}", "{n % 20 + 1}", "1.1")
+    :look_at_day => tab.click(css(".days a", showing: "Jan 1, 1955"))
+    :tube_and_back | :tube_and_link => {
+      tab.click(css("tbody tr:first-of-type a"))
+      if move is :tube_and_back { tab.back() } else { tab.click("Readings") }
+    }
+    :other_condenser => {
+      for link in ["Overview", "Unit 2", "Readings"] { tab.click(link) }
+      tab.type("Date", "1951-01-01")
+      for _ in 0..3 { tab.back() }
+    }
+    :other_tab => {
+      other = portal.ivy.open_tab(tab.address())
+      expect other.value("Date") == "2027-03-01"
+      other.type("Date", "1952-01-01")
+      other.close()
+    }
+    :import_sheet => {
+      tab.click("Import a sheet")
+      tab.type("Sheet", "date,row,column,wall\n1955-01-01,1,1,1.2")
+      tab.click("Import")
+    }
+    :reload => tab.reload()
+  }
+
+  none
+}
+
+test "after any two moves, a reading is saved under the date that was last chosen in its tab"
+    with scenarios, test_tabs {
+  set_time_limit(2m)
+  first = Move.all[each(0..Move.all.size)]
+  play(() => {
+    portal = set_up()
+    _ = portal.ivy.send(Server.condensers.add(portal.station_id, Design {
+      ..unit_1,
+      name: "Unit 2",
+    }))
+
+    portal.read([entry("1955-01-01", 1, 1, 1.2)])
+    tab = portal.ivy.open_tab("/condensers/{portal.id}/readings")
+    var chosen: Text = "2027-03-01"
+    for i, second in Move.all {
+      for j, move in [first, second, Move.save] {
+        n = 3 * i + j
+        chosen = make_move(portal, tab, move, n) else chosen
+        expect tab.value("Date") == chosen
+        if move is :save {
+          expect all_saved(portal).has(entry(chosen, n / 20 + 2, n % 20 + 1, 1.1))
+        }
+      }
+    }
+  })
+}
