@@ -24,6 +24,7 @@ None.
 18. Nothing that was read before a tube was replaced affects the new tube's rate, projection, margin or standing.
 19. Recording, changing or removing a replacement never loses or alters a reading.
 20. No replaced tube is plugged or approved without the plan and the Plugs screen saying so.
+21. A reading that's entered by hand is saved with the wall that was typed, under the date that was chosen.
 
 ## Other rules
 ### People
@@ -42,6 +43,7 @@ None.
 - Walls are in millimeters, to three decimals. Rows and columns count from 1, up to 300.
 - A tube has at most one reading a day. The same reading sent twice is kept once, and a different one for that day is refused.
 - A reading is refused if it's outside the tube sheet, dated in the future or before 1950, or over a quarter thicker than a new tube.
+- The form for a reading starts at today in a new tab. After that, each tab keeps each condenser's date through Back, a reload, a link and a look at another day's list. Only a link, followed on a later day than the date was last chosen or used, starts it at today again.
 - An imported sheet has up to 10,000 readings, and is saved whole or not at all. Its dates are written as 2026-10-31.
 - A sheet has one column each for the row, the column and the wall, and at most one for the date. "Thickness" means the wall too.
 - A sheet with a "date" column may have any others, which are ignored, apart from the next rule. One without may only have notes besides, as README.md says. A column counts if it has a name or anything in it, and the refusal names it.

@@ -1,6 +1,6 @@
 import tasks
 import test_tabs { BrowserTab, css, role }
-import server/scenarios { kill, start }
+import server/scenarios { kill, start, wait }
 import ../share/wear { day }
 import ./helpers { Portal, at, entry, set_up, square_portal, unit_1 }
 import ./main { play }
@@ -226,6 +226,28 @@ test "the date that readings are being entered under outlasts Back and a reload"
   })
 }
 
+test "the next day, Back and a reload keep the date, and a link starts at today"
+    with scenarios, test_tabs {
+  play(() => {
+    (portal, date) = (square_portal(), each("2024-05-05", "2027-03-01"))
+    tab = portal.ivy.open_tab("/condensers/{portal.id}/readings")
+    if date != tab.value("Date") { tab.type("Date", date) }
+    enter(tab, "1", "1", "1.1")
+    tab.click("R1 C1")
+    wait(16h)
+    tab.back()
+    expect tab.value("Date") == date
+    tab.reload()
+    expect tab.value("Date") == date
+
+    tab.click("Plan")
+    tab.click("Readings")
+    expect tab.value("Date") == "2027-03-02"
+    tab.reload()
+    expect tab.value("Date") == "2027-03-02"
+  })
+}
+
 test "looking at another day's list leaves the form's date alone" with scenarios, test_tabs {
   play(() => {
     portal = square_portal()
@@ -333,6 +355,7 @@ fn make_move(portal: Portal, tab: BrowserTab, move: Move, n: Int) -> Text? {
       for link in ["Overview", "Unit 2", "Readings"] { tab.click(link) }
       tab.type("Date", "1951-01-01")
       for _ in 0..3 { tab.back() }
+      wait(3s)  // Stet drops keys that follow on from typing in a field that has gone.
     }
     :other_tab => {
       other = portal.ivy.open_tab(tab.address())
