@@ -1,9 +1,10 @@
 // The fields that take millimeters, in browsers that write numbers in different ways.
 import test_tabs { BrowserTab, css, open_blank_tab, role }
-import server/scenarios { TestClient }
-import ../share/condenser { Wall }
+import server/scenarios { TestClient, wait }
+import ../share/condenser { Design, Wall }
+import ../share/terms { Terms }
 import ./condensers
-import ./helpers { Portal, square_portal }
+import ./helpers { Portal, entry, square, square_portal, until }
 import ./main { play }
 import ./readings
 
@@ -71,5 +72,88 @@ test "a point or a comma is the decimal mark, in German, Spanish, Portuguese or 
     saved = portal.ned.send(Server.condensers.heading(tab.address().cut_last('/').1 else never))
     expect (saved.design.name, saved.design.new_wall) == ("Unit 3", 1.245)
     expect saved.probe_error == 0.02 and saved.terms?.minimum == 1.005
+  })
+}
+
+// ## Every field, and any way of writing a number
+
+type Place = reading | correction | new_wall | minimum | probe_error
+
+// Types the text in that field and sends its form. It gives what's then on record, in micrometers,
+// or none if the field refused it. `n` is different each time.
+fn send_in(place: Place, portal: Portal, tab: BrowserTab, text: Str, n: Int) -> Int? {
+  (button, label) = match place {
+    :reading => ("", "")
+    :correction => ("Correct Jan 1, 2027", "Wall (mm)")
+    :new_wall => ("Edit condenser", "Wall of a new tube (mm)")
+    :minimum => ("Change shutdown and limits", "Minimum wall (mm)")
+    :probe_error => ("Set probe error", "Probe error (mm)")
+  }
+
+  wait(1s)
+  if place is :reading {
+    enter(tab, n + 1, text)
+  } else {
+    tab.click(button)
+    tab.type(label, text)
+    tab.click("Save")
+  }
+
+  if tab.count(css(".field-error")) > 0 {
+    if place is not :reading { tab.click("Cancel") }
+    return none
+  }
+
+  heading = portal.ned.send(Server.condensers.heading(portal.id))
+  match place {
+    :reading | :correction => portal.walls().last()?.units
+    :new_wall => heading.design.new_wall.units
+    :minimum => heading.terms?.minimum.units
+    :probe_error => heading.probe_error.units
+  }
+}
+
+// In micrometers. Those that are none aren't a number with up to three decimals.
+const spellings: List<(Text, Int?)> = [
+  ("1.000", 1_000),
+  ("1,001", 1_001),
+  ("9.999", 9_999),
+  ("10,000", 10_000),
+  ("10.001", 10_001),
+  ("0,200", 200),
+  ("0.201", 201),
+  (" ,12 ", 120),
+  ("2", 2_000),
+  ("1,1250", 1_125),
+  ("０，１５", 150),
+  ("٠٫١٦", 160),
+  ("1,2345", none),
+  ("1.000,1", none),
+  ("1 100", none),
+  ("-0,1", -100),
+]
+
+test "each field saves the millimeters that were typed if they're within its limits, in any language"
+    with scenarios, test_tabs {
+  set_time_limit(2m)
+  (language, place) = (each("de-DE", "en-US", "ar-EG"), Place.all[each(0..Place.all.size)])
+  play(() => {
+    portal = square_portal()
+    portal.set_design(Design { ..square, columns: 20, new_wall: 10 })
+    portal.set_terms(Terms { ..until("2028-10-01"), minimum: 0.1 })
+    portal.read([entry("2027-01-01", 1, 1, 1.1)])
+    screen = if place is :reading { "readings" } else { "tubes/1/1" }
+    person = if place is :minimum { portal.ned } else { portal.ivy }
+    tab = open_in(language, person, "abroad", "/condensers/{portal.id}/{screen}")
+    most = match place {
+      :probe_error => 200
+      :minimum => 9_999
+      else => 10_000
+    }
+
+    for n, (text, meant) in spellings {
+      expect send_in(place, portal, tab, text, n)
+        == if meant is some(units) and 0 <= units <= most { meant } else { none }
+    }
   })
 }
