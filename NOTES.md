@@ -41,6 +41,7 @@ None.
 
 ### Readings
 - Walls are in millimeters, to three decimals. Rows and columns count from 1, up to 300.
+- In every field that takes millimeters, a point or a comma is the decimal mark, whatever the browser's language. Neither separates thousands.
 - A tube has at most one reading a day. The same reading sent twice is kept once, and a different one for that day is refused.
 - A reading is refused if it's outside the tube sheet, dated in the future or before 1950, or over a quarter thicker than a new tube.
 - The form for a reading starts at today in a new tab. After that, each tab keeps each condenser's date through Back, a reload, a link and a look at another day's list. Only a link, followed on a later day than the date was last chosen or used, starts it at today again.

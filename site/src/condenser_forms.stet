@@ -6,6 +6,7 @@ import ../../share/condenser { Design }
 import ../../src/condensers { Heading }
 import ../../src/stations { Station }
 import ./layout { Field, FormButtons }
+import ./millimeters { respelled }
 
 pub view NewCondenserDialog(station: Station, on.close) {
   var draft = Draft<Design>.blank()
@@ -68,7 +69,9 @@ view DesignFields(edit design: Draft<Design>) {
   </div>
   <Field
     label="Wall of a new tube (mm)"
-    value={edit @design.new_wall}
+    form-part={edit @design.new_wall}
+    value={@design.new_wall.text()}
+    on.input={editing.enter(edit @design.new_wall, respelled(value), shown: value)}
     inputmode="decimal"
     required
   />
@@ -91,7 +94,15 @@ pub view ProbeErrorDialog(heading: Heading, on.close) {
         await on.close()
       }
     >
-      <Field label="Probe error (mm)" value={edit @draft} inputmode="decimal" required autofocus/>
+      <Field
+        label="Probe error (mm)"
+        form-part={edit @draft}
+        value={@draft.text()}
+        on.input={editing.enter(edit @draft, respelled(value), shown: value)}
+        inputmode="decimal"
+        required
+        autofocus
+      />
       <FormButtons label="Save" on.cancel={on.close()}/>
     </form>
   </Dialog>

@@ -5,10 +5,12 @@ import locale
 import router
 import storage
 import time { Date }
+import ../../share/condenser { Line }
 import ../../share/entry { Entry }
 import ../../src/readings
 import ./import_form { ImportDialog }
 import ./layout { Field }
+import ./millimeters { TypedWall, read_wall }
 
 // The date that a tab is entering a condenser's readings under. `used_on` is the day that it was
 // last chosen, or had a reading saved under it.
@@ -34,9 +36,12 @@ pub view NewReadingForm(id: Text, on.save: Date) {
     if @kept.value is some(it) and not is_still_wanted(it) { @kept.set(none) }
   }
 
-  fn keep_date() { @kept.set(@date.map(it => KeptDate { date: it, used_on: today() })) }
+  fn keep_date() {
+    @kept.set(@date.map(it => KeptDate { date: it, used_on: today() }))
+  }
 
-  fn save(entry: Entry) {
+  fn save(date: Date, row: Line, column: Line, wall: TypedWall) {
+    entry = Entry { date, row, column, wall: read_wall(wall) else never }
     keep_date()
     @last_saved = ""
     await Server.readings.add(id, entry)
@@ -59,7 +64,14 @@ pub view NewReadingForm(id: Text, on.save: Date) {
         Window.focus("row")
       }
     >
-      <Field label="Date" name="date" type="date" value={edit @date} on.input={keep_date()} required/>
+      <Field
+        label="Date"
+        name="date"
+        type="date"
+        value={edit @date}
+        on.input={keep_date()}
+        required
+      />
       <Field label="Row" name="row" id="row" inputmode="numeric" autocomplete="off" required/>
       <Field label="Column" name="column" inputmode="numeric" autocomplete="off" required/>
       <Field label="Wall (mm)" name="wall" inputmode="decimal" autocomplete="off" required/>

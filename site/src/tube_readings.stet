@@ -9,6 +9,7 @@ import ../../share/entry { Entry }
 import ../../share/wear { Reading }
 import ../../src/readings
 import ../../src/reports { TubeDetail }
+import ./millimeters { respelled }
 
 pub view TubeReadings(id: Text, position: Position, detail: TubeDetail, may_edit: Bool) {
   <ul class="list readings" tabindex="-1">
@@ -90,7 +91,9 @@ view WallEditor(id: Text, position: Position, reading: Reading, on.close) {
         aria-label="Wall (mm)"
         inputmode="decimal"
         size="6"
-        value={edit @draft}
+        form-part={edit @draft}
+        value={@draft.text()}
+        on.input={editing.enter(edit @draft, respelled(value), shown: value)}
         required
         autofocus
       />
