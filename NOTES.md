@@ -45,6 +45,7 @@ None.
 - A tube has at most one reading a day. The same reading sent twice is kept once, and a different one for that day is refused.
 - A reading is refused if it's outside the tube sheet, dated in the future or before 1950, or over a quarter thicker than a new tube.
 - The form for a reading starts at today in a new tab. After that, each tab keeps each condenser's date through Back, a reload, a link and a look at another day's list. Only a link, followed on a later day than the date was last chosen or used, starts it at today again.
+- A half-typed reading is never put back in the form under another date. It's quoted in a notice instead, as it also is if the date was changed since the screen opened.
 - An imported sheet has up to 10,000 readings, and is saved whole or not at all. Its dates are written as 2026-10-31.
 - A sheet has one column each for the row, the column and the wall, and at most one for the date. "Thickness" means the wall too.
 - A sheet with a "date" column may have any others, which are ignored, apart from the next rule. One without may only have notes besides, as README.md says. A column counts if it has a name or anything in it, and the refusal names it.

@@ -226,6 +226,24 @@ test "the date that readings are being entered under outlasts Back and a reload"
   })
 }
 
+test "a half-typed reading never comes back under another date" with scenarios, test_tabs {
+  play(() => {
+    portal = square_portal()
+    address: Text = "/condensers/{portal.id}/readings"
+    tab = portal.ivy.open_tab(address)
+    tab.type("Date", "2024-05-05")
+    if each(false, true) { tab.reload() }
+    tab.type(role(:field, "Wall (mm)"), "1,05")
+    wait(3s)
+    tab.close()
+
+    fresh = portal.ivy.open_tab(address)
+    wait(3s)
+    expect (fresh.value("Date"), fresh.value(role(:field, "Wall (mm)"))) == ("2027-03-01", "")
+    expect fresh.has_text(css("#notices"), "1,05")
+  })
+}
+
 test "the next day, Back and a reload keep the date, and a link starts at today"
     with scenarios, test_tabs {
   play(() => {

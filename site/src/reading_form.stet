@@ -28,7 +28,9 @@ fn is_still_wanted(kept: KeptDate) -> Bool {
 // An inspector enters many readings in a row, so the date stays, and the focus goes back to Row.
 pub view NewReadingForm(id: Text, on.save: Date) {
   live kept = storage.slot<KeptDate?>("reading date {id}", none, area: :session)
-  var date = if @kept.value is some(it) and is_still_wanted(it) { some(it.date) } else { today() }
+  var first_date =
+    if @kept.value is some(it) and is_still_wanted(it) { some(it.date) } else { today() }
+  var date = @first_date
   var last_saved = ""
   var is_importing = false
 
@@ -36,6 +38,8 @@ pub view NewReadingForm(id: Text, on.save: Date) {
     if @kept.value is some(it) and not is_still_wanted(it) { @kept.set(none) }
   }
 
+  // The field's own handler calls this, which also stops Stet from putting back a date that was
+  // typed in a tab that has closed.
   fn keep_date() {
     @kept.set(@date.map(it => KeptDate { date: it, used_on: today() }))
   }
@@ -56,8 +60,10 @@ pub view NewReadingForm(id: Text, on.save: Date) {
         <Icon name={icons.upload}/>"Import a sheet"
       </button>
     </div>
+    // The key stops Stet from putting a half-typed reading back under another date.
     <form
       class="fields"
+      key={@first_date}
       on.submit={
         await save(form)
         form.reset()
