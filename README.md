@@ -65,7 +65,7 @@ In src/plan.stet, src/planning.stet, src/plugs.stet, src/plan_changes.stet and s
 - Setting the terms, and marking, recording, withdrawing or taking back plugs, do just what was asked.
 - Terms and plugs only change as the history says. So an approval only goes by being withdrawn or plugged, and a plug by being taken back.
 
-Only tested: that a changed list has another checksum, which is what stops an approval from an old list, and the number of spare plugs that's shown.
+Only tested: that a changed list has another checksum, which is what stops an approval from an old list, that the page stops the first click after a change, and the number of spare plugs that's shown.
 
 ### Readings, replacements and condensers
 In src/readings.stet, src/replacements.stet, src/condensers.stet, src/reports.stet and src/state.stet.
@@ -97,7 +97,7 @@ Four more things are checked at run time:
 - A tube's saved readings are in order, with at most one a day. That's checked as they're saved.
 - A new release doesn't start if the rows that it finds are filed under the wrong station.
 
-Everything else is only tested, including accounts and the page. Generated readings and errors are compared with a plain model of the report, and generated approvals, plugs, errors, replacements and crashes with one of the plan. A condenser with generated replacements is compared with a twin that never had the old readings. Generated invitations and changes of rights are compared with a model of which links work. Generated sheets have to be read whole or not at all, within the limits above. test/largest.py ranks 10,000 suspect tubes in the built server, and approves, plugs and removes 90,000 at once. It also lists and approves 90,000 borderline tubes, and replaces 300 of them.
+Everything else is only tested, including accounts and the page. Generated readings and errors are compared with a plain model of the report, and generated approvals, plugs, errors, replacements and crashes with one of the plan. A condenser with generated replacements is compared with a twin that never had the old readings. Generated invitations and changes of rights are compared with a model of which links work. Generated sheets have to be read whole or not at all, within the limits above. The page is tried with each order of three plugs, approvals and replacements, with each kind of change just before a click on Approve, with each pair of an inspector's moves around the form's date, and with millimeters in five languages. test/largest.py ranks 10,000 suspect tubes in the built server, and approves, plugs and removes 90,000 at once. It also lists and approves 90,000 borderline tubes, and replaces 300 of them while they're approved.
 
 ## Finding your way
 - share/ has what both sides use, including the sums for wear.

@@ -84,7 +84,7 @@ def check():
     last_read = date.today() - timedelta(days=10)
     for years, day in enumerate([last_read - timedelta(days=365), last_read]):
         lines = [f"{row},{column},{(1200 - years * loss(n)) / 1000}" for n, (row, column) in enumerate(TUBES)]
-        sheet = "\n".join(["row,column,wall"] + lines)
+        sheet = "\n".join(["row,column,wall,date,unit"] + [f"{line},,Largest" for line in lines])
         assert admin.call("readings/add_sheet", id=condenser, text=sheet, date=str(day))["added"] == 10_000
 
     terms = {"shutdown": str(last_read + timedelta(days=365)), "minimum": 0.7, "plug_limit": 1_000}
@@ -164,17 +164,20 @@ def check_all_borderline(admin, ned, station, day):
 
 
 def check_replaced_row(admin, ned, condenser, approved, day):
-    """Each new tube has one reading, and keeps its approval until that's withdrawn."""
+    """Each new tube has one reading, and keeps its approval, with a warning, until that's withdrawn."""
     for column in range(1, 301):
         change = {"was": None, "now": str(day)}
         admin.call("replacements/set", id=condenser, position={"row": 300, "column": column}, change=change)
     detail = ned.call("reports/tube", id=condenser, row=300, column=300)
     assert (len(detail["old_readings"]), len(detail["readings"]), detail["standing"]) == (1, 1, "approved")
+    replaced = ned.call("reports/latest", id=condenser)["replaced"]
+    assert replaced == [[{"row": 300, "column": column}, str(day)] for column in range(1, 301)]
+    assert ned.call("stations/overview")[0]["condensers"][0]["tally"]["replaced"] == 300
 
     ned.call("plugs/release", id=condenser, stage="approved", positions=approved)
     admin.call("replacements/remove", id=condenser, position={"row": 300, "column": 300}, seen=str(day))
     tally = ned.call("stations/overview")[0]["condensers"][0]["tally"]
-    assert (tally["unknown"], tally["borderline"]) == (299, 89_701)
+    assert (tally["unknown"], tally["borderline"], tally["replaced"]) == (299, 89_701, 0)
 
 
 settings = {"ADMIN_EMAIL": "admin@example.com", "ADMIN_PASSWORD": PASSWORD, "SMTP": "log"}

@@ -28,8 +28,12 @@ fn is_still_wanted(kept: KeptDate) -> Bool {
 // An inspector enters many readings in a row, so the date stays, and the focus goes back to Row.
 pub view NewReadingForm(id: Text, on.save: Date) {
   live kept = storage.slot<KeptDate?>("reading date {id}", none, area: :session)
-  var first_date =
-    if @kept.value is some(it) and is_still_wanted(it) { some(it.date) } else { today() }
+  var first_date = if @kept.value is some(it) and is_still_wanted(it) {
+    some(it.date)
+  } else {
+    today()
+  }
+
   var date = @first_date
   var last_saved = ""
   var is_importing = false
