@@ -47,12 +47,12 @@ test "another station can't tell what a condenser's readings, terms or plugs are
   two_worlds.run(play, worlds => {
     portal = inspected()
     sue = portal.outsider()
-    _ = worlds.secretly(owner: portal.ned, outsiders: [sue, anonymous()], () => {
+    _ = worlds.secretly(owner: portal.engineer, outsiders: [sue, anonymous()], () => {
       portal.read([entry("2027-02-01", 9, 9, 0.3)])
       portal.replace(at(9, 9), "2027-01-15")
       portal.set_probe_error(0.02)
       portal.set_terms(Terms { ..usual_terms(), plug_limit: 5 })
-      portal.ned.post_call(portal.approval([at(9, 9)]))
+      portal.engineer.post_call(portal.approval([at(9, 9)]))
     })
 
     expect sue.send(Server.reports.tube(portal.id, 9, 9)) fails e and e.kind is :not_found
@@ -74,20 +74,20 @@ test "nothing at another station changes what an engineer is told about their ow
     south.read([entry("2027-01-01", 1, 1, 0.5)])
     south.replace(at(1, 1), "2026-06-01")
     south.set_terms(usual_terms())
-    _ = worlds.secretly(owner: north.ned, outsiders: [copy south.ned], () => {
+    _ = worlds.secretly(owner: north.engineer, outsiders: [copy south.engineer], () => {
       spare = Design { ..unit_1, name: "Spare" }
-      _ = north.ivy.send(Server.condensers.add(north.station_id, spare))
+      _ = north.inspector.send(Server.condensers.add(north.station_id, spare))
       north.read([entry("2026-01-01", 1, 1, 0.9), entry("2027-01-01", 1, 2, 0.3)])
       north.replace(at(1, 1), "2027-02-01")
       north.set_probe_error(0.02)
       north.set_terms(Terms { ..usual_terms(), plug_limit: 5 })
-      north.ned.post_call(Server.plugs.record(north.id, [at(1, 1)]))
+      north.engineer.post_call(Server.plugs.record(north.id, [at(1, 1)]))
     })
 
     guess = Server.replacements.remove(north.id, at(1, 1), Seen.of(day("2027-02-01")))
-    expect south.ned.send(guess) fails e and e.kind is :not_found
-    _ = south.ned.send(Server.reports.tube(south.id, 1, 1))
-    south.ned.send(south.approval([at(1, 1)]))
+    expect south.engineer.send(guess) fails e and e.kind is :not_found
+    _ = south.engineer.send(Server.reports.tube(south.id, 1, 1))
+    south.engineer.send(south.approval([at(1, 1)]))
     south.set_terms(Terms { ..usual_terms(), plug_limit: 1 })
   })
 }
@@ -129,7 +129,7 @@ fn set_up_users(name: Str) -> Customer {
   expect signed_out.post("/_calls/sign_out", "").status() == 204
   ((clerk, _), (leaver, leaver_id)) =
     (invited("clerk-{name}", :inspector), invited("left-{name}", :engineer, station_id))
-  portal = Portal { ivy: admin, ned: engineer, station_id, id }
+  portal = Portal { inspector: admin, engineer, station_id, id }
   portal.read([entry("2027-01-01", 1, 1, 0.5), entry("2027-01-01", 1, 2, 0.5)])
   _ = admin.send(Server.readings.add_sheet(id, "row,column,wall,date\n2,2,1,2027-01-01", none))
   mistake = entry("2027-01-01", 2, 2, 0.9)

@@ -31,7 +31,7 @@ test "the plan lists and marks borderline tubes, and each summary counts them"
     with scenarios, test_tabs {
   play(() => {
     portal = four_tubes()
-    tab = portal.ned.open_tab("/")
+    tab = portal.engineer.open_tab("/")
     expect tab.texts(css(".borderline-count")) == ["3 tubes are borderline."]
     tab.click("Unit 1")
     expect tab.texts(css(".borderline-count")) == ["3 tubes are borderline."]
@@ -56,7 +56,7 @@ test "borderline is a standing in the table, its filter and its download"
   play(() => {
     portal = four_tubes()
     expect portal.standings() == ["Can wait", "Borderline", "Borderline", "Borderline"]
-    tab = portal.ned.open_tab("/condensers/{portal.id}/tubes?filter=standing:borderline")
+    tab = portal.engineer.open_tab("/condensers/{portal.id}/tubes?filter=standing:borderline")
     tab.click("Download")
     expect tab.downloads()[0].text().lines()[1..] == [
       "4,2,Borderline,2,2026-10-01,0.760,0.000,0.760,0.061,,",
@@ -90,8 +90,12 @@ test "an error of 0.020 mm makes 7 of the sample's tubes borderline, and moves n
   play(() => {
     base = new_portal()
     design = Design { name: "Unit 2", rows: 36, columns: 60, new_wall: 1.245 }
-    portal = Portal { ..base, id: base.ivy.send(Server.condensers.add(base.station_id, design)) }
-    _ = portal.ivy.send(Server.readings.add_sheet(portal.id, sample_sheet, none))
+    portal = Portal {
+      ..base,
+      id: base.inspector.send(Server.condensers.add(base.station_id, design)),
+    }
+
+    _ = portal.inspector.send(Server.readings.add_sheet(portal.id, sample_sheet, none))
     portal.set_terms(until("2028-10-01"))
     exact = portal.report()
     portal.set_probe_error(0.02)
@@ -112,14 +116,14 @@ test "an error of 0.020 mm makes 7 of the sample's tubes borderline, and moves n
 fn two_spare() -> Portal {
   portal = four_tubes()
   portal.read([entry("2026-10-01", 5, 1, 0.65), entry("2026-10-01", 5, 2, 0.65)])
-  portal.ned.send(Server.plugs.record(portal.id, [at(5, 3)]))
+  portal.engineer.send(Server.plugs.record(portal.id, [at(5, 3)]))
   portal
 }
 
 test "borderline tubes only get the plugs that are spare, and keep them" with scenarios, test_tabs {
   play(() => {
     portal = two_spare()
-    tab = portal.ned.open_tab("/condensers/{portal.id}")
+    tab = portal.engineer.open_tab("/condensers/{portal.id}")
     expect tab.texts(css(".spare")) == ["2 plugs are spare."]
     for column in 2..=4 { tab.click("Select R4 C{column}") }
     tab.click("Approve 3 ticked")
@@ -133,7 +137,7 @@ test "borderline tubes only get the plugs that are spare, and keep them" with sc
     tab.click("Approve 2 ticked")
     expect tab.texts(css(".list-plug_now tbody a")) == ["R5 C1", "R5 C2"]
     expect tab.texts(css(".spare")) == ["0 plugs are spare."] and not tab.is_visible("Select R4 C4")
-    expect portal.ned.send(portal.approval([at(4, 4)])) fails e
+    expect portal.engineer.send(portal.approval([at(4, 4)])) fails e
       and e.message == "That's 1 borderline tube, and 0 plugs are spare, so nothing was approved."
 
     portal.set_probe_error(0)
@@ -145,7 +149,7 @@ test "borderline tubes only get the plugs that are spare, and keep them" with sc
 test "approving all that's offered takes no borderline tube" with scenarios, test_tabs {
   play(() => {
     portal = two_spare()
-    tab = portal.ned.open_tab("/condensers/{portal.id}")
+    tab = portal.engineer.open_tab("/condensers/{portal.id}")
     tab.click("Approve 2 tubes")
     expect portal.plugs(:approved) == [at(5, 1), at(5, 2)]
     expect tab.texts(css(".spare")) == ["2 plugs are spare."]
@@ -155,9 +159,9 @@ test "approving all that's offered takes no borderline tube" with scenarios, tes
 test "an approval of both kinds counts just its borderline tubes, each once" with scenarios {
   play(() => {
     portal = two_spare()
-    expect portal.ned.send(portal.approval([at(5, 1), at(4, 2), at(4, 3), at(4, 4)])) fails e
+    expect portal.engineer.send(portal.approval([at(5, 1), at(4, 2), at(4, 3), at(4, 4)])) fails e
       and e.message.contains("2 plugs are spare")
-    portal.ned.send(portal.approval([at(5, 1), at(4, 2), at(4, 3), at(4, 3)]))
+    portal.engineer.send(portal.approval([at(5, 1), at(4, 2), at(4, 3), at(4, 3)]))
     expect portal.plugs(:approved) == [at(4, 2), at(4, 3), at(5, 1)]
   })
 }
@@ -166,12 +170,12 @@ test "a borderline tube isn't approved from a list that a new error has changed"
     with scenarios, test_tabs {
   play(() => {
     portal = four_tubes()
-    tab = portal.ned.open_tab("/condensers/{portal.id}")
+    tab = portal.engineer.open_tab("/condensers/{portal.id}")
     stale = portal.approval([at(4, 3)])
     tab.click("Select R4 C3")
     tab.hide()
     portal.set_probe_error(0.03)
-    expect portal.ned.send(stale) fails e and e.code == "changed_elsewhere"
+    expect portal.engineer.send(stale) fails e and e.code == "changed_elsewhere"
     tab.show()
     tab.click("Approve 1 ticked")
     expect tab.has_text(css("body"), "this has changed since you opened it")
@@ -192,16 +196,16 @@ test "only its engineer approves a borderline tube, and only before the shutdown
     portal.set_probe_error(0.2)
     portal.set_terms(until("2027-03-01"))
     approval = portal.approval([at(4, 4)])
-    expect portal.ivy.send(approval) fails e and e.kind is :forbidden
+    expect portal.inspector.send(approval) fails e and e.kind is :forbidden
     expect portal.outsider().send(approval) fails e and e.kind is :not_found
-    theirs = portal.ivy.open_tab("/condensers/{portal.id}")
+    theirs = portal.inspector.open_tab("/condensers/{portal.id}")
     expect theirs.is_visible("Borderline (4)") and not theirs.is_visible("Select R4 C4")
     theirs.close()
 
     wait(16h)
-    expect portal.ned.send(portal.approval([at(4, 4)])) fails e
+    expect portal.engineer.send(portal.approval([at(4, 4)])) fails e
       and e.message.contains("That shutdown has passed.")
-    tab = portal.ned.open_tab("/condensers/{portal.id}")
+    tab = portal.engineer.open_tab("/condensers/{portal.id}")
     expect tab.is_visible("Borderline (4)") and not tab.is_visible("Select R4 C4")
   })
 }
@@ -211,7 +215,8 @@ test "approvals that are sent at once never spend a spare plug twice" with scena
     portal = two_spare()
     pairs = [[at(4, 2), at(4, 3)], [at(4, 2), at(4, 4)], [at(4, 3), at(4, 4)]]
     rivals = pairs.map(pair => portal.approval(pair))
-    replies = simulate(only: [], () => tasks.map_index(3, i => portal.ned.post_call(rivals[i])))
+    replies =
+      simulate(only: [], () => tasks.map_index(3, i => portal.engineer.post_call(rivals[i])))
     expect replies.count(reply => reply.contains("changed_elsewhere")) == 2
     winner = replies.find_where(reply => reply.status() < 300) else panic("none was saved")
     expect portal.plugs(:approved) == pairs[winner] and portal.report().tally().plug_now == 2

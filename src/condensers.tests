@@ -8,7 +8,7 @@ test "an inspector adds a condenser and corrects it, and its engineer sees it"
     with scenarios, test_tabs {
   play(() => {
     portal = set_up()
-    tab = portal.ivy.open_tab("/")
+    tab = portal.inspector.open_tab("/")
     tab.click("Add a condenser to Northfleet")
     tab.type("Name", "Unit 2")
     tab.type("Rows", "400")
@@ -23,7 +23,7 @@ test "an inspector adds a condenser and corrects it, and its engineer sees it"
     tab.click("Edit condenser")
     tab.type("Columns", "50")
     tab.click("Save")
-    theirs = portal.ned.open_tab("/")
+    theirs = portal.engineer.open_tab("/")
     expect theirs.texts(css(".card hgroup > *"))
       == ["Unit 1", "200 tubes, 0 read", "Unit 2", "2,000 tubes, 0 read"]
     expect not theirs.is_visible("Add a station")
@@ -35,7 +35,7 @@ test "an inspector adds a condenser and corrects it, and its engineer sees it"
 test "a station can't add or edit a condenser, or see another station's" with scenarios {
   play(() => {
     portal = set_up()
-    (ned, sue) = (copy portal.ned, portal.outsider())
+    (ned, sue) = (copy portal.engineer, portal.outsider())
     editing = Server.condensers.update(portal.id, Edit.of(unit_1, Design { ..unit_1, rows: 11 }))
     expect ned.send(editing) fails e and e.kind is :forbidden
     expect ned.send(Server.condensers.add(portal.station_id, unit_1)) fails e
@@ -48,10 +48,10 @@ test "a station can't add or edit a condenser, or see another station's" with sc
 test "a condenser's name is only taken at its own station" with scenarios {
   play(() => {
     portal = set_up()
-    expect portal.ivy.send(Server.condensers.add(portal.station_id, unit_1)) fails e
+    expect portal.inspector.send(Server.condensers.add(portal.station_id, unit_1)) fails e
       and e.message == "This station already has a condenser with that name."
-    southport = portal.ivy.send(Server.stations.add("Southport"))
-    _ = portal.ivy.send(Server.condensers.add(southport, unit_1))
+    southport = portal.inspector.send(Server.stations.add("Southport"))
+    _ = portal.inspector.send(Server.condensers.add(southport, unit_1))
   })
 }
 
@@ -59,16 +59,20 @@ test "the firm can remove a condenser, but only while it has nothing on record"
     with scenarios, test_tabs {
   play(() => {
     portal = set_up()
-    expect portal.ned.send(Server.condensers.remove(portal.id)) fails e and e.kind is :forbidden
-    spare =
-      portal.ivy.send(Server.condensers.add(portal.station_id, Design { ..unit_1, name: "Spare" }))
-    tab = portal.ivy.open_tab("/condensers/{spare}")
+    expect portal.engineer.send(Server.condensers.remove(portal.id)) fails e
+      and e.kind is :forbidden
+    spare = portal.inspector.send(Server.condensers.add(portal.station_id, Design {
+      ..unit_1,
+      name: "Spare",
+    }))
+
+    tab = portal.inspector.open_tab("/condensers/{spare}")
     tab.click("Edit condenser")
     tab.click("remove it")
     expect tab.texts(css(".card h3")) == ["Unit 1"]
 
     portal.set_terms(usual_terms())
-    expect portal.ivy.send(Server.condensers.remove(portal.id)) fails e
+    expect portal.inspector.send(Server.condensers.remove(portal.id)) fails e
       and e.message.ends_with("so it can't be removed.")
   })
 }
@@ -88,11 +92,11 @@ test "a condenser can't be changed so that its station's terms no longer fit" wi
       ),
     ] {
       editing = Server.condensers.update(portal.id, Edit.of(unit_1, design))
-      expect portal.ivy.send(editing) fails e and e.message == reason
+      expect portal.inspector.send(editing) fails e and e.message == reason
     }
 
     just_enough = Design { ..unit_1, rows: 1, new_wall: 0.701 }
-    expect portal.ivy.send(Server.condensers.update(portal.id, Edit.of(unit_1, just_enough)))
+    expect portal.inspector.send(Server.condensers.update(portal.id, Edit.of(unit_1, just_enough)))
       == just_enough
   })
 }

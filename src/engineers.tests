@@ -15,18 +15,20 @@ test "a station sees a look-alike among its engineers, until they're moved away"
   play(() => {
     north = set_up()
     south = north.neighbor()
-    accept(send_invitation(north.ivy, "ivy2", "ned", north.station_id))
-    tab = north.ned.open_tab("/")
+    accept(send_invitation(north.inspector, "ivy2", "ned", north.station_id))
+    tab = north.engineer.open_tab("/")
     tab.click("Engineers")
     expect tab.texts(css("tbody tr")).sorted()
       == ["ned ivy2@example.com Active", "ned ned@example.com Active"]
     expect tab.count(css("tbody :is(a, button, input, select)")) == 0
-    expect addresses(south.ned) == ["sue@example.com"]
+    expect addresses(south.engineer) == ["sue@example.com"]
 
-    north.ivy.send(Server.people.set_station(id_of(north.ivy, "ivy2"), south.station_id))
+    north.inspector.send(
+      Server.people.set_station(id_of(north.inspector, "ivy2"), south.station_id)
+    )
     tab.reload()
     expect tab.texts(css("tbody tr")) == ["ned ned@example.com Active"]
-    expect addresses(south.ned) == ["ivy2@example.com", "sue@example.com"]
+    expect addresses(south.engineer) == ["ivy2@example.com", "sue@example.com"]
   })
 }
 
@@ -35,7 +37,7 @@ test "each engineer is shown as invited, active or disabled, until they're no lo
   play(() => {
     (portal, admin) = (set_up(), signed_in("admin"))
     for name in ["al", "bo", "cy", "di", "ed"] {
-      code = send_invitation(portal.ivy, name, name, portal.station_id)
+      code = send_invitation(portal.inspector, name, name, portal.station_id)
       if name is "bo" | "di" { accept(code) }
     }
 
@@ -43,7 +45,7 @@ test "each engineer is shown as invited, active or disabled, until they're no lo
     admin.send(Server.people.set_disabled(id_of(admin, "cy"), true))
     admin.send(Server.people.set_role(id_of(admin, "di"), :inspector))
     admin.send(Server.people.withdraw(id_of(admin, "ed")))
-    expect portal.ned.open_tab("/engineers").texts(css("tbody tr")) == [
+    expect portal.engineer.open_tab("/engineers").texts(css("tbody tr")) == [
       "al al@example.com Invited",
       "bo bo@example.com Disabled",
       "cy cy@example.com Disabled",
@@ -55,7 +57,7 @@ test "each engineer is shown as invited, active or disabled, until they're no lo
 test "people who have no station aren't each other's colleagues" with scenarios, test_tabs {
   play(() => {
     (portal, (al, _), _) = (set_up(), invited("al"), invited("bo"))
-    expect addresses(al).is_empty() and addresses(portal.ivy).is_empty()
+    expect addresses(al).is_empty() and addresses(portal.inspector).is_empty()
     expect al.open_tab("/engineers").is_visible("You don't belong to a station.")
   })
 }
@@ -66,11 +68,13 @@ test "an engineer can't tell who another station's engineers are" with scenarios
     north = set_up()
 
     // Al has no password, or the test would have Sue sign in with it.
-    _ = send_invitation(north.ivy, "al", "Al", north.station_id)
-    (sue, al_id) = (north.outsider(), id_of(north.ivy, "al"))
-    _ = worlds.secretly(owner: north.ned, outsiders: [sue, anonymous()], () => {
-      north.ivy.send(Server.people.set_disabled(al_id, true))
-      north.ivy.post_call(Server.people.invite("Bo", "bo@example.com", :engineer, north.station_id))
+    _ = send_invitation(north.inspector, "al", "Al", north.station_id)
+    (sue, al_id) = (north.outsider(), id_of(north.inspector, "al"))
+    _ = worlds.secretly(owner: north.engineer, outsiders: [sue, anonymous()], () => {
+      north.inspector.send(Server.people.set_disabled(al_id, true))
+      north.inspector.post_call(
+        Server.people.invite("Bo", "bo@example.com", :engineer, north.station_id)
+      )
     })
   })
 }

@@ -18,26 +18,32 @@ import ./plugs
 
 pub const unit_1 = Design { name: "Unit 1", rows: 10, columns: 20, new_wall: 1.2 }
 
-// Ivy is an inspector, and Ned is Northfleet's engineer. `id` is that of its condenser, Unit 1.
-pub data Portal { ivy: TestClient, ned: TestClient, station_id: Text, id: Text }
+// One condenser, whose id is `id`, with an inspector and an engineer of its station.
+pub data Portal { inspector: TestClient, engineer: TestClient, station_id: Text, id: Text }
 
+// Ivy is the inspector, and Ned is the engineer at Northfleet.
 pub fn set_up() -> Portal {
-  ivy = invited("ivy", :inspector).0
-  station_id = ivy.send(Server.stations.add("Northfleet"))
-  id = ivy.send(Server.condensers.add(station_id, unit_1))
-  Portal { ivy, ned: invited("ned", :engineer, station_id).0, station_id, id }
+  inspector = invited("ivy", :inspector).0
+  station_id = inspector.send(Server.stations.add("Northfleet"))
+  id = inspector.send(Server.condensers.add(station_id, unit_1))
+  Portal { inspector, engineer: invited("ned", :engineer, station_id).0, station_id, id }
 }
 
 // Adds the station Southport, and returns its engineer, Sue.
 pub fn Portal.outsider(self) -> TestClient {
-  invited("sue", :engineer, @ivy.send(Server.stations.add("Southport"))).0
+  invited("sue", :engineer, @inspector.send(Server.stations.add("Southport"))).0
 }
 
-// Adds Southport with a Unit 1 of its own. In the result, `ned` is Sue.
+// Adds Southport, with Sue as its engineer and a Unit 1 of its own.
 pub fn Portal.neighbor(self) -> Portal {
-  station_id = @ivy.send(Server.stations.add("Southport"))
-  id = @ivy.send(Server.condensers.add(station_id, unit_1))
-  Portal { ivy: @ivy, ned: invited("sue", :engineer, station_id).0, station_id, id }
+  station_id = @inspector.send(Server.stations.add("Southport"))
+  id = @inspector.send(Server.condensers.add(station_id, unit_1))
+  Portal {
+    inspector: @inspector,
+    engineer: invited("sue", :engineer, station_id).0,
+    station_id,
+    id,
+  }
 }
 
 pub fn at(row: Line, column: Line) -> Position { Position { row, column } }
@@ -46,36 +52,38 @@ pub fn entry(date: Str, row: Line, column: Line, wall: Wall) -> Entry {
   Entry { date: day(date), row, column, wall }
 }
 
-// Has Ivy enter these readings.
+// Has the inspector enter these readings.
 pub fn Portal.read(self, entries: [Entry]) {
-  for it in entries { @ivy.send(Server.readings.add(@id, it)) }
+  for it in entries { @inspector.send(Server.readings.add(@id, it)) }
 }
 
 pub fn usual_terms() -> Terms {
   Terms { shutdown: day("2028-01-01"), minimum: 0.7, plug_limit: 3 }
 }
 
-// Has Ned set these terms.
+// Has the engineer set these terms.
 pub fn Portal.set_terms(self, terms: Terms) {
-  saved = @ned.send(Server.condensers.heading(@id)).terms
-  _ = @ned.send(Server.planning.set_terms(@id, Edit.of(saved, some(terms))))
+  saved = @engineer.send(Server.condensers.heading(@id)).terms
+  _ = @engineer.send(Server.planning.set_terms(@id, Edit.of(saved, some(terms))))
 }
 
-// Has Ivy set this error.
+// Has the inspector set this error.
 pub fn Portal.set_probe_error(self, probe_error: ProbeError) {
-  saved = @ivy.send(Server.condensers.heading(@id)).probe_error
-  _ = @ivy.send(Server.condensers.set_probe_error(@id, Edit.of(saved, probe_error)))
+  saved = @inspector.send(Server.condensers.heading(@id)).probe_error
+  _ = @inspector.send(Server.condensers.set_probe_error(@id, Edit.of(saved, probe_error)))
 }
 
-// Has Ivy record that the tube was replaced on that day, or change its day to that.
+// Has the inspector record that the tube was replaced on that day, or change its day to that.
 pub fn Portal.replace(self, position: Position, date: Str) {
-  saved = @ivy.send(Server.reports.tube(@id, position.row, position.column)).replaced_on
-  _ = @ivy.send(Server.replacements.set(@id, position, Edit.of(saved, some(day(date)))))
+  saved = @inspector.send(Server.reports.tube(@id, position.row, position.column)).replaced_on
+  _ = @inspector.send(Server.replacements.set(@id, position, Edit.of(saved, some(day(date)))))
 }
 
 pub fn Portal.remove_replacement(self, position: Position) {
-  saved = @ivy.send(Server.reports.tube(@id, position.row, position.column)).replaced_on
-  @ivy.send(Server.replacements.remove(@id, position, Seen.of(saved else panic("it has none"))))
+  saved = @inspector.send(Server.reports.tube(@id, position.row, position.column)).replaced_on
+  @inspector.send(
+    Server.replacements.remove(@id, position, Seen.of(saved else panic("it has none")))
+  )
 }
 
 // Eight tubes, one in each row, with what the usual terms make of them, worked out by hand.
@@ -122,7 +130,7 @@ pub fn until(shutdown: Str) -> Terms {
 pub fn new_portal() -> Portal {
   portal = set_up()
   design = Edit.of(unit_1, Design { ..unit_1, new_wall: 1.245 })
-  _ = portal.ivy.send(Server.condensers.update(portal.id, design))
+  _ = portal.inspector.send(Server.condensers.update(portal.id, design))
   portal.set_terms(until("2028-10-01"))
   portal
 }
@@ -137,26 +145,26 @@ pub fn square_portal() -> Portal {
 }
 
 pub fn Portal.set_design(self, design: Design) {
-  saved = @ivy.send(Server.condensers.heading(@id)).design
-  _ = @ivy.send(Server.condensers.update(@id, Edit.of(saved, design)))
+  saved = @inspector.send(Server.condensers.heading(@id)).design
+  _ = @inspector.send(Server.condensers.update(@id, Edit.of(saved, design)))
 }
 
 // By row and then column.
 pub fn Portal.standings(self) -> List<Text> {
-  @ned.open_tab("/condensers/{@id}/tubes").texts(css("tbody .standing"))
+  @engineer.open_tab("/condensers/{@id}/tubes").texts(css("tbody .standing"))
 }
 
 // What the Tubes screen lists.
 pub fn Portal.rows(self) -> List<Text> {
-  @ned.open_tab("/condensers/{@id}/tubes").texts(css("tbody tr"))
+  @engineer.open_tab("/condensers/{@id}/tubes").texts(css("tbody tr"))
 }
 
 // The links on one of the plan's lists.
 pub fn Portal.listed(self, standing: Literal) -> List<Text> {
-  @ned.open_tab("/condensers/{@id}").texts(css(".list-{standing} a"))
+  @engineer.open_tab("/condensers/{@id}").texts(css(".list-{standing} a"))
 }
 
-pub fn Portal.report(self) -> Report { @ned.send(Server.reports.latest(@id)) }
+pub fn Portal.report(self) -> Report { @engineer.send(Server.reports.latest(@id)) }
 
 // The call that approves these tubes from the list as it is now.
 pub fn Portal.approval(self, positions: List<Position>) -> ExportCall<()> {
@@ -175,10 +183,14 @@ pub const sample_sheet: Str = embed "../sample/readings.csv"
 pub fn with_sample() -> Portal {
   base = inspected()
   design = Design { name: "Unit 2 main condenser", rows: 36, columns: 60, new_wall: 1.245 }
-  portal = Portal { ..base, id: base.ivy.send(Server.condensers.add(base.station_id, design)) }
-  _ = portal.ivy.send(Server.readings.add_sheet(portal.id, sample_sheet, none))
+  portal = Portal {
+    ..base,
+    id: base.inspector.send(Server.condensers.add(base.station_id, design)),
+  }
+
+  _ = portal.inspector.send(Server.readings.add_sheet(portal.id, sample_sheet, none))
   portal.set_terms(Terms { shutdown: day("2028-10-10"), minimum: 0.7, plug_limit: 18 })
-  portal.ned.send(Server.plugs.record(portal.id, [
+  portal.engineer.send(Server.plugs.record(portal.id, [
     at(1, 8), at(1, 9), at(2, 33), at(14, 51), at(30, 7), at(31, 7),
   ]))
   portal

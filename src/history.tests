@@ -15,7 +15,7 @@ test "the history says who made each change, and leaves out what changed nothing
     with scenarios, test_tabs {
   play(() => {
     portal = set_up()
-    (ivy, ned, id) = (copy portal.ivy, copy portal.ned, copy portal.id)
+    (ivy, ned, id) = (copy portal.inspector, copy portal.engineer, copy portal.id)
     first = entry("2027-01-01", 1, 2, 0.9)
     portal.read([first, first])
     for _ in 0..2 {
@@ -49,7 +49,7 @@ test "the history says who made each change, and leaves out what changed nothing
 test "an open history follows other people's changes" with scenarios, test_tabs {
   play(() => {
     portal = set_up()
-    tab = portal.ned.open_tab("/condensers/{portal.id}/history")
+    tab = portal.engineer.open_tab("/condensers/{portal.id}/history")
     portal.read([entry("2027-01-01", 1, 1, 1.0)])
     expect becomes_true(15s, () => tab.count(css(".history li")) == 1)
   })
@@ -62,7 +62,7 @@ test "the second page starts where the first one ends" with scenarios, test_tabs
       portal.read([entry("2027-01-01", n % 10 + 1, n / 10 + 1, 1.0)])
     }
 
-    tab = portal.ned.open_tab("/condensers/{portal.id}/history")
+    tab = portal.engineer.open_tab("/condensers/{portal.id}/history")
     expect tab.count(css(".history li")) == 30
     tab.click("Older")
     expect tab.texts(css(".history small")) == ["R1 C1: 1.000 mm on Jan 1, 2027"]
@@ -74,9 +74,9 @@ test "a reading that's named twice isn't recorded as two removals" with scenario
   play(() => {
     (portal, first) = (set_up(), entry("2027-01-01", 1, 2, 0.9))
     portal.read([first])
-    expect portal.ivy.send(Server.readings.remove(portal.id, Seen.of([first, first]))) fails e
+    expect portal.inspector.send(Server.readings.remove(portal.id, Seen.of([first, first]))) fails e
       and e.code == "changed_elsewhere"
-    expect portal.ned.send(Server.history.events(portal.id, none)).map(event => event.change)
+    expect portal.engineer.send(Server.history.events(portal.id, none)).map(event => event.change)
       == [:entered(first)]
   })
 }
@@ -86,12 +86,12 @@ test "the firm can't change the name or the address on an entry, or take them of
   play(() => {
     portal = set_up()
     portal.set_terms(usual_terms())
-    ned = portal.ivy.send(Server.people.list()).first_where(it => it.name == "ned") else never
+    ned = portal.inspector.send(Server.people.list()).first_where(it => it.name == "ned") else never
     renaming = Server.people.invite("Someone else", ned.email, :engineer, portal.station_id)
-    expect portal.ivy.send(renaming) fails e and e.code == "taken"
-    expect portal.ivy.send(Server.people.withdraw(ned.id)) fails e and e.code == "in_use"
-    portal.ivy.send(Server.people.set_disabled(ned.id, true))
-    shown = portal.ivy.send(Server.history.events(portal.id, none))[0]
+    expect portal.inspector.send(renaming) fails e and e.code == "taken"
+    expect portal.inspector.send(Server.people.withdraw(ned.id)) fails e and e.code == "in_use"
+    portal.inspector.send(Server.people.set_disabled(ned.id, true))
+    shown = portal.inspector.send(Server.history.events(portal.id, none))[0]
     expect shown.who == "ned" and shown.email == "ned@example.com"
   })
 }
@@ -101,12 +101,14 @@ test "a station can tell its engineer from a look-alike, even one who has been m
   play(() => {
     north = set_up()
     south = north.neighbor()
-    accept(send_invitation(north.ivy, "ivy2", "ned", north.station_id))
-    Portal { ..north, ned: signed_in("ivy2") }.set_terms(usual_terms())
-    tab = north.ned.open_tab("/condensers/{north.id}/history")
+    accept(send_invitation(north.inspector, "ivy2", "ned", north.station_id))
+    Portal { ..north, engineer: signed_in("ivy2") }.set_terms(usual_terms())
+    tab = north.engineer.open_tab("/condensers/{north.id}/history")
     expect tab.texts(css(".what")) == ["ned (ivy2@example.com) set the shutdown and limits"]
 
-    north.ivy.send(Server.people.set_station(id_of(north.ivy, "ivy2"), south.station_id))
+    north.inspector.send(
+      Server.people.set_station(id_of(north.inspector, "ivy2"), south.station_id)
+    )
     tab.reload()
     expect tab.texts(css(".what")) == ["ned (ivy2@example.com) set the shutdown and limits"]
   })
@@ -130,7 +132,7 @@ test "each entry shows its account's address, though all share a name, whatever 
       mailbox: Text = "person{i}"
       role = if author.is_inspector { Role.inspector } else { Role.engineer }
       accept(send_invitation(admin, mailbox, "ned", north.station_id, role))
-      acting = Portal { ..north, ivy: signed_in(mailbox), ned: signed_in(mailbox) }
+      acting = Portal { ..north, inspector: signed_in(mailbox), engineer: signed_in(mailbox) }
       if author.is_inspector {
         acting.read([entry("2027-01-01", 1, i + 1, 1.0)])
       } else {
@@ -150,7 +152,7 @@ test "each entry shows its account's address, though all share a name, whatever 
       }
     }
 
-    shown = north.ned.open_tab("/condensers/{north.id}/history").texts(css(".what"))
+    shown = north.engineer.open_tab("/condensers/{north.id}/history").texts(css(".what"))
     expect shown.map(line => line.words().list()[..2].join(" ")) == expected
   })
 }

@@ -12,7 +12,7 @@ import ./reset
 test "an unused invitation goes when its last sender is disabled or demoted" with scenarios {
   play(() => {
     (portal, admin) = (set_up(), signed_in("admin"))
-    codes = ["a", "b", "c"].map(it => send_invitation(portal.ivy, it, it, portal.station_id))
+    codes = ["a", "b", "c"].map(it => send_invitation(portal.inspector, it, it, portal.station_id))
     accept(codes[0])
     newer_code = send_invitation(admin, "c", "c", portal.station_id)
 

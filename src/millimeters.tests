@@ -15,7 +15,7 @@ fn open_in(language: Str, person: TestClient, who: Str, address: Str) -> Browser
 }
 
 fn Portal.walls(self) -> List<Wall> {
-  @ned.send(Server.readings.log(@id, none)).entries.map(it => it.wall)
+  @engineer.send(Server.readings.log(@id, none)).entries.map(it => it.wall)
 }
 
 fn enter(tab: BrowserTab, column: Int, wall: Str) {
@@ -31,7 +31,7 @@ test "a point or a comma is the decimal mark, in German, Spanish, Portuguese or 
   (language, mark) = (each("de-DE", "es-ES", "pt-BR", "en-US"), each(".", ","))
   play(() => {
     portal = square_portal()
-    tab = open_in(language, portal.ivy, "firm", "/condensers/{portal.id}/readings")
+    tab = open_in(language, portal.inspector, "firm", "/condensers/{portal.id}/readings")
     enter(tab, 1, "1{mark}235")
     expect portal.walls() == [1.235]
     for wrong in ["1235", "1,2,3", "1.2345"] {
@@ -61,7 +61,7 @@ test "a point or a comma is the decimal mark, in German, Spanish, Portuguese or 
     tab.type("Name", "Unit 3")
     tab.click("Save")
 
-    theirs = open_in(language, portal.ned, "station", tab.address())
+    theirs = open_in(language, portal.engineer, "station", tab.address())
     theirs.click("Set shutdown and limits")
     theirs.type("Next shutdown", "2028-10-01")
     theirs.type("Minimum wall (mm)", "1{mark}005")
@@ -69,7 +69,8 @@ test "a point or a comma is the decimal mark, in German, Spanish, Portuguese or 
     expect theirs.is_visible("If you save this")
     theirs.click("Save")
 
-    saved = portal.ned.send(Server.condensers.heading(tab.address().cut_last('/').1 else never))
+    saved =
+      portal.engineer.send(Server.condensers.heading(tab.address().cut_last('/').1 else never))
     expect (saved.design.name, saved.design.new_wall) == ("Unit 3", 1.245)
     expect saved.probe_error == 0.02 and saved.terms?.minimum == 1.005
   })
@@ -104,7 +105,7 @@ fn send_in(place: Place, portal: Portal, tab: BrowserTab, text: Str, n: Int) -> 
     return none
   }
 
-  heading = portal.ned.send(Server.condensers.heading(portal.id))
+  heading = portal.engineer.send(Server.condensers.heading(portal.id))
   match place {
     :reading | :correction => portal.walls().last()?.units
     :new_wall => heading.design.new_wall.units
@@ -143,7 +144,7 @@ test "each field saves the millimeters that were typed if they're within its lim
     portal.set_terms(Terms { ..until("2028-10-01"), minimum: 0.1 })
     portal.read([entry("2027-01-01", 1, 1, 1.1)])
     screen = if place is :reading { "readings" } else { "tubes/1/1" }
-    person = if place is :minimum { portal.ned } else { portal.ivy }
+    person = if place is :minimum { portal.engineer } else { portal.inspector }
     tab = open_in(language, person, "abroad", "/condensers/{portal.id}/{screen}")
     most = match place {
       :probe_error => 200

@@ -85,7 +85,7 @@ test "an inspector invites an engineer to one station, and moves them to another
   play(() => {
     portal = set_up()
     _ = portal.outsider()
-    (office, since) = (portal.ivy.open_tab("/people"), checkpoint())
+    (office, since) = (portal.inspector.open_tab("/people"), checkpoint())
     office.click("Invite someone")
     office.type("Their name", "Al")
     office.type("Their email", "al@example.com")
@@ -109,7 +109,7 @@ test "an engineer can't move themselves, and loses their station on joining the 
     (portal, admin) = (set_up(), signed_in("admin"))
     ned_id = id_of(admin, "ned")
     moving = Server.people.set_station(ned_id, portal.station_id)
-    expect portal.ned.send(moving) fails e and e.kind is :forbidden
+    expect portal.engineer.send(moving) fails e and e.kind is :forbidden
 
     admin.send(Server.people.set_role(ned_id, :inspector))
     expect admin.send(moving) fails e and e.message == "Only an engineer has a station."

@@ -19,9 +19,9 @@ fn busy() -> Portal {
     entry("2027-01-01", 9, 4, 0.8),
   ])
   portal.set_terms(Terms { ..usual_terms(), plug_limit: 10 })
-  portal.ned.send(portal.approval([at(2, 12), at(9, 1)]))
+  portal.engineer.send(portal.approval([at(2, 12), at(9, 1)]))
   plugged = [at(8, 18), at(10, 1), at(10, 2), at(10, 3), at(10, 4)]
-  portal.ned.send(Server.plugs.record(portal.id, plugged))
+  portal.engineer.send(Server.plugs.record(portal.id, plugged))
   portal
 }
 
@@ -46,7 +46,7 @@ fn expect_busy_budget(tab: BrowserTab) {
 test "the firm and the station get the same advice, lists and marks" with scenarios, test_tabs {
   play(() => {
     portal = busy()
-    tab = (if each(true, false) { portal.ned } else { portal.ivy }).open_tab(
+    tab = (if each(true, false) { portal.engineer } else { portal.inspector }).open_tab(
       "/condensers/{portal.id}"
     )
     expect tab.texts(css(".advice.is-short h2, .advice p")) == [
@@ -77,7 +77,7 @@ test "the overview says what the plan does, and warns until the limit covers it 
     with scenarios, test_tabs {
   play(() => {
     portal = busy()
-    tab = portal.ned.open_tab("/")
+    tab = portal.engineer.open_tab("/")
     expect tab.texts(css(".card > strong.danger")) == [busy_headline]
     expect tab.texts(css(".read-again")) == ["4 tubes must be read again."]
     expect_busy_budget(tab)
@@ -89,7 +89,7 @@ test "the overview says what the plan does, and warns until the limit covers it 
     tab.click("Unit 1")
     expect tab.count(css(".advice")) == 1 and tab.count(css(".advice.is-short")) == 0
 
-    portal.ned.send(portal.approval([at(5, 15), at(4, 14), at(1, 11), at(3, 13)]))
+    portal.engineer.send(portal.approval([at(5, 15), at(4, 14), at(1, 11), at(3, 13)]))
     tab.reload()
     expect tab.is_visible("Plug the 6 tubes approved. No more are known to be at risk.")
   })
@@ -99,8 +99,8 @@ test "all of the ticked tubes are approved, and none can be ticked once the limi
     with scenarios, test_tabs {
   play(() => {
     portal = inspected()
-    portal.ned.send(Server.plugs.record(portal.id, [at(10, 1)]))
-    tab = portal.ned.open_tab("/condensers/{portal.id}")
+    portal.engineer.send(Server.plugs.record(portal.id, [at(10, 1)]))
+    tab = portal.engineer.open_tab("/condensers/{portal.id}")
     expect tab.is_visible("Plug 2 tubes now. That leaves 3 at risk, over the limit.")
     tab.click("Select R4 C14")
     tab.click("Select R3 C13")
@@ -116,7 +116,7 @@ fn wearing_from(earlier: Wall, latest: Wall) -> BrowserTab {
   portal = set_up()
   portal.read([entry("2026-01-01", 1, 1, earlier), entry("2027-01-01", 1, 1, latest)])
   portal.set_terms(Terms { ..usual_terms(), plug_limit: 0 })
-  portal.ned.open_tab("/condensers/{portal.id}")
+  portal.engineer.open_tab("/condensers/{portal.id}")
 }
 
 test "an earlier shutdown is suggested for a tube that lasts through today"
@@ -144,7 +144,7 @@ test "the tube sheet has every row, and its numbers line up with the tubes"
     with scenarios, test_tabs {
   play(() => {
     portal = inspected()
-    tab = portal.ned.open_tab("/condensers/{portal.id}")
+    tab = portal.engineer.open_tab("/condensers/{portal.id}")
     expect tab.count(css("svg:has(.tube) > line")) == 10
 
     // The mark for R5 C15 is 8 units across, so its middle is at 145, 45.

@@ -26,10 +26,10 @@ test "only the station's own engineer sets its terms, and not over a colleague's
   play(() => {
     portal = set_up()
     setting = Server.planning.set_terms(portal.id, Edit.of(none, some(usual_terms())))
-    expect portal.ivy.send(setting) fails e and e.kind is :forbidden
+    expect portal.inspector.send(setting) fails e and e.kind is :forbidden
     expect portal.outsider().send(setting) fails e and e.kind is :not_found
     portal.set_terms(Terms { ..usual_terms(), plug_limit: 9 })
-    expect portal.ned.send(setting) fails e and e.code == "changed_elsewhere"
+    expect portal.engineer.send(setting) fails e and e.code == "changed_elsewhere"
   })
 }
 
@@ -37,16 +37,18 @@ test "only the station's engineer approves, and only tubes at risk that fit the 
     with scenarios {
   play(() => {
     portal = inspected()
-    expect portal.ivy.send(portal.approval([at(5, 15)])) fails e and e.kind is :forbidden
+    expect portal.inspector.send(portal.approval([at(5, 15)])) fails e and e.kind is :forbidden
     expect portal.outsider().send(portal.approval([at(5, 15)])) fails e and e.kind is :not_found
-    expect portal.ned.send(portal.approval([])) fails e and e.message == "Choose at least one tube."
-    expect portal.ned.send(portal.approval([at(5, 15), at(6, 16)])) fails e
+    expect portal.engineer.send(portal.approval([])) fails e
+      and e.message == "Choose at least one tube."
+    expect portal.engineer.send(portal.approval([at(5, 15), at(6, 16)])) fails e
       and e.message == "R6 C16 isn't on the list of tubes at risk."
-    expect portal.ned.send(portal.approval([at(1, 11), at(2, 12), at(3, 13), at(4, 14)])) fails e
-      and e.message == "That would make 4 plugged or approved, and the limit is 3."
+    expect portal.engineer.send(portal.approval([
+      at(1, 11), at(2, 12), at(3, 13), at(4, 14),
+    ])) fails e and e.message == "That would make 4 plugged or approved, and the limit is 3."
     expect portal.plugs(:approved).is_empty()
 
-    portal.ned.send(portal.approval([at(3, 13), at(5, 15)]))
+    portal.engineer.send(portal.approval([at(3, 13), at(5, 15)]))
     expect portal.set_terms(Terms { ..usual_terms(), plug_limit: 1 }) fails e
       and e.message == "The limit can't be below the 2 already plugged or approved."
     kill()
@@ -62,8 +64,8 @@ test "approvals and a lower limit that are sent at once never pass the limit" wi
       lower = Edit.of(some(usual_terms()), some(Terms { ..usual_terms(), plug_limit: 1 }))
       pairs = [portal.approval([at(1, 11), at(2, 12)]), portal.approval([at(3, 13), at(4, 14)])]
       replies = tasks.map_index(3, i => {
-        if i < 2 { return portal.ned.post_call(pairs[i]) }
-        portal.ned.post_call(Server.planning.set_terms(portal.id, lower))
+        if i < 2 { return portal.engineer.post_call(pairs[i]) }
+        portal.engineer.post_call(Server.planning.set_terms(portal.id, lower))
       })
 
       expect replies.count(reply => reply.status() < 300) == 1
@@ -79,12 +81,12 @@ test "an approval that races a new reading only counts if it came first" with sc
     (approving, reading) = simulate(
       only: [],
       () => tasks.all(
-        () => portal.ned.post_call(approval),
-        () => portal.ivy.post_call(Server.readings.add(portal.id, urgent)),
+        () => portal.engineer.post_call(approval),
+        () => portal.inspector.post_call(Server.readings.add(portal.id, urgent)),
       ),
     )
 
-    events = portal.ned.send(Server.history.events(portal.id, none))
+    events = portal.engineer.send(Server.history.events(portal.id, none))
     expect reading.status() < 300 and events[0].change == :entered(urgent)
     if approving.status() < 300 {
       expect events[1].change == :approved([at(5, 15)]) and portal.plugs(:approved) == [at(5, 15)]
@@ -104,7 +106,7 @@ test "a list that new readings or terms have changed isn't approved" with scenar
       portal.set_terms(Terms { ..usual_terms(), minimum: 0.695 })
     }
 
-    expect portal.ned.send(stale) fails e and e.code == "changed_elsewhere"
+    expect portal.engineer.send(stale) fails e and e.code == "changed_elsewhere"
     expect portal.plugs(:approved).is_empty()
   })
 }
@@ -114,7 +116,7 @@ test "a list that new readings or terms have changed isn't approved" with scenar
 test "the engineer sets the terms, which the firm can only see" with scenarios, test_tabs {
   play(() => {
     portal = set_up()
-    tab = portal.ned.open_tab("/condensers/{portal.id}")
+    tab = portal.engineer.open_tab("/condensers/{portal.id}")
     tab.click("Set shutdown and limits")
     tab.type("Next shutdown", "2026-03-01")
     tab.type("Minimum wall (mm)", "0.7")
@@ -124,7 +126,7 @@ test "the engineer sets the terms, which the firm can only see" with scenarios, 
     tab.type("Next shutdown", "2028-01-01")
     tab.click("Save")
 
-    theirs = portal.ivy.open_tab("/condensers/{portal.id}")
+    theirs = portal.inspector.open_tab("/condensers/{portal.id}")
     expect theirs.texts(css(".terms dd")) == ["Jan 1, 2028", "0.700 mm", "4 tubes", "0.000 mm"]
     expect tab.is_visible("Change shutdown and limits")
     expect not theirs.is_visible("Change shutdown and limits")
@@ -138,7 +140,7 @@ fn listed(tab: BrowserTab, standing: Literal) -> List<Text> {
 test "the engineer reads the ranked list, and approves it" with scenarios, test_tabs {
   play(() => {
     portal = inspected()
-    tab = portal.ned.open_tab("/condensers/{portal.id}")
+    tab = portal.engineer.open_tab("/condensers/{portal.id}")
     expect tab.texts(css(".list-plug_now tbody tr:has(a)")) == [
       "R5 C15 1 0.600 No rate – Already Jan 1, 2027",
       "R2 C12 2 0.690 0.010 0.680 Already Jan 1, 2027",
@@ -148,7 +150,7 @@ test "the engineer reads the ranked list, and approves it" with scenarios, test_
       "R1 C11 4 0.750 0.100 0.650 Jul 3, 2027 Jan 1, 2027",
       "R3 C13 5 0.900 0.300 0.600 Sep 2, 2027 Jan 1, 2027",
     ]
-    expect not portal.ivy.open_tab("/condensers/{portal.id}").is_visible("Approve 3 tubes")
+    expect not portal.inspector.open_tab("/condensers/{portal.id}").is_visible("Approve 3 tubes")
 
     tab.set_network(each(:ok, :lost_reply(1)))
     tab.click("Approve 3 tubes")
@@ -161,7 +163,7 @@ test "the engineer reads the ranked list, and approves it" with scenarios, test_
 test "approving a left-over tube pushes another off the list" with scenarios, test_tabs {
   play(() => {
     portal = inspected()
-    tab = portal.ned.open_tab("/condensers/{portal.id}")
+    tab = portal.engineer.open_tab("/condensers/{portal.id}")
     tab.click("Select R3 C13")
     tab.click("Approve 1 ticked")
     expect listed(tab, "plug_now") == ["R5 C15", "R2 C12"]
@@ -175,7 +177,7 @@ test "Approve is refused once if the list changed while the engineer was away"
     with scenarios, test_tabs {
   play(() => {
     portal = inspected()
-    tab = portal.ned.open_tab("/condensers/{portal.id}")
+    tab = portal.engineer.open_tab("/condensers/{portal.id}")
     tab.hide()
     portal.read([entry("2027-02-01", 9, 9, 0.3)])
     tab.show()
@@ -193,8 +195,9 @@ test "nothing is approved after the shutdown has passed" with scenarios, test_ta
     portal.set_terms(Terms { ..usual_terms(), shutdown: day("2027-03-01") })
     approval = portal.approval([at(5, 15)])
     wait(16h)
-    expect portal.ned.send(approval) fails e and e.message.contains("That shutdown has passed.")
-    tab = portal.ned.open_tab("/condensers/{portal.id}")
+    expect portal.engineer.send(approval) fails e
+      and e.message.contains("That shutdown has passed.")
+    tab = portal.engineer.open_tab("/condensers/{portal.id}")
     expect tab.has_text(css(".alert"), "The shutdown of Mar 1, 2027 has passed")
     expect listed(tab, "plug_now") == ["R5 C15", "R2 C12"] and not tab.is_visible("Approve 2 tubes")
     tab.click("Tubes")
@@ -208,8 +211,8 @@ test "the form shows what other terms would mean, and saves nothing until it's s
     with scenarios, test_tabs {
   play(() => {
     portal = inspected()
-    portal.ned.send(portal.approval([at(5, 15)]))
-    tab = portal.ned.open_tab("/condensers/{portal.id}")
+    portal.engineer.send(portal.approval([at(5, 15)]))
+    tab = portal.engineer.open_tab("/condensers/{portal.id}")
     tab.click("Change shutdown and limits")
     expect tab.texts(css(".preview dd")) == ["0", "1", "2", "2", "3"]
     tab.type("Next shutdown", "2027-08-01")
@@ -229,9 +232,9 @@ test "a long list is in pages, and Approve takes every page of what's offered"
     portal = set_up()
     var sheet = "row,column,wall"
     for n in 0..60 { sheet.add("\n{n / 20 + 1},{n % 20 + 1},0.{600 + n}") }
-    _ = portal.ivy.send(Server.readings.add_sheet(portal.id, sheet, day("2027-01-01")))
+    _ = portal.inspector.send(Server.readings.add_sheet(portal.id, sheet, day("2027-01-01")))
     portal.set_terms(Terms { ..usual_terms(), plug_limit: 32 })
-    tab = portal.ned.open_tab("/condensers/{portal.id}")
+    tab = portal.engineer.open_tab("/condensers/{portal.id}")
     tab.click("Approve 32 tubes")
     expect portal.plugs(:approved).size == 32 and tab.is_visible("Left over (28)")
     expect listed(tab, "left_over")[0] == "R2 C13"

@@ -13,24 +13,24 @@ import ./reports
 test "recorded plugs have to fit the condenser and the limit" with scenarios {
   play(() => {
     portal = inspected()
-    portal.ned.send(portal.approval([at(5, 15), at(2, 12)]))
-    expect portal.ned.send(Server.plugs.record(portal.id, [at(11, 1)])) fails e
+    portal.engineer.send(portal.approval([at(5, 15), at(2, 12)]))
+    expect portal.engineer.send(Server.plugs.record(portal.id, [at(11, 1)])) fails e
       and e.message == "R11 C1 is outside this condenser."
-    expect portal.ned.send(Server.plugs.record(portal.id, [at(10, 1), at(10, 2)])) fails e
+    expect portal.engineer.send(Server.plugs.record(portal.id, [at(10, 1), at(10, 2)])) fails e
       and e.message == "That would make 4 plugged or approved, and the limit is 3."
 
-    portal.ned.send(Server.plugs.record(portal.id, [at(10, 1), at(5, 15)]))
+    portal.engineer.send(Server.plugs.record(portal.id, [at(10, 1), at(5, 15)]))
     expect portal.plugs(:plugged) == [at(5, 15), at(10, 1)]
       and portal.plugs(:approved) == [at(2, 12)]
     shrinking = Server.condensers.update(portal.id, Edit.of(unit_1, Design { ..unit_1, rows: 9 }))
-    expect portal.ivy.send(shrinking) fails e and e.message.starts_with("R10 C1 is on record")
+    expect portal.inspector.send(shrinking) fails e and e.message.starts_with("R10 C1 is on record")
   })
 }
 
 test "no plug is recorded before there's a limit" with scenarios {
   play(() => {
     portal = set_up()
-    expect portal.ned.send(Server.plugs.record(portal.id, [at(1, 1)])) fails e
+    expect portal.engineer.send(Server.plugs.record(portal.id, [at(1, 1)])) fails e
       and e.message == "Set the shutdown date, the minimum wall and the plug limit first."
   })
 }
@@ -38,12 +38,12 @@ test "no plug is recorded before there's a limit" with scenarios {
 test "an old screen can't withdraw a plugged tube, or plug a withdrawn one" with scenarios {
   play(() => {
     portal = inspected()
-    portal.ned.send(portal.approval([at(5, 15), at(2, 12)]))
-    portal.ned.send(Server.plugs.finish(portal.id, [at(5, 15)]))
-    portal.ned.send(Server.plugs.release(portal.id, :approved, [at(2, 12)]))
-    expect portal.ned.send(Server.plugs.release(portal.id, :approved, [at(5, 15)])) fails e
+    portal.engineer.send(portal.approval([at(5, 15), at(2, 12)]))
+    portal.engineer.send(Server.plugs.finish(portal.id, [at(5, 15)]))
+    portal.engineer.send(Server.plugs.release(portal.id, :approved, [at(2, 12)]))
+    expect portal.engineer.send(Server.plugs.release(portal.id, :approved, [at(5, 15)])) fails e
       and e.message == "R5 C15 is no longer listed as approved, so nothing was changed."
-    expect portal.ned.send(Server.plugs.finish(portal.id, [at(2, 12)])) fails e
+    expect portal.engineer.send(Server.plugs.finish(portal.id, [at(2, 12)])) fails e
       and e.kind is :invalid
     expect portal.plugs(:plugged) == [at(5, 15)] and portal.plugs(:approved).is_empty()
   })
@@ -52,14 +52,14 @@ test "an old screen can't withdraw a plugged tube, or plug a withdrawn one" with
 test "neither the firm nor another station can touch a station's plugs" with scenarios {
   play(() => {
     portal = inspected()
-    portal.ned.send(portal.approval([at(5, 15)]))
+    portal.engineer.send(portal.approval([at(5, 15)]))
     sue = portal.outsider()
     for call in [
       Server.plugs.finish(portal.id, [at(5, 15)]),
       Server.plugs.record(portal.id, [at(1, 1)]),
       Server.plugs.release(portal.id, :approved, [at(5, 15)]),
     ] {
-      expect portal.ivy.send(call) fails e and e.kind is :forbidden
+      expect portal.inspector.send(call) fails e and e.kind is :forbidden
       expect sue.send(call) fails e and e.kind is :not_found
     }
   })
@@ -69,14 +69,15 @@ test "of a withdrawal and two reports of plugging that are sent at once, one cou
     with scenarios {
   play(() => {
     portal = inspected()
-    portal.ned.send(portal.approval([at(5, 15)]))
+    portal.engineer.send(portal.approval([at(5, 15)]))
     rivals = [
       Server.plugs.release(portal.id, :approved, [at(5, 15)]),
       Server.plugs.finish(portal.id, [at(5, 15)]),
       Server.plugs.finish(portal.id, [at(5, 15)]),
     ]
 
-    replies = simulate(only: [], () => tasks.map_index(3, i => portal.ned.post_call(rivals[i])))
+    replies =
+      simulate(only: [], () => tasks.map_index(3, i => portal.engineer.post_call(rivals[i])))
     expect replies.count(reply => reply.status() < 300) == 1
     expect replies.count(reply => reply.contains("is no longer listed as approved")) == 2
     expect portal.plugs(:plugged).size == if replies[0].status() < 300 { 0 } else { 1 }
@@ -183,7 +184,7 @@ fn Model.moving(self, rows: [Row], is_fair: Bool, to: Stage?) -> Model? {
 fn fingerprint_of(portal: Portal) -> Text { portal.report().shortlist?.fingerprint() else never }
 
 fn take_step(portal: Portal, step: Step, edit seen: Text) {
-  (ned, id) = (portal.ned, portal.id)
+  (ned, id) = (portal.engineer, portal.id)
   match step {
     :approve(rows) => ned.send(portal.approval(tubes_in(rows)))
     :look => seen = fingerprint_of(portal)
@@ -208,7 +209,7 @@ fn take_step(portal: Portal, step: Step, edit seen: Text) {
 fn tubes_in(rows: [Row]) -> List<Position> { rows.map(row => at(row, row + 10)) }
 
 fn newest_event(portal: Portal) -> Int {
-  portal.ned.send(Server.history.events(portal.id, none))[0].number
+  portal.engineer.send(Server.history.events(portal.id, none))[0].number
 }
 
 test "the server agrees with a plain model of the plan" (steps: Steps) with scenarios {
@@ -252,8 +253,8 @@ fn listed(tab: BrowserTab, stage: Literal) -> List<Text> { tab.texts(css(".list-
 test "the engineer marks, withdraws, records and takes back plugs" with scenarios, test_tabs {
   play(() => {
     portal = inspected()
-    portal.ned.send(portal.approval([at(5, 15), at(2, 12), at(4, 14)]))
-    tab = portal.ned.open_tab("/condensers/{portal.id}/plugs")
+    portal.engineer.send(portal.approval([at(5, 15), at(2, 12), at(4, 14)]))
+    tab = portal.engineer.open_tab("/condensers/{portal.id}/plugs")
     expect listed(tab, "approved") == ["R2 C12", "R4 C14", "R5 C15"]
     tab.click("Select R5 C15")
     tab.click("Mark ticked as plugged")
@@ -272,7 +273,7 @@ test "the engineer marks, withdraws, records and takes back plugs" with scenario
     tab.click("Select R1 C2")
     tab.click("Take back ticked")
     tab.click("Yes")
-    theirs = portal.ivy.open_tab("/condensers/{portal.id}/plugs")
+    theirs = portal.inspector.open_tab("/condensers/{portal.id}/plugs")
     expect theirs.texts(css("section h2")) == ["Approved (1)", "Plugged (1)"]
     expect theirs.texts(css("section header button")) == ["Download", "Print"]
   })
@@ -281,9 +282,9 @@ test "the engineer marks, withdraws, records and takes back plugs" with scenario
 test "the crew's download has just the approved tubes" with scenarios, test_tabs {
   play(() => {
     portal = inspected()
-    portal.ned.send(portal.approval([at(5, 15), at(3, 13)]))
-    portal.ned.send(Server.plugs.record(portal.id, [at(2, 12)]))
-    tab = portal.ned.open_tab("/condensers/{portal.id}/plugs")
+    portal.engineer.send(portal.approval([at(5, 15), at(3, 13)]))
+    portal.engineer.send(Server.plugs.record(portal.id, [at(2, 12)]))
+    tab = portal.engineer.open_tab("/condensers/{portal.id}/plugs")
     tab.click("Download")
     expect tab.downloads()[0].name == "Unit 1 tubes to plug.csv"
     expect tab.downloads()[0]
@@ -304,9 +305,9 @@ test "each button acts on all of the ticked tubes, and on none if it's called of
   play(() => {
     portal = inspected()
     portal.set_terms(Terms { ..usual_terms(), plug_limit: 9 })
-    portal.ned.send(portal.approval([at(1, 11), at(2, 12), at(3, 13), at(4, 14), at(5, 15)]))
+    portal.engineer.send(portal.approval([at(1, 11), at(2, 12), at(3, 13), at(4, 14), at(5, 15)]))
     wait(24h)
-    tab = portal.ned.open_tab("/condensers/{portal.id}/plugs")
+    tab = portal.engineer.open_tab("/condensers/{portal.id}/plugs")
     tab.click("Select R1 C11")
     tab.click("Select R3 C13")
     tab.click("Mark ticked as plugged")

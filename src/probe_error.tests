@@ -10,14 +10,16 @@ import ./history
 import ./main { play }
 import ./plugs
 
-fn Portal.probe_error(self) -> ProbeError { @ned.send(Server.condensers.heading(@id)).probe_error }
+fn Portal.probe_error(self) -> ProbeError {
+  @engineer.send(Server.condensers.heading(@id)).probe_error
+}
 
 // ## Setting it
 
 test "the firm sets an error of up to 0.200 mm, which the station sees" with scenarios, test_tabs {
   play(() => {
     portal = set_up()
-    tab = portal.ivy.open_tab("/condensers/{portal.id}")
+    tab = portal.inspector.open_tab("/condensers/{portal.id}")
     expect tab.texts(css(".terms > div")) == ["Probe error 0.000 mm"]
     tab.click("Set probe error")
     for (typed, reason) in [
@@ -34,7 +36,7 @@ test "the firm sets an error of up to 0.200 mm, which the station sees" with sce
     tab.click("Save")
     portal.set_probe_error(0.2)  // This changes nothing, so it isn't recorded.
     portal.set_terms(usual_terms())
-    theirs = portal.ned.open_tab("/condensers/{portal.id}/history")
+    theirs = portal.engineer.open_tab("/condensers/{portal.id}/history")
     expect theirs.texts(css(".terms dd")) == ["Jan 1, 2028", "0.700 mm", "3 tubes", "0.200 mm"]
     expect theirs.texts(css(".what")) == [
       "ned (ned@example.com) set the shutdown and limits",
@@ -48,7 +50,7 @@ test "the server refuses what the form does, and doesn't round it" with scenario
   play(() => {
     (portal, sent) = (set_up(), each("0.201", "-0.001", "0.0205", "0.2"))
     body = `{"id":"` + portal.id + `","change":{"was":0,"now":` + sent + "}}"
-    reply = portal.ivy.post("/_calls/condensers/set_probe_error", body)
+    reply = portal.inspector.post("/_calls/condensers/set_probe_error", body)
     expect reply.status() == if sent == "0.2" { 200 } else { 400 }
     expect portal.probe_error().units == if sent == "0.2" { 200 } else { 0 }
   })
@@ -58,7 +60,7 @@ test "no engineer can set an error" with scenarios {
   play(() => {
     portal = set_up()
     setting = Server.condensers.set_probe_error(portal.id, Edit.of(0.0, 0.02))
-    expect portal.ned.send(setting) fails e and e.kind is :forbidden
+    expect portal.engineer.send(setting) fails e and e.kind is :forbidden
     expect portal.outsider().send(setting) fails e
       and e.kind is :not_found
       and e.message == "There's no such condenser."
@@ -72,11 +74,11 @@ test "an error is one condenser's, and outlasts an edit to its design and a cras
     south = north.neighbor()
     north.set_probe_error(0.02)
     taller = Edit.of(unit_1, Design { ..unit_1, rows: 11 })
-    _ = north.ivy.send(Server.condensers.update(north.id, taller))
+    _ = north.inspector.send(Server.condensers.update(north.id, taller))
     kill()
     start([])
     expect north.probe_error() == 0.02 and south.probe_error() == 0
-    expect north.ivy.send(Server.condensers.remove(north.id)) fails e
+    expect north.inspector.send(Server.condensers.remove(north.id)) fails e
       and e.message.ends_with("a probe error on record, so it can't be removed.")
   })
 }
@@ -86,11 +88,12 @@ test "of three errors that are set at once, one is saved and recorded" with scen
     portal = set_up()
     errors: List<ProbeError> = [0.01, 0.02, 0.03]
     rivals = errors.map(it => Server.condensers.set_probe_error(portal.id, Edit.of(0.0, it)))
-    replies = simulate(only: [], () => tasks.map_index(3, i => portal.ivy.post_call(rivals[i])))
+    replies =
+      simulate(only: [], () => tasks.map_index(3, i => portal.inspector.post_call(rivals[i])))
     expect replies.count(reply => reply.contains("changed_elsewhere")) == 2
     saved = errors[replies.find_where(reply => reply.status() < 300) else panic("none was saved")]
     expect portal.probe_error() == saved
-    expect portal.ned.send(Server.history.events(portal.id, none)).map(event => event.change)
+    expect portal.engineer.send(Server.history.events(portal.id, none)).map(event => event.change)
       == [:set_probe_error(saved)]
   })
 }
@@ -98,7 +101,7 @@ test "of three errors that are set at once, one is saved and recorded" with scen
 // ## A second look
 
 fn Portal.probe_note(self, row: Int, column: Int) -> List<Text> {
-  @ned.open_tab("/condensers/{@id}/tubes/{row}/{column}").texts(css(".probe-losses"))
+  @engineer.open_tab("/condensers/{@id}/tubes/{row}/{column}").texts(css(".probe-losses"))
 }
 
 test "a second look isn't wear, and the tube's screen says so" with scenarios, test_tabs {
@@ -193,7 +196,7 @@ test "a tube's screen gives its margin and draws it, unless the error is 0"
     with scenarios, test_tabs {
   play(() => {
     portal = worn()
-    tab = portal.ned.open_tab("/condensers/{portal.id}/tubes/1/1")
+    tab = portal.engineer.open_tab("/condensers/{portal.id}/tubes/1/1")
     expect not tab.screen().contains("Margin") and tab.count(css(".margin")) == 0
 
     portal.set_probe_error(0.02)
@@ -215,10 +218,10 @@ test "each table and download has the margin beside the projected wall" with sce
   play(() => {
     portal = worn()
     portal.set_probe_error(0.02)
-    tab = portal.ned.open_tab("/condensers/{portal.id}")
+    tab = portal.engineer.open_tab("/condensers/{portal.id}")
     expect tab.texts(css("tr", showing: "R1 C1"))
       == ["R1 C1 2 0.800 0.100 0.599 0.061 Oct 2, 2027 Oct 1, 2026"]
-    portal.ned.send(portal.approval([at(1, 1), at(1, 2)]))
+    portal.engineer.send(portal.approval([at(1, 1), at(1, 2)]))
 
     tab.visit("/condensers/{portal.id}/{each("tubes", "plugs")}")
     expect tab.texts(css("thead"))[0].contains("At shutdown (mm) Margin (mm)")
@@ -236,7 +239,7 @@ test "each table and download has the margin beside the projected wall" with sce
 test "an open table gains and loses its margins as the error changes" with scenarios, test_tabs {
   play(() => {
     portal = worn()
-    tab = portal.ned.open_tab("/condensers/{portal.id}/tubes")
+    tab = portal.engineer.open_tab("/condensers/{portal.id}/tubes")
     portal.set_probe_error(0.02)
     expect becomes_true(15s, () => tab.texts(css("tbody tr"))[0].contains("0.599 0.061 Oct 2"))
     portal.set_probe_error(0)
@@ -249,12 +252,12 @@ test "the margin's column cuts nothing short on the Plugs screen, 1,280 pixels w
   play(() => {
     portal = worn()
     portal.set_probe_error(0.02)
-    portal.ned.send(Server.plugs.record(portal.id, [at(5, 1)]))
+    portal.engineer.send(Server.plugs.record(portal.id, [at(5, 1)]))
     portal.read([entry("2026-09-11", 10, 20, 1.2), entry("2026-10-01", 10, 20, 1.15)])
-    portal.ned.send(portal.approval([at(1, 1), at(10, 20)]))
+    portal.engineer.send(portal.approval([at(1, 1), at(10, 20)]))
 
     // Only the engineer's tables have tick boxes.
-    for person in [portal.ivy, portal.ned] {
+    for person in [portal.inspector, portal.engineer] {
       tab = person.open_tab("/condensers/{portal.id}/plugs")
       tab.resize(1_280, 800)
       expect tab.texts(css(".list-plugged thead")) == [

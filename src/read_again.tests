@@ -7,7 +7,7 @@ import ./main { play }
 
 // `listed` is what the plan lists, and `count` is what it and the overview say above that.
 fn Portal.expect_to_read_again(self, listed: List<Text>, count: List<Text>) {
-  tab = @ned.open_tab("/condensers/{@id}")
+  tab = @engineer.open_tab("/condensers/{@id}")
   expect tab.texts(css(".list-unknown a")) == listed
   expect tab.count(css(".tube.is-unknown")) == listed.size
   expect tab.texts(css(".read-again")) == count
@@ -34,7 +34,7 @@ test "a tube can't wait on readings that are under 90 days apart" with scenarios
       "R1 C2 1.000 mm Readings too close",
     ]
     portal.expect_to_read_again(listed, ["3 tubes must be read again."])
-    expect portal.ned.send(portal.approval([at(1, 1)])) fails e
+    expect portal.engineer.send(portal.approval([at(1, 1)])) fails e
       and e.message == "R1 C1 isn't on the list of tubes at risk."
 
     portal.read([entry("2024-10-01", 1, 1, 0.701)])

@@ -7,7 +7,7 @@ import ./main { play }
 import ./condensers
 
 fn walls_on(portal: Portal, date: Str) -> List<Wall> {
-  portal.ned.send(Server.readings.log(portal.id, day(date))).entries.map(it => it.wall)
+  portal.engineer.send(Server.readings.log(portal.id, day(date))).entries.map(it => it.wall)
 }
 
 test "a reading that can't be right is refused, with the reason" with scenarios {
@@ -25,7 +25,8 @@ test "a reading that can't be right is refused, with the reason" with scenarios 
       ),
       (entry("2027-03-01", 10, 20, 1.0), "R10 C20 already has a reading of 1.500 mm for that day."),
     ] {
-      expect portal.ivy.send(Server.readings.add(portal.id, wrong)) fails e and e.message == reason
+      expect portal.inspector.send(Server.readings.add(portal.id, wrong)) fails e
+        and e.message == reason
     }
 
     expect walls_on(portal, "2027-03-01") == [1.5]
@@ -49,7 +50,7 @@ test "of several readings of one tube that are sent at once, one is kept" with s
     portal = set_up()
     rivals = [entry("2027-01-01", 1, 1, 0.9), entry("2027-01-01", 1, 1, 0.8)]
     replies =
-      tasks.map_index(2, i => portal.ivy.post_call(Server.readings.add(portal.id, rivals[i])))
+      tasks.map_index(2, i => portal.inspector.post_call(Server.readings.add(portal.id, rivals[i])))
     kept = replies.find_where(reply => reply.status() < 300) else panic("both were refused")
     expect replies[1 - kept].contains("already has a reading")
     expect walls_on(portal, "2027-01-01") == [rivals[kept].wall]
@@ -61,7 +62,7 @@ test "a station can't add, correct or remove a reading" with scenarios {
     (portal, first) = (set_up(), entry("2027-01-01", 1, 1, 0.9))
     portal.read([first])
     for (engineer, kind) in [
-      (copy portal.ned, calls.CallErrorKind.forbidden),
+      (copy portal.engineer, calls.CallErrorKind.forbidden),
       (portal.outsider(), calls.CallErrorKind.not_found),
     ] {
       adding = Server.readings.add(portal.id, entry("2027-01-01", 2, 2, 1.0))
@@ -82,13 +83,17 @@ test "a reading that has been corrected isn't removed or overwritten unseen" wit
   play(() => {
     (portal, first) = (set_up(), entry("2027-01-01", 1, 1, 0.9))
     portal.read([first])
-    _ = portal.ivy.send(Server.readings.correct(portal.id, at(1, 1), first.date, Edit.of(0.9, 1.1)))
+    _ = portal.inspector.send(
+      Server.readings.correct(portal.id, at(1, 1), first.date, Edit.of(0.9, 1.1))
+    )
     correcting = Server.readings.correct(portal.id, at(1, 1), first.date, Edit.of(0.9, 0.5))
-    expect portal.ivy.send(correcting) fails e and e.code == "changed_elsewhere"
-    expect portal.ivy.send(Server.readings.remove(portal.id, Seen.of([first]))) fails e
+    expect portal.inspector.send(correcting) fails e and e.code == "changed_elsewhere"
+    expect portal.inspector.send(Server.readings.remove(portal.id, Seen.of([first]))) fails e
       and e.code == "changed_elsewhere"
 
-    portal.ivy.send(Server.readings.remove(portal.id, Seen.of([Entry { ..first, wall: 1.1 }])))
+    portal.inspector.send(Server.readings.remove(portal.id, Seen.of([
+      Entry { ..first, wall: 1.1 },
+    ])))
     expect walls_on(portal, "2027-01-01").is_empty()
   })
 }
@@ -98,10 +103,10 @@ test "a condenser can't shrink past a tube that has a reading" with scenarios {
     portal = set_up()
     portal.read([entry("2027-01-01", 9, 2, 0.9)])
     too_small = Edit.of(unit_1, Design { ..unit_1, rows: 8 })
-    expect portal.ivy.send(Server.condensers.update(portal.id, too_small)) fails e
+    expect portal.inspector.send(Server.condensers.update(portal.id, too_small)) fails e
       and e.message == "R9 C2 is on record, and would be outside the condenser."
     just_enough = Edit.of(unit_1, Design { ..unit_1, rows: 9, columns: 2 })
-    _ = portal.ivy.send(Server.condensers.update(portal.id, just_enough))
+    _ = portal.inspector.send(Server.condensers.update(portal.id, just_enough))
   })
 }
 
@@ -109,7 +114,9 @@ test "a sheet with wrong lines saves nothing, and says which they are" with scen
   play(() => {
     portal = set_up()
     text = "row,column,wall\n1,1,0.9\n1,1,0.8\n11,1,1\n2,2,1\nx,1,1\n1,21,1"
-    expect portal.ivy.send(Server.readings.add_sheet(portal.id, text, day("2027-01-01"))) fails e
+    expect portal.inspector.send(
+      Server.readings.add_sheet(portal.id, text, day("2027-01-01"))
+    ) fails e
       and e.message
         == "Line 3: R1 C1 already has a reading of 0.900 mm for that day."
           + " Line 4: The last row is 10. Line 6: The row has to be a number from 1 to 300."
@@ -120,13 +127,13 @@ test "a sheet with wrong lines saves nothing, and says which they are" with scen
 
 // The form's date is 2026-10-01.
 fn import_sheet(portal: Portal, text: Str) {
-  _ = portal.ivy.send(Server.readings.add_sheet(portal.id, text, day("2026-10-01")))
+  _ = portal.inspector.send(Server.readings.add_sheet(portal.id, text, day("2026-10-01")))
 }
 
 // Every reading on record, newest day first.
 fn all_saved(portal: Portal) -> List<Entry> {
-  days = portal.ned.send(Server.readings.log(portal.id, none)).inspections
-  days.flat_map(it => portal.ned.send(Server.readings.log(portal.id, it.date)).entries)
+  days = portal.engineer.send(Server.readings.log(portal.id, none)).inspections
+  days.flat_map(it => portal.engineer.send(Server.readings.log(portal.id, it.date)).entries)
 }
 
 test "dates under another heading don't give way to the form's date" with scenarios {
@@ -189,7 +196,7 @@ test "an inspector enters readings one after another, and the engineer can only 
   play(() => {
     portal = set_up()
     portal.read([entry("2027-02-01", 7, 7, 1.0)])
-    tab = portal.ivy.open_tab("/condensers/{portal.id}/readings")
+    tab = portal.inspector.open_tab("/condensers/{portal.id}/readings")
     expect tab.value("Date") == "2027-03-01"
     tab.type("Date", "2026-05-04")
     enter(tab, "3", "12", "0.95")
@@ -199,7 +206,7 @@ test "an inspector enters readings one after another, and the engineer can only 
     enter(tab, "2", "4", "1.1")
     expect tab.texts(css("tbody tr")) == ["R2 C4 1.100 92%", "R3 C12 0.950 79%"]
 
-    theirs = portal.ned.open_tab("/condensers/{portal.id}/readings")
+    theirs = portal.engineer.open_tab("/condensers/{portal.id}/readings")
     expect theirs.texts(css(".days small")) == ["1 reading", "2 readings"]
     expect theirs.texts(css("tbody tr")) == ["R7 C7 1.000 83%"]
     expect not theirs.is_visible("Save reading") and not theirs.is_visible("Remove this day")
@@ -214,7 +221,7 @@ test "the date that readings are being entered under outlasts Back and a reload"
     with scenarios, test_tabs {
   play(() => {
     portal = square_portal()
-    tab = portal.ivy.open_tab("/condensers/{portal.id}/readings")
+    tab = portal.inspector.open_tab("/condensers/{portal.id}/readings")
     tab.type("Date", "2024-05-05")
     enter(tab, "1", "1", "1.100")
     tab.click("R1 C1")
@@ -230,14 +237,14 @@ test "a half-typed reading never comes back under another date" with scenarios, 
   play(() => {
     portal = square_portal()
     address: Text = "/condensers/{portal.id}/readings"
-    tab = portal.ivy.open_tab(address)
+    tab = portal.inspector.open_tab(address)
     tab.type("Date", "2024-05-05")
     if each(false, true) { tab.reload() }
     tab.type(role(:field, "Wall (mm)"), "1,05")
     wait(3s)
     tab.close()
 
-    fresh = portal.ivy.open_tab(address)
+    fresh = portal.inspector.open_tab(address)
     wait(3s)
     expect (fresh.value("Date"), fresh.value(role(:field, "Wall (mm)"))) == ("2027-03-01", "")
     expect fresh.has_text(css("#notices"), "1,05")
@@ -248,7 +255,7 @@ test "the next day, Back and a reload keep the date, and a link starts at today"
     with scenarios, test_tabs {
   play(() => {
     (portal, date) = (square_portal(), each("2024-05-05", "2027-03-01"))
-    tab = portal.ivy.open_tab("/condensers/{portal.id}/readings")
+    tab = portal.inspector.open_tab("/condensers/{portal.id}/readings")
     if date != tab.value("Date") { tab.type("Date", date) }
     enter(tab, "1", "1", "1.1")
     tab.click("R1 C1")
@@ -270,7 +277,7 @@ test "looking at another day's list leaves the form's date alone" with scenarios
   play(() => {
     portal = square_portal()
     portal.read([entry("2024-05-05", 1, 1, 1.1), entry("2025-05-05", 1, 1, 1.05)])
-    tab = portal.ivy.open_tab("/condensers/{portal.id}/readings")
+    tab = portal.inspector.open_tab("/condensers/{portal.id}/readings")
     expect tab.value("Date") == "2027-03-01"
     tab.click(css(".days a", showing: "May 5, 2024"))
     tab.click("R1 C1")
@@ -283,7 +290,7 @@ test "an inspector imports a sheet, and sees the day that it's for" with scenari
   play(() => {
     portal = set_up()
     portal.read([entry("2026-06-01", 1, 1, 0.9), entry("2027-01-01", 5, 5, 1.0)])
-    tab = portal.ivy.open_tab("/condensers/{portal.id}/readings")
+    tab = portal.inspector.open_tab("/condensers/{portal.id}/readings")
     tab.click("Import a sheet")
     expect tab.has_text(css("dialog"), "have to be named note, notes, comment or comments.")
     expect tab.has_text(css("dialog"), "write walls with a point")
@@ -303,7 +310,7 @@ test "a removal that's called off removes nothing" with scenarios, test_tabs {
     portal = set_up()
     portal.read([entry("2027-01-01", 1, 1, 0.9)])
     (screen, button) = each(("readings", "Remove this day"), ("tubes/1/1", "Remove Jan 1, 2027"))
-    tab = portal.ivy.open_tab("/condensers/{portal.id}/{screen}")
+    tab = portal.inspector.open_tab("/condensers/{portal.id}/{screen}")
     tab.click(button)
     tab.click("Cancel")
     expect walls_on(portal, "2027-01-01") == [0.9]
@@ -314,7 +321,7 @@ test "two files that are dropped together aren't imported as if they were one"
     with scenarios, test_tabs {
   play(() => {
     portal = set_up()
-    tab = portal.ivy.open_tab("/condensers/{portal.id}/readings")
+    tab = portal.inspector.open_tab("/condensers/{portal.id}/readings")
     tab.click("Import a sheet")
     tab.add_file("inlet.csv", "text/csv", "row,column,wall,date\n1,1,0.4,2027-01-01\n")
     tab.add_file("outlet.csv", "text/csv", "row,column,wall,date\n2,2,0.9,2027-01-01\n")
@@ -327,7 +334,7 @@ test "however many files are dropped, all of their readings are saved or none"
     with scenarios, test_tabs {
   play(() => {
     (portal, count) = (set_up(), each(1..=3))
-    tab = portal.ivy.open_tab("/condensers/{portal.id}/readings")
+    tab = portal.inspector.open_tab("/condensers/{portal.id}/readings")
     tab.click("Import a sheet")
     names = List.filled_by(count, n => "part-{n}.csv")
     for n, name in names {
@@ -376,7 +383,7 @@ fn make_move(portal: Portal, tab: BrowserTab, move: Move, n: Int) -> Text? {
       wait(3s)  // Stet drops keys that follow on from typing in a field that has gone.
     }
     :other_tab => {
-      other = portal.ivy.open_tab(tab.address())
+      other = portal.inspector.open_tab(tab.address())
       expect other.value("Date") == "2027-03-01"
       other.type("Date", "1952-01-01")
       other.close()
@@ -398,13 +405,13 @@ test "after any two moves, a reading is saved under the date that was last chose
   first = Move.all[each(0..Move.all.size)]
   play(() => {
     portal = set_up()
-    _ = portal.ivy.send(Server.condensers.add(portal.station_id, Design {
+    _ = portal.inspector.send(Server.condensers.add(portal.station_id, Design {
       ..unit_1,
       name: "Unit 2",
     }))
 
     portal.read([entry("1955-01-01", 1, 1, 1.2)])
-    tab = portal.ivy.open_tab("/condensers/{portal.id}/readings")
+    tab = portal.inspector.open_tab("/condensers/{portal.id}/readings")
     var chosen: Text = "2027-03-01"
     for i, second in Move.all {
       for j, move in [first, second, Move.save] {

@@ -12,12 +12,12 @@ import ./plugs
 import ./reports
 
 fn Portal.replaced_on(self, row: Line, column: Line) -> Date? {
-  @ned.send(Server.reports.tube(@id, row, column)).replaced_on
+  @engineer.send(Server.reports.tube(@id, row, column)).replaced_on
 }
 
 // Newest first, and without the entry that set the terms.
 fn Portal.history(self) -> List<Text> {
-  entries = @ned.open_tab("/condensers/{@id}/history").texts(css(".history li > div"))
+  entries = @engineer.open_tab("/condensers/{@id}/history").texts(css(".history li > div"))
   entries[..entries.size - 1]
 }
 
@@ -56,7 +56,7 @@ test "a replacement needs a tube, and a date that a reading could have" with sce
       (at(1, 11), "2026-11-01", "R1 C11 is outside this condenser."),
     ] {
       recording = Server.replacements.set(portal.id, position, Edit.of(none, Date.parse(date)))
-      expect portal.ivy.send(recording) fails e and e.message == reason
+      expect portal.inspector.send(recording) fails e and e.message == reason
     }
 
     expect portal.replaced_on(1, 1) is none
@@ -75,12 +75,12 @@ test "no engineer can record, change or remove a replacement" with scenarios {
     for position in [at(1, 1), at(1, 2)] {
       was = portal.replaced_on(position.row, position.column)
       setting = Server.replacements.set(portal.id, position, Edit.of(was, some(day("2026-11-01"))))
-      expect portal.ned.send(setting) fails e and e.kind is :forbidden
+      expect portal.engineer.send(setting) fails e and e.kind is :forbidden
       expect sue.send(setting) fails e and e.message == "There's no such condenser."
     }
 
     removing = Server.replacements.remove(portal.id, at(1, 1), Seen.of(saved))
-    expect portal.ned.send(removing) fails e and e.kind is :forbidden
+    expect portal.engineer.send(removing) fails e and e.kind is :forbidden
     expect sue.send(removing) fails e and e.message == "There's no such condenser."
     expect portal.replaced_on(1, 1) == saved and portal.replaced_on(1, 2) is none
   })
@@ -104,9 +104,9 @@ test "of two changes and a removal that are sent at once, one counts" with scena
     portal.replace(at(1, 1), "{saved}")
     wanted: List<Date?> = [day("2026-01-01"), day("2026-02-01"), none]
     replies = simulate(only: [], () => tasks.map_index(3, i => if wanted[i] is none {
-      portal.ivy.post_call(Server.replacements.remove(portal.id, at(1, 1), Seen.of(saved)))
+      portal.inspector.post_call(Server.replacements.remove(portal.id, at(1, 1), Seen.of(saved)))
     } else {
-      portal.ivy.post_call(
+      portal.inspector.post_call(
         Server.replacements.set(portal.id, at(1, 1), Edit.of(some(saved), wanted[i]))
       )
     }))
@@ -114,14 +114,14 @@ test "of two changes and a removal that are sent at once, one counts" with scena
     expect replies.count(reply => reply.contains("changed_elsewhere")) == 2
     winner = replies.find_where(reply => reply.status() < 300) else panic("none was saved")
     expect portal.replaced_on(1, 1) == wanted[winner]
-    expect portal.ned.send(Server.history.events(portal.id, none)).size == 3
+    expect portal.engineer.send(Server.history.events(portal.id, none)).size == 3
   })
 }
 
 // ## A fresh start
 
 fn Portal.open_tube(self, row: Line, column: Line) -> BrowserTab {
-  @ned.open_tab("/condensers/{@id}/tubes/{row}/{column}")
+  @engineer.open_tab("/condensers/{@id}/tubes/{row}/{column}")
 }
 
 // R1 C1 was too thin, and has been read twice since it was replaced, which isn't on record yet.
@@ -144,7 +144,7 @@ test "a new tube is judged by its own readings, and the old tube's stay on recor
     portal.replace(at(1, 1), "2025-04-01")
     expect portal.rows() == ["R1 C1 Can wait 1.235 0.005 1.224 Sep 6, 2133 Oct 1, 2026"]
     expect portal.listed("plug_now").is_empty()
-    preview = portal.ned.send(Server.reports.what_if(portal.id, until("2029-10-01")))
+    preview = portal.engineer.send(Server.reports.what_if(portal.id, until("2029-10-01")))
     expect preview?.plug_now == 0
 
     tab = portal.open_tube(1, 1)
@@ -180,7 +180,7 @@ test "the firm enters, corrects and removes an old tube's reading, and no figure
     portal.read([entry("2025-01-15", 1, 1, 0.5)])
     expect portal.report() == report
 
-    tab = portal.ivy.open_tab("/condensers/{portal.id}/tubes/1/1")
+    tab = portal.inspector.open_tab("/condensers/{portal.id}/tubes/1/1")
     tab.click("Correct Jan 15, 2025")
     tab.type("Wall (mm)", "0.510")
     tab.click("Save")
@@ -257,12 +257,13 @@ test "a tube with no reading since it was replaced is on no list" with scenarios
     expect portal.standings() == ["Plug now", "Left over"]
     portal.replace(at(4, 1), "2026-11-01")
     expect portal.rows() == ["R4 C2 Plug now 0.650 No rate – Already Oct 1, 2026"]
-    expect portal.ned.open_tab("/condensers/{portal.id}").count(css("a", showing: "R4 C1")) == 0
-    overview = portal.ned.open_tab("/")
+    expect portal.engineer.open_tab("/condensers/{portal.id}").count(css("a", showing: "R4 C1"))
+      == 0
+    overview = portal.engineer.open_tab("/")
     expect overview.texts(css(".budget dd")) == ["0", "0", "1", "0", "1"]
     expect overview.is_visible("100 tubes, 1 read")
-    expect portal.ned.send(stale) fails e and e.code == "changed_elsewhere"
-    expect portal.ned.send(portal.approval([at(4, 1)])) fails e
+    expect portal.engineer.send(stale) fails e and e.code == "changed_elsewhere"
+    expect portal.engineer.send(portal.approval([at(4, 1)])) fails e
       and e.message == "R4 C1 isn't on the list of tubes at risk."
 
     tab = portal.open_tube(4, 1)
@@ -283,14 +284,17 @@ test "a replaced tube keeps its plug or approval until the engineer takes that b
     with scenarios, test_tabs {
   play(() => {
     (portal, stage) = (two_too_thin(), each(Stage.approved, Stage.plugged))
-    portal.ned.send(portal.approval([at(4, 1)]))
-    if stage is :plugged { portal.ned.send(Server.plugs.finish(portal.id, [at(4, 1)])) }
+    portal.engineer.send(portal.approval([at(4, 1)]))
+    if stage is :plugged {
+      portal.engineer.send(Server.plugs.finish(portal.id, [at(4, 1)]))
+    }
+
     portal.replace(at(4, 1), "2026-11-01")
     expect portal.rows()[0] == "R4 C1 {stage.label} – – – – –"
     expect portal.listed("left_over") == ["R4 C2"]
     expect portal.open_tube(4, 1).has_text(css(".alert"), "doesn't take back a plug or an approval")
 
-    portal.ned.send(Server.plugs.release(portal.id, stage, [at(4, 1)]))
+    portal.engineer.send(Server.plugs.release(portal.id, stage, [at(4, 1)]))
     expect portal.standings() == ["Plug now"] and portal.open_tube(4, 1).count(css(".alert")) == 0
   })
 }
@@ -316,7 +320,7 @@ test "a condenser is judged just like one that never had the old tubes' readings
     twin_design = Design { ..square, name: "Twin" }
     twin = Portal {
       ..portal,
-      id: portal.ivy.send(Server.condensers.add(portal.station_id, twin_design)),
+      id: portal.inspector.send(Server.condensers.add(portal.station_id, twin_design)),
     }
 
     entries = Map
@@ -348,9 +352,9 @@ test "a condenser is judged just like one that never had the old tubes' readings
 
     expect portal.report() == twin.report()
     for column in 1..=3 {
-      detail = portal.ned.send(Server.reports.tube(portal.id, 1, column))
+      detail = portal.engineer.send(Server.reports.tube(portal.id, 1, column))
       expect reports.TubeDetail { ..detail, replaced_on: none, old_readings: [] }
-        == twin.ned.send(Server.reports.tube(twin.id, 1, column))
+        == twin.engineer.send(Server.reports.tube(twin.id, 1, column))
       expect detail.replaced_on == dates.get(column)
       expect (detail.old_readings + detail.readings).map(it => (it.date, it.wall))
         == entries.filter(it => it.column == column).map(it => (it.date, it.wall)).sorted()
@@ -365,7 +369,7 @@ test "the firm records, changes and removes a replacement on the tube's screen"
   play(() => {
     portal = retubed()
     (tab, theirs) =
-      (portal.ivy.open_tab("/condensers/{portal.id}/tubes/1/1"), portal.open_tube(1, 1))
+      (portal.inspector.open_tab("/condensers/{portal.id}/tubes/1/1"), portal.open_tube(1, 1))
     expect not theirs.screen().lower_ascii().contains("replace")
     tab.click("Record a replacement")
     tab.type("Replaced on", "2027-03-08")
@@ -397,7 +401,7 @@ test "the firm records, changes and removes a replacement on the tube's screen"
 test "a tube that has never been read has the form too" with scenarios, test_tabs {
   play(() => {
     portal = square_portal()
-    tab = portal.ivy.open_tab("/condensers/{portal.id}/tubes/10/10")
+    tab = portal.inspector.open_tab("/condensers/{portal.id}/tubes/10/10")
     tab.click("Record a replacement")
     tab.type("Replaced on", "2026-11-01")
     tab.click("Save")
@@ -426,14 +430,14 @@ test "a plug that hides a new tube is warned of, until the engineer takes it bac
   play(() => {
     portal = square_portal()
     portal.read([entry("2024-10-01", 1, 1, 0.65)])
-    portal.ned.send(Server.plugs.record(portal.id, [at(1, 1), at(2, 2)]))
+    portal.engineer.send(Server.plugs.record(portal.id, [at(1, 1), at(2, 2)]))
     for position in [at(1, 1), at(3, 3)] { portal.replace(position, "2025-04-01") }
     portal.read([entry("2025-10-01", 1, 1, 1.2), entry("2026-10-01", 1, 1, 0.6)])
-    for person in [portal.ned, portal.ivy] {
+    for person in [portal.engineer, portal.inspector] {
       expect portal.warnings(person) == ([one_warning], [one_warning], ["R1 C1"])
     }
 
-    tab = portal.ned.open_tab("/condensers/{portal.id}")
+    tab = portal.engineer.open_tab("/condensers/{portal.id}")
     expect tab.texts(css(".budget dd")) == ["2", "0", "0", "0", "5"]
     expect tab.has_text(
       css(".list-replaced"),
@@ -452,7 +456,7 @@ test "a plug that hides a new tube is warned of, until the engineer takes it bac
     tab.click("Select R1 C1")
     tab.click("Take back ticked")
     tab.click("Yes")
-    expect portal.warnings(portal.ned) == ([], [], [])
+    expect portal.warnings(portal.engineer) == ([], [], [])
     expect portal.rows()[0] == "R1 C1 Plug now 0.600 0.600 0.000 Already Oct 1, 2026"
   })
 }
@@ -461,12 +465,12 @@ test "the crew's list says that an approved tube has been replaced" with scenari
   play(() => {
     portal = two_too_thin()
     portal.set_probe_error(0.02)
-    portal.ned.send(portal.approval([at(4, 1)]))
+    portal.engineer.send(portal.approval([at(4, 1)]))
     portal.replace(at(4, 1), "2026-11-01")
     expect portal.standings() == ["Approved", "Left over"]
-    expect portal.warnings(portal.ned) == ([one_warning], [one_warning], ["R4 C1"])
+    expect portal.warnings(portal.engineer) == ([one_warning], [one_warning], ["R4 C1"])
 
-    tab = portal.ned.open_tab("/condensers/{portal.id}/plugs")
+    tab = portal.engineer.open_tab("/condensers/{portal.id}/plugs")
     rows = css(".list-approved tbody tr")
     expect tab.texts(rows) == ["R4 C1 Nov 1, 2026 Mar 1, 2027 – – – – – –"]
     expect not tab.overflows_horizontally(css("html, .long-list, th, th *"))
@@ -480,13 +484,14 @@ test "the crew's list says that an approved tube has been replaced" with scenari
     tab.set_printing(false)
 
     portal.remove_replacement(at(4, 1))
-    expect portal.warnings(portal.ned) == ([], [], [])
+    expect portal.warnings(portal.engineer) == ([], [], [])
     expect becomes_true(15s, () => not tab.screen().contains("Replaced on"))
     expect tab.texts(rows) == ["R4 C1 Mar 1, 2027 0.600 No rate – – Already Oct 1, 2026"]
 
     portal.replace(at(4, 1), "2026-11-01")
-    portal.ned.send(Server.plugs.release(portal.id, :approved, [at(4, 1)]))
-    expect portal.warnings(portal.ned) == ([], [], []) and portal.listed("plug_now") == ["R4 C2"]
+    portal.engineer.send(Server.plugs.release(portal.id, :approved, [at(4, 1)]))
+    expect portal.warnings(portal.engineer) == ([], [], [])
+      and portal.listed("plug_now") == ["R4 C2"]
   })
 }
 
@@ -500,15 +505,15 @@ data Past { stage: Stage? = none, replaced_on: Date? = none }
 fn Portal.act(self, tube: Position, act: Act, edit past: Past) {
   match act {
     :approve => if @report().standings().get(tube) == :plug_now {
-      @ned.send(@approval([tube]))
+      @engineer.send(@approval([tube]))
       past.stage = :approved
     }
     :plug => if past.stage != :plugged {
-      @ned.send(Server.plugs.record(@id, [tube]))
+      @engineer.send(Server.plugs.record(@id, [tube]))
       past.stage = :plugged
     }
     :take_back => if past.stage.take() is some(stage) {
-      @ned.send(Server.plugs.release(@id, stage, [tube]))
+      @engineer.send(Server.plugs.release(@id, stage, [tube]))
     }
     :replace_before | :replace_after => {
       date = if act is :replace_before { "2025-04-01" } else { "2026-11-01" }
@@ -538,10 +543,10 @@ test "after any three acts, a tube is warned of just if it's replaced, and plugg
     }
 
     count: Text = "{expected.size} replaced tubes have a plug or an approval."
-    expect portal.warnings(portal.ned) == ([count], [count], expected.map(it => it.1))
+    expect portal.warnings(portal.engineer) == ([count], [count], expected.map(it => it.1))
 
     // On the screen, only the rows in view are drawn.
-    tab = portal.ned.open_tab("/condensers/{portal.id}/plugs")
+    tab = portal.engineer.open_tab("/condensers/{portal.id}/plugs")
     tab.set_printing(true)
     for stage in Stage.all {
       own = expected.filter(it => it.0 == stage)

@@ -15,9 +15,9 @@ fn attributes(tab: BrowserTab, selector: Literal, names: [Str]) -> List<Text> {
 test "every tube is listed with its standing" with scenarios, test_tabs {
   play(() => {
     portal = inspected()
-    portal.ned.send(portal.approval([at(2, 12)]))
-    portal.ned.send(Server.plugs.record(portal.id, [at(10, 1)]))
-    tab = portal.ned.open_tab("/condensers/{portal.id}/tubes")
+    portal.engineer.send(portal.approval([at(2, 12)]))
+    portal.engineer.send(Server.plugs.record(portal.id, [at(10, 1)]))
+    tab = portal.engineer.open_tab("/condensers/{portal.id}/tubes")
     expect tab.texts(css("tbody tr")) == [
       "R1 C11 Left over 0.750 0.100 0.650 Jul 3, 2027 Jan 1, 2027",
       "R2 C12 Approved 0.690 0.010 0.680 Already Jan 1, 2027",
@@ -45,7 +45,7 @@ test "every tube is listed with its standing" with scenarios, test_tabs {
 test "a tube's screen shows its figures, and draws them" with scenarios, test_tabs {
   play(() => {
     portal = inspected()
-    tab = portal.ned.open_tab("/condensers/{portal.id}")
+    tab = portal.engineer.open_tab("/condensers/{portal.id}")
     tab.click("R3 C13")
     expect figures(tab) == ["0.900 mm", "0.300 mm", "0.600 mm", "Sep 2, 2027"]
     expect tab.has_text(css(".reasoning"), "0.300 mm in 365 days.")
@@ -66,7 +66,7 @@ test "correcting a reading changes the forecast, and with one left there's no ra
     with scenarios, test_tabs {
   play(() => {
     portal = inspected()
-    tab = portal.ivy.open_tab("/condensers/{portal.id}/tubes/3/13")
+    tab = portal.inspector.open_tab("/condensers/{portal.id}/tubes/3/13")
     tab.click("Correct Jan 1, 2027")
     tab.type("Wall (mm)", "9")
     tab.click("Save")
@@ -87,7 +87,7 @@ test "a rate from a few days is marked as rough" with scenarios, test_tabs {
   play(() => {
     portal = inspected()
     portal.read([entry("2027-01-06", 8, 18, 1.09)])
-    tab = portal.ned.open_tab("/condensers/{portal.id}")
+    tab = portal.engineer.open_tab("/condensers/{portal.id}")
     expect tab.has_text(css("tr", showing: "R8 C18"), "Rough 0.730")
   })
 }
@@ -95,9 +95,9 @@ test "a rate from a few days is marked as rough" with scenarios, test_tabs {
 test "the tube sheet marks each tube where it is, by its standing" with scenarios, test_tabs {
   play(() => {
     portal = inspected()
-    portal.ned.send(portal.approval([at(2, 12)]))
-    portal.ned.send(Server.plugs.record(portal.id, [at(10, 1)]))
-    tab = portal.ned.open_tab("/condensers/{portal.id}")
+    portal.engineer.send(portal.approval([at(2, 12)]))
+    portal.engineer.send(Server.plugs.record(portal.id, [at(10, 1)]))
+    tab = portal.engineer.open_tab("/condensers/{portal.id}")
     expect tab.count(css(".tube")) == 9 and tab.count(css(".tube.is-left_over")) == 3
     expect tab.count(css(".tube.is-can_wait")) == 2
     expect attributes(tab, ".tube.is-plug_now rect", ["x", "y"]) == ["141", "41"]
@@ -112,9 +112,9 @@ test "the outlook goes up as each tube wears out, and counts a plugged one once"
     with scenarios, test_tabs {
   play(() => {
     portal = inspected()
-    portal.ned.send(portal.approval([at(2, 12)]))
-    portal.ned.send(Server.plugs.record(portal.id, [at(10, 1)]))
-    tab = portal.ned.open_tab("/condensers/{portal.id}")
+    portal.engineer.send(portal.approval([at(2, 12)]))
+    portal.engineer.send(Server.plugs.record(portal.id, [at(10, 1)]))
+    tab = portal.engineer.open_tab("/condensers/{portal.id}")
 
     // It starts at 3, and goes up after 33, 124, 185 and 307 days. The 488 units across span 459
     // days, and the 268 up span 8 plugs.
@@ -130,9 +130,11 @@ test "the plan and the overview say what to plug, and what the limit leaves over
   play(() => {
     portal = inspected()
     portal.set_terms(Terms { ..usual_terms(), plug_limit: 7 })
-    portal.ned.send(portal.approval([at(2, 12)]))
-    portal.ned.send(Server.plugs.record(portal.id, [at(10, 1), at(10, 2), at(10, 3), at(8, 18)]))
-    tab = portal.ned.open_tab("/condensers/{portal.id}")
+    portal.engineer.send(portal.approval([at(2, 12)]))
+    portal.engineer.send(Server.plugs.record(portal.id, [
+      at(10, 1), at(10, 2), at(10, 3), at(8, 18),
+    ]))
+    tab = portal.engineer.open_tab("/condensers/{portal.id}")
     expect tab.texts(css(".advice h2, .advice p")) == [
       "Plug 2 more tubes now. That leaves 2 at risk, over the limit.",
       "To cover them all, raise the limit to 9, or shut down before Jul 3, 2027, when the first left-over tube becomes too thin.",
@@ -157,7 +159,7 @@ test "an earlier shutdown isn't suggested for a tube that's too thin by now"
   play(() => {
     portal = inspected()
     portal.set_terms(Terms { ..usual_terms(), plug_limit: 0 })
-    tab = portal.ned.open_tab("/condensers/{portal.id}")
+    tab = portal.engineer.open_tab("/condensers/{portal.id}")
     expect tab.is_visible("The limit is reached, with 5 tubes still at risk.")
     expect tab.has_text(
       css(".advice"),
@@ -184,8 +186,8 @@ test "the bar shows each share of the plugs that are wanted, and where the limit
     with scenarios, test_tabs {
   play(() => {
     portal = inspected()
-    portal.ned.send(portal.approval([at(2, 12)]))
-    tab = portal.ned.open_tab("/condensers/{portal.id}")
+    portal.engineer.send(portal.approval([at(2, 12)]))
+    tab = portal.engineer.open_tab("/condensers/{portal.id}")
     for (part, share) in [
       (".is-approved", "20%"), (".is-plug_now", "40%"), (".is-left_over", "40%"), ("b", "60%"),
     ] {
@@ -199,16 +201,16 @@ test "the advice follows a condenser from no readings until all at risk are plug
   play(() => {
     portal = set_up()
     portal.set_terms(usual_terms())
-    tab = portal.ned.open_tab("/condensers/{portal.id}")
+    tab = portal.engineer.open_tab("/condensers/{portal.id}")
     expect tab.is_visible("There are no readings yet.")
 
     // The screen follows other people's changes by itself.
     portal.read([entry("2027-01-01", 1, 1, 0.5)])
     expect becomes_true(15s, () => tab.is_visible("Approve 1 tube"))
-    portal.ned.send(portal.approval([at(1, 1)]))
+    portal.engineer.send(portal.approval([at(1, 1)]))
     tab.reload()
     expect tab.is_visible("Plug the 1 tube approved. No more are known to be at risk.")
-    portal.ned.send(Server.plugs.finish(portal.id, [at(1, 1)]))
+    portal.engineer.send(Server.plugs.finish(portal.id, [at(1, 1)]))
     tab.reload()
     expect tab.is_visible("No tube in service is known to be at risk.")
   })

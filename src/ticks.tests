@@ -24,13 +24,13 @@ fn four_too_thin() -> Portal {
 }
 
 fn Portal.correct(self, position: Position, was: Wall, wall: Wall) {
-  _ = @ivy.send(Server.readings.correct(@id, position, day("2026-10-01"), Edit.of(was, wall)))
+  _ = @inspector.send(Server.readings.correct(@id, position, day("2026-10-01"), Edit.of(was, wall)))
 }
 
 // Ned ticks R1 C1, and clicks where its button was, 300 ms after `change` has taken it off the
 // list. His pointer is either on its way, or resting on the button already.
 fn click_after(portal: Portal, change: fn()) -> BrowserTab {
-  tab = portal.ned.open_tab("/condensers/{portal.id}")
+  tab = portal.engineer.open_tab("/condensers/{portal.id}")
   tab.click("Select R1 C1")
   is_resting = each(false, true)
   if is_resting { tab.hover("Approve 1 ticked") }
@@ -76,7 +76,7 @@ test "a double click on the ticked tubes' button doesn't go on to approve the re
     with scenarios, test_tabs {
   play(() => {
     portal = four_too_thin()
-    tab = portal.ned.open_tab("/condensers/{portal.id}")
+    tab = portal.engineer.open_tab("/condensers/{portal.id}")
     tab.click("Select R1 C1")
     if each(true, false) {
       tab.double_click("Approve 1 ticked")
@@ -98,7 +98,7 @@ test "an approval that's slow to be answered isn't taken for someone else's chan
     with scenarios, test_tabs {
   play(() => {
     portal = four_too_thin()
-    tab = portal.ned.open_tab("/condensers/{portal.id}")
+    tab = portal.engineer.open_tab("/condensers/{portal.id}")
     tab.click("Select R1 C1")
     tab.set_network(each(:lost_reply(1), :late_request(5s)))
     tab.click("Approve 1 ticked")
@@ -114,7 +114,7 @@ test "unticking a tube, or changing the terms oneself, stops no approval"
     with scenarios, test_tabs {
   play(() => {
     portal = four_too_thin()
-    tab = portal.ned.open_tab("/condensers/{portal.id}")
+    tab = portal.engineer.open_tab("/condensers/{portal.id}")
     tab.click("Select R1 C1")
     wait(1s)
     tab.click("Select R1 C1")
@@ -166,8 +166,8 @@ fn meddle(portal: Portal, start: Start, meddling: Meddling) {
   match meddling {
     :thicken => portal.correct(tube, wall, 1.1)
     :thin => portal.correct(tube, wall, 0.3)
-    :approve => portal.ned.send(portal.approval([tube]))
-    :plug => portal.ned.send(Server.plugs.record(portal.id, [tube]))
+    :approve => portal.engineer.send(portal.approval([tube]))
+    :plug => portal.engineer.send(Server.plugs.record(portal.id, [tube]))
     :replace => portal.replace(tube, "2026-11-01")
     :read_another => portal.read([entry("2026-10-01", 9, 9, 0.4)])
     :raise_limit => portal.set_terms(Terms { ..until("2028-10-01"), plug_limit: 9 })
@@ -192,7 +192,7 @@ test "after someone else's change, no Approve button works until the page has sa
   meddling = Meddling.all[each(0..Meddling.all.size)]
   play(() => {
     portal = starting_on(start)
-    tab = portal.ned.open_tab("/condensers/{portal.id}")
+    tab = portal.engineer.open_tab("/condensers/{portal.id}")
     if is_ticked { tab.click("Select R1 C1") }
     meddle(portal, start, meddling)
     wait(3s)

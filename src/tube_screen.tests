@@ -15,7 +15,7 @@ fn with_readings(readings: [(Str, Wall)]) -> Portal {
   portal
 }
 
-fn Portal.open_tube(self) -> BrowserTab { @ned.open_tab("/condensers/{@id}/tubes/1/2") }
+fn Portal.open_tube(self) -> BrowserTab { @engineer.open_tab("/condensers/{@id}/tubes/1/2") }
 
 fn projected_line(tab: BrowserTab) -> List<Text> {
   ["x1", "y1", "x2", "y2"].map(name => tab.attribute(css(".projected"), name) else "")
@@ -123,7 +123,7 @@ test "once the shutdown has passed, the chart projects to today" with scenarios,
 test "the download says that a rate is rough" with scenarios, test_tabs {
   play(() => {
     portal = with_readings([("2026-12-31", 0.701), ("2027-01-01", 0.701)])
-    tab = portal.ned.open_tab("/condensers/{portal.id}/tubes")
+    tab = portal.engineer.open_tab("/condensers/{portal.id}/tubes")
     tab.click("Download")
     expect tab.downloads()[0].text().lines()[1]
       == "1,2,Read again,2,2027-01-01,0.701,0.000,0.701,,Rough"
@@ -135,9 +135,9 @@ test "each download is as cautious as the screen that it came from" with scenari
   play(() => {
     portal = with_readings([(each("2026-12-03", "2026-12-02"), 0.8), ("2027-01-01", 0.6)])
     portal.set_terms(Terms { ..usual_terms(), shutdown: day("2027-03-01") })
-    portal.ned.send(portal.approval([at(1, 2)]))
+    portal.engineer.send(portal.approval([at(1, 2)]))
     wait(each(0h, 24h))
-    tab = portal.ned.open_tab("/condensers/{portal.id}/{each("tubes", "plugs")}")
+    tab = portal.engineer.open_tab("/condensers/{portal.id}/{each("tubes", "plugs")}")
     tab.click("Download")
     [header, line] = tab.downloads()[0].text().lines() else panic("it has one tube")
     expect line.contains("Rough") == tab.is_visible("Rough")
