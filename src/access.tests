@@ -6,7 +6,7 @@ import server/two_worlds
 import ../share/terms { Terms }
 import ../share/wear { day }
 import ./account { joined, signed_in }
-import ./helpers { Portal, at, entry, inspected, set_up, unit_1, usual_terms }
+import ./helpers { Portal, at, bare_portal, entry, inspected, unit_1, usual_terms }
 import ./main { play }
 import ./people { invited }
 import ./stations
@@ -46,7 +46,7 @@ test "another station can't tell what a condenser's readings, terms or plugs are
   set_time_limit(5m)
   two_worlds.run(play, worlds => {
     portal = inspected()
-    sue = portal.outsider()
+    sue = portal.add_southport().engineer
     _ = worlds.secretly(owner: portal.engineer, outsiders: [sue, anonymous()], () => {
       portal.read([entry("2027-02-01", 9, 9, 0.3)])
       portal.replace(at(9, 9), "2027-01-15")
@@ -65,18 +65,17 @@ test "another station can't tell what a condenser's readings, terms or plugs are
   })
 }
 
-// Sue has a condenser of her own here, so a count or a list that strays past it would show.
+// Sue's own condenser has records here, so a count or a list that strays past it would show.
 test "nothing at another station changes what an engineer is told about their own" with scenarios {
   set_time_limit(5m)
   two_worlds.run(play, worlds => {
-    north = set_up()
-    south = north.neighbor()
+    north = bare_portal()
+    south = north.add_southport()
     south.read([entry("2027-01-01", 1, 1, 0.5)])
     south.replace(at(1, 1), "2026-06-01")
     south.set_terms(usual_terms())
     _ = worlds.secretly(owner: north.engineer, outsiders: [copy south.engineer], () => {
-      spare = Design { ..unit_1, name: "Spare" }
-      _ = north.inspector.send(Server.condensers.add(north.station_id, spare))
+      _ = north.add_condenser(Design { ..unit_1, name: "Spare" })
       north.read([entry("2026-01-01", 1, 1, 0.9), entry("2027-01-01", 1, 2, 0.3)])
       north.replace(at(1, 1), "2027-02-01")
       north.set_probe_error(0.02)
@@ -131,7 +130,7 @@ fn set_up_users(name: Str) -> Customer {
     (invited("clerk-{name}", :inspector), invited("left-{name}", :engineer, station_id))
   portal = Portal { inspector: admin, engineer, station_id, id }
   portal.read([entry("2027-01-01", 1, 1, 0.5), entry("2027-01-01", 1, 2, 0.5)])
-  _ = admin.send(Server.readings.add_sheet(id, "row,column,wall,date\n2,2,1,2027-01-01", none))
+  portal.import_sheet("row,column,wall,date\n2,2,1,2027-01-01")
   mistake = entry("2027-01-01", 2, 2, 0.9)
   _ = admin.send(Server.readings.correct(id, at(2, 2), mistake.date, Edit.of(1.0, mistake.wall)))
   admin.send(Server.readings.remove(id, Seen.of([mistake])))

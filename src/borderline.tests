@@ -2,17 +2,14 @@
 import tasks
 import test_tabs { css }
 import server/scenarios { wait }
-import ../share/condenser { Design }
 import ../share/report { Report, Standing }
-import ./condensers
-import ./helpers { Portal, at, entry, new_portal, sample_sheet, until }
+import ./helpers { Portal, at, bare_portal, entry, portal_with_terms, square, until }
 import ./main { play }
 import ./plugs
-import ./readings
 
 // Less their margins, they're projected at 0.700, 0.699, 0.678 and 0.455 mm.
 fn four_tubes() -> Portal {
-  portal = new_portal()
+  portal = portal_with_terms(square)
   portal.set_probe_error(0.02)
   portal.read([
     entry("2024-10-01", 4, 1, 0.761),
@@ -88,14 +85,7 @@ fn counts(report: Report) -> List<Int> {
 test "an error of 0.020 mm makes 7 of the sample's tubes borderline, and moves no other"
     with scenarios {
   play(() => {
-    base = new_portal()
-    design = Design { name: "Unit 2", rows: 36, columns: 60, new_wall: 1.245 }
-    portal = Portal {
-      ..base,
-      id: base.inspector.send(Server.condensers.add(base.station_id, design)),
-    }
-
-    _ = portal.inspector.send(Server.readings.add_sheet(portal.id, sample_sheet, none))
+    portal = bare_portal().add_sample_condenser()
     portal.set_terms(until("2028-10-01"))
     exact = portal.report()
     portal.set_probe_error(0.02)
@@ -197,7 +187,7 @@ test "only its engineer approves a borderline tube, and only before the shutdown
     portal.set_terms(until("2027-03-01"))
     approval = portal.approval([at(4, 4)])
     expect portal.inspector.send(approval) fails e and e.kind is :forbidden
-    expect portal.outsider().send(approval) fails e and e.kind is :not_found
+    expect portal.add_southport().engineer.send(approval) fails e and e.kind is :not_found
     theirs = portal.inspector.open_tab("/condensers/{portal.id}")
     expect theirs.is_visible("Borderline (4)") and not theirs.is_visible("Select R4 C4")
     theirs.close()

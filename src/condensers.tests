@@ -1,13 +1,13 @@
 import test_tabs { css }
 import server/scenarios
-import ./helpers { set_up, unit_1, usual_terms }
+import ./helpers { bare_portal, unit_1, usual_terms }
 import ./main { play }
 import ./stations
 
 test "an inspector adds a condenser and corrects it, and its engineer sees it"
     with scenarios, test_tabs {
   play(() => {
-    portal = set_up()
+    portal = bare_portal()
     tab = portal.inspector.open_tab("/")
     tab.click("Add a condenser to Northfleet")
     tab.type("Name", "Unit 2")
@@ -34,8 +34,8 @@ test "an inspector adds a condenser and corrects it, and its engineer sees it"
 
 test "a station can't add or edit a condenser, or see another station's" with scenarios {
   play(() => {
-    portal = set_up()
-    (ned, sue) = (copy portal.engineer, portal.outsider())
+    portal = bare_portal()
+    (ned, sue) = (copy portal.engineer, portal.add_southport().engineer)
     editing = Server.condensers.update(portal.id, Edit.of(unit_1, Design { ..unit_1, rows: 11 }))
     expect ned.send(editing) fails e and e.kind is :forbidden
     expect ned.send(Server.condensers.add(portal.station_id, unit_1)) fails e
@@ -47,8 +47,8 @@ test "a station can't add or edit a condenser, or see another station's" with sc
 
 test "a condenser's name is only taken at its own station" with scenarios {
   play(() => {
-    portal = set_up()
-    expect portal.inspector.send(Server.condensers.add(portal.station_id, unit_1)) fails e
+    portal = bare_portal()
+    expect portal.add_condenser(unit_1) fails e
       and e.message == "This station already has a condenser with that name."
     southport = portal.inspector.send(Server.stations.add("Southport"))
     _ = portal.inspector.send(Server.condensers.add(southport, unit_1))
@@ -58,15 +58,11 @@ test "a condenser's name is only taken at its own station" with scenarios {
 test "the firm can remove a condenser, but only while it has nothing on record"
     with scenarios, test_tabs {
   play(() => {
-    portal = set_up()
+    portal = bare_portal()
     expect portal.engineer.send(Server.condensers.remove(portal.id)) fails e
       and e.kind is :forbidden
-    spare = portal.inspector.send(Server.condensers.add(portal.station_id, Design {
-      ..unit_1,
-      name: "Spare",
-    }))
-
-    tab = portal.inspector.open_tab("/condensers/{spare}")
+    spare = portal.add_condenser(Design { ..unit_1, name: "Spare" })
+    tab = portal.inspector.open_tab("/condensers/{spare.id}")
     tab.click("Edit condenser")
     tab.click("remove it")
     expect tab.texts(css(".card h3")) == ["Unit 1"]
@@ -79,7 +75,7 @@ test "the firm can remove a condenser, but only while it has nothing on record"
 
 test "a condenser can't be changed so that its station's terms no longer fit" with scenarios {
   play(() => {
-    portal = set_up()
+    portal = bare_portal()
     portal.set_terms(Terms { ..usual_terms(), plug_limit: 20 })
     for (design, reason) in [
       (

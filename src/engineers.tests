@@ -2,7 +2,7 @@ import test_tabs { css }
 import server/scenarios { TestClient, anonymous }
 import server/two_worlds
 import ./account { signed_in }
-import ./helpers { set_up }
+import ./helpers { bare_portal }
 import ./main { play }
 import ./people { accept, id_of, invited, send_invitation }
 
@@ -13,8 +13,8 @@ fn addresses(asker: TestClient) -> List<Text> {
 test "a station sees a look-alike among its engineers, until they're moved away"
     with scenarios, test_tabs {
   play(() => {
-    north = set_up()
-    south = north.neighbor()
+    north = bare_portal()
+    south = north.add_southport()
     accept(send_invitation(north.inspector, "ivy2", "ned", north.station_id))
     tab = north.engineer.open_tab("/")
     tab.click("Engineers")
@@ -35,7 +35,7 @@ test "a station sees a look-alike among its engineers, until they're moved away"
 test "each engineer is shown as invited, active or disabled, until they're no longer one"
     with scenarios, test_tabs {
   play(() => {
-    (portal, admin) = (set_up(), signed_in("admin"))
+    (portal, admin) = (bare_portal(), signed_in("admin"))
     for name in ["al", "bo", "cy", "di", "ed"] {
       code = send_invitation(portal.inspector, name, name, portal.station_id)
       if name is "bo" | "di" { accept(code) }
@@ -56,7 +56,7 @@ test "each engineer is shown as invited, active or disabled, until they're no lo
 
 test "people who have no station aren't each other's colleagues" with scenarios, test_tabs {
   play(() => {
-    (portal, (al, _), _) = (set_up(), invited("al"), invited("bo"))
+    (portal, (al, _), _) = (bare_portal(), invited("al"), invited("bo"))
     expect addresses(al).is_empty() and addresses(portal.inspector).is_empty()
     expect al.open_tab("/engineers").is_visible("You don't belong to a station.")
   })
@@ -65,11 +65,11 @@ test "people who have no station aren't each other's colleagues" with scenarios,
 test "an engineer can't tell who another station's engineers are" with scenarios {
   set_time_limit(5m)
   two_worlds.run(play, worlds => {
-    north = set_up()
+    north = bare_portal()
 
     // Al has no password, or the test would have Sue sign in with it.
     _ = send_invitation(north.inspector, "al", "Al", north.station_id)
-    (sue, al_id) = (north.outsider(), id_of(north.inspector, "al"))
+    (sue, al_id) = (north.add_southport().engineer, id_of(north.inspector, "al"))
     _ = worlds.secretly(owner: north.engineer, outsiders: [sue, anonymous()], () => {
       north.inspector.send(Server.people.set_disabled(al_id, true))
       north.inspector.post_call(

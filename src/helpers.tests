@@ -14,37 +14,11 @@ import ./condensers
 import ./planning
 import ./replacements
 import ./reports
-import ./plugs
+
+// ## Plain values
 
 pub const unit_1 = Design { name: "Unit 1", rows: 10, columns: 20, new_wall: 1.2 }
-
-// One condenser, whose id is `id`, with an inspector and an engineer of its station.
-pub data Portal { inspector: TestClient, engineer: TestClient, station_id: Text, id: Text }
-
-// Ivy is the inspector, and Ned is the engineer at Northfleet.
-pub fn set_up() -> Portal {
-  inspector = invited("ivy", :inspector).0
-  station_id = inspector.send(Server.stations.add("Northfleet"))
-  id = inspector.send(Server.condensers.add(station_id, unit_1))
-  Portal { inspector, engineer: invited("ned", :engineer, station_id).0, station_id, id }
-}
-
-// Adds the station Southport, and returns its engineer, Sue.
-pub fn Portal.outsider(self) -> TestClient {
-  invited("sue", :engineer, @inspector.send(Server.stations.add("Southport"))).0
-}
-
-// Adds Southport, with Sue as its engineer and a Unit 1 of its own.
-pub fn Portal.neighbor(self) -> Portal {
-  station_id = @inspector.send(Server.stations.add("Southport"))
-  id = @inspector.send(Server.condensers.add(station_id, unit_1))
-  Portal {
-    inspector: @inspector,
-    engineer: invited("sue", :engineer, station_id).0,
-    station_id,
-    id,
-  }
-}
+pub const square = Design { name: "Unit 1", rows: 10, columns: 10, new_wall: 1.245 }
 
 pub fn at(row: Line, column: Line) -> Position { Position { row, column } }
 
@@ -52,38 +26,12 @@ pub fn entry(date: Str, row: Line, column: Line, wall: Wall) -> Entry {
   Entry { date: day(date), row, column, wall }
 }
 
-// Has the inspector enter these readings.
-pub fn Portal.read(self, entries: [Entry]) {
-  for it in entries { @inspector.send(Server.readings.add(@id, it)) }
+pub fn until(shutdown: Str) -> Terms {
+  Terms { shutdown: day(shutdown), minimum: 0.7, plug_limit: 5 }
 }
 
 pub fn usual_terms() -> Terms {
   Terms { shutdown: day("2028-01-01"), minimum: 0.7, plug_limit: 3 }
-}
-
-// Has the engineer set these terms.
-pub fn Portal.set_terms(self, terms: Terms) {
-  saved = @engineer.send(Server.condensers.heading(@id)).terms
-  _ = @engineer.send(Server.planning.set_terms(@id, Edit.of(saved, some(terms))))
-}
-
-// Has the inspector set this error.
-pub fn Portal.set_probe_error(self, probe_error: ProbeError) {
-  saved = @inspector.send(Server.condensers.heading(@id)).probe_error
-  _ = @inspector.send(Server.condensers.set_probe_error(@id, Edit.of(saved, probe_error)))
-}
-
-// Has the inspector record that the tube was replaced on that day, or change its day to that.
-pub fn Portal.replace(self, position: Position, date: Str) {
-  saved = @inspector.send(Server.reports.tube(@id, position.row, position.column)).replaced_on
-  _ = @inspector.send(Server.replacements.set(@id, position, Edit.of(saved, some(day(date)))))
-}
-
-pub fn Portal.remove_replacement(self, position: Position) {
-  saved = @inspector.send(Server.reports.tube(@id, position.row, position.column)).replaced_on
-  @inspector.send(
-    Server.replacements.remove(@id, position, Seen.of(saved else panic("it has none")))
-  )
 }
 
 // Eight tubes, one in each row, with what the usual terms make of them, worked out by hand.
@@ -114,40 +62,111 @@ pub fn usual_readings() -> List<Entry> {
   ]
 }
 
+// ## Where a scene starts
+
+// One condenser, whose id is `id`, with an inspector and an engineer of its station.
+pub data Portal { inspector: TestClient, engineer: TestClient, station_id: Text, id: Text }
+
+// A condenser at Northfleet, with nothing on record. Ivy is the inspector, and Ned the engineer.
+pub fn bare_portal(design: Design = unit_1) -> Portal {
+  add_station(invited("ivy", :inspector).0, "Northfleet", "ned", design)
+}
+
+// It has a shutdown on 2028-10-01, a minimum of 0.7 mm and a limit of 5, and no readings.
+pub fn portal_with_terms(design: Design) -> Portal {
+  portal = bare_portal(design)
+  portal.set_terms(until("2028-10-01"))
+  portal
+}
+
 // Unit 1 with the usual readings and terms.
 pub fn inspected() -> Portal {
-  portal = set_up()
+  portal = bare_portal()
   portal.read(usual_readings())
   portal.set_terms(usual_terms())
   portal
 }
 
-pub fn until(shutdown: Str) -> Terms {
-  Terms { shutdown: day(shutdown), minimum: 0.7, plug_limit: 5 }
+// A second station, with a bare Unit 1 of its own. Sue is its engineer.
+pub fn Portal.add_southport(self) -> Portal { add_station(@inspector, "Southport", "sue", unit_1) }
+
+fn add_station(inspector: TestClient, name: Str, engineer_name: Str, design: Design) -> Portal {
+  station_id = inspector.send(Server.stations.add(name))
+  id = inspector.send(Server.condensers.add(station_id, design))
+  Portal { inspector, engineer: invited(engineer_name, :engineer, station_id).0, station_id, id }
 }
 
-// Unit 1 with no readings, a 1.245 mm wall, and a shutdown on 2028-10-01.
-pub fn new_portal() -> Portal {
-  portal = set_up()
-  design = Edit.of(unit_1, Design { ..unit_1, new_wall: 1.245 })
-  _ = portal.inspector.send(Server.condensers.update(portal.id, design))
-  portal.set_terms(until("2028-10-01"))
+// Another condenser at the same station.
+pub fn Portal.add_condenser(self, design: Design) -> Portal {
+  Portal { ..self, id: @inspector.send(Server.condensers.add(@station_id, design)) }
+}
+
+const sample_sheet: Str = embed "../sample/readings.csv"
+
+// Another condenser with the sample readings and no terms, for trying things at a realistic size.
+pub fn Portal.add_sample_condenser(self) -> Portal {
+  portal = @add_condenser(Design { name: "Unit 2", rows: 36, columns: 60, new_wall: 1.245 })
+  portal.import_sheet(sample_sheet)
   portal
 }
 
-pub const square = Design { ..unit_1, rows: 10, columns: 10, new_wall: 1.245 }
-
-// It has no readings, a minimum of 0.7 mm, a shutdown on 2028-10-01 and a limit of 5.
-pub fn square_portal() -> Portal {
-  portal = new_portal()
-  portal.set_design(square)
-  portal
-}
+// ## What the inspector does
 
 pub fn Portal.set_design(self, design: Design) {
   saved = @inspector.send(Server.condensers.heading(@id)).design
   _ = @inspector.send(Server.condensers.update(@id, Edit.of(saved, design)))
 }
+
+pub fn Portal.set_probe_error(self, probe_error: ProbeError) {
+  saved = @inspector.send(Server.condensers.heading(@id)).probe_error
+  _ = @inspector.send(Server.condensers.set_probe_error(@id, Edit.of(saved, probe_error)))
+}
+
+// Enters these readings.
+pub fn Portal.read(self, entries: [Entry]) {
+  for it in entries { @inspector.send(Server.readings.add(@id, it)) }
+}
+
+// `date` is the form's, for the lines that have none.
+pub fn Portal.import_sheet(self, text: Str, date: Str? = none) {
+  _ = @inspector.send(Server.readings.add_sheet(@id, text, date.map(day)))
+}
+
+// Records that the tube was replaced on that day, or changes its day to that.
+pub fn Portal.replace(self, position: Position, date: Str) {
+  saved = @inspector.send(Server.reports.tube(@id, position.row, position.column)).replaced_on
+  _ = @inspector.send(Server.replacements.set(@id, position, Edit.of(saved, some(day(date)))))
+}
+
+pub fn Portal.remove_replacement(self, position: Position) {
+  saved = @inspector.send(Server.reports.tube(@id, position.row, position.column)).replaced_on
+    else panic("it has none")
+  @inspector.send(Server.replacements.remove(@id, position, Seen.of(saved)))
+}
+
+// ## What the engineer does
+
+pub fn Portal.set_terms(self, terms: Terms) {
+  saved = @engineer.send(Server.condensers.heading(@id)).terms
+  _ = @engineer.send(Server.planning.set_terms(@id, Edit.of(saved, some(terms))))
+}
+
+// The call that approves these tubes from the list as it is now.
+pub fn Portal.approval(self, positions: List<Position>) -> ExportCall<()> {
+  shortlist = @report().shortlist else panic("it has no terms")
+  Server.planning.approve(@id, Seen.of(shortlist.fingerprint()), positions)
+}
+
+// ## What the server says
+
+pub fn Portal.report(self) -> Report { @engineer.send(Server.reports.latest(@id)) }
+
+// The tubes that are at this stage.
+pub fn Portal.plugs(self, stage: Stage) -> List<Position> {
+  @report().plugs.filter(it => it.1.stage == stage).map(it => it.0)
+}
+
+// ## Through the page
 
 // By row and then column.
 pub fn Portal.standings(self) -> List<Text> {
@@ -162,36 +181,4 @@ pub fn Portal.rows(self) -> List<Text> {
 // The links on one of the plan's lists.
 pub fn Portal.listed(self, standing: Literal) -> List<Text> {
   @engineer.open_tab("/condensers/{@id}").texts(css(".list-{standing} a"))
-}
-
-pub fn Portal.report(self) -> Report { @engineer.send(Server.reports.latest(@id)) }
-
-// The call that approves these tubes from the list as it is now.
-pub fn Portal.approval(self, positions: List<Position>) -> ExportCall<()> {
-  shortlist = @report().shortlist else panic("it has no terms")
-  Server.planning.approve(@id, Seen.of(shortlist.fingerprint()), positions)
-}
-
-// The tubes that are at this stage.
-pub fn Portal.plugs(self, stage: Stage) -> List<Position> {
-  @report().plugs.filter(it => it.1.stage == stage).map(it => it.0)
-}
-
-pub const sample_sheet: Str = embed "../sample/readings.csv"
-
-// A condenser with the sample readings and some older plugs, for trying things at a realistic size.
-pub fn with_sample() -> Portal {
-  base = inspected()
-  design = Design { name: "Unit 2 main condenser", rows: 36, columns: 60, new_wall: 1.245 }
-  portal = Portal {
-    ..base,
-    id: base.inspector.send(Server.condensers.add(base.station_id, design)),
-  }
-
-  _ = portal.inspector.send(Server.readings.add_sheet(portal.id, sample_sheet, none))
-  portal.set_terms(Terms { shutdown: day("2028-10-10"), minimum: 0.7, plug_limit: 18 })
-  portal.engineer.send(Server.plugs.record(portal.id, [
-    at(1, 8), at(1, 9), at(2, 33), at(14, 51), at(30, 7), at(31, 7),
-  ]))
-  portal
 }

@@ -3,7 +3,7 @@ import test_tabs { css }
 import server/scenarios { becomes_true }
 import ../share/terms { Terms }
 import ./account { signed_in }
-import ./helpers { Portal, at, entry, set_up, usual_terms }
+import ./helpers { Portal, at, bare_portal, entry, usual_terms }
 import ./main { play }
 import ./people { accept, id_of, send_invitation }
 import ./plugs
@@ -14,7 +14,7 @@ import ./stations
 test "the history says who made each change, and leaves out what changed nothing"
     with scenarios, test_tabs {
   play(() => {
-    portal = set_up()
+    portal = bare_portal()
     (ivy, ned, id) = (copy portal.inspector, copy portal.engineer, copy portal.id)
     first = entry("2027-01-01", 1, 2, 0.9)
     portal.read([first, first])
@@ -48,7 +48,7 @@ test "the history says who made each change, and leaves out what changed nothing
 
 test "an open history follows other people's changes" with scenarios, test_tabs {
   play(() => {
-    portal = set_up()
+    portal = bare_portal()
     tab = portal.engineer.open_tab("/condensers/{portal.id}/history")
     portal.read([entry("2027-01-01", 1, 1, 1.0)])
     expect becomes_true(15s, () => tab.count(css(".history li")) == 1)
@@ -57,7 +57,7 @@ test "an open history follows other people's changes" with scenarios, test_tabs 
 
 test "the second page starts where the first one ends" with scenarios, test_tabs {
   play(() => {
-    portal = set_up()
+    portal = bare_portal()
     for n in 0..31 {
       portal.read([entry("2027-01-01", n % 10 + 1, n / 10 + 1, 1.0)])
     }
@@ -72,7 +72,7 @@ test "the second page starts where the first one ends" with scenarios, test_tabs
 
 test "a reading that's named twice isn't recorded as two removals" with scenarios {
   play(() => {
-    (portal, first) = (set_up(), entry("2027-01-01", 1, 2, 0.9))
+    (portal, first) = (bare_portal(), entry("2027-01-01", 1, 2, 0.9))
     portal.read([first])
     expect portal.inspector.send(Server.readings.remove(portal.id, Seen.of([first, first]))) fails e
       and e.code == "changed_elsewhere"
@@ -84,7 +84,7 @@ test "a reading that's named twice isn't recorded as two removals" with scenario
 // An entry saves an account's id, and the rest is looked up when it's shown.
 test "the firm can't change the name or the address on an entry, or take them off" with scenarios {
   play(() => {
-    portal = set_up()
+    portal = bare_portal()
     portal.set_terms(usual_terms())
     ned = portal.inspector.send(Server.people.list()).first_where(it => it.name == "ned") else never
     renaming = Server.people.invite("Someone else", ned.email, :engineer, portal.station_id)
@@ -99,8 +99,8 @@ test "the firm can't change the name or the address on an entry, or take them of
 test "a station can tell its engineer from a look-alike, even one who has been moved away"
     with scenarios, test_tabs {
   play(() => {
-    north = set_up()
-    south = north.neighbor()
+    north = bare_portal()
+    south = north.add_southport()
     accept(send_invitation(north.inspector, "ivy2", "ned", north.station_id))
     Portal { ..north, engineer: signed_in("ivy2") }.set_terms(usual_terms())
     tab = north.engineer.open_tab("/condensers/{north.id}/history")
@@ -124,7 +124,7 @@ test "each entry shows its account's address, though all share a name, whatever 
 ) with scenarios, test_tabs {
   set_time_limit(2m)
   play(() => {
-    (north, admin) = (set_up(), signed_in("admin"))
+    (north, admin) = (bare_portal(), signed_in("admin"))
     south_id = admin.send(Server.stations.add("Southport"))
     north.set_terms(usual_terms())
     var expected: List<Text> = ["ned (ned@example.com)"]

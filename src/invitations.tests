@@ -2,7 +2,7 @@
 import tasks
 import server/scenarios { TestClient, anonymous, kill, start, wait }
 import ./account { signed_in }
-import ./helpers { set_up }
+import ./helpers { bare_portal }
 import ./main { play }
 import ./people { accept, id_of, invited, send_invitation }
 import ./roles { Role }
@@ -11,7 +11,7 @@ import ./reset
 
 test "an unused invitation goes when its last sender is disabled or demoted" with scenarios {
   play(() => {
-    (portal, admin) = (set_up(), signed_in("admin"))
+    (portal, admin) = (bare_portal(), signed_in("admin"))
     codes = ["a", "b", "c"].map(it => send_invitation(portal.inspector, it, it, portal.station_id))
     accept(codes[0])
     newer_code = send_invitation(admin, "c", "c", portal.station_id)

@@ -4,7 +4,7 @@ import server/scenarios { TestClient, wait }
 import ../share/condenser { Design, Wall }
 import ../share/terms { Terms }
 import ./condensers
-import ./helpers { Portal, entry, square, square_portal, until }
+import ./helpers { Portal, bare_portal, entry, portal_with_terms, square, until }
 import ./main { play }
 import ./readings
 
@@ -30,7 +30,7 @@ test "a point or a comma is the decimal mark, in German, Spanish, Portuguese or 
   set_time_limit(2m)
   (language, mark) = (each("de-DE", "es-ES", "pt-BR", "en-US"), each(".", ","))
   play(() => {
-    portal = square_portal()
+    portal = portal_with_terms(square)
     tab = open_in(language, portal.inspector, "firm", "/condensers/{portal.id}/readings")
     enter(tab, 1, "1{mark}235")
     expect portal.walls() == [1.235]
@@ -139,8 +139,7 @@ test "each field saves the millimeters that were typed if they're within its lim
   set_time_limit(2m)
   (language, place) = (each("de-DE", "en-US", "ar-EG"), Place.all[each(0..Place.all.size)])
   play(() => {
-    portal = square_portal()
-    portal.set_design(Design { ..square, columns: 20, new_wall: 10 })
+    portal = bare_portal(Design { ..square, columns: 20, new_wall: 10 })
     portal.set_terms(Terms { ..until("2028-10-01"), minimum: 0.1 })
     portal.read([entry("2027-01-01", 1, 1, 1.1)])
     screen = if place is :reading { "readings" } else { "tubes/1/1" }

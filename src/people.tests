@@ -1,7 +1,7 @@
 import test_tabs { css, open_tab }
 import server/scenarios { TestClient, anonymous, checkpoint }
 import ./account { mailed_code, signed_in }
-import ./helpers { set_up }
+import ./helpers { bare_portal }
 import ./main { play }
 import ./people
 import ./reset
@@ -83,8 +83,8 @@ test "an admin can disable another, even the first, but not themselves" with sce
 test "an inspector invites an engineer to one station, and moves them to another"
     with scenarios, test_tabs {
   play(() => {
-    portal = set_up()
-    _ = portal.outsider()
+    portal = bare_portal()
+    _ = portal.add_southport()
     (office, since) = (portal.inspector.open_tab("/people"), checkpoint())
     office.click("Invite someone")
     office.type("Their name", "Al")
@@ -106,7 +106,7 @@ test "an inspector invites an engineer to one station, and moves them to another
 test "an engineer can't move themselves, and loses their station on joining the firm"
     with scenarios {
   play(() => {
-    (portal, admin) = (set_up(), signed_in("admin"))
+    (portal, admin) = (bare_portal(), signed_in("admin"))
     ned_id = id_of(admin, "ned")
     moving = Server.people.set_station(ned_id, portal.station_id)
     expect portal.engineer.send(moving) fails e and e.kind is :forbidden

@@ -4,7 +4,7 @@ import test_tabs { BrowserTab, css }
 import server/scenarios
 import ../share/condenser { Wall }
 import ../share/terms { Terms }
-import ./helpers { Portal, at, entry, inspected, set_up, usual_terms }
+import ./helpers { Portal, at, bare_portal, entry, inspected, usual_terms }
 import ./main { play }
 import ./plugs
 
@@ -113,7 +113,7 @@ test "all of the ticked tubes are approved, and none can be ticked once the limi
 
 // A tube that loses a micrometer a day, with no plug to spare.
 fn wearing_from(earlier: Wall, latest: Wall) -> BrowserTab {
-  portal = set_up()
+  portal = bare_portal()
   portal.read([entry("2026-01-01", 1, 1, earlier), entry("2027-01-01", 1, 1, latest)])
   portal.set_terms(Terms { ..usual_terms(), plug_limit: 0 })
   portal.engineer.open_tab("/condensers/{portal.id}")

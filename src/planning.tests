@@ -2,13 +2,13 @@ import tasks
 import test_tabs { BrowserTab, css }
 import server/scenarios { kill, start, wait }
 import ../share/wear { day }
-import ./helpers { at, entry, inspected, set_up, usual_terms }
+import ./helpers { at, bare_portal, entry, inspected, usual_terms }
 import ./main { play }
 import ./readings
 
 test "terms that can't be right are refused, with the reason" with scenarios {
   play(() => {
-    portal = set_up()
+    portal = bare_portal()
     for (terms, reason) in [
       (Terms { ..usual_terms(), shutdown: day("2027-02-28") }, "That date has already passed."),
       (Terms { ..usual_terms(), shutdown: day("2037-03-02") }, "Choose a date within ten years."),
@@ -24,10 +24,10 @@ test "terms that can't be right are refused, with the reason" with scenarios {
 
 test "only the station's own engineer sets its terms, and not over a colleague's" with scenarios {
   play(() => {
-    portal = set_up()
+    portal = bare_portal()
     setting = Server.planning.set_terms(portal.id, Edit.of(none, some(usual_terms())))
     expect portal.inspector.send(setting) fails e and e.kind is :forbidden
-    expect portal.outsider().send(setting) fails e and e.kind is :not_found
+    expect portal.add_southport().engineer.send(setting) fails e and e.kind is :not_found
     portal.set_terms(Terms { ..usual_terms(), plug_limit: 9 })
     expect portal.engineer.send(setting) fails e and e.code == "changed_elsewhere"
   })
@@ -38,7 +38,8 @@ test "only the station's engineer approves, and only tubes at risk that fit the 
   play(() => {
     portal = inspected()
     expect portal.inspector.send(portal.approval([at(5, 15)])) fails e and e.kind is :forbidden
-    expect portal.outsider().send(portal.approval([at(5, 15)])) fails e and e.kind is :not_found
+    expect portal.add_southport().engineer.send(portal.approval([at(5, 15)])) fails e
+      and e.kind is :not_found
     expect portal.engineer.send(portal.approval([])) fails e
       and e.message == "Choose at least one tube."
     expect portal.engineer.send(portal.approval([at(5, 15), at(6, 16)])) fails e
@@ -115,7 +116,7 @@ test "a list that new readings or terms have changed isn't approved" with scenar
 
 test "the engineer sets the terms, which the firm can only see" with scenarios, test_tabs {
   play(() => {
-    portal = set_up()
+    portal = bare_portal()
     tab = portal.engineer.open_tab("/condensers/{portal.id}")
     tab.click("Set shutdown and limits")
     tab.type("Next shutdown", "2026-03-01")
@@ -229,10 +230,10 @@ test "the form shows what other terms would mean, and saves nothing until it's s
 test "a long list is in pages, and Approve takes every page of what's offered"
     with scenarios, test_tabs {
   play(() => {
-    portal = set_up()
+    portal = bare_portal()
     var sheet = "row,column,wall"
     for n in 0..60 { sheet.add("\n{n / 20 + 1},{n % 20 + 1},0.{600 + n}") }
-    _ = portal.inspector.send(Server.readings.add_sheet(portal.id, sheet, day("2027-01-01")))
+    portal.import_sheet(sheet, "2027-01-01")
     portal.set_terms(Terms { ..usual_terms(), plug_limit: 32 })
     tab = portal.engineer.open_tab("/condensers/{portal.id}")
     tab.click("Approve 32 tubes")

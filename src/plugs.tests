@@ -5,7 +5,7 @@ import server/scenarios { kill, start, wait }
 import ../share/condenser { Design, ProbeError }
 import ../share/terms { Terms }
 import ./condensers
-import ./helpers { Portal, at, inspected, set_up, unit_1, usual_terms }
+import ./helpers { Portal, at, bare_portal, inspected, unit_1, usual_terms }
 import ./history
 import ./main { play }
 import ./reports
@@ -29,7 +29,7 @@ test "recorded plugs have to fit the condenser and the limit" with scenarios {
 
 test "no plug is recorded before there's a limit" with scenarios {
   play(() => {
-    portal = set_up()
+    portal = bare_portal()
     expect portal.engineer.send(Server.plugs.record(portal.id, [at(1, 1)])) fails e
       and e.message == "Set the shutdown date, the minimum wall and the plug limit first."
   })
@@ -53,7 +53,7 @@ test "neither the firm nor another station can touch a station's plugs" with sce
   play(() => {
     portal = inspected()
     portal.engineer.send(portal.approval([at(5, 15)]))
-    sue = portal.outsider()
+    sue = portal.add_southport().engineer
     for call in [
       Server.plugs.finish(portal.id, [at(5, 15)]),
       Server.plugs.record(portal.id, [at(1, 1)]),

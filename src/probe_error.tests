@@ -5,7 +5,7 @@ import test_tabs { css }
 import server/scenarios { becomes_true, kill, start }
 import ../share/condenser { Design, ProbeError }
 import ./condensers
-import ./helpers { Portal, at, entry, new_portal, set_up, unit_1, usual_terms }
+import ./helpers { Portal, at, bare_portal, entry, portal_with_terms, square, unit_1, usual_terms }
 import ./history
 import ./main { play }
 import ./plugs
@@ -18,7 +18,7 @@ fn Portal.probe_error(self) -> ProbeError {
 
 test "the firm sets an error of up to 0.200 mm, which the station sees" with scenarios, test_tabs {
   play(() => {
-    portal = set_up()
+    portal = bare_portal()
     tab = portal.inspector.open_tab("/condensers/{portal.id}")
     expect tab.texts(css(".terms > div")) == ["Probe error 0.000 mm"]
     tab.click("Set probe error")
@@ -48,7 +48,7 @@ test "the firm sets an error of up to 0.200 mm, which the station sees" with sce
 
 test "the server refuses what the form does, and doesn't round it" with scenarios {
   play(() => {
-    (portal, sent) = (set_up(), each("0.201", "-0.001", "0.0205", "0.2"))
+    (portal, sent) = (bare_portal(), each("0.201", "-0.001", "0.0205", "0.2"))
     body = `{"id":"` + portal.id + `","change":{"was":0,"now":` + sent + "}}"
     reply = portal.inspector.post("/_calls/condensers/set_probe_error", body)
     expect reply.status() == if sent == "0.2" { 200 } else { 400 }
@@ -58,10 +58,10 @@ test "the server refuses what the form does, and doesn't round it" with scenario
 
 test "no engineer can set an error" with scenarios {
   play(() => {
-    portal = set_up()
+    portal = bare_portal()
     setting = Server.condensers.set_probe_error(portal.id, Edit.of(0.0, 0.02))
     expect portal.engineer.send(setting) fails e and e.kind is :forbidden
-    expect portal.outsider().send(setting) fails e
+    expect portal.add_southport().engineer.send(setting) fails e
       and e.kind is :not_found
       and e.message == "There's no such condenser."
     expect portal.probe_error() == 0
@@ -70,11 +70,10 @@ test "no engineer can set an error" with scenarios {
 
 test "an error is one condenser's, and outlasts an edit to its design and a crash" with scenarios {
   play(() => {
-    north = set_up()
-    south = north.neighbor()
+    north = bare_portal()
+    south = north.add_southport()
     north.set_probe_error(0.02)
-    taller = Edit.of(unit_1, Design { ..unit_1, rows: 11 })
-    _ = north.inspector.send(Server.condensers.update(north.id, taller))
+    north.set_design(Design { ..unit_1, rows: 11 })
     kill()
     start([])
     expect north.probe_error() == 0.02 and south.probe_error() == 0
@@ -85,7 +84,7 @@ test "an error is one condenser's, and outlasts an edit to its design and a cras
 
 test "of three errors that are set at once, one is saved and recorded" with scenarios {
   play(() => {
-    portal = set_up()
+    portal = bare_portal()
     errors: List<ProbeError> = [0.01, 0.02, 0.03]
     rivals = errors.map(it => Server.condensers.set_probe_error(portal.id, Edit.of(0.0, it)))
     replies =
@@ -106,7 +105,7 @@ fn Portal.probe_note(self, row: Int, column: Int) -> List<Text> {
 
 test "a second look isn't wear, and the tube's screen says so" with scenarios, test_tabs {
   play(() => {
-    portal = new_portal()
+    portal = portal_with_terms(square)
     portal.read([
       entry("2024-10-01", 1, 1, 1.2),
       entry("2026-09-29", 1, 1, 1.19),
@@ -130,7 +129,7 @@ test "a second look isn't wear, and the tube's screen says so" with scenarios, t
 
 test "a loss counts whole if it's over twice the error, or took 90 days" with scenarios, test_tabs {
   play(() => {
-    portal = new_portal()
+    portal = portal_with_terms(square)
     portal.set_probe_error(0.02)
     portal.read([
       entry("2024-10-01", 2, 1, 1.0),
@@ -156,7 +155,7 @@ test "a loss counts whole if it's over twice the error, or took 90 days" with sc
 test "the error doesn't excuse a thin wall, or make weak readings enough"
     with scenarios, test_tabs {
   play(() => {
-    portal = new_portal()
+    portal = portal_with_terms(square)
     portal.set_probe_error(0.02)
     portal.read([
       entry("2026-09-28", 3, 1, 1.0),
@@ -185,7 +184,7 @@ test "the error doesn't excuse a thin wall, or make weak readings enough"
 
 // R1 C1 loses 0.2 mm in 730 days, and has 731 to go. R1 C2 has one reading.
 fn worn() -> Portal {
-  portal = new_portal()
+  portal = portal_with_terms(Design { ..square, columns: 20 })
   portal.read([
     entry("2024-10-01", 1, 1, 1.0), entry("2026-10-01", 1, 1, 0.8), entry("2026-10-01", 1, 2, 0.6),
   ])

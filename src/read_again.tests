@@ -2,7 +2,7 @@
 import test_tabs { css }
 import server/scenarios
 import ../share/wear { day }
-import ./helpers { Portal, at, entry, new_portal, until }
+import ./helpers { Portal, at, entry, portal_with_terms, square, until }
 import ./main { play }
 
 // `listed` is what the plan lists, and `count` is what it and the overview say above that.
@@ -17,7 +17,7 @@ fn Portal.expect_to_read_again(self, listed: List<Text>, count: List<Text>) {
 
 test "a tube can't wait on readings that are under 90 days apart" with scenarios, test_tabs {
   play(() => {
-    portal = new_portal()
+    portal = portal_with_terms(square)
     portal.read([
       entry("2026-09-30", 1, 1, 0.701),
       entry("2026-10-01", 1, 1, 0.701),
@@ -45,7 +45,7 @@ test "a tube can't wait on readings that are under 90 days apart" with scenarios
 
 test "a tube can't wait for over 2,190 days after it was last read" with scenarios, test_tabs {
   play(() => {
-    portal = new_portal()
+    portal = portal_with_terms(square)
     portal.read([
       entry("2020-10-01", 2, 1, 1.0),
       entry("2022-10-02", 2, 1, 1.0),
@@ -66,7 +66,7 @@ test "a tube can't wait for over 2,190 days after it was last read" with scenari
 
 test "a tube at risk is offered, however close or old its readings are" with scenarios, test_tabs {
   play(() => {
-    portal = new_portal()
+    portal = portal_with_terms(square)
     portal.read([
       entry("2026-08-02", 3, 1, 1.0),
       entry("2026-10-01", 3, 1, 0.9),

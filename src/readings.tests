@@ -2,9 +2,8 @@ import tasks
 import test_tabs { BrowserTab, css, role }
 import server/scenarios { kill, start, wait }
 import ../share/wear { day }
-import ./helpers { Portal, at, entry, set_up, square_portal, unit_1 }
+import ./helpers { Portal, at, bare_portal, entry, portal_with_terms, square, unit_1 }
 import ./main { play }
-import ./condensers
 
 fn walls_on(portal: Portal, date: Str) -> List<Wall> {
   portal.engineer.send(Server.readings.log(portal.id, day(date))).entries.map(it => it.wall)
@@ -12,7 +11,7 @@ fn walls_on(portal: Portal, date: Str) -> List<Wall> {
 
 test "a reading that can't be right is refused, with the reason" with scenarios {
   play(() => {
-    portal = set_up()
+    portal = bare_portal()
     portal.read([entry("2027-03-01", 10, 20, 1.5)])
     for (wrong, reason) in [
       (entry("2027-03-01", 11, 1, 1.0), "The last row is 10."),
@@ -35,7 +34,7 @@ test "a reading that can't be right is refused, with the reason" with scenarios 
 
 test "a reading is kept once, even if it's sent again after the server is killed" with scenarios {
   play(() => {
-    portal = set_up()
+    portal = bare_portal()
     portal.read([entry("2027-01-01", 1, 1, 0.9)])
     kill()
     start([])
@@ -47,7 +46,7 @@ test "a reading is kept once, even if it's sent again after the server is killed
 
 test "of several readings of one tube that are sent at once, one is kept" with scenarios {
   play(() => {
-    portal = set_up()
+    portal = bare_portal()
     rivals = [entry("2027-01-01", 1, 1, 0.9), entry("2027-01-01", 1, 1, 0.8)]
     replies =
       tasks.map_index(2, i => portal.inspector.post_call(Server.readings.add(portal.id, rivals[i])))
@@ -59,11 +58,11 @@ test "of several readings of one tube that are sent at once, one is kept" with s
 
 test "a station can't add, correct or remove a reading" with scenarios {
   play(() => {
-    (portal, first) = (set_up(), entry("2027-01-01", 1, 1, 0.9))
+    (portal, first) = (bare_portal(), entry("2027-01-01", 1, 1, 0.9))
     portal.read([first])
     for (engineer, kind) in [
       (copy portal.engineer, calls.CallErrorKind.forbidden),
-      (portal.outsider(), calls.CallErrorKind.not_found),
+      (portal.add_southport().engineer, calls.CallErrorKind.not_found),
     ] {
       adding = Server.readings.add(portal.id, entry("2027-01-01", 2, 2, 1.0))
       correcting = Server.readings.correct(portal.id, at(1, 1), first.date, Edit.of(0.9, 1.1))
@@ -81,7 +80,7 @@ test "a station can't add, correct or remove a reading" with scenarios {
 
 test "a reading that has been corrected isn't removed or overwritten unseen" with scenarios {
   play(() => {
-    (portal, first) = (set_up(), entry("2027-01-01", 1, 1, 0.9))
+    (portal, first) = (bare_portal(), entry("2027-01-01", 1, 1, 0.9))
     portal.read([first])
     _ = portal.inspector.send(
       Server.readings.correct(portal.id, at(1, 1), first.date, Edit.of(0.9, 1.1))
@@ -100,23 +99,19 @@ test "a reading that has been corrected isn't removed or overwritten unseen" wit
 
 test "a condenser can't shrink past a tube that has a reading" with scenarios {
   play(() => {
-    portal = set_up()
+    portal = bare_portal()
     portal.read([entry("2027-01-01", 9, 2, 0.9)])
-    too_small = Edit.of(unit_1, Design { ..unit_1, rows: 8 })
-    expect portal.inspector.send(Server.condensers.update(portal.id, too_small)) fails e
+    expect portal.set_design(Design { ..unit_1, rows: 8 }) fails e
       and e.message == "R9 C2 is on record, and would be outside the condenser."
-    just_enough = Edit.of(unit_1, Design { ..unit_1, rows: 9, columns: 2 })
-    _ = portal.inspector.send(Server.condensers.update(portal.id, just_enough))
+    portal.set_design(Design { ..unit_1, rows: 9, columns: 2 })
   })
 }
 
 test "a sheet with wrong lines saves nothing, and says which they are" with scenarios {
   play(() => {
-    portal = set_up()
+    portal = bare_portal()
     text = "row,column,wall\n1,1,0.9\n1,1,0.8\n11,1,1\n2,2,1\nx,1,1\n1,21,1"
-    expect portal.inspector.send(
-      Server.readings.add_sheet(portal.id, text, day("2027-01-01"))
-    ) fails e
+    expect portal.import_sheet(text, "2027-01-01") fails e
       and e.message
         == "Line 3: R1 C1 already has a reading of 0.900 mm for that day."
           + " Line 4: The last row is 10. Line 6: The row has to be a number from 1 to 300."
@@ -125,10 +120,7 @@ test "a sheet with wrong lines saves nothing, and says which they are" with scen
   })
 }
 
-// The form's date is 2026-10-01.
-fn import_sheet(portal: Portal, text: Str) {
-  _ = portal.inspector.send(Server.readings.add_sheet(portal.id, text, day("2026-10-01")))
-}
+const form_date = "2026-10-01"
 
 // Every reading on record, newest day first.
 fn all_saved(portal: Portal) -> List<Entry> {
@@ -138,42 +130,42 @@ fn all_saved(portal: Portal) -> List<Entry> {
 
 test "dates under another heading don't give way to the form's date" with scenarios {
   play(() => {
-    portal = set_up()
-    expect import_sheet(portal, "row,column,wall,Date read\n1,1,1.2,2024-10-01") fails e
+    portal = bare_portal()
+    expect portal.import_sheet("row,column,wall,Date read\n1,1,1.2,2024-10-01", form_date) fails e
       and e.message.contains(`"Date read"`)
     expect all_saved(portal).is_empty()
 
-    import_sheet(portal, "row,column,wall,Notes,\n1,1,1.2,pit,")
-    import_sheet(portal, "date,row,column,wall,volts\n2024-10-01,1,2,1.1,3")
+    portal.import_sheet("row,column,wall,Notes,\n1,1,1.2,pit,", form_date)
+    portal.import_sheet("date,row,column,wall,volts\n2024-10-01,1,2,1.1,3", form_date)
     expect all_saved(portal) == [entry("2026-10-01", 1, 1, 1.2), entry("2024-10-01", 1, 2, 1.1)]
   })
 }
 
 test "a wall that a decimal comma has split isn't saved as its first half" with scenarios {
   play(() => {
-    portal = set_up()
-    expect import_sheet(portal, "row,column,wall,note\n1,1,0,85") fails e
+    portal = bare_portal()
+    expect portal.import_sheet("row,column,wall,note\n1,1,0,85", form_date) fails e
       and e.message.starts_with("Line 2: ")
       and e.message.contains("Write the wall with a point")
     expect all_saved(portal).is_empty()
 
-    import_sheet(portal, "row,column,wall,note\n1,1,1.0,85\n1,2,1,pit")
-    import_sheet(portal, "row;column;wall;note\n1;3;1;85")
-    import_sheet(portal, "wall,row,column\n1,1,4")
+    portal.import_sheet("row,column,wall,note\n1,1,1.0,85\n1,2,1,pit", form_date)
+    portal.import_sheet("row;column;wall;note\n1;3;1;85", form_date)
+    portal.import_sheet("wall,row,column\n1,1,4", form_date)
     expect all_saved(portal) == List.filled_by(4, n => entry("2026-10-01", 1, n + 1, 1.0))
   })
 }
 
 test "a sheet for two condensers isn't saved to one" with scenarios {
   play(() => {
-    (portal, heading) = (square_portal(), each("unit", "Condenser"))
+    (portal, heading) = (portal_with_terms(square), each("unit", "Condenser"))
     first: Text = "{heading},date,row,column,wall\nUnit 1,2024-10-01,1,1,0.750"
-    expect import_sheet(portal, "{first}\nUnit 2,2026-10-01,1,1,1.200") fails e
+    expect portal.import_sheet("{first}\nUnit 2,2026-10-01,1,1,1.200", form_date) fails e
       and e.message.contains("\"{heading}\"")
       and e.message.contains("Import one condenser at a time.")
     expect all_saved(portal).is_empty()
 
-    import_sheet(portal, "{first}\nUNIT 1 ,2026-10-01,1,1,0.740\n,2026-10-01,1,2,1.200")
+    portal.import_sheet("{first}\nUNIT 1 ,2026-10-01,1,1,0.740\n,2026-10-01,1,2,1.200", form_date)
     expect all_saved(portal) == [
       entry("2026-10-01", 1, 1, 0.74),
       entry("2026-10-01", 1, 2, 1.2),
@@ -194,7 +186,7 @@ fn enter(tab: BrowserTab, row: Str, column: Str, wall: Str) {
 test "an inspector enters readings one after another, and the engineer can only look"
     with scenarios, test_tabs {
   play(() => {
-    portal = set_up()
+    portal = bare_portal()
     portal.read([entry("2027-02-01", 7, 7, 1.0)])
     tab = portal.inspector.open_tab("/condensers/{portal.id}/readings")
     expect tab.value("Date") == "2027-03-01"
@@ -220,7 +212,7 @@ test "an inspector enters readings one after another, and the engineer can only 
 test "the date that readings are being entered under outlasts Back and a reload"
     with scenarios, test_tabs {
   play(() => {
-    portal = square_portal()
+    portal = portal_with_terms(square)
     tab = portal.inspector.open_tab("/condensers/{portal.id}/readings")
     tab.type("Date", "2024-05-05")
     enter(tab, "1", "1", "1.100")
@@ -235,7 +227,7 @@ test "the date that readings are being entered under outlasts Back and a reload"
 
 test "a half-typed reading never comes back under another date" with scenarios, test_tabs {
   play(() => {
-    portal = square_portal()
+    portal = portal_with_terms(square)
     address: Text = "/condensers/{portal.id}/readings"
     tab = portal.inspector.open_tab(address)
     tab.type("Date", "2024-05-05")
@@ -254,7 +246,7 @@ test "a half-typed reading never comes back under another date" with scenarios, 
 test "the next day, Back and a reload keep the date, and a link starts at today"
     with scenarios, test_tabs {
   play(() => {
-    (portal, date) = (square_portal(), each("2024-05-05", "2027-03-01"))
+    (portal, date) = (portal_with_terms(square), each("2024-05-05", "2027-03-01"))
     tab = portal.inspector.open_tab("/condensers/{portal.id}/readings")
     if date != tab.value("Date") { tab.type("Date", date) }
     enter(tab, "1", "1", "1.1")
@@ -275,7 +267,7 @@ test "the next day, Back and a reload keep the date, and a link starts at today"
 
 test "looking at another day's list leaves the form's date alone" with scenarios, test_tabs {
   play(() => {
-    portal = square_portal()
+    portal = portal_with_terms(square)
     portal.read([entry("2024-05-05", 1, 1, 1.1), entry("2025-05-05", 1, 1, 1.05)])
     tab = portal.inspector.open_tab("/condensers/{portal.id}/readings")
     expect tab.value("Date") == "2027-03-01"
@@ -288,7 +280,7 @@ test "looking at another day's list leaves the form's date alone" with scenarios
 
 test "an inspector imports a sheet, and sees the day that it's for" with scenarios, test_tabs {
   play(() => {
-    portal = set_up()
+    portal = bare_portal()
     portal.read([entry("2026-06-01", 1, 1, 0.9), entry("2027-01-01", 5, 5, 1.0)])
     tab = portal.inspector.open_tab("/condensers/{portal.id}/readings")
     tab.click("Import a sheet")
@@ -307,7 +299,7 @@ test "an inspector imports a sheet, and sees the day that it's for" with scenari
 
 test "a removal that's called off removes nothing" with scenarios, test_tabs {
   play(() => {
-    portal = set_up()
+    portal = bare_portal()
     portal.read([entry("2027-01-01", 1, 1, 0.9)])
     (screen, button) = each(("readings", "Remove this day"), ("tubes/1/1", "Remove Jan 1, 2027"))
     tab = portal.inspector.open_tab("/condensers/{portal.id}/{screen}")
@@ -320,7 +312,7 @@ test "a removal that's called off removes nothing" with scenarios, test_tabs {
 test "two files that are dropped together aren't imported as if they were one"
     with scenarios, test_tabs {
   play(() => {
-    portal = set_up()
+    portal = bare_portal()
     tab = portal.inspector.open_tab("/condensers/{portal.id}/readings")
     tab.click("Import a sheet")
     tab.add_file("inlet.csv", "text/csv", "row,column,wall,date\n1,1,0.4,2027-01-01\n")
@@ -333,7 +325,7 @@ test "two files that are dropped together aren't imported as if they were one"
 test "however many files are dropped, all of their readings are saved or none"
     with scenarios, test_tabs {
   play(() => {
-    (portal, count) = (set_up(), each(1..=3))
+    (portal, count) = (bare_portal(), each(1..=3))
     tab = portal.inspector.open_tab("/condensers/{portal.id}/readings")
     tab.click("Import a sheet")
     names = List.filled_by(count, n => "part-{n}.csv")
@@ -404,12 +396,8 @@ test "after any two moves, a reading is saved under the date that was last chose
   set_time_limit(2m)
   first = Move.all[each(0..Move.all.size)]
   play(() => {
-    portal = set_up()
-    _ = portal.inspector.send(Server.condensers.add(portal.station_id, Design {
-      ..unit_1,
-      name: "Unit 2",
-    }))
-
+    portal = bare_portal()
+    _ = portal.add_condenser(Design { ..unit_1, name: "Unit 2" })
     portal.read([entry("1955-01-01", 1, 1, 1.2)])
     tab = portal.inspector.open_tab("/condensers/{portal.id}/readings")
     var chosen: Text = "2027-03-01"

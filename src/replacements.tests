@@ -5,8 +5,7 @@ import server/scenarios { TestClient, becomes_true, kill, start }
 import ../share/condenser { Design, Line, Millimeters, Position }
 import ../share/terms { Stage, Terms }
 import ../share/wear { day }
-import ./condensers
-import ./helpers { Portal, at, entry, square, square_portal, until }
+import ./helpers { Portal, at, bare_portal, entry, portal_with_terms, square, until }
 import ./main { play }
 import ./plugs
 import ./reports
@@ -25,7 +24,7 @@ fn Portal.history(self) -> List<Text> {
 
 test "a tube has one date, and the history has each change to it" with scenarios, test_tabs {
   play(() => {
-    portal = square_portal()
+    portal = portal_with_terms(square)
     portal.replace(at(1, 2), "2025-04-01")
     portal.replace(at(1, 2), "2025-04-01")  // This changes nothing, so it isn't recorded.
     portal.replace(at(1, 2), "2026-11-01")
@@ -46,7 +45,7 @@ test "a tube has one date, and the history has each change to it" with scenarios
 // A scene starts on 2027-03-01.
 test "a replacement needs a tube, and a date that a reading could have" with scenarios {
   play(() => {
-    portal = square_portal()
+    portal = portal_with_terms(square)
     for (position, date, reason) in [
       (at(1, 1), "2027-03-08", "A replacement can't be dated in the future."),
       (at(1, 1), "2027-03-02", "A replacement can't be dated in the future."),
@@ -69,9 +68,9 @@ test "a replacement needs a tube, and a date that a reading could have" with sce
 
 test "no engineer can record, change or remove a replacement" with scenarios {
   play(() => {
-    (portal, saved) = (square_portal(), day("2025-04-01"))
+    (portal, saved) = (portal_with_terms(square), day("2025-04-01"))
     portal.replace(at(1, 1), "{saved}")
-    sue = portal.outsider()
+    sue = portal.add_southport().engineer
     for position in [at(1, 1), at(1, 2)] {
       was = portal.replaced_on(position.row, position.column)
       setting = Server.replacements.set(portal.id, position, Edit.of(was, some(day("2026-11-01"))))
@@ -88,7 +87,7 @@ test "no engineer can record, change or remove a replacement" with scenarios {
 
 test "a condenser can't shrink past a replaced tube, though it has never been read" with scenarios {
   play(() => {
-    portal = square_portal()
+    portal = portal_with_terms(square)
     smaller = each(Design { ..square, rows: 9 }, Design { ..square, columns: 9 })
     portal.replace(at(10, 10), "2026-11-01")
     expect portal.set_design(smaller) fails e
@@ -100,7 +99,7 @@ test "a condenser can't shrink past a replaced tube, though it has never been re
 
 test "of two changes and a removal that are sent at once, one counts" with scenarios {
   play(() => {
-    (portal, saved) = (square_portal(), day("2025-04-01"))
+    (portal, saved) = (portal_with_terms(square), day("2025-04-01"))
     portal.replace(at(1, 1), "{saved}")
     wanted: List<Date?> = [day("2026-01-01"), day("2026-02-01"), none]
     replies = simulate(only: [], () => tasks.map_index(3, i => if wanted[i] is none {
@@ -126,7 +125,7 @@ fn Portal.open_tube(self, row: Line, column: Line) -> BrowserTab {
 
 // R1 C1 was too thin, and has been read twice since it was replaced, which isn't on record yet.
 fn retubed() -> Portal {
-  portal = square_portal()
+  portal = portal_with_terms(square)
   portal.read([
     entry("2022-10-01", 1, 1, 1.0),
     entry("2024-10-01", 1, 1, 0.65),
@@ -195,7 +194,7 @@ test "the firm enters, corrects and removes an old tube's reading, and no figure
 
 test "a reading on the day of the replacement is the new tube's" with scenarios, test_tabs {
   play(() => {
-    portal = square_portal()
+    portal = portal_with_terms(square)
     portal.read([
       entry("2025-03-31", 2, 1, 0.69),
       entry("2025-04-01", 2, 1, 1.24),
@@ -217,7 +216,7 @@ test "a reading on the day of the replacement is the new tube's" with scenarios,
 test "an old tube's readings don't narrow a margin, or make readings far enough apart"
     with scenarios, test_tabs {
   play(() => {
-    portal = square_portal()
+    portal = portal_with_terms(square)
     portal.set_probe_error(0.02)
     for (column, date) in [(Line(1), "2026-07-03"), (Line(2), "2026-07-04")] {
       portal.read([
@@ -244,7 +243,7 @@ test "an old tube's readings don't narrow a margin, or make readings far enough 
 
 // The limit is 1, so R4 C1 is offered and R4 C2 is left over.
 fn two_too_thin() -> Portal {
-  portal = square_portal()
+  portal = portal_with_terms(square)
   portal.set_terms(Terms { ..until("2028-10-01"), plug_limit: 1 })
   portal.read([entry("2026-10-01", 4, 1, 0.6), entry("2026-10-01", 4, 2, 0.65)])
   portal
@@ -316,13 +315,8 @@ test "a condenser is judged just like one that never had the old tubes' readings
 ) with scenarios {
   set_time_limit(2m)
   play(() => {
-    portal = square_portal()
-    twin_design = Design { ..square, name: "Twin" }
-    twin = Portal {
-      ..portal,
-      id: portal.inspector.send(Server.condensers.add(portal.station_id, twin_design)),
-    }
-
+    portal = portal_with_terms(square)
+    twin = portal.add_condenser(Design { ..square, name: "Twin" })
     entries = Map
       .of(
         samples,
@@ -400,7 +394,7 @@ test "the firm records, changes and removes a replacement on the tube's screen"
 
 test "a tube that has never been read has the form too" with scenarios, test_tabs {
   play(() => {
-    portal = square_portal()
+    portal = portal_with_terms(square)
     tab = portal.inspector.open_tab("/condensers/{portal.id}/tubes/10/10")
     tab.click("Record a replacement")
     tab.type("Replaced on", "2026-11-01")
@@ -428,7 +422,7 @@ fn Portal.warnings(self, person: TestClient) -> (List<Text>, List<Text>, List<Te
 test "a plug that hides a new tube is warned of, until the engineer takes it back"
     with scenarios, test_tabs {
   play(() => {
-    portal = square_portal()
+    portal = portal_with_terms(square)
     portal.read([entry("2024-10-01", 1, 1, 0.65)])
     portal.engineer.send(Server.plugs.record(portal.id, [at(1, 1), at(2, 2)]))
     for position in [at(1, 1), at(3, 3)] { portal.replace(position, "2025-04-01") }
@@ -528,8 +522,7 @@ test "after any three acts, a tube is warned of just if it's replaced, and plugg
     with scenarios, test_tabs {
   set_time_limit(3m)
   play(() => {
-    portal = square_portal()
-    portal.set_design(Design { ..square, rows: 36, columns: 6 })
+    portal = bare_portal(Design { ..square, rows: 36, columns: 6 })
     portal.set_terms(Terms { ..until("2028-10-01"), plug_limit: 216 })
     var expected = List<(Stage, Text, Date)>()
     for n in 0..216 {

@@ -2,7 +2,7 @@ import test_tabs { BrowserTab, css }
 import server/scenarios { becomes_true }
 import ../share/terms { Terms }
 import ../share/wear { day }
-import ./helpers { at, entry, inspected, set_up, usual_terms, with_sample }
+import ./helpers { at, bare_portal, entry, inspected, usual_terms }
 import ./main { play }
 import ./plugs
 
@@ -170,7 +170,11 @@ test "an earlier shutdown isn't suggested for a tube that's too thin by now"
 
 test "the sample sheet has 16 tubes at risk, for the 12 plugs that are left" with scenarios {
   play(() => {
-    expect with_sample().report().tally() == Tally {
+    portal = inspected().add_sample_condenser()
+    portal.set_terms(Terms { shutdown: day("2028-10-10"), minimum: 0.7, plug_limit: 18 })
+    plugged = [at(1, 8), at(1, 9), at(2, 33), at(14, 51), at(30, 7), at(31, 7)]
+    portal.engineer.send(Server.plugs.record(portal.id, plugged))
+    expect portal.report().tally() == Tally {
       plug_now: 12,
       left_over: 4,
       borderline: 0,
@@ -199,7 +203,7 @@ test "the bar shows each share of the plugs that are wanted, and where the limit
 test "the advice follows a condenser from no readings until all at risk are plugged"
     with scenarios, test_tabs {
   play(() => {
-    portal = set_up()
+    portal = bare_portal()
     portal.set_terms(usual_terms())
     tab = portal.engineer.open_tab("/condensers/{portal.id}")
     expect tab.is_visible("There are no readings yet.")

@@ -5,7 +5,7 @@ import server/scenarios { becomes_true, wait }
 import ../share/condenser { Millimeters, Position, Wall }
 import ../share/terms { Terms }
 import ../share/wear { day }
-import ./helpers { Portal, at, entry, square_portal, until }
+import ./helpers { Portal, at, entry, portal_with_terms, square, until }
 import ./main { play }
 import ./people { invited }
 import ./plugs
@@ -15,7 +15,7 @@ const list_changed = "The list has changed"
 
 // R1 C1 to R1 C4 read 0.601 to 0.604 mm, and the limit is 5.
 fn four_too_thin() -> Portal {
-  portal = square_portal()
+  portal = portal_with_terms(square)
   for n in 1..=4 {
     portal.read([entry("2026-10-01", 1, n, Millimeters.units(600 + n))])
   }
@@ -145,7 +145,7 @@ type Meddling =
 
 fn starting_on(start: Start) -> Portal {
   if start is :borderline {
-    portal = square_portal()
+    portal = portal_with_terms(square)
     portal.set_probe_error(0.02)
     portal.read([entry("2025-10-01", 1, 1, 0.75), entry("2026-10-01", 1, 1, 0.75)])
     return portal

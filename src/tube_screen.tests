@@ -4,12 +4,12 @@ import server/scenarios { wait }
 import ../share/condenser { Wall }
 import ../share/terms { Terms }
 import ../share/wear { day }
-import ./helpers { Portal, at, entry, set_up, usual_terms }
+import ./helpers { Portal, at, bare_portal, entry, usual_terms }
 import ./main { play }
 
 // They are all of the tube R1 C2.
 fn with_readings(readings: [(Str, Wall)]) -> Portal {
-  portal = set_up()
+  portal = bare_portal()
   portal.read(readings.map(((date, wall)) => entry(date, 1, 2, wall)))
   portal.set_terms(usual_terms())
   portal
