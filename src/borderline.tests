@@ -3,7 +3,7 @@ import tasks
 import test_tabs { css }
 import server/scenarios { wait }
 import ../share/report { Report, Standing }
-import ./helpers { Portal, at, bare_portal, entry, portal_with_terms, square, until }
+import ./helpers { Portal, at, bare_portal, entry, listed, portal_with_terms, square, until }
 import ./main { play }
 import ./plugs
 
@@ -113,7 +113,7 @@ fn two_spare() -> Portal {
 test "borderline tubes only get the plugs that are spare, and keep them" with scenarios, test_tabs {
   play(() => {
     portal = two_spare()
-    tab = portal.engineer.open_tab("/condensers/{portal.id}")
+    tab = portal.open_plan()
     expect tab.texts(css(".spare")) == ["2 plugs are spare."]
     for column in 2..=4 { tab.click("Select R4 C{column}") }
     tab.click("Approve 3 ticked")
@@ -125,7 +125,7 @@ test "borderline tubes only get the plugs that are spare, and keep them" with sc
 
     tab.click("Select R4 C4")
     tab.click("Approve 2 ticked")
-    expect tab.texts(css(".list-plug_now tbody a")) == ["R5 C1", "R5 C2"]
+    expect listed(tab, "plug_now") == ["R5 C1", "R5 C2"]
     expect tab.texts(css(".spare")) == ["0 plugs are spare."] and not tab.is_visible("Select R4 C4")
     expect portal.engineer.send(portal.approval([at(4, 4)])) fails e
       and e.message == "That's 1 borderline tube, and 0 plugs are spare, so nothing was approved."
@@ -139,7 +139,7 @@ test "borderline tubes only get the plugs that are spare, and keep them" with sc
 test "approving all that's offered takes no borderline tube" with scenarios, test_tabs {
   play(() => {
     portal = two_spare()
-    tab = portal.engineer.open_tab("/condensers/{portal.id}")
+    tab = portal.open_plan()
     tab.click("Approve 2 tubes")
     expect portal.plugs(:approved) == [at(5, 1), at(5, 2)]
     expect tab.texts(css(".spare")) == ["2 plugs are spare."]
@@ -160,7 +160,7 @@ test "a borderline tube isn't approved from a list that a new error has changed"
     with scenarios, test_tabs {
   play(() => {
     portal = four_tubes()
-    tab = portal.engineer.open_tab("/condensers/{portal.id}")
+    tab = portal.open_plan()
     stale = portal.approval([at(4, 3)])
     tab.click("Select R4 C3")
     tab.hide()
@@ -171,7 +171,7 @@ test "a borderline tube isn't approved from a list that a new error has changed"
     expect tab.has_text(css("body"), "this has changed since you opened it")
     expect portal.plugs(:approved).is_empty()
 
-    expect tab.texts(css(".list-borderline tbody a")) == ["R4 C4", "R4 C3", "R4 C2", "R4 C1"]
+    expect listed(tab, "borderline") == ["R4 C4", "R4 C3", "R4 C2", "R4 C1"]
     tab.click("Approve 1 ticked")
     expect portal.plugs(:approved) == [at(4, 3)]
     tab.click("History")
@@ -195,7 +195,7 @@ test "only its engineer approves a borderline tube, and only before the shutdown
     wait(16h)
     expect portal.engineer.send(portal.approval([at(4, 4)])) fails e
       and e.message.contains("That shutdown has passed.")
-    tab = portal.engineer.open_tab("/condensers/{portal.id}")
+    tab = portal.open_plan()
     expect tab.is_visible("Borderline (4)") and not tab.is_visible("Select R4 C4")
   })
 }

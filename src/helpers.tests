@@ -1,6 +1,6 @@
 // What the scenes share.
 import calls { Edit, ExportCall, Seen }
-import test_tabs { css }
+import test_tabs { BrowserTab, css, role }
 import server/scenarios { TestClient }
 import ../share/condenser { Design, Line, Position, ProbeError, Wall }
 import ../share/entry { Entry }
@@ -166,19 +166,42 @@ pub fn Portal.plugs(self, stage: Stage) -> List<Position> {
   @report().plugs.filter(it => it.1.stage == stage).map(it => it.0)
 }
 
-// ## Through the page
-
-// By row and then column.
-pub fn Portal.standings(self) -> List<Text> {
-  @engineer.open_tab("/condensers/{@id}/tubes").texts(css("tbody .standing"))
+// The walls that were read on that day, or else on the latest day that has any.
+pub fn Portal.walls(self, on: Str? = none) -> List<Wall> {
+  @engineer.send(Server.readings.log(@id, on.map(day))).entries.map(it => it.wall)
 }
 
-// What the Tubes screen lists.
+// ## The engineer's screens
+
+pub fn Portal.open_plan(self) -> BrowserTab { @engineer.open_tab("/condensers/{@id}") }
+
+pub fn Portal.open_tube(self, row: Line, column: Line) -> BrowserTab {
+  @engineer.open_tab("/condensers/{@id}/tubes/{row}/{column}")
+}
+
+// What the Tubes screen lists, by row and then column.
 pub fn Portal.rows(self) -> List<Text> {
   @engineer.open_tab("/condensers/{@id}/tubes").texts(css("tbody tr"))
 }
 
-// The links on one of the plan's lists.
-pub fn Portal.listed(self, standing: Literal) -> List<Text> {
-  @engineer.open_tab("/condensers/{@id}").texts(css(".list-{standing} a"))
+// The standing in each of those rows.
+pub fn Portal.standings(self) -> List<Text> {
+  @engineer.open_tab("/condensers/{@id}/tubes").texts(css("tbody .standing"))
+}
+
+// ## In any tab
+
+// The links on one of the lists, on the plan or the Plugs screen.
+pub fn listed(tab: BrowserTab, list: Literal) -> List<Text> { tab.texts(css(".list-{list} a")) }
+
+pub fn attributes(tab: BrowserTab, selector: Literal, names: [Str]) -> List<Text> {
+  names.map(name => tab.attribute(css(selector), name) else "")
+}
+
+// Fills in the form on the Readings screen, and sends it.
+pub fn enter_reading(tab: BrowserTab, row: Int, column: Int, wall: Str) {
+  tab.type(role(:field, "Row"), "{row}")
+  tab.type(role(:field, "Column"), "{column}")
+  tab.type(role(:field, "Wall (mm)"), wall)
+  tab.click("Save reading")
 }

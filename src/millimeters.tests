@@ -4,25 +4,13 @@ import server/scenarios { TestClient, wait }
 import ../share/condenser { Design, Wall }
 import ../share/terms { Terms }
 import ./condensers
-import ./helpers { Portal, bare_portal, entry, portal_with_terms, square, until }
+import ./helpers { Portal, bare_portal, enter_reading, entry, portal_with_terms, square, until }
 import ./main { play }
-import ./readings
 
 // `who` names the browser, so that each person has their own.
 fn open_in(language: Str, person: TestClient, who: Str, address: Str) -> BrowserTab {
   open_blank_tab(browser: who).set_language(language)
   person.open_tab(address, browser: who)
-}
-
-fn Portal.walls(self) -> List<Wall> {
-  @engineer.send(Server.readings.log(@id, none)).entries.map(it => it.wall)
-}
-
-fn enter(tab: BrowserTab, column: Int, wall: Str) {
-  tab.type(role(:field, "Row"), "1")
-  tab.type(role(:field, "Column"), "{column}")
-  tab.type(role(:field, "Wall (mm)"), wall)
-  tab.click("Save reading")
 }
 
 test "a point or a comma is the decimal mark, in German, Spanish, Portuguese or English"
@@ -32,14 +20,14 @@ test "a point or a comma is the decimal mark, in German, Spanish, Portuguese or 
   play(() => {
     portal = portal_with_terms(square)
     tab = open_in(language, portal.inspector, "firm", "/condensers/{portal.id}/readings")
-    enter(tab, 1, "1{mark}235")
+    enter_reading(tab, 1, 1, "1{mark}235")
     expect portal.walls() == [1.235]
     for wrong in ["1235", "1,2,3", "1.2345"] {
-      enter(tab, 2, wrong)
+      enter_reading(tab, 1, 2, wrong)
       expect tab.count(css(".field-error")) == 1 and portal.walls() == [1.235]
     }
 
-    enter(tab, 2, "1")
+    enter_reading(tab, 1, 2, "1")
     tab.click("R1 C2")
     tab.click(css("button[data-tip=Correct]"))
     tab.type("Wall (mm)", "1{mark}235")
@@ -93,7 +81,7 @@ fn send_in(place: Place, portal: Portal, tab: BrowserTab, text: Str, n: Int) -> 
 
   wait(1s)
   if place is :reading {
-    enter(tab, n + 1, text)
+    enter_reading(tab, 1, n + 1, text)
   } else {
     tab.click(button)
     tab.type(label, text)

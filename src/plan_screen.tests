@@ -4,7 +4,7 @@ import test_tabs { BrowserTab, css }
 import server/scenarios
 import ../share/condenser { Wall }
 import ../share/terms { Terms }
-import ./helpers { Portal, at, bare_portal, entry, inspected, usual_terms }
+import ./helpers { Portal, at, bare_portal, entry, inspected, listed, usual_terms }
 import ./main { play }
 import ./plugs
 
@@ -57,9 +57,9 @@ test "the firm and the station get the same advice, lists and marks" with scenar
     ]
     expect_busy_budget(tab)
 
-    expect tab.texts(css(".list-plug_now tbody a")) == ["R5 C15", "R4 C14", "R1 C11"]
-    expect tab.texts(css(".list-left_over tbody a")) == ["R3 C13"]
-    expect tab.texts(css(".list-unknown a")) == [
+    expect listed(tab, "plug_now") == ["R5 C15", "R4 C14", "R1 C11"]
+    expect listed(tab, "left_over") == ["R3 C13"]
+    expect listed(tab, "unknown") == [
       "R9 C3 0.710 mm One reading",
       "R7 C17 0.720 mm One reading",
       "R9 C4 0.800 mm One reading",
@@ -100,13 +100,13 @@ test "all of the ticked tubes are approved, and none can be ticked once the limi
   play(() => {
     portal = inspected()
     portal.engineer.send(Server.plugs.record(portal.id, [at(10, 1)]))
-    tab = portal.engineer.open_tab("/condensers/{portal.id}")
+    tab = portal.open_plan()
     expect tab.is_visible("Plug 2 tubes now. That leaves 3 at risk, over the limit.")
     tab.click("Select R4 C14")
     tab.click("Select R3 C13")
     tab.click("Approve 2 ticked")
     expect portal.plugs(:approved) == [at(3, 13), at(4, 14)]
-    expect tab.texts(css(".list-left_over tbody a")) == ["R5 C15", "R2 C12", "R1 C11"]
+    expect listed(tab, "left_over") == ["R5 C15", "R2 C12", "R1 C11"]
     expect not tab.is_visible("Select R5 C15")
   })
 }
@@ -116,7 +116,7 @@ fn wearing_from(earlier: Wall, latest: Wall) -> BrowserTab {
   portal = bare_portal()
   portal.read([entry("2026-01-01", 1, 1, earlier), entry("2027-01-01", 1, 1, latest)])
   portal.set_terms(Terms { ..usual_terms(), plug_limit: 0 })
-  portal.engineer.open_tab("/condensers/{portal.id}")
+  portal.open_plan()
 }
 
 test "an earlier shutdown is suggested for a tube that lasts through today"
@@ -144,7 +144,7 @@ test "the tube sheet has every row, and its numbers line up with the tubes"
     with scenarios, test_tabs {
   play(() => {
     portal = inspected()
-    tab = portal.engineer.open_tab("/condensers/{portal.id}")
+    tab = portal.open_plan()
     expect tab.count(css("svg:has(.tube) > line")) == 10
 
     // The mark for R5 C15 is 8 units across, so its middle is at 145, 45.

@@ -2,7 +2,7 @@ import tasks
 import test_tabs { BrowserTab, css }
 import server/scenarios { kill, start, wait }
 import ../share/wear { day }
-import ./helpers { at, bare_portal, entry, inspected, usual_terms }
+import ./helpers { at, bare_portal, entry, inspected, listed, usual_terms }
 import ./main { play }
 import ./readings
 
@@ -117,7 +117,7 @@ test "a list that new readings or terms have changed isn't approved" with scenar
 test "the engineer sets the terms, which the firm can only see" with scenarios, test_tabs {
   play(() => {
     portal = bare_portal()
-    tab = portal.engineer.open_tab("/condensers/{portal.id}")
+    tab = portal.open_plan()
     tab.click("Set shutdown and limits")
     tab.type("Next shutdown", "2026-03-01")
     tab.type("Minimum wall (mm)", "0.7")
@@ -134,14 +134,10 @@ test "the engineer sets the terms, which the firm can only see" with scenarios, 
   })
 }
 
-fn listed(tab: BrowserTab, standing: Literal) -> List<Text> {
-  tab.texts(css(".list-{standing} tbody a"))
-}
-
 test "the engineer reads the ranked list, and approves it" with scenarios, test_tabs {
   play(() => {
     portal = inspected()
-    tab = portal.engineer.open_tab("/condensers/{portal.id}")
+    tab = portal.open_plan()
     expect tab.texts(css(".list-plug_now tbody tr:has(a)")) == [
       "R5 C15 1 0.600 No rate – Already Jan 1, 2027",
       "R2 C12 2 0.690 0.010 0.680 Already Jan 1, 2027",
@@ -164,7 +160,7 @@ test "the engineer reads the ranked list, and approves it" with scenarios, test_
 test "approving a left-over tube pushes another off the list" with scenarios, test_tabs {
   play(() => {
     portal = inspected()
-    tab = portal.engineer.open_tab("/condensers/{portal.id}")
+    tab = portal.open_plan()
     tab.click("Select R3 C13")
     tab.click("Approve 1 ticked")
     expect listed(tab, "plug_now") == ["R5 C15", "R2 C12"]
@@ -178,7 +174,7 @@ test "Approve is refused once if the list changed while the engineer was away"
     with scenarios, test_tabs {
   play(() => {
     portal = inspected()
-    tab = portal.engineer.open_tab("/condensers/{portal.id}")
+    tab = portal.open_plan()
     tab.hide()
     portal.read([entry("2027-02-01", 9, 9, 0.3)])
     tab.show()
@@ -198,7 +194,7 @@ test "nothing is approved after the shutdown has passed" with scenarios, test_ta
     wait(16h)
     expect portal.engineer.send(approval) fails e
       and e.message.contains("That shutdown has passed.")
-    tab = portal.engineer.open_tab("/condensers/{portal.id}")
+    tab = portal.open_plan()
     expect tab.has_text(css(".alert"), "The shutdown of Mar 1, 2027 has passed")
     expect listed(tab, "plug_now") == ["R5 C15", "R2 C12"] and not tab.is_visible("Approve 2 tubes")
     tab.click("Tubes")
@@ -213,7 +209,7 @@ test "the form shows what other terms would mean, and saves nothing until it's s
   play(() => {
     portal = inspected()
     portal.engineer.send(portal.approval([at(5, 15)]))
-    tab = portal.engineer.open_tab("/condensers/{portal.id}")
+    tab = portal.open_plan()
     tab.click("Change shutdown and limits")
     expect tab.texts(css(".preview dd")) == ["0", "1", "2", "2", "3"]
     tab.type("Next shutdown", "2027-08-01")
@@ -235,7 +231,7 @@ test "a long list is in pages, and Approve takes every page of what's offered"
     for n in 0..60 { sheet.add("\n{n / 20 + 1},{n % 20 + 1},0.{600 + n}") }
     portal.import_sheet(sheet, "2027-01-01")
     portal.set_terms(Terms { ..usual_terms(), plug_limit: 32 })
-    tab = portal.engineer.open_tab("/condensers/{portal.id}")
+    tab = portal.open_plan()
     tab.click("Approve 32 tubes")
     expect portal.plugs(:approved).size == 32 and tab.is_visible("Left over (28)")
     expect listed(tab, "left_over")[0] == "R2 C13"

@@ -5,7 +5,7 @@ import server/scenarios { kill, start, wait }
 import ../share/condenser { Design, ProbeError }
 import ../share/terms { Terms }
 import ./condensers
-import ./helpers { Portal, at, bare_portal, inspected, unit_1, usual_terms }
+import ./helpers { Portal, at, bare_portal, inspected, listed, unit_1, usual_terms }
 import ./history
 import ./main { play }
 import ./reports
@@ -247,8 +247,6 @@ test "the server agrees with a plain model of the plan" (steps: Steps) with scen
 }
 
 // ## Through the page
-
-fn listed(tab: BrowserTab, stage: Literal) -> List<Text> { tab.texts(css(".list-{stage} tbody a")) }
 
 test "the engineer marks, withdraws, records and takes back plugs" with scenarios, test_tabs {
   play(() => {

@@ -3,9 +3,12 @@ import calls { Edit }
 import tasks
 import test_tabs { css }
 import server/scenarios { becomes_true, kill, start }
-import ../share/condenser { Design, ProbeError }
+import ../share/condenser { Design, Line, ProbeError }
 import ./condensers
-import ./helpers { Portal, at, bare_portal, entry, portal_with_terms, square, unit_1, usual_terms }
+import ./helpers {
+  Portal, at, attributes, bare_portal, entry, listed, portal_with_terms, square, unit_1,
+  usual_terms,
+}
 import ./history
 import ./main { play }
 import ./plugs
@@ -99,8 +102,8 @@ test "of three errors that are set at once, one is saved and recorded" with scen
 
 // ## A second look
 
-fn Portal.probe_note(self, row: Int, column: Int) -> List<Text> {
-  @engineer.open_tab("/condensers/{@id}/tubes/{row}/{column}").texts(css(".probe-losses"))
+fn Portal.probe_note(self, row: Line, column: Line) -> List<Text> {
+  @open_tube(row, column).texts(css(".probe-losses"))
 }
 
 test "a second look isn't wear, and the tube's screen says so" with scenarios, test_tabs {
@@ -147,7 +150,7 @@ test "a loss counts whole if it's over twice the error, or took 90 days" with sc
       "R2 C2 Plug now 0.959 0.168 0.622 0.061 Apr 16, 2028 Oct 1, 2026",
       "R2 C3 Plug now 0.960 0.162 0.635 0.061 May 9, 2028 Oct 1, 2026",
     ]
-    expect portal.listed("plug_now") == ["R2 C2", "R2 C3"]
+    expect listed(portal.open_plan(), "plug_now") == ["R2 C2", "R2 C3"]
     expect [1, 2, 3].map(column => portal.probe_note(2, column).size) == [1, 0, 0]
   })
 }
@@ -172,7 +175,7 @@ test "the error doesn't excuse a thin wall, or make weak readings enough"
       "R3 C3 Read again 0.705 No rate – – – Oct 1, 2026",
       "R3 C4 Read again 0.710 0.000 0.710 0.140 – Oct 2, 2022",
     ]
-    expect portal.listed("unknown") == [
+    expect listed(portal.open_plan(), "unknown") == [
       "R3 C3 0.705 mm One reading",
       "R3 C4 0.710 mm Last read too long ago",
       "R3 C1 0.970 mm Readings too close",
@@ -195,7 +198,7 @@ test "a tube's screen gives its margin and draws it, unless the error is 0"
     with scenarios, test_tabs {
   play(() => {
     portal = worn()
-    tab = portal.engineer.open_tab("/condensers/{portal.id}/tubes/1/1")
+    tab = portal.open_tube(1, 1)
     expect not tab.screen().contains("Margin") and tab.count(css(".margin")) == 0
 
     portal.set_probe_error(0.02)
@@ -204,8 +207,7 @@ test "a tube's screen gives its margin and draws it, unless the error is 0"
     expect tab.texts(css(".margin-label")) == ["Margin 0.061 mm"]
 
     // It goes from 0.599 to 0.538 mm at the shutdown, and the 268 units up span 0.458 to 1.05 mm.
-    expect ["x1", "y1", "x2", "y2"].map(name => tab.attribute(css(".margin"), name) else "")
-      == ["512", "229", "512", "256"]
+    expect attributes(tab, ".margin", ["x1", "y1", "x2", "y2"]) == ["512", "229", "512", "256"]
     expect tab.attribute(css(".day-line"), "x1") == "512"
 
     tab.visit("/condensers/{portal.id}/tubes/1/2")
@@ -217,7 +219,7 @@ test "each table and download has the margin beside the projected wall" with sce
   play(() => {
     portal = worn()
     portal.set_probe_error(0.02)
-    tab = portal.engineer.open_tab("/condensers/{portal.id}")
+    tab = portal.open_plan()
     expect tab.texts(css("tr", showing: "R1 C1"))
       == ["R1 C1 2 0.800 0.100 0.599 0.061 Oct 2, 2027 Oct 1, 2026"]
     portal.engineer.send(portal.approval([at(1, 1), at(1, 2)]))

@@ -2,14 +2,14 @@
 import test_tabs { css }
 import server/scenarios
 import ../share/wear { day }
-import ./helpers { Portal, at, entry, portal_with_terms, square, until }
+import ./helpers { Portal, at, entry, listed, portal_with_terms, square, until }
 import ./main { play }
 
-// `listed` is what the plan lists, and `count` is what it and the overview say above that.
-fn Portal.expect_to_read_again(self, listed: List<Text>, count: List<Text>) {
-  tab = @engineer.open_tab("/condensers/{@id}")
-  expect tab.texts(css(".list-unknown a")) == listed
-  expect tab.count(css(".tube.is-unknown")) == listed.size
+// `tubes` is what the plan lists, and `count` is what it and the overview say above that.
+fn Portal.expect_to_read_again(self, tubes: List<Text>, count: List<Text>) {
+  tab = @open_plan()
+  expect listed(tab, "unknown") == tubes
+  expect tab.count(css(".tube.is-unknown")) == tubes.size
   expect tab.texts(css(".read-again")) == count
   tab.visit("/")
   expect tab.texts(css(".read-again")) == count
@@ -28,18 +28,18 @@ test "a tube can't wait on readings that are under 90 days apart" with scenarios
       entry("2026-10-01", 1, 4, 0.9),
     ])
     expect portal.standings() == ["Read again", "Read again", "Can wait", "Read again"]
-    listed: List<Text> = [
+    tubes: List<Text> = [
       "R1 C1 0.701 mm Readings too close",
       "R1 C4 0.900 mm One reading",
       "R1 C2 1.000 mm Readings too close",
     ]
-    portal.expect_to_read_again(listed, ["3 tubes must be read again."])
+    portal.expect_to_read_again(tubes, ["3 tubes must be read again."])
     expect portal.engineer.send(portal.approval([at(1, 1)])) fails e
       and e.message == "R1 C1 isn't on the list of tubes at risk."
 
     portal.read([entry("2024-10-01", 1, 1, 0.701)])
     expect portal.standings() == ["Can wait", "Read again", "Can wait", "Read again"]
-    portal.expect_to_read_again(listed[1..], ["2 tubes must be read again."])
+    portal.expect_to_read_again(tubes[1..], ["2 tubes must be read again."])
   })
 }
 

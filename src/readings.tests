@@ -1,13 +1,10 @@
 import tasks
 import test_tabs { BrowserTab, css, role }
 import server/scenarios { kill, start, wait }
-import ../share/wear { day }
-import ./helpers { Portal, at, bare_portal, entry, portal_with_terms, square, unit_1 }
-import ./main { play }
-
-fn walls_on(portal: Portal, date: Str) -> List<Wall> {
-  portal.engineer.send(Server.readings.log(portal.id, day(date))).entries.map(it => it.wall)
+import ./helpers {
+  Portal, at, bare_portal, enter_reading, entry, portal_with_terms, square, unit_1,
 }
+import ./main { play }
 
 test "a reading that can't be right is refused, with the reason" with scenarios {
   play(() => {
@@ -28,7 +25,7 @@ test "a reading that can't be right is refused, with the reason" with scenarios 
         and e.message == reason
     }
 
-    expect walls_on(portal, "2027-03-01") == [1.5]
+    expect portal.walls(on: "2027-03-01") == [1.5]
   })
 }
 
@@ -38,9 +35,9 @@ test "a reading is kept once, even if it's sent again after the server is killed
     portal.read([entry("2027-01-01", 1, 1, 0.9)])
     kill()
     start([])
-    expect walls_on(portal, "2027-01-01") == [0.9]
+    expect portal.walls(on: "2027-01-01") == [0.9]
     portal.read([entry("2027-01-01", 1, 1, 0.9)])
-    expect walls_on(portal, "2027-01-01") == [0.9]
+    expect portal.walls(on: "2027-01-01") == [0.9]
   })
 }
 
@@ -52,7 +49,7 @@ test "of several readings of one tube that are sent at once, one is kept" with s
       tasks.map_index(2, i => portal.inspector.post_call(Server.readings.add(portal.id, rivals[i])))
     kept = replies.find_where(reply => reply.status() < 300) else panic("both were refused")
     expect replies[1 - kept].contains("already has a reading")
-    expect walls_on(portal, "2027-01-01") == [rivals[kept].wall]
+    expect portal.walls(on: "2027-01-01") == [rivals[kept].wall]
   })
 }
 
@@ -74,7 +71,7 @@ test "a station can't add, correct or remove a reading" with scenarios {
         and e.kind == kind
     }
 
-    expect walls_on(portal, "2027-01-01") == [0.9]
+    expect portal.walls(on: "2027-01-01") == [0.9]
   })
 }
 
@@ -93,7 +90,7 @@ test "a reading that has been corrected isn't removed or overwritten unseen" wit
     portal.inspector.send(Server.readings.remove(portal.id, Seen.of([
       Entry { ..first, wall: 1.1 },
     ])))
-    expect walls_on(portal, "2027-01-01").is_empty()
+    expect portal.walls(on: "2027-01-01").is_empty()
   })
 }
 
@@ -116,7 +113,7 @@ test "a sheet with wrong lines saves nothing, and says which they are" with scen
         == "Line 3: R1 C1 already has a reading of 0.900 mm for that day."
           + " Line 4: The last row is 10. Line 6: The row has to be a number from 1 to 300."
           + " In all, 4 lines are wrong."
-    expect walls_on(portal, "2027-01-01").is_empty()
+    expect portal.walls(on: "2027-01-01").is_empty()
   })
 }
 
@@ -176,13 +173,6 @@ test "a sheet for two condensers isn't saved to one" with scenarios {
 
 // ## Through the page
 
-fn enter(tab: BrowserTab, row: Str, column: Str, wall: Str) {
-  tab.type(role(:field, "Row"), row)
-  tab.type(role(:field, "Column"), column)
-  tab.type(role(:field, "Wall (mm)"), wall)
-  tab.click("Save reading")
-}
-
 test "an inspector enters readings one after another, and the engineer can only look"
     with scenarios, test_tabs {
   play(() => {
@@ -191,11 +181,11 @@ test "an inspector enters readings one after another, and the engineer can only 
     tab = portal.inspector.open_tab("/condensers/{portal.id}/readings")
     expect tab.value("Date") == "2027-03-01"
     tab.type("Date", "2026-05-04")
-    enter(tab, "3", "12", "0.95")
+    enter_reading(tab, 3, 12, "0.95")
     expect tab.is_visible("Saved 0.950 mm for R3 C12.") and tab.is_focused(css("#row"))
-    enter(tab, "11", "4", "1.1")
+    enter_reading(tab, 11, 4, "1.1")
     expect tab.is_visible("The last row is 10.")
-    enter(tab, "2", "4", "1.1")
+    enter_reading(tab, 2, 4, "1.1")
     expect tab.texts(css("tbody tr")) == ["R2 C4 1.100 92%", "R3 C12 0.950 79%"]
 
     theirs = portal.engineer.open_tab("/condensers/{portal.id}/readings")
@@ -215,11 +205,11 @@ test "the date that readings are being entered under outlasts Back and a reload"
     portal = portal_with_terms(square)
     tab = portal.inspector.open_tab("/condensers/{portal.id}/readings")
     tab.type("Date", "2024-05-05")
-    enter(tab, "1", "1", "1.100")
+    enter_reading(tab, 1, 1, "1.100")
     tab.click("R1 C1")
     tab.back()
-    enter(tab, "1", "2", "1.050")
-    expect walls_on(portal, "2024-05-05") == [1.1, 1.05] and tab.value("Date") == "2024-05-05"
+    enter_reading(tab, 1, 2, "1.050")
+    expect portal.walls(on: "2024-05-05") == [1.1, 1.05] and tab.value("Date") == "2024-05-05"
     tab.reload()
     expect tab.value("Date") == "2024-05-05"
   })
@@ -249,7 +239,7 @@ test "the next day, Back and a reload keep the date, and a link starts at today"
     (portal, date) = (portal_with_terms(square), each("2024-05-05", "2027-03-01"))
     tab = portal.inspector.open_tab("/condensers/{portal.id}/readings")
     if date != tab.value("Date") { tab.type("Date", date) }
-    enter(tab, "1", "1", "1.1")
+    enter_reading(tab, 1, 1, "1.1")
     tab.click("R1 C1")
     wait(16h)
     tab.back()
@@ -305,7 +295,7 @@ test "a removal that's called off removes nothing" with scenarios, test_tabs {
     tab = portal.inspector.open_tab("/condensers/{portal.id}/{screen}")
     tab.click(button)
     tab.click("Cancel")
-    expect walls_on(portal, "2027-01-01") == [0.9]
+    expect portal.walls(on: "2027-01-01") == [0.9]
   })
 }
 
@@ -335,7 +325,7 @@ test "however many files are dropped, all of their readings are saved or none"
 
     tab.drop_files("Sheet", names.map(name => name[..]))
     tab.click("Import")
-    expect walls_on(portal, "2027-01-01").size
+    expect portal.walls(on: "2027-01-01").size
       == if tab.count(css("dialog")) == 0 { count } else { 0 }
   })
 }
@@ -362,7 +352,7 @@ fn make_move(portal: Portal, tab: BrowserTab, move: Move, n: Int) -> Text? {
       tab.type("Date", date)
       return date
     }
-    :save => enter(tab, "{n / 20 + 2}", "{n % 20 + 1}", "1.1")
+    :save => enter_reading(tab, n / 20 + 2, n % 20 + 1, "1.1")
     :look_at_day => tab.click(css(".days a", showing: "Jan 1, 1955"))
     :tube_and_back | :tube_and_link => {
       tab.click(css("tbody tr:first-of-type a"))

@@ -5,7 +5,7 @@ import server/scenarios { TestClient, becomes_true, kill, start }
 import ../share/condenser { Design, Line, Millimeters, Position }
 import ../share/terms { Stage, Terms }
 import ../share/wear { day }
-import ./helpers { Portal, at, bare_portal, entry, portal_with_terms, square, until }
+import ./helpers { Portal, at, bare_portal, entry, listed, portal_with_terms, square, until }
 import ./main { play }
 import ./plugs
 import ./reports
@@ -119,10 +119,6 @@ test "of two changes and a removal that are sent at once, one counts" with scena
 
 // ## A fresh start
 
-fn Portal.open_tube(self, row: Line, column: Line) -> BrowserTab {
-  @engineer.open_tab("/condensers/{@id}/tubes/{row}/{column}")
-}
-
 // R1 C1 was too thin, and has been read twice since it was replaced, which isn't on record yet.
 fn retubed() -> Portal {
   portal = portal_with_terms(square)
@@ -139,10 +135,11 @@ test "a new tube is judged by its own readings, and the old tube's stay on recor
     with scenarios, test_tabs {
   play(() => {
     portal = retubed()
-    expect portal.listed("plug_now") == ["R1 C1"] and portal.rows()[0].contains("Already")
+    expect listed(portal.open_plan(), "plug_now") == ["R1 C1"]
+      and portal.rows()[0].contains("Already")
     portal.replace(at(1, 1), "2025-04-01")
     expect portal.rows() == ["R1 C1 Can wait 1.235 0.005 1.224 Sep 6, 2133 Oct 1, 2026"]
-    expect portal.listed("plug_now").is_empty()
+    expect listed(portal.open_plan(), "plug_now").is_empty()
     preview = portal.engineer.send(Server.reports.what_if(portal.id, until("2029-10-01")))
     expect preview?.plug_now == 0
 
@@ -231,8 +228,8 @@ test "an old tube's readings don't narrow a margin, or make readings far enough 
       "R3 C1 Borderline 1.200 0.162 0.875 0.345 Oct 31, 2029 Oct 1, 2026",
       "R3 C2 Read again 1.200 0.000 1.200 – – Oct 1, 2026",
     ]
-    expect portal.listed("borderline") == ["R3 C1"]
-    expect portal.listed("unknown") == ["R3 C2 1.200 mm Readings too close"]
+    expect listed(portal.open_plan(), "borderline") == ["R3 C1"]
+    expect listed(portal.open_plan(), "unknown") == ["R3 C2 1.200 mm Readings too close"]
 
     // Nor is a loss since one of them put down to the probe.
     expect portal.open_tube(3, 2).count(css(".probe-losses")) == 1
@@ -256,8 +253,7 @@ test "a tube with no reading since it was replaced is on no list" with scenarios
     expect portal.standings() == ["Plug now", "Left over"]
     portal.replace(at(4, 1), "2026-11-01")
     expect portal.rows() == ["R4 C2 Plug now 0.650 No rate – Already Oct 1, 2026"]
-    expect portal.engineer.open_tab("/condensers/{portal.id}").count(css("a", showing: "R4 C1"))
-      == 0
+    expect portal.open_plan().count(css("a", showing: "R4 C1")) == 0
     overview = portal.engineer.open_tab("/")
     expect overview.texts(css(".budget dd")) == ["0", "0", "1", "0", "1"]
     expect overview.is_visible("100 tubes, 1 read")
@@ -290,7 +286,7 @@ test "a replaced tube keeps its plug or approval until the engineer takes that b
 
     portal.replace(at(4, 1), "2026-11-01")
     expect portal.rows()[0] == "R4 C1 {stage.label} – – – – –"
-    expect portal.listed("left_over") == ["R4 C2"]
+    expect listed(portal.open_plan(), "left_over") == ["R4 C2"]
     expect portal.open_tube(4, 1).has_text(css(".alert"), "doesn't take back a plug or an approval")
 
     portal.engineer.send(Server.plugs.release(portal.id, stage, [at(4, 1)]))
@@ -414,7 +410,7 @@ fn Portal.warnings(self, person: TestClient) -> (List<Text>, List<Text>, List<Te
   tab = person.open_tab("/")
   on_overview = tab.texts(css(".replaced-count"))
   tab.visit("/condensers/{@id}")
-  on_plan = (tab.texts(css(".advice .replaced-count")), tab.texts(css(".list-replaced a")))
+  on_plan = (tab.texts(css(".advice .replaced-count")), listed(tab, "replaced"))
   tab.close()
   (on_overview, on_plan.0, on_plan.1)
 }
@@ -431,7 +427,7 @@ test "a plug that hides a new tube is warned of, until the engineer takes it bac
       expect portal.warnings(person) == ([one_warning], [one_warning], ["R1 C1"])
     }
 
-    tab = portal.engineer.open_tab("/condensers/{portal.id}")
+    tab = portal.open_plan()
     expect tab.texts(css(".budget dd")) == ["2", "0", "0", "0", "5"]
     expect tab.has_text(
       css(".list-replaced"),
@@ -485,7 +481,7 @@ test "the crew's list says that an approved tube has been replaced" with scenari
     portal.replace(at(4, 1), "2026-11-01")
     portal.engineer.send(Server.plugs.release(portal.id, :approved, [at(4, 1)]))
     expect portal.warnings(portal.engineer) == ([], [], [])
-      and portal.listed("plug_now") == ["R4 C2"]
+      and listed(portal.open_plan(), "plug_now") == ["R4 C2"]
   })
 }
 

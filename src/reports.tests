@@ -2,15 +2,11 @@ import test_tabs { BrowserTab, css }
 import server/scenarios { becomes_true }
 import ../share/terms { Terms }
 import ../share/wear { day }
-import ./helpers { at, bare_portal, entry, inspected, usual_terms }
+import ./helpers { at, attributes, bare_portal, entry, inspected, listed, usual_terms }
 import ./main { play }
 import ./plugs
 
 fn figures(tab: BrowserTab) -> List<Text> { tab.texts(css(".stats dd")) }
-
-fn attributes(tab: BrowserTab, selector: Literal, names: [Str]) -> List<Text> {
-  names.map(name => tab.attribute(css(selector), name) else "")
-}
 
 test "every tube is listed with its standing" with scenarios, test_tabs {
   play(() => {
@@ -45,7 +41,7 @@ test "every tube is listed with its standing" with scenarios, test_tabs {
 test "a tube's screen shows its figures, and draws them" with scenarios, test_tabs {
   play(() => {
     portal = inspected()
-    tab = portal.engineer.open_tab("/condensers/{portal.id}")
+    tab = portal.open_plan()
     tab.click("R3 C13")
     expect figures(tab) == ["0.900 mm", "0.300 mm", "0.600 mm", "Sep 2, 2027"]
     expect tab.has_text(css(".reasoning"), "0.300 mm in 365 days.")
@@ -87,7 +83,7 @@ test "a rate from a few days is marked as rough" with scenarios, test_tabs {
   play(() => {
     portal = inspected()
     portal.read([entry("2027-01-06", 8, 18, 1.09)])
-    tab = portal.engineer.open_tab("/condensers/{portal.id}")
+    tab = portal.open_plan()
     expect tab.has_text(css("tr", showing: "R8 C18"), "Rough 0.730")
   })
 }
@@ -97,7 +93,7 @@ test "the tube sheet marks each tube where it is, by its standing" with scenario
     portal = inspected()
     portal.engineer.send(portal.approval([at(2, 12)]))
     portal.engineer.send(Server.plugs.record(portal.id, [at(10, 1)]))
-    tab = portal.engineer.open_tab("/condensers/{portal.id}")
+    tab = portal.open_plan()
     expect tab.count(css(".tube")) == 9 and tab.count(css(".tube.is-left_over")) == 3
     expect tab.count(css(".tube.is-can_wait")) == 2
     expect attributes(tab, ".tube.is-plug_now rect", ["x", "y"]) == ["141", "41"]
@@ -114,7 +110,7 @@ test "the outlook goes up as each tube wears out, and counts a plugged one once"
     portal = inspected()
     portal.engineer.send(portal.approval([at(2, 12)]))
     portal.engineer.send(Server.plugs.record(portal.id, [at(10, 1)]))
-    tab = portal.engineer.open_tab("/condensers/{portal.id}")
+    tab = portal.open_plan()
 
     // It starts at 3, and goes up after 33, 124, 185 and 307 days. The 488 units across span 459
     // days, and the 268 up span 8 plugs.
@@ -134,7 +130,7 @@ test "the plan and the overview say what to plug, and what the limit leaves over
     portal.engineer.send(Server.plugs.record(portal.id, [
       at(10, 1), at(10, 2), at(10, 3), at(8, 18),
     ]))
-    tab = portal.engineer.open_tab("/condensers/{portal.id}")
+    tab = portal.open_plan()
     expect tab.texts(css(".advice h2, .advice p")) == [
       "Plug 2 more tubes now. That leaves 2 at risk, over the limit.",
       "To cover them all, raise the limit to 9, or shut down before Jul 3, 2027, when the first left-over tube becomes too thin.",
@@ -142,7 +138,7 @@ test "the plan and the overview say what to plug, and what the limit leaves over
       "This plan plugs 7 of 200 tubes, or 3.5%.",
     ]
     expect tab.texts(css(".budget dd")) == ["4", "1", "2", "2", "7"]
-    expect tab.texts(css(".list-unknown a")) == ["R7 C17 0.720 mm One reading"]
+    expect listed(tab, "unknown") == ["R7 C17 0.720 mm One reading"]
 
     // Either of the two ways that it gives does cover them all.
     sooner = Terms { ..usual_terms(), plug_limit: 7, shutdown: day("2027-07-02") }
@@ -159,7 +155,7 @@ test "an earlier shutdown isn't suggested for a tube that's too thin by now"
   play(() => {
     portal = inspected()
     portal.set_terms(Terms { ..usual_terms(), plug_limit: 0 })
-    tab = portal.engineer.open_tab("/condensers/{portal.id}")
+    tab = portal.open_plan()
     expect tab.is_visible("The limit is reached, with 5 tubes still at risk.")
     expect tab.has_text(
       css(".advice"),
@@ -191,7 +187,7 @@ test "the bar shows each share of the plugs that are wanted, and where the limit
   play(() => {
     portal = inspected()
     portal.engineer.send(portal.approval([at(2, 12)]))
-    tab = portal.engineer.open_tab("/condensers/{portal.id}")
+    tab = portal.open_plan()
     for (part, share) in [
       (".is-approved", "20%"), (".is-plug_now", "40%"), (".is-left_over", "40%"), ("b", "60%"),
     ] {
@@ -205,7 +201,7 @@ test "the advice follows a condenser from no readings until all at risk are plug
   play(() => {
     portal = bare_portal()
     portal.set_terms(usual_terms())
-    tab = portal.engineer.open_tab("/condensers/{portal.id}")
+    tab = portal.open_plan()
     expect tab.is_visible("There are no readings yet.")
 
     // The screen follows other people's changes by itself.

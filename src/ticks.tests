@@ -30,7 +30,7 @@ fn Portal.correct(self, position: Position, was: Wall, wall: Wall) {
 // Ned ticks R1 C1, and clicks where its button was, 300 ms after `change` has taken it off the
 // list. His pointer is either on its way, or resting on the button already.
 fn click_after(portal: Portal, change: fn()) -> BrowserTab {
-  tab = portal.engineer.open_tab("/condensers/{portal.id}")
+  tab = portal.open_plan()
   tab.click("Select R1 C1")
   is_resting = each(false, true)
   if is_resting { tab.hover("Approve 1 ticked") }
@@ -76,7 +76,7 @@ test "a double click on the ticked tubes' button doesn't go on to approve the re
     with scenarios, test_tabs {
   play(() => {
     portal = four_too_thin()
-    tab = portal.engineer.open_tab("/condensers/{portal.id}")
+    tab = portal.open_plan()
     tab.click("Select R1 C1")
     if each(true, false) {
       tab.double_click("Approve 1 ticked")
@@ -98,7 +98,7 @@ test "an approval that's slow to be answered isn't taken for someone else's chan
     with scenarios, test_tabs {
   play(() => {
     portal = four_too_thin()
-    tab = portal.engineer.open_tab("/condensers/{portal.id}")
+    tab = portal.open_plan()
     tab.click("Select R1 C1")
     tab.set_network(each(:lost_reply(1), :late_request(5s)))
     tab.click("Approve 1 ticked")
@@ -114,7 +114,7 @@ test "unticking a tube, or changing the terms oneself, stops no approval"
     with scenarios, test_tabs {
   play(() => {
     portal = four_too_thin()
-    tab = portal.engineer.open_tab("/condensers/{portal.id}")
+    tab = portal.open_plan()
     tab.click("Select R1 C1")
     wait(1s)
     tab.click("Select R1 C1")
@@ -192,7 +192,7 @@ test "after someone else's change, no Approve button works until the page has sa
   meddling = Meddling.all[each(0..Meddling.all.size)]
   play(() => {
     portal = starting_on(start)
-    tab = portal.engineer.open_tab("/condensers/{portal.id}")
+    tab = portal.open_plan()
     if is_ticked { tab.click("Select R1 C1") }
     meddle(portal, start, meddling)
     wait(3s)

@@ -4,7 +4,7 @@ import server/scenarios { wait }
 import ../share/condenser { Wall }
 import ../share/terms { Terms }
 import ../share/wear { day }
-import ./helpers { Portal, at, bare_portal, entry, usual_terms }
+import ./helpers { Portal, at, attributes, bare_portal, entry, usual_terms }
 import ./main { play }
 
 // They are all of the tube R1 C2.
@@ -15,10 +15,8 @@ fn with_readings(readings: [(Str, Wall)]) -> Portal {
   portal
 }
 
-fn Portal.open_tube(self) -> BrowserTab { @engineer.open_tab("/condensers/{@id}/tubes/1/2") }
-
 fn projected_line(tab: BrowserTab) -> List<Text> {
-  ["x1", "y1", "x2", "y2"].map(name => tab.attribute(css(".projected"), name) else "")
+  attributes(tab, ".projected", ["x1", "y1", "x2", "y2"])
 }
 
 test "a thicker reading is shown, but every figure starts from the thinnest"
@@ -30,7 +28,7 @@ test "a thicker reading is shown, but every figure starts from the thinnest"
       ("2025-01-01", 1.0),
     ])
 
-    tab = portal.open_tube()
+    tab = portal.open_tube(1, 2)
     expect tab.texts(css(".stats > div")) == [
       "Thinnest reading 0.800 mm",
       "Wear a year 0.100 mm",
@@ -68,7 +66,7 @@ test "a tube that's wearing out stays on the list when a later reading misses th
     expect portal.report().tally().plug_now == 1
 
     // It has lost at least 0.35 mm in two years, so its last 0.05 mm go in 105 days.
-    expect portal.open_tube().texts(css(".stats dd"))
+    expect portal.open_tube(1, 2).texts(css(".stats dd"))
       == ["0.750 mm", "0.175 mm", "0.575 mm", "Apr 16, 2027"]
   })
 }
@@ -76,7 +74,7 @@ test "a tube that's wearing out stays on the list when a later reading misses th
 test "a tube that's too thin at its only reading says so, and has no rate"
     with scenarios, test_tabs {
   play(() => {
-    tab = with_readings([("2027-01-01", 0.6)]).open_tube()
+    tab = with_readings([("2027-01-01", 0.6)]).open_tube(1, 2)
     expect tab.texts(css(".stats dd")) == ["0.600 mm", "No rate", "Unknown", "Already"]
     expect tab.count(css(".projected")) == 0
   })
@@ -88,7 +86,7 @@ test "a tube that has to be read again says why, and keeps its figures" with sce
       (("2026-12-01", "2027-01-01"), "Readings too close"),
       (("2020-01-01", "2021-01-01"), "Last read too long ago"),
     )
-    tab = with_readings([(dates.0, 0.9), (dates.1, 0.9)]).open_tube()
+    tab = with_readings([(dates.0, 0.9), (dates.1, 0.9)]).open_tube(1, 2)
     expect tab.is_visible("Read again") and tab.is_visible(reason)
     expect tab.texts(css(".stats dd")) == ["0.900 mm", "0.000 mm", "0.900 mm", "Not in sight"]
   })
@@ -97,7 +95,7 @@ test "a tube that has to be read again says why, and keeps its figures" with sce
 test "a rough rate comes with a warning, and its line stops where the wall is gone"
     with scenarios, test_tabs {
   play(() => {
-    tab = with_readings([("2026-12-22", 1.0), ("2027-01-01", 0.9)]).open_tube()
+    tab = with_readings([("2026-12-22", 1.0), ("2027-01-01", 0.9)]).open_tube(1, 2)
     expect tab.texts(css(".stats dd")) == ["0.900 mm", "3.650 mm", "0.000 mm", "Jan 22, 2027"]
     expect tab.has_text(css(".alert"), "Over so few days")
 
@@ -111,7 +109,7 @@ test "once the shutdown has passed, the chart projects to today" with scenarios,
     portal = with_readings([("2026-01-01", 1.165), ("2027-01-01", 0.8)])
     portal.set_terms(Terms { ..usual_terms(), shutdown: day("2027-03-01") })
     wait(72h)
-    tab = portal.open_tube()
+    tab = portal.open_tube(1, 2)
     expect tab.texts(css(".stats dd"))[2] == "0.738 mm"
       and tab.texts(css(".day-label")) == ["Today"]
 
