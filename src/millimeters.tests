@@ -1,5 +1,5 @@
 // The fields that take millimeters, in browsers that write numbers in different ways.
-import test_tabs { BrowserTab, css, open_blank_tab, role }
+import test_tabs { BrowserTab, css, open_blank_tab }
 import server/scenarios { TestClient, wait }
 import ../share/condenser { Design, Wall }
 import ../share/terms { Terms }

@@ -1,6 +1,6 @@
 // Replaced tubes: who records them, and what that does to a tube's figures and screen.
 import tasks
-import test_tabs { BrowserTab, css }
+import test_tabs { css }
 import server/scenarios { TestClient, becomes_true, kill, start }
 import ../share/condenser { Design, Line, Millimeters, Position }
 import ../share/terms { Stage, Terms }

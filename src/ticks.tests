@@ -5,7 +5,7 @@ import server/scenarios { becomes_true, wait }
 import ../share/condenser { Millimeters, Position, Wall }
 import ../share/terms { Terms }
 import ../share/wear { day }
-import ./helpers { Portal, at, entry, portal_with_terms, square, until }
+import ./helpers { Portal, at, entry, inspected, portal_with_terms, square, until }
 import ./main { play }
 import ./people { invited }
 import ./plugs
@@ -124,6 +124,22 @@ test "unticking a tube, or changing the terms oneself, stops no approval"
     tab.click("Approve 2 tubes")
     expect portal.plugs(:approved) == [at(1, 1), at(1, 2)]
     expect not tab.has_text(css("body"), "has changed")
+  })
+}
+
+test "Approve is refused once if the list changed while the engineer was away"
+    with scenarios, test_tabs {
+  play(() => {
+    portal = inspected()
+    tab = portal.open_plan()
+    tab.hide()
+    portal.read([entry("2027-02-01", 9, 9, 0.3)])
+    tab.show()
+    tab.click("Approve 3 tubes")
+    expect tab.has_text(css("body"), "this has changed since you opened it")
+    expect portal.plugs(:approved).is_empty()
+    tab.click("Approve 3 tubes")
+    expect portal.plugs(:approved) == [at(2, 12), at(5, 15), at(9, 9)]
   })
 }
 

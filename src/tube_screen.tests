@@ -1,10 +1,10 @@
-// What's shown about one tube, on its screen and in its row, when its readings are unusual.
+// What's shown about one tube, on its screen, in its row and in a download.
 import test_tabs { BrowserTab, css }
 import server/scenarios { wait }
 import ../share/condenser { Wall }
 import ../share/terms { Terms }
 import ../share/wear { day }
-import ./helpers { Portal, at, attributes, bare_portal, entry, usual_terms }
+import ./helpers { Portal, at, attributes, bare_portal, entry, inspected, usual_terms }
 import ./main { play }
 
 // They are all of the tube R1 C2.
@@ -15,8 +15,51 @@ fn with_readings(readings: [(Str, Wall)]) -> Portal {
   portal
 }
 
+fn figures(tab: BrowserTab) -> List<Text> { tab.texts(css(".stats dd")) }
+
 fn projected_line(tab: BrowserTab) -> List<Text> {
   attributes(tab, ".projected", ["x1", "y1", "x2", "y2"])
+}
+
+test "a tube's screen shows its figures, and draws them" with scenarios, test_tabs {
+  play(() => {
+    portal = inspected()
+    tab = portal.open_plan()
+    tab.click("R3 C13")
+    expect figures(tab) == ["0.900 mm", "0.300 mm", "0.600 mm", "Sep 2, 2027"]
+    expect tab.has_text(css(".reasoning"), "0.300 mm in 365 days.")
+    expect tab.count(css(".readings button")) == 0
+
+    // The 488 units across span 820 days, and the 268 up span 0.52 to 1.25 mm.
+    expect attributes(tab, ".measured", ["points"]) == ["78,43 296,153"]
+    expect attributes(tab, ".projected", ["x1", "y1", "x2", "y2"]) == ["296", "153", "513", "263"]
+    expect attributes(tab, ".limit-line", ["y1"]) + attributes(tab, ".day-line", ["x1"])
+      == ["226", "513"]
+
+    tab.visit("/condensers/{portal.id}/tubes/11/1")
+    expect tab.is_visible("This condenser has no such tube.")
+  })
+}
+
+test "correcting a reading changes the forecast, and with one left there's no rate"
+    with scenarios, test_tabs {
+  play(() => {
+    portal = inspected()
+    tab = portal.inspector.open_tab("/condensers/{portal.id}/tubes/3/13")
+    tab.click("Correct Jan 1, 2027")
+    tab.type("Wall (mm)", "9")
+    tab.click("Save")
+    expect tab.is_visible("9.000 mm is far thicker than a new tube, which is 1.200 mm.")
+    tab.type("Wall (mm)", "1.1")
+    tab.click("Save")
+    expect figures(tab) == ["1.100 mm", "0.100 mm", "1.000 mm", "Jan 1, 2031"]
+    expect tab.is_visible("Can wait")
+
+    tab.click("Remove Jan 1, 2026")
+    tab.click("Remove")
+    expect figures(tab) == ["1.100 mm", "No rate", "Unknown", "Unknown"]
+    expect tab.count(css(".projected")) == 0
+  })
 }
 
 test "a thicker reading is shown, but every figure starts from the thinnest"
@@ -66,8 +109,7 @@ test "a tube that's wearing out stays on the list when a later reading misses th
     expect portal.report().tally().plug_now == 1
 
     // It has lost at least 0.35 mm in two years, so its last 0.05 mm go in 105 days.
-    expect portal.open_tube(1, 2).texts(css(".stats dd"))
-      == ["0.750 mm", "0.175 mm", "0.575 mm", "Apr 16, 2027"]
+    expect figures(portal.open_tube(1, 2)) == ["0.750 mm", "0.175 mm", "0.575 mm", "Apr 16, 2027"]
   })
 }
 
@@ -75,7 +117,7 @@ test "a tube that's too thin at its only reading says so, and has no rate"
     with scenarios, test_tabs {
   play(() => {
     tab = with_readings([("2027-01-01", 0.6)]).open_tube(1, 2)
-    expect tab.texts(css(".stats dd")) == ["0.600 mm", "No rate", "Unknown", "Already"]
+    expect figures(tab) == ["0.600 mm", "No rate", "Unknown", "Already"]
     expect tab.count(css(".projected")) == 0
   })
 }
@@ -88,7 +130,7 @@ test "a tube that has to be read again says why, and keeps its figures" with sce
     )
     tab = with_readings([(dates.0, 0.9), (dates.1, 0.9)]).open_tube(1, 2)
     expect tab.is_visible("Read again") and tab.is_visible(reason)
-    expect tab.texts(css(".stats dd")) == ["0.900 mm", "0.000 mm", "0.900 mm", "Not in sight"]
+    expect figures(tab) == ["0.900 mm", "0.000 mm", "0.900 mm", "Not in sight"]
   })
 }
 
@@ -96,7 +138,7 @@ test "a rough rate comes with a warning, and its line stops where the wall is go
     with scenarios, test_tabs {
   play(() => {
     tab = with_readings([("2026-12-22", 1.0), ("2027-01-01", 0.9)]).open_tube(1, 2)
-    expect tab.texts(css(".stats dd")) == ["0.900 mm", "3.650 mm", "0.000 mm", "Jan 22, 2027"]
+    expect figures(tab) == ["0.900 mm", "3.650 mm", "0.000 mm", "Jan 22, 2027"]
     expect tab.has_text(css(".alert"), "Over so few days")
 
     // That's on Apr 1, 123 days into the 421 that the chart spans.
@@ -110,8 +152,7 @@ test "once the shutdown has passed, the chart projects to today" with scenarios,
     portal.set_terms(Terms { ..usual_terms(), shutdown: day("2027-03-01") })
     wait(72h)
     tab = portal.open_tube(1, 2)
-    expect tab.texts(css(".stats dd"))[2] == "0.738 mm"
-      and tab.texts(css(".day-label")) == ["Today"]
+    expect figures(tab)[2] == "0.738 mm" and tab.texts(css(".day-label")) == ["Today"]
 
     // The 488 units across span 479 days, and the 268 up span 0.62 to 1.215 mm.
     expect projected_line(tab) == ["450", "211", "513", "239"]
