@@ -198,6 +198,13 @@ pub fn attributes(tab: BrowserTab, selector: Literal, names: [Str]) -> List<Text
   names.map(name => tab.attribute(css(selector), name) else "")
 }
 
+// Presses Download, and gives the file's lines. They leave out the mark that it starts with.
+pub fn download(tab: BrowserTab) -> List<Text> {
+  tab.click("Download")
+  text = tab.downloads().last()?.text() else panic("nothing was downloaded")
+  (text.strip_prefix("\u{feff}") else text).lines().map(line => Text(line))
+}
+
 // Fills in the form on the Readings screen, and sends it.
 pub fn enter_reading(tab: BrowserTab, row: Int, column: Int, wall: Str) {
   tab.type(role(:field, "Row"), "{row}")

@@ -5,6 +5,7 @@ import ../share/condenser { Design, Wall }
 import ../share/terms { Terms }
 import ./condensers
 import ./helpers { Portal, bare_portal, enter_reading, entry, portal_with_terms, square, until }
+import ./history
 import ./main { play }
 
 // `who` names the browser, so that each person has their own.
@@ -61,6 +62,37 @@ test "a point or a comma is the decimal mark, in German, Spanish, Portuguese or 
       portal.engineer.send(Server.condensers.heading(tab.address().cut_last('/').1 else never))
     expect (saved.design.name, saved.design.new_wall) == ("Unit 3", 1.245)
     expect saved.probe_error == 0.02 and saved.terms?.minimum == 1.005
+  })
+}
+
+test "a minimum that's left as it is stays the same, in German" with scenarios, test_tabs {
+  play(() => {
+    (portal, terms) = (bare_portal(square), Terms { ..until("2028-10-01"), minimum: 1.005 })
+    portal.set_terms(terms)
+    tab = open_in("de-DE", portal.engineer, "station", "/condensers/{portal.id}")
+    tab.click("Change shutdown and limits")
+    tab.type("Most tubes that may be plugged", "7")
+    tab.click("Save")
+    expect portal.report().shortlist?.terms == Terms { ..terms, plug_limit: 7 }
+  })
+}
+
+test "a correction that's called off is forgotten, and saving the same wall records nothing"
+    with scenarios, test_tabs {
+  play(() => {
+    (portal, reading) = (portal_with_terms(square), entry("2026-10-01", 1, 1, 1.235))
+    portal.read([reading])
+    tab = open_in("de-DE", portal.inspector, "firm", "/condensers/{portal.id}/tubes/1/1")
+    tab.click(css("button[data-tip=Correct]"))
+    tab.type("Wall (mm)", "0,9")
+    tab.click("Cancel")
+
+    tab.click(css("button[data-tip=Correct]"))
+    expect tab.value("Wall (mm)") == "1.235"
+    tab.click("Save")
+    expect tab.count(css(".readings form")) == 0 and portal.walls() == [1.235]
+    expect portal.engineer.send(Server.history.events(portal.id, none)).map(event => event.change)
+      == [:entered(reading), :set_terms(until("2028-10-01"))]
   })
 }
 

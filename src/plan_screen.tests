@@ -5,7 +5,9 @@ import server/scenarios { becomes_true, wait }
 import ../share/condenser { Wall }
 import ../share/terms { Terms }
 import ../share/wear { day }
-import ./helpers { Portal, at, attributes, bare_portal, entry, inspected, listed, usual_terms }
+import ./helpers {
+  Portal, at, attributes, bare_portal, download, entry, inspected, listed, square, usual_terms,
+}
 import ./main { play }
 import ./plugs
 
@@ -353,6 +355,30 @@ test "nothing is approved after the shutdown has passed" with scenarios, test_ta
 }
 
 // ## The form for the terms
+
+test "until there are terms, no tube is judged, and the plan says who has to set them"
+    with scenarios, test_tabs {
+  play(() => {
+    portal = bare_portal(square)
+    portal.read([entry("2024-10-01", 1, 1, 1.0), entry("2026-10-01", 1, 1, 0.6)])
+    for (person, advice) in [
+      (
+        portal.engineer,
+        "Set your next shutdown, minimum wall and plug limit to see which tubes won't last.",
+      ),
+      (
+        portal.inspector,
+        "No tube can be judged until the station sets its next shutdown, minimum wall and plug limit.",
+      ),
+    ] {
+      tab = person.open_tab("/condensers/{portal.id}")
+      expect tab.texts(css(".alert")) == [advice]
+      expect tab.texts(css(".legend .standing")) == ["Not judged"]
+      tab.click("Tubes")
+      expect download(tab)[1..] == ["1,1,Not judged,2,2026-10-01,0.600,0.200,,,"]
+    }
+  })
+}
 
 test "the engineer sets the terms, which the firm can only see" with scenarios, test_tabs {
   play(() => {

@@ -4,6 +4,8 @@ import server/scenarios
 import ../share/wear { day }
 import ./helpers { Portal, at, entry, listed, portal_with_terms, square, until }
 import ./main { play }
+import ./plugs
+import ./reports
 
 // `tubes` is what the plan lists, and `count` is what it and the overview say above that.
 fn Portal.expect_to_read_again(self, tubes: List<Text>, count: List<Text>) {
@@ -77,5 +79,26 @@ test "a tube at risk is offered, however close or old its readings are" with sce
     expect offered.map(tube => (tube.position, tube.forecast?.too_thin_from))
       == [(at(3, 2), some(day("2024-10-02"))), (at(3, 1), some(day("2027-01-30")))]
     portal.expect_to_read_again([], [])
+  })
+}
+
+// Bookmarks and other callers rely on these spellings.
+test "the filter and the counts keep their names in an address and a reply"
+    with scenarios, test_tabs {
+  play(() => {
+    portal = portal_with_terms(square)
+    portal.read([entry("2024-10-01", 1, 1, 0.8), entry("2026-10-01", 1, 1, 0.8)])
+    for column in 2..=3 {
+      portal.read([entry("2026-10-01", 1, column, 0.9)])
+      portal.replace(at(1, column), "2025-04-01")
+    }
+
+    portal.engineer.send(Server.plugs.record(portal.id, [at(1, 2)]))
+    tab = portal.engineer.open_tab("/condensers/{portal.id}/tubes?filter=standing:unknown")
+    expect tab.texts(css("tbody tr")) == ["R1 C3 Read again 0.900 No rate – – Oct 1, 2026"]
+
+    reply = portal.engineer.post_call(Server.reports.what_if(portal.id, until("2033-10-01")))
+    expect reply.body
+      == `{"plug_now":0,"left_over":0,"borderline":0,"approved":0,"plugged":1,"unknown":2,"replaced":1}`
   })
 }
