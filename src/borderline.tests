@@ -3,7 +3,9 @@ import tasks
 import test_tabs { css }
 import server/scenarios { wait }
 import ../share/report { Report, Standing }
-import ./helpers { Portal, at, bare_portal, entry, listed, portal_with_terms, square, until }
+import ./helpers {
+  Portal, at, bare_portal, download, entry, listed, portal_with_terms, square, until,
+}
 import ./main { play }
 import ./plugs
 
@@ -54,8 +56,7 @@ test "borderline is a standing in the table, its filter and its download"
     portal = four_tubes()
     expect portal.standings() == ["Can wait", "Borderline", "Borderline", "Borderline"]
     tab = portal.engineer.open_tab("/condensers/{portal.id}/tubes?filter=standing:borderline")
-    tab.click("Download")
-    expect tab.downloads()[0].text().lines()[1..] == [
+    expect download(tab)[1..] == [
       "4,2,Borderline,2,2026-10-01,0.760,0.000,0.760,0.061,,",
       "4,3,Borderline,2,2026-10-01,0.820,0.040,0.739,0.061,2029-10-01,",
       "4,4,Borderline,2,2026-10-01,0.800,0.000,0.800,0.345,,",

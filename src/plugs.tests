@@ -5,7 +5,7 @@ import server/scenarios { kill, start, wait }
 import ../share/condenser { Design, ProbeError }
 import ../share/terms { Terms }
 import ./condensers
-import ./helpers { Portal, at, bare_portal, inspected, listed, unit_1, usual_terms }
+import ./helpers { Portal, at, bare_portal, download, inspected, listed, unit_1, usual_terms }
 import ./history
 import ./main { play }
 import ./reports
@@ -283,15 +283,10 @@ test "the crew's download has just the approved tubes" with scenarios, test_tabs
     portal.engineer.send(portal.approval([at(5, 15), at(3, 13)]))
     portal.engineer.send(Server.plugs.record(portal.id, [at(2, 12)]))
     tab = portal.engineer.open_tab("/condensers/{portal.id}/plugs")
-    tab.click("Download")
+    lines = download(tab)
     expect tab.downloads()[0].name == "Unit 1 tubes to plug.csv"
-    expect tab.downloads()[0]
-      .text()
-      .lines()[0]
-      .ends_with(
-        "Row,Column,Standing,Readings,Last read,Thinnest wall (mm),Wear (mm a year),At shutdown (mm),Too thin from,Note on the rate"
-      )
-    expect tab.downloads()[0].text().lines()[1..] == [
+    expect lines == [
+      "Row,Column,Standing,Readings,Last read,Thinnest wall (mm),Wear (mm a year),At shutdown (mm),Too thin from,Note on the rate",
       "3,13,Approved,2,2027-01-01,0.900,0.300,0.600,2027-09-02,",
       "5,15,Approved,1,2027-01-01,0.600,,,Already,",
     ]
@@ -330,7 +325,6 @@ test "each button acts on all of the ticked tubes, and on none if it's called of
 
     // A tube that was never read has no figures, which isn't the same as a wall of 0.
     tab.click("Tubes")
-    tab.click("Download")
-    expect tab.downloads()[0].text().lines().last() == "9,2,Plugged,0,,,,,,"
+    expect download(tab).last() == "9,2,Plugged,0,,,,,,"
   })
 }

@@ -6,7 +6,7 @@ import server/scenarios { becomes_true, kill, start }
 import ../share/condenser { Design, Line, ProbeError }
 import ./condensers
 import ./helpers {
-  Portal, at, attributes, bare_portal, entry, listed, portal_with_terms, square, unit_1,
+  Portal, at, attributes, bare_portal, download, entry, listed, portal_with_terms, square, unit_1,
   usual_terms,
 }
 import ./history
@@ -227,8 +227,7 @@ test "each table and download has the margin beside the projected wall" with sce
     tab.visit("/condensers/{portal.id}/{each("tubes", "plugs")}")
     expect tab.texts(css("thead"))[0].contains("At shutdown (mm) Margin (mm)")
     expect tab.texts(css("tr", showing: "R1 C1"))[0].contains("0.599 0.061")
-    tab.click("Download")
-    lines = tab.downloads()[0].text().lines()
+    lines = download(tab)
     expect lines[0].ends_with("a year),At shutdown (mm),Margin (mm),Too thin from,Note on the rate")
     expect lines[1..] == [
       "1,1,Approved,2,2026-10-01,0.800,0.100,0.599,0.061,2027-10-02,",

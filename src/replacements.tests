@@ -5,7 +5,9 @@ import server/scenarios { TestClient, becomes_true, kill, start }
 import ../share/condenser { Design, Line, Millimeters, Position }
 import ../share/terms { Stage, Terms }
 import ../share/wear { day }
-import ./helpers { Portal, at, bare_portal, entry, listed, portal_with_terms, square, until }
+import ./helpers {
+  Portal, at, bare_portal, download, entry, listed, portal_with_terms, square, until,
+}
 import ./main { play }
 import ./plugs
 import ./reports
@@ -158,9 +160,7 @@ test "a new tube is judged by its own readings, and the old tube's stay on recor
     expect tab.count(css(".chart .reading")) == 2 and tab.count(css(".alert")) == 0
 
     tab.click("Tubes")
-    tab.click("Download")
-    expect tab.downloads()[0].text().lines()[1..]
-      == ["1,1,Can wait,2,2026-10-01,1.235,0.005,1.224,2133-09-06,"]
+    expect download(tab)[1..] == ["1,1,Can wait,2,2026-10-01,1.235,0.005,1.224,2133-09-06,"]
     tab.click("Readings")
     expect tab.texts(css(".days strong"))
       == ["Oct 1, 2026", "Oct 1, 2025", "Oct 1, 2024", "Oct 1, 2022"]
@@ -464,9 +464,9 @@ test "the crew's list says that an approved tube has been replaced" with scenari
     rows = css(".list-approved tbody tr")
     expect tab.texts(rows) == ["R4 C1 Nov 1, 2026 Mar 1, 2027 – – – – – –"]
     expect not tab.overflows_horizontally(css("html, .long-list, th, th *"))
-    tab.click("Download")
-    expect tab.downloads()[0].text().lines()[0].ends_with(",Note on the rate,Replaced on")
-    expect tab.downloads()[0].text().lines()[1..] == ["4,1,Approved,0,,,,,,,,2026-11-01"]
+    lines = download(tab)
+    expect lines[0].ends_with(",Note on the rate,Replaced on")
+    expect lines[1..] == ["4,1,Approved,0,,,,,,,,2026-11-01"]
     tab.set_printing(true)
     tab.resize(740, 800)  // About the width of a sheet of paper.
     expect tab.has_text(rows, "Nov 1, 2026") and not tab.overflows_horizontally(css("html"))

@@ -4,7 +4,7 @@ import server/scenarios { wait }
 import ../share/condenser { Wall }
 import ../share/terms { Terms }
 import ../share/wear { day }
-import ./helpers { Portal, at, attributes, bare_portal, entry, inspected, usual_terms }
+import ./helpers { Portal, at, attributes, bare_portal, download, entry, inspected, usual_terms }
 import ./main { play }
 
 // They are all of the tube R1 C2.
@@ -163,9 +163,7 @@ test "the download says that a rate is rough" with scenarios, test_tabs {
   play(() => {
     portal = with_readings([("2026-12-31", 0.701), ("2027-01-01", 0.701)])
     tab = portal.engineer.open_tab("/condensers/{portal.id}/tubes")
-    tab.click("Download")
-    expect tab.downloads()[0].text().lines()[1]
-      == "1,2,Read again,2,2027-01-01,0.701,0.000,0.701,,Rough"
+    expect download(tab)[1] == "1,2,Read again,2,2027-01-01,0.701,0.000,0.701,,Rough"
   })
 }
 
@@ -177,8 +175,7 @@ test "each download is as cautious as the screen that it came from" with scenari
     portal.engineer.send(portal.approval([at(1, 2)]))
     wait(each(0h, 24h))
     tab = portal.engineer.open_tab("/condensers/{portal.id}/{each("tubes", "plugs")}")
-    tab.click("Download")
-    [header, line] = tab.downloads()[0].text().lines() else panic("it has one tube")
+    [header, line] = download(tab) else panic("it has one tube")
     expect line.contains("Rough") == tab.is_visible("Rough")
     expect header.contains("Today (mm)") == tab.has_text(css("main"), "only judged as of today")
     expect header.contains("At shutdown (mm)") != header.contains("Today (mm)")

@@ -1,7 +1,7 @@
 // The Tubes screen, which lists every tube that has a reading or a plug.
 import test_tabs { css }
 import server/scenarios
-import ./helpers { at, inspected }
+import ./helpers { at, download, inspected }
 import ./main { play }
 import ./plugs
 
@@ -29,8 +29,6 @@ test "every tube is listed with its standing" with scenarios, test_tabs {
     expect tab.texts(css("tbody a"))[7..] == ["R8 C18", "R10 C1"]
     tab.visit("/condensers/{portal.id}/tubes?filter=standing:left_over")
     expect tab.texts(css("tbody a")) == ["R1 C11", "R3 C13", "R4 C14"]
-    tab.click("Download")
-    expect tab.downloads()[0].text().lines()[1..].map(line => line.first_bytes(4))
-      == ["1,11", "3,13", "4,14"]
+    expect download(tab)[1..].map(line => line.first_bytes(4)) == ["1,11", "3,13", "4,14"]
   })
 }
