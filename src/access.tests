@@ -5,7 +5,7 @@ import server/scenarios { anonymous }
 import server/two_worlds
 import ../share/terms { Terms }
 import ../share/wear { day }
-import ./account { joined, signed_in }
+import ./account { signed_in }
 import ./helpers { Portal, at, bare_portal, entry, inspected, unit_1, usual_terms }
 import ./main { play }
 import ./people { invited }
@@ -121,7 +121,7 @@ const only_for_admins = """
 // This is called for each of two users, on one server. If the test can't make an export work, it
 // prints a line to add here, and a release waits for that.
 fn set_up_users(name: Str) -> Customer {
-  (signed_out, admin) = (joined("old-{name}"), signed_in("admin"))
+  (signed_out, admin) = (invited("old-{name}").0, signed_in("admin"))
   station_id = admin.send(Server.stations.add("{name} station"))
   id = admin.send(Server.condensers.add(station_id, Design { ..unit_1, name: "{name} unit" }))
   (engineer, _) = invited(name, :engineer, station_id)
