@@ -3,9 +3,8 @@ import browser
 import csv
 import icons { Icon }
 import ../../src/condensers { Heading }
-import ./tube_rows { TubeRow }
+import ./tube_rows { TubeRow, shows_margins }
 
-// Once the shutdown has passed, walls are only projected to today.
 pub view DownloadButton(
   rows: List<TubeRow>,
   file_name: Text,
@@ -20,38 +19,56 @@ pub view DownloadButton(
 }
 
 fn as_csv(rows: [TubeRow], heading: Heading, with_replacements: Bool) -> Text {
-  projected = if heading.has_expired { "Today (mm)" } else { "At shutdown (mm)" }
+  columns = Column.all.filter(it => it.is_wanted(heading, with_replacements))
   var sheet = csv.Writer.for_people(',')
-  sheet.write_row(cells_for(heading, with_replacements, [
-    "Row", "Column", "Standing", "Readings", "Last read", "Thinnest wall (mm)", "Wear (mm a year)",
-    projected, "Margin (mm)", "Too thin from", "Note on the rate", "Replaced on",
-  ]))
-  for row in rows {
-    sheet.write_row(cells_for(heading, with_replacements, [
-      "{row.position.row}",
-      "{row.position.column}",
-      row.standing.label,
-      "{row.reading_count}",
-      row.last_read.map(it => "{it}") else "",
-      row.wall.map(it => "{it}") else "",
-      row.rate.map(it => "{it}") else "",
-      row.projected.map(it => "{it}") else "",
-      row.margin.map(it => "{it}") else "",
-      if row.is_too_thin { "Already" } else { row.too_thin_from.map(it => "{it}") else "" },
-      if row.is_rough { "Rough" } else { "" },
-      row.replaced_on.map(it => "{it}") else "",
-    ]))
-  }
+  sheet.write_row(columns.map(it => Text(it.label)))
+  for row in rows { sheet.write_row(columns.map(it => it.cell(row))) }
 
   sheet.take_text()
 }
 
-const margin_column = 8
+// Every column that a download may have, in order.
+table Column    | label: Str {
+  row           | "Row"
+  column        | "Column"
+  standing      | "Standing"
+  reading_count | "Readings"
+  last_read     | "Last read"
+  wall          | "Thinnest wall (mm)"
+  rate          | "Wear (mm a year)"
+  at_shutdown   | "At shutdown (mm)"
+  today         | "Today (mm)"
+  margin        | "Margin (mm)"
+  too_thin_from | "Too thin from"
+  rate_note     | "Note on the rate"
+  replaced_on   | "Replaced on"
+}
 
-// Leaves out the margin if there's no probe error, and the day of replacement unless it's asked
-// for.
-fn cells_for(heading: Heading, with_replacements: Bool, take cells: List<Text>) -> List<Text> {
-  if not with_replacements { _ = cells.pop() }
-  if heading.probe_error == 0 { _ = cells.remove(margin_column) }
-  cells
+fn Column.is_wanted(self, heading: Heading, with_replacements: Bool) -> Bool {
+  match self {
+    // Once the shutdown has passed, walls are only projected to today.
+    :at_shutdown => not heading.has_expired
+    :today => heading.has_expired
+    :margin => shows_margins(heading)
+    :replaced_on => with_replacements
+    else => true
+  }
+}
+
+fn Column.cell(self, row: TubeRow) -> Text {
+  match self {
+    :row => "{row.position.row}"
+    :column => "{row.position.column}"
+    :standing => row.standing.label
+    :reading_count => "{row.reading_count}"
+    :last_read => row.last_read.map(it => "{it}") else ""
+    :wall => row.wall.map(it => "{it}") else ""
+    :rate => row.rate.map(it => "{it}") else ""
+    :at_shutdown | :today => row.projected.map(it => "{it}") else ""
+    :margin => row.margin.map(it => "{it}") else ""
+    :too_thin_from if row.is_too_thin => "Already"
+    :too_thin_from => row.too_thin_from.map(it => "{it}") else ""
+    :rate_note => if row.is_rough { "Rough" } else { "" }
+    :replaced_on => row.replaced_on.map(it => "{it}") else ""
+  }
 }

@@ -43,12 +43,7 @@ view Plan(heading: Heading, report: Report, shortlist: Shortlist) {
       <OutlookChart report={report} terms={shortlist.terms}/>
     </section>
   </div>
-  <RankedLists
-    id={heading.id}
-    shortlist={shortlist}
-    has_margins={heading.probe_error > 0}
-    may_approve={heading.may_decide and not heading.has_expired}
-  />
+  <RankedLists heading={heading} shortlist={shortlist}/>
   <ReadAgain id={heading.id} report={report}/>
 }
 

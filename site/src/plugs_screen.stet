@@ -1,6 +1,6 @@
 // The tubes that count against the limit: those that are approved, and those that are plugged.
 import icons { Icon }
-import extra/data_table
+import extra/data_table { Column }
 import widgets/dialog
 import ../../share/condenser { Position }
 import ../../share/terms { Stage }
@@ -51,14 +51,19 @@ table purpose_of(stage: Stage) -> Str {
   :plugged  => "Out of service, and no longer at risk."
 }
 
+fn plug_columns(heading: Heading, rows: [TubeRow]) -> List<Column> {
+  var columns: List<Column> = [tube_column()]
+  if has_replacements(rows) {
+    columns.push(data_table.column("replaced_on", "Replaced on"))
+  }
+
+  columns.push(data_table.column("since", "Recorded"))
+  columns + wear_columns(heading)
+}
+
 // `children` are more buttons for the list's header.
 view PlugList(heading: Heading, stage: Stage, rows: List<TubeRow>, children: view()) {
-  live columns = [
-    tube_column(),
-    data_table.column("replaced_on", "Replaced on"),
-    data_table.column("since", "Recorded"),
-  ].filter(column => column.field != "replaced_on" or has_replacements(rows))
-    + wear_columns(has_margins: heading.probe_error > 0)
+  live columns = plug_columns(heading, rows)
   live table = data_table.table(
     rows,
     row => row.tube,

@@ -3,38 +3,38 @@ import calls
 import extra/data_table
 import widgets/toasts
 import ../../share/report { Shortlist, Standing }
+import ../../src/condensers { Heading }
 import ../../src/planning
 import ./tube_rows { TubeCell, TubeRow, tube_column, wear_columns }
 
-pub view RankedLists(id: Text, shortlist: Shortlist, has_margins: Bool, may_approve: Bool) {
+pub view RankedLists(heading: Heading, shortlist: Shortlist) {
+  live may_approve = heading.may_decide and not heading.has_expired
   live decision = calls.deciding_on(shortlist.fingerprint())
   live offered_count = shortlist.offered.size
   live risky_count = @offered_count + shortlist.left_over.size
   live rows = ranked_rows(shortlist)
-  live can_tick = may_approve and shortlist.room > 0
-  live can_spare = may_approve and shortlist.spare() > 0
+  live can_tick = @may_approve and shortlist.room > 0
+  live can_spare = @may_approve and shortlist.spare() > 0
 
   fn approve(chosen: List<TubeRow>) {
-    await Server.planning.approve(id, @decision.seen, chosen.map(row => row.position))
+    await Server.planning.approve(heading.id, @decision.seen, chosen.map(row => row.position))
     toasts.show("Approved {chosen.size.with_noun("tube", "tubes")} for plugging.", kind: :success)
   }
 
   <RankedList
-    id={id}
+    heading={heading}
     rows={@rows[..@offered_count]}
     standing={:plug_now}
-    has_margins={has_margins}
     can_tick={@can_tick}
     on.approve={await approve(value)}
   >
     "The most urgent tubes that fit the limit."
-    if may_approve { " Approve them all, or tick the ones that you want." }
+    if @may_approve { " Approve them all, or tick the ones that you want." }
   </RankedList>
   <RankedList
-    id={id}
+    heading={heading}
     rows={@rows[@offered_count..@risky_count]}
     standing={:left_over}
-    has_margins={has_margins}
     can_tick={@can_tick}
     on.approve={await approve(value)}
   >
@@ -42,10 +42,9 @@ pub view RankedLists(id: Text, shortlist: Shortlist, has_margins: Bool, may_appr
     if @can_tick { " Approving one pushes the last tube off the list above." }
   </RankedList>
   <RankedList
-    id={id}
+    heading={heading}
     rows={@rows[@risky_count..]}
     standing={:borderline}
-    has_margins={has_margins}
     can_tick={@can_spare}
     on.approve={await approve(value)}
   >
@@ -77,15 +76,14 @@ fn has_all(rows: [TubeRow], wanted: [TubeRow]) -> Bool {
 // After someone else's change, `calls.deciding_on` stops the next click, but not on a button that
 // the change has brought. So a list keeps its one button, and both are hidden instead of removed.
 view RankedList(
-  id: Text,
+  heading: Heading,
   rows: List<TubeRow>,
   standing: Standing,
-  has_margins: Bool,
   can_tick: Bool,
   children: view(),
   on.approve: List<TubeRow>,
 ) {
-  live columns = [tube_column(), data_table.column("rank", "Rank")] + wear_columns(has_margins)
+  live columns = [tube_column(), data_table.column("rank", "Rank")] + wear_columns(heading)
   live table =
     data_table.table(rows, row => row.tube, @columns, default_sort: "rank", selectable: can_tick)
   live ticked = if can_tick { @table.selected_rows() } else { [] }
@@ -133,7 +131,7 @@ view RankedList(
     if not rows.is_empty() {
       <data_table.Table table={@table} label={standing.label}>
         view cell(row, field) {
-          <TubeCell id={id} row={row} field={field} text={@table.cell_text(row, field)}/>
+          <TubeCell id={heading.id} row={row} field={field} text={@table.cell_text(row, field)}/>
         }
       </data_table.Table>
     }

@@ -6,6 +6,7 @@ import extra/data_table { Column }
 import ../../share/condenser { Millimeters, Position, Wall }
 import ../../share/report { Report, Standing, Tube }
 import ../../share/wear { Doubt }
+import ../../src/condensers { Heading }
 
 // A tube that's plugged may have no readings, so most of these are optional.
 pub data TubeRow {
@@ -66,17 +67,20 @@ pub fn all_rows(report: Report) -> List<TubeRow> {
 
 pub fn has_replacements(rows: [TubeRow]) -> Bool { rows.any(row => row.replaced_on is not none) }
 
+// With no probe error every margin is 0, so no screen or download gives them.
+pub fn shows_margins(heading: Heading) -> Bool { heading.probe_error > 0 }
+
 pub fn tube_column() -> Column { data_table.column("tube", "Tube") }
 
-pub fn wear_columns(has_margins: Bool) -> List<Column> {
-  [
-    data_table.column("wall", "Wall (mm)"),
-    data_table.column("rate", "Wear (mm a year)"),
-    data_table.column("projected", "At shutdown (mm)"),
-    data_table.column("margin", "Margin (mm)"),
-    data_table.column("too_thin_from", "Too thin from"),
-    data_table.column("last_read", "Last read", cell_class: "wide-only"),
-  ].filter(column => has_margins or column.field != "margin")
+pub fn wear_columns(heading: Heading) -> List<Column> {
+  var columns = List<Column>()
+  columns.push(data_table.column("wall", "Wall (mm)"))
+  columns.push(data_table.column("rate", "Wear (mm a year)"))
+  columns.push(data_table.column("projected", "At shutdown (mm)"))
+  if shows_margins(heading) { columns.push(data_table.column("margin", "Margin (mm)")) }
+  columns.push(data_table.column("too_thin_from", "Too thin from"))
+  columns.push(data_table.column("last_read", "Last read", cell_class: "wide-only"))
+  columns
 }
 
 pub fn tube_address(id: Str, position: Position) -> Href {

@@ -9,7 +9,7 @@ import ./condenser_frame { CondenserFrame }
 import ./layout { Shell }
 import ./replacement { Replacement }
 import ./tube_readings { TubeReadings }
-import ./tube_rows { StandingBadge }
+import ./tube_rows { StandingBadge, shows_margins }
 import ./wear_chart { WearChart }
 
 view TubeScreen(
@@ -33,7 +33,7 @@ view TubeScreen(
     </div>
     <Replacement id={id} position={@position} detail={@detail} may_edit={@heading.may_inspect}/>
     if @detail.tube is some(tube) {
-      margin = if @heading.probe_error > 0 { tube.forecast?.margin } else { none }
+      margin = if shows_margins(@heading) { tube.forecast?.margin } else { none }
       <Figures tube={tube} margin={margin}/>
       <div class="columns">
         <section class="stack">

@@ -20,7 +20,7 @@ view TubesScreen(
   live report = await Server.reports.latest(id)
   live options = Standing.all.map(it => FilterOption { value: it.name, label: it.label })
   live columns = [tube_column(), data_table.column("standing", "Standing", options: @options)]
-    + wear_columns(has_margins: @heading.probe_error > 0)
+    + wear_columns(@heading)
   live query = Query {
     search: @search,
     filter: @filter,
