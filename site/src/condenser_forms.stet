@@ -6,7 +6,7 @@ import ../../share/condenser { Design }
 import ../../src/condensers { Heading }
 import ../../src/stations { Station }
 import ./layout { Field, FormButtons }
-import ./millimeters { respelled }
+import ./millimeters { ProbeErrorField, SoundWallField }
 
 pub view NewCondenserDialog(station: Station, on.close) {
   var draft = Draft<Design>.blank()
@@ -67,14 +67,7 @@ view DesignFields(edit design: Draft<Design>) {
     <Field label="Rows" value={edit @design.rows} inputmode="numeric" required/>
     <Field label="Columns" value={edit @design.columns} inputmode="numeric" required/>
   </div>
-  <Field
-    label="Wall of a new tube (mm)"
-    form-part={edit @design.new_wall}
-    value={@design.new_wall.text()}
-    on.input={editing.enter(edit @design.new_wall, respelled(value), shown: value)}
-    inputmode="decimal"
-    required
-  />
+  <SoundWallField label="Wall of a new tube (mm)" part={edit @design.new_wall}/>
 }
 
 pub view ProbeErrorDialog(heading: Heading, on.close) {
@@ -94,15 +87,7 @@ pub view ProbeErrorDialog(heading: Heading, on.close) {
         await on.close()
       }
     >
-      <Field
-        label="Probe error (mm)"
-        form-part={edit @draft}
-        value={@draft.text()}
-        on.input={editing.enter(edit @draft, respelled(value), shown: value)}
-        inputmode="decimal"
-        required
-        autofocus
-      />
+      <ProbeErrorField label="Probe error (mm)" part={edit @draft} autofocus/>
       <FormButtons label="Save" on.cancel={on.close()}/>
     </form>
   </Dialog>

@@ -10,7 +10,7 @@ import ../../share/entry { Entry }
 import ../../src/readings
 import ./import_form { ImportDialog }
 import ./layout { Field }
-import ./millimeters { TypedWall, read_wall }
+import ./millimeters { TypedWall, wall_of }
 
 // The date that a tab is entering a condenser's readings under. `used_on` is the day that it was
 // last chosen, or had a reading saved under it.
@@ -49,7 +49,7 @@ pub view NewReadingForm(id: Text, on.save: Date) {
   }
 
   fn save(date: Date, row: Line, column: Line, wall: TypedWall) {
-    entry = Entry { date, row, column, wall: read_wall(wall) else never }
+    entry = Entry { date, row, column, wall: wall_of(wall) }
     keep_date()
     @last_saved = ""
     await Server.readings.add(id, entry)

@@ -8,7 +8,7 @@ import ../../src/planning
 import ../../src/reports
 import ./advice { BorderlineCount, Budget }
 import ./layout { Field, FormButtons }
-import ./millimeters { respelled }
+import ./millimeters { SoundWallField }
 
 pub view TermsDialog(heading: Heading, on.close) {
   var draft = Draft.of(heading.terms)
@@ -24,14 +24,7 @@ pub view TermsDialog(heading: Heading, on.close) {
       }
     >
       <Field label="Next shutdown" type="date" value={edit @draft.shutdown} required/>
-      <Field
-        label="Minimum wall (mm)"
-        inputmode="decimal"
-        form-part={edit @draft.minimum}
-        value={@draft.minimum.text()}
-        on.input={editing.enter(edit @draft.minimum, respelled(value), shown: value)}
-        required
-      />
+      <SoundWallField label="Minimum wall (mm)" part={edit @draft.minimum}/>
       <Field
         label="Most tubes that may be plugged"
         inputmode="numeric"

@@ -9,7 +9,7 @@ import ../../share/entry { Entry }
 import ../../share/wear { Reading }
 import ../../src/readings
 import ../../src/reports { TubeDetail }
-import ./millimeters { respelled }
+import ./millimeters { WallInput }
 
 pub view TubeReadings(id: Text, position: Position, detail: TubeDetail, may_edit: Bool) {
   <ul class="list readings" tabindex="-1">
@@ -86,18 +86,7 @@ view WallEditor(id: Text, position: Position, reading: Reading, on.close) {
       await on.close()
     }
   >
-    <div>
-      <input
-        aria-label="Wall (mm)"
-        inputmode="decimal"
-        size="6"
-        form-part={edit @draft}
-        value={@draft.text()}
-        on.input={editing.enter(edit @draft, respelled(value), shown: value)}
-        required
-        autofocus
-      />
-    </div>
+    <div><WallInput aria-label="Wall (mm)" part={edit @draft} size="6" autofocus/></div>
     <button class="primary">"Save"</button>
     <button type="button" on.click={on.close()}>"Cancel"</button>
   </form>
