@@ -1,9 +1,5 @@
 // The firm's form for entering readings by hand.
 import icons { Icon }
-import json { Json }
-import locale
-import router
-import storage
 import time { Date }
 import ../../share/condenser { Line }
 import ../../share/entry { Entry }
@@ -11,46 +7,18 @@ import ../../src/readings
 import ./import_form { ImportDialog }
 import ./layout { Field }
 import ./millimeters { TypedWall, wall_of }
-
-// The date that a tab is entering a condenser's readings under. `used_on` is the day that it was
-// last chosen, or had a reading saved under it.
-data KeptDate { date: Date, used_on: Date? }
-
-KeptDate is Json
-
-fn today() -> Date? { locale.local_date(Clock.now()) }
-
-// Someone who comes by a link on a later day is starting afresh.
-fn is_still_wanted(kept: KeptDate) -> Bool {
-  kept.used_on == today() or router.arrival is :loaded | :back_forward
-}
+import ./reading_date { reading_date }
 
 // An inspector enters many readings in a row, so the date stays, and the focus goes back to Row.
 pub view NewReadingForm(id: Text, on.save: Date) {
-  live kept = storage.slot<KeptDate?>("reading date {id}", none, area: :session)
-  var first_date = if @kept.value is some(it) and is_still_wanted(it) {
-    some(it.date)
-  } else {
-    today()
-  }
-
-  var date = @first_date
+  live kept_date = reading_date(id)
+  var date = @kept_date.first
   var last_saved = ""
   var is_importing = false
 
-  task forget_old_date {
-    if @kept.value is some(it) and not is_still_wanted(it) { @kept.set(none) }
-  }
-
-  // The field's own handler calls this, which also stops Stet from putting back a date that was
-  // typed in a tab that has closed.
-  fn keep_date() {
-    @kept.set(@date.map(it => KeptDate { date: it, used_on: today() }))
-  }
-
   fn save(date: Date, row: Line, column: Line, wall: TypedWall) {
     entry = Entry { date, row, column, wall: wall_of(wall) }
-    keep_date()
+    @kept_date.keep(@date)
     @last_saved = ""
     await Server.readings.add(id, entry)
     @last_saved = "Saved {entry.wall} mm for {entry.position().label()}."
@@ -67,19 +35,20 @@ pub view NewReadingForm(id: Text, on.save: Date) {
     // The key stops Stet from putting a half-typed reading back under another date.
     <form
       class="fields"
-      key={@first_date}
+      key={@kept_date.first}
       on.submit={
         await save(form)
         form.reset()
         Window.focus("row")
       }
     >
+      // Keeping it in the field's own handler stops Stet from putting back a closed tab's date.
       <Field
         label="Date"
         name="date"
         type="date"
         value={edit @date}
-        on.input={keep_date()}
+        on.input={@kept_date.keep(@date)}
         required
       />
       <Field label="Row" name="row" id="row" inputmode="numeric" autocomplete="off" required/>
