@@ -6,18 +6,23 @@ import ../share/terms { Plug, Terms }
 import ../share/wear { Reading, Wear, measure }
 import ./plan { Plan }
 
-pub fn assess(
-  readings: Map<Position, List<Reading>>,
-  replacements: Map<Position, Date>,
+// What the firm has recorded about a condenser.
+pub data Evidence {
+  // `assess` counts every one of these. So a replaced tube's have to start at the day that it was
+  // replaced, as those from access.stet do.
+  current_readings: Map<Position, List<Reading>>,
   probe_error: ProbeError,
-  plan: Plan?,
-  today: Date,
-) -> Report {
+
+  // These are only for the warning about a replaced tube's plug or approval.
+  replacements: Map<Position, Date>,
+}
+
+pub fn assess(evidence: Evidence, plan: Plan?, today: Date) -> Report {
   claim result.today == today
-  claim are_judged(result.tubes, readings, probe_error, plan?.terms, today)
+  claim are_judged(result.tubes, evidence, plan?.terms, today)
   claim if plan is some(set) {
     are_listed(result.plugs, set.plugs)
-      and are_warned_of(result.replaced, replacements, set)
+      and are_warned_of(result.replaced, evidence.replacements, set)
       and result.shortlist is some(list)
       and is_shortlist(list, result.tubes, set)
       and is_borderline_list(list.borderline, result.tubes, set)
@@ -25,14 +30,14 @@ pub fn assess(
     result.plugs.is_empty() and result.replaced.is_empty() and result.shortlist is none
   }
 
-  tubes = judge_all(readings, probe_error, plan?.terms, today)
+  tubes = judge_all(evidence, plan?.terms, today)
   current = plan else return Report { today, tubes, plugs: [], replaced: [], shortlist: none }
   Report {
     today,
     shortlist: shortlist(tubes, current),
     tubes,
     plugs: in_order(current.plugs),
-    replaced: replaced_with_plugs(replacements, current),
+    replaced: replaced_with_plugs(evidence.replacements, current),
   }
 }
 
@@ -48,26 +53,19 @@ fn in_order(plugs: Map<Position, Plug>) -> List<(Position, Plug)> {
   plugs.map((position, plug) => (position, plug)).sorted_by(it => it.0)
 }
 
-fn judge_all(
-  readings: Map<Position, List<Reading>>,
-  probe_error: ProbeError,
-  terms: Terms?,
-  today: Date,
-) -> List<Tube> {
-  claim are_judged(result, readings, probe_error, terms, today)
+fn judge_all(evidence: Evidence, terms: Terms?, today: Date) -> List<Tube> {
+  claim are_judged(result, evidence, terms, today)
   claim every tube in result { is_dated(tube) }
 
   var tubes = List<Tube>()
-  for position, its_readings in readings {
+  for position, readings in evidence.current_readings {
     invariant tubes.all_distinct(tube => tube.position)
     invariant every tube in tubes {
-      not _rest.has(tube.position)
-        and is_judged(tube, readings, probe_error, terms, today)
-        and is_dated(tube)
+      not _rest.has(tube.position) and is_judged(tube, evidence, terms, today) and is_dated(tube)
     }
 
-    wear = measure(its_readings, probe_error) else continue
-    tubes.push(judge(position, wear, probe_error, terms, today))
+    wear = measure(readings, evidence.probe_error) else continue
+    tubes.push(judge(position, wear, evidence.probe_error, terms, today))
   }
 
   tubes
@@ -152,30 +150,18 @@ spec fn is_dated(tube: Tube) -> Bool {
 // These are written from NOTES.md. They call nothing above, so a slip there can't change them too.
 
 // Each tube that has readings is there once, with the wear and the forecast that they give.
-spec fn are_judged(
-  tubes: [Tube],
-  readings: Map<Position, List<Reading>>,
-  probe_error: ProbeError,
-  terms: Terms?,
-  today: Date,
-) -> Bool {
+spec fn are_judged(tubes: [Tube], evidence: Evidence, terms: Terms?, today: Date) -> Bool {
   tubes.all_distinct(tube => tube.position)
-    and (every position, its_readings in readings {
-      its_readings.is_empty() or (any tube in tubes { tube.position == position })
+    and (every position, readings in evidence.current_readings {
+      readings.is_empty() or (any tube in tubes { tube.position == position })
     })
-    and (every tube in tubes { is_judged(tube, readings, probe_error, terms, today) })
+    and (every tube in tubes { is_judged(tube, evidence, terms, today) })
 }
 
-spec fn is_judged(
-  tube: Tube,
-  readings: Map<Position, List<Reading>>,
-  probe_error: ProbeError,
-  terms: Terms?,
-  today: Date,
-) -> Bool {
-  readings.get(tube.position) is some(its_readings)
-    and measure(its_readings, probe_error) == tube.wear
-    and has_forecast(tube, probe_error, terms, today)
+spec fn is_judged(tube: Tube, evidence: Evidence, terms: Terms?, today: Date) -> Bool {
+  evidence.current_readings.get(tube.position) is some(readings)
+    and measure(readings, evidence.probe_error) == tube.wear
+    and has_forecast(tube, evidence.probe_error, terms, today)
 }
 
 spec fn has_forecast(tube: Tube, probe_error: ProbeError, terms: Terms?, today: Date) -> Bool {

@@ -4,19 +4,23 @@ import ../share/terms { Stage }
 import ../share/wear { day }
 import ./helpers { at, usual_readings, usual_terms }
 
-fn usual_tubes() -> Map<Position, List<Reading>> {
+fn evidence_of(readings: Map<Position, List<Reading>>, probe_error: ProbeError = 0) -> Evidence {
+  Evidence { current_readings: readings, probe_error, replacements: Map() }
+}
+
+fn usual_evidence() -> Evidence {
   var tubes = Map<Position, List<Reading>>()
   for it in usual_readings() {
     tubes.get_or_insert(at(it.row, it.column), []).push(Reading { date: it.date, wall: it.wall })
   }
 
-  tubes
+  evidence_of(tubes)
 }
 
 fn rows(tubes: [Tube]) -> List<Int> { tubes.map(tube => tube.position.row) }
 
 fn list_for(plan: Plan, today: Str = "2027-03-01") -> (List<Int>, List<Int>) {
-  list = assess(usual_tubes(), Map(), 0, plan, day(today)).shortlist else panic("it has terms")
+  list = assess(usual_evidence(), plan, day(today)).shortlist else panic("it has terms")
   (rows(list.offered), rows(list.left_over))
 }
 
@@ -38,7 +42,7 @@ test "once the shutdown has passed, tubes are judged as of today" {
 }
 
 test "with no terms, nothing is judged" {
-  report = assess(usual_tubes(), Map(), 0, none, day("2027-03-01"))
+  report = assess(usual_evidence(), none, day("2027-03-01"))
   expect report.shortlist is none and report.tubes.size == 8
   expect report.standings().values().all(it => it is :not_judged)
 }
@@ -72,7 +76,7 @@ test "the ranking matches a plain model" (
   }
 
   plan = Plan(Terms { shutdown: day("2027-10-28"), minimum: 0.7, plug_limit: limit })
-  list = assess(tubes, Map(), 0, plan, day("2027-04-11")).shortlist else panic("it has terms")
+  list = assess(evidence_of(tubes), plan, day("2027-04-11")).shortlist else panic("it has terms")
   expect rows(list.ranked()) == expected.sorted().map(it => it.1)
   expect list.offered.size == min(limit, expected.size)
 }
@@ -84,8 +88,9 @@ test "tubes that tie are ranked by row and then column, whatever order they come
     tubes[position] = [Reading { date: day("2026-01-01"), wall: 1.0 }, last]
   }
 
-  list = assess(tubes, Map(), 0, Plan(usual_terms()), day("2027-03-01")).shortlist
-    else panic("it has terms")
+  evidence = evidence_of(tubes)
+  list =
+    assess(evidence, Plan(usual_terms()), day("2027-03-01")).shortlist else panic("it has terms")
   expect list.offered.map(tube => tube.position) == [at(1, 9), at(1, 10), at(2, 1)]
 }
 
@@ -99,13 +104,14 @@ test "borderline tubes go by wall less margin, even below zero, and then by row 
   }
 
   // Each margin is 1.787 mm.
-  list = assess(tubes, Map(), 0.2, Plan(usual_terms()), day("2027-03-01")).shortlist
-    else panic("it has terms")
+  evidence = evidence_of(tubes, probe_error: 0.2)
+  list =
+    assess(evidence, Plan(usual_terms()), day("2027-03-01")).shortlist else panic("it has terms")
   expect list.borderline.map(tube => tube.position) == [at(1, 9), at(1, 10), at(2, 1), at(1, 1)]
 }
 
 test "a list's fingerprint changes with anything that's shown on it" {
-  list = assess(usual_tubes(), Map(), 0, Plan(usual_terms()), day("2027-03-01")).shortlist
+  list = assess(usual_evidence(), Plan(usual_terms()), day("2027-03-01")).shortlist
     else panic("it has terms")
   var other = copy list
   expect other.fingerprint() == list.fingerprint()
@@ -241,13 +247,13 @@ test "a report matches a plain model, for any readings, error, plugs and days" (
 
   terms = Terms { shutdown: date_of(shutdown), minimum: 0.7, plug_limit: stages.size + room }
   replacements = Map.of(renewed, ((row, column)) => (at(row, column), date_of(-row)))
-  report = assess(
-    as_readings(walls),
+  evidence = Evidence {
+    current_readings: as_readings(walls),
+    probe_error: Millimeters.units(error),
     replacements,
-    Millimeters.units(error),
-    as_plan(terms, stages),
-    date_of(today),
-  )
+  }
+
+  report = assess(evidence, as_plan(terms, stages), date_of(today))
   list = report.shortlist else panic("it has terms")
   expect list.offered.map(tube => tube.position) == ranked[..cut]
   expect list.left_over.map(tube => tube.position) == ranked[cut..]

@@ -6,58 +6,52 @@ import ../share/report { Report, Shortlist, Tube, has_tube }
 import ../share/terms { Terms }
 import ../share/wear { Reading, SteadyWall, Verdict, measure }
 import ./plan { Plan }
-import ./ranking { assess, is_shortlist, is_waiting }
+import ./ranking { Evidence, assess, is_shortlist, is_waiting }
 
 // A tube at risk drops out of sight, or a plug is offered that the limit has no room for.
 pub proof fn no_risky_tube_is_lost(
-  readings: Map<Position, List<Reading>>,
-  replacements: Map<Position, Date>,
-  probe_error: ProbeError,
+  evidence: Evidence,
   plan: Plan,
   today: Date,
   position: Position,
 ) {
-  claim assess(readings, replacements, probe_error, plan, today).shortlist is some(list)
+  claim assess(evidence, plan, today).shortlist is some(list)
     and plan.plugs.size + list.offered.size <= plan.terms.plug_limit
     and (list.left_over.is_empty() or plan.plugs.size + list.offered.size == plan.terms.plug_limit)
     and has_tube(list.offered + list.left_over, position)
-      == (is_at_risk(readings.get(position) else [], probe_error, plan.terms, today)
+      == (is_at_risk(readings_at(evidence, position), evidence.probe_error, plan.terms, today)
         and not plan.plugs.has(position))
 
-  tube_has_its_verdict(readings, replacements, probe_error, plan, today, position)
+  tube_has_its_verdict(evidence, plan, today, position)
 }
 
 // A borderline tube drops out of sight, or some other tube is listed for a spare plug.
 pub proof fn no_borderline_tube_is_lost(
-  readings: Map<Position, List<Reading>>,
-  replacements: Map<Position, Date>,
-  probe_error: ProbeError,
+  evidence: Evidence,
   plan: Plan,
   today: Date,
   position: Position,
 ) {
-  claim assess(readings, replacements, probe_error, plan, today).shortlist is some(list)
+  claim assess(evidence, plan, today).shortlist is some(list)
     and has_tube(list.borderline, position)
-      == (is_borderline(readings.get(position) else [], probe_error, plan.terms, today)
+      == (is_borderline(readings_at(evidence, position), evidence.probe_error, plan.terms, today)
         and not plan.plugs.has(position))
 
-  tube_has_its_verdict(readings, replacements, probe_error, plan, today, position)
+  tube_has_its_verdict(evidence, plan, today, position)
 }
 
-proof fn tube_has_its_verdict(
-  readings: Map<Position, List<Reading>>,
-  replacements: Map<Position, Date>,
-  probe_error: ProbeError,
-  plan: Plan,
-  today: Date,
-  position: Position,
-) {
-  spec tubes = assess(readings, replacements, probe_error, plan, today).tubes
-  spec verdict = verdict_on(readings.get(position) else [], probe_error, plan.terms, today)
+proof fn tube_has_its_verdict(evidence: Evidence, plan: Plan, today: Date, position: Position) {
+  spec tubes = assess(evidence, plan, today).tubes
+  spec verdict =
+    verdict_on(readings_at(evidence, position), evidence.probe_error, plan.terms, today)
   claim has_tube(tubes, position) == (verdict is not none)
   claim every tube in tubes {
     if tube.position == position { tube.forecast?.verdict == verdict and verdict is not none }
   }
+}
+
+spec fn readings_at(evidence: Evidence, position: Position) -> [Reading] {
+  evidence.current_readings.get(position) else []
 }
 
 pub spec fn is_at_risk(
@@ -94,29 +88,27 @@ spec fn verdict_on(
 // A tube's figures or standing come from something besides the readings that it's judged by. Other
 // tubes only decide whether one that's at risk is offered or left over.
 pub proof fn only_its_own_readings_count(
-  readings: Map<Position, List<Reading>>,
-  replacements: Map<Position, Date>,
-  others: Map<Position, List<Reading>>,
-  other_replacements: Map<Position, Date>,
-  probe_error: ProbeError,
+  evidence: Evidence,
+  other: Evidence,
   plan: Plan?,
   today: Date,
   position: Position,
 ) {
-  require (readings.get(position) else []) == (others.get(position) else [])
+  require readings_at(evidence, position) == readings_at(other, position)
+  require evidence.probe_error == other.probe_error
 
-  spec ours = assess(readings, replacements, probe_error, plan, today)
-  spec theirs = assess(others, other_replacements, probe_error, plan, today)
+  spec ours = assess(evidence, plan, today)
+  spec theirs = assess(other, plan, today)
   claim judge_alike(ours, theirs, position)
 
   prove every tube in ours.tubes { tube.position != position or theirs.tubes.has(tube) }
   if plan is some(set) {
-    standings_agree_with_lists(readings, replacements, probe_error, set, today, position)
-    standings_agree_with_lists(others, other_replacements, probe_error, set, today, position)
-    tube_has_its_verdict(readings, replacements, probe_error, set, today, position)
-    tube_has_its_verdict(others, other_replacements, probe_error, set, today, position)
-    no_risky_tube_is_lost(readings, replacements, probe_error, set, today, position)
-    no_risky_tube_is_lost(others, other_replacements, probe_error, set, today, position)
+    standings_agree_with_lists(evidence, set, today, position)
+    standings_agree_with_lists(other, set, today, position)
+    tube_has_its_verdict(evidence, set, today, position)
+    tube_has_its_verdict(other, set, today, position)
+    no_risky_tube_is_lost(evidence, set, today, position)
+    no_risky_tube_is_lost(other, set, today, position)
   }
 }
 
@@ -128,15 +120,9 @@ pub spec fn judge_alike(ours: Report, theirs: Report, position: Position) -> Boo
 }
 
 // A guess from one reading is shown as if it were a forecast.
-pub proof fn one_reading_is_never_projected(
-  readings: Map<Position, List<Reading>>,
-  replacements: Map<Position, Date>,
-  probe_error: ProbeError,
-  plan: Plan?,
-  today: Date,
-) {
-  claim every tube in assess(readings, replacements, probe_error, plan, today).tubes {
-    if readings.get(tube.position)?.size == 1 {
+pub proof fn one_reading_is_never_projected(evidence: Evidence, plan: Plan?, today: Date) {
+  claim every tube in assess(evidence, plan, today).tubes {
+    if readings_at(evidence, tube.position).size == 1 {
       tube.wear.rate is none
         and tube.forecast?.projected is none
         and tube.forecast?.too_thin_from is none
@@ -148,23 +134,21 @@ pub proof fn one_reading_is_never_projected(
 // A tube is left to wait on readings that say next to nothing. One that has no plug and isn't at
 // risk waits or is borderline if its readings are good enough, and otherwise has to be read again.
 pub proof fn no_tube_waits_on_weak_evidence(
-  readings: Map<Position, List<Reading>>,
-  replacements: Map<Position, Date>,
-  probe_error: ProbeError,
+  evidence: Evidence,
   plan: Plan,
   today: Date,
   position: Position,
 ) {
-  spec own = readings.get(position) else []
-  spec standing = assess(readings, replacements, probe_error, plan, today).standings().get(position)
+  spec own = readings_at(evidence, position)
+  spec standing = assess(evidence, plan, today).standings().get(position)
   spec is_spared = not own.is_empty()
     and not plan.plugs.has(position)
-    and not is_at_risk(own, probe_error, plan.terms, today)
+    and not is_at_risk(own, evidence.probe_error, plan.terms, today)
   spec is_strong = spans_90_days(own) and is_recent(own, plan.terms, today)
   claim (standing is some(:can_wait | :borderline)) == (is_spared and is_strong)
   claim (standing == :unknown) == (is_spared and not is_strong)
 
-  standings_agree_with_lists(readings, replacements, probe_error, plan, today, position)
+  standings_agree_with_lists(evidence, plan, today, position)
 }
 
 spec fn spans_90_days(readings: [Reading]) -> Bool {
@@ -183,24 +167,22 @@ spec fn is_recent(readings: [Reading], terms: Terms, today: Date) -> Bool {
 
 // A tube is said to wait, though steady wear that fits its readings would leave it too thin.
 pub proof fn no_tube_waits_on_the_probes_error(
-  readings: Map<Position, List<Reading>>,
-  replacements: Map<Position, Date>,
-  probe_error: ProbeError,
+  evidence: Evidence,
   plan: Plan,
   today: Date,
   position: Position,
   truth: SteadyWall,
 ) {
-  spec own = readings.get(position) else []
-  claim if (every it in own { truth.could_read(it, probe_error) })
+  spec own = readings_at(evidence, position)
+  claim if (every it in own { truth.could_read(it, evidence.probe_error) })
       and truth.is_too_thin(plan.terms.minimum, plan.terms.horizon(today)) {
-    assess(readings, replacements, probe_error, plan, today).standings().get(position) != :can_wait
+    assess(evidence, plan, today).standings().get(position) != :can_wait
   }
 
-  standings_agree_with_lists(readings, replacements, probe_error, plan, today, position)
+  standings_agree_with_lists(evidence, plan, today, position)
   wear.no_probe_error_hides_a_failure(
     own,
-    probe_error,
+    evidence.probe_error,
     plan.terms.minimum,
     plan.terms.horizon(today),
     truth,
@@ -209,50 +191,48 @@ pub proof fn no_tube_waits_on_the_probes_error(
 
 // A condenser whose error was never set has a tube that no longer waits.
 pub proof fn no_exact_tube_is_borderline(
-  readings: Map<Position, List<Reading>>,
-  replacements: Map<Position, Date>,
+  evidence: Evidence,
   plan: Plan,
   today: Date,
   position: Position,
 ) {
-  claim assess(readings, replacements, 0, plan, today).standings().get(position) != :borderline
+  claim if evidence.probe_error == 0 {
+    assess(evidence, plan, today).standings().get(position) != :borderline
+  }
 
-  standings_agree_with_lists(readings, replacements, 0, plan, today, position)
+  standings_agree_with_lists(evidence, plan, today, position)
 }
 
 // Doubt about its readings takes a tube off the lists, though its wall is too thin or is projected
 // to be.
 pub proof fn weak_evidence_hides_no_risk(
-  readings: Map<Position, List<Reading>>,
-  replacements: Map<Position, Date>,
-  probe_error: ProbeError,
+  evidence: Evidence,
   plan: Plan,
   today: Date,
   position: Position,
 ) {
-  claim if measure(readings.get(position) else [], probe_error) is some(wear)
+  claim if measure(readings_at(evidence, position), evidence.probe_error) is some(wear)
       and (wear.wall_on(plan.terms.horizon(today)) else wear.wall) < plan.terms.minimum
       and not plan.plugs.has(position) {
-    assess(readings, replacements, probe_error, plan, today).shortlist is some(list)
+    assess(evidence, plan, today).shortlist is some(list)
       and has_tube(list.offered + list.left_over, position)
   }
 
-  no_risky_tube_is_lost(readings, replacements, probe_error, plan, today, position)
+  no_risky_tube_is_lost(evidence, plan, today, position)
 }
 
 // The tube sheet says one thing about a tube, and the lists or the plan say another.
 pub proof fn standings_agree_with_lists(
-  readings: Map<Position, List<Reading>>,
-  replacements: Map<Position, Date>,
-  probe_error: ProbeError,
+  evidence: Evidence,
   plan: Plan,
   today: Date,
   position: Position,
 ) {
-  spec report = assess(readings, replacements, probe_error, plan, today)
+  spec report = assess(evidence, plan, today)
   spec standing = report.standings().get(position)
   spec stage = plan.plugs.get(position)?.stage
-  spec verdict = verdict_on(readings.get(position) else [], probe_error, plan.terms, today)
+  spec verdict =
+    verdict_on(readings_at(evidence, position), evidence.probe_error, plan.terms, today)
   claim report.shortlist is some(list)
     and (standing == :plug_now) == has_tube(list.offered, position)
     and (standing == :left_over) == has_tube(list.left_over, position)
@@ -263,15 +243,15 @@ pub proof fn standings_agree_with_lists(
   claim (standing == :borderline) == (stage is none and verdict == :borderline)
   claim (standing == :unknown) == (stage is none and verdict is some(:unknown(_)))
 
-  no_risky_tube_is_lost(readings, replacements, probe_error, plan, today, position)
-  no_borderline_tube_is_lost(readings, replacements, probe_error, plan, today, position)
+  no_risky_tube_is_lost(evidence, plan, today, position)
+  no_borderline_tube_is_lost(evidence, plan, today, position)
   if report.shortlist is some(list) {
     is_on_one_list(list, report.tubes, plan, position)
     if stage is not none {
       prove any it in report.plugs { it.0 == position and it.1.stage == stage }
     } else {
       prove every it in report.plugs { it.0 != position }
-      tube_has_its_verdict(readings, replacements, probe_error, plan, today, position)
+      tube_has_its_verdict(evidence, plan, today, position)
     }
   }
 }
@@ -288,14 +268,8 @@ proof fn is_on_one_list(list: Shortlist, tubes: [Tube], plan: Plan, position: Po
 }
 
 // The headline or the bar counts other tubes than the lists or the plan have.
-pub proof fn counts_agree_with_lists(
-  readings: Map<Position, List<Reading>>,
-  replacements: Map<Position, Date>,
-  probe_error: ProbeError,
-  plan: Plan,
-  today: Date,
-) {
-  spec report = assess(readings, replacements, probe_error, plan, today)
+pub proof fn counts_agree_with_lists(evidence: Evidence, plan: Plan, today: Date) {
+  spec report = assess(evidence, plan, today)
   spec tally = report.tally()
   claim report.shortlist is some(list)
     and tally.plug_now == list.offered.size

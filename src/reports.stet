@@ -8,7 +8,7 @@ import ../share/terms { Terms }
 import ../share/wear { Rate, Reading, probe_losses }
 import ./access { Caller, Condenser }
 import ./plan { Plan }
-import ./ranking
+import ./ranking { Evidence, assess }
 import ./report_proofs { is_at_risk, is_borderline }
 import ./state { State }
 
@@ -16,47 +16,39 @@ pub fn report_on(db: State, found: Condenser, today: Date) -> Report {
   claim lists_each_risk(result, db, found.id, found.probe_error, today)
 
   // So all that's proved of `assess` is true of the saved readings and plan.
-  claim identical(
-    result,
-    ranking.assess(
-      found.current_tubes(db),
-      found.replacements(db),
-      found.probe_error,
-      db.plan_of(found.id),
-      today,
-    ),
-  )
+  claim identical(result, assess(evidence_on(db, found), db.plan_of(found.id), today))
 
-  (tubes, replacements) = (found.current_tubes(db), found.replacements(db))
-  plan = found.plan(db)
+  (evidence, plan) = (evidence_on(db, found), found.plan(db))
   if plan is some(set) {
     prove every position: Position {
-      ranking.assess(tubes, replacements, found.probe_error, set, today).shortlist is some(list)
+      readings = db.current_readings_of(found.id, position)
+      assess(evidence, set, today).shortlist is some(list)
         and has_tube(list.offered + list.left_over, position)
-          == (is_at_risk(
-            db.current_readings_of(found.id, position),
-            found.probe_error,
-            set.terms,
-            today,
-          ) and not set.plugs.has(position))
+          == (is_at_risk(readings, found.probe_error, set.terms, today)
+            and not set.plugs.has(position))
         and has_tube(list.borderline, position)
-          == (is_borderline(
-            db.current_readings_of(found.id, position),
-            found.probe_error,
-            set.terms,
-            today,
-          ) and not set.plugs.has(position))
+          == (is_borderline(readings, found.probe_error, set.terms, today)
+            and not set.plugs.has(position))
     } by {
-      report_proofs.no_borderline_tube_is_lost(
-        tubes, replacements, found.probe_error, set, today, position,
-      )
-      report_proofs.no_risky_tube_is_lost(
-        tubes, replacements, found.probe_error, set, today, position,
-      )
+      report_proofs.no_borderline_tube_is_lost(evidence, set, today, position)
+      report_proofs.no_risky_tube_is_lost(evidence, set, today, position)
     }
   }
 
-  ranking.assess(tubes, replacements, found.probe_error, plan, today)
+  assess(evidence, plan, today)
+}
+
+// Every report and preview is judged by this.
+fn evidence_on(db: State, found: Condenser) -> Evidence {
+  claim identical(result.current_readings, found.current_tubes(db))
+    and identical(result.replacements, found.replacements(db))
+    and result.probe_error == found.probe_error
+
+  Evidence {
+    current_readings: found.current_tubes(db),
+    probe_error: found.probe_error,
+    replacements: found.replacements(db),
+  }
 }
 
 // By what's saved, the tubes on the two lists are those at risk that have no plug or approval, and
@@ -109,11 +101,8 @@ pub proof fn old_readings_change_nothing(
   }
 
   report_proofs.only_its_own_readings_count(
-    found.current_tubes(db),
-    found.replacements(db),
-    found.current_tubes(other),
-    found.replacements(other),
-    found.probe_error,
+    evidence_on(db, found),
+    evidence_on(other, found),
     db.plan_of(found.id),
     today,
     position,
@@ -152,13 +141,7 @@ export query what_if(user: User, db: State, now: Now, id: Text, terms: Terms) ->
   found = access.to_see(db, Caller(user), id)
   var plan = found.plan(db) else Plan(terms)
   plan.set_terms(terms) catch _ { return none }
-  ranking.assess(
-    found.current_tubes(db),
-    found.replacements(db),
-    found.probe_error,
-    plan,
-    time.date(now),
-  ).tally()
+  assess(evidence_on(db, found), plan, time.date(now)).tally()
 }
 
 // `old_readings` are from before the tube was replaced, and `readings` are the rest. `tube` is none
