@@ -40,16 +40,21 @@ pub fn Shortlist.spare_in_words(self) -> Text {
 // An approval carries this to show which list was on the screen, since that may be very long.
 pub fn Shortlist.fingerprint(self) -> Text { codec.hex(sha256.sha256(json.encode(self))) }
 
-// `replaced` has the day of replacement for each tube in `plugs` that has one, since its plug or
-// approval may have been the old tube's. The shortlist is none until the station has set its terms.
+// This is sent as a reply, so its fields keep their names.
 pub data Report {
   today: Date,
   tubes: List<Tube>,
   plugs: List<(Position, Plug)>,
+
+  // Not every replaced tube, but just those in `plugs`, whose plug or approval may have been the
+  // old tube's. Each has the day that it was replaced.
   replaced: List<(Position, Date)>,
-  shortlist: Shortlist?,
+  shortlist: Shortlist?,  // It's none until the station has set its terms.
 }
 
+// `unknown` is a tube whose readings are too few, too close or too old to say that it can wait. Its
+// name doesn't match its label because addresses, such as ?filter=standing:unknown, and replies
+// have it. A tube is only `not_judged` while there are no terms.
 pub table Standing | label: Str {
   plug_now         | "Plug now"
   left_over        | "Left over"
@@ -127,16 +132,16 @@ fn standing_alone(tube: Tube) -> Standing {
   }
 }
 
-// How many tubes have each standing that may call for a plug or another reading. `replaced`
-// counts those of the approved and plugged ones that have a replacement.
+// How many tubes have each standing that may call for a plug or another reading. This is sent as a
+// reply too, so its fields keep their names.
 pub data Tally {
   plug_now: Int,
   left_over: Int,
   borderline: Int,
   approved: Int,
   plugged: Int,
-  unknown: Int,
-  replaced: Int,
+  unknown: Int,   // To be read again.
+  replaced: Int,  // Just the replaced tubes that have a plug or an approval.
 }
 
 pub fn Report.tally(self) -> Tally {

@@ -229,8 +229,9 @@ pub table Doubt | label: Str {
   too_old       | "Last read too long ago"
 }
 
-// A tube that's `too_thin` is below the minimum already. One that's `borderline` is projected to
-// last, but by less than its margin.
+// A tube that's `too_thin` is below the minimum already. One that's `unknown` has to be read again.
+// One that's `borderline` is projected to last, but by less than its margin. Replies have these
+// names, so they can't change.
 pub type Verdict = too_thin | wears_out | unknown(Doubt) | borderline | lasts
 
 pub fn Verdict.is_risky(self) -> Bool { self is :too_thin | :wears_out }
@@ -360,13 +361,13 @@ proof fn rate_keeps_up(readings: [Reading], probe_error: ProbeError, seen: Readi
   }
 }
 
-// If wear at `rate` stays within `margin` for the days `ahead`, so does any slower wear.
-proof fn slower_wear_fits(rate: Rate, lost: Int, span: Int, ahead: Int, margin: Int) {
+// If wear at `rate` stays within `room` for the days `ahead`, so does any slower wear.
+proof fn slower_wear_fits(rate: Rate, lost: Int, span: Int, ahead: Int, room: Int) {
   claim if span > 0
       and ahead >= 0
       and lost * rate.days <= rate.lost.units * span
-      and rate.lost.units * ahead <= margin * rate.days {
-    lost * ahead <= margin * span
+      and rate.lost.units * ahead <= room * rate.days {
+    lost * ahead <= room * span
   }
 }
 

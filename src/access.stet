@@ -132,8 +132,8 @@ pub fn Condenser.key_of(self, position: Position) -> (Text, Line, Line) {
   (@id, position.row, position.column)
 }
 
-// All the readings at each position that has any, by row and then column.
-pub fn Condenser.tubes(self, db: State) -> Map<Position, List<Reading>> {
+// The readings at each position that has any, including the old tubes', by row and then column.
+pub fn Condenser.all_readings(self, db: State) -> Map<Position, List<Reading>> {
   claim every position: Position {
     (result.get(position) else []) == db.readings_of(@id, position)
   }
@@ -156,7 +156,7 @@ pub fn Condenser.tubes(self, db: State) -> Map<Position, List<Reading>> {
   tubes
 }
 
-pub fn Condenser.readings(self, db: State, position: Position) -> List<Reading> {
+pub fn Condenser.all_readings_at(self, db: State, position: Position) -> List<Reading> {
   claim result == db.readings_of(@id, position)
 
   stored = db.tubes.get(@key_of(position)) else return []
@@ -193,12 +193,12 @@ pub fn Condenser.replacement(self, db: State, position: Position) -> Date? {
 
 // The readings that each tube is judged by. One that was replaced has just those from that day on,
 // which may be none.
-pub fn Condenser.current_tubes(self, db: State) -> Map<Position, List<Reading>> {
+pub fn Condenser.current_readings(self, db: State) -> Map<Position, List<Reading>> {
   claim every position: Position {
     (result.get(position) else []) == db.current_readings_of(@id, position)
   }
 
-  var tubes = @tubes(db)
+  var tubes = @all_readings(db)
   dates = @replacements(db)
   for position, date in dates {
     invariant every other: Position {

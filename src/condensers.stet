@@ -75,8 +75,9 @@ export mutation update(edit db: State, edit tx: Tx, id: Text, change: Edit<Desig
   found = access.to_inspect(db, tx, id)
   design = change.over(found.design)
   check_name_is_free(db, tx, found.station_id, id, design.name)
-  on_record =
-    found.tubes(db).keys() + found.replacements(db).keys() + (found.plan(db)?.plugs.keys() else [])
+  on_record = found.all_readings(db).keys()
+    + found.replacements(db).keys()
+    + (found.plan(db)?.plugs.keys() else [])
   if on_record.first_where(it => not design.has_tube_at(it)) is some(outside) {
     fail calls.invalid("{outside.label()} is on record, and would be outside the condenser.")
   }

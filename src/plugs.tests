@@ -125,7 +125,7 @@ data Model {
 
 fn Model.is_open(self, row: Int) -> Bool { not @stages.has(row) and not @replaced.has(row) }
 
-fn Model.waiting(self) -> List<Int> { [5, 2, 4, 1, 3].filter(row => @is_open(row)) }
+fn Model.at_risk(self) -> List<Int> { [5, 2, 4, 1, 3].filter(row => @is_open(row)) }
 
 fn Model.borderline(self) -> List<Int> {
   [6, 8][..@probe.borderline_count].filter(row => @is_open(row))
@@ -134,15 +134,15 @@ fn Model.borderline(self) -> List<Int> {
 // The error shows in the margins, and tube 5 has none.
 fn Model.shown(self) -> (Int, Int, List<(Int, Probe?)>) {
   listed =
-    (@waiting() + @borderline()).map(row => (row, if row == 5 { none } else { some(@probe) }))
+    (@at_risk() + @borderline()).map(row => (row, if row == 5 { none } else { some(@probe) }))
   (@limit, @stages.size, listed)
 }
 
 // If any is borderline, the limit has to cover them along with every tube at risk.
 fn Model.may_approve(self, rows: [Row]) -> Bool {
   extra = @borderline().count(row => rows.any(it => it == row))
-  rows.all(it => (@waiting() + @borderline()).has(it))
-    and (extra == 0 or @stages.size + @waiting().size + extra <= @limit)
+  rows.all(it => (@at_risk() + @borderline()).has(it))
+    and (extra == 0 or @stages.size + @at_risk().size + extra <= @limit)
 }
 
 // It's none if the step is refused.
@@ -237,10 +237,10 @@ test "the server agrees with a plain model of the plan" (steps: Steps) with scen
       report = portal.report()
       list = report.shortlist else panic("it has terms")
       expect Map.of(report.plugs, it => (Int(it.0.row), it.1.stage)) == model.stages
-      expect list.ranked().map(tube => Int(tube.position.row)) == model.waiting()
-      expect list.offered.size == min(model.limit - model.stages.size, model.waiting().size)
+      expect list.ranked().map(tube => Int(tube.position.row)) == model.at_risk()
+      expect list.offered.size == min(model.limit - model.stages.size, model.at_risk().size)
       expect list.borderline.map(tube => Int(tube.position.row)) == model.borderline()
-      expect list.spare() == max(0, model.limit - model.stages.size - model.waiting().size)
+      expect list.spare() == max(0, model.limit - model.stages.size - model.at_risk().size)
       expect newest_event(portal) == event_count
     }
   })

@@ -202,12 +202,12 @@ pub spec fn is_shortlist(list: Shortlist, tubes: [Tube], plan: Plan) -> Bool {
   listed = list.offered + list.left_over
   list.terms == plan.terms
     and plan.plugs.size + list.room == plan.terms.plug_limit
-    and is_permutation(listed, tubes.filter(tube => is_waiting(tube, plan)))
+    and is_permutation(listed, tubes.filter(tube => is_at_risk_with_no_plug(tube, plan)))
     and (every i in 1..listed.size { may_precede(listed[i - 1], listed[i]) })
     and list.offered.size == min(list.room, listed.size)
 }
 
-pub spec fn is_waiting(tube: Tube, plan: Plan) -> Bool {
+pub spec fn is_at_risk_with_no_plug(tube: Tube, plan: Plan) -> Bool {
   tube.forecast?.verdict is some(:too_thin | :wears_out) and plan.plugs.get(tube.position) is none
 }
 
@@ -233,11 +233,11 @@ spec fn may_precede(first: Tube, second: Tube) -> Bool {
 pub spec fn is_borderline_list(listed: [Tube], tubes: [Tube], plan: Plan) -> Bool {
   opaque
 
-  is_permutation(listed, tubes.filter(tube => is_open_borderline(tube, plan)))
+  is_permutation(listed, tubes.filter(tube => is_borderline_with_no_plug(tube, plan)))
     and (every i in 1..listed.size { could_be_thinner(listed[i - 1], listed[i]) })
 }
 
-spec fn is_open_borderline(tube: Tube, plan: Plan) -> Bool {
+spec fn is_borderline_with_no_plug(tube: Tube, plan: Plan) -> Bool {
   tube.forecast?.verdict is some(:borderline) and plan.plugs.get(tube.position) is none
 }
 

@@ -221,7 +221,7 @@ test "a report matches a plain model, for any readings, error, plugs and days" (
   stages = Map.of(marks.first_items(4), ((row, column, stage)) => (at(row, column), stage))
 
   var standings = Map<Position, Standing>(), projected = Map<Position, Int?>()
-  var waiting = List<((Int, Int), Int, Int)>(), borderline = List<(Int, Int, Int)>()
+  var at_risk = List<((Int, Int), Int, Int)>(), borderline = List<(Int, Int, Int)>()
   var margins = Map<Position, Int?>()
   for position, its_walls in walls {
     if its_walls.is_empty() { continue }
@@ -234,11 +234,11 @@ test "a report matches a plain model, for any readings, error, plugs and days" (
     }
 
     if outlook.rank is some(rank) and not stages.has(position) {
-      waiting.push((rank, position.row, position.column))
+      at_risk.push((rank, position.row, position.column))
     }
   }
 
-  ranked = waiting.sorted().map(((_, row, column)) => at(row, column))
+  ranked = at_risk.sorted().map(((_, row, column)) => at(row, column))
   cut = min(room, ranked.size)
   for position in ranked[..cut] { standings[position] = :plug_now }
   for position, stage in stages {

@@ -21,7 +21,7 @@ pub data Log { inspections: List<Inspection>, shown: Date?, entries: List<Entry>
 // If `date` has no readings, this shows the latest day that does.
 export query log(user: User, db: State, id: Text, date: Date?) -> Log {
   var by_date = Map<Date, List<Entry>>()
-  for position, readings in access.to_see(db, Caller(user), id).tubes(db) {
+  for position, readings in access.to_see(db, Caller(user), id).all_readings(db) {
     for it in readings {
       entry = Entry { date: it.date, row: position.row, column: position.column, wall: it.wall }
       by_date.get_or_insert(it.date, []).push(entry)
@@ -270,7 +270,7 @@ fn saved_wall(db: State, found: Condenser, position: Position, date: Date) -> Wa
       == is_saved(db, found.id, Entry { date, row: position.row, column: position.column, wall })
   }
 
-  found.readings(db, position).first_where(it => it.date == date)?.wall
+  found.all_readings_at(db, position).first_where(it => it.date == date)?.wall
 }
 
 // Returns false if the tube already has a reading for that day.
@@ -284,7 +284,7 @@ fn save_if_new(edit db: State, found: Condenser, entry: Entry) -> Bool {
 fn set_wall(edit db: State, found: Condenser, position: Position, date: Date, wall: Wall?) {
   claim has_wall(db, old db, found.id, position, date, wall)
 
-  var readings = found.readings(db, position).filter(it => it.date != date)
+  var readings = found.all_readings_at(db, position).filter(it => it.date != date)
   if wall is some(measured) { readings.push(Reading { date, wall: measured }) }
   readings.sort_by(it => it.date)
   spec kept = readings

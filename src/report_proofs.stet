@@ -6,7 +6,7 @@ import ../share/report { Report, Shortlist, Tube, has_tube }
 import ../share/terms { Terms }
 import ../share/wear { Reading, SteadyWall, Verdict, measure }
 import ./plan { Plan }
-import ./ranking { Evidence, assess, is_shortlist, is_waiting }
+import ./ranking { Evidence, assess, is_at_risk_with_no_plug, is_shortlist }
 
 // A tube at risk drops out of sight, or a plug is offered that the limit has no room for.
 pub proof fn no_risky_tube_is_lost(
@@ -262,9 +262,9 @@ proof fn is_on_one_list(list: Shortlist, tubes: [Tube], plan: Plan, position: Po
   claim has_tube(list.offered + list.left_over, position)
     == (has_tube(list.offered, position) or has_tube(list.left_over, position))
 
-  spec waiting = tubes.filter(tube => is_waiting(tube, plan))
-  prove waiting.all_distinct(tube => tube.position)
-  permutation_distinct(list.offered + list.left_over, waiting, tube => tube.position)
+  spec at_risk = tubes.filter(tube => is_at_risk_with_no_plug(tube, plan))
+  prove at_risk.all_distinct(tube => tube.position)
+  permutation_distinct(list.offered + list.left_over, at_risk, tube => tube.position)
 }
 
 // The headline or the bar counts other tubes than the lists or the plan have.

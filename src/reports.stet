@@ -40,12 +40,12 @@ pub fn report_on(db: State, found: Condenser, today: Date) -> Report {
 
 // Every report and preview is judged by this.
 fn evidence_on(db: State, found: Condenser) -> Evidence {
-  claim identical(result.current_readings, found.current_tubes(db))
+  claim identical(result.current_readings, found.current_readings(db))
     and identical(result.replacements, found.replacements(db))
     and result.probe_error == found.probe_error
 
   Evidence {
-    current_readings: found.current_tubes(db),
+    current_readings: found.current_readings(db),
     probe_error: found.probe_error,
     replacements: found.replacements(db),
   }
@@ -181,7 +181,7 @@ export query tube(
   }
 
   whole = report_on(db, found, time.date(now))
-  (on_record, replaced_on) = (found.readings(db, position), found.replacement(db, position))
+  (on_record, replaced_on) = (found.all_readings_at(db, position), found.replacement(db, position))
   readings = on_record.filter(it => not it.is_of_old_tube(replaced_on))
   TubeDetail {
     today: whole.today,

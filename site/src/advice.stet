@@ -11,7 +11,7 @@ pub view Advice(report: Report, shortlist: Shortlist, design: Design) {
   <div class="card advice" class.is-short={@tally.left_over > 0}>
     <div class="stack">
       <h2>{headline(@tally, has_readings: not report.tubes.is_empty())}</h2>
-      <ReplacedCount tally={@tally}/>
+      <ReplacedWithPlugsCount tally={@tally}/>
       if shortlist.left_over.first() is some(first) {
         <p>{ways_to_cover(shortlist, first, report.today)}</p>
       }
@@ -25,7 +25,7 @@ pub view Advice(report: Report, shortlist: Shortlist, design: Design) {
   </div>
 }
 
-pub view ReplacedCount(tally: Tally) {
+pub view ReplacedWithPlugsCount(tally: Tally) {
   if tally.replaced > 0 {
     <p class="replaced-count danger">
       "{tally.replaced.with_noun("replaced tube has", "replaced tubes have")} a plug or an approval."

@@ -3,7 +3,7 @@ import icons { Icon }
 import locale
 import ../../src/account
 import ../../src/stations { Site, Summary }
-import ./advice { BorderlineCount, Budget, ReadAgainCount, ReplacedCount, headline }
+import ./advice { BorderlineCount, Budget, ReadAgainCount, ReplacedWithPlugsCount, headline }
 import ./condenser_forms { NewCondenserDialog }
 import ./layout { Shell }
 import ./station_forms { NewStationDialog, RenameDialog }
@@ -97,7 +97,7 @@ view CondenserCard(summary: Summary) {
       <strong class.danger={summary.tally.left_over > 0}>
         {headline(summary.tally, has_readings: summary.read_count > 0)}
       </strong>
-      <ReplacedCount tally={summary.tally}/>
+      <ReplacedWithPlugsCount tally={summary.tally}/>
       <BorderlineCount tally={summary.tally}/>
       <ReadAgainCount tally={summary.tally}/>
       <Budget tally={summary.tally} limit={terms.plug_limit}/>

@@ -27,7 +27,7 @@ view PlanScreen(id: Text) at "/condensers/{id}" in Shell {
 
 view Plan(heading: Heading, report: Report, shortlist: Shortlist) {
   <Advice report={report} shortlist={shortlist} design={heading.design}/>
-  <Replaced id={heading.id} report={report}/>
+  <ReplacedWithPlugs id={heading.id} report={report}/>
   <div class="columns">
     <section class="stack">
       <hgroup>
@@ -49,7 +49,7 @@ view Plan(heading: Heading, report: Report, shortlist: Shortlist) {
 
 // An old tube's plug keeps the new one off the lists, and its approval has the crew plug the new
 // one.
-view Replaced(id: Text, report: Report) {
+view ReplacedWithPlugs(id: Text, report: Report) {
   if report.replaced.is_empty() { return }
   <div class="alert warning list-replaced">
     <div class="stack">
