@@ -2,17 +2,15 @@
 import calls { Edit, Seen }
 import time { Date }
 import server/backend { Tx }
-import server/private_rows { Private }
 import ../share/condenser { Design, Position }
-import ../share/change { Change }
 import ../share/report { Shortlist, Tube, has_tube }
 import ../share/terms { Plug, Terms }
 import ./access { Caller, Condenser }
-import ./history
+import ./checks { chosen_tubes, no_terms }
 import ./plan { Plan }
-import ./plan_changes
 import ./report_proofs { is_at_risk, is_borderline }
 import ./reports
+import ./saved_plan { is_marked }
 import ./state { State }
 
 // The terms are none until the station first sets them.
@@ -32,7 +30,7 @@ export mutation set_terms(edit db: State, edit tx: Tx, id: Text, change: Edit<Te
   if saved?.terms == terms { return terms }
   var plan = saved else Plan(terms)
   plan.set_terms(terms)
-  save(edit db, tx, found, plan, :set_terms(terms))
+  saved_plan.save(edit db, tx, found, plan, :set_terms(terms))
   terms
 }
 
@@ -122,7 +120,7 @@ export mutation approve(
     each_approval_meets_a_need(list.offered + list.left_over, tubes, plan)
   }
 
-  save(edit db, tx, found, plan, :approved(tubes))
+  saved_plan.save(edit db, tx, found, plan, :approved(tubes))
 }
 
 // Each approved tube that was at risk leaves one fewer that needs a plug.
@@ -195,7 +193,7 @@ fn approvable(
     shortlist.fingerprint(),
     "The list has changed since you saw it, so nothing was approved. Check it, and approve again.",
   )
-  tubes = chosen(positions)
+  tubes = chosen_tubes(positions)
   prove if is_fair_choice(shortlist, positions) { is_fair_choice(shortlist, tubes) }
   check_listed(shortlist, tubes)
   tubes
@@ -227,53 +225,4 @@ fn check_listed(shortlist: Shortlist, positions: [Position]) {
       "That's {wanted}, and {shortlist.spare_in_words()}, so nothing was approved."
     )
   }
-}
-
-// The tubes in order, each once.
-pub fn chosen(positions: [Position]) -> List<Position> {
-  claim fails == positions.is_empty()
-  claim if succeeds {
-    result.size <= positions.size
-      and result.all_distinct(it => it)
-      and (every it: Position { result.has(it) == positions.has(it) })
-  }
-
-  if positions.is_empty() { fail calls.invalid("Choose at least one tube.") }
-  Set.of(positions).keys().sorted()
-}
-
-pub fn no_terms() -> calls.CallError {
-  calls.invalid("Set the shutdown date, the minimum wall and the plug limit first.")
-}
-
-pub fn save(edit db: State, tx: Tx, found: Condenser, take plan: Plan, take change: Change) {
-  proved require plan_changes.accounts_for(change, db.plan_of(found.id), plan)
-  spec was = (old db).plans.row(found.id)
-  claim identical(db.plan_of(found.id), some(old plan))
-
-  // These are what `State.rules` needs. Without them, its proof has to start over for each caller.
-  claim history.is_signed(db, old db, tx)
-  claim db.history.count_under(found.id) > (old db).history.count_under(found.id)
-  claim if db.engineers.row(tx.user_id) == found.station_id
-      and (was is none or was?.owner == found.station_id) {
-    db.explains(Caller.of_change(tx), found.id, was, db.plans.row(found.id))
-  }
-
-  history.record(edit db, tx, found, change)
-  db.plans.put(found.id, Private(found.station_id, plan))
-}
-
-// Each of these tubes now has that plug, and every other is as it was.
-pub spec fn is_marked(
-  db: State,
-  before: State,
-  id: Text,
-  positions: [Position],
-  plug: Plug?,
-) -> Bool {
-  before.plan_of(id) is some(was)
-    and db.plan_of(id) is some(now)
-    and (every it: Position {
-      now.plugs.get(it) == if positions.has(it) { plug } else { was.plugs.get(it) }
-    })
 }

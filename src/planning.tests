@@ -4,6 +4,7 @@ import ../share/wear { day }
 import ./helpers { at, bare_portal, entry, inspected, usual_terms }
 import ./main { play }
 import ./readings
+import ./history
 
 test "terms that can't be right are refused, with the reason" with scenarios {
   play(() => {

@@ -5,8 +5,9 @@ import server/backend { Tx }
 import ../share/condenser { Position }
 import ../share/terms { Plug, Stage }
 import ./access
+import ./checks { chosen_tubes, no_terms }
 import ./plan { Plan }
-import ./planning { chosen, is_marked, no_terms, save }
+import ./saved_plan { is_marked }
 import ./state { State }
 
 // Says that tubes which were approved have now been plugged.
@@ -18,10 +19,10 @@ export mutation finish(edit db: State, edit tx: Tx, id: Text, positions: List<Po
 
   found = access.to_decide(db, tx, id)
   var plan = found.plan(db) else fail no_terms()
-  tubes = chosen(positions)
+  tubes = chosen_tubes(positions)
   check_stage(plan, tubes, :approved)
   plan.mark(tubes, Plug { stage: :plugged, since: time.date(tx.now) })
-  save(edit db, tx, found, plan, :plugged(tubes))
+  saved_plan.save(edit db, tx, found, plan, :plugged(tubes))
 }
 
 // Records plugs that are in place, such as those from before the portal, or for a leak.
@@ -42,14 +43,14 @@ export mutation record(edit db: State, edit tx: Tx, id: Text, positions: List<Po
 
   found = access.to_decide(db, tx, id)
   var plan = found.plan(db) else fail no_terms()
-  tubes = chosen(positions).filter(it => plan.plugs.get(it)?.stage != :plugged)
+  tubes = chosen_tubes(positions).filter(it => plan.plugs.get(it)?.stage != :plugged)
   if tubes.is_empty() { fail calls.invalid("That's already on record as plugged.") }
   if tubes.first_where(it => not found.design.has_tube_at(it)) is some(outside) {
     fail calls.invalid("{outside.label()} is outside this condenser.")
   }
 
   plan.mark(tubes, Plug { stage: :plugged, since: time.date(tx.now) })
-  save(edit db, tx, found, plan, :plugged(tubes))
+  saved_plan.save(edit db, tx, found, plan, :plugged(tubes))
 }
 
 // Withdraws approvals, or takes back plugs. `stage` says which the engineer meant, so a screen
@@ -67,7 +68,7 @@ export mutation release(
 
   found = access.to_decide(db, tx, id)
   var plan = found.plan(db) else fail no_terms()
-  tubes = chosen(positions)
+  tubes = chosen_tubes(positions)
   check_stage(plan, tubes, stage)
   spec was = plan
   for done, position in tubes {
@@ -79,7 +80,7 @@ export mutation release(
     plan.unmark(position)
   }
 
-  save(
+  saved_plan.save(
     edit db,
     tx,
     found,

@@ -9,6 +9,7 @@ import ./helpers { Portal, at, bare_portal, download, inspected, listed, unit_1,
 import ./history
 import ./main { play }
 import ./reports
+import ./planning
 
 test "recorded plugs have to fit the condenser and the limit" with scenarios {
   play(() => {

@@ -1,12 +1,13 @@
 // Wall thickness readings, which only the firm may change.
 import calls { Edit, Seen }
 import time { Date }
-import server/backend { Now, Tx, User }
+import server/backend { Tx, User }
 import server/private_rows { Private }
 import ../share/condenser { Design, Line, Position, Wall }
 import ../share/entry { Entry }
 import ../share/wear { Reading }
 import ./access { Caller, Condenser }
+import ./checks { already_removed, date_problem }
 import ./history
 import ./sheet
 import ./state { State, Tube }
@@ -176,8 +177,6 @@ export mutation remove(edit db: State, edit tx: Tx, id: Text, seen: Seen<List<En
   history.record(edit db, tx, found, :removed(current))
 }
 
-pub fn already_removed() -> calls.CallError { calls.not_found("That has already been removed.") }
-
 // ## Checking an entry
 
 data Problem { field: Text, message: Text }
@@ -206,14 +205,6 @@ fn problem_with(db: State, found: Condenser, entry: Entry, now: Moment) -> Probl
     field: "wall",
     message: "{entry.position().label()} already has a reading of {saved} mm for that day.",
   }
-}
-
-// `what` is the thing that has the date, as a sentence would begin with it.
-pub fn date_problem(what: Str, date: Date, now: Moment) -> Text? {
-  // The inspector's day may be up to 14 hours ahead of UTC.
-  if date > time.date(now + 14h) { return "{what} can't be dated in the future." }
-  if date.year < 1950 { return "{what} can't be dated before 1950." }
-  none
 }
 
 // This catches a slipped decimal point, which would otherwise look like very fast wear later on.

@@ -6,8 +6,8 @@ import server/backend { Tx }
 import server/private_rows { Private }
 import ../share/condenser { Position }
 import ./access
+import ./checks { already_removed, date_problem }
 import ./history
-import ./readings { date_problem }
 import ./state { Replacement, State }
 
 // The day is none until one is first recorded.
@@ -56,7 +56,7 @@ export mutation remove(
   claim identical(db.tubes, (old db).tubes) and identical(db.plans, (old db).plans)
 
   found = access.to_inspect(db, tx, id)
-  saved = found.replacement(db, position) else fail readings.already_removed()
+  saved = found.replacement(db, position) else fail already_removed()
   seen.check_unchanged(saved)
   db.replacements.remove(found.key_of(position))
   history.record(edit db, tx, found, :removed_replacement(position, saved))
