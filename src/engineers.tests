@@ -10,7 +10,7 @@ fn addresses(asker: TestClient) -> List<Text> {
   asker.send(Server.engineers.list()).map(it => it.email).sorted()
 }
 
-test "a station sees a look-alike among its engineers, until they're moved away"
+test "a station sees a namesake among its engineers, until they're moved away"
     with scenarios, test_tabs {
   play(() => {
     north = bare_portal()

@@ -101,7 +101,7 @@ pub fn Portal.add_condenser(self, design: Design) -> Portal {
   Portal { ..self, id: @inspector.send(Server.condensers.add(@station_id, design)) }
 }
 
-const sample_sheet: Str = embed "../sample/readings.csv"
+pub const sample_sheet: Str = embed "../sample/readings.csv"
 
 // Another condenser with the sample readings and no terms, for trying things at a realistic size.
 pub fn Portal.add_sample_condenser(self) -> Portal {

@@ -96,7 +96,7 @@ test "the firm can't change the name or the address on an entry, or take them of
   })
 }
 
-test "a station can tell its engineer from a look-alike, even one who has been moved away"
+test "an entry has a namesake's own address, even once they've been moved away"
     with scenarios, test_tabs {
   play(() => {
     north = bare_portal()
