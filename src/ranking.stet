@@ -147,7 +147,8 @@ spec fn is_dated(tube: Tube) -> Bool {
 }
 
 // ## What a report has to say
-// These are written from NOTES.md. They call nothing above, so a slip there can't change them too.
+// These are written from the rules in README.md and NOTES.md. They call nothing above, so a slip
+// there can't change them too.
 
 // Each tube that has readings is there once, with the wear and the forecast that they give.
 spec fn are_judged(tubes: [Tube], evidence: Evidence, terms: Terms?, today: Date) -> Bool {
