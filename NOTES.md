@@ -14,7 +14,7 @@ None.
 8. Approving a borderline tube never takes a plug that a tube at risk needs.
 9. An approval only goes when the engineer withdraws it or the tube is plugged, and a plug only when they take it back. Until then it counts against the limit, whatever happens to the readings or the probe error, and even if the tube is replaced.
 10. No replaced tube is plugged or approved without the plan and the Plugs screen saying so. The plan and the overview count those tubes beside the headline, even ones with no readings. The plan links to each, and says that the engineer should take back any plug or approval that was the old tube's, as the tube's own screen does. A list on the Plugs screen that has one gets a "Replaced on" column, on paper too, which in the crew's download is the last.
-11. Nothing that was read before the day that a tube was replaced affects the new tube's rate, projection, margin or standing, or its chart. A reading on that very day is the new tube's.
+11. Nothing that was read before the day that a tube was replaced affects the new tube's rate, projection, margin, standing or chart, on any screen or in any count or download. A reading on that very day is the new tube's.
 12. Recording, changing or removing a replacement never loses or alters a reading.
 13. A reading that's entered by hand is saved with the wall that was typed, under the date that was chosen.
 14. A condenser's readings, replacements, terms, plugs and history belong to its station. A station's engineers see only that station and its condensers, and learn nothing about another's engineers.
@@ -29,7 +29,7 @@ These are the ones that neither SPEC.md nor README.md gives.
 - An engineer can list their own station's engineers, with each one's name, address, and whether they're invited, active or disabled. Someone who is disabled before accepting is shown as disabled. They can change nothing there.
 - An **inspector** works for the firm. They see every station, add stations and condensers, and invite, move and disable engineers.
 - An **admin** is an inspector who also invites the firm's own people and gives out roles.
-- An unused invitation is withdrawn when whoever last sent it is disabled or given a lower role, unless it's so old that it has no sender on record. Undoing that doesn't bring it back, but the address can be invited afresh.
+- An unused invitation is withdrawn when whoever last sent it is disabled or given a lower role. Undoing that doesn't bring it back, but the address can be invited afresh. One that's too old to have a sender on record isn't withdrawn.
 
 ### Stations and condensers
 - No two stations share a name, and nor do two condensers at one station.
@@ -66,7 +66,7 @@ These are the ones that neither SPEC.md nor README.md gives.
 - The plan lists the tubes to read again, thinnest first, and it and the overview count them. The reasons, in order, are "One reading", "Readings too close" and "Last read too long ago".
 
 ### The probe's error
-- Each condenser has one probe error, which applies to all of its readings, old or new. It's from 0 to 0.200 mm, and 0 until it's set. It's shown beside the terms, even before there are any.
+- Each condenser has one probe error, which applies to all of its readings, old or new. It's from 0 to 0.200 mm, to three decimals, and 0 until it's set. It's shown beside the terms, even before there are any.
 - A tube's screen gives each loss that was put down to the probe.
 - A tube whose first and latest readings are at least 90 days apart has a margin of error × (1 + 2 × ahead ÷ span), rounded up to 0.001 mm. The span is the days between those readings. Ahead is the days from the latest to the day that it's judged on, and never below zero. Other tubes have none, and nor has any until there are terms.
 - Unless the error is 0, the margin is beside the projected wall in the tables, the downloads and the tube's screen. The tube's chart draws it down from the projected wall.
