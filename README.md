@@ -5,11 +5,11 @@ A power station's condenser cools steam through many thin tubes, whose walls wea
 An inspection firm runs the portal, and invites everyone who uses it. The firm's inspectors enter wall thickness readings. A station's engineer sets the *terms*, which are the next shutdown, the minimum wall and the most tubes that may be plugged. The portal then ranks the tubes at risk, and the engineer approves those to plug.
 
 ## Trying it
-You need Stet, and Node 22.15 or later. Start the portal from this folder:
+With Stet installed, start the portal from this folder:
 
-    ADMIN_EMAIL=you@example.com ADMIN_PASSWORD=a-long-password stet run --watch
+    ADMIN_EMAIL=you@example.com ADMIN_PASSWORD=a-long-password stet run
 
-1. Open http://127.0.0.1:8081, and sign in with that address and password.
+1. Open http://127.0.0.1:8080, and sign in with that address and password.
 2. Press "Add a station", and name it Northfleet. Press "Add a condenser", and give it the name Unit 1, 36 rows, 60 columns and a wall of 1.245 mm.
 3. Under Readings, press "Import a sheet", and import sample/readings.csv, whose 297 readings are made up. Press "Set probe error", and enter 0.020 mm, which is the most that a reading may be off.
 4. Under People, invite an engineer to Northfleet. No mail is sent, but `stet run` prints it. Open its link in a private window, choose a password and sign in.
@@ -19,7 +19,7 @@ You need Stet, and Node 22.15 or later. Start the portal from this folder:
 
 6. Press "Approve 12 tubes". They're now under Plugs, where you can print or download them for the crew.
 
-`stet test --scripts` runs the tests, and `stet prove` checks the proofs.
+`stet test --scripts` runs the tests, and `stet prove` checks the proofs. While you work on the page, `stet run --watch` shows each change at http://127.0.0.1:8081. That and the tests need Node 22.15 or later.
 
 ## Reading the plan
 A tube is *at risk* if its wall is below the minimum already, or is projected to be on the day of the shutdown. Each tube that has been read has one of these standings, once there are terms.
